@@ -1,0 +1,59 @@
+// The first screen lists the workshops, and lets a foreman open one.
+import icons { Icon }
+import widgets/relative_time { RelativeTime }
+import ../../src/account
+import ../../src/workshops { Listing }
+import ./layout { Field, FormButtons, FormDialog, Shell }
+
+view HomeScreen() at "/" in Shell {
+  live listings = await Server.workshops.list()
+  live is_foreman = await Server.account.is_staff()
+  var is_opening = false
+
+  <title>"Workshops"</title>
+  <header>
+    <hgroup>
+      <h1>"Workshops"</h1>
+      <p>"Each has its own vats, orders and apprentices."</p>
+    </hgroup>
+    if @is_foreman {
+      <button class="primary" on.click={@is_opening = true}>
+        <Icon name={icons.plus}/>
+        "Open a workshop"
+      </button>
+    }
+  </header>
+  if @listings.is_empty() {
+    <p class="empty">
+      "No workshop has been opened yet. When a foreman opens one, it appears here."
+    </p>
+  }
+  <ul class="cards workshops">
+    for listing in @listings { <WorkshopCard listing={listing}/> }
+  </ul>
+  if @is_opening { <OpenWorkshop on.close={@is_opening = false}/> }
+}
+
+view WorkshopCard(listing: Listing) {
+  <li class="card stack">
+    <h2>{listing.name}</h2>
+    <small class="muted">
+      "Opened by {listing.foreman}, "
+      <RelativeTime at={listing.opened_at} is_past={true}/>
+    </small>
+  </li>
+}
+
+view OpenWorkshop(on.close) {
+  <FormDialog title="Open a workshop" on.close={on.close()}>
+    <form
+      on.submit={
+        _ = await Server.workshops.open(form)
+        on.close()
+      }
+    >
+      <Field label="Name" name="name" placeholder="Monday's class" required autofocus/>
+      <FormButtons submit="Open the doors" on.cancel={on.close()}/>
+    </form>
+  </FormDialog>
+}
