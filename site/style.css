@@ -5,6 +5,10 @@
 
 :root { --font-heading: "Iowan Old Style", "Palatino Linotype", Palatino, Georgia, serif }
 
+.red { --dye: #d23c50 }
+.yellow { --dye: #e3ae1c }
+.blue { --dye: #3f74cf }
+
 .cards {
   display: grid;
   grid-template-columns: repeat(auto-fill, minmax(min(var(--card-width, 19rem), 100%), 1fr));
@@ -14,6 +18,18 @@
 }
 .cards:empty { display: none }
 .cards > li { margin: 0; overflow-wrap: anywhere }
+
+.cards > .card { --gap: 0.75rem; padding: 1rem }
+.vats { --card-width: 13rem }
+
+/* A card's title, with a badge at the end of its line. */
+.heading { display: flex; align-items: baseline; justify-content: space-between; gap: 0.5rem }
+.heading > .badge { flex: none }
+
+.workshops > li { position: relative }
+.workshops > li:hover { border-color: var(--primary) }
+.workshops h2 a { color: inherit; text-decoration: none }
+.workshops h2 a::after { content: ""; position: absolute; inset: 0 }
 
 .form-dialog { width: 32rem }
 .form-dialog > h2 { margin-bottom: 1rem }

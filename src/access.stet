@@ -3,13 +3,46 @@
 import calls
 import server/backend { Tx, User }
 import ./roles { Role }
-import ./state { State, Workshop }
+import ./rows { Vat, Workshop }
+import ./state { State }
 
-// Everyone who is signed in may watch every workshop. The newest comes first.
-pub fn workshops(db: State, _user: User) -> List<(Text, Workshop)> {
-  db.workshops.all().reversed().to_list()
+// What someone is in one workshop.
+pub type Seat = foreman | onlooker
+
+pub fn seat(db: State, user: User, workshop_id: Str) -> Seat {
+  seat_of(db, user.id, user.role, workshop_id)
 }
+
+fn seat_of(db: State, user_id: Str, rank: Int, workshop_id: Str) -> Seat {
+  is_theirs = find_workshop(db, workshop_id).foreman_id == user_id and rank >= Role.foreman.rank()
+  if is_theirs or rank >= Role.admin.rank() { :foreman } else { :onlooker }
+}
+
+fn find_workshop(db: State, id: Str) -> Workshop {
+  db.workshops.get(id) else fail calls.not_found("There's no such workshop.")
+}
+
+// ## Watching
+// Everyone who is signed in may watch every workshop. Rows come with their ids, oldest first.
+
+pub fn workshops(db: State, _user: User) -> List<(Text, Workshop)> { db.workshops.all().to_list() }
+
+pub fn workshop(db: State, _user: User, id: Str) -> Workshop { find_workshop(db, id) }
+
+pub fn vats(db: State, _user: User, workshop_id: Str) -> List<(Text, Vat)> {
+  db.vats.all().under(workshop_id).map(row => (row.key().1, row.value()))
+}
+
+// ## Running a workshop
 
 pub fn check_may_open(tx: Tx) {
   if tx.role < Role.foreman.rank() { fail calls.forbidden("Only a foreman can open a workshop.") }
+}
+
+pub fn workshop_to_run(db: State, tx: Tx, id: Str) -> Workshop {
+  if seat_of(db, tx.user_id, tx.role, id) != :foreman {
+    fail calls.forbidden("Only this workshop's foreman can do that.")
+  }
+
+  find_workshop(db, id)
 }

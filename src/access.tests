@@ -1,9 +1,12 @@
 import server/access_test { Customer }
-import server/scenarios { anonymous }
+import server/scenarios { TestClient, anonymous }
 import server/two_worlds
+import ../share/dye { Dye }
 import ./account { joined, signed_in }
 import ./main { play }
 import ./people { invited }
+import ./scenes { Game }
+import ./workshops
 
 // This fails if a user can see or change what's another's, or use what's only for staff. It finds
 // each export by itself. What the app is meant to share is listed here.
@@ -12,6 +15,8 @@ test "each route keeps users apart" with scenarios {
   access_test.run(play, set_up_users, [
     :shared("/_calls/account/join"),
     :shared("/_calls/reset/*"),
+    :shared("/_calls/vats/list"),
+    :shared("/_calls/workshops/summary"),
     :shared("/_calls/workshops/list"),
   ])
 }
@@ -37,6 +42,10 @@ const only_for_admins = """
   /_calls/people/set_disabled
   """
 
+const only_for_foremen = """
+  /_calls/people/* /_calls/workshops/open /_calls/vats/set_up
+  """
+
 // This is called for each of two users, on one server. If the test can't make an export work, it
 // prints a line to add here, and a release waits for that.
 fn set_up_users(name: Str) -> Customer {
@@ -44,11 +53,18 @@ fn set_up_users(name: Str) -> Customer {
   expect signed_out.post("/_calls/sign_out", "").status() == 204
   ((clerk, _), (leaver, leaver_id)) =
     (invited("clerk-{name}", :foreman), invited("left-{name}", :foreman))
+  play_in_workshop(name, clerk, user)
   Customer {
     people: [user],
     staff: [copy admin, copy clerk],  // They may see every user's data.
-    staff_only: ["/_calls/people/*", "/_calls/workshops/open"],
+    staff_only: only_for_foremen.words().map(route => Text(route)),
     refused: [(signed_out, "/_calls/account/my_name"), (clerk, only_for_admins)],
     leavers: [(leaver, admin.new_call(Server.people.set_disabled(leaver_id, true)))],
   }
+}
+
+// Sends each of the game's calls once, so that the test has one that works to start from.
+fn play_in_workshop(name: Str, foreman: TestClient, _apprentice: TestClient) {
+  game = Game { id: foreman.send(Server.workshops.open(name)), fay: foreman }
+  game.set_up(name, :hot, Dye { red: 100 })
 }

@@ -4,22 +4,21 @@ import server/members
 import server/saved_state
 import server/store
 import ./roles { Role }
+import ./rows { Vat, Workshop }
+import ./rules
 
 // A form shows the message that follows each `where`.
 pub type UserName = Text
   where not it.is_blank() and it.char_count() <= 100, "Enter a name of up to 100 characters."
-
-pub type Title = Text
-  where not it.is_blank() and it.char_count() <= 40, "Enter a name of up to 40 characters."
-
-// One game, from the moment that a foreman opens it until it's closed.
-pub data Workshop { name: Title, foreman_id: Text, opened_at: Moment }
 
 // Everyone who is signed in may see all of these rows, so none is private.
 pub type State {
   // By user id. Show these to others, and not email addresses.
   pub names: store.Table<Text, UserName> = store.Table(),
   pub workshops: store.Table<Text, Workshop> = store.Table(),  // by id
+
+  // These are keyed by their workshop's id and their own.
+  pub vats: store.Table<(Text, Text), Vat> = store.Table(),
 }
 
 pub State is store.Tables
@@ -43,20 +42,26 @@ pub State is saved_state.Stored {
   staff_role = Role.foreman.rank()  // The lowest rank for an export that takes `Staff`.
 
   // This runs after every change, whichever mutation, job or sign-up made it. If a rule is broken,
-  // nothing is saved.
+  // nothing is saved. Each `proved require` has the prover show that no mutation can break it.
   fn rules(before: State, after: State, edit tx: saved_state.Tx) {
-    // A new table won't compile until it's listed here.
-    State { names, workshops } = after
-    is_foreman = tx.role >= Role.foreman.rank()
+    // A new table won't compile until it's listed here, so that it can't be left without a rule.
+    State { names: _, workshops: _, vats: _ } = after
 
-    only_own_name = names.all_changes(before.names, (member_id, _, _) => member_id == tx.user_id)
-    tx.guard_rule("only a foreman can set someone else's name", only_own_name or is_foreman)
-
-    opened_by_foreman = workshops.all_new_values(
-      before.workshops,
-      workshop => workshop.foreman_id,
-      id => id == tx.user_id and is_foreman,
+    tx.guard_rule(
+      "only a foreman can set someone else's name",
+      rules.names_are_own(before, after, tx),
     )
-    tx.guard_rule("only a foreman opens a workshop, and in their own name", opened_by_foreman)
+
+    kept_opening = tx.keeps_rule(
+      "only a foreman opens a workshop, and in their own name",
+      rules.foremen_open_workshops(before, after, tx),
+    )
+    proved require kept_opening
+
+    kept_running = tx.keeps_rule(
+      "only its foreman runs a workshop",
+      rules.foreman_runs_workshop(before, after, tx),
+    )
+    proved require kept_running
   }
 }

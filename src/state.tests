@@ -1,5 +1,6 @@
 // These tests break each rule on purpose. The mutations never do, so nothing else would notice if a
 // rule were weakened or removed.
+import ../share/dye { Dye }
 
 // Fay runs the workshop "w".
 fn sample_state() -> State {
@@ -36,4 +37,12 @@ test "only a foreman opens a workshop, and in their own name" {
   expect broken_by("gus", db => db.workshops.put("new", workshop_of("gus"))) == ""
   (user, named) = each(("ann", "ann"), ("gus", "fay"))
   expect broken_by(user, db => db.workshops.put("new", workshop_of(named))).contains("opens")
+}
+
+test "only its foreman runs a workshop" {
+  vat = Vat { name: "Woad", heat: :cool, bath: Dye {}, changed_by: "fay" }
+  expect broken_by(each("fay", "admin"), db => db.vats.put(("w", "woad"), vat)) == ""
+  user = each("gus", "ann")
+  expect broken_by(user, db => db.vats.put(("w", "woad"), vat)).contains("runs a workshop")
+  expect broken_by("gus", db => db.workshops.put("w", workshop_of("gus"))).contains("runs a")
 }

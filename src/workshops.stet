@@ -1,18 +1,32 @@
-// Listing the workshops, and opening one.
+// The workshops themselves, apart from what is in them.
 import server/backend { Tx, User }
-import ./access
+import ./access { Seat }
 import ./account
-import ./state { State, Title, Workshop }
+import ./rows { Title, Workshop }
+import ./state { State }
 
 pub data Listing { key id: Text, name: Text, foreman: Text, opened_at: Moment }
 
 export query list(user: User, db: State) -> List<Listing> {
-  access.workshops(db, user).map(((id, workshop)) => Listing {
+  access.workshops(db, user).reversed().map(((id, workshop)) => Listing {
     id,
     name: workshop.name,
     foreman: account.name_of(db, workshop.foreman_id),
     opened_at: workshop.opened_at,
   })
+}
+
+// What every screen of a workshop shows at its top.
+pub data Summary { id: Text, name: Text, foreman: Text, seat: Seat }
+
+export query summary(user: User, db: State, id: Text) -> Summary {
+  workshop = access.workshop(db, user, id)
+  Summary {
+    id,
+    name: workshop.name,
+    foreman: account.name_of(db, workshop.foreman_id),
+    seat: access.seat(db, user, id),
+  }
 }
 
 // Returns the new workshop's id.

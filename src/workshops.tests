@@ -14,6 +14,8 @@ test "a foreman opens workshops, and an apprentice sees the newest first"
       office.click("Open a workshop")
       office.type("Name", name)
       office.click("Open the doors")
+      expect office.texts(css("h1")) == [name]
+      office.click("Workshops")
     }
 
     wait(5s)

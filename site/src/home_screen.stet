@@ -1,5 +1,6 @@
 // The first screen lists the workshops, and lets a foreman open one.
 import icons { Icon }
+import router
 import widgets/relative_time { RelativeTime }
 import ../../src/account
 import ../../src/workshops { Listing }
@@ -36,7 +37,7 @@ view HomeScreen() at "/" in Shell {
 
 view WorkshopCard(listing: Listing) {
   <li class="card stack">
-    <h2>{listing.name}</h2>
+    <h2><a href="/workshops/{listing.id}">{listing.name}</a></h2>
     <small class="muted">
       "Opened by {listing.foreman}, "
       <RelativeTime at={listing.opened_at} is_past={true}/>
@@ -48,8 +49,8 @@ view OpenWorkshop(on.close) {
   <FormDialog title="Open a workshop" on.close={on.close()}>
     <form
       on.submit={
-        _ = await Server.workshops.open(form)
-        on.close()
+        id = await Server.workshops.open(form)
+        router.push("/workshops/{id}")
       }
     >
       <Field label="Name" name="name" placeholder="Monday's class" required autofocus/>

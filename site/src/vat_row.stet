@@ -1,0 +1,38 @@
+// The row of vats on the workshop's floor.
+import icons { Icon }
+import ../../share/limits { max_vats }
+import ../../src/vats { ShownVat }
+import ../../src/workshops { Summary }
+import ./vat_forms { SetUpVat }
+import ./vat_views { DyeBars, HeatBadge, Tub, describe_heat }
+
+pub view VatRow(workshop: Summary, vats: List<ShownVat>) {
+  var is_setting_up = false
+
+  <section aria-label="Vats">
+    <header>
+      <h2>"Vats"</h2>
+      if workshop.seat == :foreman and vats.size < max_vats {
+        <button on.click={@is_setting_up = true}><Icon name={icons.plus}/>"Set up a vat"</button>
+      }
+    </header>
+    if vats.is_empty() { <p class="empty">"No vat has been set up yet."</p> }
+    <ul class="cards vats">
+      for vat in vats { <VatCard vat={vat}/> }
+    </ul>
+    if @is_setting_up {
+      <SetUpVat workshop_id={workshop.id} on.close={@is_setting_up = false}/>
+    }
+  </section>
+}
+
+view VatCard(vat: ShownVat) {
+  <li class="card stack vat" aria-label={vat.name}>
+    <Tub bath={vat.bath} heat={vat.heat}/>
+    <div>
+      <div class="heading"><h3>{vat.name}</h3><HeatBadge heat={vat.heat}/></div>
+      <small class="muted">{describe_heat(vat.heat)}</small>
+    </div>
+    <DyeBars dye={vat.bath}/>
+  </li>
+}

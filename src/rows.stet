@@ -1,0 +1,19 @@
+// The rows that the server saves. The page gets types of its own.
+import ../share/dye { Dye, Heat }
+import ../share/limits { vat_capacity }
+
+pub type Title = Text
+  where not it.is_blank() and it.char_count() <= 40, "Enter a name of up to 40 characters."
+
+// One game, from the moment that a foreman opens it until it's closed.
+pub data Workshop {
+  name: Title,
+  foreman_id: Text,
+  opened_at: Moment,
+  stocked: Dye = Dye {},  // all that the foreman has put into its vats
+}
+
+// `revision` goes up with each change, so a bath that was changed and changed back still differs
+// from the one that someone looked at.
+pub data Vat { name: Title, heat: Heat, bath: Dye, revision: Int = 1, changed_by: Text }
+  where bath.fits_in(vat_capacity)

@@ -1,0 +1,30 @@
+// What the scenes share: a workshop to play in, and short ways to act in it.
+import test_tabs { BrowserTab, css }
+import server/scenarios { TestClient }
+import ../share/dye { Dye, Heat }
+import ./people { invited }
+import ./vats { NewVat, ShownVat }
+import ./workshops
+
+// A workshop, and the foreman who opened it.
+pub data Game { id: Text, fay: TestClient }
+
+pub fn new_game() -> Game {
+  fay = invited("Fay", :foreman).0
+  Game { id: fay.send(Server.workshops.open("Monday")), fay }
+}
+
+pub fn Game.floor(self, person: TestClient) -> BrowserTab { person.open_tab("/workshops/{@id}") }
+
+pub fn Game.set_up(self, name: Str, heat: Heat, bath: Dye) {
+  @fay.send(Server.vats.set_up(@id, NewVat { name, heat, bath }))
+}
+
+pub fn Game.vat(self, name: Str) -> ShownVat {
+  @fay.send(Server.vats.list(@id)).first_where(vat => vat.name == name) else panic("no such vat")
+}
+
+// The red, yellow and blue that the floor shows in a vat.
+pub fn bath_on(tab: BrowserTab, vat: Str) -> List<Text> {
+  tab.texts(css(".vat[aria-label='{vat}'] .number"))
+}

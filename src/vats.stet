@@ -1,0 +1,64 @@
+// The vats, and what changes their baths apart from a dip.
+import calls
+import unicode
+import server/backend { Tx, User }
+import ../share/dye { Dye, Heat }
+import ../share/limits { max_vats, vat_capacity }
+import ./access
+import ./account
+import ./rows { Title, Vat }
+import ./state { State }
+
+pub data ShownVat {
+  key id: Text,
+  name: Text,
+  heat: Heat,
+  bath: Dye,
+  revision: Int,
+  changed_by: Text,
+}
+
+pub fn shown(db: State, id: Str, vat: Vat) -> ShownVat {
+  ShownVat {
+    id,
+    name: vat.name,
+    heat: vat.heat,
+    bath: vat.bath,
+    revision: vat.revision,
+    changed_by: account.name_of(db, vat.changed_by),
+  }
+}
+
+export query list(user: User, db: State, workshop_id: Text) -> List<ShownVat> {
+  access.vats(db, user, workshop_id).map(((id, vat)) => shown(db, id, vat))
+}
+
+pub data NewVat { name: Title, heat: Heat = :warm, bath: Dye = Dye {} }
+
+export mutation set_up(edit db: State, edit tx: Tx, workshop_id: Text, vat: NewVat) {
+  var workshop = access.workshop_to_run(db, tx, workshop_id)
+  check_room_for(db, workshop_id, vat.name)
+  check_fits(vat.bath)
+
+  NewVat { name, heat, bath } = vat
+  db.vats.insert((workshop_id, tx.new_id()), Vat { name, heat, bath, changed_by: tx.user_id })
+  workshop.stocked = workshop.stocked.plus(bath)
+  db.workshops.put(workshop_id, workshop)
+}
+
+fn check_room_for(db: State, workshop_id: Str, name: Str) {
+  others = db.vats.all().under(workshop_id).values()
+  if others.size >= max_vats {
+    fail calls.invalid("A workshop has room for {max_vats} vats.")
+  }
+
+  if others.any(other => unicode.name_key(other.name) == unicode.name_key(name)) {
+    fail calls.invalid("Another vat has that name.", field: "name")
+  }
+}
+
+fn check_fits(bath: Dye) {
+  if not bath.fits_in(vat_capacity) {
+    fail calls.invalid("A vat holds up to {vat_capacity.red} units of each color.")
+  }
+}
