@@ -3,3 +3,4 @@ import ./dye { Dye }
 
 pub const max_vats = 6
 pub const vat_capacity = Dye.of_each(300)
+pub const max_orders = 40

@@ -3,13 +3,11 @@ import ./dye { Color, Dye }
 
 pub const deepest_shade = 100
 
-pub type Target = Dye
-  where it.fits_in(Dye.of_each(deepest_shade)), "Ask for up to 100 units of each color."
-
 pub type Tolerance = Int where 0 <= it <= 20, "Enter from 0 to 20 units."
 
 // Each color may be up to `tolerance` units over or under.
-pub data Shade { target: Target, tolerance: Tolerance }
+pub data Shade { target: Dye, tolerance: Tolerance }
+  where target.fits_in(Dye.of_each(deepest_shade)), "Ask for up to 100 units of each color."
 
 pub table Verdict | label: Str {
   needs_more      | "Needs more dye"

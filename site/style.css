@@ -20,6 +20,7 @@
 .cards > li { margin: 0; overflow-wrap: anywhere }
 
 .cards > .card { --gap: 0.75rem; padding: 1rem }
+.orders { --card-width: 18rem }
 .vats { --card-width: 13rem }
 
 /* A card's title, with a badge at the end of its line. */
@@ -33,6 +34,8 @@
 
 .form-dialog { width: 32rem }
 .form-dialog > h2 { margin-bottom: 1rem }
+
+.side-by-side { display: grid; grid-template-columns: repeat(auto-fit, minmax(7rem, 1fr)); gap: 0.75rem }
 
 .welcome {
   display: grid;

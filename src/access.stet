@@ -3,7 +3,7 @@
 import calls
 import server/backend { Tx, User }
 import ./roles { Role }
-import ./rows { Vat, Workshop }
+import ./rows { Order, Vat, Workshop }
 import ./state { State }
 
 // What someone is in one workshop.
@@ -31,6 +31,10 @@ pub fn workshop(db: State, _user: User, id: Str) -> Workshop { find_workshop(db,
 
 pub fn vats(db: State, _user: User, workshop_id: Str) -> List<(Text, Vat)> {
   db.vats.all().under(workshop_id).map(row => (row.key().1, row.value()))
+}
+
+pub fn orders(db: State, _user: User, workshop_id: Str) -> List<(Text, Order)> {
+  db.orders.all().under(workshop_id).map(row => (row.key().1, row.value()))
 }
 
 // ## Running a workshop

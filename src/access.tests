@@ -17,6 +17,7 @@ test "each route keeps users apart" with scenarios {
     :shared("/_calls/reset/*"),
     :shared("/_calls/vats/list"),
     :shared("/_calls/workshops/summary"),
+    :shared("/_calls/orders/list"),
     :shared("/_calls/workshops/list"),
   ])
 }
@@ -43,7 +44,8 @@ const only_for_admins = """
   """
 
 const only_for_foremen = """
-  /_calls/people/* /_calls/workshops/open /_calls/vats/set_up
+  /_calls/people/* /_calls/workshops/open /_calls/vats/set_up /_calls/orders/post
+  /_calls/orders/withdraw
   """
 
 // This is called for each of two users, on one server. If the test can't make an export work, it
@@ -67,4 +69,5 @@ fn set_up_users(name: Str) -> Customer {
 fn play_in_workshop(name: Str, foreman: TestClient, _apprentice: TestClient) {
   game = Game { id: foreman.send(Server.workshops.open(name)), fay: foreman }
   game.set_up(name, :hot, Dye { red: 100 })
+  game.post(name, Dye { red: 50 })
 }

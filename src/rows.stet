@@ -1,6 +1,7 @@
 // The rows that the server saves. The page gets types of its own.
 import ../share/dye { Dye, Heat }
 import ../share/limits { vat_capacity }
+import ../share/shade { Shade }
 
 pub type Title = Text
   where not it.is_blank() and it.char_count() <= 40, "Enter a name of up to 40 characters."
@@ -17,3 +18,15 @@ pub data Workshop {
 // from the one that someone looked at.
 pub data Vat { name: Title, heat: Heat, bath: Dye, revision: Int = 1, changed_by: Text }
   where bath.fits_in(vat_capacity)
+
+pub type ClothsWanted = Int where 1 <= it <= 60, "Ask for 1 to 60 cloths."
+pub type Coins = Int where 1 <= it <= 99, "Pay from 1 to 99 coins."
+
+// `pay` is for each cloth that's accepted.
+pub data Order {
+  name: Title,
+  shade: Shade,
+  wanted: ClothsWanted,
+  pay: Coins,
+  is_withdrawn: Bool = false,
+}

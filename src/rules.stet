@@ -2,6 +2,7 @@
 // mistake there can't get past them too.
 import server/saved_state { Tx }
 import ./roles { Role }
+import ./rows { Order }
 import ./state { State }
 
 fn is_foreman(tx: Tx) -> Bool { tx.role >= Role.foreman.rank() }
@@ -26,4 +27,12 @@ pub fn foremen_open_workshops(before: State, after: State, tx: Tx) -> Bool {
 pub fn foreman_runs_workshop(before: State, after: State, tx: Tx) -> Bool {
   after.workshops.all_changes(before.workshops, (id, was, _) => was is none or runs(before, tx, id))
     and after.vats.all_changes(before.vats, (key, _, _) => runs(after, tx, key.0))
+    and after.orders.all_changes(before.orders, (key, _, _) => runs(after, tx, key.0))
+}
+
+pub fn orders_are_fixed(before: State, after: State) -> Bool {
+  after.orders.all_changes(before.orders, (_, was, now) => {
+    posted = was else return true
+    now == Order { ..posted, is_withdrawn: true }
+  })
 }

@@ -2,6 +2,8 @@
 import test_tabs { BrowserTab, css }
 import server/scenarios { TestClient }
 import ../share/dye { Dye, Heat }
+import ../share/shade { Shade }
+import ./orders { NewOrder, ShownOrder }
 import ./people { invited }
 import ./vats { NewVat, ShownVat }
 import ./workshops
@@ -22,6 +24,16 @@ pub fn Game.set_up(self, name: Str, heat: Heat, bath: Dye) {
 
 pub fn Game.vat(self, name: Str) -> ShownVat {
   @fay.send(Server.vats.list(@id)).first_where(vat => vat.name == name) else panic("no such vat")
+}
+
+// Posts an order with a tolerance of 3.
+pub fn Game.post(self, name: Str, target: Dye, wanted: Int = 2, pay: Int = 5) {
+  order = NewOrder { name, shade: Shade { target, tolerance: 3 }, wanted, pay }
+  @fay.send(Server.orders.post(@id, order))
+}
+
+pub fn Game.order(self, name: Str) -> ShownOrder {
+  @fay.send(Server.orders.list(@id)).last_where(it => it.name == name) else panic("no such order")
 }
 
 // The red, yellow and blue that the floor shows in a vat.

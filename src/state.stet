@@ -4,7 +4,7 @@ import server/members
 import server/saved_state
 import server/store
 import ./roles { Role }
-import ./rows { Vat, Workshop }
+import ./rows { Order, Vat, Workshop }
 import ./rules
 
 // A form shows the message that follows each `where`.
@@ -19,6 +19,7 @@ pub type State {
 
   // These are keyed by their workshop's id and their own.
   pub vats: store.Table<(Text, Text), Vat> = store.Table(),
+  pub orders: store.Table<(Text, Text), Order> = store.Table(),
 }
 
 pub State is store.Tables
@@ -45,7 +46,7 @@ pub State is saved_state.Stored {
   // nothing is saved. Each `proved require` has the prover show that no mutation can break it.
   fn rules(before: State, after: State, edit tx: saved_state.Tx) {
     // A new table won't compile until it's listed here, so that it can't be left without a rule.
-    State { names: _, workshops: _, vats: _ } = after
+    State { names: _, workshops: _, vats: _, orders: _ } = after
 
     tx.guard_rule(
       "only a foreman can set someone else's name",
@@ -63,5 +64,9 @@ pub State is saved_state.Stored {
       rules.foreman_runs_workshop(before, after, tx),
     )
     proved require kept_running
+
+    kept_orders =
+      tx.keeps_rule("an order's terms never change", rules.orders_are_fixed(before, after))
+    proved require kept_orders
   }
 }

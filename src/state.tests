@@ -1,11 +1,22 @@
 // These tests break each rule on purpose. The mutations never do, so nothing else would notice if a
 // rule were weakened or removed.
 import ../share/dye { Dye }
+import ../share/shade { Shade }
+
+const rose_key: (Text, Text) = ("w", "rose")
+
+const rose = Order {
+  name: "Rose",
+  shade: Shade { target: Dye { red: 20 }, tolerance: 3 },
+  wanted: 1,
+  pay: 5,
+}
 
 // Fay runs the workshop "w".
 fn sample_state() -> State {
   var sample = State {}
   sample.workshops.insert("w", workshop_of("fay"))
+  sample.orders.insert(rose_key, rose)
   sample
 }
 
@@ -45,4 +56,13 @@ test "only its foreman runs a workshop" {
   user = each("gus", "ann")
   expect broken_by(user, db => db.vats.put(("w", "woad"), vat)).contains("runs a workshop")
   expect broken_by("gus", db => db.workshops.put("w", workshop_of("gus"))).contains("runs a")
+}
+
+test "an order's terms never change" {
+  expect broken_by("fay", db => db.orders.put(rose_key, Order { ..rose, is_withdrawn: true })) == ""
+  expect broken_by("gus", db => db.orders.put(("w", "new"), rose)).contains("runs a workshop")
+  expect broken_by("fay", db => db.orders.remove(rose_key)).contains("terms never change")
+  changed =
+    each(Order { ..rose, pay: 1 }, Order { ..rose, shade: Shade { ..rose.shade, tolerance: 0 } })
+  expect broken_by("fay", db => db.orders.put(rose_key, changed)).contains("terms never change")
 }

@@ -1,16 +1,20 @@
 // A workshop's floor, where everyone sees the vats and the orders.
+import ../../src/orders
 import ../../src/vats
 import ../../src/workshops
 import ./layout { Shell }
+import ./order_board { OrderBoard }
 import ./vat_row { VatRow }
 
 view FloorScreen(id: Text) at "/workshops/{id}" in Shell {
   live workshop = await Server.workshops.summary(id)
   live all_vats = await Server.vats.list(id)
+  live all_orders = await Server.orders.list(id)
 
   <title>{@workshop.name}</title>
   <header>
     <hgroup><h1>{@workshop.name}</h1><p>"Run by {@workshop.foreman}"</p></hgroup>
   </header>
   <VatRow workshop={@workshop} vats={@all_vats}/>
+  <OrderBoard workshop={@workshop} orders={@all_orders}/>
 }

@@ -1,0 +1,61 @@
+// The board where a workshop's orders are posted.
+import icons { Icon }
+import widgets/dialog
+import ../../share/limits { max_orders }
+import ../../src/orders { ShownOrder }
+import ../../src/workshops { Summary }
+import ./order_form { PostOrder }
+import ./swatches { Recipe, Swatch }
+
+pub view OrderBoard(workshop: Summary, orders: List<ShownOrder>) {
+  live on_board = orders.filter(order => order.status != :withdrawn)
+  var is_posting = false
+
+  <section aria-label="Orders">
+    <header>
+      <h2>"Orders"</h2>
+      if workshop.seat == :foreman and orders.size < max_orders {
+        <button on.click={@is_posting = true}><Icon name={icons.plus}/>"Post an order"</button>
+      }
+    </header>
+    if @on_board.is_empty() { <p class="empty">"There are no orders on the board."</p> }
+    <ul class="cards orders">
+      for order in @on_board { <OrderCard workshop={workshop} order={order}/> }
+    </ul>
+    if @is_posting {
+      <PostOrder workshop_id={workshop.id} on.close={@is_posting = false}/>
+    }
+  </section>
+}
+
+view OrderCard(workshop: Summary, order: ShownOrder) {
+  fn withdraw() {
+    detail = "No more cloth will be accepted for it. Coins that were paid stay paid."
+    if await dialog.confirm("Withdraw {order.name}?", detail: detail, accept: "Withdraw it") {
+      await Server.orders.withdraw(workshop.id, order.id)
+    }
+  }
+
+  <li class="card order" aria-label={order.name}>
+    <Swatch label="Shade" dye={order.shade.target}/>
+    <div class="terms">
+      <div class="heading">
+        <h3>{order.name}</h3>
+        <span class="badge">{order.pay.with_noun("coin", "coins")}</span>
+      </div>
+      <Recipe shade={order.shade}/>
+      <div class="heading foot">
+        <small class="muted">"{order.wanted} wanted"</small>
+        if workshop.seat == :foreman {
+          <button
+            class="ghost small"
+            aria-label="Withdraw {order.name}"
+            on.click={await withdraw()}
+          >
+            "Withdraw"
+          </button>
+        }
+      </div>
+    </div>
+  </li>
+}

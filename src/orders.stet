@@ -1,0 +1,80 @@
+// The orders that a foreman posts.
+import calls
+import unicode
+import server/backend { Tx, User }
+import ../share/dye { Dye }
+import ../share/limits { max_orders }
+import ../share/shade { Shade }
+import ./access
+import ./rows { ClothsWanted, Coins, Order, Title }
+import ./state { State }
+
+pub type OrderStatus = wanted | withdrawn
+
+pub data ShownOrder {
+  key id: Text,
+  name: Text,
+  shade: Shade,
+  wanted: Int,
+  pay: Int,
+  status: OrderStatus,
+}
+
+pub fn find(db: State, workshop_id: Str, id: Str) -> Order {
+  db.orders.get((workshop_id, id)) else fail calls.not_found("There's no such order.")
+}
+
+fn status_of(_db: State, _id: Str, order: Order) -> OrderStatus {
+  if order.is_withdrawn { :withdrawn } else { :wanted }
+}
+
+pub fn shown(db: State, id: Str, order: Order) -> ShownOrder {
+  ShownOrder {
+    id,
+    name: order.name,
+    shade: order.shade,
+    wanted: order.wanted,
+    pay: order.pay,
+    status: status_of(db, id, order),
+  }
+}
+
+export query list(user: User, db: State, workshop_id: Text) -> List<ShownOrder> {
+  access.orders(db, user, workshop_id).map(((id, order)) => shown(db, id, order))
+}
+
+pub data NewOrder {
+  name: Title,
+  shade: Shade = Shade { target: Dye {}, tolerance: 4 },
+  wanted: ClothsWanted = 3,
+  pay: Coins = 5,
+}
+
+export mutation post(edit db: State, edit tx: Tx, workshop_id: Text, order: NewOrder) {
+  _ = access.workshop_to_run(db, tx, workshop_id)
+  check_room_for(db, workshop_id, order.name)
+  if order.shade.judge(Dye {}) == :matches {
+    fail calls.invalid("Undyed cloth would match that. Ask for more dye, or lower the tolerance.")
+  }
+
+  NewOrder { name, shade, wanted, pay } = order
+  db.orders.insert((workshop_id, tx.new_id()), Order { name, shade, wanted, pay })
+}
+
+fn check_room_for(db: State, workshop_id: Str, name: Str) {
+  others = db.orders.all().under(workshop_id).map(row => shown(db, row.key().1, row.value()))
+  if others.size >= max_orders {
+    fail calls.invalid("A workshop can have {max_orders} orders.")
+  }
+
+  name_key = unicode.name_key(name)
+  if others.any(other => other.status == :wanted and unicode.name_key(other.name) == name_key) {
+    fail calls.invalid("An order on the board has that name.", field: "name")
+  }
+}
+
+// An order's terms never change, so its id says all that the foreman decided on.
+export mutation withdraw(edit db: State, edit tx: Tx, workshop_id: Text, id: Text) {
+  _ = access.workshop_to_run(db, tx, workshop_id)
+  db.orders.put((workshop_id, id), Order { ..find(db, workshop_id, id), is_withdrawn: true })
+}
