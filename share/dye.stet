@@ -41,6 +41,14 @@ pub fn Dye.minus(self, part: Dye) -> Dye {
   Dye { red: @red - part.red, yellow: @yellow - part.yellow, blue: @blue - part.blue }
 }
 
+pub fn Dye.limited_to(self, limit: Dye) -> Dye {
+  Dye {
+    red: min(@red, limit.red),
+    yellow: min(@yellow, limit.yellow),
+    blue: min(@blue, limit.blue),
+  }
+}
+
 // As in "12 red and 3 blue".
 pub fn Dye.in_words(self) -> Text {
   present = Color.all.filter(color => @units(color) > 0)

@@ -36,6 +36,7 @@
 .form-dialog > h2 { margin-bottom: 1rem }
 
 .side-by-side { display: grid; grid-template-columns: repeat(auto-fit, minmax(7rem, 1fr)); gap: 0.75rem }
+.side-by-side.preview { align-items: center }
 
 .welcome {
   display: grid;

@@ -3,17 +3,19 @@
 import calls
 import server/backend { Tx, User }
 import ./roles { Role }
-import ./rows { Order, Vat, Workshop }
+import ./rows { Apprentice, Order, Vat, Workshop }
 import ./state { State }
 
 // What someone is in one workshop.
-pub type Seat = foreman | onlooker
+pub type Seat = foreman | apprentice | onlooker
 
 pub fn seat(db: State, user: User, workshop_id: Str) -> Seat {
   seat_of(db, user.id, user.role, workshop_id)
 }
 
+// Someone who has joined stays an apprentice there, even if they're made an admin.
 fn seat_of(db: State, user_id: Str, rank: Int, workshop_id: Str) -> Seat {
+  if db.apprentices.has((workshop_id, user_id)) { return :apprentice }
   is_theirs = find_workshop(db, workshop_id).foreman_id == user_id and rank >= Role.foreman.rank()
   if is_theirs or rank >= Role.admin.rank() { :foreman } else { :onlooker }
 }
@@ -37,6 +39,11 @@ pub fn orders(db: State, _user: User, workshop_id: Str) -> List<(Text, Order)> {
   db.orders.all().under(workshop_id).map(row => (row.key().1, row.value()))
 }
 
+// Returns none if the user hasn't joined.
+pub fn own_record(db: State, user: User, workshop_id: Str) -> Apprentice? {
+  db.apprentices.get((workshop_id, user.id))
+}
+
 // ## Running a workshop
 
 pub fn check_may_open(tx: Tx) {
@@ -49,4 +56,20 @@ pub fn workshop_to_run(db: State, tx: Tx, id: Str) -> Workshop {
   }
 
   find_workshop(db, id)
+}
+
+// ## Playing
+
+pub fn check_may_join(db: State, tx: Tx, workshop_id: Str) {
+  if seat_of(db, tx.user_id, tx.role, workshop_id) == :foreman {
+    fail calls.forbidden("You run this workshop, so you can't play in it.")
+  }
+}
+
+pub fn apprentice(db: State, tx: Tx, workshop_id: Str) -> (Workshop, Apprentice) {
+  found = find_workshop(db, workshop_id)
+  record = db.apprentices.get((workshop_id, tx.user_id))
+    else fail calls.forbidden("Only an apprentice who has joined this workshop can do that.")
+
+  (found, record)
 }

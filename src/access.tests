@@ -2,6 +2,7 @@ import server/access_test { Customer }
 import server/scenarios { TestClient, anonymous }
 import server/two_worlds
 import ../share/dye { Dye }
+import ../share/limits { Allowance }
 import ./account { joined, signed_in }
 import ./main { play }
 import ./people { invited }
@@ -18,6 +19,8 @@ test "each route keeps users apart" with scenarios {
     :shared("/_calls/vats/list"),
     :shared("/_calls/workshops/summary"),
     :shared("/_calls/orders/list"),
+    :shared("/_calls/vats/top_up"),
+    :shared("/_calls/workshops/join"),
     :shared("/_calls/workshops/list"),
   ])
 }
@@ -66,8 +69,10 @@ fn set_up_users(name: Str) -> Customer {
 }
 
 // Sends each of the game's calls once, so that the test has one that works to start from.
-fn play_in_workshop(name: Str, foreman: TestClient, _apprentice: TestClient) {
-  game = Game { id: foreman.send(Server.workshops.open(name)), fay: foreman }
+fn play_in_workshop(name: Str, foreman: TestClient, apprentice: TestClient) {
+  game = Game { id: foreman.send(Server.workshops.open(name, Allowance {})), fay: foreman }
   game.set_up(name, :hot, Dye { red: 100 })
   game.post(name, Dye { red: 50 })
+  apprentice.send(Server.workshops.join(game.id))
+  game.top_up(apprentice, name, Dye { blue: 1 })
 }

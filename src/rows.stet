@@ -1,6 +1,6 @@
 // The rows that the server saves. The page gets types of its own.
 import ../share/dye { Dye, Heat }
-import ../share/limits { vat_capacity }
+import ../share/limits { Allowance, vat_capacity }
 import ../share/shade { Shade }
 
 pub type Title = Text
@@ -11,6 +11,7 @@ pub data Workshop {
   name: Title,
   foreman_id: Text,
   opened_at: Moment,
+  allowance: Allowance,
   stocked: Dye = Dye {},  // all that the foreman has put into its vats
 }
 
@@ -18,6 +19,19 @@ pub data Workshop {
 // from the one that someone looked at.
 pub data Vat { name: Title, heat: Heat, bath: Dye, revision: Int = 1, changed_by: Text }
   where bath.fits_in(vat_capacity)
+
+pub fn Vat.with_bath(self, bath: Dye, changed_by: Str) -> Vat {
+  require bath.fits_in(vat_capacity)
+
+  Vat { ..self, bath, revision: @revision + 1, changed_by }
+}
+
+// How much of their allowance someone has used in one workshop.
+pub data Apprentice { poured: Dye = Dye {} }
+
+pub fn Apprentice.dye_left(self, allowance: Allowance) -> Dye {
+  Dye.of_each(allowance.dye).minus(@poured)
+}
 
 pub type ClothsWanted = Int where 1 <= it <= 60, "Ask for 1 to 60 cloths."
 pub type Coins = Int where 1 <= it <= 99, "Pay from 1 to 99 coins."

@@ -1,6 +1,7 @@
 // The tests behind `State.rules`, which names each one. They don't use access.stet, so that a
 // mistake there can't get past them too.
 import server/saved_state { Tx }
+import ../share/dye { Color, Dye }
 import ./roles { Role }
 import ./rows { Order }
 import ./state { State }
@@ -26,7 +27,9 @@ pub fn foremen_open_workshops(before: State, after: State, tx: Tx) -> Bool {
 
 pub fn foreman_runs_workshop(before: State, after: State, tx: Tx) -> Bool {
   after.workshops.all_changes(before.workshops, (id, was, _) => was is none or runs(before, tx, id))
-    and after.vats.all_changes(before.vats, (key, _, _) => runs(after, tx, key.0))
+    and after.vats.all_changes(before.vats, (key, was, _) => {
+      runs(after, tx, key.0) or (was is not none and before.apprentices.has((key.0, tx.user_id)))
+    })
     and after.orders.all_changes(before.orders, (key, _, _) => runs(after, tx, key.0))
 }
 
@@ -35,4 +38,49 @@ pub fn orders_are_fixed(before: State, after: State) -> Bool {
     posted = was else return true
     now == Order { ..posted, is_withdrawn: true }
   })
+}
+
+pub fn revisions_go_up(before: State, after: State) -> Bool {
+  after.vats.all_changes(before.vats, (_, was, now) => {
+    earlier = was else return true
+    later = now else return false
+    later.revision > earlier.revision and later.heat == earlier.heat
+  })
+}
+
+pub fn allowances_are_own(before: State, after: State, tx: Tx) -> Bool {
+  after.apprentices.all_changes(before.apprentices, (key, was, now) => {
+    later = now else return false
+    if key.1 != tx.user_id { return false }
+    earlier = was else return not runs(before, tx, key.0)
+    earlier.poured.fits_in(later.poured)
+  })
+}
+
+// An allowance could be broken by spending more, or by lowering it.
+pub fn allowances_are_kept(before: State, after: State) -> Bool {
+  is_within = after.apprentices.all_changes(before.apprentices, (key, _, now) => {
+    apprentice = now else return true
+    workshop = after.workshops.get(key.0) else return false
+    apprentice.poured.fits_in(Dye.of_each(workshop.allowance.dye))
+  })
+
+  is_within and after.workshops.all_changes(before.workshops, (_, was, now) => {
+    earlier = was else return true
+    later = now else return false
+    earlier.allowance.dye <= later.allowance.dye
+  })
+}
+
+pub fn dye_is_conserved(before: State, after: State) -> Bool {
+  is_conserved(before, after, :red)
+    and is_conserved(before, after, :yellow)
+    and is_conserved(before, after, :blue)
+}
+
+fn is_conserved(before: State, after: State, color: Color) -> Bool {
+  stocked = after.workshops.total_change(before.workshops, it => it.stocked.units(color))
+  poured = after.apprentices.total_change(before.apprentices, it => it.poured.units(color))
+  in_vats = after.vats.total_change(before.vats, it => it.bath.units(color))
+  stocked + poured == in_vats
 }

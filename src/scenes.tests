@@ -2,7 +2,9 @@
 import test_tabs { BrowserTab, css }
 import server/scenarios { TestClient }
 import ../share/dye { Dye, Heat }
+import ../share/limits { Allowance }
 import ../share/shade { Shade }
+import ./account { joined }
 import ./orders { NewOrder, ShownOrder }
 import ./people { invited }
 import ./vats { NewVat, ShownVat }
@@ -11,9 +13,9 @@ import ./workshops
 // A workshop, and the foreman who opened it.
 pub data Game { id: Text, fay: TestClient }
 
-pub fn new_game() -> Game {
+pub fn new_game(allowance: Allowance = Allowance {}) -> Game {
   fay = invited("Fay", :foreman).0
-  Game { id: fay.send(Server.workshops.open("Monday")), fay }
+  Game { id: fay.send(Server.workshops.open("Monday", allowance)), fay }
 }
 
 pub fn Game.floor(self, person: TestClient) -> BrowserTab { person.open_tab("/workshops/{@id}") }
@@ -24,6 +26,17 @@ pub fn Game.set_up(self, name: Str, heat: Heat, bath: Dye) {
 
 pub fn Game.vat(self, name: Str) -> ShownVat {
   @fay.send(Server.vats.list(@id)).first_where(vat => vat.name == name) else panic("no such vat")
+}
+
+// Returns someone who has an account, and has joined this workshop.
+pub fn Game.apprentice(self, name: Str) -> TestClient {
+  person = joined(name)
+  person.send(Server.workshops.join(@id))
+  person
+}
+
+pub fn Game.top_up(self, person: TestClient, vat: Str, dye: Dye) {
+  _ = person.send(Server.vats.top_up(@id, @vat(vat).id, dye))
 }
 
 // Posts an order with a tolerance of 3.
@@ -40,3 +53,6 @@ pub fn Game.order(self, name: Str) -> ShownOrder {
 pub fn bath_on(tab: BrowserTab, vat: Str) -> List<Text> {
   tab.texts(css(".vat[aria-label='{vat}'] .number"))
 }
+
+// The red, yellow and blue that the page says are left of someone's allowance.
+pub fn supplies_on(tab: BrowserTab) -> List<Text> { tab.texts(css(".supplies .number")) }

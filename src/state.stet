@@ -4,7 +4,7 @@ import server/members
 import server/saved_state
 import server/store
 import ./roles { Role }
-import ./rows { Order, Vat, Workshop }
+import ./rows { Apprentice, Order, Vat, Workshop }
 import ./rules
 
 // A form shows the message that follows each `where`.
@@ -20,6 +20,7 @@ pub type State {
   // These are keyed by their workshop's id and their own.
   pub vats: store.Table<(Text, Text), Vat> = store.Table(),
   pub orders: store.Table<(Text, Text), Order> = store.Table(),
+  pub apprentices: store.Table<(Text, Text), Apprentice> = store.Table(),
 }
 
 pub State is store.Tables
@@ -46,7 +47,7 @@ pub State is saved_state.Stored {
   // nothing is saved. Each `proved require` has the prover show that no mutation can break it.
   fn rules(before: State, after: State, edit tx: saved_state.Tx) {
     // A new table won't compile until it's listed here, so that it can't be left without a rule.
-    State { names: _, workshops: _, vats: _, orders: _ } = after
+    State { names: _, workshops: _, vats: _, orders: _, apprentices: _ } = after
 
     tx.guard_rule(
       "only a foreman can set someone else's name",
@@ -68,5 +69,29 @@ pub State is saved_state.Stored {
     kept_orders =
       tx.keeps_rule("an order's terms never change", rules.orders_are_fixed(before, after))
     proved require kept_orders
+
+    kept_baths = tx.keeps_rule(
+      "a vat's revision goes up whenever it changes",
+      rules.revisions_go_up(before, after),
+    )
+    proved require kept_baths
+
+    kept_allowance = tx.keeps_rule(
+      "only I spend my allowance, and I don't get it back",
+      rules.allowances_are_own(before, after, tx),
+    )
+    proved require kept_allowance
+
+    kept_limit = tx.keeps_rule(
+      "nobody uses more than their allowance",
+      rules.allowances_are_kept(before, after),
+    )
+    proved require kept_limit
+  }
+
+  // These hold for all the rows, so a new release also tests them on the data that it starts with.
+  fn invariants(before: State, after: State, edit checks: saved_state.Checks) {
+    kept_dye = checks.keeps_rule("no dye is lost or made", rules.dye_is_conserved(before, after))
+    proved require kept_dye
   }
 }

@@ -1,6 +1,7 @@
 // These tests break each rule on purpose. The mutations never do, so nothing else would notice if a
 // rule were weakened or removed.
 import ../share/dye { Dye }
+import ../share/limits { Allowance }
 import ../share/shade { Shade }
 
 const rose_key: (Text, Text) = ("w", "rose")
@@ -12,16 +13,22 @@ const rose = Order {
   pay: 5,
 }
 
-// Fay runs the workshop "w".
+const madder_key: (Text, Text) = ("w", "madder")
+const madder = Vat { name: "Madder", heat: :hot, bath: Dye { red: 50 }, changed_by: "fay" }
+
+// Fay runs the workshop "w", which Ann and Bo have joined. Ann has poured all that's in its vat.
 fn sample_state() -> State {
   var sample = State {}
   sample.workshops.insert("w", workshop_of("fay"))
   sample.orders.insert(rose_key, rose)
+  sample.vats.insert(madder_key, madder)
+  sample.apprentices.insert(("w", "ann"), Apprentice { poured: Dye { red: 50 } })
+  sample.apprentices.insert(("w", "bo"), Apprentice {})
   sample
 }
 
 fn workshop_of(foreman_id: Str) -> Workshop {
-  Workshop { name: "Monday", foreman_id, opened_at: Moment.epoch() }
+  Workshop { name: "Monday", foreman_id, opened_at: Moment.epoch(), allowance: Allowance {} }
 }
 
 table role_of(user_id: Str) -> Role {
@@ -65,4 +72,44 @@ test "an order's terms never change" {
   changed =
     each(Order { ..rose, pay: 1 }, Order { ..rose, shade: Shade { ..rose.shade, tolerance: 0 } })
   expect broken_by("fay", db => db.orders.put(rose_key, changed)).contains("terms never change")
+}
+
+fn set_bath(edit db: State, bath: Dye) { db.vats.put(madder_key, madder.with_bath(bath, "")) }
+
+// Says that an apprentice has poured this much red in all, and puts the difference in the vat.
+fn set_poured(edit db: State, user_id: Str, red: Int) {
+  record = db.apprentices.get(("w", user_id)) else panic("they have joined")
+  set_bath(edit db, Dye { red: 50 + red - record.poured.red })
+  db.apprentices.put(("w", user_id), Apprentice { poured: Dye { red } })
+}
+
+test "no dye is lost or made" {
+  expect broken_by("bo", db => set_poured(edit db, "bo", 10)) == ""
+  bath =
+    each(Dye { red: 49 }, Dye { red: 50, yellow: 1 }, Dye { red: 50, blue: 1 }, Dye { blue: 50 })
+  expect broken_by("fay", db => set_bath(edit db, bath)).contains("no dye is lost")
+}
+
+test "a vat's revision goes up whenever it changes" {
+  quietly = Vat { ..madder, bath: Dye {} }
+  expect broken_by("ann", db => db.vats.put(madder_key, quietly)).contains("revision goes up")
+}
+
+test "someone who hasn't joined can't touch a vat" {
+  expect broken_by("cy", db => set_bath(edit db, madder.bath)).contains("runs a workshop")
+}
+
+test "only I spend my allowance, and I don't get it back" {
+  expect broken_by(each("ann", "fay"), db => set_poured(edit db, "bo", 10)).contains("only I spend")
+  expect broken_by("ann", db => set_poured(edit db, "ann", 49)).contains("only I spend")
+  expect broken_by("cy", db => db.apprentices.put(("w", "cy"), Apprentice {})) == ""
+  expect broken_by("fay", db => db.apprentices.put(("w", "fay"), Apprentice {})).contains("only I")
+}
+
+test "nobody uses more than their allowance" {
+  expect broken_by("bo", db => set_poured(edit db, "bo", 120)) == ""
+  expect broken_by("bo", db => set_poured(edit db, "bo", 121)).contains("more than their allowance")
+  lowered = Workshop { ..workshop_of("fay"), allowance: Allowance { dye: 10 } }
+  expect broken_by("fay", db => db.workshops.put("w", lowered))
+    .contains("more than their allowance")
 }

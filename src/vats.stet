@@ -2,11 +2,11 @@
 import calls
 import unicode
 import server/backend { Tx, User }
-import ../share/dye { Dye, Heat }
+import ../share/dye { Color, Dye, Heat }
 import ../share/limits { max_vats, vat_capacity }
 import ./access
 import ./account
-import ./rows { Title, Vat }
+import ./rows { Apprentice, Title, Vat }
 import ./state { State }
 
 pub data ShownVat {
@@ -16,6 +16,10 @@ pub data ShownVat {
   bath: Dye,
   revision: Int,
   changed_by: Text,
+}
+
+pub fn find(db: State, workshop_id: Str, id: Str) -> Vat {
+  db.vats.get((workshop_id, id)) else fail calls.not_found("There's no such vat.")
 }
 
 pub fn shown(db: State, id: Str, vat: Vat) -> ShownVat {
@@ -60,5 +64,41 @@ fn check_room_for(db: State, workshop_id: Str, name: Str) {
 fn check_fits(bath: Dye) {
   if not bath.fits_in(vat_capacity) {
     fail calls.invalid("A vat holds up to {vat_capacity.red} units of each color.")
+  }
+}
+
+// Pours from the caller's allowance, and returns the vat as that leaves it.
+export mutation top_up(
+  edit db: State,
+  edit tx: Tx,
+  workshop_id: Text,
+  id: Text,
+  dye: Dye,
+) -> ShownVat {
+  (workshop, apprentice) = access.apprentice(db, tx, workshop_id)
+  vat = find(db, workshop_id, id)
+  check_can_pour(dye, apprentice.dye_left(workshop.allowance), vat)
+
+  topped_up = vat.with_bath(vat.bath.plus(dye), tx.user_id)
+  db.vats.put((workshop_id, id), topped_up)
+  db.apprentices.put((workshop_id, tx.user_id), Apprentice { poured: apprentice.poured.plus(dye) })
+  shown(db, id, topped_up)
+}
+
+fn check_can_pour(dye: Dye, left: Dye, vat: Vat) {
+  claim succeeds
+    == (dye != Dye {} and every color: Color {
+      dye.units(color) <= left.units(color)
+        and vat.bath.units(color) + dye.units(color) <= vat_capacity.units(color)
+    })
+
+  if dye.is_empty() { fail calls.invalid("Choose some dye to pour in.") }
+  if not dye.fits_in(left) {
+    fail calls.invalid("That's more than your allowance. You have {left.in_words()} left.")
+  }
+
+  room = vat_capacity.minus(vat.bath)
+  if not dye.fits_in(room) {
+    fail calls.invalid("That would overflow {vat.name}. It has room for {room.in_words()}.")
   }
 }

@@ -1,9 +1,12 @@
+import tasks
 import test_tabs { css, wait }
 import server/scenarios
+import ../share/limits { Allowance }
 import ./account { joined, signed_in }
 import ./main { play }
 import ./people { invited }
-import ./scenes { bath_on, new_game }
+import ./scenes { bath_on, new_game, supplies_on }
+import ./workshops
 
 with scenarios
 
@@ -59,5 +62,70 @@ test "only the workshop's own foreman, or an admin, sets up a vat" {
     }
 
     signed_in("admin").send(setting_up)
+  })
+}
+
+// ## Topping up
+
+test "a top-up moves dye from one apprentice's allowance into the vat, once" with test_tabs {
+  play(() => {
+    game = new_game()
+    game.set_up("Madder", :warm, Dye { red: 100 })
+    (ann, bo) = (game.floor(game.apprentice("Ann")), game.floor(game.apprentice("Bo")))
+    ann.click("Top up Madder")
+    ann.type("Red", "30")
+    ann.type("Blue", "5")
+    ann.set_network(each(:ok, :lost_reply(1), :repeat(5s)))
+    ann.click("Pour it in")
+
+    wait(45s)
+    expect bath_on(bo, "Madder") == ["130", "0", "5"]
+    expect supplies_on(ann) == ["90", "120", "115"] and supplies_on(bo) == ["120", "120", "120"]
+  })
+}
+
+test "an allowance can be poured to its last unit, and joining again doesn't renew it" {
+  play(() => {
+    game = new_game(Allowance { dye: 50 })
+    game.set_up("Madder", :warm, Dye {})
+    ann = game.apprentice("Ann")
+    game.top_up(ann, "Madder", Dye { red: 50, blue: 20 })
+    ann.send(Server.workshops.join(game.id))
+    expect game.top_up(ann, "Madder", Dye { red: each(1, Int.max_value()) }) fails e
+      and e.message == "That's more than your allowance. You have 50 yellow and 30 blue left."
+    expect game.top_up(ann, "Madder", Dye {}) fails e and e.message.contains("Choose some dye")
+  })
+}
+
+test "four apprentices pour at once into a vat with room for three, and one keeps their dye" {
+  play(() => {
+    simulate(only: [], () => {
+      game = new_game()
+      game.set_up("Woad", :cool, Dye { blue: 210 })
+      pourers = ["Ann", "Bo", "Cy", "Di"].map(name => game.apprentice(name))
+      pouring = Server.vats.top_up(game.id, game.vat("Woad").id, Dye { blue: 30 })
+      replies = tasks.map_index(pourers.size, i => pourers[i].post_call(pouring))
+      expect replies.count(reply => reply.contains("That would overflow Woad")) == 1
+      expect game.vat("Woad").bath == Dye { blue: 300 }
+
+      left = pourers.map(it => it.send(Server.workshops.summary(game.id)).supplies?.dye.blue else 0)
+      expect left.sorted() == [90, 90, 90, 120]
+    })
+  })
+}
+
+test "nobody tops up a vat in a workshop that they haven't joined" with test_tabs {
+  play(() => {
+    (game, ann) = (new_game(), joined("Ann"))
+    game.set_up("Woad", :cool, Dye {})
+    for outsider in [copy ann, copy game.fay] {
+      expect not game.floor(outsider).is_visible("Top up Woad")
+      expect game.top_up(outsider, "Woad", Dye { red: 1 }) fails e and e.kind is :forbidden
+    }
+
+    other_id = game.fay.send(Server.workshops.open("Tuesday", Allowance {}))
+    ann.send(Server.workshops.join(other_id))
+    expect ann.send(Server.vats.top_up(other_id, game.vat("Woad").id, Dye { red: 1 })) fails e
+      and e.kind is :not_found
   })
 }

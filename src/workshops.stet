@@ -1,11 +1,14 @@
 // The workshops themselves, apart from what is in them.
+import calls
 import server/backend { Tx, User }
+import ../share/dye { Dye }
+import ../share/limits { Allowance, max_apprentices }
 import ./access { Seat }
 import ./account
-import ./rows { Title, Workshop }
+import ./rows { Apprentice, Title, Workshop }
 import ./state { State }
 
-pub data Listing { key id: Text, name: Text, foreman: Text, opened_at: Moment }
+pub data Listing { key id: Text, name: Text, foreman: Text, opened_at: Moment, apprentices: Int }
 
 export query list(user: User, db: State) -> List<Listing> {
   access.workshops(db, user).reversed().map(((id, workshop)) => Listing {
@@ -13,11 +16,22 @@ export query list(user: User, db: State) -> List<Listing> {
     name: workshop.name,
     foreman: account.name_of(db, workshop.foreman_id),
     opened_at: workshop.opened_at,
+    apprentices: db.apprentices.count_under(id),
   })
 }
 
+// What an apprentice has left of their allowance.
+pub data Supplies { dye: Dye }
+
 // What every screen of a workshop shows at its top.
-pub data Summary { id: Text, name: Text, foreman: Text, seat: Seat }
+pub data Summary {
+  id: Text,
+  name: Text,
+  foreman: Text,
+  seat: Seat,
+  allowance: Allowance,
+  supplies: Supplies?,
+}
 
 export query summary(user: User, db: State, id: Text) -> Summary {
   workshop = access.workshop(db, user, id)
@@ -26,13 +40,27 @@ export query summary(user: User, db: State, id: Text) -> Summary {
     name: workshop.name,
     foreman: account.name_of(db, workshop.foreman_id),
     seat: access.seat(db, user, id),
+    allowance: workshop.allowance,
+    supplies: access.own_record(db, user, id)
+      .map(record => Supplies { dye: record.dye_left(workshop.allowance) }),
   }
 }
 
 // Returns the new workshop's id.
-export mutation open(edit db: State, edit tx: Tx, name: Title) -> Text {
+export mutation open(edit db: State, edit tx: Tx, name: Title, allowance: Allowance) -> Text {
   access.check_may_open(tx)
   id = tx.new_id()
-  db.workshops.insert(id, Workshop { name, foreman_id: tx.user_id, opened_at: tx.now })
+  db.workshops.insert(id, Workshop { name, foreman_id: tx.user_id, opened_at: tx.now, allowance })
   id
+}
+
+// Joining again changes nothing, so it can't renew an allowance.
+export mutation join(edit db: State, edit tx: Tx, id: Text) {
+  access.check_may_join(db, tx, id)
+  if db.apprentices.has((id, tx.user_id)) { return }
+  if db.apprentices.count_under(id) >= max_apprentices {
+    fail calls.invalid("This workshop is full. It has room for {max_apprentices} apprentices.")
+  }
+
+  db.apprentices.insert((id, tx.user_id), Apprentice {})
 }

@@ -1,8 +1,9 @@
 import test_tabs { css, open_tab, wait }
 import server/scenarios { anonymous }
-import ./account { join_by_form, joined }
+import ./account { join_by_form, joined, signed_in }
 import ./main { play }
 import ./people { invited }
+import ./scenes { new_game, supplies_on }
 
 test "a foreman opens workshops, and an apprentice sees the newest first"
     with scenarios, test_tabs {
@@ -28,7 +29,43 @@ test "an apprentice can't open a workshop, and a visitor sees none" with scenari
   play(() => {
     ann = joined("ann")
     expect not ann.open_tab("/").is_visible("Open a workshop")
-    expect ann.send(Server.workshops.open("Mine")) fails e and e.kind is :forbidden
+    expect ann.send(Server.workshops.open("Mine", Allowance {})) fails e and e.kind is :forbidden
     expect anonymous().send(Server.workshops.list()) fails e and e.kind is :signed_out
+  })
+}
+
+test "someone who joins gets the allowance that the foreman chose" with scenarios, test_tabs {
+  play(() => {
+    office = invited("Fay", :foreman).0.open_tab("/")
+    office.click("Open a workshop")
+    office.type("Name", "Monday")
+    office.type("Units of each color", "75")
+    office.click("Open the doors")
+    expect not office.is_visible("Join this workshop")
+
+    tab = joined("Ann").open_tab("/")
+    tab.click("Monday")
+    tab.click("Join this workshop")
+    expect supplies_on(tab) == ["75", "75", "75"]
+    tab.click("Workshops")
+    expect tab.is_visible("1 apprentice")
+  })
+}
+
+test "whoever runs a workshop can't join it, but another foreman can" with scenarios {
+  play(() => {
+    game = new_game()
+    joining = Server.workshops.join(game.id)
+    for runner in [copy game.fay, signed_in("admin")] {
+      expect runner.send(joining) fails e and e.message.contains("can't play in it")
+    }
+
+    invited("Gus", :foreman).0.send(joining)
+  })
+}
+
+test "an address that names no workshop says so" with scenarios, test_tabs {
+  play(() => {
+    expect joined("Ann").open_tab("/workshops/gone").is_visible("There's no such workshop.")
   })
 }

@@ -5,6 +5,7 @@ import ../../src/workshops
 import ./layout { Shell }
 import ./order_board { OrderBoard }
 import ./vat_row { VatRow }
+import ./workshop_header { WorkshopHeader }
 
 view FloorScreen(id: Text) at "/workshops/{id}" in Shell {
   live workshop = await Server.workshops.summary(id)
@@ -12,9 +13,7 @@ view FloorScreen(id: Text) at "/workshops/{id}" in Shell {
   live all_orders = await Server.orders.list(id)
 
   <title>{@workshop.name}</title>
-  <header>
-    <hgroup><h1>{@workshop.name}</h1><p>"Run by {@workshop.foreman}"</p></hgroup>
-  </header>
+  <WorkshopHeader workshop={@workshop}/>
   <VatRow workshop={@workshop} vats={@all_vats}/>
   <OrderBoard workshop={@workshop} orders={@all_orders}/>
 }

@@ -2,8 +2,10 @@
 import icons { Icon }
 import router
 import widgets/relative_time { RelativeTime }
+import ../../share/limits { Allowance }
 import ../../src/account
 import ../../src/workshops { Listing }
+import ./allowance_fields { AllowanceFields }
 import ./layout { Field, FormButtons, FormDialog, Shell }
 
 view HomeScreen() at "/" in Shell {
@@ -38,6 +40,7 @@ view HomeScreen() at "/" in Shell {
 view WorkshopCard(listing: Listing) {
   <li class="card stack">
     <h2><a href="/workshops/{listing.id}">{listing.name}</a></h2>
+    <p>{listing.apprentices.with_noun("apprentice", "apprentices")}</p>
     <small class="muted">
       "Opened by {listing.foreman}, "
       <RelativeTime at={listing.opened_at} is_past={true}/>
@@ -54,6 +57,7 @@ view OpenWorkshop(on.close) {
       }
     >
       <Field label="Name" name="name" placeholder="Monday's class" required autofocus/>
+      <AllowanceFields allowance={Allowance {}}/>
       <FormButtons submit="Open the doors" on.cancel={on.close()}/>
     </form>
   </FormDialog>

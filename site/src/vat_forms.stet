@@ -2,10 +2,10 @@
 import editing { Draft }
 import ../../share/dye { Dye, Heat }
 import ../../share/limits { vat_capacity }
-import ../../src/vats { NewVat }
+import ../../src/vats { NewVat, ShownVat }
 import ./dye_fields { DyeFields }
 import ./layout { Field, FormButtons, FormDialog }
-import ./vat_views { Tub, describe_heat }
+import ./vat_views { DyeBars, Tub, describe_heat }
 
 pub view SetUpVat(workshop_id: Text, on.close) {
   var draft = Draft<NewVat>.blank()
@@ -31,6 +31,34 @@ pub view SetUpVat(workshop_id: Text, on.close) {
       </label>
       <DyeFields legend="Its first bath" dye={edit @draft.bath} most={vat_capacity}/>
       <FormButtons submit="Fill the vat" on.cancel={on.close()}/>
+    </form>
+  </FormDialog>
+}
+
+// `left` is what remains of the apprentice's allowance.
+pub view TopUp(workshop_id: Text, vat: ShownVat, left: Dye, on.close) {
+  var draft = Draft<Dye>.blank()
+  live most = left.limited_to(vat_capacity.minus(vat.bath))
+  live mixed = vat.bath.plus((@draft.value() else Dye {}).limited_to(@most))
+
+  <FormDialog title="Top up {vat.name}" on.close={on.close()}>
+    <form
+      edits={edit @draft}
+      key={vat.id}
+      on.submit={
+        _ = await Server.vats.top_up(workshop_id, vat.id, form)
+        on.close()
+      }
+    >
+      <div class="side-by-side preview">
+        <Tub bath={@mixed} heat={vat.heat}/>
+        <div><small class="muted">"The bath afterward"</small><DyeBars dye={@mixed}/></div>
+      </div>
+      <DyeFields legend="Pour in" dye={edit @draft} most={@most}/>
+      <small class="muted">
+        "You have {left.in_words()} left. Once it's in, anyone can draw it."
+      </small>
+      <FormButtons submit="Pour it in" on.cancel={on.close()}/>
     </form>
   </FormDialog>
 }

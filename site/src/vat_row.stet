@@ -3,7 +3,7 @@ import icons { Icon }
 import ../../share/limits { max_vats }
 import ../../src/vats { ShownVat }
 import ../../src/workshops { Summary }
-import ./vat_forms { SetUpVat }
+import ./vat_forms { SetUpVat, TopUp }
 import ./vat_views { DyeBars, HeatBadge, Tub, describe_heat }
 
 pub view VatRow(workshop: Summary, vats: List<ShownVat>) {
@@ -18,7 +18,7 @@ pub view VatRow(workshop: Summary, vats: List<ShownVat>) {
     </header>
     if vats.is_empty() { <p class="empty">"No vat has been set up yet."</p> }
     <ul class="cards vats">
-      for vat in vats { <VatCard vat={vat}/> }
+      for vat in vats { <VatCard workshop={workshop} vat={vat}/> }
     </ul>
     if @is_setting_up {
       <SetUpVat workshop_id={workshop.id} on.close={@is_setting_up = false}/>
@@ -26,7 +26,9 @@ pub view VatRow(workshop: Summary, vats: List<ShownVat>) {
   </section>
 }
 
-view VatCard(vat: ShownVat) {
+view VatCard(workshop: Summary, vat: ShownVat) {
+  var is_pouring = false
+
   <li class="card stack vat" aria-label={vat.name}>
     <Tub bath={vat.bath} heat={vat.heat}/>
     <div>
@@ -34,5 +36,19 @@ view VatCard(vat: ShownVat) {
       <small class="muted">{describe_heat(vat.heat)}</small>
     </div>
     <DyeBars dye={vat.bath}/>
+    if workshop.supplies is some(supplies) {
+      <button class="small" aria-label="Top up {vat.name}" on.click={@is_pouring = true}>
+        <Icon name={icons.droplet}/>
+        "Top up"
+      </button>
+      if @is_pouring {
+        <TopUp
+          workshop_id={workshop.id}
+          vat={vat}
+          left={supplies.dye}
+          on.close={@is_pouring = false}
+        />
+      }
+    }
   </li>
 }

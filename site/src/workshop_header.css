@@ -1,0 +1,4 @@
+.supplies { display: flex; flex-wrap: wrap; gap: 0.5rem 1.1rem; margin: 0 }
+.supplies > div { padding-inline-start: 0.55rem; border-inline-start: 4px solid var(--dye, var(--border)) }
+.supplies dt { font-size: 0.75rem; font-weight: normal; color: var(--muted-foreground) }
+.supplies dd { margin: 0; font-size: 1.2rem; font-weight: 600; line-height: 1.2; text-align: start }
