@@ -3,7 +3,7 @@
 import calls
 import server/backend { Tx, User }
 import ./roles { Role }
-import ./rows { Apprentice, Order, Vat, Workshop }
+import ./rows { Apprentice, Cloth, Order, Vat, Workshop }
 import ./state { State }
 
 // What someone is in one workshop.
@@ -37,6 +37,15 @@ pub fn vats(db: State, _user: User, workshop_id: Str) -> List<(Text, Vat)> {
 
 pub fn orders(db: State, _user: User, workshop_id: Str) -> List<(Text, Order)> {
   db.orders.all().under(workshop_id).map(row => (row.key().1, row.value()))
+}
+
+pub fn cloths(db: State, _user: User, workshop_id: Str) -> List<(Text, Cloth)> {
+  db.cloths.all().under(workshop_id).map(row => (row.key().1, row.value()))
+}
+
+pub fn own_cloths(db: State, user: User, workshop_id: Str) -> List<(Text, Cloth)> {
+  theirs = db.cloths.all_with_key(it => it.owner, (workshop_id, user.id))
+  theirs.map(row => (row.key().1, row.value()))
 }
 
 // Returns none if the user hasn't joined.

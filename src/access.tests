@@ -21,6 +21,8 @@ test "each route keeps users apart" with scenarios {
     :shared("/_calls/orders/list"),
     :shared("/_calls/vats/top_up"),
     :shared("/_calls/workshops/join"),
+    :shared("/_calls/cloths/all"),
+    :shared("/_calls/cloths/start"),
     :shared("/_calls/workshops/list"),
   ])
 }
@@ -75,4 +77,5 @@ fn play_in_workshop(name: Str, foreman: TestClient, apprentice: TestClient) {
   game.post(name, Dye { red: 50 })
   apprentice.send(Server.workshops.join(game.id))
   game.top_up(apprentice, name, Dye { blue: 1 })
+  _ = game.start(apprentice, name)
 }

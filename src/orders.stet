@@ -28,6 +28,13 @@ fn status_of(_db: State, _id: Str, order: Order) -> OrderStatus {
   if order.is_withdrawn { :withdrawn } else { :wanted }
 }
 
+pub fn check_is_wanted(db: State, id: Str, order: Order) {
+  match status_of(db, id, order) {
+    :wanted => {}
+    :withdrawn => fail calls.invalid("The order for {order.name} has been withdrawn.")
+  }
+}
+
 pub fn shown(db: State, id: Str, order: Order) -> ShownOrder {
   ShownOrder {
     id,

@@ -1,4 +1,5 @@
 // The rows that the server saves. The page gets types of its own.
+import server/store
 import ../share/dye { Dye, Heat }
 import ../share/limits { Allowance, vat_capacity }
 import ../share/shade { Shade }
@@ -43,4 +44,23 @@ pub data Order {
   wanted: ClothsWanted,
   pay: Coins,
   is_withdrawn: Bool = false,
+}
+
+pub type Stage = in_hand | accepted | scrapped
+
+// `number` counts its owner's cloths in the workshop, from 1.
+pub data Cloth {
+  owner_id: Text,
+  number: Int,
+  order_id: Text,
+  dye: Dye = Dye {},
+  stage: Stage = :in_hand,
+}
+
+pub data ClothIndexes {
+  owner: store.Index<(Text, Text)>,  // by workshop and apprentice
+}
+
+pub ClothIndexes is store.Indexes<(Text, Text), Cloth> {
+  fn add_keys(edit self, key: (Text, Text), cloth: Cloth) { @owner.add((key.0, cloth.owner_id)) }
 }

@@ -59,16 +59,43 @@ pub fn allowances_are_own(before: State, after: State, tx: Tx) -> Bool {
 
 // An allowance could be broken by spending more, or by lowering it.
 pub fn allowances_are_kept(before: State, after: State) -> Bool {
-  is_within = after.apprentices.all_changes(before.apprentices, (key, _, now) => {
+  dye_is_within = after.apprentices.all_changes(before.apprentices, (key, _, now) => {
     apprentice = now else return true
     workshop = after.workshops.get(key.0) else return false
     apprentice.poured.fits_in(Dye.of_each(workshop.allowance.dye))
   })
 
-  is_within and after.workshops.all_changes(before.workshops, (_, was, now) => {
+  cloth_is_within = after.cloths.all_changes(before.cloths, (key, was, now) => {
+    if was is not none { return true }
+    cloth = now else return true
+    workshop = after.workshops.get(key.0) else return false
+    after.cloths_taken(key.0, cloth.owner_id) <= workshop.allowance.cloths
+  })
+
+  dye_is_within
+    and cloth_is_within
+    and after.workshops.all_changes(before.workshops, (_, was, now) => {
+      earlier = was else return true
+      later = now else return false
+      earlier.allowance.dye <= later.allowance.dye
+        and earlier.allowance.cloths <= later.allowance.cloths
+    })
+}
+
+pub fn cloths_are_own(before: State, after: State, tx: Tx) -> Bool {
+  after.cloths.all_changes(before.cloths, (key, was, now) => {
+    cloth = now else return false
+    earlier =
+      was else return cloth.owner_id == tx.user_id and before.apprentices.has((key.0, tx.user_id))
+    earlier.owner_id == tx.user_id and cloth.owner_id == tx.user_id
+  })
+}
+
+pub fn cloths_never_lighten(before: State, after: State) -> Bool {
+  after.cloths.all_changes(before.cloths, (_, was, now) => {
     earlier = was else return true
     later = now else return false
-    earlier.allowance.dye <= later.allowance.dye
+    earlier.dye.fits_in(later.dye)
   })
 }
 
@@ -82,5 +109,6 @@ fn is_conserved(before: State, after: State, color: Color) -> Bool {
   stocked = after.workshops.total_change(before.workshops, it => it.stocked.units(color))
   poured = after.apprentices.total_change(before.apprentices, it => it.poured.units(color))
   in_vats = after.vats.total_change(before.vats, it => it.bath.units(color))
-  stocked + poured == in_vats
+  in_cloth = after.cloths.total_change(before.cloths, it => it.dye.units(color))
+  stocked + poured == in_vats + in_cloth
 }

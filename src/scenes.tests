@@ -5,6 +5,7 @@ import ../share/dye { Dye, Heat }
 import ../share/limits { Allowance }
 import ../share/shade { Shade }
 import ./account { joined }
+import ./cloths { ShownCloth }
 import ./orders { NewOrder, ShownOrder }
 import ./people { invited }
 import ./vats { NewVat, ShownVat }
@@ -49,10 +50,19 @@ pub fn Game.order(self, name: Str) -> ShownOrder {
   @fay.send(Server.orders.list(@id)).last_where(it => it.name == name) else panic("no such order")
 }
 
+// Takes a new cloth for an order, and returns its id.
+pub fn Game.start(self, person: TestClient, order: Str) -> Text {
+  person.send(Server.cloths.start(@id, @order(order).id))
+}
+
+pub fn Game.cloth(self, id: Str) -> ShownCloth {
+  @fay.send(Server.cloths.all(@id)).first_where(cloth => cloth.id == id) else panic("no such cloth")
+}
+
 // The red, yellow and blue that the floor shows in a vat.
 pub fn bath_on(tab: BrowserTab, vat: Str) -> List<Text> {
   tab.texts(css(".vat[aria-label='{vat}'] .number"))
 }
 
-// The red, yellow and blue that the page says are left of someone's allowance.
+// The red, yellow, blue and cloths that the page says are left of someone's allowance.
 pub fn supplies_on(tab: BrowserTab) -> List<Text> { tab.texts(css(".supplies .number")) }

@@ -4,7 +4,7 @@ import server/members
 import server/saved_state
 import server/store
 import ./roles { Role }
-import ./rows { Apprentice, Order, Vat, Workshop }
+import ./rows { Apprentice, Cloth, ClothIndexes, Order, Vat, Workshop }
 import ./rules
 
 // A form shows the message that follows each `where`.
@@ -21,9 +21,14 @@ pub type State {
   pub vats: store.Table<(Text, Text), Vat> = store.Table(),
   pub orders: store.Table<(Text, Text), Order> = store.Table(),
   pub apprentices: store.Table<(Text, Text), Apprentice> = store.Table(),
+  pub cloths: store.Table<(Text, Text), Cloth, store.InMemory, ClothIndexes> = store.Table(),
 }
 
 pub State is store.Tables
+
+pub fn State.cloths_taken(self, workshop_id: Str, user_id: Str) -> Int {
+  @cloths.count_by(it => it.owner, (workshop_id, user_id))
+}
 
 pub const database = saved_state.Database<State>.new()
 
@@ -47,7 +52,7 @@ pub State is saved_state.Stored {
   // nothing is saved. Each `proved require` has the prover show that no mutation can break it.
   fn rules(before: State, after: State, edit tx: saved_state.Tx) {
     // A new table won't compile until it's listed here, so that it can't be left without a rule.
-    State { names: _, workshops: _, vats: _, orders: _, apprentices: _ } = after
+    State { names: _, workshops: _, vats: _, orders: _, apprentices: _, cloths: _ } = after
 
     tx.guard_rule(
       "only a foreman can set someone else's name",
@@ -87,6 +92,14 @@ pub State is saved_state.Stored {
       rules.allowances_are_kept(before, after),
     )
     proved require kept_limit
+
+    kept_cloths =
+      tx.keeps_rule("only its owner touches a cloth", rules.cloths_are_own(before, after, tx))
+    proved require kept_cloths
+
+    kept_darkening =
+      tx.keeps_rule("a cloth never gets lighter", rules.cloths_never_lighten(before, after))
+    proved require kept_darkening
   }
 
   // These hold for all the rows, so a new release also tests them on the data that it starts with.

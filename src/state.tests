@@ -113,3 +113,49 @@ test "nobody uses more than their allowance" {
   expect broken_by("fay", db => db.workshops.put("w", lowered))
     .contains("more than their allowance")
 }
+
+const cloth_key: (Text, Text) = ("w", "cloth")
+
+fn cloth_of(owner_id: Str, red: Int = 0) -> Cloth {
+  Cloth { owner_id, number: 1, order_id: "rose", dye: Dye { red } }
+}
+
+// The sample, after Ann's cloth has drawn this much red from the vat.
+fn after_dip(red: Int) -> State {
+  var db = sample_state()
+  dip(edit db, red)
+  db
+}
+
+// Leaves Ann's cloth with this much of the red, and the vat with the rest.
+fn dip(edit db: State, red: Int) {
+  vat = db.vats.get(madder_key) else panic("the sample has it")
+  db.vats.put(madder_key, vat.with_bath(Dye { red: 50 - red }, "ann"))
+  db.cloths.put(cloth_key, cloth_of("ann", red))
+}
+
+test "only its owner touches a cloth" {
+  expect broken_by("ann", after_dip(10), db => dip(edit db, 15)) == ""
+  expect broken_by(each("bo", "fay"), after_dip(10), db => dip(edit db, 15)).contains("its owner")
+  stolen = cloth_of("bo", 10)
+  expect broken_by("bo", after_dip(10), db => db.cloths.put(cloth_key, stolen))
+    .contains("its owner")
+  expect broken_by("cy", db => db.cloths.put(cloth_key, cloth_of("cy"))).contains("its owner")
+}
+
+test "a cloth never gets lighter, even if the dye goes back into the vat" {
+  expect broken_by("ann", after_dip(10), db => dip(edit db, 9)).contains("never gets lighter")
+}
+
+test "a cloth gets no dye from nowhere" {
+  expect broken_by("ann", db => db.cloths.put(cloth_key, cloth_of("ann", 1))).contains("no dye is")
+}
+
+fn take_cloths(edit db: State, count: Int) {
+  for number in 1..=count { db.cloths.put(("w", "{number}"), cloth_of("bo")) }
+}
+
+test "nobody takes more cloth than their allowance" {
+  expect broken_by("bo", db => take_cloths(edit db, 6)) == ""
+  expect broken_by("bo", db => take_cloths(edit db, 7)).contains("more than their allowance")
+}

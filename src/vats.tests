@@ -80,7 +80,8 @@ test "a top-up moves dye from one apprentice's allowance into the vat, once" wit
 
     wait(45s)
     expect bath_on(bo, "Madder") == ["130", "0", "5"]
-    expect supplies_on(ann) == ["90", "120", "115"] and supplies_on(bo) == ["120", "120", "120"]
+    expect supplies_on(ann) == ["90", "120", "115", "6"]
+      and supplies_on(bo) == ["120", "120", "120", "6"]
   })
 }
 

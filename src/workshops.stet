@@ -21,7 +21,7 @@ export query list(user: User, db: State) -> List<Listing> {
 }
 
 // What an apprentice has left of their allowance.
-pub data Supplies { dye: Dye }
+pub data Supplies { dye: Dye, cloths: Int }
 
 // What every screen of a workshop shows at its top.
 pub data Summary {
@@ -41,8 +41,10 @@ export query summary(user: User, db: State, id: Text) -> Summary {
     foreman: account.name_of(db, workshop.foreman_id),
     seat: access.seat(db, user, id),
     allowance: workshop.allowance,
-    supplies: access.own_record(db, user, id)
-      .map(record => Supplies { dye: record.dye_left(workshop.allowance) }),
+    supplies: access.own_record(db, user, id).map(record => Supplies {
+      dye: record.dye_left(workshop.allowance),
+      cloths: workshop.allowance.cloths - db.cloths_taken(id, user.id),
+    }),
   }
 }
 

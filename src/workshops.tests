@@ -40,13 +40,14 @@ test "someone who joins gets the allowance that the foreman chose" with scenario
     office.click("Open a workshop")
     office.type("Name", "Monday")
     office.type("Units of each color", "75")
+    office.type("Cloths", "4")
     office.click("Open the doors")
     expect not office.is_visible("Join this workshop")
 
     tab = joined("Ann").open_tab("/")
     tab.click("Monday")
     tab.click("Join this workshop")
-    expect supplies_on(tab) == ["75", "75", "75"]
+    expect supplies_on(tab) == ["75", "75", "75", "4"]
     tab.click("Workshops")
     expect tab.is_visible("1 apprentice")
   })

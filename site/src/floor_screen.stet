@@ -1,9 +1,11 @@
 // A workshop's floor, where everyone sees the vats and the orders.
+import ../../src/cloths
 import ../../src/orders
 import ../../src/vats
 import ../../src/workshops
 import ./layout { Shell }
 import ./order_board { OrderBoard }
+import ./rail { Rail }
 import ./vat_row { VatRow }
 import ./workshop_header { WorkshopHeader }
 
@@ -11,9 +13,11 @@ view FloorScreen(id: Text) at "/workshops/{id}" in Shell {
   live workshop = await Server.workshops.summary(id)
   live all_vats = await Server.vats.list(id)
   live all_orders = await Server.orders.list(id)
+  live my_cloths = await Server.cloths.mine(id)
 
   <title>{@workshop.name}</title>
-  <WorkshopHeader workshop={@workshop}/>
+  <WorkshopHeader workshop={@workshop} current={:floor}/>
   <VatRow workshop={@workshop} vats={@all_vats}/>
+  if @workshop.seat == :apprentice { <Rail cloths={@my_cloths}/> }
   <OrderBoard workshop={@workshop} orders={@all_orders}/>
 }

@@ -6,6 +6,7 @@ import ../../src/orders { ShownOrder }
 import ../../src/workshops { Summary }
 import ./order_form { PostOrder }
 import ./swatches { Recipe, Swatch }
+import ../../src/cloths
 
 pub view OrderBoard(workshop: Summary, orders: List<ShownOrder>) {
   live on_board = orders.filter(order => order.status != :withdrawn)
@@ -36,6 +37,8 @@ view OrderCard(workshop: Summary, order: ShownOrder) {
     }
   }
 
+  fn start() { _ = await Server.cloths.start(workshop.id, order.id) }
+
   <li class="card order" aria-label={order.name}>
     <Swatch label="Shade" dye={order.shade.target}/>
     <div class="terms">
@@ -53,6 +56,11 @@ view OrderCard(workshop: Summary, order: ShownOrder) {
             on.click={await withdraw()}
           >
             "Withdraw"
+          </button>
+        }
+        if workshop.supplies is some(supplies) and supplies.cloths > 0 {
+          <button class="small" aria-label="Take a cloth for {order.name}" on.click={await start()}>
+            "Take a cloth"
           </button>
         }
       </div>

@@ -2,7 +2,12 @@
 import ../../share/dye { Color }
 import ../../src/workshops { Summary, Supplies }
 
-pub view WorkshopHeader(workshop: Summary) {
+pub table Screen | label: Str {
+  floor          | "Floor"
+  line           | "Drying line"
+}
+
+pub view WorkshopHeader(workshop: Summary, current: Screen) {
   <header>
     <hgroup><h1>{workshop.name}</h1><p>"Run by {workshop.foreman}"</p></hgroup>
     if workshop.supplies is some(supplies) { <SuppliesLeft supplies={supplies}/> }
@@ -12,6 +17,17 @@ pub view WorkshopHeader(workshop: Summary) {
       </button>
     }
   </header>
+  <nav class="screens" aria-label="Workshop">
+    for screen in Screen.all {
+      <a href={address_of(screen, workshop.id)} aria-current={if screen == current { "page" }}>
+        {screen.label}
+      </a>
+    }
+  </nav>
+}
+
+fn address_of(screen: Screen, id: Str) -> Href {
+  if screen == :floor { "/workshops/{id}" } else { "/workshops/{id}/{screen.name}" }
 }
 
 pub view SuppliesLeft(supplies: Supplies) {
@@ -22,5 +38,6 @@ pub view SuppliesLeft(supplies: Supplies) {
         <dd class="number">"{supplies.dye.units(color)}"</dd>
       </div>
     }
+    <div><dt>"Cloths left"</dt><dd class="number">"{supplies.cloths}"</dd></div>
   </dl>
 }

@@ -1,0 +1,75 @@
+// How a cloth is shown beside its target.
+import ../../share/dye { Color, Dye }
+import ../../share/shade { Shade, Verdict }
+import ../../src/cloths { ShownCloth }
+import ./swatches { Swatch }
+
+// The pieces hang edge to edge, where a small difference is easiest to see.
+pub view BesideTarget(dye: Dye, shade: Shade, forecast: Dye? = none, ...div) {
+  <div class="pieces" ...>
+    <figure><Swatch label="Cloth" dye={dye}/><figcaption>"Cloth"</figcaption></figure>
+    if forecast is some(dipped) {
+      <figure>
+        <Swatch label="After the dip" dye={dipped}/><figcaption>"After the dip"</figcaption>
+      </figure>
+    }
+    <figure><Swatch label="Target" dye={shade.target}/><figcaption>"Target"</figcaption></figure>
+  </div>
+}
+
+// For each color, a bar that has to end inside a marked window.
+pub view Gauges(dye: Dye, shade: Shade, forecast: Dye? = none) {
+  // The colors share a scale, which leaves room to show a bar that has gone too far.
+  live scale = (Color.all.map(color => shade.most(color)).max() else 0) + 10
+
+  <dl class="gauges">
+    for color in Color.all {
+      (least, most) =
+        (percent_of(shade.least(color), @scale), percent_of(shade.most(color), @scale))
+      <div class="{color.name}">
+        <dt>{color.label}</dt>
+        <dd class="track" aria-hidden="true">
+          if forecast is some(dipped) {
+            <span class="forecast" style.width="{percent_of(dipped.units(color), @scale)}%"></span>
+          }
+          <span class="level" style.width="{percent_of(dye.units(color), @scale)}%"></span>
+          <span class="window" style.left="{least}%" style.width="{most - least}%"></span>
+        </dd>
+        <dd class="reading">
+          <b class={tone_of(shade.judge_color(dye, color))}>"{dye.units(color)}"</b>
+          " of {window_in_words(shade, color)}"
+        </dd>
+      </div>
+    }
+  </dl>
+}
+
+fn percent_of(units: Int, scale: Int) -> Int { min(100, 100 * units / scale) }
+
+fn window_in_words(shade: Shade, color: Color) -> Text {
+  (least, most) = (shade.least(color), shade.most(color))
+  if least == most { "{most}" } else { "{least}–{most}" }
+}
+
+pub table tone_of(verdict: Verdict) -> Literal {
+  :needs_more => "warning"
+  :matches    => "success"
+  :too_dark   => "danger"
+}
+
+pub view VerdictBadge(verdict: Verdict) {
+  <span class="badge verdict {tone_of(verdict)}">{verdict.label}</span>
+}
+
+// `children` are its buttons.
+pub view ClothCard(cloth: ShownCloth, caption: Str, children: view()) {
+  <li class="card stack cloth">
+    <div>
+      <div class="heading"><h3>{cloth.order.name}</h3><VerdictBadge verdict={cloth.verdict}/></div>
+      <small class="muted caption">{caption}</small>
+    </div>
+    <BesideTarget dye={cloth.dye} shade={cloth.order.shade}/>
+    <Gauges dye={cloth.dye} shade={cloth.order.shade}/>
+    children()
+  </li>
+}

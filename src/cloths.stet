@@ -1,0 +1,60 @@
+// An apprentice's cloths, from when they're taken until they're handed in or scrapped.
+import calls
+import server/backend { Tx, User }
+import ../share/dye { Dye }
+import ../share/shade { Verdict }
+import ./access
+import ./account
+import ./orders
+import ./orders { ShownOrder }
+import ./rows { Cloth, Stage }
+import ./state { State }
+
+pub data ShownCloth {
+  key id: Text,
+  owner: Text,
+  number: Int,
+  dye: Dye,
+  stage: Stage,
+  order: ShownOrder,
+  verdict: Verdict,
+}
+
+fn shown(db: State, workshop_id: Str, id: Str, cloth: Cloth) -> ShownCloth {
+  order = orders.find(db, workshop_id, cloth.order_id)
+  ShownCloth {
+    id,
+    owner: account.name_of(db, cloth.owner_id),
+    number: cloth.number,
+    dye: cloth.dye,
+    stage: cloth.stage,
+    order: orders.shown(db, cloth.order_id, order),
+    verdict: order.shade.judge(cloth.dye),
+  }
+}
+
+// Everyone's cloths, newest first.
+export query all(user: User, db: State, workshop_id: Text) -> List<ShownCloth> {
+  newest_first = access.cloths(db, user, workshop_id).reversed()
+  newest_first.map(((id, cloth)) => shown(db, workshop_id, id, cloth))
+}
+
+// The cloths that the caller is still working on.
+export query mine(user: User, db: State, workshop_id: Text) -> List<ShownCloth> {
+  in_hand = access.own_cloths(db, user, workshop_id).filter(((_, it)) => it.stage == :in_hand)
+  in_hand.map(((id, cloth)) => shown(db, workshop_id, id, cloth))
+}
+
+// Takes an undyed cloth for an order, and returns its id.
+export mutation start(edit db: State, edit tx: Tx, workshop_id: Text, order_id: Text) -> Text {
+  (workshop, _) = access.apprentice(db, tx, workshop_id)
+  orders.check_is_wanted(db, order_id, orders.find(db, workshop_id, order_id))
+  taken = db.cloths_taken(workshop_id, tx.user_id)
+  if taken >= workshop.allowance.cloths {
+    fail calls.invalid("You've used all the cloth in your allowance.")
+  }
+
+  id = tx.new_id()
+  db.cloths.insert((workshop_id, id), Cloth { owner_id: tx.user_id, number: taken + 1, order_id })
+  id
+}
