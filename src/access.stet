@@ -82,3 +82,14 @@ pub fn apprentice(db: State, tx: Tx, workshop_id: Str) -> (Workshop, Apprentice)
 
   (found, record)
 }
+
+pub fn cloth_in_hand(db: State, tx: Tx, workshop_id: Str, id: Str) -> Cloth {
+  _ = apprentice(db, tx, workshop_id)
+  cloth = db.cloths.get((workshop_id, id)) else fail calls.not_found("There's no such cloth.")
+  if cloth.owner_id != tx.user_id { fail calls.forbidden("That isn't your cloth.") }
+  match cloth.stage {
+    :in_hand => cloth
+    :accepted => fail calls.invalid("You've already handed that cloth in.")
+    :scrapped => fail calls.invalid("You've scrapped that cloth.")
+  }
+}

@@ -23,6 +23,7 @@ test "each route keeps users apart" with scenarios {
     :shared("/_calls/workshops/join"),
     :shared("/_calls/cloths/all"),
     :shared("/_calls/cloths/start"),
+    :shared("/_calls/dips/make"),
     :shared("/_calls/workshops/list"),
   ])
 }
@@ -77,5 +78,6 @@ fn play_in_workshop(name: Str, foreman: TestClient, apprentice: TestClient) {
   game.post(name, Dye { red: 50 })
   apprentice.send(Server.workshops.join(game.id))
   game.top_up(apprentice, name, Dye { blue: 1 })
-  _ = game.start(apprentice, name)
+  cloth = game.start(apprentice, name)
+  game.dip(apprentice, cloth, name, 5)
 }

@@ -1,5 +1,5 @@
 // An apprentice's cloths, from when they're taken until they're handed in or scrapped.
-import calls
+import calls { Seen }
 import server/backend { Tx, User }
 import ../share/dye { Dye }
 import ../share/shade { Verdict }
@@ -18,6 +18,17 @@ pub data ShownCloth {
   stage: Stage,
   order: ShownOrder,
   verdict: Verdict,
+}
+
+// What a decision about a cloth rests on. Its owner may have changed it on another device.
+pub data ClothAsSeen { id: Text, order_id: Text, dye: Dye }
+
+pub fn check_unchanged(seen: Seen<ClothAsSeen>, cloth: Cloth) {
+  current = ClothAsSeen { id: seen.value.id, order_id: cloth.order_id, dye: cloth.dye }
+  seen.check_unchanged(
+    current,
+    message: "That cloth has changed since you saw it. Take another look.",
+  )
 }
 
 fn shown(db: State, workshop_id: Str, id: Str, cloth: Cloth) -> ShownCloth {

@@ -1,11 +1,13 @@
 // What the scenes share: a workshop to play in, and short ways to act in it.
+import calls { ExportCall, Seen }
 import test_tabs { BrowserTab, css }
 import server/scenarios { TestClient }
 import ../share/dye { Dye, Heat }
 import ../share/limits { Allowance }
 import ../share/shade { Shade }
 import ./account { joined }
-import ./cloths { ShownCloth }
+import ./cloths { ClothAsSeen, ShownCloth }
+import ./dips { Dip, Outcome }
 import ./orders { NewOrder, ShownOrder }
 import ./people { invited }
 import ./vats { NewVat, ShownVat }
@@ -17,6 +19,14 @@ pub data Game { id: Text, fay: TestClient }
 pub fn new_game(allowance: Allowance = Allowance {}) -> Game {
   fay = invited("Fay", :foreman).0
   Game { id: fay.send(Server.workshops.open("Monday", allowance)), fay }
+}
+
+// A game with a hot vat of 100 red, and an order for 50 red. A dip of ten minutes matches it.
+pub fn madder_game() -> Game {
+  game = new_game()
+  game.set_up("Madder", :hot, Dye { red: 100 })
+  game.post("Rose", Dye { red: 50 })
+  game
 }
 
 pub fn Game.floor(self, person: TestClient) -> BrowserTab { person.open_tab("/workshops/{@id}") }
@@ -57,6 +67,22 @@ pub fn Game.start(self, person: TestClient, order: Str) -> Text {
 
 pub fn Game.cloth(self, id: Str) -> ShownCloth {
   @fay.send(Server.cloths.all(@id)).first_where(cloth => cloth.id == id) else panic("no such cloth")
+}
+
+pub fn Game.seen(self, id: Str) -> Seen<ClothAsSeen> {
+  cloth = @cloth(id)
+  Seen.of(ClothAsSeen { id, order_id: cloth.order.id, dye: cloth.dye })
+}
+
+// Looks at a vat, and returns the call that would dip a cloth in the bath that was seen.
+pub fn Game.plan_dip(self, cloth: Str, vat: Str, minutes: Int) -> ExportCall<Outcome> {
+  looked = @vat(vat)
+  Server.dips.make(@id, @seen(cloth), Dip { vat_id: looked.id, revision: looked.revision, minutes })
+}
+
+pub fn Game.dip(self, person: TestClient, cloth: Str, vat: Str, minutes: Int) {
+  outcome = person.send(@plan_dip(cloth, vat, minutes))
+  expect outcome is :dipped(_, _)
 }
 
 // The red, yellow and blue that the floor shows in a vat.

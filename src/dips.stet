@@ -1,0 +1,87 @@
+// Dipping a cloth, which is the only way that dye gets from a vat into one.
+import calls { Seen }
+import server/backend { Tx }
+import ../share/dye { Dye, Minutes, drawn_from }
+import ./access
+import ./cloths
+import ./cloths { ClothAsSeen }
+import ./orders
+import ./rows { Cloth, Vat }
+import ./state { State }
+import ./vats
+import ./vats { ShownVat }
+
+// `revision` is the vat's when the apprentice looked at it.
+pub data Dip { vat_id: Text, revision: Int, minutes: Minutes }
+
+// Each case has the vat as it is now. A changed vat is an answer and not a failure, so that the
+// refusal can bring the new bath with it.
+pub type Outcome = dipped(drawn: Dye, vat: ShownVat) | refused(vat: ShownVat)
+
+export mutation make(
+  edit db: State,
+  edit tx: Tx,
+  workshop_id: Text,
+  seen: Seen<ClothAsSeen>,
+  dip: Dip,
+) -> Outcome {
+  spec vat_key = (workshop_id, dip.vat_id)
+  spec cloth_key = (workshop_id, seen.value.id)
+
+  // A dip is refused just when the vat has changed. Nothing moves then, and the new bath is sent.
+  claim if succeeds {
+    (old db).vats.row(vat_key) is some(vat)
+      and (result is :refused(_)) == (vat.revision != dip.revision)
+      and if result is :refused(shown) {
+        identical(db, old db) and shown.bath == vat.bath and shown.revision == vat.revision
+      }
+  }
+
+  // Otherwise the cloth gains its share, the vat loses just that, and no other is touched.
+  claim if succeeds and result is :dipped(drawn, _) {
+    (old db).vats.row(vat_key) is some(vat)
+      and (old db).cloths.row(cloth_key) is some(cloth)
+      and db.vats.row(vat_key) is some(new_vat)
+      and db.cloths.row(cloth_key) is some(new_cloth)
+      and drawn == drawn_from(vat.bath, vat.heat, dip.minutes)
+      and has_moved(drawn, vat, new_vat, cloth, new_cloth)
+      and db.vats.differs_only_at((old db).vats, vat_key)
+      and db.cloths.differs_only_at((old db).cloths, cloth_key)
+  }
+
+  cloth_id = seen.value.id
+  in_hand = access.cloth_in_hand(db, tx, workshop_id, cloth_id)
+  cloths.check_unchanged(seen, in_hand)
+  check_is_worth_dipping(db, workshop_id, in_hand)
+
+  found = vats.find(db, workshop_id, dip.vat_id)
+  if found.revision != dip.revision { return :refused(vats.shown(db, dip.vat_id, found)) }
+
+  share = drawn_from(found.bath, found.heat, dip.minutes)
+  if share.is_empty() {
+    fail calls.invalid("That dip would draw no dye. Leave it in longer, or top up the vat.")
+  }
+
+  weakened = found.with_bath(found.bath.minus(share), tx.user_id)
+  db.vats.put((workshop_id, dip.vat_id), weakened)
+  db.cloths.put((workshop_id, cloth_id), Cloth { ..in_hand, dye: in_hand.dye.plus(share) })
+  :dipped(share, vats.shown(db, dip.vat_id, weakened))
+}
+
+spec fn has_moved(drawn: Dye, vat: Vat, new_vat: Vat, cloth: Cloth, new_cloth: Cloth) -> Bool {
+  every color: dye.Color {
+    new_vat.bath.units(color) == vat.bath.units(color) - drawn.units(color)
+      and new_cloth.dye.units(color) == cloth.dye.units(color) + drawn.units(color)
+  }
+}
+
+// The dye is everyone's, so it isn't spent on a cloth that can't be handed in.
+fn check_is_worth_dipping(db: State, workshop_id: Str, cloth: Cloth) {
+  order = orders.find(db, workshop_id, cloth.order_id)
+  orders.check_is_wanted(db, cloth.order_id, order)
+  if order.shade.judge(cloth.dye) == :too_dark {
+    fail calls.invalid(
+      "That cloth is already too dark for {order.name}, and no dip can lighten it."
+    )
+  }
+}
