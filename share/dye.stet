@@ -13,6 +13,10 @@ pub data Dye { red: Units = 0, yellow: Units = 0, blue: Units = 0 }
 
 pub fn Dye.of_each(units: Units) -> Dye { Dye { red: units, yellow: units, blue: units } }
 
+pub fn Dye.from_each(units_of: fn(Color) -> Units) -> Dye {
+  Dye { red: units_of(:red), yellow: units_of(:yellow), blue: units_of(:blue) }
+}
+
 pub fn Dye.units(self, color: Color) -> Units {
   match color {
     :red => @red
@@ -42,11 +46,7 @@ pub fn Dye.minus(self, part: Dye) -> Dye {
 }
 
 pub fn Dye.limited_to(self, limit: Dye) -> Dye {
-  Dye {
-    red: min(@red, limit.red),
-    yellow: min(@yellow, limit.yellow),
-    blue: min(@blue, limit.blue),
-  }
+  Dye.from_each(color => min(@units(color), limit.units(color)))
 }
 
 // As in "12 red and 3 blue".

@@ -18,6 +18,16 @@ pub table Verdict | label: Str {
 pub fn Shade.least(self, color: Color) -> Int { max(0, @target.units(color) - @tolerance) }
 pub fn Shade.most(self, color: Color) -> Int { @target.units(color) + @tolerance }
 
+// The least dye that would bring each color up into the tolerance.
+pub fn Shade.lacking(self, cloth: Dye) -> Dye {
+  Dye.from_each(color => max(0, @least(color) - cloth.units(color)))
+}
+
+// How far each color is past the tolerance.
+pub fn Shade.excess(self, cloth: Dye) -> Dye {
+  Dye.from_each(color => max(0, cloth.units(color) - @most(color)))
+}
+
 pub fn Shade.judge_color(self, cloth: Dye, color: Color) -> Verdict {
   if cloth.units(color) > @most(color) { return :too_dark }
   if cloth.units(color) < @least(color) { :needs_more } else { :matches }

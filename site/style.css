@@ -27,6 +27,8 @@
 .heading { display: flex; align-items: baseline; justify-content: space-between; gap: 0.5rem }
 .heading > .badge { flex: none }
 
+.advice { font-size: 0.875rem }
+
 .workshops > li { position: relative }
 .workshops > li:hover { border-color: var(--primary) }
 .workshops h2 a { color: inherit; text-decoration: none }

@@ -24,6 +24,12 @@ fn find_workshop(db: State, id: Str) -> Workshop {
   db.workshops.get(id) else fail calls.not_found("There's no such workshop.")
 }
 
+fn find_cloth_of(db: State, owner_id: Str, workshop_id: Str, id: Str) -> Cloth {
+  cloth = db.cloths.get((workshop_id, id)) else fail calls.not_found("There's no such cloth.")
+  if cloth.owner_id != owner_id { fail calls.forbidden("That isn't your cloth.") }
+  cloth
+}
+
 // ## Watching
 // Everyone who is signed in may watch every workshop. Rows come with their ids, oldest first.
 
@@ -46,6 +52,10 @@ pub fn cloths(db: State, _user: User, workshop_id: Str) -> List<(Text, Cloth)> {
 pub fn own_cloths(db: State, user: User, workshop_id: Str) -> List<(Text, Cloth)> {
   theirs = db.cloths.all_with_key(it => it.owner, (workshop_id, user.id))
   theirs.map(row => (row.key().1, row.value()))
+}
+
+pub fn own_cloth(db: State, user: User, workshop_id: Str, id: Str) -> Cloth {
+  find_cloth_of(db, user.id, workshop_id, id)
 }
 
 // Returns none if the user hasn't joined.
@@ -85,8 +95,7 @@ pub fn apprentice(db: State, tx: Tx, workshop_id: Str) -> (Workshop, Apprentice)
 
 pub fn cloth_in_hand(db: State, tx: Tx, workshop_id: Str, id: Str) -> Cloth {
   _ = apprentice(db, tx, workshop_id)
-  cloth = db.cloths.get((workshop_id, id)) else fail calls.not_found("There's no such cloth.")
-  if cloth.owner_id != tx.user_id { fail calls.forbidden("That isn't your cloth.") }
+  cloth = find_cloth_of(db, tx.user_id, workshop_id, id)
   match cloth.stage {
     :in_hand => cloth
     :accepted => fail calls.invalid("You've already handed that cloth in.")

@@ -56,6 +56,10 @@ export query mine(user: User, db: State, workshop_id: Text) -> List<ShownCloth> 
   in_hand.map(((id, cloth)) => shown(db, workshop_id, id, cloth))
 }
 
+export query one(user: User, db: State, workshop_id: Text, id: Text) -> ShownCloth {
+  shown(db, workshop_id, id, access.own_cloth(db, user, workshop_id, id))
+}
+
 // Takes an undyed cloth for an order, and returns its id.
 export mutation start(edit db: State, edit tx: Tx, workshop_id: Text, order_id: Text) -> Text {
   (workshop, _) = access.apprentice(db, tx, workshop_id)

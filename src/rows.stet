@@ -13,6 +13,7 @@ pub data Workshop {
   foreman_id: Text,
   opened_at: Moment,
   allowance: Allowance,
+  shows_forecast: Bool = true,
   stocked: Dye = Dye {},  // all that the foreman has put into its vats
 }
 

@@ -31,6 +31,10 @@ pub fn madder_game() -> Game {
 
 pub fn Game.floor(self, person: TestClient) -> BrowserTab { person.open_tab("/workshops/{@id}") }
 
+pub fn Game.bench(self, person: TestClient, cloth: Str) -> BrowserTab {
+  person.open_tab("/workshops/{@id}/cloths/{cloth}")
+}
+
 pub fn Game.set_up(self, name: Str, heat: Heat, bath: Dye) {
   @fay.send(Server.vats.set_up(@id, NewVat { name, heat, bath }))
 }

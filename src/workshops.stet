@@ -30,6 +30,7 @@ pub data Summary {
   foreman: Text,
   seat: Seat,
   allowance: Allowance,
+  shows_forecast: Bool,
   supplies: Supplies?,
 }
 
@@ -41,6 +42,7 @@ export query summary(user: User, db: State, id: Text) -> Summary {
     foreman: account.name_of(db, workshop.foreman_id),
     seat: access.seat(db, user, id),
     allowance: workshop.allowance,
+    shows_forecast: workshop.shows_forecast,
     supplies: access.own_record(db, user, id).map(record => Supplies {
       dye: record.dye_left(workshop.allowance),
       cloths: workshop.allowance.cloths - db.cloths_taken(id, user.id),
@@ -49,10 +51,17 @@ export query summary(user: User, db: State, id: Text) -> Summary {
 }
 
 // Returns the new workshop's id.
-export mutation open(edit db: State, edit tx: Tx, name: Title, allowance: Allowance) -> Text {
+export mutation open(
+  edit db: State,
+  edit tx: Tx,
+  name: Title,
+  allowance: Allowance,
+  shows_forecast: Bool = true,
+) -> Text {
   access.check_may_open(tx)
   id = tx.new_id()
-  db.workshops.insert(id, Workshop { name, foreman_id: tx.user_id, opened_at: tx.now, allowance })
+  workshop = Workshop { name, foreman_id: tx.user_id, opened_at: tx.now, allowance, shows_forecast }
+  db.workshops.insert(id, workshop)
   id
 }
 

@@ -3,6 +3,7 @@ import calls { CallError }
 import site
 import ./layout { Layout }
 import ./account_screen
+import ./bench_screen
 import ./floor_screen
 import ./home_screen
 import ./line_screen

@@ -1,7 +1,8 @@
 // How a cloth is shown beside its target.
+import calls { Seen }
 import ../../share/dye { Color, Dye }
 import ../../share/shade { Shade, Verdict }
-import ../../src/cloths { ShownCloth }
+import ../../src/cloths { ClothAsSeen, ShownCloth }
 import ./swatches { Swatch }
 
 // The pieces hang edge to edge, where a small difference is easiest to see.
@@ -72,4 +73,23 @@ pub view ClothCard(cloth: ShownCloth, caption: Str, children: view()) {
     <Gauges dye={cloth.dye} shade={cloth.order.shade}/>
     children()
   </li>
+}
+
+pub fn as_seen(cloth: ShownCloth) -> Seen<ClothAsSeen> {
+  Seen.of(ClothAsSeen { id: cloth.id, order_id: cloth.order.id, dye: cloth.dye })
+}
+
+pub fn can_be_dipped(cloth: ShownCloth) -> Bool {
+  cloth.stage == :in_hand and cloth.order.status == :wanted and cloth.verdict != :too_dark
+}
+
+// What stands between a cloth and its order.
+pub fn advice_for(cloth: ShownCloth) -> Text {
+  if cloth.order.status == :withdrawn { return "Its order has been withdrawn." }
+  shade = cloth.order.shade
+  match cloth.verdict {
+    :matches => "Every color is within the tolerance."
+    :needs_more => "It needs at least {shade.lacking(cloth.dye).in_words()} more."
+    :too_dark => "It has {shade.excess(cloth.dye).in_words()} too much, and no dip can lighten it."
+  }
 }

@@ -18,6 +18,6 @@ view FloorScreen(id: Text) at "/workshops/{id}" in Shell {
   <title>{@workshop.name}</title>
   <WorkshopHeader workshop={@workshop} current={:floor}/>
   <VatRow workshop={@workshop} vats={@all_vats}/>
-  if @workshop.seat == :apprentice { <Rail cloths={@my_cloths}/> }
+  if @workshop.seat == :apprentice { <Rail workshop={@workshop} cloths={@my_cloths}/> }
   <OrderBoard workshop={@workshop} orders={@all_orders}/>
 }

@@ -58,6 +58,11 @@ view OpenWorkshop(on.close) {
     >
       <Field label="Name" name="name" placeholder="Monday's class" required autofocus/>
       <AllowanceFields allowance={Allowance {}}/>
+      <label>
+        <input type="checkbox" name="shows_forecast" checked/>
+        "Forecast each dip"
+        <small>"Without this, apprentices work out for themselves what a dip will do."</small>
+      </label>
       <FormButtons submit="Open the doors" on.cancel={on.close()}/>
     </form>
   </FormDialog>

@@ -1,5 +1,6 @@
 // The board where a workshop's orders are posted.
 import icons { Icon }
+import router
 import widgets/dialog
 import ../../share/limits { max_orders }
 import ../../src/orders { ShownOrder }
@@ -37,7 +38,10 @@ view OrderCard(workshop: Summary, order: ShownOrder) {
     }
   }
 
-  fn start() { _ = await Server.cloths.start(workshop.id, order.id) }
+  fn start() {
+    cloth_id = await Server.cloths.start(workshop.id, order.id)
+    router.push("/workshops/{workshop.id}/cloths/{cloth_id}")
+  }
 
   <li class="card order" aria-label={order.name}>
     <Swatch label="Shade" dye={order.shade.target}/>

@@ -1,8 +1,9 @@
 // The cloths that an apprentice is working on.
 import ../../src/cloths { ShownCloth }
-import ./cloth_views { ClothCard }
+import ../../src/workshops { Summary }
+import ./cloth_views { ClothCard, advice_for }
 
-pub view Rail(cloths: List<ShownCloth>) {
+pub view Rail(workshop: Summary, cloths: List<ShownCloth>) {
   <section aria-label="Your cloths">
     <header><h2>"Your cloths"</h2></header>
     if cloths.is_empty() {
@@ -10,7 +11,16 @@ pub view Rail(cloths: List<ShownCloth>) {
     }
     <ul class="cards">
       for cloth in cloths {
-        <ClothCard cloth={cloth} caption="Cloth {cloth.number}"></ClothCard>
+        <ClothCard cloth={cloth} caption="Cloth {cloth.number}">
+          <p class="advice">{advice_for(cloth)}</p>
+          <a
+            class="button"
+            href="/workshops/{workshop.id}/cloths/{cloth.id}"
+            aria-label="Work on cloth {cloth.number}"
+          >
+            "Work on it"
+          </a>
+        </ClothCard>
       }
     </ul>
   </section>

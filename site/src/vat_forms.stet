@@ -1,8 +1,10 @@
 // The forms that put dye into a vat.
 import editing { Draft }
+import icons { Icon }
 import ../../share/dye { Dye, Heat }
 import ../../share/limits { vat_capacity }
 import ../../src/vats { NewVat, ShownVat }
+import ../../src/workshops { Summary }
 import ./dye_fields { DyeFields }
 import ./layout { Field, FormButtons, FormDialog }
 import ./vat_views { DyeBars, Tub, describe_heat }
@@ -35,8 +37,29 @@ pub view SetUpVat(workshop_id: Text, on.close) {
   </FormDialog>
 }
 
+// Draws nothing for someone who can't pour. `on.pour` gets the vat as the top-up left it.
+pub view TopUpButton(workshop: Summary, vat: ShownVat, on.pour: ShownVat) {
+  var is_pouring = false
+
+  supplies = workshop.supplies else return
+
+  <button class="small" aria-label="Top up {vat.name}" on.click={@is_pouring = true}>
+    <Icon name={icons.droplet}/>
+    "Top up"
+  </button>
+  if @is_pouring {
+    <TopUp
+      workshop_id={workshop.id}
+      vat={vat}
+      left={supplies.dye}
+      on.pour={on.pour(value)}
+      on.close={@is_pouring = false}
+    />
+  }
+}
+
 // `left` is what remains of the apprentice's allowance.
-pub view TopUp(workshop_id: Text, vat: ShownVat, left: Dye, on.close) {
+view TopUp(workshop_id: Text, vat: ShownVat, left: Dye, on.pour: ShownVat, on.close) {
   var draft = Draft<Dye>.blank()
   live most = left.limited_to(vat_capacity.minus(vat.bath))
   live mixed = vat.bath.plus((@draft.value() else Dye {}).limited_to(@most))
@@ -46,7 +69,8 @@ pub view TopUp(workshop_id: Text, vat: ShownVat, left: Dye, on.close) {
       edits={edit @draft}
       key={vat.id}
       on.submit={
-        _ = await Server.vats.top_up(workshop_id, vat.id, form)
+        topped_up = await Server.vats.top_up(workshop_id, vat.id, form)
+        await on.pour(topped_up)
         on.close()
       }
     >

@@ -3,7 +3,7 @@ import icons { Icon }
 import ../../share/limits { max_vats }
 import ../../src/vats { ShownVat }
 import ../../src/workshops { Summary }
-import ./vat_forms { SetUpVat, TopUp }
+import ./vat_forms { SetUpVat, TopUpButton }
 import ./vat_views { DyeBars, HeatBadge, Tub, describe_heat }
 
 pub view VatRow(workshop: Summary, vats: List<ShownVat>) {
@@ -27,8 +27,6 @@ pub view VatRow(workshop: Summary, vats: List<ShownVat>) {
 }
 
 view VatCard(workshop: Summary, vat: ShownVat) {
-  var is_pouring = false
-
   <li class="card stack vat" aria-label={vat.name}>
     <Tub bath={vat.bath} heat={vat.heat}/>
     <div>
@@ -36,19 +34,6 @@ view VatCard(workshop: Summary, vat: ShownVat) {
       <small class="muted">{describe_heat(vat.heat)}</small>
     </div>
     <DyeBars dye={vat.bath}/>
-    if workshop.supplies is some(supplies) {
-      <button class="small" aria-label="Top up {vat.name}" on.click={@is_pouring = true}>
-        <Icon name={icons.droplet}/>
-        "Top up"
-      </button>
-      if @is_pouring {
-        <TopUp
-          workshop_id={workshop.id}
-          vat={vat}
-          left={supplies.dye}
-          on.close={@is_pouring = false}
-        />
-      }
-    }
+    <TopUpButton workshop={workshop} vat={vat}/>
   </li>
 }

@@ -1,0 +1,90 @@
+// The bench, where an apprentice works on one cloth.
+import icons { Icon }
+import ../../share/dye { Dye, Minutes, drawn_from }
+import ../../src/cloths { ShownCloth }
+import ../../src/vats { ShownVat }
+import ../../src/workshops { Summary }
+import ./cloth_views { BesideTarget, Gauges, VerdictBadge, advice_for, can_be_dipped }
+import ./dip_panel { DipPanel }
+import ./layout { Shell }
+import ./swatches { Recipe }
+import ./workshop_header { SuppliesLeft }
+
+view BenchScreen(id: Text, cloth_id: Text) at "/workshops/{id}/cloths/{cloth_id}" in Shell {
+  live workshop = await Server.workshops.summary(id)
+  live cloth = await Server.cloths.one(id, cloth_id)
+  live all_vats = await Server.vats.list(id)
+
+  <title>"{@cloth.order.name}, {@workshop.name}"</title>
+  <header>
+    <hgroup>
+      <a class="back" href="/workshops/{id}"><Icon name={icons.arrow_left}/>{@workshop.name}</a>
+      <h1>{@cloth.order.name}</h1>
+      <Recipe shade={@cloth.order.shade}/>
+    </hgroup>
+    if @workshop.supplies is some(supplies) { <SuppliesLeft supplies={supplies}/> }
+  </header>
+  <Bench key={@cloth.id} workshop={@workshop} cloth={@cloth} vats={@all_vats}/>
+}
+
+view Bench(workshop: Summary, cloth: ShownCloth, vats: List<ShownVat>) {
+  // The chosen vat, as it was when the apprentice last looked at it.
+  var looked = likeliest_vat(vats, cloth.order.shade.target)
+  var minutes: Minutes = 10
+
+  live vat = latest(vats, @looked)
+  live is_dipping = can_be_dipped(cloth)
+  live drawn: Dye? = if @is_dipping and workshop.shows_forecast and @vat is some(vat) {
+    drawn_from(vat.bath, vat.heat, @minutes)
+  } else {
+    none
+  }
+
+  <div class="bench">
+    <ClothPanel cloth={cloth} forecast={@drawn.map(share => cloth.dye.plus(share))}/>
+    if @is_dipping {
+      if @vat is some(vat) {
+        <DipPanel
+          workshop={workshop}
+          cloth={cloth}
+          vats={vats}
+          vat={vat}
+          looked={@looked else vat}
+          minutes={edit @minutes}
+          drawn={@drawn}
+          on.look={@looked = value}
+        />
+      } else if vats.first() is some(first) {
+        <button on.click={@looked = first}>"Look at the vats"</button>
+      } else {
+        <p class="empty">"No vat has been set up yet."</p>
+      }
+    }
+  </div>
+}
+
+// The vat whose bath leans most toward the target.
+fn likeliest_vat(vats: [ShownVat], target: Dye) -> ShownVat? {
+  vats.max_by(vat => {
+    overlap = dye.Color.all.sum(color => vat.bath.units(color) * target.units(color))
+    overlap / (vat.bath.total() + 1)
+  })
+}
+
+// A refusal can bring a newer bath than the list has, if the page has fallen behind.
+fn latest(vats: [ShownVat], looked: ShownVat?) -> ShownVat? {
+  seen = try looked
+  vats.first_where(vat => vat.id == seen.id and vat.revision > seen.revision) else seen
+}
+
+view ClothPanel(cloth: ShownCloth, forecast: Dye?) {
+  <section class="card stack cloth" aria-label="Your cloth">
+    <div class="heading">
+      <h2>"Your cloth {cloth.number}"</h2>
+      <VerdictBadge verdict={cloth.verdict}/>
+    </div>
+    <BesideTarget dye={cloth.dye} shade={cloth.order.shade} forecast={forecast}/>
+    <Gauges dye={cloth.dye} shade={cloth.order.shade} forecast={forecast}/>
+    <p class="advice">{advice_for(cloth)}</p>
+  </section>
+}

@@ -1,0 +1,13 @@
+.vat-tabs :global([role=tab]) { display: grid; justify-items: center; gap: 0.1rem; height: auto; padding-block: 0.3rem 0.5rem }
+.vat-tabs :global(.tub) { width: 3.4rem }
+
+.bath { display: grid; grid-template-columns: minmax(5rem, 1fr) minmax(0, 2.4fr); align-items: center; gap: 1.25rem }
+.vat { --gap: 0.6rem }
+.vat > :global(button) { align-self: start; justify-self: start }
+
+form { padding-top: 1rem; border-top: 1px solid var(--border) }
+#minutes { width: 100% }
+.heading { flex-wrap: wrap }
+.share { font-size: 0.875rem; font-variant-numeric: tabular-nums; color: var(--muted-foreground) }
+
+.changed { display: grid; justify-items: start; gap: 0.5rem }

@@ -1,0 +1,136 @@
+// Choosing a vat and a time, and dipping.
+import widgets/tabs
+import ../../share/dye { Dye, Minutes, longest_dip, share_of }
+import ../../src/cloths { ShownCloth }
+import ../../src/dips { Dip }
+import ../../src/vats { ShownVat }
+import ../../src/workshops { Summary }
+import ./cloth_views { VerdictBadge, as_seen }
+import ./vat_forms { TopUpButton }
+import ./vat_views { DyeBars, HeatBadge, Tub, describe_heat }
+
+// What came of the last press of Dip.
+type Report = dipped(drawn: Dye) | refused(was: ShownVat, now: ShownVat)
+
+// `vat` follows other people's changes, and `looked` doesn't. A dip is sent with `looked`, so a
+// change that arrives just before the press can't be taken for one that the apprentice has seen.
+pub view DipPanel(
+  workshop: Summary,
+  cloth: ShownCloth,
+  vats: List<ShownVat>,
+  vat: ShownVat,
+  looked: ShownVat,
+  edit minutes: Minutes,
+  drawn: Dye?,
+  on.look: ShownVat,
+) {
+  var report: Report? = none
+
+  fn look_at(chosen: ShownVat) {
+    @report = none
+    on.look(chosen)
+  }
+
+  fn dip() {
+    was = copy looked
+    plan = Dip { vat_id: was.id, revision: was.revision, minutes: @minutes }
+    @report = none
+    match await Server.dips.make(workshop.id, as_seen(cloth), plan) {
+      :dipped(share, now) => {
+        @report = :dipped(share)
+        await on.look(now)
+      }
+      :refused(now) => {
+        @report = :refused(was, now)
+        await on.look(now)
+      }
+    }
+  }
+
+  <section class="card stack" aria-label="Dip">
+    <VatTabs vats={vats} selected={vat.id} on.select={look_at(value)}/>
+    <tabs.Panel id="vats" class="bath">
+      <Tub bath={vat.bath} heat={vat.heat}/>
+      <div class="stack vat" aria-label={vat.name} role="group">
+        <div class="row">
+          <HeatBadge heat={vat.heat}/>
+          <small class="muted">{describe_heat(vat.heat)}</small>
+        </div>
+        <DyeBars dye={vat.bath}/>
+        // Their own top-up is no surprise, unless someone else's change came before it.
+        <TopUpButton
+          workshop={workshop}
+          vat={vat}
+          on.pour={
+            if value.id == looked.id and value.revision == looked.revision + 1 { look_at(value) }
+          }
+        />
+      </div>
+    </tabs.Panel>
+    <form on.submit={await dip()}>
+      <MinutesSlider minutes={edit @minutes} vat={vat}/>
+      if drawn is some(share) { <Forecast cloth={cloth} drawn={share}/> }
+      <button class="primary">"Dip for {@minutes.with_noun("minute", "minutes")}"</button>
+    </form>
+
+    // These come last, so that one that appears doesn't move the button from under the pointer.
+    if @report is some(latest) { <DipReport report={latest}/> }
+    if vat.revision != looked.revision {
+      <div class="alert warning changed" role="status">
+        <p>"{vat.name} has changed since you looked. {describe_change(looked, vat)}"</p>
+        <button class="small" on.click={look_at(vat)}>"Use the new bath"</button>
+      </div>
+    }
+  </section>
+}
+
+view VatTabs(vats: List<ShownVat>, selected: Text, on.select: ShownVat) {
+  <tabs.Tabs
+    id="vats"
+    class="vat-tabs"
+    aria-label="Vats"
+    items={vats.map(vat => vat.id)}
+    selected={selected}
+    on.select={if vats.first_where(vat => vat.id == value) is some(vat) { on.select(vat) }}
+  >
+    view label(id) {
+      vat = vats.first_where(it => it.id == id) else return
+      <Tub bath={vat.bath} heat={vat.heat}/>
+      <span>{vat.name}</span>
+    }
+  </tabs.Tabs>
+}
+
+view MinutesSlider(edit minutes: Minutes, vat: ShownVat) {
+  <div>
+    <div class="heading">
+      <label for="minutes">"Minutes in the vat"</label>
+      <span class="share">
+        "{@minutes} min draws {share_of(100, vat.heat, @minutes)}% of the bath"
+      </span>
+    </div>
+    <input id="minutes" type="range" min="1" max="{longest_dip}" value={edit @minutes}/>
+  </div>
+}
+
+view Forecast(cloth: ShownCloth, drawn: Dye) {
+  <div class="heading forecast">
+    <p>"This dip would add {drawn.in_words()}."</p>
+    <VerdictBadge verdict={cloth.order.shade.judge(cloth.dye.plus(drawn))}/>
+  </div>
+}
+
+view DipReport(report: Report) {
+  match report {
+    :dipped(drawn) => <p class="alert report" role="status">
+      "Your cloth drew {drawn.in_words()}."
+    </p>
+    :refused(was, now) => <p class="alert danger report" role="alert">
+      "Your dip was refused, because {now.name} changed after you looked. {describe_change(was, now)} Your cloth is as it was."
+    </p>
+  }
+}
+
+fn describe_change(was: ShownVat, now: ShownVat) -> Text {
+  "It had {was.bath.in_words()}, and {now.changed_by} has left it with {now.bath.in_words()}."
+}

@@ -1,0 +1,151 @@
+// Dipping through the page.
+import test_tabs { BrowserTab, css, role, wait }
+import server/scenarios
+import ../share/dye { Dye }
+import ./main { play }
+import ./people { invited }
+import ./scenes { Game, bath_on, madder_game, new_game }
+import ./workshops
+
+with scenarios
+
+fn cloth_on(tab: BrowserTab) -> List<Text> { tab.texts(css(".cloth .reading b")) }
+fn verdict_on(tab: BrowserTab) -> Text { tab.texts(css(".cloth .verdict")).join(", ") }
+
+fn dip_for(tab: BrowserTab, minutes: Int) {
+  tab.type("Minutes in the vat", "{minutes}")
+  tab.click("Dip for {minutes} minutes")
+}
+
+test "an apprentice dyes green from two vats, and then goes too far" with test_tabs {
+  play(() => {
+    game = new_game()
+    game.set_up("Woad", :cool, Dye { red: 4, blue: 100 })
+    game.set_up("Weld", :warm, Dye { yellow: 121 })
+    game.post("Moss", Dye { yellow: 40, blue: 20 })
+    tab = game.floor(game.apprentice("Ann"))
+    tab.click("Take a cloth for Moss")
+
+    expect tab.is_visible("10 min draws 33% of the bath")
+    expect tab.is_visible("This dip would add 40 yellow.")
+    dip_for(tab, 10)
+    expect cloth_on(tab) == ["0", "40", "0"] and bath_on(tab, "Weld") == ["0", "81", "0"]
+    expect verdict_on(tab) == "Needs more dye" and tab.is_visible("It needs at least 17 blue more.")
+
+    tab.click("Woad")
+    expect tab.texts(css(".forecast .verdict")) == ["Matches"]
+    expect tab.is_visible(role(:img, "After the dip: 40 yellow and 20 blue"))
+    dip_for(tab, 10)
+    expect tab.is_visible("Your cloth drew 20 blue.") and verdict_on(tab) == "Matches"
+
+    dip_for(tab, 40)
+    expect cloth_on(tab) == ["2", "40", "60"] and verdict_on(tab) == "Too dark"
+    expect tab.is_visible("It has 37 blue too much, and no dip can lighten it.")
+    expect not tab.is_visible("Minutes in the vat")
+  })
+}
+
+const refusal = "Your dip was refused, because Madder changed after you looked. It had 100 red, and Bo has left it with 100 red and 6 blue. Your cloth is as it was."
+
+test "a dip in a changed vat is refused and the new bath shown, whether or not the page had heard"
+    with test_tabs {
+  play(() => {
+    game = madder_game()
+    (ann, bo) = (game.apprentice("Ann"), game.apprentice("Bo"))
+    tab = game.bench(ann, game.start(ann, "Rose"))
+    tab.set_network(each(:ok, :offline))
+    game.top_up(bo, "Madder", Dye { blue: 6 })
+    wait(3s)
+    tab.set_network(:ok)
+
+    dip_for(tab, 10)
+    expect tab.is_visible(refusal)
+    expect bath_on(tab, "Madder") == ["100", "0", "6"] and cloth_on(tab) == ["0", "0", "0"]
+
+    dip_for(tab, 10)
+    expect cloth_on(tab) == ["50", "0", "3"] and not tab.is_visible(refusal)
+  })
+}
+
+test "a dip that's overtaken on its way to the server is refused" with test_tabs {
+  play(() => {
+    game = madder_game()
+    (ann, bo) = (game.apprentice("Ann"), game.apprentice("Bo"))
+    tab = game.bench(ann, game.start(ann, "Rose"))
+    tab.set_network(:late_request(2s))
+    dip_for(tab, 10)
+    game.top_up(bo, "Madder", Dye { blue: 6 })
+    wait(5s)
+    expect tab.is_visible(refusal) and cloth_on(tab) == ["0", "0", "0"]
+  })
+}
+
+test "an apprentice is told of a change as it happens, and can take it in" with test_tabs {
+  play(() => {
+    game = madder_game()
+    (ann, bo) = (game.apprentice("Ann"), game.apprentice("Bo"))
+    tab = game.bench(ann, game.start(ann, "Rose"))
+    game.dip(bo, game.start(bo, "Rose"), "Madder", 10)
+    wait(3s)
+    expect tab.has_text(css(".changed"), "It had 100 red, and Bo has left it with 50 red.")
+    expect tab.is_visible("This dip would add 25 red.")
+    tab.click("Use the new bath")
+    dip_for(tab, 10)
+    expect cloth_on(tab) == ["25", "0", "0"]
+  })
+}
+
+test "my own top-up doesn't stop my dip, but nor does it hide someone else's" with test_tabs {
+  play(() => {
+    game = madder_game()
+    (ann, bo) = (game.apprentice("Ann"), game.apprentice("Bo"))
+    tab = game.bench(ann, game.start(ann, "Rose"))
+    does_bo_pour = each(false, true)
+    tab.click("Top up Madder")
+    tab.type("Red", "4")
+    if does_bo_pour { game.top_up(bo, "Madder", Dye { blue: 6 }) }
+    wait(3s)
+    tab.click("Pour it in")
+    dip_for(tab, 10)
+    expect cloth_on(tab) == [if does_bo_pour { "0" } else { "52" }, "0", "0"]
+  })
+}
+
+test "a cloth is dipped once, whatever the network does" with test_tabs {
+  play(() => {
+    game = madder_game()
+    ann = game.apprentice("Ann")
+    tab = game.bench(ann, game.start(ann, "Rose"))
+    tab.set_network(each(:lost_request(1), :lost_reply(1), :repeat(5s)))
+    dip_for(tab, 10)
+    wait(45s)
+    expect tab.is_visible("Your cloth drew 50 red.") and not tab.is_visible("Use the new bath")
+    expect cloth_on(tab) == ["50", "0", "0"] and bath_on(tab, "Madder") == ["50", "0", "0"]
+  })
+}
+
+test "a workshop without forecasts gives only the share" with test_tabs {
+  play(() => {
+    fay = invited("Fay", :foreman).0
+    office = fay.open_tab("/")
+    office.click("Open a workshop")
+    office.type("Name", "By eye")
+    office.click(css("[name=shows_forecast]"))
+    office.click("Open the doors")
+    game = Game { id: fay.send(Server.workshops.list())[0].id, fay }
+    game.set_up("Madder", :hot, Dye { red: 100 })
+    game.post("Rose", Dye { red: 50 })
+
+    ann = game.apprentice("Ann")
+    tab = game.bench(ann, game.start(ann, "Rose"))
+    expect tab.is_visible("10 min draws 50% of the bath") and tab.count(css(".forecast")) == 0
+  })
+}
+
+test "a bench is only for its cloth's owner" with test_tabs {
+  play(() => {
+    game = madder_game()
+    cloth = game.start(game.apprentice("Ann"), "Rose")
+    expect game.bench(game.apprentice("Bo"), cloth).is_visible("That isn't your cloth.")
+  })
+}
