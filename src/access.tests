@@ -79,5 +79,11 @@ fn play_in_workshop(name: Str, foreman: TestClient, apprentice: TestClient) {
   apprentice.send(Server.workshops.join(game.id))
   game.top_up(apprentice, name, Dye { blue: 1 })
   cloth = game.start(apprentice, name)
-  game.dip(apprentice, cloth, name, 5)
+  game.dip(apprentice, cloth, name, 10)
+  game.hand_in(apprentice, cloth)
+
+  spare = game.start(apprentice, name)
+  game.change_order(apprentice, spare, name)
+  game.scrap(apprentice, spare)
+  _ = game.start(apprentice, name)
 }

@@ -23,12 +23,15 @@ pub data ShownCloth {
 // What a decision about a cloth rests on. Its owner may have changed it on another device.
 pub data ClothAsSeen { id: Text, order_id: Text, dye: Dye }
 
-pub fn check_unchanged(seen: Seen<ClothAsSeen>, cloth: Cloth) {
+// Returns the caller's cloth, if they're still working on it and it's as they saw it.
+pub fn as_seen_in_hand(db: State, tx: Tx, workshop_id: Str, seen: Seen<ClothAsSeen>) -> Cloth {
+  cloth = access.cloth_in_hand(db, tx, workshop_id, seen.value.id)
   current = ClothAsSeen { id: seen.value.id, order_id: cloth.order_id, dye: cloth.dye }
   seen.check_unchanged(
     current,
     message: "That cloth has changed since you saw it. Take another look.",
   )
+  cloth
 }
 
 fn shown(db: State, workshop_id: Str, id: Str, cloth: Cloth) -> ShownCloth {
@@ -39,7 +42,7 @@ fn shown(db: State, workshop_id: Str, id: Str, cloth: Cloth) -> ShownCloth {
     number: cloth.number,
     dye: cloth.dye,
     stage: cloth.stage,
-    order: orders.shown(db, cloth.order_id, order),
+    order: orders.shown(db, workshop_id, cloth.order_id, order),
     verdict: order.shade.judge(cloth.dye),
   }
 }
@@ -63,7 +66,7 @@ export query one(user: User, db: State, workshop_id: Text, id: Text) -> ShownClo
 // Takes an undyed cloth for an order, and returns its id.
 export mutation start(edit db: State, edit tx: Tx, workshop_id: Text, order_id: Text) -> Text {
   (workshop, _) = access.apprentice(db, tx, workshop_id)
-  orders.check_is_wanted(db, order_id, orders.find(db, workshop_id, order_id))
+  _ = orders.find_wanted(db, workshop_id, order_id)
   taken = db.cloths_taken(workshop_id, tx.user_id)
   if taken >= workshop.allowance.cloths {
     fail calls.invalid("You've used all the cloth in your allowance.")
@@ -72,4 +75,33 @@ export mutation start(edit db: State, edit tx: Tx, workshop_id: Text, order_id: 
   id = tx.new_id()
   db.cloths.insert((workshop_id, id), Cloth { owner_id: tx.user_id, number: taken + 1, order_id })
   id
+}
+
+export mutation hand_in(edit db: State, edit tx: Tx, workshop_id: Text, seen: Seen<ClothAsSeen>) {
+  cloth = as_seen_in_hand(db, tx, workshop_id, seen)
+  order = orders.find_wanted(db, workshop_id, cloth.order_id)
+  match order.shade.judge(cloth.dye) {
+    :matches => db.cloths.put((workshop_id, seen.value.id), Cloth { ..cloth, stage: :accepted })
+    :needs_more => fail calls.invalid("That cloth needs more dye before it matches {order.name}.")
+    :too_dark => fail calls.invalid("That cloth is too dark for {order.name}.")
+  }
+}
+
+// A cloth that's too dark for one order may still suit a deeper shade.
+export mutation change_order(
+  edit db: State,
+  edit tx: Tx,
+  workshop_id: Text,
+  seen: Seen<ClothAsSeen>,
+  order_id: Text,
+) {
+  cloth = as_seen_in_hand(db, tx, workshop_id, seen)
+  _ = orders.find_wanted(db, workshop_id, order_id)
+  db.cloths.put((workshop_id, seen.value.id), Cloth { ..cloth, order_id })
+}
+
+// The cloth is kept, with its dye, so that the dye can still be accounted for.
+export mutation scrap(edit db: State, edit tx: Tx, workshop_id: Text, seen: Seen<ClothAsSeen>) {
+  cloth = as_seen_in_hand(db, tx, workshop_id, seen)
+  db.cloths.put((workshop_id, seen.value.id), Cloth { ..cloth, stage: :scrapped })
 }

@@ -2,7 +2,6 @@
 import calls { Seen }
 import server/backend { Tx }
 import ../share/dye { Dye, Minutes, drawn_from }
-import ./access
 import ./cloths
 import ./cloths { ClothAsSeen }
 import ./orders
@@ -50,8 +49,7 @@ export mutation make(
   }
 
   cloth_id = seen.value.id
-  in_hand = access.cloth_in_hand(db, tx, workshop_id, cloth_id)
-  cloths.check_unchanged(seen, in_hand)
+  in_hand = cloths.as_seen_in_hand(db, tx, workshop_id, seen)
   check_is_worth_dipping(db, workshop_id, in_hand)
 
   found = vats.find(db, workshop_id, dip.vat_id)
@@ -77,8 +75,7 @@ spec fn has_moved(drawn: Dye, vat: Vat, new_vat: Vat, cloth: Cloth, new_cloth: C
 
 // The dye is everyone's, so it isn't spent on a cloth that can't be handed in.
 fn check_is_worth_dipping(db: State, workshop_id: Str, cloth: Cloth) {
-  order = orders.find(db, workshop_id, cloth.order_id)
-  orders.check_is_wanted(db, cloth.order_id, order)
+  order = orders.find_wanted(db, workshop_id, cloth.order_id)
   if order.shade.judge(cloth.dye) == :too_dark {
     fail calls.invalid(
       "That cloth is already too dark for {order.name}, and no dip can lighten it."

@@ -9,13 +9,14 @@ import ./access
 import ./rows { ClothsWanted, Coins, Order, Title }
 import ./state { State }
 
-pub type OrderStatus = wanted | withdrawn
+pub type OrderStatus = wanted | filled | withdrawn
 
 pub data ShownOrder {
   key id: Text,
   name: Text,
   shade: Shade,
   wanted: Int,
+  accepted: Int,
   pay: Int,
   status: OrderStatus,
 }
@@ -24,30 +25,36 @@ pub fn find(db: State, workshop_id: Str, id: Str) -> Order {
   db.orders.get((workshop_id, id)) else fail calls.not_found("There's no such order.")
 }
 
-fn status_of(_db: State, _id: Str, order: Order) -> OrderStatus {
-  if order.is_withdrawn { :withdrawn } else { :wanted }
+fn status_of(order: Order, accepted: Int) -> OrderStatus {
+  if order.is_withdrawn { return :withdrawn }
+  if accepted >= order.wanted { :filled } else { :wanted }
 }
 
-pub fn check_is_wanted(db: State, id: Str, order: Order) {
-  match status_of(db, id, order) {
-    :wanted => {}
+// Returns the order, if it still wants a cloth.
+pub fn find_wanted(db: State, workshop_id: Str, id: Str) -> Order {
+  order = find(db, workshop_id, id)
+  match status_of(order, db.cloths_accepted(workshop_id, id)) {
+    :wanted => order
+    :filled => fail calls.invalid("The order for {order.name} has been filled.")
     :withdrawn => fail calls.invalid("The order for {order.name} has been withdrawn.")
   }
 }
 
-pub fn shown(db: State, id: Str, order: Order) -> ShownOrder {
+pub fn shown(db: State, workshop_id: Str, id: Str, order: Order) -> ShownOrder {
+  accepted = db.cloths_accepted(workshop_id, id)
   ShownOrder {
     id,
     name: order.name,
     shade: order.shade,
     wanted: order.wanted,
+    accepted,
     pay: order.pay,
-    status: status_of(db, id, order),
+    status: status_of(order, accepted),
   }
 }
 
 export query list(user: User, db: State, workshop_id: Text) -> List<ShownOrder> {
-  access.orders(db, user, workshop_id).map(((id, order)) => shown(db, id, order))
+  access.orders(db, user, workshop_id).map(((id, order)) => shown(db, workshop_id, id, order))
 }
 
 pub data NewOrder {
@@ -69,7 +76,8 @@ export mutation post(edit db: State, edit tx: Tx, workshop_id: Text, order: NewO
 }
 
 fn check_room_for(db: State, workshop_id: Str, name: Str) {
-  others = db.orders.all().under(workshop_id).map(row => shown(db, row.key().1, row.value()))
+  others =
+    db.orders.all().under(workshop_id).map(row => shown(db, workshop_id, row.key().1, row.value()))
   if others.size >= max_orders {
     fail calls.invalid("A workshop can have {max_orders} orders.")
   }

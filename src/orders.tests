@@ -22,7 +22,7 @@ test "a foreman posts an order and withdraws it, and the board follows" with tes
 
     wait(5s)
     expect tab.texts(css(".order .recipe")) == ["40 yellow and 15 blue ±2"]
-    expect tab.is_visible("7 coins") and tab.is_visible("4 wanted")
+    expect tab.is_visible("7 coins") and tab.is_visible("0 of 4 accepted")
     expect not tab.is_visible("Post an order") and not tab.is_visible("Withdraw Moss")
 
     office.click("Withdraw Moss")

@@ -59,9 +59,13 @@ pub data Cloth {
 }
 
 pub data ClothIndexes {
-  owner: store.Index<(Text, Text)>,  // by workshop and apprentice
+  owner: store.Index<(Text, Text)>,     // by workshop and apprentice
+  accepted: store.Index<(Text, Text)>,  // by workshop and order
 }
 
 pub ClothIndexes is store.Indexes<(Text, Text), Cloth> {
-  fn add_keys(edit self, key: (Text, Text), cloth: Cloth) { @owner.add((key.0, cloth.owner_id)) }
+  fn add_keys(edit self, key: (Text, Text), cloth: Cloth) {
+    @owner.add((key.0, cloth.owner_id))
+    if cloth.stage == :accepted { @accepted.add((key.0, cloth.order_id)) }
+  }
 }

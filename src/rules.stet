@@ -99,6 +99,21 @@ pub fn cloths_never_lighten(before: State, after: State) -> Bool {
   })
 }
 
+pub fn finished_cloths_are_fixed(before: State, after: State) -> Bool {
+  after.cloths.all_old_rows(before.cloths, cloth => cloth.stage == :in_hand)
+}
+
+pub fn accepted_cloths_match(before: State, after: State) -> Bool {
+  after.cloths.all_changes(before.cloths, (key, _, now) => {
+    cloth = now else return true
+    if cloth.stage != :accepted { return true }
+    order = after.orders.get((key.0, cloth.order_id)) else return false
+    order.shade.judge(cloth.dye) == :matches
+      and not order.is_withdrawn
+      and after.cloths_accepted(key.0, cloth.order_id) <= order.wanted
+  })
+}
+
 pub fn dye_is_conserved(before: State, after: State) -> Bool {
   is_conserved(before, after, :red)
     and is_conserved(before, after, :yellow)

@@ -89,6 +89,18 @@ pub fn Game.dip(self, person: TestClient, cloth: Str, vat: Str, minutes: Int) {
   expect outcome is :dipped(_, _)
 }
 
+pub fn Game.hand_in(self, person: TestClient, cloth: Str) {
+  person.send(Server.cloths.hand_in(@id, @seen(cloth)))
+}
+
+pub fn Game.change_order(self, person: TestClient, cloth: Str, order: Str) {
+  person.send(Server.cloths.change_order(@id, @seen(cloth), @order(order).id))
+}
+
+pub fn Game.scrap(self, person: TestClient, cloth: Str) {
+  person.send(Server.cloths.scrap(@id, @seen(cloth)))
+}
+
 // The red, yellow and blue that the floor shows in a vat.
 pub fn bath_on(tab: BrowserTab, vat: Str) -> List<Text> {
   tab.texts(css(".vat[aria-label='{vat}'] .number"))

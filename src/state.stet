@@ -30,6 +30,10 @@ pub fn State.cloths_taken(self, workshop_id: Str, user_id: Str) -> Int {
   @cloths.count_by(it => it.owner, (workshop_id, user_id))
 }
 
+pub fn State.cloths_accepted(self, workshop_id: Str, order_id: Str) -> Int {
+  @cloths.count_by(it => it.accepted, (workshop_id, order_id))
+}
+
 pub const database = saved_state.Database<State>.new()
 
 // Users sign in with an email address that they've shown is theirs. Their session is in a cookie.
@@ -100,6 +104,18 @@ pub State is saved_state.Stored {
     kept_darkening =
       tx.keeps_rule("a cloth never gets lighter", rules.cloths_never_lighten(before, after))
     proved require kept_darkening
+
+    kept_finished = tx.keeps_rule(
+      "a cloth that's handed in or scrapped stays as it is",
+      rules.finished_cloths_are_fixed(before, after),
+    )
+    proved require kept_finished
+
+    kept_accepting = tx.keeps_rule(
+      "a cloth is only accepted if it matches an order that wants it",
+      rules.accepted_cloths_match(before, after),
+    )
+    proved require kept_accepting
   }
 
   // These hold for all the rows, so a new release also tests them on the data that it starts with.

@@ -3,6 +3,7 @@
 import ../share/dye { Dye }
 import ../share/limits { Allowance }
 import ../share/shade { Shade }
+import ./rows { Stage }
 
 const rose_key: (Text, Text) = ("w", "rose")
 
@@ -158,4 +159,31 @@ fn take_cloths(edit db: State, count: Int) {
 test "nobody takes more cloth than their allowance" {
   expect broken_by("bo", db => take_cloths(edit db, 6)) == ""
   expect broken_by("bo", db => take_cloths(edit db, 7)).contains("more than their allowance")
+}
+
+fn set_stage(edit db: State, stage: Stage) {
+  _ = db.cloths.update(cloth_key, cloth => { cloth.stage = stage })
+}
+
+test "a cloth that's handed in or scrapped stays as it is" {
+  var finished = after_dip(20)
+  set_stage(edit finished, each(:accepted, :scrapped))
+  expect broken_by("ann", finished, db => set_stage(edit db, :in_hand)).contains("stays as it is")
+}
+
+test "a cloth is only accepted if it matches" {
+  expect broken_by("ann", after_dip(each(17, 23)), db => set_stage(edit db, :accepted)) == ""
+  off_shade = after_dip(each(16, 24))
+  expect broken_by("ann", off_shade, db => set_stage(edit db, :accepted)).contains("only accepted")
+}
+
+test "a cloth isn't accepted for an order that's filled or withdrawn" {
+  var unwanted = after_dip(20)
+  if each(true, false) {
+    unwanted.cloths.put(("w", "first"), Cloth { ..cloth_of("bo", 20), stage: :accepted })
+  } else {
+    unwanted.orders.put(rose_key, Order { ..rose, is_withdrawn: true })
+  }
+
+  expect broken_by("ann", unwanted, db => set_stage(edit db, :accepted)).contains("only accepted")
 }

@@ -4,7 +4,8 @@ import ../../share/dye { Dye, Minutes, drawn_from }
 import ../../src/cloths { ShownCloth }
 import ../../src/vats { ShownVat }
 import ../../src/workshops { Summary }
-import ./cloth_views { BesideTarget, Gauges, VerdictBadge, advice_for, can_be_dipped }
+import ./cloth_buttons { ChangeOrderButton, HandInButton, ScrapButton }
+import ./cloth_views { BesideTarget, Gauges, VerdictBadge, advice_for, is_in_play }
 import ./dip_panel { DipPanel }
 import ./layout { Shell }
 import ./swatches { Recipe }
@@ -33,7 +34,7 @@ view Bench(workshop: Summary, cloth: ShownCloth, vats: List<ShownVat>) {
   var minutes: Minutes = 10
 
   live vat = latest(vats, @looked)
-  live is_dipping = can_be_dipped(cloth)
+  live is_dipping = is_in_play(cloth)
   live drawn: Dye? = if @is_dipping and workshop.shows_forecast and @vat is some(vat) {
     drawn_from(vat.bath, vat.heat, @minutes)
   } else {
@@ -41,7 +42,11 @@ view Bench(workshop: Summary, cloth: ShownCloth, vats: List<ShownVat>) {
   }
 
   <div class="bench">
-    <ClothPanel cloth={cloth} forecast={@drawn.map(share => cloth.dye.plus(share))}/>
+    <ClothPanel
+      workshop={workshop}
+      cloth={cloth}
+      forecast={@drawn.map(share => cloth.dye.plus(share))}
+    />
     if @is_dipping {
       if @vat is some(vat) {
         <DipPanel
@@ -77,7 +82,7 @@ fn latest(vats: [ShownVat], looked: ShownVat?) -> ShownVat? {
   vats.first_where(vat => vat.id == seen.id and vat.revision > seen.revision) else seen
 }
 
-view ClothPanel(cloth: ShownCloth, forecast: Dye?) {
+view ClothPanel(workshop: Summary, cloth: ShownCloth, forecast: Dye?) {
   <section class="card stack cloth" aria-label="Your cloth">
     <div class="heading">
       <h2>"Your cloth {cloth.number}"</h2>
@@ -86,5 +91,12 @@ view ClothPanel(cloth: ShownCloth, forecast: Dye?) {
     <BesideTarget dye={cloth.dye} shade={cloth.order.shade} forecast={forecast}/>
     <Gauges dye={cloth.dye} shade={cloth.order.shade} forecast={forecast}/>
     <p class="advice">{advice_for(cloth)}</p>
+    if cloth.stage == :in_hand {
+      <div class="row buttons">
+        <HandInButton workshop={workshop} cloth={cloth}/>
+        <ChangeOrderButton workshop={workshop} cloth={cloth}/>
+        <ScrapButton workshop={workshop} cloth={cloth}/>
+      </div>
+    }
   </section>
 }

@@ -76,16 +76,19 @@ pub view ClothCard(cloth: ShownCloth, caption: Str, children: view()) {
 }
 
 pub fn as_seen(cloth: ShownCloth) -> Seen<ClothAsSeen> {
+  // allow(unchecked-edit): Only its owner changes a cloth, so a refresh brings no surprise.
   Seen.of(ClothAsSeen { id: cloth.id, order_id: cloth.order.id, dye: cloth.dye })
 }
 
-pub fn can_be_dipped(cloth: ShownCloth) -> Bool {
+// Whether the cloth could still be accepted for its order.
+pub fn is_in_play(cloth: ShownCloth) -> Bool {
   cloth.stage == :in_hand and cloth.order.status == :wanted and cloth.verdict != :too_dark
 }
 
 // What stands between a cloth and its order.
 pub fn advice_for(cloth: ShownCloth) -> Text {
-  if cloth.order.status == :withdrawn { return "Its order has been withdrawn." }
+  if cloth.stage != :in_hand { return "It was {cloth.stage.name}." }
+  if cloth.order.status != :wanted { return "Its order has been {cloth.order.status.name}." }
   shade = cloth.order.shade
   match cloth.verdict {
     :matches => "Every color is within the tolerance."

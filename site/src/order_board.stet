@@ -10,7 +10,7 @@ import ./swatches { Recipe, Swatch }
 import ../../src/cloths
 
 pub view OrderBoard(workshop: Summary, orders: List<ShownOrder>) {
-  live on_board = orders.filter(order => order.status != :withdrawn)
+  live on_board = orders.filter(it => it.status != :withdrawn).sorted_by(it => it.status == :filled)
   var is_posting = false
 
   <section aria-label="Orders">
@@ -52,8 +52,9 @@ view OrderCard(workshop: Summary, order: ShownOrder) {
       </div>
       <Recipe shade={order.shade}/>
       <div class="heading foot">
-        <small class="muted">"{order.wanted} wanted"</small>
-        if workshop.seat == :foreman {
+        <small class="muted">"{order.accepted} of {order.wanted} accepted"</small>
+        if order.status == :filled { <span class="badge success">"Filled"</span> }
+        if order.status == :wanted and workshop.seat == :foreman {
           <button
             class="ghost small"
             aria-label="Withdraw {order.name}"
@@ -62,7 +63,7 @@ view OrderCard(workshop: Summary, order: ShownOrder) {
             "Withdraw"
           </button>
         }
-        if workshop.supplies is some(supplies) and supplies.cloths > 0 {
+        if order.status == :wanted and (workshop.supplies?.cloths else 0) > 0 {
           <button class="small" aria-label="Take a cloth for {order.name}" on.click={await start()}>
             "Take a cloth"
           </button>

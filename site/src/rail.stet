@@ -1,6 +1,7 @@
 // The cloths that an apprentice is working on.
 import ../../src/cloths { ShownCloth }
 import ../../src/workshops { Summary }
+import ./cloth_buttons { HandInButton }
 import ./cloth_views { ClothCard, advice_for }
 
 pub view Rail(workshop: Summary, cloths: List<ShownCloth>) {
@@ -13,13 +14,16 @@ pub view Rail(workshop: Summary, cloths: List<ShownCloth>) {
       for cloth in cloths {
         <ClothCard cloth={cloth} caption="Cloth {cloth.number}">
           <p class="advice">{advice_for(cloth)}</p>
-          <a
-            class="button"
-            href="/workshops/{workshop.id}/cloths/{cloth.id}"
-            aria-label="Work on cloth {cloth.number}"
-          >
-            "Work on it"
-          </a>
+          <div class="row buttons">
+            <HandInButton workshop={workshop} cloth={cloth}/>
+            <a
+              class="button"
+              href="/workshops/{workshop.id}/cloths/{cloth.id}"
+              aria-label="Work on cloth {cloth.number}"
+            >
+              "Work on it"
+            </a>
+          </div>
         </ClothCard>
       }
     </ul>

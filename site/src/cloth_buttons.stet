@@ -1,0 +1,107 @@
+// What an apprentice can do with a cloth, apart from dipping it.
+import icons { Icon }
+import router
+import widgets/dialog
+import widgets/toasts
+import ../../share/shade { Verdict }
+import ../../src/cloths { ShownCloth }
+import ../../src/orders { ShownOrder }
+import ../../src/workshops { Summary }
+import ./cloth_views { VerdictBadge, as_seen, is_in_play }
+import ./layout { FormDialog }
+import ./swatches { Recipe, Swatch }
+
+// Draws nothing unless the cloth would be accepted.
+pub view HandInButton(workshop: Summary, cloth: ShownCloth) {
+  if is_in_play(cloth) and cloth.verdict == :matches {
+    <button
+      class="primary"
+      aria-label="Hand in cloth {cloth.number}"
+      on.click={await hand_in(workshop.id, cloth)}
+    >
+      <Icon name={icons.check}/>
+      "Hand it in"
+    </button>
+  }
+}
+
+fn hand_in(workshop_id: Text, cloth: ShownCloth) {
+  await Server.cloths.hand_in(workshop_id, as_seen(cloth))
+  pay = cloth.order.pay.with_noun("coin", "coins")
+  toasts.show("{cloth.order.name} was accepted. You've earned {pay}.", kind: :success)
+  router.return_to("/workshops/{workshop_id}")
+}
+
+pub view ScrapButton(workshop: Summary, cloth: ShownCloth) {
+  fn scrap() {
+    seen = as_seen(cloth)
+    detail = "You won't get the cloth or its dye back."
+    if await dialog.confirm(
+      "Scrap this cloth?",
+      detail: detail,
+      accept: "Scrap it",
+      is_destructive: true,
+    ) {
+      await Server.cloths.scrap(workshop.id, seen)
+      router.return_to("/workshops/{workshop.id}")
+    }
+  }
+
+  <button class="ghost" on.click={await scrap()}>"Scrap"</button>
+}
+
+pub view ChangeOrderButton(workshop: Summary, cloth: ShownCloth) {
+  var is_choosing = false
+
+  <button on.click={@is_choosing = true}>"Change order"</button>
+  if @is_choosing {
+    <OrderPicker workshop_id={workshop.id} cloth={cloth} on.close={@is_choosing = false}/>
+  }
+}
+
+view OrderPicker(workshop_id: Text, cloth: ShownCloth, on.close) {
+  live all_orders = Server.orders.list(workshop_id)
+
+  fn choose(order_id: Text) {
+    await Server.cloths.change_order(workshop_id, as_seen(cloth), order_id)
+    await on.close()
+  }
+
+  <FormDialog title="Dye it for another order" on.close={on.close()}>
+    if @all_orders is some(loaded) {
+      others = choices_for(cloth, loaded)
+      if others.is_empty() { <p class="empty">"No other order wants a cloth."</p> }
+      <ul class="list">
+        for order in others {
+          <li>
+            <button
+              class="plain choice"
+              aria-label="Dye it for {order.name}"
+              on.click={await choose(order.id)}
+            >
+              <Swatch label="Shade" dye={order.shade.target}/>
+              <div>
+                <b>"{order.name}, {order.pay.with_noun("coin", "coins")}"</b>
+                <Recipe shade={order.shade}/>
+              </div>
+              <VerdictBadge verdict={order.shade.judge(cloth.dye)}/>
+            </button>
+          </li>
+        }
+      </ul>
+    }
+    <footer><button on.click={on.close()}>"Cancel"</button></footer>
+  </FormDialog>
+}
+
+// The other orders that want a cloth, with the most promising first.
+fn choices_for(cloth: ShownCloth, board: [ShownOrder]) -> List<ShownOrder> {
+  others = board.filter(order => order.status == :wanted and order.id != cloth.order.id)
+  others.sorted_by(order => rank_of(order.shade.judge(cloth.dye)))
+}
+
+table rank_of(verdict: Verdict) -> Int {
+  :matches    => 0
+  :needs_more => 1
+  :too_dark   => 2
+}
