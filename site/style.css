@@ -27,6 +27,7 @@
 .heading { display: flex; align-items: baseline; justify-content: space-between; gap: 0.5rem }
 .heading > .badge { flex: none }
 
+.offer { flex-wrap: wrap; align-items: center }
 .buttons { --gap: 0.5rem; margin-top: auto }
 .advice { font-size: 0.875rem }
 

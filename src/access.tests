@@ -8,6 +8,7 @@ import ./main { play }
 import ./people { invited }
 import ./scenes { Game }
 import ./workshops
+import ./starter_set
 
 // This fails if a user can see or change what's another's, or use what's only for staff. It finds
 // each export by itself. What the app is meant to share is listed here.
@@ -51,7 +52,7 @@ const only_for_admins = """
 
 const only_for_foremen = """
   /_calls/people/* /_calls/workshops/open /_calls/vats/set_up /_calls/orders/post
-  /_calls/orders/withdraw
+  /_calls/orders/withdraw /_calls/starter_set/load
   """
 
 // This is called for each of two users, on one server. If the test can't make an export work, it
@@ -73,6 +74,7 @@ fn set_up_users(name: Str) -> Customer {
 
 // Sends each of the game's calls once, so that the test has one that works to start from.
 fn play_in_workshop(name: Str, foreman: TestClient, apprentice: TestClient) {
+  foreman.send(Server.starter_set.load(foreman.send(Server.workshops.open(name, Allowance {}))))
   game = Game { id: foreman.send(Server.workshops.open(name, Allowance {})), fay: foreman }
   game.set_up(name, :hot, Dye { red: 100 })
   game.post(name, Dye { red: 50 })

@@ -8,6 +8,7 @@ import ./dips
 import ./orders
 import ./people
 import ./reset
+import ./starter_set
 import ./state { database }
 import ./vats
 import ./workshops
@@ -27,6 +28,7 @@ pub fn add(edit router: backend.Router) {
   orders.add_routes(edit router)
   people.add_routes(edit router)
   reset.add_routes(edit router)
+  starter_set.add_routes(edit router)
   vats.add_routes(edit router)
   workshops.add_routes(edit router)
   backend.add_sign_out(edit router, database)

@@ -1,6 +1,7 @@
 // A workshop's floor, where everyone sees the vats and the orders.
 import ../../src/cloths
 import ../../src/orders
+import ../../src/starter_set
 import ../../src/vats
 import ../../src/workshops
 import ./layout { Shell }
@@ -17,6 +18,16 @@ view FloorScreen(id: Text) at "/workshops/{id}" in Shell {
 
   <title>{@workshop.name}</title>
   <WorkshopHeader workshop={@workshop} current={:floor}/>
+  if @workshop.seat == :foreman and @all_vats.is_empty() and @all_orders.is_empty() {
+    <div class="card heading offer">
+      <p>
+        "Set up your own vats and orders below, or begin with four vats and six classic shades."
+      </p>
+      <button class="primary" on.click={await Server.starter_set.load(id)}>
+        "Load the starter set"
+      </button>
+    </div>
+  }
   <VatRow workshop={@workshop} vats={@all_vats}/>
   if @workshop.seat == :apprentice { <Rail workshop={@workshop} cloths={@my_cloths}/> }
   <OrderBoard workshop={@workshop} orders={@all_orders}/>
