@@ -52,7 +52,8 @@ const only_for_admins = """
 
 const only_for_foremen = """
   /_calls/people/* /_calls/workshops/open /_calls/vats/set_up /_calls/orders/post
-  /_calls/orders/withdraw /_calls/starter_set/load
+  /_calls/orders/withdraw /_calls/starter_set/load /_calls/vats/replace_bath
+  /_calls/workshops/raise_allowance
   """
 
 // This is called for each of two users, on one server. If the test can't make an export work, it
@@ -88,4 +89,7 @@ fn play_in_workshop(name: Str, foreman: TestClient, apprentice: TestClient) {
   game.change_order(apprentice, spare, name)
   game.scrap(apprentice, spare)
   _ = game.start(apprentice, name)
+
+  game.replace_bath(name, Dye { red: 90 })
+  foreman.send(Server.workshops.raise_allowance(game.id, Allowance { dye: 130 }))
 }

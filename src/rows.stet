@@ -15,6 +15,7 @@ pub data Workshop {
   allowance: Allowance,
   shows_forecast: Bool = true,
   stocked: Dye = Dye {},  // all that the foreman has put into its vats
+  drained: Dye = Dye {},  // and all that they've emptied out
 }
 
 // `revision` goes up with each change, so a bath that was changed and changed back still differs

@@ -125,5 +125,6 @@ fn is_conserved(before: State, after: State, color: Color) -> Bool {
   poured = after.apprentices.total_change(before.apprentices, it => it.poured.units(color))
   in_vats = after.vats.total_change(before.vats, it => it.bath.units(color))
   in_cloth = after.cloths.total_change(before.cloths, it => it.dye.units(color))
-  stocked + poured == in_vats + in_cloth
+  drained = after.workshops.total_change(before.workshops, it => it.drained.units(color))
+  stocked + poured == in_vats + in_cloth + drained
 }

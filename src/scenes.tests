@@ -43,6 +43,11 @@ pub fn Game.vat(self, name: Str) -> ShownVat {
   @fay.send(Server.vats.list(@id)).first_where(vat => vat.name == name) else panic("no such vat")
 }
 
+pub fn Game.replace_bath(self, name: Str, bath: Dye) {
+  vat = @vat(name)
+  @fay.send(Server.vats.replace_bath(@id, vat.id, Seen.of(vat.revision), bath))
+}
+
 // Returns someone who has an account, and has joined this workshop.
 pub fn Game.apprentice(self, name: Str) -> TestClient {
   person = joined(name)

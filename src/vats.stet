@@ -1,5 +1,5 @@
 // The vats, and what changes their baths apart from a dip.
-import calls
+import calls { Seen }
 import unicode
 import server/backend { Tx, User }
 import ../share/dye { Color, Dye, Heat }
@@ -65,6 +65,27 @@ fn check_fits(bath: Dye) {
   if not bath.fits_in(vat_capacity) {
     fail calls.invalid("A vat holds up to {vat_capacity.red} units of each color.")
   }
+}
+
+// Drains a vat and fills it afresh. `revision` keeps that from taking a top-up that the foreman
+// hasn't seen.
+export mutation replace_bath(
+  edit db: State,
+  edit tx: Tx,
+  workshop_id: Text,
+  id: Text,
+  revision: Seen<Int>,
+  bath: Dye,
+) {
+  var workshop = access.workshop_to_run(db, tx, workshop_id)
+  vat = find(db, workshop_id, id)
+  revision.check_unchanged(vat.revision, message: "{vat.name} has changed since you looked.")
+  check_fits(bath)
+
+  workshop.drained = workshop.drained.plus(vat.bath)
+  workshop.stocked = workshop.stocked.plus(bath)
+  db.workshops.put(workshop_id, workshop)
+  db.vats.put((workshop_id, id), vat.with_bath(bath, tx.user_id))
 }
 
 // Pours from the caller's allowance, and returns the vat as that leaves it.

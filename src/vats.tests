@@ -5,7 +5,7 @@ import ../share/limits { Allowance }
 import ./account { joined, signed_in }
 import ./main { play }
 import ./people { invited }
-import ./scenes { bath_on, new_game, supplies_on }
+import ./scenes { bath_on, madder_game, new_game, supplies_on }
 import ./workshops
 
 with scenarios
@@ -128,5 +128,37 @@ test "nobody tops up a vat in a workshop that they haven't joined" with test_tab
     ann.send(Server.workshops.join(other_id))
     expect ann.send(Server.vats.top_up(other_id, game.vat("Woad").id, Dye { red: 1 })) fails e
       and e.kind is :not_found
+  })
+}
+
+// ## Replacing a bath
+
+test "a foreman replaces a muddied bath, which stops a dip that was planned in it" with test_tabs {
+  play(() => {
+    game = madder_game()
+    ann = game.apprentice("Ann")
+    game.top_up(ann, "Madder", Dye { blue: 40 })
+    planned = game.plan_dip(game.start(ann, "Rose"), "Madder", 10)
+
+    office = game.floor(game.fay)
+    office.click("Replace the bath in Madder")
+    expect office.is_visible("This drains 100 red and 40 blue, which nobody can use again.")
+    office.type("Red", "150")
+    office.click("Drain and refill")
+    expect bath_on(office, "Madder") == ["150", "0", "0"]
+    expect ann.send(planned) is :refused(vat) and vat.changed_by == "Fay"
+  })
+}
+
+test "a bath isn't replaced by an apprentice, or by a foreman who has missed a top-up"
+    with test_tabs {
+  play(() => {
+    game = madder_game()
+    (ann, vat) = (game.apprentice("Ann"), game.vat("Madder"))
+    replacing = Server.vats.replace_bath(game.id, vat.id, Seen.of(vat.revision), Dye {})
+    expect not game.floor(ann).is_visible("Replace the bath in Madder")
+    expect ann.send(replacing) fails e and e.kind is :forbidden
+    game.top_up(ann, "Madder", Dye { red: 40 })
+    expect game.fay.send(replacing) fails e and e.message == "Madder has changed since you looked."
   })
 }

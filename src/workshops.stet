@@ -75,3 +75,14 @@ export mutation join(edit db: State, edit tx: Tx, id: Text) {
 
   db.apprentices.insert((id, tx.user_id), Apprentice {})
 }
+
+// This sets the total and doesn't add to it, so sending it from two devices does no harm.
+export mutation raise_allowance(edit db: State, edit tx: Tx, id: Text, allowance: Allowance) {
+  workshop = access.workshop_to_run(db, tx, id)
+  Allowance { dye, cloths } = workshop.allowance
+  if allowance.dye < dye or allowance.cloths < cloths {
+    fail calls.invalid("The allowance is {dye} units and {cloths} cloths, and can't be lowered.")
+  }
+
+  db.workshops.put(id, Workshop { ..workshop, allowance })
+}

@@ -3,7 +3,7 @@ import server/scenarios { anonymous }
 import ./account { join_by_form, joined, signed_in }
 import ./main { play }
 import ./people { invited }
-import ./scenes { new_game, supplies_on }
+import ./scenes { madder_game, new_game, supplies_on }
 
 test "a foreman opens workshops, and an apprentice sees the newest first"
     with scenarios, test_tabs {
@@ -68,5 +68,30 @@ test "whoever runs a workshop can't join it, but another foreman can" with scena
 test "an address that names no workshop says so" with scenarios, test_tabs {
   play(() => {
     expect joined("Ann").open_tab("/workshops/gone").is_visible("There's no such workshop.")
+  })
+}
+
+test "a foreman raises the allowance for everyone, but can't lower it" with scenarios, test_tabs {
+  play(() => {
+    game = madder_game()
+    ann = game.apprentice("Ann")
+    game.top_up(ann, "Madder", Dye { red: 30 })
+    _ = game.start(ann, "Rose")
+    (office, tab) = (game.floor(game.fay), game.floor(ann))
+    office.click("Raise the allowance")
+    office.type("Units of each color", "200")
+    office.type("Cloths", "5")
+    office.click("Raise it")
+    expect office.is_visible("The allowance is 120 units and 6 cloths, and can't be lowered.")
+    office.type("Cloths", "8")
+    office.click("Raise it")
+
+    wait(5s)
+    expect supplies_on(tab) == ["170", "200", "200", "7"]
+      and not tab.is_visible("Raise the allowance")
+    expect ann.send(Server.workshops.raise_allowance(game.id, Allowance {
+      dye: 999,
+      cloths: 9,
+    })) fails e and e.kind is :forbidden
   })
 }

@@ -1,4 +1,5 @@
 // The forms that put dye into a vat.
+import calls
 import editing { Draft }
 import icons { Icon }
 import ../../share/dye { Dye, Heat }
@@ -33,6 +34,31 @@ pub view SetUpVat(workshop_id: Text, on.close) {
       </label>
       <DyeFields legend="Its first bath" dye={edit @draft.bath} most={vat_capacity}/>
       <FormButtons submit="Fill the vat" on.cancel={on.close()}/>
+    </form>
+  </FormDialog>
+}
+
+pub view ReplaceBath(workshop_id: Text, vat: ShownVat, on.close) {
+  var draft = Draft<Dye>.blank()
+  live decision = calls.deciding_on(vat.revision)
+
+  <FormDialog title="Replace the bath in {vat.name}" on.close={on.close()}>
+    <form
+      edits={edit @draft}
+      key={vat.id}
+      on.submit={
+        await Server.vats.replace_bath(workshop_id, vat.id, @decision.seen, form)
+        on.close()
+      }
+    >
+      <Tub bath={@draft.value() else Dye {}} heat={vat.heat}/>
+      <DyeFields legend="The new bath" dye={edit @draft} most={vat_capacity}/>
+      if not vat.bath.is_empty() {
+        <p class="alert warning">
+          "This drains {vat.bath.in_words()}, which nobody can use again."
+        </p>
+      }
+      <FormButtons submit="Drain and refill" on.cancel={on.close()}/>
     </form>
   </FormDialog>
 }

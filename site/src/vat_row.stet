@@ -3,7 +3,7 @@ import icons { Icon }
 import ../../share/limits { max_vats }
 import ../../src/vats { ShownVat }
 import ../../src/workshops { Summary }
-import ./vat_forms { SetUpVat, TopUpButton }
+import ./vat_forms { ReplaceBath, SetUpVat, TopUpButton }
 import ./vat_views { DyeBars, HeatBadge, Tub, describe_heat }
 
 pub view VatRow(workshop: Summary, vats: List<ShownVat>) {
@@ -27,6 +27,8 @@ pub view VatRow(workshop: Summary, vats: List<ShownVat>) {
 }
 
 view VatCard(workshop: Summary, vat: ShownVat) {
+  var is_replacing = false
+
   <li class="card stack vat" aria-label={vat.name}>
     <Tub bath={vat.bath} heat={vat.heat}/>
     <div>
@@ -35,5 +37,18 @@ view VatCard(workshop: Summary, vat: ShownVat) {
     </div>
     <DyeBars dye={vat.bath}/>
     <TopUpButton workshop={workshop} vat={vat}/>
+    if workshop.seat == :foreman {
+      <button
+        class="small"
+        aria-label="Replace the bath in {vat.name}"
+        on.click={@is_replacing = true}
+      >
+        <Icon name={icons.refresh_cw}/>
+        "Replace the bath"
+      </button>
+      if @is_replacing {
+        <ReplaceBath workshop_id={workshop.id} vat={vat} on.close={@is_replacing = false}/>
+      }
+    }
   </li>
 }

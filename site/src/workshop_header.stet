@@ -1,6 +1,7 @@
 // The top of each of a workshop's screens.
 import ../../share/dye { Color }
 import ../../src/workshops { Summary, Supplies }
+import ./foreman_buttons { ForemanButtons }
 
 pub table Screen | label: Str {
   floor          | "Floor"
@@ -11,6 +12,7 @@ pub view WorkshopHeader(workshop: Summary, current: Screen) {
   <header>
     <hgroup><h1>{workshop.name}</h1><p>"Run by {workshop.foreman}"</p></hgroup>
     if workshop.supplies is some(supplies) { <SuppliesLeft supplies={supplies}/> }
+    if workshop.seat == :foreman { <ForemanButtons workshop={workshop}/> }
     if workshop.seat == :onlooker {
       <button class="primary" on.click={await Server.workshops.join(workshop.id)}>
         "Join this workshop"
