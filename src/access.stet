@@ -7,10 +7,19 @@ import ./rows { Apprentice, Cloth, Order, Vat, Workshop }
 import ./state { State }
 
 // What someone is in one workshop.
-pub type Seat = foreman | apprentice | onlooker
+type Seat = foreman | apprentice | onlooker
 
-pub fn seat(db: State, user: User, workshop_id: Str) -> Seat {
-  seat_of(db, user.id, user.role, workshop_id)
+// The page offers just what this allows.
+pub data Rights { may_run: Bool, may_play: Bool, may_join: Bool }
+
+pub fn rights(db: State, user: User, workshop_id: Str) -> Rights {
+  is_open = not find_workshop(db, workshop_id).is_closed
+  seat = seat_of(db, user.id, user.role, workshop_id)
+  Rights {
+    may_run: is_open and seat == :foreman,
+    may_play: is_open and seat == :apprentice,
+    may_join: is_open and seat == :onlooker,
+  }
 }
 
 // Someone who has joined stays an apprentice there, even if they're made an admin.
@@ -22,6 +31,12 @@ fn seat_of(db: State, user_id: Str, rank: Int, workshop_id: Str) -> Seat {
 
 fn find_workshop(db: State, id: Str) -> Workshop {
   db.workshops.get(id) else fail calls.not_found("There's no such workshop.")
+}
+
+fn find_open_workshop(db: State, id: Str) -> Workshop {
+  found = find_workshop(db, id)
+  if found.is_closed { fail calls.invalid("This workshop has closed.") }
+  found
 }
 
 fn find_cloth_of(db: State, owner_id: Str, workshop_id: Str, id: Str) -> Cloth {
@@ -74,7 +89,7 @@ pub fn workshop_to_run(db: State, tx: Tx, id: Str) -> Workshop {
     fail calls.forbidden("Only this workshop's foreman can do that.")
   }
 
-  find_workshop(db, id)
+  find_open_workshop(db, id)
 }
 
 // ## Playing
@@ -83,10 +98,12 @@ pub fn check_may_join(db: State, tx: Tx, workshop_id: Str) {
   if seat_of(db, tx.user_id, tx.role, workshop_id) == :foreman {
     fail calls.forbidden("You run this workshop, so you can't play in it.")
   }
+
+  _ = find_open_workshop(db, workshop_id)
 }
 
 pub fn apprentice(db: State, tx: Tx, workshop_id: Str) -> (Workshop, Apprentice) {
-  found = find_workshop(db, workshop_id)
+  found = find_open_workshop(db, workshop_id)
   record = db.apprentices.get((workshop_id, tx.user_id))
     else fail calls.forbidden("Only an apprentice who has joined this workshop can do that.")
 

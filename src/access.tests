@@ -53,7 +53,7 @@ const only_for_admins = """
 const only_for_foremen = """
   /_calls/people/* /_calls/workshops/open /_calls/vats/set_up /_calls/orders/post
   /_calls/orders/withdraw /_calls/starter_set/load /_calls/vats/replace_bath
-  /_calls/workshops/raise_allowance
+  /_calls/workshops/raise_allowance /_calls/workshops/close
   """
 
 // This is called for each of two users, on one server. If the test can't make an export work, it
@@ -75,7 +75,10 @@ fn set_up_users(name: Str) -> Customer {
 
 // Sends each of the game's calls once, so that the test has one that works to start from.
 fn play_in_workshop(name: Str, foreman: TestClient, apprentice: TestClient) {
-  foreman.send(Server.starter_set.load(foreman.send(Server.workshops.open(name, Allowance {}))))
+  finished_id = foreman.send(Server.workshops.open(name, Allowance {}))
+  foreman.send(Server.starter_set.load(finished_id))
+  foreman.send(Server.workshops.close(finished_id))
+
   game = Game { id: foreman.send(Server.workshops.open(name, Allowance {})), fay: foreman }
   game.set_up(name, :hot, Dye { red: 100 })
   game.post(name, Dye { red: 50 })

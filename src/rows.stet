@@ -14,6 +14,7 @@ pub data Workshop {
   opened_at: Moment,
   allowance: Allowance,
   shows_forecast: Bool = true,
+  is_closed: Bool = false,
   stocked: Dye = Dye {},  // all that the foreman has put into its vats
   drained: Dye = Dye {},  // and all that they've emptied out
 }

@@ -13,6 +13,10 @@ fn runs(db: State, tx: Tx, workshop_id: Str) -> Bool {
   tx.role >= Role.admin.rank() or (is_foreman(tx) and workshop.foreman_id == tx.user_id)
 }
 
+fn is_open(db: State, workshop_id: Str) -> Bool {
+  db.workshops.get(workshop_id)?.is_closed == false
+}
+
 pub fn names_are_own(before: State, after: State, tx: Tx) -> Bool {
   is_foreman(tx) or after.names.all_changes(before.names, (id, _, _) => id == tx.user_id)
 }
@@ -112,6 +116,14 @@ pub fn accepted_cloths_match(before: State, after: State) -> Bool {
       and not order.is_withdrawn
       and after.cloths_accepted(key.0, cloth.order_id) <= order.wanted
   })
+}
+
+pub fn closed_workshops_are_fixed(before: State, after: State) -> Bool {
+  after.workshops.all_old_rows(before.workshops, workshop => not workshop.is_closed)
+    and after.vats.all_changes(before.vats, (key, _, _) => is_open(before, key.0))
+    and after.orders.all_changes(before.orders, (key, _, _) => is_open(before, key.0))
+    and after.apprentices.all_changes(before.apprentices, (key, _, _) => is_open(before, key.0))
+    and after.cloths.all_changes(before.cloths, (key, _, _) => is_open(before, key.0))
 }
 
 pub fn dye_is_conserved(before: State, after: State) -> Bool {

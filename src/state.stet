@@ -116,6 +116,12 @@ pub State is saved_state.Stored {
       rules.accepted_cloths_match(before, after),
     )
     proved require kept_accepting
+
+    kept_closed = tx.keeps_rule(
+      "nothing changes in a closed workshop",
+      rules.closed_workshops_are_fixed(before, after),
+    )
+    proved require kept_closed
   }
 
   // These hold for all the rows, so a new release also tests them on the data that it starts with.

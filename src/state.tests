@@ -187,3 +187,17 @@ test "a cloth isn't accepted for an order that's filled or withdrawn" {
 
   expect broken_by("ann", unwanted, db => set_stage(edit db, :accepted)).contains("only accepted")
 }
+
+test "nothing changes in a closed workshop" {
+  var closed = after_dip(10)
+  closed.workshops.put("w", Workshop { ..workshop_of("fay"), is_closed: true })
+  refusals = [
+    broken_by("fay", closed, db => db.workshops.put("w", workshop_of("fay"))),
+    broken_by("fay", closed, db => db.vats.put(("w", "new"), Vat { ..madder, bath: Dye {} })),
+    broken_by("fay", closed, db => db.orders.put(("w", "new"), rose)),
+    broken_by("cy", closed, db => db.apprentices.put(("w", "cy"), Apprentice {})),
+    broken_by("ann", closed, db => set_stage(edit db, :scrapped)),
+  ]
+
+  expect refusals.all(refusal => refusal.contains("closed workshop"))
+}

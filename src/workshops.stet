@@ -3,20 +3,30 @@ import calls
 import server/backend { Tx, User }
 import ../share/dye { Dye }
 import ../share/limits { Allowance, max_apprentices }
-import ./access { Seat }
+import ./access { Rights }
 import ./account
 import ./rows { Apprentice, Title, Workshop }
 import ./state { State }
 
-pub data Listing { key id: Text, name: Text, foreman: Text, opened_at: Moment, apprentices: Int }
+pub data Listing {
+  key id: Text,
+  name: Text,
+  foreman: Text,
+  opened_at: Moment,
+  apprentices: Int,
+  is_closed: Bool,
+}
 
+// The open workshops come first, and then the newest.
 export query list(user: User, db: State) -> List<Listing> {
-  access.workshops(db, user).reversed().map(((id, workshop)) => Listing {
+  in_order = access.workshops(db, user).reversed().sorted_by(((_, it)) => it.is_closed)
+  in_order.map(((id, workshop)) => Listing {
     id,
     name: workshop.name,
     foreman: account.name_of(db, workshop.foreman_id),
     opened_at: workshop.opened_at,
     apprentices: db.apprentices.count_under(id),
+    is_closed: workshop.is_closed,
   })
 }
 
@@ -28,7 +38,8 @@ pub data Summary {
   id: Text,
   name: Text,
   foreman: Text,
-  seat: Seat,
+  is_closed: Bool,
+  rights: Rights,
   allowance: Allowance,
   shows_forecast: Bool,
   supplies: Supplies?,
@@ -40,7 +51,8 @@ export query summary(user: User, db: State, id: Text) -> Summary {
     id,
     name: workshop.name,
     foreman: account.name_of(db, workshop.foreman_id),
-    seat: access.seat(db, user, id),
+    is_closed: workshop.is_closed,
+    rights: access.rights(db, user, id),
     allowance: workshop.allowance,
     shows_forecast: workshop.shows_forecast,
     supplies: access.own_record(db, user, id).map(record => Supplies {
@@ -85,4 +97,9 @@ export mutation raise_allowance(edit db: State, edit tx: Tx, id: Text, allowance
   }
 
   db.workshops.put(id, Workshop { ..workshop, allowance })
+}
+
+// Ends the game for good.
+export mutation close(edit db: State, edit tx: Tx, id: Text) {
+  db.workshops.put(id, Workshop { ..access.workshop_to_run(db, tx, id), is_closed: true })
 }

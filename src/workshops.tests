@@ -95,3 +95,56 @@ test "a foreman raises the allowance for everyone, but can't lower it" with scen
     })) fails e and e.kind is :forbidden
   })
 }
+
+// ## Closing
+
+test "once a workshop is closed, the page offers nothing, and lists it last"
+    with scenarios, test_tabs {
+  play(() => {
+    game = madder_game()
+    ann = game.apprentice("Ann")
+    cloth = game.start(ann, "Rose")
+    game.dip(ann, cloth, "Madder", 10)
+    (office, bench) = (game.floor(game.fay), game.bench(ann, cloth))
+    office.click("Close the workshop")
+    office.click("Close it for good")
+
+    wait(5s)
+    expect bench.is_visible("This workshop has closed.")
+    for tab in [bench, game.floor(ann), game.floor(game.fay), game.floor(joined("Bo"))] {
+      expect tab.count(css("main button")) == 0
+    }
+
+    later_id = game.fay.send(Server.workshops.open("Tuesday", Allowance {}))
+    _ = game.fay.send(Server.workshops.open("Wednesday", Allowance {}))
+    latest_id = game.fay.send(Server.workshops.open("Thursday", Allowance {}))
+    for id in [later_id, latest_id] { game.fay.send(Server.workshops.close(id)) }
+    expect ann.open_tab("/").texts(css(".workshops h2"))
+      == ["Wednesday", "Thursday", "Tuesday", "Monday"]
+  })
+}
+
+fn says_closed(call: fn() fails calls.CallError) -> Bool {
+  call() catch e { return e.message == "This workshop has closed." }
+  false
+}
+
+test "only its foreman closes a workshop, and the server then refuses every move" with scenarios {
+  play(() => {
+    game = madder_game()
+    (ann, bo) = (game.apprentice("Ann"), joined("Bo"))
+    cloth = game.start(ann, "Rose")
+    game.dip(ann, cloth, "Madder", 10)
+    expect ann.send(Server.workshops.close(game.id)) fails e and e.kind is :forbidden
+    game.fay.send(Server.workshops.close(game.id))
+
+    expect says_closed(() => bo.send(Server.workshops.join(game.id)))
+    expect says_closed(() => game.top_up(ann, "Madder", Dye { red: 1 }))
+    expect says_closed(() => { _ = game.start(ann, "Rose") })
+    expect says_closed(() => game.dip(ann, cloth, "Madder", 5))
+    expect says_closed(() => game.hand_in(ann, cloth))
+    expect says_closed(() => game.scrap(ann, cloth))
+    expect says_closed(() => game.post("Late", Dye { red: 30 }))
+    expect says_closed(() => game.replace_bath("Madder", Dye {}))
+  })
+}

@@ -25,6 +25,7 @@ view BenchScreen(id: Text, cloth_id: Text) at "/workshops/{id}/cloths/{cloth_id}
     </hgroup>
     if @workshop.supplies is some(supplies) { <SuppliesLeft supplies={supplies}/> }
   </header>
+  if @workshop.is_closed { <p class="alert">"This workshop has closed."</p> }
   <Bench key={@cloth.id} workshop={@workshop} cloth={@cloth} vats={@all_vats}/>
 }
 
@@ -34,7 +35,7 @@ view Bench(workshop: Summary, cloth: ShownCloth, vats: List<ShownVat>) {
   var minutes: Minutes = 10
 
   live vat = latest(vats, @looked)
-  live is_dipping = is_in_play(cloth)
+  live is_dipping = workshop.rights.may_play and is_in_play(cloth)
   live drawn: Dye? = if @is_dipping and workshop.shows_forecast and @vat is some(vat) {
     drawn_from(vat.bath, vat.heat, @minutes)
   } else {
@@ -91,7 +92,7 @@ view ClothPanel(workshop: Summary, cloth: ShownCloth, forecast: Dye?) {
     <BesideTarget dye={cloth.dye} shade={cloth.order.shade} forecast={forecast}/>
     <Gauges dye={cloth.dye} shade={cloth.order.shade} forecast={forecast}/>
     <p class="advice">{advice_for(cloth)}</p>
-    if cloth.stage == :in_hand {
+    if workshop.rights.may_play and cloth.stage == :in_hand {
       <div class="row buttons">
         <HandInButton workshop={workshop} cloth={cloth}/>
         <ChangeOrderButton workshop={workshop} cloth={cloth}/>

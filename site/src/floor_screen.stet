@@ -18,7 +18,7 @@ view FloorScreen(id: Text) at "/workshops/{id}" in Shell {
 
   <title>{@workshop.name}</title>
   <WorkshopHeader workshop={@workshop} current={:floor}/>
-  if @workshop.seat == :foreman and @all_vats.is_empty() and @all_orders.is_empty() {
+  if @workshop.rights.may_run and @all_vats.is_empty() and @all_orders.is_empty() {
     <div class="card heading offer">
       <p>
         "Set up your own vats and orders below, or begin with four vats and six classic shades."
@@ -29,6 +29,6 @@ view FloorScreen(id: Text) at "/workshops/{id}" in Shell {
     </div>
   }
   <VatRow workshop={@workshop} vats={@all_vats}/>
-  if @workshop.seat == :apprentice { <Rail workshop={@workshop} cloths={@my_cloths}/> }
+  if @workshop.rights.may_play { <Rail workshop={@workshop} cloths={@my_cloths}/> }
   <OrderBoard workshop={@workshop} orders={@all_orders}/>
 }

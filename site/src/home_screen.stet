@@ -39,7 +39,12 @@ view HomeScreen() at "/" in Shell {
 
 view WorkshopCard(listing: Listing) {
   <li class="card stack">
-    <h2><a href="/workshops/{listing.id}">{listing.name}</a></h2>
+    <div class="heading">
+      <h2><a href="/workshops/{listing.id}">{listing.name}</a></h2>
+      <span class="badge" class.success={not listing.is_closed}>
+        if listing.is_closed { "Closed" } else { "Open" }
+      </span>
+    </div>
     <p>{listing.apprentices.with_noun("apprentice", "apprentices")}</p>
     <small class="muted">
       "Opened by {listing.foreman}, "

@@ -16,7 +16,7 @@ pub view OrderBoard(workshop: Summary, orders: List<ShownOrder>) {
   <section aria-label="Orders">
     <header>
       <h2>"Orders"</h2>
-      if workshop.seat == :foreman and orders.size < max_orders {
+      if workshop.rights.may_run and orders.size < max_orders {
         <button on.click={@is_posting = true}><Icon name={icons.plus}/>"Post an order"</button>
       }
     </header>
@@ -31,6 +31,8 @@ pub view OrderBoard(workshop: Summary, orders: List<ShownOrder>) {
 }
 
 view OrderCard(workshop: Summary, order: ShownOrder) {
+  live may_start = workshop.rights.may_play and (workshop.supplies?.cloths else 0) > 0
+
   fn withdraw() {
     detail = "No more cloth will be accepted for it. Coins that were paid stay paid."
     if await dialog.confirm("Withdraw {order.name}?", detail: detail, accept: "Withdraw it") {
@@ -54,7 +56,7 @@ view OrderCard(workshop: Summary, order: ShownOrder) {
       <div class="heading foot">
         <small class="muted">"{order.accepted} of {order.wanted} accepted"</small>
         if order.status == :filled { <span class="badge success">"Filled"</span> }
-        if order.status == :wanted and workshop.seat == :foreman {
+        if order.status == :wanted and workshop.rights.may_run {
           <button
             class="ghost small"
             aria-label="Withdraw {order.name}"
@@ -63,7 +65,7 @@ view OrderCard(workshop: Summary, order: ShownOrder) {
             "Withdraw"
           </button>
         }
-        if order.status == :wanted and (workshop.supplies?.cloths else 0) > 0 {
+        if order.status == :wanted and @may_start {
           <button class="small" aria-label="Take a cloth for {order.name}" on.click={await start()}>
             "Take a cloth"
           </button>

@@ -67,6 +67,8 @@ pub view ReplaceBath(workshop_id: Text, vat: ShownVat, on.close) {
 pub view TopUpButton(workshop: Summary, vat: ShownVat, on.pour: ShownVat) {
   var is_pouring = false
 
+  if not workshop.rights.may_play { return }
+
   supplies = workshop.supplies else return
 
   <button class="small" aria-label="Top up {vat.name}" on.click={@is_pouring = true}>

@@ -12,7 +12,7 @@ pub view VatRow(workshop: Summary, vats: List<ShownVat>) {
   <section aria-label="Vats">
     <header>
       <h2>"Vats"</h2>
-      if workshop.seat == :foreman and vats.size < max_vats {
+      if workshop.rights.may_run and vats.size < max_vats {
         <button on.click={@is_setting_up = true}><Icon name={icons.plus}/>"Set up a vat"</button>
       }
     </header>
@@ -37,7 +37,7 @@ view VatCard(workshop: Summary, vat: ShownVat) {
     </div>
     <DyeBars dye={vat.bath}/>
     <TopUpButton workshop={workshop} vat={vat}/>
-    if workshop.seat == :foreman {
+    if workshop.rights.may_run {
       <button
         class="small"
         aria-label="Replace the bath in {vat.name}"

@@ -10,10 +10,15 @@ pub table Screen | label: Str {
 
 pub view WorkshopHeader(workshop: Summary, current: Screen) {
   <header>
-    <hgroup><h1>{workshop.name}</h1><p>"Run by {workshop.foreman}"</p></hgroup>
+    <hgroup>
+      <h1>{workshop.name}</h1>
+      <p>
+        "Run by {workshop.foreman}" if workshop.is_closed { ", and now closed" }
+      </p>
+    </hgroup>
     if workshop.supplies is some(supplies) { <SuppliesLeft supplies={supplies}/> }
-    if workshop.seat == :foreman { <ForemanButtons workshop={workshop}/> }
-    if workshop.seat == :onlooker {
+    if workshop.rights.may_run { <ForemanButtons workshop={workshop}/> }
+    if workshop.rights.may_join {
       <button class="primary" on.click={await Server.workshops.join(workshop.id)}>
         "Join this workshop"
       </button>
