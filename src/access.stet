@@ -2,8 +2,9 @@
 // test the user themselves.
 import calls
 import server/backend { Tx, User }
+import server/store
 import ./roles { Role }
-import ./rows { Apprentice, Cloth, Order, Vat, Workshop }
+import ./rows { Apprentice, Cloth, Entry, Order, Vat, Workshop }
 import ./state { State }
 
 // What someone is in one workshop.
@@ -62,6 +63,12 @@ pub fn orders(db: State, _user: User, workshop_id: Str) -> List<(Text, Order)> {
 
 pub fn cloths(db: State, _user: User, workshop_id: Str) -> List<(Text, Cloth)> {
   db.cloths.all().under(workshop_id).map(row => (row.key().1, row.value()))
+}
+
+// Unlike the rest, this is newest first, and comes a page at a time.
+pub fn logbook(db: State, _user: User, workshop_id: Str, cursor: Str) -> store.Page<(Text, Entry)> {
+  newest_first = db.logbook.all().under(workshop_id).reversed()
+  newest_first.page(cursor, 50, (key, entry) => some((key.1, entry)))
 }
 
 pub fn own_cloths(db: State, user: User, workshop_id: Str) -> List<(Text, Cloth)> {

@@ -25,6 +25,7 @@ test "each route keeps users apart" with scenarios {
     :shared("/_calls/cloths/all"),
     :shared("/_calls/cloths/start"),
     :shared("/_calls/dips/make"),
+    :shared("/_calls/logbook/page"),
     :shared("/_calls/workshops/list"),
   ])
 }

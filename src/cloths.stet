@@ -5,6 +5,7 @@ import ../share/dye { Dye }
 import ../share/shade { Verdict }
 import ./access
 import ./account
+import ./logbook
 import ./orders
 import ./orders { ShownOrder }
 import ./rows { Cloth, Stage }
@@ -81,10 +82,13 @@ export mutation hand_in(edit db: State, edit tx: Tx, workshop_id: Text, seen: Se
   cloth = as_seen_in_hand(db, tx, workshop_id, seen)
   order = orders.find_wanted(db, workshop_id, cloth.order_id)
   match order.shade.judge(cloth.dye) {
-    :matches => db.cloths.put((workshop_id, seen.value.id), Cloth { ..cloth, stage: :accepted })
+    :matches => {}
     :needs_more => fail calls.invalid("That cloth needs more dye before it matches {order.name}.")
     :too_dark => fail calls.invalid("That cloth is too dark for {order.name}.")
   }
+
+  db.cloths.put((workshop_id, seen.value.id), Cloth { ..cloth, stage: :accepted })
+  logbook.record(edit db, edit tx, workshop_id, :handed_in(order.name, cloth.dye, order.pay))
 }
 
 // A cloth that's too dark for one order may still suit a deeper shade.

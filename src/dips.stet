@@ -4,6 +4,7 @@ import server/backend { Tx }
 import ../share/dye { Dye, Minutes, drawn_from }
 import ./cloths
 import ./cloths { ClothAsSeen }
+import ./logbook
 import ./orders
 import ./rows { Cloth, Vat }
 import ./state { State }
@@ -63,6 +64,7 @@ export mutation make(
   weakened = found.with_bath(found.bath.minus(share), tx.user_id)
   db.vats.put((workshop_id, dip.vat_id), weakened)
   db.cloths.put((workshop_id, cloth_id), Cloth { ..in_hand, dye: in_hand.dye.plus(share) })
+  logbook.record(edit db, edit tx, workshop_id, weakened.event(:dipped(dip.minutes, share)))
   :dipped(share, vats.shown(db, dip.vat_id, weakened))
 }
 

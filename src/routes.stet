@@ -5,6 +5,7 @@ import ./account
 import ./account_mail
 import ./cloths
 import ./dips
+import ./logbook
 import ./orders
 import ./people
 import ./reset
@@ -25,6 +26,7 @@ pub fn add(edit router: backend.Router) {
   account.add_routes(edit router)
   cloths.add_routes(edit router)
   dips.add_routes(edit router)
+  logbook.add_routes(edit router)
   orders.add_routes(edit router)
   people.add_routes(edit router)
   reset.add_routes(edit router)

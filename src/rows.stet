@@ -71,3 +71,23 @@ pub ClothIndexes is store.Indexes<(Text, Text), Cloth> {
     if cloth.stage == :accepted { @accepted.add((key.0, cloth.order_id)) }
   }
 }
+
+// ## The logbook
+// The page is sent an Event as it's saved, so keep anything private out of one.
+
+// A vat as a change left it.
+pub data VatAfter { name: Text, heat: Heat, bath: Dye }
+
+pub type VatChange =
+  | set_up
+  | poured(Dye)
+  | dipped(minutes: Int, drawn: Dye)
+  | replaced(drained: Dye)
+
+pub type Event = changed_vat(VatAfter, VatChange) | handed_in(order: Text, dye: Dye, pay: Int)
+
+pub data Entry { at: Moment, person_id: Text, event: Event }
+
+pub fn Vat.event(self, change: VatChange) -> Event {
+  :changed_vat(VatAfter { name: @name, heat: @heat, bath: @bath }, change)
+}

@@ -118,12 +118,20 @@ pub fn accepted_cloths_match(before: State, after: State) -> Bool {
   })
 }
 
+pub fn logbook_only_grows(before: State, after: State, tx: Tx) -> Bool {
+  after.logbook.all_changes(
+    before.logbook,
+    (_, was, now) => was is none and now?.person_id == tx.user_id,
+  )
+}
+
 pub fn closed_workshops_are_fixed(before: State, after: State) -> Bool {
   after.workshops.all_old_rows(before.workshops, workshop => not workshop.is_closed)
     and after.vats.all_changes(before.vats, (key, _, _) => is_open(before, key.0))
     and after.orders.all_changes(before.orders, (key, _, _) => is_open(before, key.0))
     and after.apprentices.all_changes(before.apprentices, (key, _, _) => is_open(before, key.0))
     and after.cloths.all_changes(before.cloths, (key, _, _) => is_open(before, key.0))
+    and after.logbook.all_changes(before.logbook, (key, _, _) => is_open(before, key.0))
 }
 
 pub fn dye_is_conserved(before: State, after: State) -> Bool {

@@ -4,8 +4,9 @@ import server/backend { Tx }
 import ../share/dye { Dye }
 import ../share/shade { Shade }
 import ./access
-import ./rows { ClothsWanted, Coins, Order, Title, Vat }
+import ./rows { ClothsWanted, Coins, Order, Title }
 import ./state { State }
+import ./vats
 import ./vats { NewVat }
 
 const starter_vats: List<NewVat> = [
@@ -35,9 +36,9 @@ export mutation load(edit db: State, edit tx: Tx, workshop_id: Text) {
     fail calls.invalid("The starter set is only for a workshop that has no vats or orders yet.")
   }
 
-  for NewVat { name, heat, bath } in starter_vats {
-    db.vats.insert((workshop_id, tx.new_id()), Vat { name, heat, bath, changed_by: tx.user_id })
-    workshop.stocked = workshop.stocked.plus(bath)
+  for vat in starter_vats {
+    vats.add(edit db, edit tx, workshop_id, vat)
+    workshop.stocked = workshop.stocked.plus(vat.bath)
   }
 
   db.workshops.put(workshop_id, workshop)

@@ -4,7 +4,7 @@ import server/members
 import server/saved_state
 import server/store
 import ./roles { Role }
-import ./rows { Apprentice, Cloth, ClothIndexes, Order, Vat, Workshop }
+import ./rows { Apprentice, Cloth, ClothIndexes, Entry, Order, Vat, Workshop }
 import ./rules
 
 // A form shows the message that follows each `where`.
@@ -22,6 +22,7 @@ pub type State {
   pub orders: store.Table<(Text, Text), Order> = store.Table(),
   pub apprentices: store.Table<(Text, Text), Apprentice> = store.Table(),
   pub cloths: store.Table<(Text, Text), Cloth, store.InMemory, ClothIndexes> = store.Table(),
+  pub logbook: store.Table<(Text, Text), Entry> = store.Table(),
 }
 
 pub State is store.Tables
@@ -56,7 +57,8 @@ pub State is saved_state.Stored {
   // nothing is saved. Each `proved require` has the prover show that no mutation can break it.
   fn rules(before: State, after: State, edit tx: saved_state.Tx) {
     // A new table won't compile until it's listed here, so that it can't be left without a rule.
-    State { names: _, workshops: _, vats: _, orders: _, apprentices: _, cloths: _ } = after
+    State { names: _, workshops: _, vats: _, orders: _, apprentices: _, cloths: _, logbook: _ } =
+      after
 
     tx.guard_rule(
       "only a foreman can set someone else's name",
@@ -122,6 +124,12 @@ pub State is saved_state.Stored {
       rules.closed_workshops_are_fixed(before, after),
     )
     proved require kept_closed
+
+    kept_logbook = tx.keeps_rule(
+      "the logbook is only added to, each in their own name",
+      rules.logbook_only_grows(before, after, tx),
+    )
+    proved require kept_logbook
   }
 
   // These hold for all the rows, so a new release also tests them on the data that it starts with.

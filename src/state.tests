@@ -201,3 +201,15 @@ test "nothing changes in a closed workshop" {
 
   expect refusals.all(refusal => refusal.contains("closed workshop"))
 }
+
+test "the logbook is only added to, each in their own name" {
+  entry = Entry { at: Moment.epoch(), person_id: "ann", event: madder.event(:set_up) }
+  expect broken_by("ann", db => db.logbook.put(("w", "1"), entry)) == ""
+  expect broken_by("bo", db => db.logbook.put(("w", "1"), entry)).contains("logbook")
+
+  var written = sample_state()
+  written.logbook.put(("w", "1"), entry)
+  rewritten = Entry { ..entry, event: madder.event(:poured(Dye {})) }
+  expect broken_by("ann", written, db => db.logbook.put(("w", "1"), rewritten)).contains("logbook")
+  expect broken_by("admin", written, db => db.logbook.remove(("w", "1"))).contains("logbook")
+}

@@ -6,6 +6,7 @@ import ../share/dye { Color, Dye, Heat }
 import ../share/limits { max_vats, vat_capacity }
 import ./access
 import ./account
+import ./logbook
 import ./rows { Apprentice, Title, Vat }
 import ./state { State }
 
@@ -44,10 +45,17 @@ export mutation set_up(edit db: State, edit tx: Tx, workshop_id: Text, vat: NewV
   check_room_for(db, workshop_id, vat.name)
   check_fits(vat.bath)
 
-  NewVat { name, heat, bath } = vat
-  db.vats.insert((workshop_id, tx.new_id()), Vat { name, heat, bath, changed_by: tx.user_id })
-  workshop.stocked = workshop.stocked.plus(bath)
+  add(edit db, edit tx, workshop_id, vat)
+  workshop.stocked = workshop.stocked.plus(vat.bath)
   db.workshops.put(workshop_id, workshop)
+}
+
+// The caller has to count the bath in its workshop's `stocked`.
+pub fn add(edit db: State, edit tx: Tx, workshop_id: Str, new_vat: NewVat) {
+  NewVat { name, heat, bath } = new_vat
+  vat = Vat { name, heat, bath, changed_by: tx.user_id }
+  db.vats.insert((workshop_id, tx.new_id()), vat)
+  logbook.record(edit db, edit tx, workshop_id, vat.event(:set_up))
 }
 
 fn check_room_for(db: State, workshop_id: Str, name: Str) {
@@ -85,7 +93,10 @@ export mutation replace_bath(
   workshop.drained = workshop.drained.plus(vat.bath)
   workshop.stocked = workshop.stocked.plus(bath)
   db.workshops.put(workshop_id, workshop)
-  db.vats.put((workshop_id, id), vat.with_bath(bath, tx.user_id))
+
+  refilled = vat.with_bath(bath, tx.user_id)
+  db.vats.put((workshop_id, id), refilled)
+  logbook.record(edit db, edit tx, workshop_id, refilled.event(:replaced(vat.bath)))
 }
 
 // Pours from the caller's allowance, and returns the vat as that leaves it.
@@ -103,6 +114,7 @@ export mutation top_up(
   topped_up = vat.with_bath(vat.bath.plus(dye), tx.user_id)
   db.vats.put((workshop_id, id), topped_up)
   db.apprentices.put((workshop_id, tx.user_id), Apprentice { poured: apprentice.poured.plus(dye) })
+  logbook.record(edit db, edit tx, workshop_id, topped_up.event(:poured(dye)))
   shown(db, id, topped_up)
 }
 

@@ -7,6 +7,7 @@ import ./bench_screen
 import ./floor_screen
 import ./home_screen
 import ./line_screen
+import ./logbook_screen
 import ./people_screen
 import ./reset_screens
 import ./welcome { Welcome }
