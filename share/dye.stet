@@ -45,6 +45,8 @@ pub fn Dye.minus(self, part: Dye) -> Dye {
   Dye { red: @red - part.red, yellow: @yellow - part.yellow, blue: @blue - part.blue }
 }
 
+pub fn sum(dyes: [Dye]) -> Dye { Dye.from_each(color => dyes.sum(dye => dye.units(color))) }
+
 pub fn Dye.limited_to(self, limit: Dye) -> Dye {
   Dye.from_each(color => min(@units(color), limit.units(color)))
 }

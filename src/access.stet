@@ -61,6 +61,10 @@ pub fn orders(db: State, _user: User, workshop_id: Str) -> List<(Text, Order)> {
   db.orders.all().under(workshop_id).map(row => (row.key().1, row.value()))
 }
 
+pub fn apprentices(db: State, _user: User, workshop_id: Str) -> List<(Text, Apprentice)> {
+  db.apprentices.all().under(workshop_id).map(row => (row.key().1, row.value()))
+}
+
 pub fn cloths(db: State, _user: User, workshop_id: Str) -> List<(Text, Cloth)> {
   db.cloths.all().under(workshop_id).map(row => (row.key().1, row.value()))
 }

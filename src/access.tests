@@ -26,6 +26,7 @@ test "each route keeps users apart" with scenarios {
     :shared("/_calls/cloths/start"),
     :shared("/_calls/dips/make"),
     :shared("/_calls/logbook/page"),
+    :shared("/_calls/standings/*"),
     :shared("/_calls/workshops/list"),
   ])
 }

@@ -9,6 +9,7 @@ import ./logbook
 import ./orders
 import ./people
 import ./reset
+import ./standings
 import ./starter_set
 import ./state { database }
 import ./vats
@@ -30,6 +31,7 @@ pub fn add(edit router: backend.Router) {
   orders.add_routes(edit router)
   people.add_routes(edit router)
   reset.add_routes(edit router)
+  standings.add_routes(edit router)
   starter_set.add_routes(edit router)
   vats.add_routes(edit router)
   workshops.add_routes(edit router)

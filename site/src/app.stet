@@ -10,6 +10,7 @@ import ./line_screen
 import ./logbook_screen
 import ./people_screen
 import ./reset_screens
+import ./standings_screen
 import ./welcome { Welcome }
 
 // The page's settings, which an ordinary app leaves as they are.

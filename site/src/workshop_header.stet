@@ -6,6 +6,7 @@ import ./foreman_buttons { ForemanButtons }
 pub table Screen | label: Str {
   floor          | "Floor"
   line           | "Drying line"
+  standings      | "Standings"
   logbook        | "Logbook"
 }
 

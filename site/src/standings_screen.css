@@ -1,0 +1,4 @@
+.crown { margin-inline-start: 0.4rem; vertical-align: -0.15em; color: #c8920f }
+.ledger { max-width: 40rem }
+.ledger :global(tr:has(.total)) { --row-background: var(--muted) }
+.total { font-weight: 600 }
