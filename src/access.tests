@@ -1,4 +1,5 @@
 import server/access_test { Customer }
+import server/request_search
 import server/scenarios { TestClient, anonymous }
 import server/two_worlds
 import ../share/dye { Dye }
@@ -44,6 +45,13 @@ test "only staff can tell what a member's email address is" with scenarios {
       () => admin.post_call(Server.people.invite("Ann", "amy@example.com", :apprentice)),
     )
   })
+}
+
+// Sends generated requests, with restarts between them, and fails if one breaks a rule or gets a
+// 500 where it should have been refused in words. A seed takes half a minute, so this tries two.
+test "no request breaks a rule" with scenarios {
+  set_time_limit(10m)
+  request_search.run(play, each(1, 2), set_up_users)
 }
 
 // List what a lower role may use after `except`, so that a route that's added later is refused too.

@@ -45,8 +45,14 @@ view StandingsTable(everyone: List<Standing>) {
     data_table.column("poured", "Dye poured"),
     data_table.column("drawn", "Dye drawn"),
   ]
-  live table =
-    data_table.table(everyone, it => it.id, @columns, @query, default_sort: "place", on.query: @query = value)
+  live table = data_table.table(
+    everyone,
+    it => it.id,
+    @columns,
+    @query,
+    default_sort: "place",
+    on.query: @query = value,
+  )
 
   <data_table.Table
     table={@table}
