@@ -9,9 +9,12 @@
 .yellow { --dye: #e3ae1c }
 .blue { --dye: #3f74cf }
 
+/* The cards already set each section apart, so it needs no line along its top. */
+main.flow > section { border-top: 0; padding-top: 0 }
+
 .cards {
   display: grid;
-  grid-template-columns: repeat(auto-fill, minmax(min(var(--card-width, 19rem), 100%), 1fr));
+  grid-template-columns: repeat(var(--card-repeat, auto-fill), minmax(min(var(--card-width, 19rem), 100%), 1fr));
   gap: 1rem;
   padding: 0;
   list-style: none;
@@ -21,7 +24,10 @@
 
 .cards > .card { --gap: 0.75rem; padding: 1rem }
 .orders { --card-width: 18rem }
-.vats { --card-width: 13rem }
+.vats { --card-width: 9.5rem }
+.vats:has(> :nth-child(3)) { --card-repeat: auto-fit }
+@media (width >= 40rem) { .vats { --card-width: 13rem } }
+@media (width >= 75rem) { .vats:has(> :nth-child(6)) { --card-width: 10rem } }
 
 /* A card's title, with a badge at the end of its line. */
 .heading { display: flex; align-items: baseline; justify-content: space-between; gap: 0.5rem }
@@ -37,6 +43,7 @@
 .workshops h2 a::after { content: ""; position: absolute; inset: 0 }
 
 .form-dialog { width: 32rem }
+.form-dialog > footer { margin-top: 1rem; text-align: end }
 .form-dialog > h2 { margin-bottom: 1rem }
 
 .side-by-side { display: grid; grid-template-columns: repeat(auto-fit, minmax(7rem, 1fr)); gap: 0.75rem }
@@ -53,6 +60,7 @@
   margin-inline: auto;
   padding: 1.5rem;
 }
+.welcome .tubs { display: flex; max-width: 24rem }
 .welcome h1 { font-size: 2.5rem; line-height: 1.1 }
 .welcome h1 + p { font-size: 1.15rem; color: var(--muted-foreground) }
 

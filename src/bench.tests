@@ -26,11 +26,12 @@ test "an apprentice dyes green from two vats, and then goes too far" with test_t
     tab = game.floor(game.apprentice("Ann"))
     tab.click("Take a cloth for Moss")
 
-    expect tab.is_visible("10 min draws 33% of the bath")
+    expect tab.is_visible("10 min draws about 33% of the bath")
     expect tab.is_visible("This dip would add 40 yellow.")
     dip_for(tab, 10)
     expect cloth_on(tab) == ["0", "40", "0"] and bath_on(tab, "Weld") == ["0", "81", "0"]
-    expect verdict_on(tab) == "Needs more dye" and tab.is_visible("It needs at least 17 blue more.")
+    expect verdict_on(tab) == "Needs more dye"
+      and tab.is_visible("It still needs at least 17 blue.")
 
     tab.click("Woad")
     expect tab.texts(css(".forecast .verdict")) == ["Matches"]
@@ -40,7 +41,7 @@ test "an apprentice dyes green from two vats, and then goes too far" with test_t
 
     dip_for(tab, 40)
     expect cloth_on(tab) == ["2", "40", "60"] and verdict_on(tab) == "Too dark"
-    expect tab.is_visible("It has 37 blue too much, and no dip can lighten it.")
+    expect tab.is_visible("It's over by 37 blue, and no dip can lighten it.")
     expect not tab.is_visible("Minutes in the vat")
   })
 }
@@ -138,7 +139,7 @@ test "a workshop without forecasts gives only the share" with test_tabs {
 
     ann = game.apprentice("Ann")
     tab = game.bench(ann, game.start(ann, "Rose"))
-    expect tab.is_visible("10 min draws 50% of the bath") and tab.count(css(".forecast")) == 0
+    expect tab.is_visible("10 min draws about 50% of the bath") and tab.count(css(".forecast")) == 0
   })
 }
 

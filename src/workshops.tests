@@ -148,3 +148,14 @@ test "only its foreman closes a workshop, and the server then refuses every move
     expect says_closed(() => game.replace_bath("Madder", Dye {}))
   })
 }
+
+test "a visitor and a player can both read how to play" with scenarios, test_tabs {
+  play(() => {
+    expect open_tab("/").count(css(".steps li")) == 4
+    tab = joined("Ann").open_tab("/")
+    tab.click("How to play")
+    expect tab.count(css("dialog .steps li")) == 4
+    tab.click("Got it")
+    expect tab.count(css(".steps")) == 0
+  })
+}

@@ -92,7 +92,7 @@ pub fn advice_for(cloth: ShownCloth) -> Text {
   shade = cloth.order.shade
   match cloth.verdict {
     :matches => "Every color is within the tolerance."
-    :needs_more => "It needs at least {shade.lacking(cloth.dye).in_words()} more."
-    :too_dark => "It has {shade.excess(cloth.dye).in_words()} too much, and no dip can lighten it."
+    :needs_more => "It still needs at least {shade.lacking(cloth.dye).in_words()}."
+    :too_dark => "It's over by {shade.excess(cloth.dye).in_words()}, and no dip can lighten it."
   }
 }

@@ -5,9 +5,14 @@
 .vat { --gap: 0.6rem }
 .vat > :global(button) { align-self: start; justify-self: start }
 
-form { padding-top: 1rem; border-top: 1px solid var(--border) }
+form { max-width: none; padding-top: 1rem; border-top: 1px solid var(--border) }
 #minutes { width: 100% }
 .heading { flex-wrap: wrap }
 .share { font-size: 0.875rem; font-variant-numeric: tabular-nums; color: var(--muted-foreground) }
+
+.forecast { display: flex; align-items: center; justify-content: space-between; gap: 0.75rem }
+.forecast p { margin: 0 0 0.3rem }
+.pair { flex: none; white-space: nowrap }
+.pair :global(.swatch) { display: inline-block; width: 2.5rem; border-radius: 0 }
 
 .changed { display: grid; justify-items: start; gap: 0.5rem }

@@ -6,6 +6,7 @@ import ../../src/dips { Dip }
 import ../../src/vats { ShownVat }
 import ../../src/workshops { Summary }
 import ./cloth_views { VerdictBadge, as_seen }
+import ./swatches { Swatch }
 import ./vat_forms { TopUpButton }
 import ./vat_views { DyeBars, HeatBadge, Tub, describe_heat }
 
@@ -106,17 +107,28 @@ view MinutesSlider(edit minutes: Minutes, vat: ShownVat) {
     <div class="heading">
       <label for="minutes">"Minutes in the vat"</label>
       <span class="share">
-        "{@minutes} min draws {share_of(100, vat.heat, @minutes)}% of the bath"
+        "{@minutes} min draws about {share_of(100, vat.heat, @minutes)}% of the bath"
       </span>
     </div>
     <input id="minutes" type="range" min="1" max="{longest_dip}" value={edit @minutes}/>
   </div>
 }
 
+// On a phone the cloth is out of sight above, so the swatches are repeated here.
 view Forecast(cloth: ShownCloth, drawn: Dye) {
-  <div class="heading forecast">
-    <p>"This dip would add {drawn.in_words()}."</p>
-    <VerdictBadge verdict={cloth.order.shade.judge(cloth.dye.plus(drawn))}/>
+  live dipped = cloth.dye.plus(drawn)
+
+  <div class="forecast">
+    <div>
+      <p>"This dip would add {drawn.in_words()}."</p>
+      <small class="muted">
+        "Afterward: "<VerdictBadge verdict={cloth.order.shade.judge(@dipped)}/>
+      </small>
+    </div>
+    <div class="narrow-only pair" aria-hidden="true">
+      <Swatch label="Forecast" dye={@dipped}/>
+      <Swatch label="Target" dye={cloth.order.shade.target}/>
+    </div>
   </div>
 }
 

@@ -5,6 +5,7 @@ import router
 import widgets/dialog
 import widgets/toasts
 import ../../src/account
+import ./how_to_play { HowToPlayButton }
 import ./sign_in { SignInAgain }
 
 // Goes around every screen.
@@ -53,6 +54,7 @@ pub view Shell(children: view()) in Layout {
         </a>
       </nav>
       <div class="row">
+        <HowToPlayButton/>
         <Avatar name={@name} class="wide-only"/>
         <span class="wide-only">{@name}</span>
         <button class="ghost small" on.click={Server.sign_out("/")}>"Sign out"</button>
@@ -64,12 +66,7 @@ pub view Shell(children: view()) in Layout {
 
 // An input and its label. If what's typed is refused, Stet puts the reason after the label, inside
 // the div.
-pub view Field(label: Str, hint: Str = "", ...input) {
-  <div>
-    <label>{label} <input .../></label>
-    if not hint.is_empty() { <small class="muted">{hint}</small> }
-  </div>
-}
+pub view Field(label: Str, ...input) {<div><label>{label} <input .../></label></div>}
 
 // A dialog that holds one form.
 pub view FormDialog(title: Str, on.close, children: view()) {

@@ -11,7 +11,7 @@ pub view Tub(bath: Dye, heat: Heat) {
     <ellipse class="shadow" cx="80" cy="110" rx="66" ry="12"/>
     <path class="wood" d="M10 50 L21 102 A59 17 0 0 0 139 102 L150 50 Z"/>
     <path class="staves" d="M32 66 L39 114 M62 72 L65 118 M98 72 L95 118 M128 66 L121 114"/>
-    <path class="hoop" d="M13 66 A67 20 0 0 0 147 66 M19 93 A61 18 0 0 0 141 93"/>
+    <path class="hoop" d="M14.5 68 A66 20 0 0 0 145.5 68 M20 94 A60 17 0 0 0 140 94"/>
     <ellipse class="rim" cx="80" cy="50" rx="70" ry="24"/>
     <ellipse
       class="liquid"

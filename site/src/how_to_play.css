@@ -1,0 +1,3 @@
+.steps { display: grid; gap: 0.6rem; margin: 0; padding-inline-start: 1.25rem; list-style: decimal }
+.steps > li { margin: 0 }
+.steps > li::marker { color: var(--primary-text); font-weight: 600 }

@@ -1,0 +1,40 @@
+// The rules of the game, as a newcomer needs them.
+import icons { Icon }
+import widgets/dialog
+
+pub view Steps() {
+  <ol class="steps">
+    <li>
+      <b>"Take a cloth for an order."</b>
+      " Each asks for so much red, yellow and blue, give or take a few units."
+    </li>
+    <li>
+      <b>"Dip it."</b>
+      " It draws a share of everything in the vat, and more the longer you leave it. Dye never comes out again, so go gently."
+    </li>
+    <li>
+      <b>"Top up the vats."</b>
+      " Your allowance is limited, and anyone can draw what you pour. If a bath changes after you've looked, your dip is refused."
+    </li>
+    <li>
+      <b>"Hand it in when it matches,"</b>
+      " before others fill the order. Whoever has the most coins at closing wins."
+    </li>
+  </ol>
+}
+
+pub view HowToPlayButton() {
+  var is_open = false
+
+  <button class="ghost small" aria-label="How to play" on.click={@is_open = true}>
+    <Icon name={icons.circle_question_mark}/>
+    <span class="wide-only">"How to play"</span>
+  </button>
+  if @is_open {
+    <dialog.Dialog aria-label="The rules" class="form-dialog" on.close={@is_open = false}>
+      <h2>"How to play"</h2>
+      <Steps/>
+      <footer><button class="primary" on.click={@is_open = false}>"Got it"</button></footer>
+    </dialog.Dialog>
+  }
+}
