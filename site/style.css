@@ -37,6 +37,7 @@ main.flow > section { border-top: 0; padding-top: 0 }
 .buttons { --gap: 0.5rem; margin-top: auto }
 .advice { font-size: 0.875rem }
 
+.little-tubs { display: grid; grid-template-columns: repeat(6, 1fr); gap: 0.25rem }
 .workshops > li { position: relative }
 .workshops > li:hover { border-color: var(--primary) }
 .workshops h2 a { color: inherit; text-decoration: none }

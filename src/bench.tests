@@ -150,3 +150,40 @@ test "a bench is only for its cloth's owner" with test_tabs {
     expect game.bench(game.apprentice("Bo"), cloth).is_visible("That isn't your cloth.")
   })
 }
+
+test "a double click is one dip" with test_tabs {
+  play(() => {
+    game = madder_game()
+    ann = game.apprentice("Ann")
+    tab = game.bench(ann, game.start(ann, "Rose"))
+    tab.double_click("Dip for 10 minutes")
+    wait(2s)
+    expect cloth_on(tab) == ["50", "0", "0"]
+  })
+}
+
+test "the bench opens at the vat that has what the cloth still lacks" with test_tabs {
+  play(() => {
+    game = madder_game()
+    game.set_up("Woad", :hot, Dye { blue: 40 })
+    game.post("Plum", Dye { red: 50, blue: 20 })
+    ann = game.apprentice("Ann")
+    cloth = game.start(ann, "Plum")
+    game.dip(ann, cloth, "Madder", 10)
+    expect game.bench(ann, cloth).is_visible("This dip would add 20 blue.")
+  })
+}
+
+test "a bench that was opened before there were any vats works once there's one" with test_tabs {
+  play(() => {
+    game = new_game()
+    game.post("Rose", Dye { red: 50 })
+    ann = game.apprentice("Ann")
+    tab = game.bench(ann, game.start(ann, "Rose"))
+    expect tab.is_visible("No vat has been set up yet.")
+    game.set_up("Madder", :hot, Dye { red: 100 })
+    wait(3s)
+    dip_for(tab, 10)
+    expect verdict_on(tab) == "Matches"
+  })
+}

@@ -1,4 +1,4 @@
-// The workshops themselves, apart from what is in them.
+// The workshops themselves, apart from what's in them.
 import calls
 import server/backend { Tx, User }
 import ../share/dye { Dye }
@@ -7,6 +7,8 @@ import ./access { Rights }
 import ./account
 import ./rows { Apprentice, Title, Workshop }
 import ./state { State }
+import ./vats
+import ./vats { ShownVat }
 
 pub data Listing {
   key id: Text,
@@ -14,6 +16,7 @@ pub data Listing {
   foreman: Text,
   opened_at: Moment,
   apprentices: Int,
+  vats: List<ShownVat>,
   is_closed: Bool,
 }
 
@@ -26,6 +29,7 @@ export query list(user: User, db: State) -> List<Listing> {
     foreman: account.name_of(db, workshop.foreman_id),
     opened_at: workshop.opened_at,
     apprentices: db.apprentices.count_under(id),
+    vats: vats.list(user, db, id),
     is_closed: workshop.is_closed,
   })
 }

@@ -46,6 +46,7 @@ test "someone who joins gets the allowance that the foreman chose" with scenario
 
     tab = joined("Ann").open_tab("/")
     tab.click("Monday")
+    expect tab.has_text(css("hgroup"), "gets 75 units of each color and 4 cloths.")
     tab.click("Join this workshop")
     expect supplies_on(tab) == ["75", "75", "75", "4"]
     tab.click("Workshops")

@@ -26,12 +26,14 @@ view BenchScreen(id: Text, cloth_id: Text) at "/workshops/{id}/cloths/{cloth_id}
     if @workshop.supplies is some(supplies) { <SuppliesLeft supplies={supplies}/> }
   </header>
   if @workshop.is_closed { <p class="alert">"This workshop has closed."</p> }
-  <Bench key={@cloth.id} workshop={@workshop} cloth={@cloth} vats={@all_vats}/>
+
+  // The bench starts over when the first vat is set up, so that it has one to look at.
+  <Bench key={(@cloth.id, @all_vats.is_empty())} workshop={@workshop} cloth={@cloth} vats={@all_vats}/>
 }
 
 view Bench(workshop: Summary, cloth: ShownCloth, vats: List<ShownVat>) {
   // The chosen vat, as it was when the apprentice last looked at it.
-  var looked = likeliest_vat(vats, cloth.order.shade.target)
+  var looked = likeliest_vat(vats, cloth.order.shade.lacking(cloth.dye))
   var minutes: Minutes = 10
 
   live vat = latest(vats, @looked)
@@ -60,19 +62,19 @@ view Bench(workshop: Summary, cloth: ShownCloth, vats: List<ShownVat>) {
           drawn={@drawn}
           on.look={@looked = value}
         />
-      } else if vats.first() is some(first) {
-        <button on.click={@looked = first}>"Look at the vats"</button>
       } else {
         <p class="empty">"No vat has been set up yet."</p>
       }
+    } else if workshop.rights.may_play and cloth.stage == :in_hand {
+      <p class="empty">"Dipping this cloth can't help now. Press Change order to see whether it suits another shade, or scrap it."</p>
     }
   </div>
 }
 
-// The vat whose bath leans most toward the target.
-fn likeliest_vat(vats: [ShownVat], target: Dye) -> ShownVat? {
+// The vat whose bath leans most toward what a cloth lacks.
+fn likeliest_vat(vats: [ShownVat], lacking: Dye) -> ShownVat? {
   vats.max_by(vat => {
-    overlap = dye.Color.all.sum(color => vat.bath.units(color) * target.units(color))
+    overlap = dye.Color.all.sum(color => vat.bath.units(color) * lacking.units(color))
     overlap / (vat.bath.total() + 1)
   })
 }

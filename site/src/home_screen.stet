@@ -7,6 +7,7 @@ import ../../src/account
 import ../../src/workshops { Listing }
 import ./allowance_fields { AllowanceFields }
 import ./layout { Field, FormButtons, FormDialog, Shell }
+import ./vat_views { Tub }
 
 view HomeScreen() at "/" in Shell {
   live listings = await Server.workshops.list()
@@ -44,6 +45,9 @@ view WorkshopCard(listing: Listing) {
       <span class="badge" class.success={not listing.is_closed}>
         if listing.is_closed { "Closed" } else { "Open" }
       </span>
+    </div>
+    <div class="little-tubs">
+      for vat in listing.vats { <Tub bath={vat.bath} heat={vat.heat}/> }
     </div>
     <p>{listing.apprentices.with_noun("apprentice", "apprentices")}</p>
     <small class="muted">

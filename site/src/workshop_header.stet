@@ -1,5 +1,6 @@
 // The top of each of a workshop's screens.
 import ../../share/dye { Color }
+import ../../share/limits { Allowance }
 import ../../src/workshops { Summary, Supplies }
 import ./foreman_buttons { ForemanButtons }
 
@@ -16,6 +17,7 @@ pub view WorkshopHeader(workshop: Summary, current: Screen) {
       <h1>{workshop.name}</h1>
       <p>
         "Run by {workshop.foreman}" if workshop.is_closed { ", and now closed" }
+        if workshop.supplies is none { ". {describe(workshop.allowance)}" }
       </p>
     </hgroup>
     if workshop.supplies is some(supplies) { <SuppliesLeft supplies={supplies}/> }
@@ -33,6 +35,11 @@ pub view WorkshopHeader(workshop: Summary, current: Screen) {
       </a>
     }
   </nav>
+}
+
+fn describe(allowance: Allowance) -> Text {
+  cloths = allowance.cloths.with_noun("cloth", "cloths")
+  "Each apprentice gets {allowance.dye} units of each color and {cloths}."
 }
 
 fn address_of(screen: Screen, id: Str) -> Href {
