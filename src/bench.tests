@@ -187,3 +187,42 @@ test "a bench that was opened before there were any vats works once there's one"
     expect verdict_on(tab) == "Matches"
   })
 }
+
+fn style_of(tab: BrowserTab, target: Str) -> Text { tab.attribute(target, "style") else "" }
+
+test "the swatches and gauges are drawn from the cloth, the forecast and the target"
+    with test_tabs {
+  play(() => {
+    game = new_game()
+    game.set_up("Madder", :hot, Dye { red: 120 })
+    game.post("Crimson", Dye { red: 87 })
+    ann = game.apprentice("Ann")
+    tab = game.bench(ann, game.start(ann, "Crimson"))
+    dip_for(tab, 10)
+    tab.type("Minutes in the vat", "5")
+
+    // The cloth has 60, and would get a third of the other 60. The gauges go up to 100.
+    expect style_of(tab, css(".red .level")).contains("width: 60%")
+    expect style_of(tab, css(".red .forecast")).contains("width: 80%")
+    expect style_of(tab, role(:img, "Cloth: 60 red")).contains("rgb(210, 49, 75)")
+    expect style_of(tab, role(:img, "After the dip: 80 red")).contains("rgb(198, 29, 51)")
+    expect style_of(tab, role(:img, "Target: 87 red")).contains("rgb(194, 24, 45)")
+    expect tab.texts(css(".forecast .verdict")) == ["Needs more dye"]
+    expect tab.texts(css(".reading .success")) == ["0", "0"]
+  })
+}
+
+test "pressing things at random breaks nothing" with test_tabs {
+  set_time_limit(2m)
+  play(() => {
+    game = madder_game()
+    ann = game.apprentice("Ann")
+    tab = if each(true, false) {
+      game.bench(ann, game.start(ann, "Rose"))
+    } else {
+      game.floor(game.fay)
+    }
+
+    tab.run_random_steps(80)
+  })
+}

@@ -10,6 +10,7 @@ fn is_foreman(tx: Tx) -> Bool { tx.role >= Role.foreman.rank() }
 
 fn runs(db: State, tx: Tx, workshop_id: Str) -> Bool {
   workshop = db.workshops.get(workshop_id) else return false
+  if db.apprentices.has((workshop_id, tx.user_id)) { return false }
   tx.role >= Role.admin.rank() or (is_foreman(tx) and workshop.foreman_id == tx.user_id)
 }
 
@@ -29,6 +30,7 @@ pub fn foremen_open_workshops(before: State, after: State, tx: Tx) -> Bool {
   )
 }
 
+// An apprentice may change a vat that's there, which the rules about dye then keep honest.
 pub fn foreman_runs_workshop(before: State, after: State, tx: Tx) -> Bool {
   after.workshops.all_changes(before.workshops, (id, was, _) => was is none or runs(before, tx, id))
     and after.vats.all_changes(before.vats, (key, was, _) => {
@@ -140,6 +142,7 @@ pub fn dye_is_conserved(before: State, after: State) -> Bool {
     and is_conserved(before, after, :blue)
 }
 
+// What came in has gone up by just as much as what's accounted for.
 fn is_conserved(before: State, after: State, color: Color) -> Bool {
   stocked = after.workshops.total_change(before.workshops, it => it.stocked.units(color))
   poured = after.apprentices.total_change(before.apprentices, it => it.poured.units(color))

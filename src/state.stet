@@ -17,7 +17,7 @@ pub type State {
   pub names: store.Table<Text, UserName> = store.Table(),
   pub workshops: store.Table<Text, Workshop> = store.Table(),  // by id
 
-  // These are keyed by their workshop's id and their own.
+  // These are keyed by their workshop's id and their own. An apprentice's is their user id.
   pub vats: store.Table<(Text, Text), Vat> = store.Table(),
   pub orders: store.Table<(Text, Text), Order> = store.Table(),
   pub apprentices: store.Table<(Text, Text), Apprentice> = store.Table(),

@@ -213,3 +213,9 @@ test "the logbook is only added to, each in their own name" {
   expect broken_by("ann", written, db => db.logbook.put(("w", "1"), rewritten)).contains("logbook")
   expect broken_by("admin", written, db => db.logbook.remove(("w", "1"))).contains("logbook")
 }
+
+test "an admin who has joined a workshop doesn't run it" {
+  var joined = sample_state()
+  joined.apprentices.put(("w", "admin"), Apprentice {})
+  expect broken_by("admin", joined, db => db.orders.put(("w", "new"), rose)).contains("runs a")
+}

@@ -75,6 +75,7 @@ test "a top-up moves dye from one apprentice's allowance into the vat, once" wit
     ann.click("Top up Madder")
     ann.type("Red", "30")
     ann.type("Blue", "5")
+    expect ann.texts(css(".preview .number")) == ["130", "0", "5"]
     ann.set_network(each(:ok, :lost_reply(1), :repeat(5s)))
     ann.click("Pour it in")
 

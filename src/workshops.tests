@@ -97,6 +97,34 @@ test "a foreman raises the allowance for everyone, but can't lower it" with scen
   })
 }
 
+test "a new role counts at once, but nobody comes to run a workshop that they play in"
+    with scenarios {
+  play(() => {
+    ((gus, gus_id), (ann, ann_id)) = (invited("Gus", :foreman), invited("Ann"))
+    id = gus.send(Server.workshops.open("Monday", Allowance {}))
+    ann.send(Server.workshops.join(id))
+    admin = signed_in("admin")
+    admin.send(Server.people.set_role(gus_id, :apprentice))
+    admin.send(Server.people.set_role(ann_id, :admin))
+    for person in [gus, ann] {
+      expect person.send(Server.workshops.close(id)) fails e and e.kind is :forbidden
+    }
+  })
+}
+
+test "a workshop has room for sixty apprentices" with test_tabs, scenarios {
+  set_time_limit(2m)
+  play(() => {
+    game = new_game()
+    for number in 1..=60 {
+      _ = game.apprentice("Ann{number}")
+      wait(1m)  // The server limits how fast accounts are made.
+    }
+
+    expect game.apprentice("Late") fails e and e.message.contains("This workshop is full")
+  })
+}
+
 // ## Closing
 
 test "once a workshop is closed, the page offers nothing, and lists it last"

@@ -28,7 +28,12 @@ view BenchScreen(id: Text, cloth_id: Text) at "/workshops/{id}/cloths/{cloth_id}
   if @workshop.is_closed { <p class="alert">"This workshop has closed."</p> }
 
   // The bench starts over when the first vat is set up, so that it has one to look at.
-  <Bench key={(@cloth.id, @all_vats.is_empty())} workshop={@workshop} cloth={@cloth} vats={@all_vats}/>
+  <Bench
+    key={(@cloth.id, @all_vats.is_empty())}
+    workshop={@workshop}
+    cloth={@cloth}
+    vats={@all_vats}
+  />
 }
 
 view Bench(workshop: Summary, cloth: ShownCloth, vats: List<ShownVat>) {
@@ -66,7 +71,9 @@ view Bench(workshop: Summary, cloth: ShownCloth, vats: List<ShownVat>) {
         <p class="empty">"No vat has been set up yet."</p>
       }
     } else if workshop.rights.may_play and cloth.stage == :in_hand {
-      <p class="empty">"Dipping this cloth can't help now. Press Change order to see whether it suits another shade, or scrap it."</p>
+      <p class="empty">
+        "Dipping this cloth can't help now. Press Change order to see whether it suits another shade, or scrap it."
+      </p>
     }
   </div>
 }

@@ -71,7 +71,9 @@ pub view DipPanel(
     <form on.submit={await dip()}>
       <MinutesSlider minutes={edit @minutes} vat={vat}/>
       if drawn is some(share) { <Forecast cloth={cloth} drawn={share}/> }
-      <button class.primary={cloth.verdict != :matches}>"Dip for {@minutes.with_noun("minute", "minutes")}"</button>
+      <button class.primary={cloth.verdict != :matches}>
+        "Dip for {@minutes.with_noun("minute", "minutes")}"
+      </button>
     </form>
 
     // These come last, so that one that appears doesn't move the button from under the pointer.

@@ -57,7 +57,8 @@ view StandingsTable(everyone: List<Standing>) {
   <data_table.Table
     table={@table}
     label="Standings"
-    class="standings pin-first" cards={false}
+    class="standings pin-first"
+    cards={false}
     empty="Nobody has joined yet."
   >
     view cell(standing, field) {
