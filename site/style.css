@@ -9,6 +9,8 @@
 .yellow { --dye: #e3ae1c }
 .blue { --dye: #3f74cf }
 
+h1, h2 { overflow-wrap: anywhere }
+
 /* The cards already set each section apart, so it needs no line along its top. */
 main.flow > section { border-top: 0; padding-top: 0 }
 

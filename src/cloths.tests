@@ -105,7 +105,9 @@ test "three apprentices hand in at once for an order of two, and one keeps their
     late = replies.find_where(it => it.contains("has been filled")) else panic("one is refused")
     expect game.order("Rose").accepted == 2
 
+    game.post("Blush", Dye { red: 10 })
     tab = game.floor(people[late])
+    expect tab.texts(css(".order h3")) == ["Blush", "Rose"]  // A filled order goes last.
     expect tab.is_visible("Its order has been filled.") and tab.is_visible("Filled")
     expect not tab.is_visible("Take a cloth for Rose") and not tab.is_visible("Hand in cloth 1")
     expect game.start(people[late], "Rose") fails e and e.message.contains("has been filled")

@@ -16,6 +16,8 @@ test "a foreman loads the starter set, but only into an empty workshop" with sce
     expect office.texts(css(".vat h3")) == ["Madder", "Weld", "Woad", "Old copper"]
     expect bath_on(office, "Old copper") == ["60", "90", "20"] and office.count(css(".order")) == 6
     expect not office.is_visible("Load the starter set")
+    office.click("Workshops")
+    expect office.count(css(".workshops .tub")) == 4
     expect game.fay.send(loading) fails e and e.message.contains("no vats or orders yet")
   })
 }
