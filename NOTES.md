@@ -13,6 +13,7 @@ The brief is silent on these. Each has the answer that the app gives today.
 **Dye**
 - Dye is counted in whole units, and no amount is ever below zero.
 - No dye is lost or made. Every unit that was stocked or poured is in a vat, is in a cloth, or was drained by the foreman.
+- What was stocked or drained stays counted. Neither total ever goes down.
 - A cloth gains exactly what its vat loses.
 - A cloth never gets lighter in any color.
 - If a vat has changed since I looked, my dip is refused and I'm shown the new bath. That's so even if it was changed back.
@@ -26,7 +27,7 @@ The brief is silent on these. Each has the answer that the app gives today.
 **Who may see and do what**
 - A visitor who isn't signed in sees nothing of any workshop.
 - Everyone who is signed in sees every workshop, with all its vats, orders, cloths and names. Only foremen and admins see email addresses.
-- Only a foreman or an admin opens a workshop.
+- Only a foreman or an admin opens a workshop, and it stays in their name.
 - Only the foreman who opened a workshop, or an admin, runs it: sets up vats, replaces baths, posts and withdraws orders, raises the allowance and closes it. Whoever runs a workshop can't join it, and whoever has joined it can't run it.
 - Only an apprentice who has joined a workshop pours and dips there. Nobody else can spend my allowance or touch my cloth.
 - Nothing changes in a workshop once it's closed.

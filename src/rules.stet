@@ -39,6 +39,17 @@ pub fn foreman_runs_workshop(before: State, after: State, tx: Tx) -> Bool {
     and after.orders.all_changes(before.orders, (key, _, _) => runs(after, tx, key.0))
 }
 
+// If `stocked` could go down, dye could leave a vat with nothing counted as drained.
+pub fn workshops_keep_their_past(before: State, after: State) -> Bool {
+  after.workshops.all_changes(before.workshops, (_, was, now) => {
+    earlier = was else return true
+    later = now else return false
+    later.foreman_id == earlier.foreman_id
+      and earlier.stocked.fits_in(later.stocked)
+      and earlier.drained.fits_in(later.drained)
+  })
+}
+
 pub fn orders_are_fixed(before: State, after: State) -> Bool {
   after.orders.all_changes(before.orders, (_, was, now) => {
     posted = was else return true

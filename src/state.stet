@@ -77,6 +77,12 @@ pub State is saved_state.Stored {
     )
     proved require kept_running
 
+    kept_workshops = tx.keeps_rule(
+      "a workshop keeps its foreman, and what was stocked or drained stays counted",
+      rules.workshops_keep_their_past(before, after),
+    )
+    proved require kept_workshops
+
     kept_orders =
       tx.keeps_rule("an order's terms never change", rules.orders_are_fixed(before, after))
     proved require kept_orders

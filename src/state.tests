@@ -75,7 +75,10 @@ test "an order's terms never change" {
   expect broken_by("fay", db => db.orders.put(rose_key, changed)).contains("terms never change")
 }
 
-fn set_bath(edit db: State, bath: Dye) { db.vats.put(madder_key, madder.with_bath(bath, "")) }
+fn set_bath(edit db: State, bath: Dye) {
+  vat = db.vats.get(madder_key) else panic("the sample has it")
+  db.vats.put(madder_key, vat.with_bath(bath, ""))
+}
 
 // Says that an apprentice has poured this much red in all, and puts the difference in the vat.
 fn set_poured(edit db: State, user_id: Str, red: Int) {
@@ -89,6 +92,36 @@ test "no dye is lost or made" {
   bath =
     each(Dye { red: 49 }, Dye { red: 50, yellow: 1 }, Dye { red: 50, blue: 1 }, Dye { blue: 50 })
   expect broken_by("fay", db => set_bath(edit db, bath)).contains("no dye is lost")
+}
+
+// The sample, after Fay has put in and drained these amounts of red.
+fn after_draining(stocked: Int, drained: Int) -> State {
+  var db = sample_state()
+  count_stock(edit db, stocked, drained)
+  db
+}
+
+// Sets the workshop's totals of red, and leaves in the vat whatever keeps the ledger balanced.
+fn count_stock(edit db: State, stocked: Int, drained: Int) {
+  counted = Workshop {
+    ..workshop_of("fay"),
+    stocked: Dye { red: stocked },
+    drained: Dye { red: drained },
+  }
+
+  db.workshops.put("w", counted)
+  set_bath(edit db, Dye { red: 50 + stocked - drained })
+}
+
+test "what was stocked or drained stays counted, even if the ledger would still balance" {
+  (stocked, drained) = each((29, 10), (30, 9), (20, 0))
+  expect broken_by("fay", after_draining(30, 10), db => count_stock(edit db, stocked, drained))
+    .contains("stays counted")
+}
+
+test "not even an admin takes over a workshop" {
+  expect broken_by("admin", db => db.workshops.put("w", workshop_of("admin")))
+    .contains("keeps its foreman")
 }
 
 test "a vat's revision goes up whenever it changes" {
