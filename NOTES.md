@@ -12,7 +12,7 @@ The brief is silent on these. Each has the answer that the app gives today.
 ## Rules that must always hold
 **Dye**
 - Dye is counted in whole units, and no amount is ever below zero.
-- No dye is lost or made. Every unit that was stocked or poured is in a vat, is in a cloth, or was drained by the foreman.
+- No dye is lost or made. Every unit that was stocked or poured in a workshop is in one of its vats, is in one of its cloths, or was drained there by the foreman.
 - What was stocked or drained stays counted. Neither total ever goes down.
 - A cloth gains exactly what its vat loses.
 - A cloth never gets lighter in any color.

@@ -2,6 +2,7 @@
 import calls { Seen }
 import server/backend { Tx }
 import ../share/dye { Dye, Minutes, drawn_from }
+import ./balance
 import ./cloths
 import ./cloths { ClothAsSeen }
 import ./logbook
@@ -61,11 +62,28 @@ export mutation make(
     fail calls.invalid("That dip would draw no dye. Leave it in longer, or top up the vat.")
   }
 
-  weakened = found.with_bath(found.bath.minus(share), tx.user_id)
-  db.vats.put((workshop_id, dip.vat_id), weakened)
-  db.cloths.put((workshop_id, cloth_id), Cloth { ..in_hand, dye: in_hand.dye.plus(share) })
+  weakened = move_dye(edit db, tx, workshop_id, dip.vat_id, cloth_id, share)
   logbook.record(edit db, edit tx, workshop_id, weakened.event(:dipped(dip.minutes, share)))
   :dipped(share, vats.shown(db, dip.vat_id, weakened))
+}
+
+// Moves dye from a vat into a cloth, and returns the vat as that leaves it.
+fn move_dye(
+  edit db: State,
+  tx: Tx,
+  workshop_id: Str,
+  vat_id: Str,
+  cloth_id: Str,
+  share: Dye,
+) -> Vat {
+  claim balance.is_kept(old db, db)
+
+  vat = db.vats.get((workshop_id, vat_id)) else panic("the caller has found it")
+  cloth = db.cloths.get((workshop_id, cloth_id)) else panic("the caller has found it")
+  weakened = vat.with_bath(vat.bath.minus(share), tx.user_id)
+  db.vats.put((workshop_id, vat_id), weakened)
+  db.cloths.put((workshop_id, cloth_id), Cloth { ..cloth, dye: cloth.dye.plus(share) })
+  weakened
 }
 
 spec fn has_moved(drawn: Dye, vat: Vat, new_vat: Vat, cloth: Cloth, new_cloth: Cloth) -> Bool {

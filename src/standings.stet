@@ -1,9 +1,10 @@
 // Who is ahead in a workshop, and where all of its dye has gone.
 import fields
 import server/backend { User }
-import ../share/dye { Dye }
+import ../share/dye { Color, Dye }
 import ./access
 import ./account
+import ./balance
 import ./orders
 import ./rows { Apprentice, Cloth }
 import ./state { State }
@@ -62,6 +63,15 @@ pub data Ledger { stocked: Dye, poured: Dye, in_vats: Dye, in_cloth: Dye, draine
 
 // Each figure is counted from its own rows, so that the two sides agree only if no dye was lost.
 export query ledger(user: User, db: State, workshop_id: Text) -> Ledger {
+  // These are the sums that are proved to balance. The prover can't add up a walk of one workshop.
+  tested claim if succeeds {
+    every color: Color {
+      result.poured.units(color) == balance.poured(db, workshop_id, color)
+        and result.in_vats.units(color) == balance.in_vats(db, workshop_id, color)
+        and result.in_cloth.units(color) == balance.in_cloth(db, workshop_id, color)
+    }
+  }
+
   workshop = access.workshop(db, user, workshop_id)
   Ledger {
     stocked: workshop.stocked,

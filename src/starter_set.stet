@@ -4,6 +4,7 @@ import server/backend { Tx }
 import ../share/dye { Dye }
 import ../share/shade { Shade }
 import ./access
+import ./balance
 import ./rows { ClothsWanted, Coins, Order, Title }
 import ./state { State }
 import ./vats
@@ -31,16 +32,16 @@ fn order_for(name: Title, target: Dye, tolerance: Int, wanted: ClothsWanted, pay
 }
 
 export mutation load(edit db: State, edit tx: Tx, workshop_id: Text) {
-  var workshop = access.workshop_to_run(db, tx, workshop_id)
+  _ = access.workshop_to_run(db, tx, workshop_id)
   if db.vats.count_under(workshop_id) > 0 or db.orders.count_under(workshop_id) > 0 {
     fail calls.invalid("The starter set is only for a workshop that has no vats or orders yet.")
   }
 
   for vat in starter_vats {
+    invariant balance.is_kept(old db, db)
+
     vats.add(edit db, edit tx, workshop_id, vat)
-    workshop.stocked = workshop.stocked.plus(vat.bath)
   }
 
-  db.workshops.put(workshop_id, workshop)
   for order in starter_orders { db.orders.insert((workshop_id, tx.new_id()), order) }
 }

@@ -3,6 +3,7 @@
 import server/members
 import server/saved_state
 import server/store
+import ./balance
 import ./roles { Role }
 import ./rows { Apprentice, Cloth, ClothIndexes, Entry, Order, Vat, Workshop }
 import ./rules
@@ -136,6 +137,11 @@ pub State is saved_state.Stored {
       rules.logbook_only_grows(before, after, tx),
     )
     proved require kept_logbook
+
+    // This is only proved, since testing it would add up a whole workshop at each change.
+    if not tx.skips_proof {
+      proved require balance.is_kept(before, after)
+    }
   }
 
   // These hold for all the rows, so a new release also tests them on the data that it starts with.

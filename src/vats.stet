@@ -6,8 +6,9 @@ import ../share/dye { Color, Dye, Heat }
 import ../share/limits { max_vats, vat_capacity }
 import ./access
 import ./account
+import ./balance
 import ./logbook
-import ./rows { Apprentice, Title, Vat }
+import ./rows { Apprentice, Title, Vat, Workshop }
 import ./state { State }
 
 pub data ShownVat {
@@ -41,18 +42,20 @@ export query list(user: User, db: State, workshop_id: Text) -> List<ShownVat> {
 pub data NewVat { name: Title, heat: Heat = :warm, bath: Dye = Dye {} }
 
 export mutation set_up(edit db: State, edit tx: Tx, workshop_id: Text, vat: NewVat) {
-  var workshop = access.workshop_to_run(db, tx, workshop_id)
+  _ = access.workshop_to_run(db, tx, workshop_id)
   check_room_for(db, workshop_id, vat.name)
   check_fits(vat.bath)
 
   add(edit db, edit tx, workshop_id, vat)
-  workshop.stocked = workshop.stocked.plus(vat.bath)
-  db.workshops.put(workshop_id, workshop)
 }
 
-// The caller has to count the bath in its workshop's `stocked`.
+// Adds a vat, and counts its bath as stocked.
 pub fn add(edit db: State, edit tx: Tx, workshop_id: Str, new_vat: NewVat) {
+  claim balance.is_kept(old db, db)
+
   NewVat { name, heat, bath } = new_vat
+  workshop = access.workshop_to_run(db, tx, workshop_id)
+  db.workshops.put(workshop_id, Workshop { ..workshop, stocked: workshop.stocked.plus(bath) })
   vat = Vat { name, heat, bath, changed_by: tx.user_id }
   db.vats.insert((workshop_id, tx.new_id()), vat)
   logbook.record(edit db, edit tx, workshop_id, vat.event(:set_up))
