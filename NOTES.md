@@ -15,6 +15,7 @@ The brief is silent on these. Each has the answer that the app gives today.
 - No dye is lost or made. Every unit that was stocked or poured in a workshop is in one of its vats, is in one of its cloths, or was drained there by the foreman.
 - What was stocked or drained stays counted. Neither total ever goes down.
 - A cloth gains exactly what its vat loses.
+- A bath only changes by a top-up, a dip or being replaced whole, one bath at a time. Dye never passes between vats, or from an allowance straight into a cloth.
 - A cloth never gets lighter in any color.
 - If a vat has changed since I looked, my dip is refused and I'm shown the new bath. That's so even if it was changed back.
 - I never pour more dye, or take more cloth, than my allowance.

@@ -3,7 +3,7 @@
 import server/saved_state { Tx }
 import ../share/dye { Color, Dye }
 import ./roles { Role }
-import ./rows { Order }
+import ./rows { Cloth, Order, Vat }
 import ./state { State }
 
 fn is_foreman(tx: Tx) -> Bool { tx.role >= Role.foreman.rank() }
@@ -145,6 +145,89 @@ pub fn closed_workshops_are_fixed(before: State, after: State) -> Bool {
     and after.apprentices.all_changes(before.apprentices, (key, _, _) => is_open(before, key.0))
     and after.cloths.all_changes(before.cloths, (key, _, _) => is_open(before, key.0))
     and after.logbook.all_changes(before.logbook, (key, _, _) => is_open(before, key.0))
+}
+
+// ## Where dye goes
+
+// Whether `more` is `less` with just `difference` added.
+fn differs_by(less: Dye, more: Dye, difference: Dye) -> Bool {
+  more.red - less.red == difference.red
+    and more.yellow - less.yellow == difference.yellow
+    and more.blue - less.blue == difference.blue
+}
+
+// What was added to `less` to make `more`. It's none if any color went down.
+fn rise(less: Dye, more: Dye) -> Dye? {
+  if less.fits_in(more) { more.minus(less) } else { none }
+}
+
+fn dye_in(cloth: Cloth?) -> Dye { cloth?.dye else Dye {} }
+
+// Whether a vat in this workshop was added or edited in a way that passes `test`.
+fn any_vat_change(before: State, after: State, workshop_id: Str, test: fn(Vat?, Vat) -> Bool) -> Bool {
+  not after.vats.all_changes(before.vats, (key, was, now) => {
+    not (key.0 == workshop_id and now is some(later) and test(was, later))
+  })
+}
+
+fn any_cloth_change(before: State, after: State, workshop_id: Str, test: fn(Cloth?, Cloth) -> Bool) -> Bool {
+  not after.cloths.all_changes(before.cloths, (key, was, now) => {
+    not (key.0 == workshop_id and now is some(later) and test(was, later))
+  })
+}
+
+pub fn cloths_gain_what_vats_lose(before: State, after: State) -> Bool {
+  after.cloths.all_changes(before.cloths, (key, was, now) => {
+    gain = rise(dye_in(was), dye_in(now)) else return false
+    if gain.is_empty() { return true }
+    is_the_only_one = after.cloths.all_changes(before.cloths, (other, _, _) => other == key)
+    is_the_only_one and a_vat_lost(before, after, key.0, gain)
+  })
+}
+
+fn a_vat_lost(before: State, after: State, workshop_id: Str, amount: Dye) -> Bool {
+  any_vat_change(before, after, workshop_id, (was, later) => {
+    was is some(earlier) and differs_by(later.bath, earlier.bath, amount)
+  })
+}
+
+fn a_cloth_gained(before: State, after: State, workshop_id: Str, amount: Dye) -> Bool {
+  any_cloth_change(before, after, workshop_id, (was, later) => differs_by(dye_in(was), later.dye, amount))
+}
+
+// With two baths in one change, dye could pass between them under cover of a fair move.
+pub fn baths_change_by_one_move(before: State, after: State, tx: Tx) -> Bool {
+  after.vats.all_changes(before.vats, (key, was, now) => {
+    earlier = was else return true
+    later = now else return false
+    is_top_up = rise(earlier.bath, later.bath) is some(gain) and has_poured(before, after, tx, key.0, gain)
+    is_dip = rise(later.bath, earlier.bath) is some(loss) and a_cloth_gained(before, after, key.0, loss)
+    is_the_only_one = after.vats.all_changes(before.vats, (other, _, _) => other == key)
+    is_the_only_one and (is_top_up or is_dip or is_replacement(before, after, tx, key.0, earlier, later))
+  })
+}
+
+pub fn only_baths_are_drained(before: State, after: State, tx: Tx) -> Bool {
+  after.workshops.all_changes(before.workshops, (id, was, now) => {
+    if now?.drained == (was?.drained else Dye {}) { return true }
+    any_vat_change(before, after, id, (emptied, refilled) => {
+      emptied is some(vat) and is_replacement(before, after, tx, id, vat, refilled)
+    })
+  })
+}
+
+fn has_poured(before: State, after: State, tx: Tx, workshop_id: Str, amount: Dye) -> Bool {
+  earlier = before.apprentices.get((workshop_id, tx.user_id)) else return false
+  later = after.apprentices.get((workshop_id, tx.user_id)) else return false
+  differs_by(earlier.poured, later.poured, amount)
+}
+
+fn is_replacement(before: State, after: State, tx: Tx, workshop_id: Str, emptied: Vat, refilled: Vat) -> Bool {
+  earlier = before.workshops.get(workshop_id) else return false
+  later = after.workshops.get(workshop_id) else return false
+  runs(before, tx, workshop_id)
+    and differs_by(earlier.drained, later.drained, emptied.bath)
+    and differs_by(earlier.stocked, later.stocked, refilled.bath)
 }
 
 pub fn dye_is_conserved(before: State, after: State) -> Bool {

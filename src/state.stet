@@ -126,6 +126,24 @@ pub State is saved_state.Stored {
     )
     proved require kept_accepting
 
+    kept_dipping = tx.keeps_rule(
+      "a cloth gains exactly what its vat loses",
+      rules.cloths_gain_what_vats_lose(before, after),
+    )
+    proved require kept_dipping
+
+    kept_moves = tx.keeps_rule(
+      "a bath only changes by one top-up, dip or replacement",
+      rules.baths_change_by_one_move(before, after, tx),
+    )
+    proved require kept_moves
+
+    kept_draining = tx.keeps_rule(
+      "dye only counts as drained when its bath is replaced",
+      rules.only_baths_are_drained(before, after, tx),
+    )
+    proved require kept_draining
+
     kept_closed = tx.keeps_rule(
       "nothing changes in a closed workshop",
       rules.closed_workshops_are_fixed(before, after),

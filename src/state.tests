@@ -89,9 +89,28 @@ fn set_poured(edit db: State, user_id: Str, red: Int) {
 
 test "no dye is lost or made" {
   expect broken_by("bo", db => set_poured(edit db, "bo", 10)) == ""
+  unit = each(Dye { red: 1 }, Dye { yellow: 1 }, Dye { blue: 1 })
+  expect broken_by("bo", db => db.apprentices.put(("w", "bo"), Apprentice { poured: unit }))
+    .contains("no dye is lost")
+  expect broken_by("fay", db => db.workshops.put("w", Workshop {
+    ..workshop_of("fay"),
+    stocked: unit,
+  })).contains("no dye is lost")
+}
+
+// Whether the edit passes the rule about totals, even if an earlier rule would have stopped it.
+fn conserves_dye(make_edit: fn(edit State)) -> Bool {
+  before = sample_state()
+  var after = copy before
+  make_edit(edit after)
+  rules.dye_is_conserved(before, after)
+}
+
+test "a bath doesn't change by itself" {
   bath =
     each(Dye { red: 49 }, Dye { red: 50, yellow: 1 }, Dye { red: 50, blue: 1 }, Dye { blue: 50 })
-  expect broken_by("fay", db => set_bath(edit db, bath)).contains("no dye is lost")
+  expect broken_by("fay", db => set_bath(edit db, bath)).contains("one top-up, dip or")
+  expect not conserves_dye(db => set_bath(edit db, bath))
 }
 
 // The sample, after Fay has put in and drained these amounts of red.
@@ -182,7 +201,9 @@ test "a cloth never gets lighter, even if the dye goes back into the vat" {
 }
 
 test "a cloth gets no dye from nowhere" {
-  expect broken_by("ann", db => db.cloths.put(cloth_key, cloth_of("ann", 1))).contains("no dye is")
+  expect broken_by("ann", db => db.cloths.put(cloth_key, cloth_of("ann", 1)))
+    .contains("its vat loses")
+  expect not conserves_dye(db => db.cloths.put(cloth_key, cloth_of("ann", 1)))
 }
 
 fn take_cloths(edit db: State, count: Int) {
@@ -251,4 +272,81 @@ test "an admin who has joined a workshop doesn't run it" {
   var joined = sample_state()
   joined.apprentices.put(("w", "admin"), Apprentice {})
   expect broken_by("admin", joined, db => db.orders.put(("w", "new"), rose)).contains("runs a")
+}
+
+// ## Where dye goes
+// Each of these edits keeps the total over the whole server.
+
+const kermes_key: (Text, Text) = ("w", "kermes")
+const far_key: (Text, Text) = ("x", "kermes")
+
+// The sample, with another vat of 50 red, and a third in the workshop "x" that Ann has also joined.
+fn with_more_vats() -> State {
+  var db = sample_state()
+  db.workshops.put("x", workshop_of("fay"))
+  db.apprentices.put(("x", "ann"), Apprentice {})
+  for key in [kermes_key, far_key] { db.vats.put(key, Vat { ..madder, name: "Kermes" }) }
+  db
+}
+
+fn add_red(edit db: State, key: (Text, Text), red: Int, user_id: Str = "ann") {
+  vat = db.vats.get(key) else panic("the sample has it")
+  db.vats.put(key, vat.with_bath(Dye { red: vat.bath.red + red }, user_id))
+}
+
+test "an allowance doesn't go straight into a cloth" {
+  expect broken_by("ann", db => {
+    db.apprentices.put(("w", "ann"), Apprentice { poured: Dye { red: 60 } })
+    db.cloths.put(cloth_key, cloth_of("ann", 10))
+    if each(false, true) { add_red(edit db, madder_key, 0) }
+  }).contains("its vat loses")
+}
+
+// Has Ann's cloth gain 10 red, which these vats give equal parts of.
+fn draw_from(edit db: State, keys: [(Text, Text)]) {
+  db.cloths.put(cloth_key, cloth_of("ann", 10))
+  for key in keys { add_red(edit db, key, -10 / keys.size) }
+}
+
+test "a cloth doesn't draw from another workshop's vat, or from two vats at once" {
+  expect broken_by("ann", with_more_vats(), db => draw_from(edit db, [far_key]))
+    .contains("its vat loses")
+  expect broken_by("ann", with_more_vats(), db => draw_from(edit db, [madder_key, kermes_key]))
+    .contains("its vat loses")
+}
+
+test "two cloths don't count the same loss" {
+  expect broken_by("ann", db => {
+    dip(edit db, 10)
+    db.cloths.put(("w", "second"), cloth_of("ann", 10))
+    db.apprentices.put(("w", "ann"), Apprentice { poured: Dye { red: 60 } })
+  }).contains("its vat loses")
+}
+
+test "dye doesn't move between vats, in one workshop or across two" {
+  (user, other_key) = (each("ann", "fay"), each(kermes_key, far_key))
+  expect broken_by(user, with_more_vats(), db => {
+    add_red(edit db, madder_key, -10, user)
+    add_red(edit db, other_key, 10, user)
+  }).contains("one top-up, dip or")
+}
+
+test "one workshop's allowance isn't poured into another's vat" {
+  expect broken_by("ann", with_more_vats(), db => {
+    db.apprentices.put(("w", "ann"), Apprentice { poured: Dye { red: 60 } })
+    add_red(edit db, far_key, 10)
+  }).contains("one top-up, dip or")
+}
+
+test "a foreman replaces a whole bath, and doesn't skim it or add to it" {
+  expect broken_by("fay", db => count_stock(edit db, 30, 50)) == ""
+  (stocked, drained) = each((0, 10), (10, 0), (30, 40))
+  expect broken_by("fay", db => count_stock(edit db, stocked, drained))
+    .contains("one top-up, dip or")
+}
+
+test "dye that was never in a vat isn't counted as stocked and drained" {
+  padded = Workshop { ..workshop_of("fay"), stocked: Dye { red: 9 }, drained: Dye { red: 9 } }
+  expect broken_by("fay", db => db.workshops.put(each("w", "new"), padded))
+    .contains("counts as drained")
 }
