@@ -32,6 +32,9 @@ The brief is silent on these. Each has the answer that the app gives today.
 - Only the foreman who opened a workshop, or an admin, runs it: sets up vats, replaces baths, posts and withdraws orders, raises the allowance and closes it. Whoever runs a workshop can't join it, and whoever has joined it can't run it.
 - Only an apprentice who has joined a workshop pours and dips there. Nobody else can spend my allowance or touch my cloth.
 - Nothing changes in a workshop once it's closed.
+
+**The logbook**
+- Each change to a bath, and each cloth that's accepted, has one entry, which truly says who did what and when. There are no other entries.
 - The logbook is never rewritten.
 
 ## Other rules that a user would notice

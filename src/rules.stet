@@ -1,9 +1,9 @@
 // The tests behind `State.rules`, which names each one. They don't use access.stet, so that a
 // mistake there can't get past them too.
 import server/saved_state { Tx }
-import ../share/dye { Color, Dye }
+import ../share/dye { Color, Dye, Minutes, drawn_from }
 import ./roles { Role }
-import ./rows { Cloth, Order, Vat }
+import ./rows { Cloth, Event, Order, Vat, VatAfter }
 import ./state { State }
 
 fn is_foreman(tx: Tx) -> Bool { tx.role >= Role.foreman.rank() }
@@ -57,12 +57,19 @@ pub fn orders_are_fixed(before: State, after: State) -> Bool {
   })
 }
 
+// The bench relies on the step being one, to tell its own top-up from someone else's change.
 pub fn revisions_go_up(before: State, after: State) -> Bool {
   after.vats.all_changes(before.vats, (_, was, now) => {
-    earlier = was else return true
     later = now else return false
-    later.revision > earlier.revision and later.heat == earlier.heat
+    earlier = was else return later.revision == 1
+    i128(later.revision) - 1 == i128(earlier.revision)
+      and later.name == earlier.name
+      and later.heat == earlier.heat
   })
+}
+
+pub fn vats_are_signed(before: State, after: State, tx: Tx) -> Bool {
+  after.vats.all_changes(before.vats, (_, _, now) => now?.changed_by == tx.user_id)
 }
 
 pub fn allowances_are_own(before: State, after: State, tx: Tx) -> Bool {
@@ -131,13 +138,6 @@ pub fn accepted_cloths_match(before: State, after: State) -> Bool {
   })
 }
 
-pub fn logbook_only_grows(before: State, after: State, tx: Tx) -> Bool {
-  after.logbook.all_changes(
-    before.logbook,
-    (_, was, now) => was is none and now?.person_id == tx.user_id,
-  )
-}
-
 pub fn closed_workshops_are_fixed(before: State, after: State) -> Bool {
   after.workshops.all_old_rows(before.workshops, workshop => not workshop.is_closed)
     and after.vats.all_changes(before.vats, (key, _, _) => is_open(before, key.0))
@@ -164,13 +164,23 @@ fn rise(less: Dye, more: Dye) -> Dye? {
 fn dye_in(cloth: Cloth?) -> Dye { cloth?.dye else Dye {} }
 
 // Whether a vat in this workshop was added or edited in a way that passes `test`.
-fn any_vat_change(before: State, after: State, workshop_id: Str, test: fn(Vat?, Vat) -> Bool) -> Bool {
+fn any_vat_change(
+  before: State,
+  after: State,
+  workshop_id: Str,
+  test: fn(Vat?, Vat) -> Bool,
+) -> Bool {
   not after.vats.all_changes(before.vats, (key, was, now) => {
     not (key.0 == workshop_id and now is some(later) and test(was, later))
   })
 }
 
-fn any_cloth_change(before: State, after: State, workshop_id: Str, test: fn(Cloth?, Cloth) -> Bool) -> Bool {
+fn any_cloth_change(
+  before: State,
+  after: State,
+  workshop_id: Str,
+  test: fn(Cloth?, Cloth) -> Bool,
+) -> Bool {
   not after.cloths.all_changes(before.cloths, (key, was, now) => {
     not (key.0 == workshop_id and now is some(later) and test(was, later))
   })
@@ -192,7 +202,12 @@ fn a_vat_lost(before: State, after: State, workshop_id: Str, amount: Dye) -> Boo
 }
 
 fn a_cloth_gained(before: State, after: State, workshop_id: Str, amount: Dye) -> Bool {
-  any_cloth_change(before, after, workshop_id, (was, later) => differs_by(dye_in(was), later.dye, amount))
+  any_cloth_change(
+    before,
+    after,
+    workshop_id,
+    (was, later) => differs_by(dye_in(was), later.dye, amount),
+  )
 }
 
 // With two baths in one change, dye could pass between them under cover of a fair move.
@@ -200,10 +215,13 @@ pub fn baths_change_by_one_move(before: State, after: State, tx: Tx) -> Bool {
   after.vats.all_changes(before.vats, (key, was, now) => {
     earlier = was else return true
     later = now else return false
-    is_top_up = rise(earlier.bath, later.bath) is some(gain) and has_poured(before, after, tx, key.0, gain)
-    is_dip = rise(later.bath, earlier.bath) is some(loss) and a_cloth_gained(before, after, key.0, loss)
+    is_top_up =
+      rise(earlier.bath, later.bath) is some(gain) and has_poured(before, after, tx, key.0, gain)
+    is_dip =
+      rise(later.bath, earlier.bath) is some(loss) and a_cloth_gained(before, after, key.0, loss)
     is_the_only_one = after.vats.all_changes(before.vats, (other, _, _) => other == key)
-    is_the_only_one and (is_top_up or is_dip or is_replacement(before, after, tx, key.0, earlier, later))
+    is_the_only_one
+      and (is_top_up or is_dip or is_replacement(before, after, tx, key.0, earlier, later))
   })
 }
 
@@ -222,7 +240,14 @@ fn has_poured(before: State, after: State, tx: Tx, workshop_id: Str, amount: Dye
   differs_by(earlier.poured, later.poured, amount)
 }
 
-fn is_replacement(before: State, after: State, tx: Tx, workshop_id: Str, emptied: Vat, refilled: Vat) -> Bool {
+fn is_replacement(
+  before: State,
+  after: State,
+  tx: Tx,
+  workshop_id: Str,
+  emptied: Vat,
+  refilled: Vat,
+) -> Bool {
   earlier = before.workshops.get(workshop_id) else return false
   later = after.workshops.get(workshop_id) else return false
   runs(before, tx, workshop_id)
@@ -244,4 +269,95 @@ fn is_conserved(before: State, after: State, color: Color) -> Bool {
   in_cloth = after.cloths.total_change(before.cloths, it => it.dye.units(color))
   drained = after.workshops.total_change(before.workshops, it => it.drained.units(color))
   stocked + poured == in_vats + in_cloth + drained
+}
+
+// ## The logbook
+
+pub fn logbook_only_grows(before: State, after: State, tx: Tx) -> Bool {
+  after.logbook.all_changes(
+    before.logbook,
+    (_, was, now) => was is none and now?.person_id == tx.user_id,
+  )
+}
+
+pub fn changes_are_logged(before: State, after: State, tx: Tx) -> Bool {
+  after.vats.all_changes(before.vats, (key, was, now) => {
+    later = now else return false
+    any_new_entry(
+      before,
+      after,
+      key.0,
+      event => tells_of_vat(before, after, tx, key.0, event, was, later),
+    )
+  })
+    and after.cloths.all_changes(before.cloths, (key, _, now) => {
+      cloth = now else return false
+      cloth.stage != :accepted
+        or any_new_entry(before, after, key.0, event => tells_of_cloth(after, key.0, event, cloth))
+    })
+}
+
+pub fn entries_are_true(before: State, after: State, tx: Tx) -> Bool {
+  after.logbook.all_changes(before.logbook, (key, _, now) => {
+    entry = now else return false
+    id = key.0
+    entry.at == tx.now
+      and (any_vat_change(
+        before,
+        after,
+        id,
+        (was, vat) => tells_of_vat(before, after, tx, id, entry.event, was, vat),
+      )
+        or any_cloth_change(
+          before,
+          after,
+          id,
+          (_, cloth) => tells_of_cloth(after, id, entry.event, cloth),
+        ))
+  })
+}
+
+// Each change to a vat adds one to its revision.
+pub fn nothing_is_logged_twice(before: State, after: State) -> Bool {
+  baths_changed = after.vats.total_change(before.vats, vat => vat.revision)
+  handed_in =
+    after.cloths.total_change(before.cloths, it => if it.stage == :accepted { 1 } else { 0 })
+  after.logbook.total_change(before.logbook, _ => 1) == baths_changed + handed_in
+}
+
+fn any_new_entry(before: State, after: State, workshop_id: Str, test: fn(Event) -> Bool) -> Bool {
+  not after.logbook.all_changes(before.logbook, (key, _, now) => {
+    not (key.0 == workshop_id and now is some(entry) and test(entry.event))
+  })
+}
+
+fn tells_of_vat(
+  before: State,
+  after: State,
+  tx: Tx,
+  workshop_id: Str,
+  event: Event,
+  was: Vat?,
+  later: Vat,
+) -> Bool {
+  :changed_vat(left, change) = event else return false
+  if left != (VatAfter { name: later.name, heat: later.heat, bath: later.bath }) { return false }
+  earlier = was else return change is :set_up
+  match change {
+    :set_up => false
+    :poured(dye) =>
+      differs_by(earlier.bath, later.bath, dye) and has_poured(before, after, tx, workshop_id, dye)
+    // When an apprentice weakens a bath, `baths_change_by_one_move` has a cloth gain the dye.
+    :dipped(minutes, drawn) => Minutes.of(minutes) is some(time)
+      and drawn == drawn_from(earlier.bath, earlier.heat, time)
+      and differs_by(later.bath, earlier.bath, drawn)
+      and before.apprentices.has((workshop_id, tx.user_id))
+    :replaced(drained) =>
+      drained == earlier.bath and is_replacement(before, after, tx, workshop_id, earlier, later)
+  }
+}
+
+fn tells_of_cloth(db: State, workshop_id: Str, event: Event, cloth: Cloth) -> Bool {
+  order = db.orders.get((workshop_id, cloth.order_id)) else return false
+  cloth.stage == :accepted and event == :handed_in(order.name, cloth.dye, order.pay)
 }

@@ -66,9 +66,9 @@ export query ledger(user: User, db: State, workshop_id: Text) -> Ledger {
   // These are the sums that are proved to balance. The prover can't add up a walk of one workshop.
   tested claim if succeeds {
     every color: Color {
-      result.poured.units(color) == balance.poured(db, workshop_id, color)
-        and result.in_vats.units(color) == balance.in_vats(db, workshop_id, color)
-        and result.in_cloth.units(color) == balance.in_cloth(db, workshop_id, color)
+      result.poured.units(color) == balance.poured(db.apprentices, workshop_id, color)
+        and result.in_vats.units(color) == balance.in_vats(db.vats, workshop_id, color)
+        and result.in_cloth.units(color) == balance.in_cloth(db.cloths, workshop_id, color)
     }
   }
 

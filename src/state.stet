@@ -89,7 +89,7 @@ pub State is saved_state.Stored {
     proved require kept_orders
 
     kept_baths = tx.keeps_rule(
-      "a vat's revision goes up whenever it changes",
+      "a vat's revision goes up by one at each change, and it keeps its name and heat",
       rules.revisions_go_up(before, after),
     )
     proved require kept_baths
@@ -155,6 +155,26 @@ pub State is saved_state.Stored {
       rules.logbook_only_grows(before, after, tx),
     )
     proved require kept_logbook
+
+    kept_logged = tx.keeps_rule(
+      "each change to a bath, and each cloth handed in, has its entry",
+      rules.changes_are_logged(before, after, tx),
+    )
+    proved require kept_logged
+
+    kept_truth = tx.keeps_rule(
+      "each entry tells of something that happened",
+      rules.entries_are_true(before, after, tx),
+    )
+    proved require kept_truth
+
+    kept_once =
+      tx.keeps_rule("nothing is logged twice", rules.nothing_is_logged_twice(before, after))
+    proved require kept_once
+
+    kept_signed =
+      tx.keeps_rule("a vat names whoever changed it last", rules.vats_are_signed(before, after, tx))
+    proved require kept_signed
 
     // This is only proved, since testing it would add up a whole workshop at each change.
     if not tx.skips_proof {

@@ -3,7 +3,7 @@
 import ../share/dye { Dye }
 import ../share/limits { Allowance }
 import ../share/shade { Shade }
-import ./rows { Stage }
+import ./rows { Event, Stage, VatChange }
 
 const rose_key: (Text, Text) = ("w", "rose")
 
@@ -47,6 +47,22 @@ fn broken_by(user_id: Str, before: State = sample_state(), make_edit: fn(edit St
   Text(tx.broken_rule?.text() else "")
 }
 
+fn write_entry(edit db: State, person_id: Str, event: Event) {
+  db.logbook.put(("w", "{db.logbook.size()}"), Entry { at: Moment.epoch(), person_id, event })
+}
+
+// Writes the entry for what was just done to the sample's vat.
+fn log_change(edit db: State, change: VatChange) {
+  vat = db.vats.get(madder_key) else panic("the sample has it")
+  write_entry(edit db, vat.changed_by, vat.event(change))
+}
+
+fn set_up_woad(edit db: State, user_id: Str) {
+  woad = Vat { name: "Woad", heat: :cool, bath: Dye {}, changed_by: user_id }
+  db.vats.put(("w", "woad"), woad)
+  write_entry(edit db, user_id, woad.event(:set_up))
+}
+
 test "only a foreman can set someone else's name" {
   expect broken_by(each("ann", "fay"), db => db.names.put("ann", "Ann")) == ""
   expect broken_by("bo", db => db.names.put("ann", "Ann")).contains("someone else's name")
@@ -59,10 +75,9 @@ test "only a foreman opens a workshop, and in their own name" {
 }
 
 test "only its foreman runs a workshop" {
-  vat = Vat { name: "Woad", heat: :cool, bath: Dye {}, changed_by: "fay" }
-  expect broken_by(each("fay", "admin"), db => db.vats.put(("w", "woad"), vat)) == ""
-  user = each("gus", "ann")
-  expect broken_by(user, db => db.vats.put(("w", "woad"), vat)).contains("runs a workshop")
+  (runner, user) = (each("fay", "admin"), each("gus", "ann"))
+  expect broken_by(runner, db => set_up_woad(edit db, runner)) == ""
+  expect broken_by(user, db => set_up_woad(edit db, user)).contains("runs a workshop")
   expect broken_by("gus", db => db.workshops.put("w", workshop_of("gus"))).contains("runs a")
 }
 
@@ -75,16 +90,17 @@ test "an order's terms never change" {
   expect broken_by("fay", db => db.orders.put(rose_key, changed)).contains("terms never change")
 }
 
-fn set_bath(edit db: State, bath: Dye) {
+fn set_bath(edit db: State, bath: Dye, user_id: Str = "fay") {
   vat = db.vats.get(madder_key) else panic("the sample has it")
-  db.vats.put(madder_key, vat.with_bath(bath, ""))
+  db.vats.put(madder_key, vat.with_bath(bath, user_id))
 }
 
 // Says that an apprentice has poured this much red in all, and puts the difference in the vat.
 fn set_poured(edit db: State, user_id: Str, red: Int) {
   record = db.apprentices.get(("w", user_id)) else panic("they have joined")
-  set_bath(edit db, Dye { red: 50 + red - record.poured.red })
+  set_bath(edit db, Dye { red: 50 + red - record.poured.red }, user_id)
   db.apprentices.put(("w", user_id), Apprentice { poured: Dye { red } })
+  log_change(edit db, :poured(Dye { red: (red - record.poured.red).abs() }))
 }
 
 test "no dye is lost or made" {
@@ -146,6 +162,11 @@ test "not even an admin takes over a workshop" {
 test "a vat's revision goes up whenever it changes" {
   quietly = Vat { ..madder, bath: Dye {} }
   expect broken_by("ann", db => db.vats.put(madder_key, quietly)).contains("revision goes up")
+  next = Vat { ..madder, revision: 2 }
+  altered =
+    each(Vat { ..next, revision: 3 }, Vat { ..next, name: "Rust" }, Vat { ..next, heat: :cool })
+  expect broken_by("ann", db => db.vats.put(madder_key, altered)).contains("revision goes up")
+  expect broken_by("fay", db => db.vats.put(("w", "new"), next)).contains("revision goes up")
 }
 
 test "someone who hasn't joined can't touch a vat" {
@@ -188,7 +209,11 @@ fn dip(edit db: State, red: Int) {
 }
 
 test "only its owner touches a cloth" {
-  expect broken_by("ann", after_dip(10), db => dip(edit db, 15)) == ""
+  expect broken_by("ann", after_dip(10), db => {
+    dip(edit db, 30)
+    log_change(edit db, :dipped(10, Dye { red: 20 }))
+  }) == ""
+
   expect broken_by(each("bo", "fay"), after_dip(10), db => dip(edit db, 15)).contains("its owner")
   stolen = cloth_of("bo", 10)
   expect broken_by("bo", after_dip(10), db => db.cloths.put(cloth_key, stolen))
@@ -225,8 +250,18 @@ test "a cloth that's handed in or scrapped stays as it is" {
   expect broken_by("ann", finished, db => set_stage(edit db, :in_hand)).contains("stays as it is")
 }
 
+fn hand_in(edit db: State, told: Event) {
+  set_stage(edit db, :accepted)
+  write_entry(edit db, "ann", told)
+}
+
 test "a cloth is only accepted if it matches" {
-  expect broken_by("ann", after_dip(each(17, 23)), db => set_stage(edit db, :accepted)) == ""
+  red = each(17, 23)
+  expect broken_by(
+    "ann",
+    after_dip(red),
+    db => hand_in(edit db, :handed_in("Rose", Dye { red }, 5)),
+  ) == ""
   off_shade = after_dip(each(16, 24))
   expect broken_by("ann", off_shade, db => set_stage(edit db, :accepted)).contains("only accepted")
 }
@@ -258,7 +293,7 @@ test "nothing changes in a closed workshop" {
 
 test "the logbook is only added to, each in their own name" {
   entry = Entry { at: Moment.epoch(), person_id: "ann", event: madder.event(:set_up) }
-  expect broken_by("ann", db => db.logbook.put(("w", "1"), entry)) == ""
+  expect broken_by("fay", db => set_up_woad(edit db, "fay")) == ""
   expect broken_by("bo", db => db.logbook.put(("w", "1"), entry)).contains("logbook")
 
   var written = sample_state()
@@ -339,7 +374,11 @@ test "one workshop's allowance isn't poured into another's vat" {
 }
 
 test "a foreman replaces a whole bath, and doesn't skim it or add to it" {
-  expect broken_by("fay", db => count_stock(edit db, 30, 50)) == ""
+  expect broken_by("fay", db => {
+    count_stock(edit db, 30, 50)
+    log_change(edit db, :replaced(madder.bath))
+  }) == ""
+
   (stocked, drained) = each((0, 10), (10, 0), (30, 40))
   expect broken_by("fay", db => count_stock(edit db, stocked, drained))
     .contains("one top-up, dip or")
@@ -349,4 +388,107 @@ test "dye that was never in a vat isn't counted as stocked and drained" {
   padded = Workshop { ..workshop_of("fay"), stocked: Dye { red: 9 }, drained: Dye { red: 9 } }
   expect broken_by("fay", db => db.workshops.put(each("w", "new"), padded))
     .contains("counts as drained")
+}
+
+// ## The logbook
+
+type Deed = top_up | dip | replacement
+
+// Makes a fair change to the sample's vat, with no entry, and returns the one that it should have.
+fn Deed.make(self, edit db: State) -> VatChange {
+  match self {
+    :top_up => {
+      add_red(edit db, madder_key, 10)
+      db.apprentices.put(("w", "ann"), Apprentice { poured: Dye { red: 60 } })
+      :poured(Dye { red: 10 })
+    }
+    :dip => {
+      dip(edit db, 25)
+      :dipped(10, Dye { red: 25 })
+    }
+    :replacement => {
+      count_stock(edit db, 60, 50)
+      :replaced(Dye { red: 50 })
+    }
+  }
+}
+
+fn Deed.doer(self) -> Str {
+  if self == :replacement { "fay" } else { "ann" }
+}
+
+test "each change to a bath has one entry" {
+  deed = each(Deed.top_up, :dip, :replacement)
+  (entries, refusal) = each((0, "has its entry"), (1, ""), (2, "logged twice"))
+  broken = broken_by(deed.doer(), db => {
+    change = deed.make(edit db)
+    for _ in 0..entries { log_change(edit db, change) }
+  })
+
+  expect broken.contains(refusal) and broken.is_empty() == refusal.is_empty()
+}
+
+test "a new vat and a cloth that's handed in each have an entry" {
+  empty = Vat { ..madder, bath: Dye {} }
+  expect broken_by("fay", db => db.vats.put(("w", "new"), empty)).contains("has its entry")
+  expect broken_by("ann", after_dip(20), db => set_stage(edit db, :accepted))
+    .contains("has its entry")
+}
+
+test "an entry doesn't give the wrong deed, amount or minutes" {
+  (deed, told) = each(
+    (Deed.top_up, VatChange.poured(Dye { red: 9 })),
+    (Deed.top_up, VatChange.replaced(Dye { red: 50 })),
+    (Deed.top_up, VatChange.set_up),
+    (Deed.dip, VatChange.dipped(10, Dye { red: 24 })),
+    (Deed.dip, VatChange.dipped(11, Dye { red: 25 })),
+    (Deed.dip, VatChange.dipped(11, Dye { red: 26 })),
+    (Deed.dip, VatChange.dipped(0, Dye { red: 25 })),
+    (Deed.replacement, VatChange.replaced(Dye { red: 60 })),
+    (Deed.replacement, VatChange.poured(Dye { red: 10 })),
+  )
+
+  expect broken_by(deed.doer(), db => {
+    _ = deed.make(edit db)
+    log_change(edit db, told)
+  }).contains("has its entry")
+}
+
+test "an entry has the vat as it was left, and is in that workshop's logbook at that time" {
+  left = Vat { ..madder, bath: Dye { red: 60 } }
+  (id, at, vat, refusal) = each(
+    ("w", Moment.epoch(), madder, "has its entry"),
+    ("w", Moment.epoch(), Vat { ..left, name: "Kermes" }, "has its entry"),
+    ("w", Moment.epoch(), Vat { ..left, heat: :cool }, "has its entry"),
+    ("x", Moment.epoch(), left, "has its entry"),
+    ("w", Moment.epoch() + 1s, left, "something that happened"),
+  )
+
+  expect broken_by("ann", with_more_vats(), db => {
+    event = vat.event(Deed.top_up.make(edit db))
+    db.logbook.put((id, "1"), Entry { at, person_id: "ann", event })
+  }).contains(refusal)
+}
+
+test "a cloth's entry has its own order, dye and pay" {
+  (order, red, pay) = each(("Moss", 20, 5), ("Rose", 21, 5), ("Rose", 20, 6))
+  expect broken_by(
+    "ann",
+    after_dip(20),
+    db => hand_in(edit db, :handed_in(order, Dye { red }, pay)),
+  ).contains("has its entry")
+}
+
+test "no entry is made up" {
+  event = each(madder.event(:set_up), Event.handed_in("Rose", Dye { red: 20 }, 5))
+  expect broken_by("ann", after_dip(20), db => write_entry(edit db, "ann", event))
+    .contains("something that happened")
+}
+
+test "a vat names whoever changed it last" {
+  expect broken_by("ann", db => {
+    change = Deed.top_up.make(edit db)
+    log_change(edit db, change)
+    _ = db.vats.update(madder_key, vat => { vat.changed_by = "bo" })
+  }).contains("changed it last")
 }

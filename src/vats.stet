@@ -88,6 +88,8 @@ export mutation replace_bath(
   revision: Seen<Int>,
   bath: Dye,
 ) {
+  claim balance.is_kept(old db, db)
+
   var workshop = access.workshop_to_run(db, tx, workshop_id)
   vat = find(db, workshop_id, id)
   revision.check_unchanged(vat.revision, message: "{vat.name} has changed since you looked.")
@@ -114,11 +116,21 @@ export mutation top_up(
   vat = find(db, workshop_id, id)
   check_can_pour(dye, apprentice.dye_left(workshop.allowance), vat)
 
-  topped_up = vat.with_bath(vat.bath.plus(dye), tx.user_id)
-  db.vats.put((workshop_id, id), topped_up)
-  db.apprentices.put((workshop_id, tx.user_id), Apprentice { poured: apprentice.poured.plus(dye) })
+  topped_up = pour(edit db, tx, workshop_id, id, dye)
   logbook.record(edit db, edit tx, workshop_id, topped_up.event(:poured(dye)))
   shown(db, id, topped_up)
+}
+
+// Moves dye from the caller's allowance into a vat, and returns the vat as that leaves it.
+fn pour(edit db: State, tx: Tx, workshop_id: Str, id: Str, dye: Dye) -> Vat {
+  claim balance.is_kept(old db, db)
+
+  vat = db.vats.get((workshop_id, id)) else panic("the caller has found it")
+  record = db.apprentices.get((workshop_id, tx.user_id)) else panic("the caller has found it")
+  topped_up = vat.with_bath(vat.bath.plus(dye), tx.user_id)
+  db.vats.put((workshop_id, id), topped_up)
+  db.apprentices.put((workshop_id, tx.user_id), Apprentice { poured: record.poured.plus(dye) })
+  topped_up
 }
 
 fn check_can_pour(dye: Dye, left: Dye, vat: Vat) {
