@@ -5,6 +5,7 @@ import ../share/dye { Dye }
 import ../share/shade { Verdict }
 import ./access
 import ./account
+import ./fair
 import ./logbook
 import ./orders
 import ./orders { ShownOrder }
@@ -66,6 +67,14 @@ export query one(user: User, db: State, workshop_id: Text, id: Text) -> ShownClo
 
 // Takes an undyed cloth for an order, and returns its id.
 export mutation start(edit db: State, edit tx: Tx, workshop_id: Text, order_id: Text) -> Text {
+  claim succeeds == fair.may_take_cloth(old db, old tx, workshop_id, order_id)
+  claim if succeeds {
+    (old db).cloths.row((workshop_id, result)) is none
+      and db.cloths.row((workshop_id, result)) is some(cloth)
+      and cloth == Cloth { owner_id: tx.user_id, number: cloth.number, order_id }
+      and changes_only(old db, db, (workshop_id, result))
+  }
+
   (workshop, _) = access.apprentice(db, tx, workshop_id)
   _ = orders.find_wanted(db, workshop_id, order_id)
   taken = db.cloths_taken(workshop_id, tx.user_id)
@@ -79,6 +88,13 @@ export mutation start(edit db: State, edit tx: Tx, workshop_id: Text, order_id: 
 }
 
 export mutation hand_in(edit db: State, edit tx: Tx, workshop_id: Text, seen: Seen<ClothAsSeen>) {
+  claim succeeds == fair.may_hand_in(old db, old tx, workshop_id, seen.value)
+  claim if succeeds {
+    (old db).cloths.row((workshop_id, seen.value.id)) is some(cloth)
+      and db.cloths.row((workshop_id, seen.value.id)) == Cloth { ..cloth, stage: :accepted }
+      and changes_only(old db, db, (workshop_id, seen.value.id))
+  }
+
   cloth = as_seen_in_hand(db, tx, workshop_id, seen)
   order = orders.find_wanted(db, workshop_id, cloth.order_id)
   match order.shade.judge(cloth.dye) {
@@ -99,6 +115,15 @@ export mutation change_order(
   seen: Seen<ClothAsSeen>,
   order_id: Text,
 ) {
+  claim succeeds
+    == (fair.holds(old db, old tx, workshop_id, seen.value)
+      and fair.wanted_order(old db, workshop_id, order_id) is not none)
+  claim if succeeds {
+    (old db).cloths.row((workshop_id, seen.value.id)) is some(cloth)
+      and db.cloths.row((workshop_id, seen.value.id)) == Cloth { ..cloth, order_id }
+      and changes_only(old db, db, (workshop_id, seen.value.id))
+  }
+
   cloth = as_seen_in_hand(db, tx, workshop_id, seen)
   _ = orders.find_wanted(db, workshop_id, order_id)
   db.cloths.put((workshop_id, seen.value.id), Cloth { ..cloth, order_id })
@@ -106,6 +131,19 @@ export mutation change_order(
 
 // The cloth is kept, with its dye, so that the dye can still be accounted for.
 export mutation scrap(edit db: State, edit tx: Tx, workshop_id: Text, seen: Seen<ClothAsSeen>) {
+  claim succeeds == fair.holds(old db, old tx, workshop_id, seen.value)
+  claim if succeeds {
+    (old db).cloths.row((workshop_id, seen.value.id)) is some(cloth)
+      and db.cloths.row((workshop_id, seen.value.id)) == Cloth { ..cloth, stage: :scrapped }
+      and changes_only(old db, db, (workshop_id, seen.value.id))
+  }
+
   cloth = as_seen_in_hand(db, tx, workshop_id, seen)
   db.cloths.put((workshop_id, seen.value.id), Cloth { ..cloth, stage: :scrapped })
+}
+
+// Apart from the logbook, which has its own rules, nothing differs but this cloth.
+spec fn changes_only(before: State, after: State, key: (Text, Text)) -> Bool {
+  after.cloths.differs_only_at(before.cloths, key)
+    and identical(after, State { ..before, cloths: after.cloths, logbook: after.logbook })
 }

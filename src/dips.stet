@@ -5,6 +5,7 @@ import ../share/dye { Dye, Minutes, drawn_from }
 import ./balance
 import ./cloths
 import ./cloths { ClothAsSeen }
+import ./fair
 import ./logbook
 import ./orders
 import ./rows { Cloth, Vat }
@@ -29,6 +30,12 @@ export mutation make(
   spec vat_key = (workshop_id, dip.vat_id)
   spec cloth_key = (workshop_id, seen.value.id)
 
+  // A fair dip doesn't fail. One in a changed vat gets the new bath, even if that's empty.
+  claim succeeds
+    == (fair.may_dip(old db, old tx, workshop_id, seen.value)
+      and (old db).vats.row(vat_key) is some(vat)
+      and (vat.revision != dip.revision or drawn_from(vat.bath, vat.heat, dip.minutes) != Dye {}))
+
   // A dip is refused just when the vat has changed. Nothing moves then, and the new bath is sent.
   claim if succeeds {
     (old db).vats.row(vat_key) is some(vat)
@@ -39,7 +46,7 @@ export mutation make(
   }
 
   // Otherwise the cloth gains its share, the vat loses just that, and no other is touched.
-  claim if succeeds and result is :dipped(drawn, _) {
+  claim if succeeds and result is :dipped(drawn, shown) {
     (old db).vats.row(vat_key) is some(vat)
       and (old db).cloths.row(cloth_key) is some(cloth)
       and db.vats.row(vat_key) is some(new_vat)
@@ -48,6 +55,9 @@ export mutation make(
       and has_moved(drawn, vat, new_vat, cloth, new_cloth)
       and db.vats.differs_only_at((old db).vats, vat_key)
       and db.cloths.differs_only_at((old db).cloths, cloth_key)
+      and identical(db, State { ..old db, vats: db.vats, cloths: db.cloths, logbook: db.logbook })
+      and shown.bath == new_vat.bath
+      and shown.revision == new_vat.revision
   }
 
   cloth_id = seen.value.id
@@ -87,7 +97,7 @@ fn move_dye(
 }
 
 spec fn has_moved(drawn: Dye, vat: Vat, new_vat: Vat, cloth: Cloth, new_cloth: Cloth) -> Bool {
-  every color: dye.Color {
+  new_cloth == Cloth { ..cloth, dye: new_cloth.dye } and every color: dye.Color {
     new_vat.bath.units(color) == vat.bath.units(color) - drawn.units(color)
       and new_cloth.dye.units(color) == cloth.dye.units(color) + drawn.units(color)
   }

@@ -6,7 +6,13 @@ import ./rows { Entry, Event }
 import ./state { State }
 
 pub fn record(edit db: State, edit tx: Tx, workshop_id: Str, event: Event) {
-  db.logbook.insert((workshop_id, tx.new_id()), Entry { at: tx.now, person_id: tx.user_id, event })
+  id = tx.new_id()
+  record_as(edit db, tx, workshop_id, id, event)
+}
+
+// Entries are read in the order of their ids, so `id` has to be one that this change has just made.
+pub fn record_as(edit db: State, tx: Tx, workshop_id: Str, id: Str, event: Event) {
+  db.logbook.insert((workshop_id, id), Entry { at: tx.now, person_id: tx.user_id, event })
 }
 
 pub data ShownEntry { key id: Text, at: Moment, person: Text, event: Event }

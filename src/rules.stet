@@ -276,18 +276,23 @@ fn is_conserved(before: State, after: State, color: Color) -> Bool {
 pub fn logbook_only_grows(before: State, after: State, tx: Tx) -> Bool {
   after.logbook.all_changes(
     before.logbook,
-    (_, was, now) => was is none and now?.person_id == tx.user_id,
+    (_, was, now) => was is none
+      and now is some(entry)
+      and entry.person_id == tx.user_id
+      and entry.at == tx.now,
   )
 }
 
 pub fn changes_are_logged(before: State, after: State, tx: Tx) -> Bool {
   after.vats.all_changes(before.vats, (key, was, now) => {
     later = now else return false
+    earlier =
+      was else return any_new_entry(before, after, key.0, event => tells_of_set_up(event, later))
     any_new_entry(
       before,
       after,
       key.0,
-      event => tells_of_vat(before, after, tx, key.0, event, was, later),
+      event => tells_of_move(before, after, tx, key.0, event, earlier, later),
     )
   })
     and after.cloths.all_changes(before.cloths, (key, _, now) => {
@@ -299,21 +304,17 @@ pub fn changes_are_logged(before: State, after: State, tx: Tx) -> Bool {
 
 pub fn entries_are_true(before: State, after: State, tx: Tx) -> Bool {
   after.logbook.all_changes(before.logbook, (key, _, now) => {
-    entry = now else return false
+    event = now?.event else return false
     id = key.0
-    entry.at == tx.now
-      and (any_vat_change(
-        before,
-        after,
-        id,
-        (was, vat) => tells_of_vat(before, after, tx, id, entry.event, was, vat),
-      )
-        or any_cloth_change(
-          before,
-          after,
-          id,
-          (_, cloth) => tells_of_cloth(after, id, entry.event, cloth),
-        ))
+    match event {
+      :changed_vat(_, :set_up) =>
+        any_vat_change(before, after, id, (was, vat) => was is none and tells_of_set_up(event, vat))
+      :changed_vat(_, _) => any_vat_change(before, after, id, (was, later) => {
+        was is some(earlier) and tells_of_move(before, after, tx, id, event, earlier, later)
+      })
+      :handed_in(_, _, _) =>
+        any_cloth_change(before, after, id, (_, cloth) => tells_of_cloth(after, id, event, cloth))
+    }
   })
 }
 
@@ -325,32 +326,45 @@ pub fn nothing_is_logged_twice(before: State, after: State) -> Bool {
   after.logbook.total_change(before.logbook, _ => 1) == baths_changed + handed_in
 }
 
+// Only a dip's entry has its minutes. What it drew and what it left make up the bath that it found.
+pub fn dips_draw_their_share(before: State, after: State) -> Bool {
+  after.logbook.all_changes(before.logbook, (_, _, now) => {
+    some(:changed_vat(left, :dipped(minutes, drawn))) = now?.event else return true
+    Minutes.of(minutes) is some(time)
+      and drawn == drawn_from(left.bath.plus(drawn), left.heat, time)
+  })
+}
+
 fn any_new_entry(before: State, after: State, workshop_id: Str, test: fn(Event) -> Bool) -> Bool {
   not after.logbook.all_changes(before.logbook, (key, _, now) => {
     not (key.0 == workshop_id and now is some(entry) and test(entry.event))
   })
 }
 
-fn tells_of_vat(
+fn describes(left: VatAfter, vat: Vat) -> Bool {
+  left.name == vat.name and left.heat == vat.heat and left.bath == vat.bath
+}
+
+pub fn tells_of_set_up(event: Event, vat: Vat) -> Bool {
+  event is :changed_vat(left, :set_up) and describes(left, vat)
+}
+
+fn tells_of_move(
   before: State,
   after: State,
   tx: Tx,
   workshop_id: Str,
   event: Event,
-  was: Vat?,
+  earlier: Vat,
   later: Vat,
 ) -> Bool {
   :changed_vat(left, change) = event else return false
-  if left != (VatAfter { name: later.name, heat: later.heat, bath: later.bath }) { return false }
-  earlier = was else return change is :set_up
-  match change {
+  describes(left, later) and match change {
     :set_up => false
     :poured(dye) =>
       differs_by(earlier.bath, later.bath, dye) and has_poured(before, after, tx, workshop_id, dye)
     // When an apprentice weakens a bath, `baths_change_by_one_move` has a cloth gain the dye.
-    :dipped(minutes, drawn) => Minutes.of(minutes) is some(time)
-      and drawn == drawn_from(earlier.bath, earlier.heat, time)
-      and differs_by(later.bath, earlier.bath, drawn)
+    :dipped(_, drawn) => differs_by(later.bath, earlier.bath, drawn)
       and before.apprentices.has((workshop_id, tx.user_id))
     :replaced(drained) =>
       drained == earlier.bath and is_replacement(before, after, tx, workshop_id, earlier, later)

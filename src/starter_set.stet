@@ -6,6 +6,7 @@ import ../share/shade { Shade }
 import ./access
 import ./balance
 import ./rows { ClothsWanted, Coins, Order, Title }
+import ./rules
 import ./state { State }
 import ./vats
 import ./vats { NewVat }
@@ -39,7 +40,7 @@ export mutation load(edit db: State, edit tx: Tx, workshop_id: Text) {
 
   for vat in starter_vats {
     invariant balance.is_kept(old db, db)
-    invariant has_logged_new_vats(old db, db, tx)
+    invariant has_logged_new_vats(old db, db)
 
     vats.add(edit db, edit tx, workshop_id, vat)
   }
@@ -47,28 +48,15 @@ export mutation load(edit db: State, edit tx: Tx, workshop_id: Text) {
   for order in starter_orders { db.orders.insert((workshop_id, tx.new_id()), order) }
 }
 
-// The vats that were added and the entries that were written are each other's.
-spec fn has_logged_new_vats(before: State, after: State, tx: Tx) -> Bool {
+// Under each key, either nothing has changed, or there's a new vat and the entry that tells of it.
+spec fn has_logged_new_vats(before: State, after: State) -> Bool {
   every key: (Text, Text) {
     (identical(after.vats.row(key), before.vats.row(key))
-        or any entry_key: (Text, Text) { is_set_up(before, after, tx, key, entry_key) })
-      and (identical(after.logbook.row(key), before.logbook.row(key))
-        or any vat_key: (Text, Text) { is_set_up(before, after, tx, vat_key, key) })
+        and identical(after.logbook.row(key), before.logbook.row(key)))
+      or (before.vats.row(key) is none
+        and before.logbook.row(key) is none
+        and after.vats.row(key) is some(vat)
+        and after.logbook.row(key) is some(entry)
+        and rules.tells_of_set_up(entry.event, vat))
   }
-}
-
-spec fn is_set_up(
-  before: State,
-  after: State,
-  tx: Tx,
-  vat_key: (Text, Text),
-  entry_key: (Text, Text),
-) -> Bool {
-  vat_key.0 == entry_key.0
-    and before.vats.row(vat_key) is none
-    and before.logbook.row(entry_key) is none
-    and after.vats.row(vat_key) is some(vat)
-    and after.logbook.row(entry_key) is some(entry)
-    and entry.at == tx.now
-    and entry.event == vat.event(:set_up)
 }

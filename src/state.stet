@@ -28,11 +28,22 @@ pub type State {
 
 pub State is store.Tables
 
+// The rules and the mutations both use these two counts, so only their claims would notice a
+// mistake in an index. The store stops counting at 2^50.
 pub fn State.cloths_taken(self, workshop_id: Str, user_id: Str) -> Int {
+  spec theirs =
+    @cloths.contents().filter((key, cloth) => key.0 == workshop_id and cloth.owner_id == user_id)
+  claim result == min(theirs.size(), 1 << 50)
+
   @cloths.count_by(it => it.owner, (workshop_id, user_id))
 }
 
 pub fn State.cloths_accepted(self, workshop_id: Str, order_id: Str) -> Int {
+  spec accepted = @cloths.contents().filter(
+    (key, cloth) => key.0 == workshop_id and cloth.order_id == order_id and cloth.stage == :accepted
+  )
+  claim result == min(accepted.size(), 1 << 50)
+
   @cloths.count_by(it => it.accepted, (workshop_id, order_id))
 }
 
@@ -151,7 +162,7 @@ pub State is saved_state.Stored {
     proved require kept_closed
 
     kept_logbook = tx.keeps_rule(
-      "the logbook is only added to, each in their own name",
+      "the logbook is only added to, each in their own name and at that time",
       rules.logbook_only_grows(before, after, tx),
     )
     proved require kept_logbook
@@ -171,6 +182,9 @@ pub State is saved_state.Stored {
     kept_once =
       tx.keeps_rule("nothing is logged twice", rules.nothing_is_logged_twice(before, after))
     proved require kept_once
+
+    kept_share = tx.keeps_rule("a dip draws its share", rules.dips_draw_their_share(before, after))
+    proved require kept_share
 
     kept_signed =
       tx.keeps_rule("a vat names whoever changed it last", rules.vats_are_signed(before, after, tx))

@@ -435,15 +435,13 @@ test "a new vat and a cloth that's handed in each have an entry" {
     .contains("has its entry")
 }
 
-test "an entry doesn't give the wrong deed, amount or minutes" {
+test "an entry doesn't give the wrong deed or amount" {
   (deed, told) = each(
     (Deed.top_up, VatChange.poured(Dye { red: 9 })),
     (Deed.top_up, VatChange.replaced(Dye { red: 50 })),
     (Deed.top_up, VatChange.set_up),
     (Deed.dip, VatChange.dipped(10, Dye { red: 24 })),
-    (Deed.dip, VatChange.dipped(11, Dye { red: 25 })),
     (Deed.dip, VatChange.dipped(11, Dye { red: 26 })),
-    (Deed.dip, VatChange.dipped(0, Dye { red: 25 })),
     (Deed.replacement, VatChange.replaced(Dye { red: 60 })),
     (Deed.replacement, VatChange.poured(Dye { red: 10 })),
   )
@@ -454,6 +452,13 @@ test "an entry doesn't give the wrong deed, amount or minutes" {
   }).contains("has its entry")
 }
 
+test "a dip draws the share for the minutes that its entry gives" {
+  expect broken_by("ann", db => {
+    dip(edit db, 25)
+    log_change(edit db, :dipped(each(0, 9, 11, 61), Dye { red: 25 }))
+  }).contains("draws its share")
+}
+
 test "an entry has the vat as it was left, and is in that workshop's logbook at that time" {
   left = Vat { ..madder, bath: Dye { red: 60 } }
   (id, at, vat, refusal) = each(
@@ -461,7 +466,7 @@ test "an entry has the vat as it was left, and is in that workshop's logbook at 
     ("w", Moment.epoch(), Vat { ..left, name: "Kermes" }, "has its entry"),
     ("w", Moment.epoch(), Vat { ..left, heat: :cool }, "has its entry"),
     ("x", Moment.epoch(), left, "has its entry"),
-    ("w", Moment.epoch() + 1s, left, "something that happened"),
+    ("w", Moment.epoch() + 1s, left, "at that time"),
   )
 
   expect broken_by("ann", with_more_vats(), db => {

@@ -7,6 +7,7 @@ import ../share/limits { max_vats, vat_capacity }
 import ./access
 import ./account
 import ./balance
+import ./fair
 import ./logbook
 import ./rows { Apprentice, Title, Vat, Workshop }
 import ./state { State }
@@ -49,7 +50,8 @@ export mutation set_up(edit db: State, edit tx: Tx, workshop_id: Text, vat: NewV
   add(edit db, edit tx, workshop_id, vat)
 }
 
-// Adds a vat, and counts its bath as stocked.
+// Adds a vat, and counts its bath as stocked. Its first entry shares its id, which lets a proof
+// pair them up when a change adds several.
 pub fn add(edit db: State, edit tx: Tx, workshop_id: Str, new_vat: NewVat) {
   claim balance.is_kept(old db, db)
 
@@ -57,8 +59,9 @@ pub fn add(edit db: State, edit tx: Tx, workshop_id: Str, new_vat: NewVat) {
   workshop = access.workshop_to_run(db, tx, workshop_id)
   db.workshops.put(workshop_id, Workshop { ..workshop, stocked: workshop.stocked.plus(bath) })
   vat = Vat { name, heat, bath, changed_by: tx.user_id }
-  db.vats.insert((workshop_id, tx.new_id()), vat)
-  logbook.record(edit db, edit tx, workshop_id, vat.event(:set_up))
+  id = tx.new_id()
+  db.vats.insert((workshop_id, id), vat)
+  logbook.record_as(edit db, tx, workshop_id, id, vat.event(:set_up))
 }
 
 fn check_room_for(db: State, workshop_id: Str, name: Str) {
@@ -88,6 +91,27 @@ export mutation replace_bath(
   revision: Seen<Int>,
   bath: Dye,
 ) {
+  claim succeeds == fair.may_replace_bath(old db, old tx, workshop_id, id, revision.value, bath)
+
+  // The vat has the new bath, all of the old one is counted as drained, and nothing else changes.
+  claim if succeeds {
+    (old db).vats.row((workshop_id, id)) is some(vat)
+      and (old db).workshops.row(workshop_id) is some(was)
+      and db.vats.row((workshop_id, id))?.bath == bath
+      and db.workshops.row(workshop_id) is some(now)
+      and now == Workshop { ..was, stocked: now.stocked, drained: now.drained }
+      and is_sum(now.drained, was.drained, vat.bath)
+      and is_sum(now.stocked, was.stocked, bath)
+      and db.vats.differs_only_at((old db).vats, (workshop_id, id))
+      and db.workshops.differs_only_at((old db).workshops, workshop_id)
+      and identical(db, State {
+        ..old db,
+        workshops: db.workshops,
+        vats: db.vats,
+        logbook: db.logbook,
+      })
+  }
+
   claim balance.is_kept(old db, db)
 
   var workshop = access.workshop_to_run(db, tx, workshop_id)
@@ -112,6 +136,30 @@ export mutation top_up(
   id: Text,
   dye: Dye,
 ) -> ShownVat {
+  spec vat_key = (workshop_id, id)
+  spec own_key = (workshop_id, (old tx).user_id)
+  claim succeeds == fair.may_top_up(old db, old tx, workshop_id, id, dye)
+
+  // Just that dye goes from the caller's allowance into that vat, and nothing else changes.
+  claim if succeeds {
+    (old db).vats.row(vat_key) is some(vat)
+      and (old db).apprentices.row(own_key) is some(record)
+      and db.vats.row(vat_key) is some(new_vat)
+      and db.apprentices.row(own_key) is some(new_record)
+      and is_sum(new_vat.bath, vat.bath, dye)
+      and is_sum(new_record.poured, record.poured, dye)
+      and result.bath == new_vat.bath
+      and result.revision == new_vat.revision
+      and db.vats.differs_only_at((old db).vats, vat_key)
+      and db.apprentices.differs_only_at((old db).apprentices, own_key)
+      and identical(db, State {
+        ..old db,
+        vats: db.vats,
+        apprentices: db.apprentices,
+        logbook: db.logbook,
+      })
+  }
+
   (workshop, apprentice) = access.apprentice(db, tx, workshop_id)
   vat = find(db, workshop_id, id)
   check_can_pour(dye, apprentice.dye_left(workshop.allowance), vat)
@@ -148,5 +196,11 @@ fn check_can_pour(dye: Dye, left: Dye, vat: Vat) {
   room = vat_capacity.minus(vat.bath)
   if not dye.fits_in(room) {
     fail calls.invalid("That would overflow {vat.name}. It has room for {room.in_words()}.")
+  }
+}
+
+spec fn is_sum(total: Dye, first: Dye, second: Dye) -> Bool {
+  every color: Color {
+    total.units(color) == first.units(color) + second.units(color)
   }
 }

@@ -1,0 +1,87 @@
+// When each move is fair, as NOTES.md says. Each mutation claims that it's made just when it's
+// fair, so one that refused too much wouldn't be proved. Only claims use this. It reads the rows
+// itself, so that a mistake in access.stet can't be in both.
+import server/backend { Tx }
+import ../share/dye { Color, Dye }
+import ../share/limits { vat_capacity }
+import ./cloths { ClothAsSeen }
+import ./roles { Role }
+import ./rows { Order }
+import ./state { State }
+
+pub spec fn is_open(db: State, workshop_id: Str) -> Bool {
+  db.workshops.row(workshop_id)?.is_closed == false
+}
+
+pub spec fn may_play(db: State, tx: Tx, workshop_id: Str) -> Bool {
+  is_open(db, workshop_id) and db.apprentices.row((workshop_id, tx.user_id)) is not none
+}
+
+pub spec fn may_run(db: State, tx: Tx, workshop_id: Str) -> Bool {
+  is_theirs = db.workshops.row(workshop_id)?.foreman_id == tx.user_id
+  is_open(db, workshop_id)
+    and db.apprentices.row((workshop_id, tx.user_id)) is none
+    and (tx.role >= Role.admin.rank() or (is_theirs and tx.role >= Role.foreman.rank()))
+}
+
+// The cloth is the caller's, isn't handed in or scrapped, and is as they saw it.
+pub spec fn holds(db: State, tx: Tx, workshop_id: Str, seen: ClothAsSeen) -> Bool {
+  may_play(db, tx, workshop_id)
+    and db.cloths.row((workshop_id, seen.id)) is some(cloth)
+    and cloth.owner_id == tx.user_id
+    and cloth.stage == :in_hand
+    and cloth.order_id == seen.order_id
+    and cloth.dye == seen.dye
+}
+
+// The order, unless it's withdrawn or filled.
+pub spec fn wanted_order(db: State, workshop_id: Str, id: Str) -> Order? {
+  order = try db.orders.row((workshop_id, id))
+  accepted = db.cloths_accepted(workshop_id, id)
+  if not order.is_withdrawn and accepted < order.wanted { order } else { none }
+}
+
+// This is about the cloth. The vat has to be unchanged too, and has to have some dye to give.
+pub spec fn may_dip(db: State, tx: Tx, workshop_id: Str, seen: ClothAsSeen) -> Bool {
+  holds(db, tx, workshop_id, seen)
+    and wanted_order(db, workshop_id, seen.order_id) is some(order)
+    and order.shade.judge(seen.dye) != :too_dark
+}
+
+pub spec fn may_hand_in(db: State, tx: Tx, workshop_id: Str, seen: ClothAsSeen) -> Bool {
+  holds(db, tx, workshop_id, seen)
+    and wanted_order(db, workshop_id, seen.order_id) is some(order)
+    and order.shade.judge(seen.dye) == :matches
+}
+
+pub spec fn may_take_cloth(db: State, tx: Tx, workshop_id: Str, order_id: Str) -> Bool {
+  may_play(db, tx, workshop_id)
+    and wanted_order(db, workshop_id, order_id) is not none
+    and db.workshops.row(workshop_id) is some(workshop)
+    and db.cloths_taken(workshop_id, tx.user_id) < workshop.allowance.cloths
+}
+
+pub spec fn may_top_up(db: State, tx: Tx, workshop_id: Str, vat_id: Str, dye: Dye) -> Bool {
+  is_open(db, workshop_id)
+    and db.workshops.row(workshop_id) is some(workshop)
+    and db.apprentices.row((workshop_id, tx.user_id)) is some(apprentice)
+    and db.vats.row((workshop_id, vat_id)) is some(vat)
+    and dye != Dye {}
+    and every color: Color {
+      apprentice.poured.units(color) + dye.units(color) <= workshop.allowance.dye
+        and vat.bath.units(color) + dye.units(color) <= vat_capacity.units(color)
+    }
+}
+
+pub spec fn may_replace_bath(
+  db: State,
+  tx: Tx,
+  workshop_id: Str,
+  vat_id: Str,
+  seen_revision: Int,
+  bath: Dye,
+) -> Bool {
+  may_run(db, tx, workshop_id)
+    and db.vats.row((workshop_id, vat_id))?.revision == seen_revision
+    and bath.fits_in(vat_capacity)
+}
