@@ -3,7 +3,7 @@
 // itself, so that a mistake in access.stet can't be in both.
 import server/backend { Tx }
 import ../share/dye { Color, Dye }
-import ../share/limits { vat_capacity }
+import ../share/limits { max_apprentices, vat_capacity }
 import ./cloths { ClothAsSeen }
 import ./roles { Role }
 import ./rows { Order }
@@ -22,6 +22,12 @@ pub spec fn may_run(db: State, tx: Tx, workshop_id: Str) -> Bool {
   is_open(db, workshop_id)
     and db.apprentices.row((workshop_id, tx.user_id)) is none
     and (tx.role >= Role.admin.rank() or (is_theirs and tx.role >= Role.foreman.rank()))
+}
+
+pub spec fn may_join(db: State, tx: Tx, workshop_id: Str) -> Bool {
+  has_room = db.apprentices.count_under(workshop_id) < max_apprentices
+  may_play(db, tx, workshop_id)
+    or (is_open(db, workshop_id) and has_room and not may_run(db, tx, workshop_id))
 }
 
 // The cloth is the caller's, isn't handed in or scrapped, and is as they saw it.

@@ -6,6 +6,7 @@ import ../share/dye { Dye }
 import ../share/limits { max_orders }
 import ../share/shade { Shade }
 import ./access
+import ./fair
 import ./rows { ClothsWanted, Coins, Order, Title }
 import ./state { State }
 
@@ -76,12 +77,12 @@ export mutation post(edit db: State, edit tx: Tx, workshop_id: Text, order: NewO
 }
 
 fn check_room_for(db: State, workshop_id: Str, name: Str) {
-  others =
-    db.orders.all().under(workshop_id).map(row => shown(db, workshop_id, row.key().1, row.value()))
-  if others.size >= max_orders {
+  if db.orders.count_under(workshop_id) >= max_orders {
     fail calls.invalid("A workshop can have {max_orders} orders.")
   }
 
+  others =
+    db.orders.all().under(workshop_id).map(row => shown(db, workshop_id, row.key().1, row.value()))
   name_key = unicode.name_key(name)
   if others.any(other => other.status == :wanted and unicode.name_key(other.name) == name_key) {
     fail calls.invalid("An order on the board has that name.", field: "name")
@@ -90,6 +91,14 @@ fn check_room_for(db: State, workshop_id: Str, name: Str) {
 
 // An order's terms never change, so its id says all that the foreman decided on.
 export mutation withdraw(edit db: State, edit tx: Tx, workshop_id: Text, id: Text) {
+  claim succeeds
+    == (fair.may_run(old db, old tx, workshop_id)
+      and (old db).orders.row((workshop_id, id)) is not none)
+  claim if succeeds {
+    db.orders.row((workshop_id, id))?.is_withdrawn == true
+      and db.orders.differs_only_at((old db).orders, (workshop_id, id))
+  }
+
   _ = access.workshop_to_run(db, tx, workshop_id)
   db.orders.put((workshop_id, id), Order { ..find(db, workshop_id, id), is_withdrawn: true })
 }

@@ -2,6 +2,7 @@
 // mistake there can't get past them too.
 import server/saved_state { Tx }
 import ../share/dye { Color, Dye, Minutes, drawn_from }
+import ../share/limits { max_apprentices, max_orders, max_vats }
 import ./roles { Role }
 import ./rows { Cloth, Event, Order, Vat, VatAfter }
 import ./state { State }
@@ -136,6 +137,37 @@ pub fn accepted_cloths_match(before: State, after: State) -> Bool {
       and not order.is_withdrawn
       and after.cloths_accepted(key.0, cloth.order_id) <= order.wanted
   })
+}
+
+// One cloth without its order would break the drying line for everyone. Orders are never removed.
+pub fn cloths_have_orders(before: State, after: State) -> Bool {
+  after.cloths.all_changes(before.cloths, (key, was, now) => {
+    cloth = now else return true
+    was?.order_id == cloth.order_id or after.orders.has((key.0, cloth.order_id))
+  })
+}
+
+pub fn orders_need_dye(before: State, after: State) -> Bool {
+  after.orders.all_new_values(
+    before.orders,
+    order => order.shade,
+    shade => shade.judge(Dye {}) != :matches,
+  )
+}
+
+pub fn workshops_have_room(before: State, after: State) -> Bool {
+  after.vats.all_changes(
+    before.vats,
+    (key, was, _) => was is not none or after.vats.count_under(key.0) <= max_vats,
+  )
+    and after.orders.all_changes(
+      before.orders,
+      (key, was, _) => was is not none or after.orders.count_under(key.0) <= max_orders,
+    )
+    and after.apprentices.all_changes(
+      before.apprentices,
+      (key, was, _) => was is not none or after.apprentices.count_under(key.0) <= max_apprentices,
+    )
 }
 
 pub fn closed_workshops_are_fixed(before: State, after: State) -> Bool {

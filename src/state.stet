@@ -155,6 +155,16 @@ pub State is saved_state.Stored {
     )
     proved require kept_draining
 
+    kept_room = tx.keeps_rule(
+      "a workshop has only so many vats, orders and apprentices",
+      rules.workshops_have_room(before, after),
+    )
+    proved require kept_room
+
+    kept_shades =
+      tx.keeps_rule("no order pays for undyed cloth", rules.orders_need_dye(before, after))
+    proved require kept_shades
+
     kept_closed = tx.keeps_rule(
       "nothing changes in a closed workshop",
       rules.closed_workshops_are_fixed(before, after),
@@ -200,5 +210,11 @@ pub State is saved_state.Stored {
   fn invariants(before: State, after: State, edit checks: saved_state.Checks) {
     kept_dye = checks.keeps_rule("no dye is lost or made", rules.dye_is_conserved(before, after))
     proved require kept_dye
+
+    kept_orders = checks.keeps_rule(
+      "a cloth's order is in its workshop",
+      rules.cloths_have_orders(before, after),
+    )
+    proved require kept_orders
   }
 }

@@ -277,6 +277,36 @@ test "a cloth isn't accepted for an order that's filled or withdrawn" {
   expect broken_by("ann", unwanted, db => set_stage(edit db, :accepted)).contains("only accepted")
 }
 
+test "a cloth's order is in its workshop" {
+  var elsewhere = after_dip(10)
+  elsewhere.orders.put(("x", "moss"), rose)
+  strayed = Cloth { ..cloth_of("ann", 10), order_id: each("moss", "gone") }
+  expect broken_by("ann", elsewhere, db => db.cloths.put(cloth_key, strayed))
+    .contains("order is in its")
+}
+
+test "no order pays for undyed cloth" {
+  ecru = Order { ..rose, shade: Shade { target: Dye { red: 3 }, tolerance: 3 } }
+  expect broken_by("fay", db => db.orders.put(("w", "new"), ecru)).contains("undyed cloth")
+}
+
+test "a workshop has room for 6 vats, 40 orders and 60 apprentices" {
+  // This leaves one place of each kind, or none.
+  is_full = each(false, true)
+  extra = if is_full { 1 } else { 0 }
+  var crowded = sample_state()
+  for number in 2..6 + extra { crowded.vats.put(("w", "{number}"), madder) }
+  for number in 2..40 + extra { crowded.orders.put(("w", "{number}"), rose) }
+  for number in 3..60 + extra { crowded.apprentices.put(("w", "{number}"), Apprentice {}) }
+  refusals = [
+    broken_by("fay", crowded, db => set_up_woad(edit db, "fay")),
+    broken_by("fay", crowded, db => db.orders.put(("w", "new"), rose)),
+    broken_by("cy", crowded, db => db.apprentices.put(("w", "cy"), Apprentice {})),
+  ]
+
+  expect refusals.all(it => if is_full { it.contains("only so many") } else { it == "" })
+}
+
 test "nothing changes in a closed workshop" {
   var closed = after_dip(10)
   closed.workshops.put("w", Workshop { ..workshop_of("fay"), is_closed: true })

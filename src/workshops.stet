@@ -5,6 +5,8 @@ import ../share/dye { Dye }
 import ../share/limits { Allowance, max_apprentices }
 import ./access { Rights }
 import ./account
+import ./fair
+import ./roles { Role }
 import ./rows { Apprentice, Title, Workshop }
 import ./state { State }
 import ./vats
@@ -74,6 +76,12 @@ export mutation open(
   allowance: Allowance,
   shows_forecast: Bool = true,
 ) -> Text {
+  claim succeeds == ((old tx).role >= Role.foreman.rank())
+  claim if succeeds {
+    db.workshops.row(result)
+      == Workshop { name, foreman_id: tx.user_id, opened_at: tx.now, allowance, shows_forecast }
+  }
+
   access.check_may_open(tx)
   id = tx.new_id()
   workshop = Workshop { name, foreman_id: tx.user_id, opened_at: tx.now, allowance, shows_forecast }
@@ -83,6 +91,12 @@ export mutation open(
 
 // Joining again changes nothing, so it can't renew an allowance.
 export mutation join(edit db: State, edit tx: Tx, id: Text) {
+  claim succeeds == fair.may_join(old db, old tx, id)
+  claim if succeeds {
+    db.apprentices.row((id, tx.user_id))
+      == ((old db).apprentices.row((id, tx.user_id)) else Apprentice {})
+  }
+
   access.check_may_join(db, tx, id)
   if db.apprentices.has((id, tx.user_id)) { return }
   if db.apprentices.count_under(id) >= max_apprentices {
@@ -94,6 +108,16 @@ export mutation join(edit db: State, edit tx: Tx, id: Text) {
 
 // This sets the total and doesn't add to it, so sending it from two devices does no harm.
 export mutation raise_allowance(edit db: State, edit tx: Tx, id: Text, allowance: Allowance) {
+  claim succeeds
+    == (fair.may_run(old db, old tx, id)
+      and (old db).workshops.row(id) is some(was)
+      and allowance.dye >= was.allowance.dye
+      and allowance.cloths >= was.allowance.cloths)
+  claim if succeeds {
+    (old db).workshops.row(id) is some(was)
+      and db.workshops.row(id) == Workshop { ..was, allowance }
+  }
+
   workshop = access.workshop_to_run(db, tx, id)
   Allowance { dye, cloths } = workshop.allowance
   if allowance.dye < dye or allowance.cloths < cloths {
@@ -105,5 +129,8 @@ export mutation raise_allowance(edit db: State, edit tx: Tx, id: Text, allowance
 
 // Ends the game for good.
 export mutation close(edit db: State, edit tx: Tx, id: Text) {
+  claim succeeds == fair.may_run(old db, old tx, id)
+  claim if succeeds { db.workshops.row(id)?.is_closed == true }
+
   db.workshops.put(id, Workshop { ..access.workshop_to_run(db, tx, id), is_closed: true })
 }
