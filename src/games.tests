@@ -1,220 +1,329 @@
-// Plays generated games on the real server and on a plain model, which shares none of its code, and
-// compares the two after every move.
-import calls { CallError, Seen }
-import server/scenarios { TestClient }
-import ../share/dye { Dye }
+// Plays generated games in two workshops, on the real server and on the model in model.tests, and
+// compares the two after every move. Fay runs both workshops, and Ann and Bo play in both.
+import calls { Seen }
+import server/scenarios { TestClient, kill, start }
+import ../share/dye { Dye, Heat }
 import ../share/limits { Allowance }
-import ./dips { Dip }
-import ./main { play }
-import ./scenes { Game, new_game }
-import ./standings
+import ./account { joined }
 import ./cloths
+import ./dips { Dip }
+import ./logbook
+import ./main { play }
+import ./model { Answer, Cloth, Move, Order, Shop, Units, Vat, no_dye, words }
+import ./people { invited }
+import ./scenes { Game }
+import ./standings
+import ./workshops
+import ./orders
+import ./vats
 
-type Pair = Int where 0 <= it <= 1
-type Splash = Int where 0 <= it <= 25
-type Soak = Int where 1 <= it <= 12
-
-// There are two apprentices, each with one cloth in hand, and two vats.
-type Move =
-  | look(who: Pair, vat: Pair)
-  | pour(who: Pair, vat: Pair, red: Splash, blue: Splash)
-  | dip(who: Pair, vat: Pair, minutes: Soak)
-  | look_and_dip(who: Pair, vat: Pair, minutes: Soak)
-  | hand_in(who: Pair)
-  | scrap(who: Pair)
-  | replace(vat: Pair, red: Splash)
-
-// ## The model
-// Amounts are [red, blue]. The order wants two cloths of 20 red and 4 blue, give or take 3.
-
-const vat_names: List<Text> = ["Madder", "Kermes"]
-const half_times = [10, 40]
-
-data Player {
-  left: [Int; 2] = [40, 40],
-  cloths_left: Int = 2,
-  cloth: [Int; 2]? = some([0, 0]),
-  has_looked: [Bool; 2] = [true, true],
-  coins: Int = 0,
-}
-
-data Model {
-  baths: [[Int; 2]; 2] = [[100, 10], [280, 0]],
-  players: [Player; 2] = [Player {}, Player {}],
-  wanted: Int = 2,
-}
-
-fn Model.stir(edit self, vat: Pair) {
-  for edit player in @players { player.has_looked[vat] = false }
-}
-
-fn Model.pour(edit self, who: Pair, vat: Pair, amounts: [Int; 2]) -> Bool {
-  if amounts == [0, 0] { return false }
-  for i in 0..2 {
-    if amounts[i] > @players[who].left[i] or @baths[vat][i] + amounts[i] > 300 { return false }
+fn monday() -> Shop {
+  Shop {
+    vats: [
+      Vat { name: "Madder", half_time: 10, bath: [100, 0, 10] },
+      Vat { name: "Weld", half_time: 40, bath: [0, 280, 0] },
+    ],
+    orders: [
+      Order { name: "Rose", target: [20, 0, 4], wanted: 2, pay: 5 },
+      Order { name: "Peach", target: [22, 5, 2], wanted: 1, pay: 3 },
+      Order { name: "Amber", target: [40, 45, 4], wanted: 3, pay: 8 },
+    ],
+    dye_allowed: 40,
+    cloths_allowed: 3,
   }
+}
 
-  for i in 0..2 {
-    @players[who].left[i] -= amounts[i]
-    @baths[vat][i] += amounts[i]
+// It has some of Monday's names, so that a row that's read from the wrong workshop would pass as
+// one.
+fn tuesday() -> Shop {
+  Shop {
+    vats: [
+      Vat { name: "Madder", half_time: 10, bath: [30, 30, 30] },
+      Vat { name: "Woad", half_time: 20, bath: [290, 0, 2] },
+    ],
+    orders: [
+      Order { name: "Rose", target: [8, 8, 8], wanted: 1, pay: 2 },
+      Order { name: "Ash", target: [10, 10, 10], wanted: 2, pay: 2 },
+      Order { name: "Wine", target: [70, 10, 12], wanted: 1, pay: 9 },
+    ],
+    dye_allowed: 15,
+    cloths_allowed: 2,
   }
-
-  @stir(vat)
-  true
 }
 
-fn Model.dip(edit self, who: Pair, vat: Pair, minutes: Int) -> Bool {
-  [red, blue] = @players[who].cloth else return false
-  if @wanted == 0 or red > 23 or blue > 7 or not @players[who].has_looked[vat] { return false }
-  drawn = @baths[vat].map(units => units * minutes / (minutes + half_times[vat]))
-  if drawn.sum() == 0 { return false }
-  for i in 0..2 { @baths[vat][i] -= drawn[i] }
-  @players[who].cloth = some([red + drawn[0], blue + drawn[1]])
-  @stir(vat)
-  true
-}
-
-fn Model.hand_in(edit self, who: Pair) -> Bool {
-  [red, blue] = @players[who].cloth else return false
-  if @wanted == 0 or not (17 <= red <= 23 and 1 <= blue <= 7) { return false }
-  @wanted -= 1
-  @players[who].coins += 5
-  @scrap(who)
-}
-
-// The apprentice then takes another cloth, if they can.
-fn Model.scrap(edit self, who: Pair) -> Bool {
-  edit player = @players[who]
-  if player.cloth is none { return false }
-  player.cloth = none
-  if player.cloths_left > 0 and @wanted > 0 {
-    player.cloths_left -= 1
-    player.cloth = some([0, 0])
-  }
-
-  true
-}
-
-// Returns whether the move is allowed.
-fn Model.play(edit self, move: Move) -> Bool {
-  match move {
-    :look(who, vat) => @players[who].has_looked[vat] = true
-    :pour(who, vat, red, blue) => return @pour(who, vat, [red, blue])
-    :dip(who, vat, minutes) => return @dip(who, vat, minutes)
-    :look_and_dip(who, vat, minutes) => {
-      @players[who].has_looked[vat] = true
-      return @dip(who, vat, minutes)
-    }
-    :hand_in(who) => return @hand_in(who)
-    :scrap(who) => return @scrap(who)
-    :replace(vat, red) => {
-      @baths[vat] = [red, 0]
-      @stir(vat)
-    }
-  }
-
-  true
-}
+fn as_dye(units: Units) -> Dye { Dye { red: units[0], yellow: units[1], blue: units[2] } }
+fn as_units(dye: Dye) -> Units { [dye.red, dye.yellow, dye.blue] }
 
 // ## The server
 
-// `cloth` is their latest, and `revisions` are those of the vats when they last looked.
-data Seat { client: TestClient, cloth: Text, revisions: [Int; 2] = [1, 1] }
-data Room { game: Game, seats: List<Seat> }
-
-fn new_room() -> Room {
-  game = new_game(Allowance { dye: 40, cloths: 3 })
-  game.set_up("Madder", :hot, Dye { red: 100, blue: 10 })
-  game.set_up("Kermes", :cool, Dye { red: 280 })
-  game.post("Rose", Dye { red: 20, blue: 4 })
-  clients = ["Ann", "Bo"].map(name => game.apprentice(name))
-  Room { game, seats: clients.map(client => Seat { client, cloth: game.start(client, "Rose") }) }
+// `revisions` are those of the vats when each apprentice last looked.
+data Room {
+  game: Game,
+  people: List<TestClient>,
+  model: Shop,
+  cloth_ids: List<Text> = [],
+  revisions: [[Int; 2]; 2] = [[1, 1], [1, 1]],
 }
 
-fn Room.look(edit self, who: Pair, vat: Pair) {
-  @seats[who].revisions[vat] = @game.vat(vat_names[vat]).revision
+// Each apprentice begins with a cloth for each of the first two orders.
+fn new_room(fay: TestClient, people: List<TestClient>, model: Shop) -> Room {
+  allowance = Allowance { dye: model.dye_allowed, cloths: model.cloths_allowed }
+  game = Game { id: fay.send(Server.workshops.open("Works", allowance)), fay }
+  for vat in model.vats {
+    heat: Heat = match vat.half_time {
+      10 => :hot
+      20 => :warm
+      else => :cool
+    }
+
+    game.set_up(vat.name, heat, as_dye(vat.bath))
+  }
+
+  for order in model.orders {
+    game.post(order.name, as_dye(order.target), order.wanted, order.pay)
+  }
+
+  for person in people { person.send(Server.workshops.join(game.id)) }
+
+  var room = Room { game, people, model }
+  room.model.open()
+  for order in 0..2 {
+    for who in 0..2 { _ = room.play(:take_cloth(who, order)) }
+  }
+
+  room
 }
 
-fn Room.dip(self, who: Pair, vat: Pair, minutes: Int) -> Bool {
-  Seat { client, cloth, revisions } = @seats[who]
-  dip = Dip { vat_id: @game.vat(vat_names[vat]).id, revision: revisions[vat], minutes }
-  client.send(Server.dips.make(@game.id, @game.seen(cloth), dip)) is :dipped(_, _)
+// Makes a move on both sides, which have to give the same answer.
+fn Room.play(edit self, move: Move) -> Answer {
+  answer = @send(move) catch refusal {
+    expect refusal.kind is :invalid
+    Answer.refused
+  }
+
+  expect answer == @model.play(move)
+  answer
 }
 
-fn Room.take_another(edit self, who: Pair) {
-  @seats[who].cloth = @game.start(@seats[who].client, "Rose") catch _ { return }
-}
+fn Room.owner(self, cloth: Int) -> TestClient { @people[@model.cloths[cloth].owner] }
 
-fn Room.play(edit self, move: Move) -> Bool {
+fn Room.send(edit self, move: Move) -> Answer {
+  (vats, orders) = (@model.vats.map(it => copy it.name), @model.orders.map(it => copy it.name))
   match move {
-    :look(who, vat) => @look(who, vat)
-    :pour(who, vat, red, blue) =>
-      @game.top_up(@seats[who].client, vat_names[vat], Dye { red, blue })
-    :dip(who, vat, minutes) => return @dip(who, vat, minutes)
-    :look_and_dip(who, vat, minutes) => {
-      @look(who, vat)
-      return @dip(who, vat, minutes)
+    :look(who, vat) => @revisions[who][vat] = @game.vat(vats[vat]).revision
+    :pour(who, vat, dye) => @game.top_up(@people[who], vats[vat], as_dye(dye))
+    :take_cloth(who, order) => @cloth_ids.push(@game.start(@people[who], orders[order]))
+    :dip(cloth, vat, minutes) => {
+      revision = @revisions[@model.cloths[cloth].owner][vat]
+      dip = Dip { vat_id: @game.vat(vats[vat]).id, revision, minutes }
+      outcome = @owner(cloth).send(Server.dips.make(@game.id, @game.seen(@cloth_ids[cloth]), dip))
+      if outcome is :refused(shown) { return :new_bath(as_units(shown.bath)) }
     }
-    :hand_in(who) => {
-      @game.hand_in(@seats[who].client, @seats[who].cloth)
-      @take_another(who)
-    }
-    :scrap(who) => {
-      @game.scrap(@seats[who].client, @seats[who].cloth)
-      @take_another(who)
-    }
-    :replace(vat, red) => @game.replace_bath(vat_names[vat], Dye { red })
+    :hand_in(cloth) => @game.hand_in(@owner(cloth), @cloth_ids[cloth])
+    :change_order(cloth, order) =>
+      @game.change_order(@owner(cloth), @cloth_ids[cloth], orders[order])
+    :scrap(cloth) => @game.scrap(@owner(cloth), @cloth_ids[cloth])
+    :replace(vat, bath) => @game.replace_bath(vats[vat], as_dye(bath))
+    :withdraw(order) =>
+      @game.fay.send(Server.orders.withdraw(@game.id, @game.order(orders[order]).id))
+    :raise(dye, cloths) =>
+      @game.fay.send(Server.workshops.raise_allowance(@game.id, Allowance { dye, cloths }))
+    :close => @game.fay.send(Server.workshops.close(@game.id))
   }
 
-  true
+  :done
 }
 
-fn expect_same(room: Room, model: Model) {
-  game = room.game
-  for i, [red, blue] in model.baths { expect game.vat(vat_names[i]).bath == Dye { red, blue } }
+// ## Comparing
 
-  everyone = game.fay.send(Server.standings.list(game.id)).sorted_by(it => it.name[..])
-  for who, player in model.players {
-    in_hand = room.seats[who].client.send(Server.cloths.mine(game.id))
-    expect in_hand.first()?.dye == player.cloth.map(units => Dye { red: units[0], blue: units[1] })
-    expect everyone[who].coins == player.coins and everyone[who].poured == 80 - player.left.sum()
+fn Room.expect_same_floor(self) {
+  Game { id, fay } = @game
+  expect fay.send(Server.vats.list(id)).map(it => as_units(it.bath))
+    == @model.vats.map(it => it.bath)
+  expect fay.send(Server.orders.list(id)).map(it => "{it.name} {it.accepted} {it.status.name}")
+    == @model.orders.map(it => "{it.name} {it.accepted} {it.status()}")
+
+  line = fay.send(Server.cloths.all(id)).reversed()
+  expect line.size == @model.cloths.size
+  for i, cloth in @model.cloths {
+    (shown, order) = (line[i], @model.orders[cloth.order])
+    expect shown.owner == @model.players[cloth.owner].name and shown.order.name == order.name
+    expect shown.number == @model.cloths[..i + 1].count(it => it.owner == cloth.owner)
+    expect as_units(shown.dye) == cloth.dye and shown.stage.name == cloth.stage
+    expect shown.verdict.name == order.verdict(cloth.dye)
   }
+}
 
-  ledger = game.fay.send(Server.standings.ledger(game.id))
+fn Room.expect_same_players(self) {
+  everyone = @game.fay.send(Server.standings.list(@game.id)).sorted_by(it => it.name[..])
+  for who, player in @model.players {
+    expect everyone[who].coins == player.coins and everyone[who].poured == player.poured.sum()
+    expect everyone[who].place == if player.coins < @model.players[1 - who].coins { 2 } else { 1 }
+
+    summary = @people[who].send(Server.workshops.summary(@game.id))
+    expect summary.supplies?.dye == as_dye(@model.dye_left(who))
+    expect summary.supplies?.cloths == @model.cloths_left(who)
+    expect @people[who].send(Server.cloths.mine(@game.id)).map(it => as_units(it.dye))
+      == @model.cloths.filter(it => it.owner == who and it.stage == "in_hand").map(it => it.dye)
+  }
+}
+
+fn Room.expect_same_books(self) {
+  ledger = @game.fay.send(Server.standings.ledger(@game.id))
+  expect as_units(ledger.stocked) == @model.stocked and as_units(ledger.drained) == @model.drained
   expect ledger.stocked.plus(ledger.poured)
     == dye.sum([ledger.in_vats, ledger.in_cloth, ledger.drained])
+
+  newest = @game.fay.send(Server.logbook.page(@game.id, none)).entries
+  expect newest.map(in_words) == @model.logbook.reversed()[..min(50, @model.logbook.size)]
 }
 
-fn compare(moves: [Move]) {
-  play(() => {
-    var room = new_room(), model = Model {}
-    for move in moves {
-      was_allowed = room.play(move) catch refusal {
-        expect refusal.kind is :invalid
-        false
+fn in_words(entry: logbook.ShownEntry) -> Text {
+  match entry.event {
+    :handed_in(order, dye, pay) =>
+      "{entry.person} handed in {words(as_units(dye))} as {order} for {pay}"
+    :changed_vat(vat, change) => {
+      deed = match change {
+        :set_up => "set up"
+        :poured(dye) => "poured {words(as_units(dye))}"
+        :dipped(minutes, drawn) => "drew {words(as_units(drawn))} in {minutes} minutes"
+        :replaced(drained) => "drained {words(as_units(drained))}"
       }
 
-      expect was_allowed == model.play(move)
-      expect_same(room, model)
+      "{entry.person} {deed}, leaving {words(as_units(vat.bath))} in {vat.name}"
     }
+  }
+}
+
+fn Room.expect_same(self) {
+  @expect_same_floor()
+  @expect_same_players()
+  @expect_same_books()
+}
+
+fn new_rooms() -> List<Room> {
+  (fay, people) = (invited("Fay", :foreman).0, ["Ann", "Bo"].map(name => joined(name)))
+  [new_room(fay, people, monday()), new_room(fay, people, tuesday())]
+}
+
+// ## Generated games
+
+type Pair = Int where 0 <= it <= 1
+type Third = Int where 0 <= it <= 2
+type Splash = Int where 0 <= it <= 25
+type Soak = Int where 1 <= it <= 12
+
+// A cloth is chosen from the four newest.
+type Recent = Int where 0 <= it <= 3
+
+// The last two take several moves, which chance would seldom put together.
+type Plan =
+  | look(who: Pair, vat: Pair)
+  | pour(who: Pair, vat: Pair, dye: [Splash; 3])
+  | take_cloth(who: Pair, order: Third)
+  | dip(cloth: Recent, vat: Pair, minutes: Soak)
+  | hand_in(cloth: Recent)
+  | change_order(cloth: Recent, order: Third)
+  | scrap(cloth: Recent)
+  | replace(vat: Pair, bath: [Splash; 3])
+  | withdraw(order: Third)
+  | raise(dye: Splash, cloths: Third)
+  | look_and_dip(cloth: Recent, vat: Pair, minutes: Soak)
+  | dye_to_match(cloth: Recent, hands_in: Bool)
+
+data Turn { room: Pair, plan: Plan }
+
+fn moves_for(plan: Plan, model: Shop) -> List<Move> {
+  newest = model.cloths.size - 1
+  match plan {
+    :look(who, vat) => [:look(who, vat)]
+    :pour(who, vat, dye) => [:pour(who, vat, [dye[0], dye[1], dye[2]])]
+    :take_cloth(who, order) => [:take_cloth(who, order)]
+    :dip(age, vat, minutes) => [:dip(newest - age, vat, minutes)]
+    :hand_in(age) => [:hand_in(newest - age)]
+    :change_order(age, order) => [:change_order(newest - age, order)]
+    :scrap(age) => [:scrap(newest - age)]
+    :replace(vat, bath) => [:replace(vat, [bath[0], bath[1], bath[2]])]
+    :withdraw(order) => [:withdraw(order)]
+    :raise(dye, cloths) => [:raise(15 + 2 * dye, min(30, model.cloths_allowed - 1 + cloths))]
+    :look_and_dip(age, vat, minutes) => [
+      :look(model.cloths[newest - age].owner, vat),
+      :dip(newest - age, vat, minutes),
+    ]
+    :dye_to_match(age, hands_in) => {
+      moves = moves_to_match(newest - age, model)
+      if hands_in { moves + [Move.hand_in(newest - age)] } else { moves }
+    }
+  }
+}
+
+// The first vat is hot, so ten minutes draw half of a bath that has twice what the cloth lacks.
+fn moves_to_match(cloth: Int, model: Shop) -> List<Move> {
+  Cloth { owner, order, dye, .. } = model.cloths[cloth]
+  var bath = no_dye
+  for i in 0..3 { bath[i] = 2 * max(0, model.orders[order].target[i] - dye[i]) }
+  [:replace(0, bath), :look(owner, 0), :dip(cloth, 0, 10)]
+}
+
+fn take_turns(edit rooms: List<Room>, turns: [Turn]) {
+  for turn in turns {
+    edit room = rooms[turn.room]
+    for move in moves_for(turn.plan, room.model) { _ = room.play(move) }
+    room.expect_same()
+  }
+}
+
+test "any game goes as the model says" (turns: [Turn; 24], closed: Pair, last_turns: [Turn; 4])
+    with scenarios {
+  set_time_limit(5m)
+  play(() => {
+    var rooms = new_rooms()
+    take_turns(edit rooms, turns)
+    expect rooms[closed].play(:close) == :done
+    kill()
+    start([])
+    take_turns(edit rooms, last_turns)
+    for room in rooms { room.expect_same() }
   })
 }
 
-test "any game goes as the model says" (moves: [Move; 24]) with scenarios {
-  set_time_limit(5m)
-  compare(moves)
-}
+// Few generated games get as far as this. The answers were worked out by hand, and so test the
+// model too. The cloths 0 and 2 are Ann's, and 1 and 3 are Bo's.
+test "a game that fills its orders goes as the model says" with scenarios {
+  game: List<(Move, Answer)> = [
+    (:dip(0, 0, 3), :done),  // This draws 23 red and 2 blue, which matches Rose.
+    (:dip(1, 0, 3), :new_bath([77, 0, 8])),
+    (:look(1, 0), :done),
+    (:dip(1, 0, 3), :done),  // 17 red and 1 blue
+    (:hand_in(0), :done),
+    (:hand_in(1), :done),
+    (:change_order(2, 0), :refused),  // Rose is filled.
+    (:look(0, 0), :done),
+    (:dip(2, 0, 20), :done),  // 40 red and 4 blue, which is too dark for Peach
+    (:dip(2, 1, 8), :refused),
+    (:change_order(2, 2), :done),
+    (:dip(2, 1, 8), :done),  // 46 yellow, which makes it Amber
+    (:hand_in(2), :done),
+    (:take_cloth(0, 2), :done),
+    (:take_cloth(0, 2), :refused),
+    (:pour(0, 1, [0, 41, 0]), :refused),
+    (:raise(67, 4), :done),
+    (:raise(66, 5), :refused),
+    (:take_cloth(0, 2), :done),
+    (:pour(0, 1, [0, 67, 0]), :refused),  // The vat has room for 66.
+    (:pour(0, 1, [0, 66, 0]), :done),
+    (:replace(1, [0, 301, 0]), :refused),
+    (:withdraw(1), :done),
+    (:dip(3, 0, 5), :refused),
+    (:scrap(3), :done),
+    (:scrap(3), :refused),
+  ]
 
-// Few generated games get as far as this.
-test "a game that fills its order goes as the model says" with scenarios {
-  compare([
-    :dip(0, 0, 3),
-    :dip(1, 0, 3),
-    :look_and_dip(1, 0, 3),
-    :hand_in(0),
-    :hand_in(1),
-    :look_and_dip(0, 1, 3),
-    :scrap(0),
-    :scrap(0),
-  ])
+  play(() => {
+    var rooms = new_rooms()
+    for (move, answer) in game {
+      expect rooms[0].play(move) == answer
+      for room in rooms { room.expect_same() }
+    }
+  })
 }
