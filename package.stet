@@ -9,6 +9,9 @@ limits src/main.stet
   may edit ($DATA or data) including $MORE_DATA
   // So that no mutation can opt out of the proofs of the rules in src/state.stet.
   nobody may use saved_state.Tx.skip_proof
+  // A member's record has their email address, so the game's modules may not look one up.
+  only src/people may use members.Members.list
+  only src/people, src/account, src/account_mail, src/reset, src/routes may use members.Members.get, members.Members.by_name, members.Members.any_by_name
 
 // The sites that the page may load from or send to. It checks each address against this as it runs (stet doc NEEDS, Pages).
 limits site

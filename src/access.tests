@@ -7,9 +7,12 @@ import ../share/limits { Allowance }
 import ./account { joined, signed_in }
 import ./main { play }
 import ./people { invited }
-import ./scenes { Game }
+import ./scenes { Game, madder_game }
 import ./workshops
 import ./starter_set
+import ./cloths
+import ./standings
+import ./logbook
 
 // This fails if a user can see or change what's another's, or use what's only for staff. It finds
 // each export by itself. What the app is meant to share is listed here.
@@ -44,6 +47,45 @@ test "only staff can tell what a member's email address is" with scenarios {
       () => admin.post_call(Server.people.invite("Ann", "ann@example.com", :apprentice)),
       () => admin.post_call(Server.people.invite("Ann", "amy@example.com", :apprentice)),
     )
+  })
+}
+
+// The game could give an address away too, by a row, an entry or a refusal that names a player.
+test "nothing that an apprentice is sent in a game has an email address" with scenarios {
+  play(() => {
+    game = madder_game()
+    (ann, bo, id) = (game.apprentice("Ann"), game.apprentice("Bo"), copy game.id)
+    (own, finished, hers) =
+      (game.start(bo, "Rose"), game.start(ann, "Rose"), game.start(ann, "Rose"))
+    overtaken = game.plan_dip(own, "Madder", 10)
+    game.dip(ann, finished, "Madder", 10)
+    game.hand_in(ann, finished)
+    replies = [
+      bo.post_call(overtaken),
+      bo.post_call(game.plan_dip(hers, "Madder", 10)),
+      bo.post_call(Server.cloths.one(id, hers)),
+      bo.post_call(Server.workshops.close(id)),
+      bo.post_call(Server.workshops.list()),
+      bo.post_call(Server.workshops.summary(id)),
+      bo.post_call(Server.cloths.all(id)),
+      bo.post_call(Server.standings.list(id)),
+      bo.post_call(Server.logbook.page(id, none)),
+    ]
+
+    expect replies.map(it => it.status()) == [200, 403, 403, 403, 200, 200, 200, 200, 200]
+    expect not replies.any(it => it.contains("@"))
+  })
+}
+
+// The first test doesn't try visitors on the routes that are `:shared`.
+test "a visitor can't tell anything of a workshop" with scenarios {
+  set_time_limit(5m)
+  two_worlds.run(play, worlds => {
+    (fay, ann) = (invited("Fay", :foreman).0, joined("Ann"))
+    _ = worlds.secretly(owner: fay, outsiders: [anonymous()], () => {
+      play_in_workshop("Monday", fay, ann)
+      fay.post_call(Server.workshops.open("Tuesday", Allowance {}))
+    })
   })
 }
 
