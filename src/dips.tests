@@ -4,6 +4,8 @@ import server/scenarios { kill, start }
 import ./account { joined }
 import ./main { play }
 import ./scenes { madder_game }
+import ./workshops
+import ./standings
 
 with scenarios
 
@@ -59,6 +61,55 @@ test "five apprentices dip at once in the bath that they all saw, and one gets i
       outcomes = tasks.map_index(people.size, i => people[i].send(plans[i]))
       expect outcomes.count(it => it is :refused(vat) and vat.bath == Dye { red: 50 }) == 4
       expect ids.map(id => game.cloth(id).dye.red).sorted() == [0, 0, 0, 0, 50]
+    })
+  })
+}
+
+test "a dip, a top-up, a replacement and the closing come at once, and none is half made" {
+  earliest = each(0..4)
+  play(() => {
+    game = madder_game()
+    (ann, bo, vat) = (game.apprentice("Ann"), game.apprentice("Bo"), game.vat("Madder"))
+    cloth = game.start(ann, "Rose")
+    planned = game.plan_dip(cloth, "Madder", 10)
+    simulate(only: [], () => {
+      replies = tasks.map_index(4, i => {
+        if i != earliest { _ = tasks.sleep(1ms) }
+        match i {
+          0 => ann.post_call(planned)
+          1 => bo.post_call(Server.vats.top_up(game.id, vat.id, Dye { blue: 8 }))
+          2 => game.fay.post_call(Server.vats.replace_bath(game.id, vat.id, Seen.of(1), Dye {
+            yellow: 7,
+          }))
+          else => game.fay.post_call(Server.workshops.close(game.id))
+        }
+      })
+
+      has_dipped = replies[0].contains("dipped")
+      [_, has_poured, has_replaced, has_closed] =
+        replies.map(it => it.status() == 200) else panic("four")
+      expect has_closed and not (has_dipped and has_replaced)
+      for i, reply in replies {
+        is_overtaken = i == 2 and reply.contains("has changed since you looked")
+        expect reply.status() == 200 or reply.contains("This workshop has closed.") or is_overtaken
+      }
+
+      // A dip or a replacement only counts if it came before the top-up, so neither takes its blue.
+      first = if has_dipped {
+        Dye { red: 50 }
+      } else if has_replaced {
+        Dye { yellow: 7 }
+      } else {
+        vat.bath
+      }
+
+      ledger = game.fay.send(Server.standings.ledger(game.id))
+      expect ledger.poured == Dye { blue: if has_poured { 8 } else { 0 } }
+      expect ledger.in_vats == first.plus(ledger.poured)
+      expect ledger.in_cloth == Dye { red: if has_dipped { 50 } else { 0 } }
+      expect ledger.drained == Dye { red: if has_replaced { 100 } else { 0 } }
+      expect game.fay.send(Server.logbook.page(game.id, none)).entries.size
+        == 1 + [has_dipped, has_poured, has_replaced].count(it => it)
     })
   })
 }
