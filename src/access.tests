@@ -4,9 +4,9 @@ import server/scenarios { TestClient, anonymous }
 import server/two_worlds
 import ../share/dye { Dye }
 import ../share/limits { Allowance }
-import ./account { joined, signed_in }
+import ./account { email_of, joined, signed_in }
 import ./main { play }
-import ./people { invited }
+import ./people { id_of, invited }
 import ./scenes { Game, madder_game }
 import ./workshops
 import ./starter_set
@@ -115,6 +115,7 @@ fn set_up_users(name: Str) -> Customer {
   expect signed_out.post("/_calls/sign_out", "").status() == 204
   ((clerk, _), (leaver, leaver_id)) =
     (invited("clerk-{name}", :foreman), invited("left-{name}", :foreman))
+  manage_people(name, admin)
   play_in_workshop(name, clerk, user)
   Customer {
     people: [user],
@@ -147,4 +148,13 @@ fn play_in_workshop(name: Str, foreman: TestClient, apprentice: TestClient) {
 
   game.replace_bath(name, Dye { red: 90 })
   foreman.send(Server.workshops.raise_allowance(game.id, Allowance { dye: 130 }))
+}
+
+// Likewise for the People screen's calls.
+fn manage_people(name: Str, admin: TestClient) {
+  (_, id) = invited("spare-{name}")
+  admin.send(Server.people.set_role(id, :foreman))
+  for is_disabled in [true, false] { admin.send(Server.people.set_disabled(id, is_disabled)) }
+  admin.send(Server.people.invite("Pending", email_of("pending-{name}"), :apprentice))
+  admin.send(Server.people.withdraw(id_of(admin, "pending-{name}")))
 }
