@@ -8,6 +8,7 @@ The brief is silent on these. Each has the answer that the app gives today.
 - **Is the tolerance for each color, or for all three together?** For each. A cloth that's over in one color and under in another is too dark, since no dip can mend it.
 - **May dye ever leave the game?** A muddied vat could make every order impossible, so the foreman may replace its bath. The old bath is counted as drained, and the ledger shows it.
 - **Who may play?** Anyone with an account may watch or join any workshop. Someone with two accounts gets two allowances, so a group that minds should let people in by invitation only.
+- **May one action change several baths?** No. None does today, and the rules refuse it, since dye could then pass between vats under cover of a fair move. Several new vats may be set up at once.
 
 ## Rules that must always hold
 **Dye**

@@ -9,23 +9,40 @@ Sign in as that admin, open a workshop and press "Load the starter set". Whoever
 Anyone can create an account, unless share/joining.stet says otherwise. On the People screen, foremen invite and disable apprentices, and admins give roles. Any admin can demote or disable another.
 
 ## What's proved
-These hold for every mutation, including any that's added later (src/state.stet and src/rules.stet).
-- No dye is lost or made. For each color, over the whole server, what was stocked and poured equals what's in vats, in cloth or drained. That each workshop's own ledger balances is only tested.
-- A cloth never gets lighter. Only its owner changes it, and nobody does once it's handed in or scrapped.
-- Nobody's count of dye poured or cloths taken goes over the allowance, or is raised by someone else.
-- A cloth is only accepted if it matches an order that isn't withdrawn or filled. The indexes that count cloths, for this rule and the one above, are only tested.
-- Only a workshop's foreman or an admin adds its vats and orders, changes its allowance or closes it. An order's terms never change, and nothing changes in a closed workshop.
-- Every change to a vat raises its revision, and the logbook is only added to.
+These hold for every mutation, including any that's added later (src/state.stet and src/rules.stet). None may opt out by `skip_proof`.
+- No dye is lost or made in any workshop. For each color, what was stocked and poured there equals what's in its vats, in its cloth or drained (src/balance.stet). What was stocked or drained never goes down.
+- A cloth gains exactly what one vat of its workshop loses, and that's the share for the minutes in the logbook.
+- A bath only changes by a top-up from the caller's allowance, by a dip, or by the foreman replacing all of it. So dye never passes between vats, or from an allowance straight into a cloth.
+- A cloth never gets lighter. Only its owner changes it, and nobody does once it's handed in or scrapped. Its order is in the same workshop.
+- Nobody pours more dye or takes more cloth than the allowance, and nobody else spends it.
+- A cloth is only accepted if it matches an order that isn't withdrawn or filled. No order is posted that undyed cloth would match.
+- Only a workshop's foreman or an admin adds its vats and orders, changes its allowance or closes it. It keeps its foreman, an order's terms never change, and nothing changes in a closed workshop.
+- A workshop never has more vats, orders or apprentices than share/limits.stet allows.
+- Each change to a bath, and each cloth that's accepted, has an entry in the logbook with the right person, time and amounts. There are no other entries, and none is changed or removed.
+- Every change to a vat adds one to its revision.
 
-These are proved of the functions that decide (src/dips.stet and share/).
-- A dip is only made if the vat's revision is the one that was sent. One that's refused for a changed vat moves no dye, and its reply has the new bath. That the page sends the revision which the apprentice looked at is only tested.
-- A dip moves each color's share from that vat into that cloth, and touches no other vat or cloth. A longer dip never draws less.
+These are proved of today's mutations, and of the functions in share/. A new mutation needs claims of its own.
+- A fair move isn't refused, and an unfair one is. That covers opening, joining, topping up, taking a cloth, dipping, handing in, changing a cloth's order, scrapping, replacing a bath, withdrawing an order, raising the allowance and closing. src/fair.stet says what's fair.
+- A dip is only made if the vat's revision is the one that was sent. If it isn't, and the cloth could otherwise be dipped, no dye moves and the reply has the new bath.
+- A dip, a top-up, a replacement and each move with a cloth change just the rows and amounts that were asked for, apart from the logbook. A longer dip never draws less.
 - A cloth "matches" just when every color is within the tolerance. No added dye can save one that's "too dark", and some amount can save one that "needs more dye".
 
-## What's only tested
-Everything else is, including that a fair move is accepted, who may read what, the standings and all of the page. Scenes cover stale screens, several people acting at once, lost replies, crashes and calls that skip the page. src/games.tests compares generated games with a plain model. Speed with a full workshop of 60 hasn't been measured.
+### Where the proofs stop
+- They take the store and the sign-in library on trust, and say nothing of a call that panics. Such a call saves nothing, and a search of generated requests finds none.
+- They're about the changes that this build makes. Of rows that another build saved, a start only checks that the dye adds up over the whole server, and that each cloth has its order.
+- They're about what's saved and what a mutation returns, and not about what a query or the page shows.
 
-No table is private, since every player may see all of the game. Email addresses aren't in those tables, and a test checks that an apprentice can't learn another's.
+## What's checked but not proved
+- Only a foreman or an admin sets someone else's name. That's checked at run time, on every change.
+- Only src/people.stet may list the members, and the game's modules can't look one up. The compiler checks that (package.stet). No table is private, since every player may see all of the game, and email addresses aren't in those tables.
+
+## What's only tested
+- That a fair vat, order or starter set is accepted and saved as it was sent, and that names aren't repeated.
+- Every query, including the standings, the logbook's pages and the ledger's screen. A `tested claim` compares that screen's sums with the ones that are proved to balance.
+- That a visitor learns nothing of any workshop, and that an apprentice can't learn another's email address. Accounts and roles are only tested too.
+- All of the page, including that a dip is sent with the revision which the apprentice looked at.
+
+src/games.tests plays generated games in two workshops, and compares them with the plain model in src/model.tests. src/state.tests breaks each rule on purpose, apart from a workshop's own balance, which is proved and never run. Scenes cover stale screens, several people acting at once, lost replies, crashes and calls that skip the page. Speed with a full workshop of 60 hasn't been measured.
 
 ## Finding your way
 - share/ has the arithmetic of dye, which both sides use.

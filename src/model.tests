@@ -13,7 +13,14 @@ fn minus(a: Units, b: Units) -> Units { [a[0] - b[0], a[1] - b[1], a[2] - b[2]] 
 pub data Vat { name: Text, half_time: Int, bath: Units, is_seen: [Bool; 2] = [true, true] }
 
 // Each order's tolerance is 3.
-pub data Order { name: Text, target: Units, wanted: Int, pay: Int, accepted: Int = 0, is_withdrawn: Bool = false }
+pub data Order {
+  name: Text,
+  target: Units,
+  wanted: Int,
+  pay: Int,
+  accepted: Int = 0,
+  is_withdrawn: Bool = false,
+}
 
 pub fn Order.status(self) -> Str {
   if @is_withdrawn { return "withdrawn" }
@@ -131,10 +138,17 @@ fn Shop.dip(edit self, cloth: Int, vat: Int, minutes: Int) -> Answer {
   (who, bath) = (@cloths[cloth].owner, @vats[vat].bath)
   if not @vats[vat].is_seen[who] { return :new_bath(bath) }
   var drawn = no_dye
-  for i in 0..3 { drawn[i] = bath[i] * minutes / (minutes + @vats[vat].half_time) }
+  for i in 0..3 {
+    drawn[i] = bath[i] * minutes / (minutes + @vats[vat].half_time)
+  }
+
   if drawn == no_dye { return :refused }
   @cloths[cloth].dye = plus(@cloths[cloth].dye, drawn)
-  @set_bath(vat, minus(bath, drawn), "{@players[who].name} drew {words(drawn)} in {minutes} minutes")
+  @set_bath(
+    vat,
+    minus(bath, drawn),
+    "{@players[who].name} drew {words(drawn)} in {minutes} minutes",
+  )
   :done
 }
 
@@ -143,7 +157,9 @@ fn Shop.hand_in(edit self, cloth: Int) {
   Cloth { owner, order, dye, .. } = @cloths[cloth]
   @orders[order].accepted += 1
   @players[owner].coins += @orders[order].pay
-  @logbook.push("{@players[owner].name} handed in {words(dye)} as {@orders[order].name} for {@orders[order].pay}")
+  @logbook.push(
+    "{@players[owner].name} handed in {words(dye)} as {@orders[order].name} for {@orders[order].pay}"
+  )
 }
 
 fn Shop.set_bath(edit self, vat: Int, bath: Units, take deed: Text) {
