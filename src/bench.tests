@@ -81,6 +81,28 @@ test "a dip that's overtaken on its way to the server is refused" with test_tabs
   })
 }
 
+test "a slow answer doesn't undo the choice of the next vat" with test_tabs {
+  play(() => {
+    game = madder_game()
+    game.set_up("Woad", :hot, Dye { blue: 40 })
+    game.post("Plum", Dye { red: 50, blue: 20 })
+    (ann, bo) = (game.apprentice("Ann"), game.apprentice("Bo"))
+    tab = game.bench(ann, game.start(ann, "Plum"))
+    is_refused = each(false, true)
+    if is_refused { game.top_up(bo, "Madder", Dye { blue: 6 }) }
+    wait(3s)
+
+    tab.set_network(:late_reply(1500ms))
+    tab.click("Dip for 10 minutes")
+    tab.click("Woad")
+    wait(3s)
+    expect tab.is_visible(if is_refused { refusal } else { "Your cloth drew 50 red." })
+
+    dip_for(tab, 10)
+    expect cloth_on(tab) == [if is_refused { "0" } else { "50" }, "0", "20"]
+  })
+}
+
 test "an apprentice is told of a change as it happens, and can take it in" with test_tabs {
   play(() => {
     game = madder_game()
