@@ -49,6 +49,11 @@ view Bench(workshop: Summary, cloth: ShownCloth, vats: List<ShownVat>) {
     none
   }
 
+  // They may have chosen their next vat while they waited for the answer.
+  fn take_in(answer: ShownVat) {
+    if @looked?.id == answer.id { @looked = answer }
+  }
+
   <div class="bench">
     <ClothPanel
       workshop={workshop}
@@ -66,6 +71,7 @@ view Bench(workshop: Summary, cloth: ShownCloth, vats: List<ShownVat>) {
           minutes={edit @minutes}
           drawn={@drawn}
           on.look={@looked = value}
+          on.answer={take_in(value)}
         />
       } else {
         <p class="empty">"No vat has been set up yet."</p>

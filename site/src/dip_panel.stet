@@ -15,6 +15,7 @@ type Report = dipped(drawn: Dye) | refused(was: ShownVat, now: ShownVat)
 
 // `vat` follows other people's changes, and `looked` doesn't. A dip is sent with `looked`, so a
 // change that arrives just before the press can't be taken for one that the apprentice has seen.
+// `on.answer` gets the vat that the answer to a dip has shown them.
 pub view DipPanel(
   workshop: Summary,
   cloth: ShownCloth,
@@ -24,6 +25,7 @@ pub view DipPanel(
   edit minutes: Minutes,
   drawn: Dye?,
   on.look: ShownVat,
+  on.answer: ShownVat,
 ) {
   var report: Report? = none
 
@@ -39,11 +41,11 @@ pub view DipPanel(
     match await Server.dips.make(workshop.id, as_seen(cloth), plan) {
       :dipped(share, now) => {
         @report = :dipped(share)
-        await on.look(now)
+        await on.answer(now)
       }
       :refused(now) => {
         @report = :refused(was, now)
-        await on.look(now)
+        await on.answer(now)
       }
     }
   }
