@@ -184,6 +184,25 @@ test "a double click is one dip" with test_tabs {
   })
 }
 
+test "an impatient second press isn't a second dip, even if the answer gets there just before it"
+    with test_tabs {
+  play(() => {
+    game = madder_game()
+    (ann, bo) = (game.apprentice("Ann"), game.apprentice("Bo"))
+    tab = game.bench(ann, game.start(ann, "Rose"))
+    is_refused = each(true, false)
+    if is_refused { game.top_up(bo, "Madder", Dye { blue: 60 }) }
+    wait(3s)
+
+    tab.set_network(:late_reply(1s))
+    tab.click("Dip for 10 minutes")
+    wait(1100ms)
+    tab.click("Dip for 10 minutes")
+    wait(3s)
+    expect cloth_on(tab) == [if is_refused { "0" } else { "50" }, "0", "0"]
+  })
+}
+
 test "the bench opens at the vat that has what the cloth still lacks" with test_tabs {
   play(() => {
     game = madder_game()
