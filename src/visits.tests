@@ -10,9 +10,16 @@ import ./scenes { Game, new_game }
 
 type VatName = madder | woad
 type Soak = Int where 10 <= it <= 12
+type Tenths = Int where 1 <= it <= 15
 type Choice = vat(VatName) | minutes(Soak)
 
-type Step = choose(Choice) | bo_pours(VatName) | use_new_bath | dip | slow_dip(meanwhile: Choice)
+type Step =
+  | choose(Choice)
+  | bo_pours(VatName)
+  | use_new_bath
+  | dip
+  | slow_dip(meanwhile: Choice)
+  | impatient_dip(again_after: Tenths)
 
 // The fields after `tab` are what Ann has in mind. `is_seen` is about the vat that she has chosen.
 data Visit {
@@ -49,6 +56,14 @@ fn Visit.play(edit self, step: Step) {
       @tab.set_network(:late_reply(1500ms))
       @dip()
       @choose(choice)
+    }
+    // Nobody can take in an answer in half a second, so the second press isn't meant as another
+    // dip.
+    :impatient_dip(tenths) => {
+      @tab.set_network(:late_reply(1s))
+      @dip()
+      wait(100ms * tenths)
+      @tab.click("Dip for {@minutes} minutes")
     }
   }
 
