@@ -33,12 +33,14 @@ test "an apprentice dyes green from two vats, and then goes too far" with test_t
     expect verdict_on(tab) == "Needs more dye"
       and tab.is_visible("It still needs at least 17 blue.")
 
+    wait(1s)
     tab.click("Woad")
     expect tab.texts(css(".forecast .verdict")) == ["Matches"]
     expect tab.is_visible(role(:img, "After the dip: 40 yellow and 20 blue"))
     dip_for(tab, 10)
     expect tab.is_visible("Your cloth drew 20 blue.") and verdict_on(tab) == "Matches"
 
+    wait(1s)
     dip_for(tab, 40)
     expect cloth_on(tab) == ["2", "40", "60"] and verdict_on(tab) == "Too dark"
     expect tab.is_visible("It's over by 37 blue, and no dip can lighten it.")
@@ -63,6 +65,7 @@ test "a dip in a changed vat is refused and the new bath shown, whether or not t
     expect tab.is_visible(refusal)
     expect bath_on(tab, "Madder") == ["100", "0", "6"] and cloth_on(tab) == ["0", "0", "0"]
 
+    wait(1s)
     dip_for(tab, 10)
     expect cloth_on(tab) == ["50", "0", "3"] and not tab.is_visible(refusal)
   })
@@ -197,6 +200,7 @@ test "an impatient second press isn't a second dip, even if the answer gets ther
     tab.set_network(:late_reply(1s))
     tab.click("Dip for 10 minutes")
     wait(1100ms)
+    expect tab.attribute(css("form"), "aria-busy") == "true"
     tab.click("Dip for 10 minutes")
     wait(3s)
     expect cloth_on(tab) == [if is_refused { "0" } else { "50" }, "0", "0"]

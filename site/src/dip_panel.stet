@@ -10,6 +10,8 @@ import ./swatches { Swatch }
 import ./vat_forms { TopUpButton }
 import ./vat_views { DyeBars, HeatBadge, Tub, describe_heat }
 
+const time_to_notice = 700ms
+
 // What came of the last press of Dip.
 type Report = dipped(drawn: Dye) | refused(was: ShownVat, now: ShownVat)
 
@@ -48,6 +50,10 @@ pub view DipPanel(
         await on.answer(now)
       }
     }
+
+    // The form takes no presses until this is over, so one that was made before the answer could be
+    // read isn't taken for a dip in the new bath.
+    await sleep(time_to_notice)
   }
 
   <section class="card stack" aria-label="Dip">
