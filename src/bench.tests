@@ -84,6 +84,23 @@ test "a dip that's overtaken on its way to the server is refused" with test_tabs
   })
 }
 
+test "a dip is refused if the bench showed the old bath when I came Back to it" with test_tabs {
+  play(() => {
+    game = madder_game()
+    (ann, bo) = (game.apprentice("Ann"), game.apprentice("Bo"))
+    tab = game.bench(ann, game.start(ann, "Rose"))
+    tab.click("Account")
+    game.top_up(bo, "Madder", Dye { blue: 6 })
+
+    tab.set_network(:late_request(1s), only: "/_calls/vats/list")
+    tab.back()
+    expect bath_on(tab, "Madder") == ["100", "0", "0"]
+    wait(1100ms)
+    dip_for(tab, 10)
+    expect cloth_on(tab) == ["0", "0", "0"] and tab.is_visible(refusal)
+  })
+}
+
 test "a slow answer doesn't undo the choice of the next vat" with test_tabs {
   play(() => {
     game = madder_game()
