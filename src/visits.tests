@@ -20,6 +20,7 @@ type Step =
   | dip
   | slow_dip(meanwhile: Choice)
   | impatient_dip(again_after: Tenths)
+  | leave_and_come_back(bo_pours: VatName?, on_arrival: Choice?)
 
 // The fields after `tab` are what Ann has in mind. `is_seen` is about the vat that she has chosen.
 data Visit {
@@ -65,6 +66,7 @@ fn Visit.play(edit self, step: Step) {
       wait(100ms * tenths)
       @tab.click("Dip for {@minutes} minutes")
     }
+    :leave_and_come_back(poured, choice) => @leave_and_come_back(poured, choice)
   }
 
   wait(3s)
@@ -87,6 +89,16 @@ fn Visit.choose(edit self, choice: Choice) {
 fn Visit.have_bo_pour(edit self, vat: VatName) {
   @game.top_up(@bo, vat.name, if vat == :madder { Dye { red: 1 } } else { Dye { blue: 1 } })
   if vat == @vat { @is_seen = false }
+}
+
+// Back shows the baths that she left, until the fresh ones come a second later.
+fn Visit.leave_and_come_back(edit self, poured: VatName?, on_arrival: Choice?) {
+  @tab.click("Account")
+  if poured is some(vat) { @have_bo_pour(vat) }
+  @tab.set_network(:late_request(1s), only: "/_calls/vats/list")
+  @tab.back()
+  if on_arrival is some(choice) { @choose(choice) }
+  if poured == @vat { @is_seen = false }
 }
 
 // Whether it's made or refused, the answer shows her the bath.
