@@ -42,6 +42,7 @@ The brief is silent on these. Each has the answer that the app gives today.
 - A workshop has up to 6 vats, 40 orders and 60 apprentices. No two of its vats have the same name, and nor do two orders that are still wanted.
 - A vat holds up to 300 units of each color. A shade asks for up to 100, and can't be one that undyed cloth would match.
 - A dip takes 1 to 60 minutes. One that would draw no dye is refused.
+- I look at a vat by opening the bench, choosing that vat, pressing "Use the new bath" or getting a dip's answer. Coming to the bench by Back or Forward isn't a look, and it has the vat that I left it at. The minutes stay as I last set them, for any cloth, until the page is reloaded.
 - The Dip button takes no press until 0.7 seconds after the last dip's answer, which can't be read sooner. An answer never changes which vat is chosen.
 - A cloth that's too dark, or whose order is filled or withdrawn, can't be dipped. Its owner can move it to another order, or scrap it. Scrapping gives back neither cloth nor dye.
 - A top-up isn't refused because the vat has changed, so two people can pour at once. It doesn't count as looking at someone else's change.

@@ -101,6 +101,20 @@ test "a dip is refused if the bench showed the old bath when I came Back to it" 
   })
 }
 
+test "opening the bench by its link is a fresh look" with test_tabs {
+  play(() => {
+    game = madder_game()
+    (ann, bo) = (game.apprentice("Ann"), game.apprentice("Bo"))
+    tab = game.bench(ann, game.start(ann, "Rose"))
+    tab.click("Monday")
+    game.top_up(bo, "Madder", Dye { blue: 6 })
+    wait(3s)
+    tab.click("Work on cloth 1")
+    dip_for(tab, 10)
+    expect cloth_on(tab) == ["50", "0", "3"]
+  })
+}
+
 test "a slow answer doesn't undo the choice of the next vat" with test_tabs {
   play(() => {
     game = madder_game()

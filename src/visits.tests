@@ -133,3 +133,14 @@ test "the bench makes just the dips that were meant" (steps: [Step; 10]) with sc
     }
   })
 }
+
+// Stet enters a view's fields again after Back, which once put the earlier time over the later.
+test "a time that's chosen just after Back isn't replaced by the one before"
+    with scenarios, test_tabs {
+  play(() => {
+    var visit = new_visit()
+    visit.play(:leave_and_come_back(none, some(:minutes(11))))
+    visit.play(:leave_and_come_back(some(:madder), some(:minutes(10))))
+    visit.expect_as_meant()
+  })
+}

@@ -1,5 +1,6 @@
 // The bench, where an apprentice works on one cloth.
 import icons { Icon }
+import router
 import ../../share/dye { Dye, Minutes, drawn_from }
 import ../../src/cloths { ShownCloth }
 import ../../src/vats { ShownVat }
@@ -36,10 +37,20 @@ view BenchScreen(id: Text, cloth_id: Text) at "/workshops/{id}/cloths/{cloth_id}
   />
 }
 
+// Back shows the baths that were left, and then starts the screen over with the fresh ones. These
+// outlast that, so that it can't count as a look, or undo a choice.
+var last_looks = Map<Text, ShownVat>()  // by the cloth's id
+var minutes: Minutes = 10
+
 view Bench(workshop: Summary, cloth: ShownCloth, vats: List<ShownVat>) {
   // The chosen vat, as it was when the apprentice last looked at it.
-  var looked = likeliest_vat(vats, cloth.order.shade.lacking(cloth.dye))
-  var minutes: Minutes = 10
+  var looked = first_look(cloth, vats)
+
+  task remember_look {
+    restart on @looked
+
+    if @looked is some(seen) { @last_looks[cloth.id] = seen }
+  }
 
   live vat = latest(vats, @looked)
   live is_dipping = workshop.rights.may_play and is_in_play(cloth)
@@ -82,6 +93,11 @@ view Bench(workshop: Summary, cloth: ShownCloth, vats: List<ShownVat>) {
       </p>
     }
   </div>
+}
+
+fn first_look(cloth: ShownCloth, vats: [ShownVat]) -> ShownVat? {
+  if router.arrival == :back_forward and @last_looks.get(cloth.id) is some(seen) { return seen }
+  likeliest_vat(vats, cloth.order.shade.lacking(cloth.dye))
 }
 
 // The vat whose bath leans most toward what a cloth lacks.
