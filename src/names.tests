@@ -1,12 +1,18 @@
 // Anyone can join under any name, and it's then shown on other people's screens.
 import test_tabs { css, wait }
+import unicode
 import server/scenarios { TestClient, anonymous, checkpoint }
 import ../share/dye { Dye }
+import ../share/limits { Allowance }
 import ./account { email_of, mailed_code, signed_in }
+import ./cloths
+import ./logbook
 import ./main { play }
 import ./people
 import ./reset
 import ./scenes { madder_game }
+import ./standings
+import ./vats
 import ./workshops
 
 with scenarios
@@ -29,5 +35,47 @@ test "a player's name can't turn the new bath's figures round" with test_tabs {
     game.top_up(bo, "Madder", Dye { blue: 27 })
     wait(3s)
     expect tab.has_text(css(".changed"), "and Bo has left it with 100 red and 27 blue.")
+  })
+}
+
+// The name as each call that gives one has it.
+fn names_shown_for(name: Str) -> List<Text> {
+  (game, bo) = (madder_game(), member_called(name))
+  (id, fay) = (copy game.id, copy game.fay)
+  own_id = bo.send(Server.workshops.open("Tuesday", Allowance {}))
+  bo.send(Server.workshops.join(id))
+  overtaken = game.plan_dip(game.start(bo, "Rose"), "Madder", 10)
+  game.top_up(bo, "Madder", Dye { blue: 1 })
+  :refused(vat) = bo.send(overtaken) else panic("the vat has changed")
+  [
+    vat.changed_by,
+    bo.send(Server.account.my_name()),
+    game.vat("Madder").changed_by,
+    fay.send(Server.workshops.list())[0].foreman,
+    fay.send(Server.workshops.summary(own_id)).foreman,
+    fay.send(Server.cloths.all(id))[0].owner,
+    fay.send(Server.standings.list(id))[0].name,
+    fay.send(Server.logbook.page(id, none)).entries[0].person,
+    fay.send(Server.people.list()).first_where(it => it.email == email_of("bo"))?.name else "",
+  ]
+}
+
+// These come from Unicode's own list, and not from the code's.
+fn direction_controls() -> Text {
+  var all = ""
+  for range in (unicode.property_ranges("Bidi_Control") else panic("it's a property")).chunks(2) {
+    for code in range[0]..=range[1] { all.push_char(Char(u32(code))) }
+  }
+
+  all
+}
+
+test "a name is shown everywhere as it's spelled, with nothing that steers the text round it" {
+  // The Persian name needs its invisible non-joiner.
+  name = each("Bo", "Zoë O'Neil", "דנה", "علی\u{200c}رضا")
+  controls = direction_controls()
+  expect controls.char_count() == 12
+  play(() => {
+    for shown in names_shown_for("{controls}{name}{controls}") { expect shown == name }
   })
 }
