@@ -49,3 +49,4 @@ The brief is silent on these. Each has the answer that the app gives today.
 - The allowance is the same for everyone in a workshop, including latecomers. It can be raised, up to 2,000 units of each color and 30 cloths, and is never lowered.
 - An order pays its coins for each cloth that's accepted, and withdrawing it takes none back. Apprentices with equal coins share a place.
 - The foreman chooses, when opening a workshop, whether the page forecasts each dip. The formula is no secret either way.
+- A person's name is shown without any of Unicode's invisible marks that change the direction of text.

@@ -1,5 +1,6 @@
 // Joining, signing in, and a user's own account.
 import calls
+import unicode
 import server/backend { Password, Session, User }
 import ../share/joining { anyone_may_join }
 import ./account_mail
@@ -8,7 +9,16 @@ import ./state { database, State }
 
 pub type UserName = state.UserName
 
-pub fn name_of(db: State, user_id: Str) -> Text { db.names.get(user_id) else "" }
+// A name is shown inside other people's sentences, where one of Unicode's direction controls would
+// have the words and figures after it drawn backward. So those are left out.
+pub fn name_of(db: State, user_id: Str) -> Text {
+  saved = db.names.get(user_id) else return ""
+  unicode.split_where(saved, is_direction_control).join("")
+}
+
+fn is_direction_control(char: Char) -> Bool {
+  char is '\u{61c}' | '\u{200e}' | '\u{200f}' | '\u{202a}'..='\u{202e}' | '\u{2066}'..='\u{2069}'
+}
 
 export query my_name(user: User, db: State) -> Text { name_of(db, user.id) }
 

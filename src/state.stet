@@ -14,7 +14,7 @@ pub type UserName = Text
 
 // Everyone who is signed in may see all of these rows, so none is private.
 pub type State {
-  // By user id. Show these to others, and not email addresses.
+  // By user id. Show these to others, by `account.name_of`, and not email addresses.
   pub names: store.Table<Text, UserName> = store.Table(),
   pub workshops: store.Table<Text, Workshop> = store.Table(),  // by id
 
