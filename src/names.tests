@@ -79,3 +79,19 @@ test "a name is shown everywhere as it's spelled, with nothing that steers the t
     for shown in names_shown_for("{controls}{name}{controls}") { expect shown == name }
   })
 }
+
+// ## Long names
+
+test "a player's long name doesn't push a refusal off a phone's screen" with test_tabs {
+  play(() => {
+    game = madder_game()
+    (ann, bo) = (game.apprentice("Ann"), member_called("W".repeat(100)))
+    bo.send(Server.workshops.join(game.id))
+    tab = game.bench(ann, game.start(ann, "Rose"))
+    tab.resize(390, 800)
+    game.top_up(bo, "Madder", Dye { blue: 27 })
+    wait(3s)
+    tab.click("Dip for 10 minutes")
+    expect tab.count(css(".report")) == 1 and not tab.overflows_horizontally(css("html"))
+  })
+}
