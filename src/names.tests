@@ -1,5 +1,5 @@
 // Anyone can join under any name, and it's then shown on other people's screens.
-import test_tabs { css, wait }
+import test_tabs { BrowserTab, css, wait }
 import unicode
 import server/scenarios { TestClient, anonymous, checkpoint }
 import ../share/dye { Dye }
@@ -8,9 +8,9 @@ import ./account { email_of, mailed_code, signed_in }
 import ./cloths
 import ./logbook
 import ./main { play }
-import ./people
+import ./people { invited }
 import ./reset
-import ./scenes { madder_game }
+import ./scenes { Game, madder_game }
 import ./standings
 import ./vats
 import ./workshops
@@ -95,3 +95,48 @@ test "a player's long name doesn't push a refusal off a phone's screen" with tes
     expect tab.count(css(".report")) == 1 and not tab.overflows_horizontally(css("html"))
   })
 }
+
+// The widest text that a field of this size accepts.
+fn widest(size: Int, last: Str = "W") -> Text { "W".repeat(size - 1) + last }
+
+test "no screen or dialog is wider than the window, however long its names are" with test_tabs {
+  set_time_limit(5m)
+  width = each(390, 1280)
+  play(() => {
+    (title, other, bo) = (widest(40), widest(40, "M"), member_called(widest(100)))
+    fay = invited("Fay", :foreman).0
+    game = Game { id: fay.send(Server.workshops.open(title, Allowance {})), fay }
+    game.set_up(title, :hot, Dye { red: 100 })
+    for order in [title, other] { game.post(order, Dye { red: 50 }) }
+    ann = game.apprentice("Ann")
+    bo.send(Server.workshops.join(game.id))
+    _ = game.start(bo, title)
+    _ = bo.send(Server.workshops.open(other, Allowance {}))
+
+    bench = game.bench(ann, game.start(ann, title))
+    game.top_up(bo, title, Dye { blue: 1 })
+    dip = "Dip for 10 minutes"
+    tours: List<(BrowserTab, List<Text>)> = [
+      (bench, ["Top up {title}", "Cancel", "Change order", "Cancel", dip, dip, "Hand in cloth 1"]),
+      (game.floor(bo), ["Drying line", "Standings", "Logbook", "Workshops", other, "People"]),
+      (game.floor(game.fay), ["Replace the bath in {title}", "Cancel", "Close the workshop"]),
+      (game.floor(game.fay), ["Withdraw {title}"]),
+    ]
+
+    var too_wide = List<Text>()
+    for (tab, presses) in tours {
+      tab.resize(width, 800)
+      wait(3s)
+      if overflows(tab) { too_wide.push("before {presses[0]}") }
+      for label in presses {
+        tab.click(label)
+        wait(1s)
+        if overflows(tab) { too_wide.push("after {label}") }
+      }
+    }
+
+    expect too_wide == []
+  })
+}
+
+fn overflows(tab: BrowserTab) -> Bool { tab.overflows_horizontally(css("html, dialog")) }
