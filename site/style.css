@@ -9,7 +9,9 @@
 .yellow { --dye: #e3ae1c }
 .blue { --dye: #3f74cf }
 
-h1, h2 { overflow-wrap: anywhere }
+/* These have names in them, and a name may be one long word. */
+h1, h2, hgroup, .alert { overflow-wrap: anywhere }
+.own-name { max-width: 12rem; overflow: hidden; text-overflow: ellipsis; white-space: nowrap }
 
 /* The cards already set each section apart, so it needs no line along its top. */
 main.flow > section { border-top: 0; padding-top: 0 }

@@ -56,7 +56,7 @@ pub view Shell(children: view()) in Layout {
       <div class="row">
         <HowToPlayButton/>
         <Avatar name={@name} class="wide-only"/>
-        <span class="wide-only">{@name}</span>
+        <span class="wide-only own-name">{@name}</span>
         <button class="ghost small" on.click={Server.sign_out("/")}>"Sign out"</button>
       </div>
     </header>
