@@ -24,7 +24,7 @@ These hold for every mutation, including any that's added later (src/state.stet 
 These are proved of today's mutations, and of the functions in share/. A new mutation needs claims of its own.
 - A fair move isn't refused, and an unfair one is. That covers opening, joining, topping up, taking a cloth, dipping, handing in, changing a cloth's order, scrapping, replacing a bath, withdrawing an order, raising the allowance and closing. src/fair.stet says what's fair.
 - A dip is only made if the vat's revision is the one that was sent. If it isn't, and the cloth could otherwise be dipped, no dye moves and the reply has the new bath.
-- A dip, a top-up, a replacement and each move with a cloth change just the rows and amounts that were asked for, apart from the logbook. A longer dip never draws less.
+- Each of those moves changes just the rows and amounts that were asked for, apart from the logbook. A longer dip never draws less.
 - A cloth "matches" just when every color is within the tolerance. No added dye can save one that's "too dark", and some amount can save one that "needs more dye".
 
 ### Where the proofs stop

@@ -97,6 +97,7 @@ export mutation withdraw(edit db: State, edit tx: Tx, workshop_id: Text, id: Tex
   claim if succeeds {
     db.orders.row((workshop_id, id))?.is_withdrawn == true
       and db.orders.differs_only_at((old db).orders, (workshop_id, id))
+      and identical(db, State { ..old db, orders: db.orders })
   }
 
   _ = access.workshop_to_run(db, tx, workshop_id)

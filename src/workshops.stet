@@ -80,6 +80,7 @@ export mutation open(
   claim if succeeds {
     db.workshops.row(result)
       == Workshop { name, foreman_id: tx.user_id, opened_at: tx.now, allowance, shows_forecast }
+      and changes_only(old db, db, result)
   }
 
   access.check_may_open(tx)
@@ -95,6 +96,8 @@ export mutation join(edit db: State, edit tx: Tx, id: Text) {
   claim if succeeds {
     db.apprentices.row((id, tx.user_id))
       == ((old db).apprentices.row((id, tx.user_id)) else Apprentice {})
+      and db.apprentices.differs_only_at((old db).apprentices, (id, tx.user_id))
+      and identical(db, State { ..old db, apprentices: db.apprentices })
   }
 
   access.check_may_join(db, tx, id)
@@ -116,6 +119,7 @@ export mutation raise_allowance(edit db: State, edit tx: Tx, id: Text, allowance
   claim if succeeds {
     (old db).workshops.row(id) is some(was)
       and db.workshops.row(id) == Workshop { ..was, allowance }
+      and changes_only(old db, db, id)
   }
 
   workshop = access.workshop_to_run(db, tx, id)
@@ -130,7 +134,17 @@ export mutation raise_allowance(edit db: State, edit tx: Tx, id: Text, allowance
 // Ends the game for good.
 export mutation close(edit db: State, edit tx: Tx, id: Text) {
   claim succeeds == fair.may_run(old db, old tx, id)
-  claim if succeeds { db.workshops.row(id)?.is_closed == true }
+  claim if succeeds {
+    (old db).workshops.row(id) is some(was)
+      and db.workshops.row(id) == Workshop { ..was, is_closed: true }
+      and changes_only(old db, db, id)
+  }
 
   db.workshops.put(id, Workshop { ..access.workshop_to_run(db, tx, id), is_closed: true })
+}
+
+// Nothing differs but this workshop's own row.
+spec fn changes_only(before: State, after: State, id: Text) -> Bool {
+  after.workshops.differs_only_at(before.workshops, id)
+    and identical(after, State { ..before, workshops: after.workshops })
 }
