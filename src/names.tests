@@ -8,7 +8,7 @@ import ./account { email_of, mailed_code, signed_in }
 import ./cloths
 import ./logbook
 import ./main { play }
-import ./people { invited }
+import ./people { id_of, invited }
 import ./reset
 import ./scenes { Game, madder_game }
 import ./standings
@@ -77,6 +77,24 @@ test "a name is shown everywhere as it's spelled, with nothing that steers the t
   expect controls.char_count() == 12
   play(() => {
     for shown in names_shown_for("{controls}{name}{controls}") { expect shown == name }
+  })
+}
+
+// The logbook saves only ids, so changing a name would rewrite it. No rule stops staff from that.
+test "nothing on the People screen renames a player, or erases their name" {
+  play(() => {
+    game = madder_game()
+    game.top_up(game.apprentice("Ann"), "Madder", Dye { blue: 1 })
+    (admin, id) = (signed_in("admin"), id_of(game.fay, "Ann"))
+    for staff in [game.fay, admin] {
+      expect staff.send(Server.people.invite("Mal", email_of("Ann"), :apprentice)) fails e
+        and e.kind is :invalid
+      expect staff.send(Server.people.withdraw(id)) fails e and e.kind is :invalid
+      for is_disabled in [true, false] { staff.send(Server.people.set_disabled(id, is_disabled)) }
+    }
+
+    admin.send(Server.people.set_role(id, :foreman))
+    expect game.fay.send(Server.logbook.page(game.id, none)).entries[0].person == "Ann"
   })
 }
 
