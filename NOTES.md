@@ -8,6 +8,10 @@ The brief is silent on these. Each has the answer that the app gives today.
 - **Is the tolerance for each color, or for all three together?** For each. A cloth that's over in one color and under in another is too dark, since no dip can mend it.
 - **May dye ever leave the game?** A muddied vat could make every order impossible, so the foreman may replace its bath. The old bath is counted as drained, and the ledger shows it.
 - **Who may play?** Anyone with an account may watch or join any workshop. Someone with two accounts gets two allowances, so a group that minds should let people in by invitation only.
+- **May a foreman remove a player?** No. A stranger can muddy the vats, keep everyone's dips refused by pouring a unit at a time, or fill the 60 places with spare accounts. Disabling an account stops it, but doesn't free its place. The alternative is for the foreman to admit and remove players.
+- **May a foreman who is playing use the People screen?** Yes. So one who has joined another's workshop can disable a rival there. A foreman who is demoted may also join the workshop that they set up. The alternative is to keep disabling for admins, and to bar a workshop's own foreman for good.
+- **May two people have the same name?** Yes, so a player can pass for another, or for the foreman, in the logbook and the standings. The alternative is to refuse a name that's taken. The names of vats and orders can look alike too, by a doubled space or an invisible character.
+- **Is 60 too many for one workshop?** It's allowed, but any change to a vat refuses every dip that was planned in it. With 60 players at four vats, each pouring or dipping every ten seconds and taking two to decide, about seven dips in eight are refused. The alternative is a lower limit, or more vats.
 - **May one action change several baths?** No. None does today, and the rules refuse it, since dye could then pass between vats under cover of a fair move. Several new vats may be set up at once.
 
 ## Rules that must always hold

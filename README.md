@@ -23,17 +23,18 @@ These hold for every mutation, including any that's added later (src/state.stet 
 
 These are proved of today's mutations, and of the functions in share/. A new mutation needs claims of its own.
 - A fair move isn't refused, and an unfair one is. That covers opening, joining, topping up, taking a cloth, dipping, handing in, changing a cloth's order, scrapping, replacing a bath, withdrawing an order, raising the allowance and closing. src/fair.stet says what's fair.
-- A dip is only made if the vat's revision is the one that was sent. If it isn't, and the cloth could otherwise be dipped, no dye moves and the reply has the new bath.
-- Each of those moves changes just the rows and amounts that were asked for, apart from the logbook. A longer dip never draws less.
+- Each move in that list changes just the rows and amounts that were asked for, apart from the logbook.
+- A dip is only made if the vat's revision is the one that was sent. If it isn't, and the cloth could otherwise be dipped, no dye moves and the reply has the new bath. A longer dip never draws less.
 - A cloth "matches" just when every color is within the tolerance. No added dye can save one that's "too dark", and some amount can save one that "needs more dye".
 
 ### Where the proofs stop
 - They take the store and the sign-in library on trust, and say nothing of a call that panics. Such a call saves nothing, and a search of generated requests finds none.
 - They're about the changes that this build makes. Of rows that another build saved, a start only checks that the dye adds up over the whole server, and that each cloth has its order.
+- Only today's dip is proved to check the vat's revision. The rules would let a new mutation dip without that, or pour nothing and so have everyone's planned dips refused.
 - They're about what's saved and what a mutation returns, and not about what a query or the page shows.
 
 ## What's checked but not proved
-- Only a foreman or an admin sets someone else's name. That's checked at run time, on every change.
+- Only a foreman or an admin sets someone else's name. That's checked at run time, on every change. That they can't rename a player, and so change whom the logbook names, is only tested.
 - Only src/people.stet may list the members, and the game's modules can't look one up. The compiler checks that (package.stet). No table is private, since every player may see all of the game, and email addresses aren't in those tables.
 
 ## What's only tested
@@ -42,7 +43,9 @@ These are proved of today's mutations, and of the functions in share/. A new mut
 - That a visitor learns nothing of any workshop, and that an apprentice can't learn another's email address. Accounts and roles are only tested too.
 - All of the page, including that a dip is sent with the revision which the apprentice looked at.
 
-src/games.tests plays generated games in two workshops, and compares them with the plain model in src/model.tests. src/state.tests breaks each rule on purpose, apart from a workshop's own balance, which is proved and never run. Scenes cover stale screens, several people acting at once, lost replies, crashes and calls that skip the page. Speed with a full workshop of 60 hasn't been measured.
+src/games.tests plays generated games in two workshops, and compares them with the plain model in src/model.tests. src/state.tests breaks each rule on purpose, apart from a workshop's own balance, which is proved and never run. Scenes cover stale screens, several people acting at once, lost replies, crashes and calls that skip the page. src/visits.tests checks that generated visits to the bench, with slow answers and Back, make just the dips that were meant.
+
+Speed was measured by hand, on four cores, with 60 players and 1,800 cloths. At 30 moves a second, 99 in 100 were answered within 40 ms. With everyone watching the floor, that took a quarter of a core, and with everyone watching the drying line, three cores and 240 MB. The list of workshops has no pages, and costs about as much once there are 1,000. Nothing limits one account's calls, and a flood of them slowed other people's moves to about half a second.
 
 ## Finding your way
 - share/ has the arithmetic of dye, which both sides use.
