@@ -79,7 +79,7 @@ export mutation open(
   claim succeeds == ((old tx).role >= Role.foreman.rank())
   claim if succeeds {
     db.workshops.row(result)
-      == Workshop { name, foreman_id: tx.user_id, opened_at: tx.now, allowance, shows_forecast }
+        == Workshop { name, foreman_id: tx.user_id, opened_at: tx.now, allowance, shows_forecast }
       and changes_only(old db, db, result)
   }
 
@@ -95,7 +95,7 @@ export mutation join(edit db: State, edit tx: Tx, id: Text) {
   claim succeeds == fair.may_join(old db, old tx, id)
   claim if succeeds {
     db.apprentices.row((id, tx.user_id))
-      == ((old db).apprentices.row((id, tx.user_id)) else Apprentice {})
+        == ((old db).apprentices.row((id, tx.user_id)) else Apprentice {})
       and db.apprentices.differs_only_at((old db).apprentices, (id, tx.user_id))
       and identical(db, State { ..old db, apprentices: db.apprentices })
   }
