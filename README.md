@@ -6,7 +6,7 @@ A workshop game for several people. A foreman sets up vats and posts orders for 
 
 Sign in as that admin, open a workshop and press "Load the starter set". Whoever runs a workshop can't play in it, so create a second account to dye something. `stet run` prints the code that it would mail. It needs Node 22.15 or later, as the tests do, and a few tests need Chromium.
 
-Anyone can create an account, unless share/joining.stet says otherwise. On the People screen, foremen invite and disable apprentices, and admins give roles. Any admin can demote or disable another.
+Anyone can create an account, unless share/joining.stet says otherwise. On the People screen, foremen invite apprentices and withdraw those invitations. Only admins give roles, and disable or enable accounts. Any admin can demote or disable another.
 
 ## What's proved
 These hold for every mutation, including any that's added later (src/state.stet and src/rules.stet). None may opt out by `skip_proof`.

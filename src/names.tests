@@ -90,9 +90,9 @@ test "nothing on the People screen renames a player, or erases their name" {
       expect staff.send(Server.people.invite("Mal", email_of("Ann"), :apprentice)) fails e
         and e.kind is :invalid
       expect staff.send(Server.people.withdraw(id)) fails e and e.kind is :invalid
-      for is_disabled in [true, false] { staff.send(Server.people.set_disabled(id, is_disabled)) }
     }
 
+    for is_disabled in [true, false] { admin.send(Server.people.set_disabled(id, is_disabled)) }
     admin.send(Server.people.set_role(id, :foreman))
     expect game.fay.send(Server.logbook.page(game.id, none)).entries[0].person == "Ann"
   })

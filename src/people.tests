@@ -1,10 +1,12 @@
-import test_tabs { open_tab }
+import test_tabs { css, open_tab }
 import server/scenarios { TestClient, anonymous, checkpoint }
 import ./account { email_of, mailed_code, signed_in }
 import ./main { play }
 import ./people
 import ./reset
 import ./roles { Role }
+import ./scenes { new_game }
+import ./workshops
 
 // Returns someone whom the admin has invited, and their account's id.
 pub fn invited(name: Str, role: Role = :apprentice) -> (TestClient, Text) {
@@ -44,8 +46,10 @@ test "staff can't give a role, or change their equals or an admin" with scenario
     ((ann, _), _) = (invited("ann", :foreman), invited("bo", :foreman))
     inviting = Server.people.invite("cy", "cy@example.com", :foreman)
     expect ann.send(inviting) fails e and e.kind is :forbidden
+    signed_in("admin").send(inviting)
     for person in ann.send(Server.people.list()) {
       expect ann.send(Server.people.set_disabled(person.id, true)) fails e and e.kind is :forbidden
+      expect ann.send(Server.people.withdraw(person.id)) fails e and e.kind is :forbidden
     }
   })
 }
@@ -56,5 +60,40 @@ test "an admin can disable another, even the first, but not themselves" with sce
     ann.send(Server.people.set_disabled(id_of(ann, "admin"), true))
     expect first.send(Server.people.list()) fails e and e.kind is :signed_out
     expect ann.send(Server.people.set_disabled(ann_id, true)) fails e and e.kind is :forbidden
+  })
+}
+
+test "a foreman who is playing can't disable a rival, but still invites" with scenarios, test_tabs {
+  play(() => {
+    (game, gus) = (new_game(), invited("Gus", :foreman).0)
+    (ann, ann_id) = (game.apprentice("Ann"), id_of(gus, "Ann"))
+    gus.send(Server.workshops.join(game.id))
+    tab = gus.open_tab("/people")
+    expect tab.count(css(".list button")) == 0
+    expect gus.send(Server.people.set_disabled(ann_id, true)) fails e and e.kind is :forbidden
+    expect ann.send(Server.account.my_name()) == "Ann"
+
+    tab.type("Their name", "Dee")
+    tab.type("Their email", "dee@example.com")
+    tab.click("Invite")
+    expect tab.texts(css(".list button")) == ["Delete"]
+    tab.click("Delete dee@example.com")
+    expect not tab.has_text(css(".list"), "Dee")
+  })
+}
+
+test "an admin disables and enables an apprentice, and a foreman can't undo it"
+    with scenarios, test_tabs {
+  play(() => {
+    ((ann, ann_id), (gus, _)) = (invited("Ann"), invited("Gus", :foreman))
+    office = signed_in("admin").open_tab("/people")
+    office.click("Disable ann@example.com")
+    expect gus.send(Server.people.set_disabled(ann_id, false)) fails e and e.kind is :forbidden
+    expect ann.send(Server.account.my_name()) fails e and e.kind is :signed_out
+    tab = gus.open_tab("/people")
+    expect tab.is_visible("apprentice, disabled") and tab.count(css(".list button")) == 0
+
+    office.click("Enable ann@example.com")
+    expect signed_in("Ann").send(Server.account.my_name()) == "Ann"
   })
 }
