@@ -7,8 +7,8 @@ import ./roles { Role }
 import ./rows { Apprentice, Cloth, Entry, Order, Vat, Workshop }
 import ./state { State }
 
-// What someone is in one workshop.
-type Seat = foreman | apprentice | onlooker
+// What someone is in one workshop. A former foreman opened it, and has since been demoted.
+type Seat = foreman | former_foreman | apprentice | onlooker
 
 // The page offers just what this allows.
 pub data Rights { may_run: Bool, may_play: Bool, may_join: Bool }
@@ -26,8 +26,11 @@ pub fn rights(db: State, user: User, workshop_id: Str) -> Rights {
 // Someone who has joined stays an apprentice there, even if they're made an admin.
 fn seat_of(db: State, user_id: Str, rank: Int, workshop_id: Str) -> Seat {
   if db.apprentices.has((workshop_id, user_id)) { return :apprentice }
-  is_theirs = find_workshop(db, workshop_id).foreman_id == user_id and rank >= Role.foreman.rank()
-  if is_theirs or rank >= Role.admin.rank() { :foreman } else { :onlooker }
+  if find_workshop(db, workshop_id).foreman_id == user_id {
+    return if rank >= Role.foreman.rank() { :foreman } else { :former_foreman }
+  }
+
+  if rank >= Role.admin.rank() { :foreman } else { :onlooker }
 }
 
 fn find_workshop(db: State, id: Str) -> Workshop {
@@ -106,8 +109,10 @@ pub fn workshop_to_run(db: State, tx: Tx, id: Str) -> Workshop {
 // ## Playing
 
 pub fn check_may_join(db: State, tx: Tx, workshop_id: Str) {
-  if seat_of(db, tx.user_id, tx.role, workshop_id) == :foreman {
-    fail calls.forbidden("You run this workshop, so you can't play in it.")
+  match seat_of(db, tx.user_id, tx.role, workshop_id) {
+    :foreman => fail calls.forbidden("You run this workshop, so you can't play in it.")
+    :former_foreman => fail calls.forbidden("You opened this workshop, so you can't play in it.")
+    :apprentice | :onlooker => {}
   }
 
   _ = find_open_workshop(db, workshop_id)

@@ -26,8 +26,9 @@ pub spec fn may_run(db: State, tx: Tx, workshop_id: Str) -> Bool {
 
 pub spec fn may_join(db: State, tx: Tx, workshop_id: Str) -> Bool {
   has_room = db.apprentices.count_under(workshop_id) < max_apprentices
+  is_theirs = db.workshops.row(workshop_id)?.foreman_id == tx.user_id
   may_play(db, tx, workshop_id)
-    or (is_open(db, workshop_id) and has_room and not may_run(db, tx, workshop_id))
+    or (is_open(db, workshop_id) and has_room and not is_theirs and not may_run(db, tx, workshop_id))
 }
 
 // The cloth is the caller's, isn't handed in or scrapped, and is as they saw it.

@@ -82,6 +82,13 @@ pub fn allowances_are_own(before: State, after: State, tx: Tx) -> Bool {
   })
 }
 
+// One who joined before this rule keeps their place.
+pub fn openers_never_join(before: State, after: State) -> Bool {
+  after.apprentices.all_changes(before.apprentices, (key, was, _) => {
+    was is not none or after.workshops.get(key.0)?.foreman_id != key.1
+  })
+}
+
 // An allowance could be broken by spending more, or by lowering it.
 pub fn allowances_are_kept(before: State, after: State) -> Bool {
   dye_is_within = after.apprentices.all_changes(before.apprentices, (key, _, now) => {

@@ -111,6 +111,12 @@ pub State is saved_state.Stored {
     )
     proved require kept_allowance
 
+    kept_openers = tx.keeps_rule(
+      "whoever opened a workshop never joins it",
+      rules.openers_never_join(before, after),
+    )
+    proved require kept_openers
+
     kept_limit = tx.keeps_rule(
       "nobody uses more than their allowance",
       rules.allowances_are_kept(before, after),

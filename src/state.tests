@@ -180,6 +180,16 @@ test "only I spend my allowance, and I don't get it back" {
   expect broken_by("fay", db => db.apprentices.put(("w", "fay"), Apprentice {})).contains("only I")
 }
 
+test "whoever opened a workshop never joins it, but plays on if they already have" {
+  var demoted = sample_state()
+  demoted.workshops.put("w", workshop_of("cy"))
+  expect broken_by("cy", demoted, db => db.apprentices.put(("w", "cy"), Apprentice {}))
+    .contains("never joins it")
+
+  demoted.apprentices.put(("w", "cy"), Apprentice {})
+  expect broken_by("cy", demoted, db => set_poured(edit db, "cy", 10)) == ""
+}
+
 test "nobody uses more than their allowance" {
   expect broken_by("bo", db => set_poured(edit db, "bo", 120)) == ""
   expect broken_by("bo", db => set_poured(edit db, "bo", 121)).contains("more than their allowance")

@@ -2,7 +2,7 @@ import test_tabs { css, open_tab, wait }
 import server/scenarios { anonymous }
 import ./account { join_by_form, joined, signed_in }
 import ./main { play }
-import ./people { invited }
+import ./people { id_of, invited }
 import ./scenes { madder_game, new_game, supplies_on }
 
 test "a foreman opens workshops, and an apprentice sees the newest first"
@@ -63,6 +63,22 @@ test "whoever runs a workshop can't join it, but another foreman can" with scena
     }
 
     invited("Gus", :foreman).0.send(joining)
+  })
+}
+
+test "a demoted foreman can't join their own workshop, and runs it once they're a foreman again"
+    with scenarios, test_tabs {
+  play(() => {
+    (game, admin) = (new_game(), signed_in("admin"))
+    admin.send(Server.people.set_role(id_of(admin, "Fay"), :apprentice))
+    expect game.floor(game.fay).count(css("main button")) == 0
+    expect game.fay.send(Server.workshops.join(game.id)) fails e
+      and e.message == "You opened this workshop, so you can't play in it."
+    game.fay.send(Server.workshops.join(admin.send(Server.workshops.open("Other", Allowance {}))))
+
+    admin.send(Server.people.set_role(id_of(admin, "Fay"), :foreman))
+    game.set_up("Madder", :hot, Dye { red: 100 })
+    expect game.floor(game.fay).is_visible("Close the workshop")
   })
 }
 
