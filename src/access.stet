@@ -8,7 +8,7 @@ import ./rows { Apprentice, Cloth, Entry, Order, Vat, Workshop }
 import ./state { State }
 
 // What someone is in one workshop. A former foreman opened it, and has since been demoted.
-type Seat = foreman | former_foreman | apprentice | onlooker
+type Seat = foreman | former_foreman | apprentice | removed | onlooker
 
 // The page offers just what this allows.
 pub data Rights { may_run: Bool, may_play: Bool, may_join: Bool }
@@ -23,9 +23,12 @@ pub fn rights(db: State, user: User, workshop_id: Str) -> Rights {
   }
 }
 
-// Someone who has joined stays an apprentice there, even if they're made an admin.
+// Someone who has joined never runs that workshop, even if they're removed and made an admin.
 fn seat_of(db: State, user_id: Str, rank: Int, workshop_id: Str) -> Seat {
-  if db.apprentices.has((workshop_id, user_id)) { return :apprentice }
+  if db.apprentices.get((workshop_id, user_id)) is some(record) {
+    return if record.is_removed { :removed } else { :apprentice }
+  }
+
   if find_workshop(db, workshop_id).foreman_id == user_id {
     return if rank >= Role.foreman.rank() { :foreman } else { :former_foreman }
   }
@@ -64,6 +67,7 @@ pub fn orders(db: State, _user: User, workshop_id: Str) -> List<(Text, Order)> {
   db.orders.all().under(workshop_id).map(row => (row.key().1, row.value()))
 }
 
+// This includes those who have been removed.
 pub fn apprentices(db: State, _user: User, workshop_id: Str) -> List<(Text, Apprentice)> {
   db.apprentices.all().under(workshop_id).map(row => (row.key().1, row.value()))
 }
@@ -108,10 +112,13 @@ pub fn workshop_to_run(db: State, tx: Tx, id: Str) -> Workshop {
 
 // ## Playing
 
+const removed_message = "You've been removed from this workshop."
+
 pub fn check_may_join(db: State, tx: Tx, workshop_id: Str) {
   match seat_of(db, tx.user_id, tx.role, workshop_id) {
     :foreman => fail calls.forbidden("You run this workshop, so you can't play in it.")
     :former_foreman => fail calls.forbidden("You opened this workshop, so you can't play in it.")
+    :removed => fail calls.forbidden(removed_message)
     :apprentice | :onlooker => {}
   }
 
@@ -123,6 +130,7 @@ pub fn apprentice(db: State, tx: Tx, workshop_id: Str) -> (Workshop, Apprentice)
   record = db.apprentices.get((workshop_id, tx.user_id))
     else fail calls.forbidden("Only an apprentice who has joined this workshop can do that.")
 
+  if record.is_removed { fail calls.forbidden(removed_message) }
   (found, record)
 }
 

@@ -8,6 +8,7 @@ import ./account { email_of, joined, signed_in }
 import ./main { play }
 import ./people { id_of, invited }
 import ./scenes { Game, madder_game }
+import ./removals
 import ./workshops
 import ./starter_set
 import ./cloths
@@ -83,7 +84,7 @@ test "a visitor can't tell anything of a workshop" with scenarios {
   two_worlds.run(play, worlds => {
     (fay, ann) = (invited("Fay", :foreman).0, joined("Ann"))
     _ = worlds.secretly(owner: fay, outsiders: [anonymous()], () => {
-      play_in_workshop("Monday", fay, ann)
+      play_in_workshop("Monday", fay, ann).replace_bath("Monday", Dye { red: 90 })
       fay.post_call(Server.workshops.open("Tuesday", Allowance {}))
     })
   })
@@ -104,7 +105,8 @@ const only_for_admins = """
 const only_for_foremen = """
   /_calls/people/* /_calls/workshops/open /_calls/vats/set_up /_calls/orders/post
   /_calls/orders/withdraw /_calls/starter_set/load /_calls/vats/replace_bath
-  /_calls/workshops/raise_allowance /_calls/workshops/close
+  /_calls/workshops/raise_allowance /_calls/workshops/close /_calls/removals/remove
+  /_calls/removals/let_back
   """
 
 // This is called for each of two users, on one server. If the test can't make an export work, it
@@ -114,8 +116,11 @@ fn set_up_users(name: Str) -> Customer {
   expect signed_out.post("/_calls/sign_out", "").status() == 204
   ((clerk, _), (leaver, leaver_id)) =
     (invited("clerk-{name}", :foreman), invited("left-{name}", :foreman))
+  game = play_in_workshop(name, clerk, user)
   manage_people(name, admin)
-  play_in_workshop(name, clerk, user)
+
+  // This only works once, so the test wants it after each call that changes what someone may do.
+  game.replace_bath(name, Dye { red: 90 })
   Customer {
     people: [user],
     staff: [copy admin, copy clerk],  // They may see every user's data.
@@ -125,8 +130,8 @@ fn set_up_users(name: Str) -> Customer {
   }
 }
 
-// Sends each of the game's calls once, so that the test has one that works to start from.
-fn play_in_workshop(name: Str, foreman: TestClient, apprentice: TestClient) {
+// Sends each of the game's other calls, so that the test has one that works to start from.
+fn play_in_workshop(name: Str, foreman: TestClient, apprentice: TestClient) -> Game {
   finished_id = foreman.send(Server.workshops.open(name, Allowance {}))
   foreman.send(Server.starter_set.load(finished_id))
   foreman.send(Server.workshops.close(finished_id))
@@ -145,8 +150,11 @@ fn play_in_workshop(name: Str, foreman: TestClient, apprentice: TestClient) {
   game.scrap(apprentice, spare)
   _ = game.start(apprentice, name)
 
-  game.replace_bath(name, Dye { red: 90 })
+  apprentice_id = copy foreman.send(Server.standings.list(game.id))[0].id
+  foreman.send(Server.removals.remove(game.id, apprentice_id))
+  foreman.send(Server.removals.let_back(game.id, apprentice_id))
   foreman.send(Server.workshops.raise_allowance(game.id, Allowance { dye: 130 }))
+  game
 }
 
 // Likewise for the People screen's calls.

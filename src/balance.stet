@@ -1,10 +1,10 @@
 // What it means for a workshop's ledger to balance. Only claims use this, so it can be slow.
 import server/store
 import ../share/dye { Color }
-import ./rows { Apprentice, Cloth, ClothIndexes, Vat }
+import ./rows { Apprentice, ApprenticeIndexes, Cloth, ClothIndexes, Vat }
 import ./state { State }
 
-pub type Apprentices = store.Table<(Text, Text), Apprentice>
+pub type Apprentices = store.Table<(Text, Text), Apprentice, store.InMemory, ApprenticeIndexes>
 pub type Vats = store.Table<(Text, Text), Vat>
 pub type Cloths = store.Table<(Text, Text), Cloth, store.InMemory, ClothIndexes>
 

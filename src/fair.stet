@@ -14,7 +14,7 @@ pub spec fn is_open(db: State, workshop_id: Str) -> Bool {
 }
 
 pub spec fn may_play(db: State, tx: Tx, workshop_id: Str) -> Bool {
-  is_open(db, workshop_id) and db.apprentices.row((workshop_id, tx.user_id)) is not none
+  is_open(db, workshop_id) and db.apprentices.row((workshop_id, tx.user_id))?.is_removed == false
 }
 
 pub spec fn may_run(db: State, tx: Tx, workshop_id: Str) -> Bool {
@@ -25,10 +25,28 @@ pub spec fn may_run(db: State, tx: Tx, workshop_id: Str) -> Bool {
 }
 
 pub spec fn may_join(db: State, tx: Tx, workshop_id: Str) -> Bool {
-  has_room = db.apprentices.count_under(workshop_id) < max_apprentices
+  is_new = db.apprentices.row((workshop_id, tx.user_id)) is none
   is_theirs = db.workshops.row(workshop_id)?.foreman_id == tx.user_id
   may_play(db, tx, workshop_id)
-    or (is_open(db, workshop_id) and has_room and not is_theirs and not may_run(db, tx, workshop_id))
+    or (is_open(db, workshop_id)
+      and is_new
+      and has_place(db, workshop_id)
+      and not is_theirs
+      and not may_run(db, tx, workshop_id))
+}
+
+spec fn has_place(db: State, workshop_id: Str) -> Bool {
+  db.places_taken(workshop_id) < max_apprentices
+}
+
+pub spec fn may_remove(db: State, tx: Tx, workshop_id: Str, person_id: Str) -> Bool {
+  may_run(db, tx, workshop_id) and db.apprentices.row((workshop_id, person_id)) is not none
+}
+
+pub spec fn may_let_back(db: State, tx: Tx, workshop_id: Str, person_id: Str) -> Bool {
+  may_run(db, tx, workshop_id)
+    and db.apprentices.row((workshop_id, person_id)) is some(apprentice)
+    and (not apprentice.is_removed or has_place(db, workshop_id))
 }
 
 // The cloth is the caller's, isn't handed in or scrapped, and is as they saw it.
@@ -69,7 +87,7 @@ pub spec fn may_take_cloth(db: State, tx: Tx, workshop_id: Str, order_id: Str) -
 }
 
 pub spec fn may_top_up(db: State, tx: Tx, workshop_id: Str, vat_id: Str, dye: Dye) -> Bool {
-  is_open(db, workshop_id)
+  may_play(db, tx, workshop_id)
     and db.workshops.row(workshop_id) is some(workshop)
     and db.apprentices.row((workshop_id, tx.user_id)) is some(apprentice)
     and db.vats.row((workshop_id, vat_id)) is some(vat)

@@ -8,6 +8,7 @@ import ./dips
 import ./logbook
 import ./orders
 import ./people
+import ./removals
 import ./reset
 import ./standings
 import ./starter_set
@@ -30,6 +31,7 @@ pub fn add(edit router: backend.Router) {
   logbook.add_routes(edit router)
   orders.add_routes(edit router)
   people.add_routes(edit router)
+  removals.add_routes(edit router)
   reset.add_routes(edit router)
   standings.add_routes(edit router)
   starter_set.add_routes(edit router)

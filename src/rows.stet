@@ -30,8 +30,16 @@ pub fn Vat.with_bath(self, bath: Dye, changed_by: Str) -> Vat {
   Vat { ..self, bath, revision: @revision + 1, changed_by }
 }
 
-// How much of their allowance someone has used in one workshop.
-pub data Apprentice { poured: Dye = Dye {} }
+// Someone who has joined one workshop, and how much of their allowance they've used there.
+pub data Apprentice { poured: Dye = Dye {}, is_removed: Bool = false }
+
+pub data ApprenticeIndexes { playing: store.Index<Text> }  // by workshop
+
+pub ApprenticeIndexes is store.Indexes<(Text, Text), Apprentice> {
+  fn add_keys(edit self, key: (Text, Text), apprentice: Apprentice) {
+    if not apprentice.is_removed { @playing.add(key.0) }
+  }
+}
 
 pub fn Apprentice.dye_left(self, allowance: Allowance) -> Dye {
   Dye.of_each(allowance.dye).minus(@poured)

@@ -4,7 +4,7 @@ import server/saved_state { Tx }
 import ../share/dye { Color, Dye, Minutes, drawn_from }
 import ../share/limits { max_apprentices, max_orders, max_vats }
 import ./roles { Role }
-import ./rows { Cloth, Event, Order, Vat, VatAfter }
+import ./rows { Apprentice, Cloth, Event, Order, Vat, VatAfter }
 import ./state { State }
 
 fn is_foreman(tx: Tx) -> Bool { tx.role >= Role.foreman.rank() }
@@ -76,9 +76,8 @@ pub fn vats_are_signed(before: State, after: State, tx: Tx) -> Bool {
 pub fn allowances_are_own(before: State, after: State, tx: Tx) -> Bool {
   after.apprentices.all_changes(before.apprentices, (key, was, now) => {
     later = now else return false
-    if key.1 != tx.user_id { return false }
-    earlier = was else return not runs(before, tx, key.0)
-    earlier.poured.fits_in(later.poured)
+    earlier = was else return key.1 == tx.user_id and not runs(before, tx, key.0)
+    earlier.poured == later.poured or (key.1 == tx.user_id and earlier.poured.fits_in(later.poured))
   })
 }
 
@@ -171,10 +170,10 @@ pub fn workshops_have_room(before: State, after: State) -> Bool {
       before.orders,
       (key, was, _) => was is not none or after.orders.count_under(key.0) <= max_orders,
     )
-    and after.apprentices.all_changes(
-      before.apprentices,
-      (key, was, _) => was is not none or after.apprentices.count_under(key.0) <= max_apprentices,
-    )
+    and after.apprentices.all_changes(before.apprentices, (key, was, now) => {
+      takes_place = was?.is_removed != false and now?.is_removed == false
+      not takes_place or after.places_taken(key.0) <= max_apprentices
+    })
 }
 
 pub fn closed_workshops_are_fixed(before: State, after: State) -> Bool {
@@ -184,6 +183,16 @@ pub fn closed_workshops_are_fixed(before: State, after: State) -> Bool {
     and after.apprentices.all_changes(before.apprentices, (key, _, _) => is_open(before, key.0))
     and after.cloths.all_changes(before.cloths, (key, _, _) => is_open(before, key.0))
     and after.logbook.all_changes(before.logbook, (key, _, _) => is_open(before, key.0))
+}
+
+// ## Removing a player
+
+fn is_removed(apprentice: Apprentice?) -> Bool { apprentice?.is_removed == true }
+
+pub fn foreman_removes_players(before: State, after: State, tx: Tx) -> Bool {
+  after.apprentices.all_changes(before.apprentices, (key, was, now) => {
+    is_removed(was) == is_removed(now) or runs(before, tx, key.0)
+  })
 }
 
 // ## Where dye goes

@@ -9,7 +9,8 @@ import ./account { joined }
 import ./cloths { ClothAsSeen, ShownCloth }
 import ./dips { Dip, Outcome }
 import ./orders { NewOrder, ShownOrder }
-import ./people { invited }
+import ./people { id_of, invited }
+import ./removals
 import ./vats { NewVat, ShownVat }
 import ./workshops
 
@@ -53,6 +54,12 @@ pub fn Game.apprentice(self, name: Str) -> TestClient {
   person = joined(name)
   person.send(Server.workshops.join(@id))
   person
+}
+
+pub fn Game.remove(self, name: Str) { @fay.send(Server.removals.remove(@id, id_of(@fay, name))) }
+
+pub fn Game.let_back(self, name: Str) {
+  @fay.send(Server.removals.let_back(@id, id_of(@fay, name)))
 }
 
 pub fn Game.top_up(self, person: TestClient, vat: Str, dye: Dye) {

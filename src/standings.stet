@@ -27,7 +27,8 @@ pub Standing is fields.Fields
 // The best come first. Apprentices with equal coins share a place.
 export query list(user: User, db: State, workshop_id: Text) -> List<Standing> {
   cloths = access.cloths(db, user, workshop_id).map(((_, cloth)) => cloth)
-  unplaced = access.apprentices(db, user, workshop_id).map(((id, apprentice)) => {
+  playing = access.apprentices(db, user, workshop_id).filter(((_, it)) => not it.is_removed)
+  unplaced = playing.map(((id, apprentice)) => {
     theirs = cloths.filter(cloth => cloth.owner_id == id)
     Standing { ..tally(db, workshop_id, id, apprentice, theirs), is_mine: id == user.id }
   })

@@ -5,7 +5,7 @@ import server/saved_state
 import server/store
 import ./balance
 import ./roles { Role }
-import ./rows { Apprentice, Cloth, ClothIndexes, Entry, Order, Vat, Workshop }
+import ./rows { Apprentice, ApprenticeIndexes, Cloth, ClothIndexes, Entry, Order, Vat, Workshop }
 import ./rules
 
 // A form shows the message that follows each `where`.
@@ -21,14 +21,15 @@ pub type State {
   // These are keyed by their workshop's id and their own. An apprentice's is their user id.
   pub vats: store.Table<(Text, Text), Vat> = store.Table(),
   pub orders: store.Table<(Text, Text), Order> = store.Table(),
-  pub apprentices: store.Table<(Text, Text), Apprentice> = store.Table(),
+  pub apprentices: store.Table<(Text, Text), Apprentice, store.InMemory, ApprenticeIndexes> =
+    store.Table(),
   pub cloths: store.Table<(Text, Text), Cloth, store.InMemory, ClothIndexes> = store.Table(),
   pub logbook: store.Table<(Text, Text), Entry> = store.Table(),
 }
 
 pub State is store.Tables
 
-// The rules and the mutations both use these two counts, so only their claims would notice a
+// The rules and the mutations both use these three counts, so only their claims would notice a
 // mistake in an index. The store stops counting at 2^50.
 pub fn State.cloths_taken(self, workshop_id: Str, user_id: Str) -> Int {
   spec theirs =
@@ -45,6 +46,14 @@ pub fn State.cloths_accepted(self, workshop_id: Str, order_id: Str) -> Int {
   claim result == min(accepted.size(), 1 << 50)
 
   @cloths.count_by(it => it.accepted, (workshop_id, order_id))
+}
+
+pub fn State.places_taken(self, workshop_id: Str) -> Int {
+  spec playing =
+    @apprentices.contents().filter((key, it) => key.0 == workshop_id and not it.is_removed)
+  claim result == min(playing.size(), 1 << 50)
+
+  @apprentices.count_by(it => it.playing, workshop_id)
 }
 
 pub const database = saved_state.Database<State>.new()
@@ -116,6 +125,12 @@ pub State is saved_state.Stored {
       rules.openers_never_join(before, after),
     )
     proved require kept_openers
+
+    kept_removing = tx.keeps_rule(
+      "only whoever runs a workshop removes someone or lets them back",
+      rules.foreman_removes_players(before, after, tx),
+    )
+    proved require kept_removing
 
     kept_limit = tx.keeps_rule(
       "nobody uses more than their allowance",

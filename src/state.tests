@@ -349,6 +349,37 @@ test "an admin who has joined a workshop doesn't run it" {
   expect broken_by("admin", joined, db => db.orders.put(("w", "new"), rose)).contains("runs a")
 }
 
+// ## Removing a player
+
+fn set_removed(edit db: State, user_id: Str, is_removed: Bool) {
+  _ = db.apprentices.update(("w", user_id), record => { record.is_removed = is_removed })
+}
+
+// The sample, with a cloth of Ann's that matches its order.
+fn with_ann(is_removed: Bool) -> State {
+  var db = after_dip(20)
+  set_removed(edit db, "ann", is_removed)
+  db
+}
+
+test "only whoever runs a workshop removes someone or lets them back" {
+  is_removed = each(true, false)
+  before = with_ann(not is_removed)
+  expect broken_by(each("fay", "admin"), before, db => set_removed(edit db, "ann", is_removed))
+    == ""
+  expect broken_by(each("ann", "bo", "gus"), before, db => set_removed(edit db, "ann", is_removed))
+    .contains("removes someone")
+}
+
+test "someone who has been removed has no place, and needs one to come back" {
+  var crowded = with_ann(true)
+  for number in 2..60 { crowded.apprentices.put(("w", "{number}"), Apprentice {}) }
+  expect broken_by("cy", crowded, db => db.apprentices.put(("w", "cy"), Apprentice {})) == ""
+  expect broken_by("fay", crowded, db => set_removed(edit db, "ann", false)) == ""
+  crowded.apprentices.put(("w", "cy"), Apprentice {})
+  expect broken_by("fay", crowded, db => set_removed(edit db, "ann", false)).contains("so many")
+}
+
 // ## Where dye goes
 // Each of these edits keeps the total over the whole server.
 

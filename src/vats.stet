@@ -147,6 +147,7 @@ export mutation top_up(
       and db.vats.row(vat_key) is some(new_vat)
       and db.apprentices.row(own_key) is some(new_record)
       and is_sum(new_vat.bath, vat.bath, dye)
+      and new_record == Apprentice { ..record, poured: new_record.poured }
       and is_sum(new_record.poured, record.poured, dye)
       and result.bath == new_vat.bath
       and result.revision == new_vat.revision
@@ -177,7 +178,7 @@ fn pour(edit db: State, tx: Tx, workshop_id: Str, id: Str, dye: Dye) -> Vat {
   record = db.apprentices.get((workshop_id, tx.user_id)) else panic("the caller has found it")
   topped_up = vat.with_bath(vat.bath.plus(dye), tx.user_id)
   db.vats.put((workshop_id, id), topped_up)
-  db.apprentices.put((workshop_id, tx.user_id), Apprentice { poured: record.poured.plus(dye) })
+  db.apprentices.put((workshop_id, tx.user_id), Apprentice { ..record, poured: record.poured.plus(dye) })
   topped_up
 }
 

@@ -30,7 +30,7 @@ export query list(user: User, db: State) -> List<Listing> {
     name: workshop.name,
     foreman: account.name_of(db, workshop.foreman_id),
     opened_at: workshop.opened_at,
-    apprentices: db.apprentices.count_under(id),
+    apprentices: db.places_taken(id),
     vats: vats.list(user, db, id),
     is_closed: workshop.is_closed,
   })
@@ -102,11 +102,14 @@ export mutation join(edit db: State, edit tx: Tx, id: Text) {
 
   access.check_may_join(db, tx, id)
   if db.apprentices.has((id, tx.user_id)) { return }
-  if db.apprentices.count_under(id) >= max_apprentices {
+  check_has_place(db, id)
+  db.apprentices.insert((id, tx.user_id), Apprentice {})
+}
+
+pub fn check_has_place(db: State, id: Str) {
+  if db.places_taken(id) >= max_apprentices {
     fail calls.invalid("This workshop is full. It has room for {max_apprentices} apprentices.")
   }
-
-  db.apprentices.insert((id, tx.user_id), Apprentice {})
 }
 
 // This sets the total and doesn't add to it, so sending it from two devices does no harm.

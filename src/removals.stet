@@ -1,0 +1,43 @@
+// Putting an apprentice out of a workshop, and letting them back. Their row is only marked, so what
+// they've poured stays in the ledger, and coming back doesn't renew their allowance.
+import calls
+import server/backend { Tx }
+import ./access
+import ./fair
+import ./rows { Apprentice }
+import ./state { State }
+import ./workshops
+
+// Removing someone twice does no harm, so two people who run a workshop can both press Remove.
+export mutation remove(edit db: State, edit tx: Tx, workshop_id: Text, person_id: Text) {
+  claim succeeds == fair.may_remove(old db, old tx, workshop_id, person_id)
+  claim if succeeds { only_marks(old db, db, (workshop_id, person_id), true) }
+
+  _ = access.workshop_to_run(db, tx, workshop_id)
+  record = find(db, workshop_id, person_id)
+  db.apprentices.put((workshop_id, person_id), Apprentice { ..record, is_removed: true })
+}
+
+export mutation let_back(edit db: State, edit tx: Tx, workshop_id: Text, person_id: Text) {
+  claim succeeds == fair.may_let_back(old db, old tx, workshop_id, person_id)
+  claim if succeeds { only_marks(old db, db, (workshop_id, person_id), false) }
+
+  _ = access.workshop_to_run(db, tx, workshop_id)
+  record = find(db, workshop_id, person_id)
+  if not record.is_removed { return }
+  workshops.check_has_place(db, workshop_id)
+  db.apprentices.put((workshop_id, person_id), Apprentice { ..record, is_removed: false })
+}
+
+fn find(db: State, workshop_id: Str, person_id: Str) -> Apprentice {
+  db.apprentices.get((workshop_id, person_id))
+    else fail calls.not_found("They haven't joined this workshop.")
+}
+
+// This apprentice is marked as removed or not, and nothing else differs.
+spec fn only_marks(before: State, after: State, key: (Text, Text), is_removed: Bool) -> Bool {
+  before.apprentices.row(key) is some(was)
+    and after.apprentices.row(key) == Apprentice { ..was, is_removed }
+    and after.apprentices.differs_only_at(before.apprentices, key)
+    and identical(after, State { ..before, apprentices: after.apprentices })
+}
