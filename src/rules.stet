@@ -189,6 +189,32 @@ pub fn closed_workshops_are_fixed(before: State, after: State) -> Bool {
 
 fn is_removed(apprentice: Apprentice?) -> Bool { apprentice?.is_removed == true }
 
+pub fn removed_players_change_nothing(before: State, after: State, tx: Tx) -> Bool {
+  changes_only_where(before, after, id => not is_removed(before.apprentices.get((id, tx.user_id))))
+}
+
+// Whether each row that changed is in a workshop whose id passes `test`.
+fn changes_only_where(before: State, after: State, test: fn(Str) -> Bool) -> Bool {
+  after.workshops.all_changes(before.workshops, (id, _, _) => test(id))
+    and after.vats.all_changes(before.vats, (key, _, _) => test(key.0))
+    and after.orders.all_changes(before.orders, (key, _, _) => test(key.0))
+    and after.apprentices.all_changes(before.apprentices, (key, _, _) => test(key.0))
+    and after.cloths.all_changes(before.cloths, (key, _, _) => test(key.0))
+    and after.logbook.all_changes(before.logbook, (key, _, _) => test(key.0))
+}
+
+// The workshop's own row has the allowance, and what was stocked and drained.
+pub fn removals_move_nothing(before: State, after: State) -> Bool {
+  is_no_removal =
+    after.apprentices.all_changes(before.apprentices, (_, was, now) => is_removed(was) == is_removed(now))
+  if is_no_removal { return true }
+
+  after.apprentices.all_changes(before.apprentices, (_, was, now) => was?.poured == now?.poured)
+    and after.workshops.all_changes(before.workshops, (_, _, _) => false)
+    and after.vats.all_changes(before.vats, (_, _, _) => false)
+    and after.cloths.all_changes(before.cloths, (_, _, _) => false)
+}
+
 pub fn foreman_removes_players(before: State, after: State, tx: Tx) -> Bool {
   after.apprentices.all_changes(before.apprentices, (key, was, now) => {
     is_removed(was) == is_removed(now) or runs(before, tx, key.0)

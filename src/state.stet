@@ -86,6 +86,12 @@ pub State is saved_state.Stored {
       rules.names_are_own(before, after, tx),
     )
 
+    kept_out = tx.keeps_rule(
+      "someone who has been removed changes nothing in that workshop",
+      rules.removed_players_change_nothing(before, after, tx),
+    )
+    proved require kept_out
+
     kept_opening = tx.keeps_rule(
       "only a foreman opens a workshop, and in their own name",
       rules.foremen_open_workshops(before, after, tx),
@@ -131,6 +137,12 @@ pub State is saved_state.Stored {
       rules.foreman_removes_players(before, after, tx),
     )
     proved require kept_removing
+
+    kept_still = tx.keeps_rule(
+      "removing someone or letting them back moves no dye, and changes no allowance",
+      rules.removals_move_nothing(before, after),
+    )
+    proved require kept_still
 
     kept_limit = tx.keeps_rule(
       "nobody uses more than their allowance",

@@ -367,8 +367,51 @@ test "only whoever runs a workshop removes someone or lets them back" {
   before = with_ann(not is_removed)
   expect broken_by(each("fay", "admin"), before, db => set_removed(edit db, "ann", is_removed))
     == ""
-  expect broken_by(each("ann", "bo", "gus"), before, db => set_removed(edit db, "ann", is_removed))
+  expect broken_by("ann", with_ann(false), db => set_removed(edit db, "ann", true))
     .contains("removes someone")
+  expect broken_by(each("bo", "gus"), before, db => set_removed(edit db, "ann", is_removed))
+    .contains("removes someone")
+}
+
+test "someone who has been removed changes nothing there, and doesn't let themselves back" {
+  out = with_ann(true)
+  refusals = [
+    broken_by("ann", out, db => set_removed(edit db, "ann", false)),
+    broken_by("ann", out, db => set_stage(edit db, :scrapped)),
+    broken_by("ann", out, db => add_red(edit db, madder_key, 0)),
+    broken_by("ann", out, db => db.orders.put(("w", "new"), rose)),
+    broken_by("ann", out, db => db.workshops.put("w", workshop_of("ann"))),
+    broken_by("ann", out, db => write_entry(edit db, "ann", madder.event(:set_up))),
+  ]
+
+  expect refusals.all(refusal => refusal.contains("who has been removed"))
+
+  var elsewhere = with_ann(true)
+  elsewhere.workshops.put("x", workshop_of("fay"))
+  expect broken_by("ann", elsewhere, db => db.apprentices.put(("x", "ann"), Apprentice {})) == ""
+}
+
+test "removing someone or letting them back moves no dye, and gives nobody more allowance" {
+  is_removed = each(true, false)
+  before = with_ann(not is_removed)
+  raised = Workshop { ..workshop_of("fay"), allowance: Allowance { dye: 121 } }
+  (extra, refusal) = each(
+    ("raise", "changes no allowance"),
+    ("new vat", "changes no allowance"),
+    ("cloth", "changes no allowance"),
+    ("refund", "only I spend"),
+  )
+
+  expect broken_by("fay", before, db => {
+    match extra {
+      "raise" => db.workshops.put("w", raised)
+      "new vat" => set_up_woad(edit db, "fay")
+      "cloth" => db.cloths.remove(cloth_key)
+      else => db.apprentices.put(("w", "ann"), Apprentice {})
+    }
+
+    set_removed(edit db, "ann", is_removed)
+  }).contains(refusal)
 }
 
 test "someone who has been removed has no place, and needs one to come back" {
