@@ -11,7 +11,7 @@ import ./state { State }
 type Seat = foreman | former_foreman | apprentice | removed | onlooker
 
 // The page offers just what this allows.
-pub data Rights { may_run: Bool, may_play: Bool, may_join: Bool }
+pub data Rights { may_run: Bool, may_play: Bool, may_join: Bool, is_removed: Bool }
 
 pub fn rights(db: State, user: User, workshop_id: Str) -> Rights {
   is_open = not find_workshop(db, workshop_id).is_closed
@@ -20,6 +20,7 @@ pub fn rights(db: State, user: User, workshop_id: Str) -> Rights {
     may_run: is_open and seat == :foreman,
     may_play: is_open and seat == :apprentice,
     may_join: is_open and seat == :onlooker,
+    is_removed: seat == :removed,
   }
 }
 
@@ -100,6 +101,13 @@ pub fn own_record(db: State, user: User, workshop_id: Str) -> Apprentice? {
 
 pub fn check_may_open(tx: Tx) {
   if tx.role < Role.foreman.rank() { fail calls.forbidden("Only a foreman can open a workshop.") }
+}
+
+// The ids of those who have been removed. It's empty unless the user runs the workshop, or ran it
+// until it closed.
+pub fn removed_ids(db: State, user: User, workshop_id: Str) -> List<Text> {
+  if seat_of(db, user.id, user.role, workshop_id) != :foreman { return [] }
+  apprentices(db, user, workshop_id).filter(((_, it)) => it.is_removed).map(((id, _)) => id)
 }
 
 pub fn workshop_to_run(db: State, tx: Tx, id: Str) -> Workshop {

@@ -71,9 +71,10 @@ test "nothing that an apprentice is sent in a game has an email address" with sc
       bo.post_call(Server.cloths.all(id)),
       bo.post_call(Server.standings.list(id)),
       bo.post_call(Server.logbook.page(id, none)),
+      bo.post_call(Server.removals.list(id)),
     ]
 
-    expect replies.map(it => it.status()) == [200, 403, 403, 403, 200, 200, 200, 200, 200]
+    expect replies.map(it => it.status()) == [200, 403, 403, 403, 200, 200, 200, 200, 200, 200]
     expect not replies.any(it => it.contains("@"))
   })
 }

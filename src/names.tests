@@ -9,10 +9,10 @@ import ./cloths
 import ./logbook
 import ./main { play }
 import ./people { id_of, invited }
+import ./removals
 import ./reset
 import ./scenes { Game, madder_game }
 import ./standings
-import ./vats
 import ./workshops
 
 with scenarios
@@ -47,7 +47,7 @@ fn names_shown_for(name: Str) -> List<Text> {
   overtaken = game.plan_dip(game.start(bo, "Rose"), "Madder", 10)
   game.top_up(bo, "Madder", Dye { blue: 1 })
   :refused(vat) = bo.send(overtaken) else panic("the vat has changed")
-  [
+  in_play = [
     vat.changed_by,
     bo.send(Server.account.my_name()),
     game.vat("Madder").changed_by,
@@ -58,6 +58,9 @@ fn names_shown_for(name: Str) -> List<Text> {
     fay.send(Server.logbook.page(id, none)).entries[0].person,
     fay.send(Server.people.list()).first_where(it => it.email == email_of("bo"))?.name else "",
   ]
+
+  game.remove("bo")
+  in_play + [fay.send(Server.removals.list(id))[0].name]
 }
 
 // These come from Unicode's own list, and not from the code's.
@@ -139,6 +142,7 @@ test "no screen or dialog is wider than the window, however long its names are" 
       (game.floor(bo), ["Drying line", "Standings", "Logbook", "Workshops", other, "People"]),
       (game.floor(game.fay), ["Replace the bath in {title}", "Cancel", "Close the workshop"]),
       (game.floor(game.fay), ["Withdraw {title}"]),
+      (game.floor(game.fay), ["Standings", "Remove {widest(100)}", "Remove them"]),
     ]
 
     var too_wide = List<Text>()

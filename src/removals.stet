@@ -1,12 +1,20 @@
 // Putting an apprentice out of a workshop, and letting them back. Their row is only marked, so what
 // they've poured stays in the ledger, and coming back doesn't renew their allowance.
 import calls
-import server/backend { Tx }
+import server/backend { Tx, User }
 import ./access
+import ./account
 import ./fair
 import ./rows { Apprentice }
 import ./state { State }
 import ./workshops
+
+pub data Removed { key id: Text, name: Text }
+
+export query list(user: User, db: State, workshop_id: Text) -> List<Removed> {
+  ids = access.removed_ids(db, user, workshop_id)
+  ids.map(id => Removed { id, name: account.name_of(db, id) }).sorted_by(it => it.name[..])
+}
 
 // Removing someone twice does no harm, so two people who run a workshop can both press Remove.
 export mutation remove(edit db: State, edit tx: Tx, workshop_id: Text, person_id: Text) {

@@ -1,5 +1,6 @@
 import calls { CallError }
 import tasks
+import test_tabs { BrowserTab, css }
 import server/scenarios { TestClient, kill, start, wait }
 import ../share/dye { Dye }
 import ../share/limits { Allowance }
@@ -8,7 +9,7 @@ import ./cloths
 import ./logbook
 import ./main { play }
 import ./people { id_of, invited }
-import ./scenes { Game, madder_game, new_game }
+import ./scenes { Game, madder_game, new_game, supplies_on }
 import ./standings { Ledger }
 import ./starter_set
 import ./vats
@@ -167,6 +168,100 @@ test "only whoever runs an open workshop removes anyone or lets them back" {
         and e.message == "This workshop has closed."
       expect runner.send(Server.removals.let_back(game.id, ann_id)) fails e
         and e.message == "This workshop has closed."
+    }
+  })
+}
+
+// ## On the page
+
+const notice = "You've been removed from this workshop. You can still watch."
+
+fn Class.standings(self, person: TestClient) -> BrowserTab {
+  person.open_tab("/workshops/{@game.id}/standings")
+}
+
+// Each row's name, place and coins.
+fn rows_on(tab: BrowserTab) -> List<Text> {
+  tab.texts(css(".standings tbody td:nth-child(-n+3)")).chunks(3).map(cells => cells.join(" | "))
+}
+
+test "a foreman removes someone on the standings after confirming, and lets them back"
+    with test_tabs {
+  play(() => {
+    class = muddied_class()
+    (office, hers, his) =
+      (class.standings(class.game.fay), class.standings(class.ann), class.standings(class.bo))
+    office.click("Remove Bo")
+    office.click("Cancel")
+    expect rows_on(office) == ["Bo | 1 | 2", "Ann | 2 | 0"] and not office.is_visible("Removed")
+    office.click("Remove Bo")
+    office.click("Remove them")
+    wait(5s)
+    expect rows_on(office) == ["Ann | 1 | 0"] and office.texts(css(".removed div")) == ["Bo"]
+    expect rows_on(hers) == ["Ann (you) | 1 | 0"] and rows_on(his) == ["Ann | 1 | 0"]
+    expect class.ann.open_tab("/").is_visible("1 apprentice")
+    for tab in [hers, his] {
+      expect not tab.is_visible("Remove Ann") and not tab.is_visible("Removed")
+    }
+
+    expect his.is_visible(notice) and not hers.is_visible(notice) and not office.is_visible(notice)
+
+    office.click("Let Bo back")
+    wait(5s)
+    expect rows_on(office) == ["Bo | 1 | 2", "Ann | 2 | 0"] and not office.is_visible("Removed")
+    expect supplies_on(his) == ["120", "120", "80", "4"] and not his.is_visible(notice)
+  })
+}
+
+test "the one who is removed is the one who was asked about, though the standings have moved"
+    with test_tabs {
+  play(() => {
+    class = muddied_class()
+    office = class.standings(class.game.fay)
+    office.click("Remove Ann")
+    _ = class.game.apprentice("Abe")
+    wait(5s)
+    office.click("Remove them")
+    expect rows_on(office) == ["Bo | 1 | 2", "Abe | 2 | 0"]
+  })
+}
+
+test "a bench that was left open can't dip, and each screen then says why and offers nothing"
+    with test_tabs {
+  play(() => {
+    Class { game, bo, second, .. } = muddied_class()
+    bench = game.bench(bo, second)
+    game.remove("Bo")
+    bench.click("Dip for 10 minutes")
+    expect bench.is_visible("You've been removed from this workshop.")
+    expect game.cloth(second).dye == Dye { red: 6 }
+    wait(5s)
+    expect bench.is_visible(notice) and bench.count(css("main button")) == 0
+
+    tab = game.floor(bo)
+    for screen in ["Logbook", "Drying line", "Floor"] {
+      tab.click(screen)
+      expect tab.is_visible(notice) and tab.count(css("main button")) == 0
+    }
+  })
+}
+
+test "only whoever runs the workshop is told who was removed, and still is once it's closed"
+    with test_tabs {
+  play(() => {
+    (class, admin, gus) = (muddied_class(), signed_in("admin"), invited("Gus", :foreman).0)
+    game = copy class.game
+    for name in ["Bo", "Ann"] { game.remove(name) }
+    admin.send(Server.people.set_role(id_of(admin, "Bo"), :admin))
+    for person in [copy class.ann, copy class.bo, gus] {
+      expect person.send(Server.removals.list(game.id)) == []
+    }
+
+    game.let_back("Ann")
+    game.fay.send(Server.workshops.close(game.id))
+    for runner in [admin, copy game.fay] {
+      tab = class.standings(runner)
+      expect tab.texts(css(".removed li")) == ["Bo"] and not tab.is_visible("Remove Ann")
     }
   })
 }

@@ -205,8 +205,10 @@ fn changes_only_where(before: State, after: State, test: fn(Str) -> Bool) -> Boo
 
 // The workshop's own row has the allowance, and what was stocked and drained.
 pub fn removals_move_nothing(before: State, after: State) -> Bool {
-  is_no_removal =
-    after.apprentices.all_changes(before.apprentices, (_, was, now) => is_removed(was) == is_removed(now))
+  is_no_removal = after.apprentices.all_changes(
+    before.apprentices,
+    (_, was, now) => is_removed(was) == is_removed(now),
+  )
   if is_no_removal { return true }
 
   after.apprentices.all_changes(before.apprentices, (_, was, now) => was?.poured == now?.poured)

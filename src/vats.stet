@@ -178,7 +178,11 @@ fn pour(edit db: State, tx: Tx, workshop_id: Str, id: Str, dye: Dye) -> Vat {
   record = db.apprentices.get((workshop_id, tx.user_id)) else panic("the caller has found it")
   topped_up = vat.with_bath(vat.bath.plus(dye), tx.user_id)
   db.vats.put((workshop_id, id), topped_up)
-  db.apprentices.put((workshop_id, tx.user_id), Apprentice { ..record, poured: record.poured.plus(dye) })
+  db.apprentices.put((workshop_id, tx.user_id), Apprentice {
+    ..record,
+    poured: record.poured.plus(dye),
+  })
+
   topped_up
 }
 

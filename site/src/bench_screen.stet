@@ -9,6 +9,7 @@ import ./cloth_buttons { ChangeOrderButton, HandInButton, ScrapButton }
 import ./cloth_views { BesideTarget, Gauges, VerdictBadge, advice_for, is_in_play }
 import ./dip_panel { DipPanel }
 import ./layout { Shell }
+import ./removal_views { RemovedNotice }
 import ./swatches { Recipe }
 import ./workshop_header { SuppliesLeft }
 
@@ -27,6 +28,7 @@ view BenchScreen(id: Text, cloth_id: Text) at "/workshops/{id}/cloths/{cloth_id}
     if @workshop.supplies is some(supplies) { <SuppliesLeft supplies={supplies}/> }
   </header>
   if @workshop.is_closed { <p class="alert">"This workshop has closed."</p> }
+  <RemovedNotice workshop={@workshop}/>
 
   // The bench starts over when the first vat is set up, so that it has one to look at.
   <Bench

@@ -2,3 +2,6 @@
 .ledger { max-width: 40rem }
 .ledger :global(tr:has(.total)) { --row-background: var(--muted) }
 .total { font-weight: 600 }
+
+/* This column is pinned, so one long name would otherwise cover every Remove button on a phone. */
+.name { width: max-content; max-width: 35vw; white-space: normal; overflow-wrap: anywhere }

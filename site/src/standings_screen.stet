@@ -4,14 +4,17 @@ import icons { Icon }
 import extra/data_table
 import ../../share/dye { Dye }
 import ../../share/limits { max_apprentices }
+import ../../src/removals
 import ../../src/standings { Ledger, Standing }
-import ../../src/workshops
+import ../../src/workshops { Summary }
 import ./layout { Shell }
+import ./removal_views { RemoveButton, RemovedList }
 import ./workshop_header { WorkshopHeader }
 
 view StandingsScreen(id: Text) at "/workshops/{id}/standings" in Shell {
   live workshop = await Server.workshops.summary(id)
   live everyone = await Server.standings.list(id)
+  live removed = await Server.removals.list(id)
   live ledger = await Server.standings.ledger(id)
 
   <title>"Standings, {@workshop.name}"</title>
@@ -22,8 +25,9 @@ view StandingsScreen(id: Text) at "/workshops/{id}/standings" in Shell {
         if @workshop.is_closed { "Final standings" } else { "Standings" }
       </h2>
     </header>
-    <StandingsTable everyone={@everyone}/>
+    <StandingsTable workshop={@workshop} everyone={@everyone}/>
   </section>
+  <RemovedList workshop={@workshop} people={@removed}/>
   <section aria-label="Dye ledger">
     <header>
       <hgroup>
@@ -34,9 +38,9 @@ view StandingsScreen(id: Text) at "/workshops/{id}/standings" in Shell {
   </section>
 }
 
-view StandingsTable(everyone: List<Standing>) {
+view StandingsTable(workshop: Summary, everyone: List<Standing>) {
   var query = data_table.Query { page_size: max_apprentices }
-  live columns = [
+  live figures: List<data_table.Column> = [
     data_table.column("name", "Apprentice"),
     data_table.column("place", "Place"),
     data_table.column("coins", "Coins"),
@@ -45,6 +49,12 @@ view StandingsTable(everyone: List<Standing>) {
     data_table.column("poured", "Dye poured"),
     data_table.column("drawn", "Dye drawn"),
   ]
+  live columns = if workshop.rights.may_run {
+    @figures + [data_table.actions_column("Remove", width: 96)]
+  } else {
+    @figures
+  }
+
   live table = data_table.table(
     everyone,
     it => it.id,
@@ -62,10 +72,16 @@ view StandingsTable(everyone: List<Standing>) {
     empty="Nobody has joined yet."
   >
     view cell(standing, field) {
-      "{@table.cell_text(standing, field)}"
-      if field == "name" {
-        if standing.is_mine { " (you)" }
-        if standing.place == 1 and standing.coins > 0 { <Icon name={icons.crown} class="crown"/> }
+      if field == "actions" {
+        <RemoveButton workshop={workshop} standing={standing}/>
+      } else if field == "name" {
+        <div class="name">
+          {standing.name}
+          if standing.is_mine { " (you)" }
+          if standing.place == 1 and standing.coins > 0 { <Icon name={icons.crown} class="crown"/> }
+        </div>
+      } else {
+        "{@table.cell_text(standing, field)}"
       }
     }
   </data_table.Table>

@@ -3,6 +3,7 @@ import ../../share/dye { Color }
 import ../../share/limits { Allowance }
 import ../../src/workshops { Summary, Supplies }
 import ./foreman_buttons { ForemanButtons }
+import ./removal_views { RemovedNotice }
 
 pub table Screen | label: Str {
   floor          | "Floor"
@@ -28,6 +29,7 @@ pub view WorkshopHeader(workshop: Summary, current: Screen) {
       </button>
     }
   </header>
+  <RemovedNotice workshop={workshop}/>
   <nav class="screens" aria-label="Workshop">
     for screen in Screen.all {
       <a href={address_of(screen, workshop.id)} aria-current={if screen == current { "page" }}>

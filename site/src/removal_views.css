@@ -1,0 +1,1 @@
+.removed { max-width: 40rem; overflow-wrap: anywhere }
