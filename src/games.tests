@@ -11,6 +11,7 @@ import ./logbook
 import ./main { play }
 import ./model { Answer, Cloth, Move, Order, Shop, Units, Vat, no_dye, words }
 import ./people { invited }
+import ./removals
 import ./scenes { Game }
 import ./standings
 import ./workshops
@@ -97,8 +98,9 @@ fn new_room(fay: TestClient, people: List<TestClient>, model: Shop) -> Room {
 // Makes a move on both sides, which have to give the same answer.
 fn Room.play(edit self, move: Move) -> Answer {
   answer = @send(move) catch refusal {
-    expect refusal.kind is :invalid
-    Answer.refused
+    is_barred = refusal.message == "You've been removed from this workshop."
+    expect refusal.kind == if is_barred { :forbidden } else { :invalid }
+    if is_barred { Answer.barred } else { Answer.refused }
   }
 
   expect answer == @model.play(move)
@@ -128,6 +130,8 @@ fn Room.send(edit self, move: Move) -> Answer {
       @game.fay.send(Server.orders.withdraw(@game.id, @game.order(orders[order]).id))
     :raise(dye, cloths) =>
       @game.fay.send(Server.workshops.raise_allowance(@game.id, Allowance { dye, cloths }))
+    :remove(who) => @game.remove(@model.players[who].name)
+    :let_back(who) => @game.let_back(@model.players[who].name)
     :close => @game.fay.send(Server.workshops.close(@game.id))
   }
 
@@ -155,12 +159,23 @@ fn Room.expect_same_floor(self) {
 }
 
 fn Room.expect_same_players(self) {
-  everyone = @game.fay.send(Server.standings.list(@game.id)).sorted_by(it => it.name[..])
-  for who, player in @model.players {
-    expect everyone[who].coins == player.coins and everyone[who].poured == player.poured.sum()
-    expect everyone[who].place == if player.coins < @model.players[1 - who].coins { 2 } else { 1 }
+  Game { id, fay } = @game
+  everyone = fay.send(Server.standings.list(id)).sorted_by(it => it.name[..])
+  playing = @model.players.filter(it => not it.is_out)
+  expect everyone.map(it => it.name) == playing.map(it => it.name)
+  for i, player in playing {
+    expect everyone[i].coins == player.coins and everyone[i].poured == player.poured.sum()
+    expect everyone[i].place == if playing.any(it => it.coins > player.coins) { 2 } else { 1 }
+  }
 
+  expect fay.send(Server.workshops.list()).first_where(it => it.id == id)?.apprentices
+    == playing.size
+  expect fay.send(Server.removals.list(id)).map(it => it.name)
+    == @model.players.filter(it => it.is_out).map(it => it.name)
+
+  for who, player in @model.players {
     summary = @people[who].send(Server.workshops.summary(@game.id))
+    expect summary.rights.is_removed == player.is_out
     expect summary.supplies?.dye == as_dye(@model.dye_left(who))
     expect summary.supplies?.cloths == @model.cloths_left(who)
     expect @people[who].send(Server.cloths.mine(@game.id)).map(it => as_units(it.dye))
@@ -228,6 +243,8 @@ type Plan =
   | replace(vat: Pair, bath: [Splash; 3])
   | withdraw(order: Third)
   | raise(dye: Splash, cloths: Third)
+  | remove(who: Pair)
+  | let_back(who: Pair)
   | look_and_dip(cloth: Recent, vat: Pair, minutes: Soak)
   | dye_to_match(cloth: Recent, hands_in: Bool)
 
@@ -246,6 +263,8 @@ fn moves_for(plan: Plan, model: Shop) -> List<Move> {
     :replace(vat, bath) => [:replace(vat, [bath[0], bath[1], bath[2]])]
     :withdraw(order) => [:withdraw(order)]
     :raise(dye, cloths) => [:raise(15 + 2 * dye, min(30, model.cloths_allowed - 1 + cloths))]
+    :remove(who) => [:remove(who)]
+    :let_back(who) => [:let_back(who)]
     :look_and_dip(age, vat, minutes) => [
       :look(model.cloths[newest - age].owner, vat),
       :dip(newest - age, vat, minutes),
@@ -273,7 +292,7 @@ fn take_turns(edit rooms: List<Room>, turns: [Turn]) {
   }
 }
 
-test "any game goes as the model says" (turns: [Turn; 24], closed: Pair, last_turns: [Turn; 4])
+test "any game goes as the model says" (turns: [Turn; 30], closed: Pair, last_turns: [Turn; 4])
     with scenarios {
   set_time_limit(5m)
   play(() => {
@@ -315,6 +334,11 @@ test "a game that fills its orders goes as the model says" with scenarios {
     (:replace(1, [0, 301, 0]), :refused),
     (:withdraw(1), :done),
     (:dip(3, 0, 5), :refused),
+    (:remove(0), :done),  // She had the most coins, so Bo is now first.
+    (:pour(0, 0, [1, 0, 0]), :barred),
+    (:remove(1), :done),
+    (:scrap(3), :barred),
+    (:let_back(1), :done),
     (:scrap(3), :done),
     (:scrap(3), :refused),
   ]

@@ -34,7 +34,7 @@ pub fn Order.verdict(self, dye: Units) -> Str {
 }
 
 pub data Cloth { owner: Int, order: Int, dye: Units = no_dye, stage: Text = "in_hand" }
-pub data Player { name: Text, poured: Units = no_dye, coins: Int = 0 }
+pub data Player { name: Text, poured: Units = no_dye, coins: Int = 0, is_out: Bool = false }
 
 pub type Move =
   | look(who: Int, vat: Int)
@@ -47,9 +47,12 @@ pub type Move =
   | replace(vat: Int, bath: Units)
   | withdraw(order: Int)
   | raise(dye: Int, cloths: Int)
+  | remove(who: Int)
+  | let_back(who: Int)
   | close
 
-pub type Answer = done | refused | new_bath(Units)
+// `barred` is the refusal that someone gets once they've been removed.
+pub type Answer = done | refused | barred | new_bath(Units)
 
 pub data Shop {
   vats: List<Vat>,
@@ -81,6 +84,7 @@ pub fn Shop.cloths_left(self, who: Int) -> Int {
 pub fn Shop.dye_left(self, who: Int) -> Units { minus([@dye_allowed; 3], @players[who].poured) }
 
 pub fn Shop.play(edit self, move: Move) -> Answer {
+  if not @is_closed and @player_of(move) is some(who) and @players[who].is_out { return :barred }
   if not @allows(move) { return :refused }
   match move {
     :look(who, vat) => @vats[vat].is_seen[who] = true
@@ -103,10 +107,21 @@ pub fn Shop.play(edit self, move: Move) -> Answer {
       @dye_allowed = dye
       @cloths_allowed = cloths
     }
+    :remove(who) => @players[who].is_out = true
+    :let_back(who) => @players[who].is_out = false
     :close => @is_closed = true
   }
 
   :done
+}
+
+// It's none for the foreman's moves, and for a look, which anyone may take.
+fn Shop.player_of(self, move: Move) -> Int? {
+  match move {
+    :pour(who, _, _) | :take_cloth(who, _) => who
+    :dip(cloth, _, _) | :hand_in(cloth) | :change_order(cloth, _) | :scrap(cloth) => @cloths[cloth].owner
+    else => none
+  }
 }
 
 fn Shop.allows(self, move: Move) -> Bool {
@@ -122,7 +137,7 @@ fn Shop.allows(self, move: Move) -> Bool {
     :scrap(cloth) => @cloths[cloth].stage == "in_hand"
     :replace(_, bath) => bath.all(units => units <= 300)
     :raise(dye, cloths) => dye >= @dye_allowed and cloths >= @cloths_allowed
-    :look(_, _) | :withdraw(_) | :close => true
+    :look(_, _) | :withdraw(_) | :remove(_) | :let_back(_) | :close => true
   }
 }
 

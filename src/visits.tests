@@ -21,6 +21,7 @@ type Step =
   | slow_dip(meanwhile: Choice)
   | impatient_dip(again_after: Tenths)
   | leave_and_come_back(bo_pours: VatName?, on_arrival: Choice?)
+  | be_removed_and_let_back(bo_pours: VatName?)
 
 // The fields after `tab` are what Ann has in mind. `is_seen` is about the vat that she has chosen.
 data Visit {
@@ -67,6 +68,7 @@ fn Visit.play(edit self, step: Step) {
       @tab.click("Dip for {@minutes} minutes")
     }
     :leave_and_come_back(poured, choice) => @leave_and_come_back(poured, choice)
+    :be_removed_and_let_back(poured) => @be_removed_and_let_back(poured)
   }
 
   wait(3s)
@@ -99,6 +101,15 @@ fn Visit.leave_and_come_back(edit self, poured: VatName?, on_arrival: Choice?) {
   @tab.back()
   if on_arrival is some(choice) { @choose(choice) }
   if poured == @vat { @is_seen = false }
+}
+
+// The bench shows no bath while she's out.
+fn Visit.be_removed_and_let_back(edit self, poured: VatName?) {
+  @game.remove("Ann")
+  wait(3s)
+  expect not @tab.is_visible("Dip for {@minutes} minutes")
+  if poured is some(vat) { @have_bo_pour(vat) }
+  @game.let_back("Ann")
 }
 
 // Whether it's made or refused, the answer shows her the bath.
