@@ -33,6 +33,8 @@ test "each route keeps users apart" with scenarios {
     :shared("/_calls/logbook/page"),
     :shared("/_calls/standings/*"),
     :shared("/_calls/workshops/list"),
+    // Every watcher's standings ask for this, and only whoever runs the workshop gets any names.
+    :shared_input("POST /_calls/removals/list", "workshop_id"),
   ])
 }
 

@@ -4,6 +4,7 @@ import unicode
 import server/backend { Password, Session, User }
 import ../share/joining { anyone_may_join }
 import ./account_mail
+import ./names
 import ./roles { Role }
 import ./state { database, State }
 
@@ -28,7 +29,7 @@ export query is_admin(user: User) -> Bool { user.role >= Role.admin.rank() }
 // The page calls this twice: the first call mails a code, and the second brings it. Without that, a
 // stranger could take someone's address, and be given their records by staff who go by it. The
 // function that's passed last runs in the transaction that adds the user. It can refuse them or
-// save rows.
+// save rows. A name is only looked up there, so nobody learns that it's taken without a code.
 export mutation join(
   edit session: Session,
   name: UserName,
@@ -39,9 +40,10 @@ export mutation join(
   safe to repeat
 
   if not anyone_may_join { fail calls.forbidden("You need an invitation to join.") }
+  names.check_is_visible(name)
   account_mail.check_can_send()
   backend.sign_up_with_code(edit session, email, password, code, database, (draft, user) => {
-    draft.state.names.insert(user.id, name)
+    names.give(edit draft.state, user.id, name)
   })
 }
 

@@ -119,7 +119,8 @@ pub fn Shop.play(edit self, move: Move) -> Answer {
 fn Shop.player_of(self, move: Move) -> Int? {
   match move {
     :pour(who, _, _) | :take_cloth(who, _) => who
-    :dip(cloth, _, _) | :hand_in(cloth) | :change_order(cloth, _) | :scrap(cloth) => @cloths[cloth].owner
+    :dip(cloth, _, _) | :hand_in(cloth) | :change_order(cloth, _) | :scrap(cloth) =>
+      @cloths[cloth].owner
     else => none
   }
 }

@@ -3,6 +3,7 @@
 import server/saved_state { Tx }
 import ../share/dye { Color, Dye, Minutes, drawn_from }
 import ../share/limits { max_apprentices, max_orders, max_vats }
+import ./names { key_of }
 import ./roles { Role }
 import ./rows { Apprentice, Cloth, Event, Order, Vat, VatAfter }
 import ./state { State }
@@ -21,6 +22,17 @@ fn is_open(db: State, workshop_id: Str) -> Bool {
 
 pub fn names_are_own(before: State, after: State, tx: Tx) -> Bool {
   is_foreman(tx) or after.names.all_changes(before.names, (id, _, _) => id == tx.user_id)
+}
+
+// Only an admin from the server's settings is already an admin as they get their first name.
+pub fn new_names_are_free(before: State, after: State, tx: Tx) -> Bool {
+  after.names.all_changes(before.names, (id, was, now) => {
+    name = now else return true
+    if was is none and id == tx.user_id and tx.role >= Role.admin.rank() { return true }
+    key = key_of(name)
+    is_kept = was is some(earlier) and key_of(earlier) == key
+    not key.is_empty() and (is_kept or after.names.count_by(it => it.key, key) == 1)
+  })
 }
 
 pub fn foremen_open_workshops(before: State, after: State, tx: Tx) -> Bool {

@@ -4,6 +4,7 @@ import server/members
 import server/saved_state
 import server/store
 import ./balance
+import ./names { key_of }
 import ./roles { Role }
 import ./rows { Apprentice, ApprenticeIndexes, Cloth, ClothIndexes, Entry, Order, Vat, Workshop }
 import ./rules
@@ -12,10 +13,17 @@ import ./rules
 pub type UserName = Text
   where not it.is_blank() and it.char_count() <= 100, "Enter a name of up to 100 characters."
 
+// The key isn't unique, since people who shared a name before names were compared still do.
+pub data NameIndexes { key: store.Index<Text> }
+
+pub NameIndexes is store.Indexes<Text, UserName> {
+  fn add_keys(edit self, _user_id: Text, name: UserName) { @key.add(key_of(name)) }
+}
+
 // Everyone who is signed in may see all of these rows, so none is private.
 pub type State {
   // By user id. Show these to others, by `account.name_of`, and not email addresses.
-  pub names: store.Table<Text, UserName> = store.Table(),
+  pub names: store.Table<Text, UserName, store.InMemory, NameIndexes> = store.Table(),
   pub workshops: store.Table<Text, Workshop> = store.Table(),  // by id
 
   // These are keyed by their workshop's id and their own. An apprentice's is their user id.
@@ -85,6 +93,12 @@ pub State is saved_state.Stored {
       "only a foreman can set someone else's name",
       rules.names_are_own(before, after, tx),
     )
+
+    kept_names = tx.keeps_rule(
+      "nobody is given a name that's taken, or that can't be seen",
+      rules.new_names_are_free(before, after, tx),
+    )
+    proved require kept_names
 
     kept_out = tx.keeps_rule(
       "someone who has been removed changes nothing in that workshop",

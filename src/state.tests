@@ -68,6 +68,35 @@ test "only a foreman can set someone else's name" {
   expect broken_by("bo", db => db.names.put("ann", "Ann")).contains("someone else's name")
 }
 
+// The sample, with two people who were both called Sam before names were compared.
+fn with_two_sams() -> State {
+  var db = sample_state()
+  for id in ["ann", "bo"] { db.names.put(id, "Sam") }
+  db.names.put("di", "Di")
+  db
+}
+
+test "nobody is given a name that's taken, or that can't be seen" {
+  (user, id) = each(("cy", "cy"), ("fay", "fay"), ("admin", "cy"), ("fay", "di"))
+  expect broken_by(user, with_two_sams(), db => db.names.put(id, "Sam L")) == ""
+  expect broken_by(user, with_two_sams(), db => db.names.put(id, each(" s AM", "\u{3164}")))
+    .contains("name that's taken")
+}
+
+test "two people aren't given one new name at once" {
+  expect broken_by("fay", db => {
+    for id in ["cy", "di"] { db.names.put(id, "Kit") }
+  }).contains("name that's taken")
+}
+
+test "a shared name can be kept, and only a new admin's own may be taken" {
+  expect broken_by("fay", with_two_sams(), db => db.names.put("bo", "SAM")) == ""
+  var before = with_two_sams()
+  expect broken_by("admin", before, db => db.names.put("admin", "Sam")) == ""
+  before.names.put("admin", "Admin")
+  expect broken_by("admin", before, db => db.names.put("admin", "Sam")).contains("that's taken")
+}
+
 test "only a foreman opens a workshop, and in their own name" {
   expect broken_by("gus", db => db.workshops.put("new", workshop_of("gus"))) == ""
   (user, named) = each(("ann", "ann"), ("gus", "fay"))

@@ -1,0 +1,43 @@
+// Keeping people's names apart, so that nobody passes for someone else in the logbook.
+import error
+import unicode
+import ./state { State, UserName }
+
+// Two names count as the same if this gives the same text for both.
+pub fn key_of(name: Str) -> Text {
+  folded = unicode.name_key(unicode.split_where(name, is_unseen).join(""))
+
+  // Turkish pairs its capitals as I with ı and İ with i, which folding doesn't know.
+  folded.replace("ı", "i").replace("i\u{307}", "i")
+}
+
+fn is_unseen(char: Char) -> Bool {
+  char.is_space()
+    or unicode.is_default_ignorable(char)
+    or unicode.category(char) is :control | :format
+    // Unicode calls these symbols, though they're drawn blank.
+    or char is '\u{2800}' | '\u{fffc}' | '\u{1d159}'
+}
+
+// This isn't part of UserName, since a name that was saved earlier may not pass.
+pub fn check_is_visible(name: Str) {
+  if key_of(name).is_empty() { fail refusal("Enter a name that can be seen.") }
+}
+
+// Names someone who is signing up or being invited. They may keep a name that they already have,
+// even one that they've shared since before names were compared.
+pub fn give(edit db: State, user_id: Str, name: UserName) {
+  check_is_visible(name)
+  key = key_of(name)
+  is_kept = db.names.get(user_id) is some(earlier) and key_of(earlier) == key
+  if not is_kept and db.names.count_by(it => it.key, key) > 0 {
+    fail refusal("That name is taken. Try adding a surname or an initial.")
+  }
+
+  db.names.put(user_id, name)
+}
+
+// A sign-up's transaction can only fail with an Error. The page shows this one at the Name field.
+fn refusal(take reason: error.Sentence) -> error.Error {
+  error.with_field(error.bad_request(reason), "name")
+}
