@@ -27,10 +27,18 @@ pub fn check_is_visible(name: Str) {
 // Names someone who is signing up or being invited. They may keep a name that they already have,
 // even one that they've shared since before names were compared.
 pub fn give(edit db: State, user_id: Str, name: UserName) {
+  spec is_theirs = (old db).names.row(user_id) is some(was) and key_of(was) == key_of(name)
+  claim succeeds
+    == (not key_of(name).is_empty() and (is_theirs or (old db).people_called(name) == 0))
+  claim if succeeds {
+    db.names.row(user_id) == name
+      and db.names.differs_only_at((old db).names, user_id)
+      and identical(db, State { ..old db, names: db.names })
+  }
+
   check_is_visible(name)
-  key = key_of(name)
-  is_kept = db.names.get(user_id) is some(earlier) and key_of(earlier) == key
-  if not is_kept and db.names.count_by(it => it.key, key) > 0 {
+  is_kept = db.names.get(user_id) is some(earlier) and key_of(earlier) == key_of(name)
+  if not is_kept and db.people_called(name) > 0 {
     fail refusal("That name is taken. Try adding a surname or an initial.")
   }
 

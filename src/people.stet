@@ -24,7 +24,12 @@ pub fn add_first_admin() {
     "ADMIN_PASSWORD",
     database,
     Role.admin.rank(),
-    (draft, admin) => { draft.state.names.insert(admin.id, "Admin") },
+    (draft, admin) => {
+      // The rule about names only lets an admin's own through, and a proof can't tell who this is.
+      is_own = draft.tx.user_id == admin.id and draft.tx.role >= Role.admin.rank()
+      if not is_own { panic("the library makes this change as the new admin") }
+      draft.state.names.insert(admin.id, "Admin")
+    },
   )
 }
 

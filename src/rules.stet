@@ -31,7 +31,7 @@ pub fn new_names_are_free(before: State, after: State, tx: Tx) -> Bool {
     if was is none and id == tx.user_id and tx.role >= Role.admin.rank() { return true }
     key = key_of(name)
     is_kept = was is some(earlier) and key_of(earlier) == key
-    not key.is_empty() and (is_kept or after.names.count_by(it => it.key, key) == 1)
+    not key.is_empty() and (is_kept or after.people_called(name) == 1)
   })
 }
 
@@ -102,8 +102,9 @@ pub fn openers_never_join(before: State, after: State) -> Bool {
 
 // An allowance could be broken by spending more, or by lowering it.
 pub fn allowances_are_kept(before: State, after: State) -> Bool {
-  dye_is_within = after.apprentices.all_changes(before.apprentices, (key, _, now) => {
+  dye_is_within = after.apprentices.all_changes(before.apprentices, (key, was, now) => {
     apprentice = now else return true
+    if was?.poured == apprentice.poured { return true }
     workshop = after.workshops.get(key.0) else return false
     apprentice.poured.fits_in(Dye.of_each(workshop.allowance.dye))
   })
@@ -202,7 +203,10 @@ pub fn closed_workshops_are_fixed(before: State, after: State) -> Bool {
 fn is_removed(apprentice: Apprentice?) -> Bool { apprentice?.is_removed == true }
 
 pub fn removed_players_change_nothing(before: State, after: State, tx: Tx) -> Bool {
-  changes_only_where(before, after, id => not is_removed(before.apprentices.get((id, tx.user_id))))
+  changes_only_where(before, after, id => {
+    is_being_opened = not before.workshops.has(id)
+    is_being_opened or not is_removed(before.apprentices.get((id, tx.user_id)))
+  })
 }
 
 // Whether each row that changed is in a workshop whose id passes `test`.

@@ -37,7 +37,7 @@ pub type State {
 
 pub State is store.Tables
 
-// The rules and the mutations both use these three counts, so only their claims would notice a
+// The rules and the mutations both use these four counts, so only their claims would notice a
 // mistake in an index. The store stops counting at 2^50.
 pub fn State.cloths_taken(self, workshop_id: Str, user_id: Str) -> Int {
   spec theirs =
@@ -62,6 +62,13 @@ pub fn State.places_taken(self, workshop_id: Str) -> Int {
   claim result == min(playing.size(), 1 << 50)
 
   @apprentices.count_by(it => it.playing, workshop_id)
+}
+
+pub fn State.people_called(self, name: Str) -> Int {
+  spec holders = @names.contents().filter((_, it) => key_of(it) == key_of(name))
+  claim result == min(holders.size(), 1 << 50)
+
+  @names.count_by(it => it.key, key_of(name))
 }
 
 pub const database = saved_state.Database<State>.new()
