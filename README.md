@@ -6,7 +6,9 @@ A workshop game for several people. A foreman sets up vats and posts orders for 
 
 Sign in as that admin, open a workshop and press "Load the starter set". Whoever runs a workshop can't play in it, so create a second account to dye something. `stet run` prints the code that it would mail. It needs Node 22.15 or later, as the tests do, and a few tests need Chromium.
 
-Anyone can create an account, unless share/joining.stet says otherwise. On the People screen, foremen invite apprentices and withdraw those invitations. Only admins give roles, and disable or enable accounts. Any admin can demote or disable another.
+Anyone can create an account, unless share/joining.stet says otherwise. On the People screen, foremen invite apprentices and withdraw those invitations. Only admins give roles, and disable or enable accounts. Any admin can demote or disable another. Whoever runs a workshop can remove a player on its standings, and let them back.
+
+A new account can't have a name that another has, ignoring capitals, spaces and invisible characters. Letters that merely look alike aren't caught, so "Fay" with a Cyrillic "а", or "Al" beside "AI", passes as another name. Accents and punctuation count too. Accounts that shared a name before this rule still do, and every admin from the settings is called "Admin".
 
 ## What's proved
 These hold for every mutation, including any that's added later (src/state.stet and src/rules.stet). None may opt out by `skip_proof`.
@@ -17,14 +19,18 @@ These hold for every mutation, including any that's added later (src/state.stet 
 - Nobody pours more dye or takes more cloth than the allowance, and nobody else spends it.
 - A cloth is only accepted if it matches an order that isn't withdrawn or filled. No order is posted that undyed cloth would match.
 - Only a workshop's foreman or an admin adds its vats and orders, changes its allowance or closes it. It keeps its foreman, an order's terms never change, and nothing changes in a closed workshop.
-- A workshop never has more vats, orders or apprentices than share/limits.stet allows.
+- A workshop never has more vats, orders or apprentices than share/limits.stet allows. Those who have been removed aren't counted.
+- Someone who has been removed changes nothing in that workshop. Only whoever runs it removes them or lets them back, and doing so changes no vat, cloth or allowance, nor what anyone has poured.
+- Whoever opened a workshop never joins it.
+- Nobody is given a name that counts as another account's, or as empty. They may keep one that they have, and a new admin's own first name isn't checked, which is how the settings add one. Which names count as the same, or as empty, is only tested.
 - Each change to a bath, and each cloth that's accepted, has an entry in the logbook with the right person, time and amounts. There are no other entries, and none is changed or removed.
 - Every change to a vat adds one to its revision.
 
 These are proved of today's mutations, and of the functions in share/. A new mutation needs claims of its own.
-- A fair move isn't refused, and an unfair one is. That covers opening, joining, topping up, taking a cloth, dipping, handing in, changing a cloth's order, scrapping, replacing a bath, withdrawing an order, raising the allowance and closing. src/fair.stet says what's fair.
+- A fair move isn't refused, and an unfair one is. That covers opening, joining, topping up, taking a cloth, dipping, handing in, changing a cloth's order, scrapping, replacing a bath, withdrawing an order, raising the allowance, removing, letting back and closing. src/fair.stet says what's fair.
 - Each move in that list changes just the rows and amounts that were asked for, apart from the logbook.
 - A dip is only made if the vat's revision is the one that was sent. If it isn't, and the cloth could otherwise be dipped, no dye moves and the reply has the new bath. A longer dip never draws less.
+- The step that names someone who signs up or is invited refuses just the names that are taken or empty. Only an admin's call disables or enables an account.
 - A cloth "matches" just when every color is within the tolerance. No added dye can save one that's "too dark", and some amount can save one that "needs more dye".
 
 ### Where the proofs stop
@@ -38,14 +44,16 @@ These are proved of today's mutations, and of the functions in share/. A new mut
 - Only src/people.stet may list the members, and the game's modules can't look one up. The compiler checks that (package.stet). No table is private, since every player may see all of the game, and email addresses aren't in those tables.
 
 ## What's only tested
-- That a fair vat, order or starter set is accepted and saved as it was sent, and that names aren't repeated.
-- Every query, including the standings, the logbook's pages and the ledger's screen. A `tested claim` compares that screen's sums with the ones that are proved to balance.
-- That a visitor learns nothing of any workshop, and that an apprentice can't learn another's email address. Accounts and roles are only tested too.
+- That a fair vat, order or starter set is accepted and saved as it was sent, and that their names aren't repeated.
+- Every query, including the standings, who is shown the removed players, the logbook's pages and the ledger's screen. A `tested claim` compares that screen's sums with the ones that are proved to balance.
+- That a visitor learns nothing of any workshop, and that an apprentice can't learn another's email address. So is the rest of accounts and roles, including that a taken name isn't revealed before the mailed code, and that withdrawing an invitation frees its name.
 - All of the page, including that a dip is sent with the revision which the apprentice looked at.
 
-src/games.tests plays generated games in two workshops, and compares them with the plain model in src/model.tests. src/state.tests breaks each rule on purpose, apart from a workshop's own balance, which is proved and never run. Scenes cover stale screens, several people acting at once, lost replies, crashes and calls that skip the page. src/visits.tests checks that generated visits to the bench, with slow answers and Back, make just the dips that were meant.
+src/games.tests plays generated games in two workshops, and compares them with the plain model in src/model.tests. src/state.tests breaks each rule on purpose, apart from a workshop's own balance, which is proved and never run. Scenes cover stale screens, several people acting at once, lost replies, crashes and calls that skip the page. src/visits.tests checks that generated visits to the bench, with slow answers and Back, make just the dips that were meant. test/earlier_data.mjs starts the built server on data from before names were compared.
 
 Speed was measured by hand, on four cores, with 60 players and 1,800 cloths. At 30 moves a second, 99 in 100 were answered within 40 ms. With everyone watching the floor, that took a quarter of a core, and with everyone watching the drying line, three cores and 240 MB. The list of workshops has no pages, and costs about as much once there are 1,000. Nothing limits one account's calls, and a flood of them slowed other people's moves to about half a second.
+
+A removed player's cloths stay, so a workshop can pass 1,800. With 60 playing, 120 removed and 5,400 cloths, a removal took 1 ms, the standings 7 ms and the drying line 105 ms. Inviting someone took 2 ms among 10,000 accounts.
 
 ## Finding your way
 - share/ has the arithmetic of dye, which both sides use.
@@ -53,12 +61,12 @@ Speed was measured by hand, on four cores, with 60 players and 1,800 cloths. At 
 - site/src/ is the page. bench_screen.stet and dip_panel.stet are where a cloth is dyed.
 - `stet prove --thorough` and then `stet test --thorough --scripts` check it all. Run `stet accept` after changing a saved type.
 
-The page uses Stet's look, data tables, dialogs, toasts, tabs, avatars and icons. A workshop's four screens are links and not widgets/tabs, so that each has an address. The logbook is a list and not a data table, since its entries are sentences.
+The page uses Stet's look, data tables, dialogs, toasts, tabs, avatars and icons. A workshop's four screens are links and not widgets/tabs, so that each has an address. The logbook is a list and not a data table, since its entries are sentences. So are the removed players, who are only a name and a button.
 
 ## Putting it online
 Stet's pages are experimental, and `stet doc KNOWN.pages` lists their known bugs.
 
-For a hosting service, run `stet release --verify --target x86_64-linux-gnu` and then `stet deploy docker`, which adds a Dockerfile and out/backup. Ship everything in out/, and give it these settings. `stet doc DEPLOY BACKUPS` has the rest.
+For a hosting service, run `stet release --verify --target x86_64-linux-gnu` and then `stet deploy docker`, which adds a Dockerfile and out/backup. Ship everything in out/, and give it these settings. `stet doc DEPLOY BACKUPS` has the rest. Back up before upgrading from a release that couldn't remove players, since it may refuse the data that this one saves.
 - HOST=0.0.0.0 serves other machines, and PORT is 8080 by default. HOSTS lists the names that people call it by, separated by commas, such as notes.example.com or a router's nas.lan or nas.fritz.box. The server refuses any other, apart from an address or a local name such as localhost.
 - STET_BEHIND_PROXY=https says that a proxy in front of it handles TLS. With no proxy, as on a local network, set it to `none`. Passwords and cookies then travel unencrypted.
 - DATA is the folder that it saves in, which has to be on a disk that lasts. After the first start, set DATA_THERE=1, so that it won't start empty if that disk is missing. Back it up with `out/backup --from FOLDER --to NEW_FOLDER`, and never with cp.
