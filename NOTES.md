@@ -67,7 +67,7 @@
 - Removing someone who is already out, or letting back someone who is already in, changes nothing and isn't refused.
 
 **Names**
-- A person's name is taken if another account has it, including a disabled or an invited one. Names are compared ignoring capitals, spaces and invisible characters, and one with nothing else in it is refused.
+- A person's name is taken if another account has it, including a disabled or an invited one. Names are compared ignoring capitals, spaces and invisible characters, and one with nothing else in it is refused. Turkish ı and İ count as i, since their capitals overlap.
 - For a taken name, the form suggests adding a surname or an initial. Someone signing up learns that it's taken only once they've given the mailed code, and can then correct it and finish with the same code.
 - Inviting the same address again may keep its name, even one that it already shares. Withdrawing an invitation frees the name.
 - Accounts that already share a name keep it and still work. An admin who is added by the server's settings is never refused for their name, which is always "Admin".

@@ -30,7 +30,8 @@ These are proved of today's mutations, and of the functions in share/. A new mut
 - A fair move isn't refused, and an unfair one is. That covers opening, joining, topping up, taking a cloth, dipping, handing in, changing a cloth's order, scrapping, replacing a bath, withdrawing an order, raising the allowance, removing, letting back and closing. src/fair.stet says what's fair.
 - Each move in that list changes just the rows and amounts that were asked for, apart from the logbook.
 - A dip is only made if the vat's revision is the one that was sent. If it isn't, and the cloth could otherwise be dipped, no dye moves and the reply has the new bath. A longer dip never draws less.
-- The step that names someone who signs up or is invited refuses just the names that are taken or empty. Only an admin's call disables or enables an account.
+- The step that names someone who signs up or is invited refuses just the names that are empty, or are taken and not already theirs.
+- The call that disables or enables an account is refused for anyone but an admin. That no other call does so isn't proved.
 - A cloth "matches" just when every color is within the tolerance. No added dye can save one that's "too dark", and some amount can save one that "needs more dye".
 
 ### Where the proofs stop
