@@ -1,5 +1,8 @@
 # Notes
 
+## Open questions
+- Should a reservation ever run out? The ticket lists how one ends, and time isn't among them. So a player who goes home, or whose account is disabled, keeps theirs until they're removed or the order is withdrawn.
+
 ## Rules that must always hold
 **Dye**
 - Dye is counted in whole units, and no amount is ever below zero.
@@ -15,6 +18,11 @@
 - A cloth is only accepted if it matches its order, and the order still wants one.
 - An order's shade, tolerance and pay never change once it's posted.
 - A cloth that I've handed in or scrapped stays as it is.
+
+**Turns and reservations**
+- Where turns are taken, no apprentice changes a vat out of turn, and turns come in the order in which people queued.
+- An order's accepted and reserved cloths never exceed what it wants. In an open workshop, a reserved cloth that matches can always be handed in.
+- No apprentice can cost another their turn, their position or their reservation.
 
 **Who may see and do what**
 - A visitor who isn't signed in sees nothing of any workshop.
@@ -47,15 +55,31 @@
 - A dip draws `minutes / (minutes + h)` of each color, rounded down, where `h` is 10 in a hot vat, 20 in a warm one and 40 in a cool one. What the rounding leaves stays in the vat. A dip that would draw no dye is refused.
 - The foreman may replace a vat's bath. The old bath is counted as drained, and the ledger shows it.
 - One action changes one bath at most, though several new vats may be set up at once.
-- I look at a vat by opening the bench, choosing that vat, pressing "Use the new bath" or getting a dip's answer. Coming to the bench by Back or Forward isn't a look, and it has the vat that I left it at. The minutes stay as I last set them, for any cloth, until the page is reloaded.
-- The Dip button takes no press until 0.7 seconds after the last dip's answer, which can't be read sooner. An answer never changes which vat is chosen.
+- I look at a vat by opening the bench, choosing that vat, pressing "Use the new bath", getting a dip's answer, or having the bench show it as my turn there begins. Coming to the bench by Back or Forward isn't a look, and it has the vat that I left it at. The minutes stay as I last set them, for any cloth, until the page is reloaded.
+- The Dip button takes no press until 0.7 seconds after the last dip's answer or the start of my turn, since neither can be taken in sooner. An answer never changes which vat is chosen.
 - Two presses of Dip on two of my own devices are two dips.
 - A cloth that's too dark, or whose order is filled or withdrawn, can't be dipped. Its owner can move it to another order, or scrap it. Scrapping gives back neither cloth nor dye.
-- A top-up isn't refused because the vat has changed, so two people can pour at once. It doesn't count as looking at someone else's change.
+- A top-up isn't refused because the vat has changed, so two people can pour at once where no turns are taken. It doesn't count as looking at someone else's change.
 - The allowance is the same for everyone in a workshop, including latecomers. It can be raised, up to 2,000 units of each color and 30 cloths, and is never lowered.
 - An order pays its coins for each cloth that's accepted, and withdrawing it takes none back. Apprentices with equal coins share a place.
 - The foreman chooses, when opening a workshop, whether the page forecasts each dip. The formula is no secret either way.
+- The starter set is loaded in 1 to 15 lots, which only multiply how many cloths each order wants.
 - There's no limit on one account's calls, and the list of workshops has no pages.
+
+**Queues**
+- The foreman chooses, when opening a workshop, whether turns are taken, and their length of 15 to 120 seconds. Neither changes later. Only such a workshop has queues and reservations, and it shows none once it's closed. Neither is in the logbook.
+- Each vat has a queue, which I join at the back, with or without a cloth, and may leave at any time. Joining another in that workshop leaves the first. Joining one that I'm in, or leaving one that I'm not in, changes nothing and isn't refused.
+- Whoever is at the front has the turn, and is the only apprentice who can top up or dip there. The foreman can still replace the bath.
+- A turn ends when its dip is made, its holder leaves or is removed, or its time is up, and the next begins at that moment. Top-ups, refused dips, and what I do with my cloth neither end nor lengthen it.
+- Time runs by the server's clock, even with no page open or the server stopped. Setting that clock back lengthens the turns.
+- A dip that's out of turn is refused for that reason, even if the vat has changed too.
+- Those who are "waiting" don't include whoever has the turn, and the first of them is "next". Seconds left are rounded up.
+- The bench opens at the vat that I'm queuing for. The notice of my turn leads there, or to that vat on the floor if I have no cloth in hand.
+
+**Reservations**
+- Where turns are taken, I have one cloth in hand at most. Taking it for an order, or moving it to one, reserves one of the cloths that the order wants. That's refused if all are accepted or reserved by others, or my cloth is too dark for it, and I then keep what I had.
+- A reservation ends when its cloth is accepted, scrapped, moved or dipped too dark, its order is withdrawn, or its holder is removed.
+- A cloth without a reservation can't be dipped or handed in. I can scrap it, or move it to an order with room, including its own.
 
 **Removing a player**
 - Whoever runs an open workshop removes an apprentice on the standings, after confirming.
@@ -63,7 +87,7 @@
 - They don't count toward the 60 places or the number of apprentices shown. They leave the standings, and the others' places close up.
 - Their cloths stay on the drying line, and accepted ones still count toward their orders. The ledger still counts what they poured. Neither removing them nor letting them back is in the logbook.
 - Only whoever runs the workshop is shown the list of who has been removed, and still is once it's closed. They can let one back while it's open and a place is free.
-- Someone who is let back has their cloths, their coins and what was unspent of the allowance, counting any raise since. Coming back isn't a look at a vat.
+- Someone who is let back has their cloths, their coins and what was unspent of the allowance, counting any raise since. Coming back isn't a look at a vat, and restores no place in a queue and no reservation.
 - Removing someone who is already out, or letting back someone who is already in, changes nothing and isn't refused.
 
 **Names**
