@@ -37,7 +37,8 @@ main.flow > section { border-top: 0; padding-top: 0 }
 .heading { display: flex; align-items: baseline; justify-content: space-between; gap: 0.5rem }
 .heading > .badge { flex: none }
 
-.offer { flex-wrap: wrap; align-items: center }
+.offer { gap: 0.5rem }
+.offer input { max-width: 6rem }
 .buttons { --gap: 0.5rem; margin-top: auto }
 .advice { font-size: 0.875rem }
 

@@ -32,7 +32,9 @@ fn order_for(name: Title, target: Dye, tolerance: Int, wanted: ClothsWanted, pay
   Order { name, shade: Shade { target, tolerance }, wanted, pay }
 }
 
-export mutation load(edit db: State, edit tx: Tx, workshop_id: Text) {
+pub type Lots = Int where 1 <= it <= 15, "Load from 1 to 15 lots."
+
+export mutation load(edit db: State, edit tx: Tx, workshop_id: Text, lots: Lots = 1) {
   _ = access.workshop_to_run(db, tx, workshop_id)
   if db.vats.count_under(workshop_id) > 0 or db.orders.count_under(workshop_id) > 0 {
     fail calls.invalid("The starter set is only for a workshop that has no vats or orders yet.")
@@ -45,7 +47,9 @@ export mutation load(edit db: State, edit tx: Tx, workshop_id: Text) {
     vats.add(edit db, edit tx, workshop_id, vat)
   }
 
-  for order in starter_orders { db.orders.insert((workshop_id, tx.new_id()), order) }
+  for order in starter_orders {
+    db.orders.insert((workshop_id, tx.new_id()), Order { ..order, wanted: order.wanted * lots })
+  }
 }
 
 // Under each key, either nothing has changed, or there's a new vat and the entry that tells of it.

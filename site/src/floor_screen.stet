@@ -4,7 +4,7 @@ import ../../src/orders
 import ../../src/starter_set
 import ../../src/vats
 import ../../src/workshops
-import ./layout { Shell }
+import ./layout { Field, Shell }
 import ./order_board { OrderBoard }
 import ./rail { Rail }
 import ./vat_row { VatRow }
@@ -19,16 +19,20 @@ view FloorScreen(id: Text) at "/workshops/{id}" in Shell {
   <title>{@workshop.name}</title>
   <WorkshopHeader workshop={@workshop} current={:floor}/>
   if @workshop.rights.may_run and @all_vats.is_empty() and @all_orders.is_empty() {
-    <div class="card heading offer">
-      <p>
-        "Set up your own vats and orders below, or begin with four vats and six classic shades."
-      </p>
-      <button class="primary" on.click={await Server.starter_set.load(id)}>
-        "Load the starter set"
-      </button>
-    </div>
+    <StarterSetOffer workshop_id={id}/>
   }
   <VatRow workshop={@workshop} vats={@all_vats}/>
   if @workshop.rights.may_play { <Rail workshop={@workshop} cloths={@my_cloths}/> }
   <OrderBoard workshop={@workshop} orders={@all_orders}/>
+}
+
+view StarterSetOffer(workshop_id: Text) {
+  <form class="card offer" on.submit={await Server.starter_set.load(workshop_id, form)}>
+    <p>"Set up your own vats and orders below, or begin with four vats and six classic shades."</p>
+    <Field label="Lots" name="lots" type="number" value={1} aria-describedby="lots-advice" required/>
+    <small id="lots-advice" class="muted">
+      "Load one lot for every four apprentices. With more lots, each order wants more cloths."
+    </small>
+    <footer><button class="primary">"Load the starter set"</button></footer>
+  </form>
 }
