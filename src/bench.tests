@@ -48,6 +48,26 @@ test "an apprentice dyes green from two vats, and then goes too far" with test_t
   })
 }
 
+test "the minutes go up and down by one, from 1 to 60, and the buttons make no dip" with test_tabs {
+  play(() => {
+    game = madder_game()
+    ann = game.apprentice("Ann")
+    tab = game.bench(ann, game.start(ann, "Rose"))
+    tab.double_click("One minute more")
+    expect tab.is_visible("Dip for 12 minutes") and tab.value("Minutes in the vat") == "12"
+
+    tab.type("Minutes in the vat", "59")
+    tab.click("One minute more")
+    expect tab.is_visible("Dip for 60 minutes") and tab.is_disabled("One minute more")
+
+    tab.type("Minutes in the vat", "2")
+    tab.click("One minute less")
+    expect tab.is_disabled("One minute less") and cloth_on(tab) == ["0", "0", "0"]
+    tab.click("Dip for 1 minute")
+    expect cloth_on(tab) == ["9", "0", "0"]
+  })
+}
+
 const refusal = "Your dip was refused, because Madder changed after you looked. It had 100 red, and Bo has left it with 100 red and 6 blue. Your cloth is as it was."
 
 test "a dip in a changed vat is refused and the new bath shown, whether or not the page had heard"

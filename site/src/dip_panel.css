@@ -6,6 +6,7 @@
 .vat > :global(button) { align-self: start; justify-self: start }
 
 form { max-width: none; padding-top: 1rem; border-top: 1px solid var(--border) }
+.minutes { display: grid; grid-template-columns: auto minmax(0, 1fr) auto; align-items: center; gap: 0.6rem }
 #minutes { width: 100% }
 .heading { flex-wrap: wrap }
 .share { font-size: 0.875rem; font-variant-numeric: tabular-nums; color: var(--muted-foreground) }

@@ -1,4 +1,5 @@
 // Choosing a vat and a time, and dipping.
+import icons { Icon }
 import widgets/tabs
 import ../../share/dye { Dye, Minutes, longest_dip, share_of }
 import ../../src/cloths { ShownCloth }
@@ -120,8 +121,26 @@ view MinutesSlider(edit minutes: Minutes, vat: ShownVat) {
         "{@minutes} min draws about {share_of(100, vat.heat, @minutes)}% of the bath"
       </span>
     </div>
-    <input id="minutes" type="range" min="1" max="{longest_dip}" value={edit @minutes}/>
+    <div class="minutes">
+      <MinuteButton label="One minute less" step={-1} minutes={edit @minutes}/>
+      <input id="minutes" type="range" min="1" max="{longest_dip}" value={edit @minutes}/>
+      <MinuteButton label="One minute more" step={1} minutes={edit @minutes}/>
+    </div>
   </div>
+}
+
+view MinuteButton(label: Str, step: Int, edit minutes: Minutes) {
+  live stepped = Minutes.of(@minutes + step)
+
+  <button
+    type="button"
+    class="icon"
+    aria-label={label}
+    disabled={@stepped is none}
+    on.click={if @stepped is some(next) { @minutes = next }}
+  >
+    <Icon name={if step < 0 { icons.minus } else { icons.plus }}/>
+  </button>
 }
 
 // On a phone the cloth is out of sight above, so the swatches are repeated here.
