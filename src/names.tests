@@ -117,6 +117,20 @@ test "a player's long name doesn't push a refusal off a phone's screen" with tes
   })
 }
 
+test "on a phone, Remove is in reach without scrolling sideways, even beside a long name"
+    with test_tabs {
+  (width, name) = (each(320, 390), each("Bo", widest(100)))
+  play(() => {
+    game = madder_game()
+    member_called(name).send(Server.workshops.join(game.id))
+    tab = game.fay.open_tab("/workshops/{game.id}/standings")
+    tab.resize(width, 800)
+    button = tab.bounding_box("Remove {name}")
+    expect button.x + button.width <= F64(width)
+    expect not button.overlaps(tab.bounding_box(css(".standings .name")))
+  })
+}
+
 // The widest text that a field of this size accepts.
 fn widest(size: Int, last: Str = "W") -> Text { "W".repeat(size - 1) + last }
 

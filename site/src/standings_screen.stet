@@ -68,6 +68,7 @@ view StandingsTable(workshop: Summary, everyone: List<Standing>) {
     table={@table}
     label="Standings"
     class="standings pin-first"
+    class.with-remove={workshop.rights.may_run}
     cards={false}
     empty="Nobody has joined yet."
   >
