@@ -3,6 +3,7 @@
 import calls
 import server/backend { Tx, User }
 import server/store
+import ../share/queue { Queue }
 import ./roles { Role }
 import ./rows { Apprentice, Cloth, Entry, Order, Vat, Workshop }
 import ./state { State }
@@ -75,6 +76,13 @@ pub fn apprentices(db: State, _user: User, workshop_id: Str) -> List<(Text, Appr
 
 pub fn cloths(db: State, _user: User, workshop_id: Str) -> List<(Text, Cloth)> {
   db.cloths.all().under(workshop_id).map(row => (row.key().1, row.value()))
+}
+
+// Each queue that has anyone in it, with its vat's id. A closed workshop has none.
+pub fn queues(db: State, _user: User, workshop_id: Str, now: Moment) -> List<(Text, Queue)> {
+  if find_workshop(db, workshop_id).is_closed { return [] }
+  keys = db.queues.all().under(workshop_id).keys()
+  keys.map(key => (key.1, db.queue_at(key, now))).filter(((_, it)) => not it.people.is_empty())
 }
 
 // Unlike the rest, this is newest first, and comes a page at a time.

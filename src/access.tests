@@ -7,13 +7,15 @@ import ../share/limits { Allowance }
 import ./account { email_of, joined, signed_in }
 import ./main { play }
 import ./people { id_of, invited }
-import ./scenes { Game, madder_game }
+import ./scenes { Game, madder_game, new_class }
 import ./removals
 import ./workshops
 import ./starter_set
 import ./cloths
 import ./standings
 import ./logbook
+import ./queues
+import ./orders
 
 // This fails if a user can see or change what's another's, or use what's only for staff. It finds
 // each export by itself. What the app is meant to share is listed here.
@@ -33,6 +35,7 @@ test "each route keeps users apart" with scenarios {
     :shared("/_calls/logbook/page"),
     :shared("/_calls/standings/*"),
     :shared("/_calls/workshops/list"),
+    :shared("/_calls/queues/*"),
     // Every watcher's standings ask for this, and only whoever runs the workshop gets any names.
     :shared_input("POST /_calls/removals/list", "workshop_id"),
   ])
@@ -78,6 +81,20 @@ test "nothing that an apprentice is sent in a game has an email address" with sc
 
     expect replies.map(it => it.status()) == [200, 403, 403, 403, 200, 200, 200, 200, 200, 200]
     expect not replies.any(it => it.contains("@"))
+  })
+}
+
+test "nor has what they're sent of queues and reservations" with scenarios {
+  play(() => {
+    var class = new_class()
+    _ = class.game.start(class.ann, "Midnight")
+    class.queue_at_madder()
+    replies = [
+      class.bo.post_call(Server.queues.list(class.game.id)),
+      class.bo.post_call(Server.orders.list(class.game.id)),
+    ]
+
+    expect replies.all(it => it.status() == 200 and not it.contains("@"))
   })
 }
 
@@ -157,7 +174,20 @@ fn play_in_workshop(name: Str, foreman: TestClient, apprentice: TestClient) -> G
   foreman.send(Server.removals.remove(game.id, apprentice_id))
   foreman.send(Server.removals.let_back(game.id, apprentice_id))
   foreman.send(Server.workshops.raise_allowance(game.id, Allowance { dye: 130 }))
+  queue_in_workshop(name, foreman, apprentice)
   game
+}
+
+fn queue_in_workshop(name: Str, foreman: TestClient, apprentice: TestClient) {
+  id = foreman.send(Server.workshops.open(name, Allowance {}, takes_turns: true))
+  game = Game { id, fay: foreman }
+  game.set_up(name, :hot, Dye { red: 100 })
+  game.post(name, Dye { red: 50 })
+  apprentice.send(Server.workshops.join(id))
+  _ = game.start(apprentice, name)
+  game.queue(apprentice, name)
+  game.leave(apprentice, name)
+  game.queue(apprentice, name)
 }
 
 // Likewise for the People screen's calls.

@@ -110,3 +110,10 @@ pub spec fn may_replace_bath(
     and db.vats.row((workshop_id, vat_id))?.revision == seen_revision
     and bath.fits_in(vat_capacity)
 }
+
+// This is for leaving a queue too.
+pub spec fn may_queue(db: State, tx: Tx, workshop_id: Str, vat_id: Str) -> Bool {
+  may_play(db, tx, workshop_id)
+    and db.takes_turns(workshop_id)
+    and db.vats.row((workshop_id, vat_id)) is not none
+}

@@ -8,6 +8,7 @@ import ./dips
 import ./logbook
 import ./orders
 import ./people
+import ./queues
 import ./removals
 import ./reset
 import ./standings
@@ -31,6 +32,7 @@ pub fn add(edit router: backend.Router) {
   logbook.add_routes(edit router)
   orders.add_routes(edit router)
   people.add_routes(edit router)
+  queues.add_routes(edit router)
   removals.add_routes(edit router)
   reset.add_routes(edit router)
   standings.add_routes(edit router)

@@ -2,6 +2,7 @@
 import server/store
 import ../share/dye { Dye, Heat }
 import ../share/limits { Allowance, vat_capacity }
+import ../share/queue { TurnSeconds }
 import ../share/shade { Shade }
 
 pub type Title = Text
@@ -14,6 +15,7 @@ pub data Workshop {
   opened_at: Moment,
   allowance: Allowance,
   shows_forecast: Bool = true,
+  turn_seconds: TurnSeconds? = none,  // It's none unless turns are taken.
   is_closed: Bool = false,
   stocked: Dye = Dye {},  // all that the foreman has put into its vats
   drained: Dye = Dye {},  // and all that they've emptied out

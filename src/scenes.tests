@@ -1,7 +1,7 @@
 // What the scenes share: a workshop to play in, and short ways to act in it.
 import calls { ExportCall, Seen }
 import test_tabs { BrowserTab, css }
-import server/scenarios { TestClient }
+import server/scenarios { TestClient, checkpoint, wait }
 import ../share/dye { Dye, Heat }
 import ../share/limits { Allowance }
 import ../share/shade { Shade }
@@ -10,7 +10,9 @@ import ./cloths { ClothAsSeen, ShownCloth }
 import ./dips { Dip, Outcome }
 import ./orders { NewOrder, ShownOrder }
 import ./people { id_of, invited }
+import ./queues
 import ./removals
+import ./starter_set
 import ./vats { NewVat, ShownVat }
 import ./workshops
 
@@ -28,6 +30,14 @@ pub fn madder_game() -> Game {
   game.set_up("Madder", :hot, Dye { red: 100 })
   game.post("Rose", Dye { red: 50 })
   game
+}
+
+// A game with turns of 30 seconds, and one lot of the starter set.
+pub fn game_of_turns() -> Game {
+  fay = invited("Fay", :foreman).0
+  id = fay.send(Server.workshops.open("Monday", Allowance {}, takes_turns: true))
+  fay.send(Server.starter_set.load(id))
+  Game { id, fay }
 }
 
 pub fn Game.floor(self, person: TestClient) -> BrowserTab { person.open_tab("/workshops/{@id}") }
@@ -56,6 +66,17 @@ pub fn Game.apprentice(self, name: Str) -> TestClient {
   person
 }
 
+// Fills the workshop with 60 apprentices.
+pub fn Game.crowd(self) -> List<TestClient> {
+  var people = List<TestClient>()
+  for number in 1..=60 {
+    people.push(@apprentice("Ann{number}"))
+    wait(1m)  // The server limits how fast accounts are made.
+  }
+
+  people
+}
+
 pub fn Game.remove(self, name: Str) { @fay.send(Server.removals.remove(@id, id_of(@fay, name))) }
 
 pub fn Game.let_back(self, name: Str) {
@@ -64,6 +85,21 @@ pub fn Game.let_back(self, name: Str) {
 
 pub fn Game.top_up(self, person: TestClient, vat: Str, dye: Dye) {
   _ = person.send(Server.vats.top_up(@id, @vat(vat).id, dye))
+}
+
+pub fn Game.queue(self, person: TestClient, vat: Str) {
+  person.send(Server.queues.join(@id, @vat(vat).id))
+}
+
+pub fn Game.leave(self, person: TestClient, vat: Str) {
+  person.send(Server.queues.leave(@id, @vat(vat).id))
+}
+
+// Each queue that has anyone in it, with the time left to the nearest second, as in "Madder 25: Ann, Bo".
+pub fn Game.queues(self) -> List<Text> {
+  @fay.send(Server.queues.list(@id)).map(it => {
+    "{it.vat.name} {30 - (it.now - it.began_at + 500ms).ms().floor_div(1_000)}: {it.names.join(", ")}"
+  })
 }
 
 // Posts an order with a tolerance of 3.
@@ -111,6 +147,29 @@ pub fn Game.change_order(self, person: TestClient, cloth: Str, order: Str) {
 
 pub fn Game.scrap(self, person: TestClient, cloth: Str) {
   person.send(Server.cloths.scrap(@id, @seen(cloth)))
+}
+
+// A game of turns that Ann, Bo and Cy have joined. `began` is the server's time then, in ms.
+pub data Class { game: Game, ann: TestClient, bo: TestClient, cy: TestClient, began: Int }
+
+pub fn new_class() -> Class {
+  game = game_of_turns()
+  (ann, bo, cy) = (game.apprentice("Ann"), game.apprentice("Bo"), game.apprentice("Cy"))
+  Class { game, ann, bo, cy, began: checkpoint().at }
+}
+
+pub fn Class.wait_until(self, second: Int) {
+  wait(Duration.from_ms(@began + 1_000 * second - checkpoint().at))
+}
+
+// Ann queues at 0, Bo at 1 and Cy at 2. Calls take a moment, so 0 is when her turn really began.
+pub fn Class.queue_at_madder(edit self) {
+  @game.queue(@ann, "Madder")
+  @began = @ann.send(Server.queues.list(@game.id))[0].began_at.ms()
+  for i, person in [copy @bo, copy @cy] {
+    @wait_until(i + 1)
+    @game.queue(person, "Madder")
+  }
 }
 
 // The red, yellow and blue that the floor shows in a vat.

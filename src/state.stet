@@ -3,6 +3,7 @@
 import server/members
 import server/saved_state
 import server/store
+import ../share/queue { Queue, TurnSeconds }
 import ./balance
 import ./names { key_of }
 import ./roles { Role }
@@ -33,9 +34,24 @@ pub type State {
     store.Table(),
   pub cloths: store.Table<(Text, Text), Cloth, store.InMemory, ClothIndexes> = store.Table(),
   pub logbook: store.Table<(Text, Text), Entry> = store.Table(),
+
+  // By workshop and vat. A row may still list people whose time is up, so read it by `queue_at`.
+  pub queues: store.Table<(Text, Text), Queue> = store.Table(),
 }
 
 pub State is store.Tables
+
+pub fn State.turn_seconds(self, workshop_id: Str) -> TurnSeconds? {
+  @workshops.get(workshop_id)?.turn_seconds
+}
+
+pub fn State.takes_turns(self, workshop_id: Str) -> Bool { @turn_seconds(workshop_id) is not none }
+
+// The user ids of those who are in a vat's queue at this time.
+pub fn State.queue_at(self, key: (Text, Text), now: Moment) -> Queue {
+  seconds = @turn_seconds(key.0) else return Queue {}
+  @queues.get(key)?.at(now, seconds) else Queue {}
+}
 
 // The rules and the mutations both use these four counts, so only their claims would notice a
 // mistake in an index. The store stops counting at 2^50.
@@ -93,8 +109,16 @@ pub State is saved_state.Stored {
   // nothing is saved. Each `proved require` has the prover show that no mutation can break it.
   fn rules(before: State, after: State, edit tx: saved_state.Tx) {
     // A new table won't compile until it's listed here, so that it can't be left without a rule.
-    State { names: _, workshops: _, vats: _, orders: _, apprentices: _, cloths: _, logbook: _ } =
-      after
+    State {
+      names: _,
+      workshops: _,
+      vats: _,
+      orders: _,
+      apprentices: _,
+      cloths: _,
+      logbook: _,
+      queues: _,
+    } = after
 
     tx.guard_rule(
       "only a foreman can set someone else's name",

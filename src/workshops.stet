@@ -3,6 +3,7 @@ import calls
 import server/backend { Tx, User }
 import ../share/dye { Dye }
 import ../share/limits { Allowance, max_apprentices }
+import ../share/queue { TurnSeconds }
 import ./access { Rights }
 import ./account
 import ./fair
@@ -48,6 +49,8 @@ pub data Summary {
   rights: Rights,
   allowance: Allowance,
   shows_forecast: Bool,
+  // It's none unless turns are taken, and once the workshop has closed.
+  turn_seconds: TurnSeconds?,
   supplies: Supplies?,
 }
 
@@ -61,6 +64,7 @@ export query summary(user: User, db: State, id: Text) -> Summary {
     rights: access.rights(db, user, id),
     allowance: workshop.allowance,
     shows_forecast: workshop.shows_forecast,
+    turn_seconds: if workshop.is_closed { none } else { workshop.turn_seconds },
     supplies: access.own_record(db, user, id).map(record => Supplies {
       dye: record.dye_left(workshop.allowance),
       cloths: workshop.allowance.cloths - db.cloths_taken(id, user.id),
@@ -75,17 +79,32 @@ export mutation open(
   name: Title,
   allowance: Allowance,
   shows_forecast: Bool = true,
+  takes_turns: Bool = false,
+  turn_seconds: TurnSeconds = 30,
 ) -> Text {
   claim succeeds == ((old tx).role >= Role.foreman.rank())
   claim if succeeds {
-    db.workshops.row(result)
-        == Workshop { name, foreman_id: tx.user_id, opened_at: tx.now, allowance, shows_forecast }
-      and changes_only(old db, db, result)
+    db.workshops.row(result) == Workshop {
+      name,
+      foreman_id: tx.user_id,
+      opened_at: tx.now,
+      allowance,
+      shows_forecast,
+      turn_seconds: if takes_turns { turn_seconds } else { none },
+    } and changes_only(old db, db, result)
   }
 
   access.check_may_open(tx)
   id = tx.new_id()
-  workshop = Workshop { name, foreman_id: tx.user_id, opened_at: tx.now, allowance, shows_forecast }
+  workshop = Workshop {
+    name,
+    foreman_id: tx.user_id,
+    opened_at: tx.now,
+    allowance,
+    shows_forecast,
+    turn_seconds: if takes_turns { turn_seconds } else { none },
+  }
+
   db.workshops.insert(id, workshop)
   id
 }

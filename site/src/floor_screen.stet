@@ -29,7 +29,14 @@ view FloorScreen(id: Text) at "/workshops/{id}" in Shell {
 view StarterSetOffer(workshop_id: Text) {
   <form class="card offer" on.submit={await Server.starter_set.load(workshop_id, form)}>
     <p>"Set up your own vats and orders below, or begin with four vats and six classic shades."</p>
-    <Field label="Lots" name="lots" type="number" value={1} aria-describedby="lots-advice" required/>
+    <Field
+      label="Lots"
+      name="lots"
+      type="number"
+      value={1}
+      aria-describedby="lots-advice"
+      required
+    />
     <small id="lots-advice" class="muted">
       "Load one lot for every four apprentices. With more lots, each order wants more cloths."
     </small>
