@@ -150,6 +150,12 @@ pub fn apprentice(db: State, tx: Tx, workshop_id: Str) -> (Workshop, Apprentice)
   (found, record)
 }
 
+pub fn check_has_turn(db: State, tx: Tx, workshop_id: Str, vat_id: Str) {
+  if db.takes_turns(workshop_id) and db.queue_at((workshop_id, vat_id), tx.now).holder() != tx.user_id {
+    fail calls.invalid("It isn't your turn at that vat.")
+  }
+}
+
 pub fn cloth_in_hand(db: State, tx: Tx, workshop_id: Str, id: Str) -> Cloth {
   _ = apprentice(db, tx, workshop_id)
   cloth = find_cloth_of(db, tx.user_id, workshop_id, id)

@@ -2,12 +2,14 @@
 import calls { Seen }
 import server/backend { Tx }
 import ../share/dye { Dye, Minutes, drawn_from }
+import ./access
 import ./balance
 import ./cloths
 import ./cloths { ClothAsSeen }
 import ./fair
 import ./logbook
 import ./orders
+import ./queues
 import ./rows { Cloth, Vat }
 import ./state { State }
 import ./vats
@@ -33,6 +35,7 @@ export mutation make(
   // A fair dip doesn't fail. One in a changed vat gets the new bath, even if that's empty.
   claim succeeds
     == (fair.may_dip(old db, old tx, workshop_id, seen.value)
+      and fair.may_use_vat(old db, old tx, workshop_id, dip.vat_id)
       and (old db).vats.row(vat_key) is some(vat)
       and (vat.revision != dip.revision or drawn_from(vat.bath, vat.heat, dip.minutes) != Dye {}))
 
@@ -55,9 +58,21 @@ export mutation make(
       and has_moved(drawn, vat, new_vat, cloth, new_cloth)
       and db.vats.differs_only_at((old db).vats, vat_key)
       and db.cloths.differs_only_at((old db).cloths, cloth_key)
-      and identical(db, State { ..old db, vats: db.vats, cloths: db.cloths, logbook: db.logbook })
+      and identical(db, State {
+        ..old db,
+        vats: db.vats,
+        cloths: db.cloths,
+        logbook: db.logbook,
+        queues: db.queues,
+      })
       and shown.bath == new_vat.bath
       and shown.revision == new_vat.revision
+  }
+
+  // That ends the caller's turn, and nobody else's.
+  claim if succeeds and result is :dipped(_, _) {
+    queues.has_left(old db, db, vat_key, tx.user_id, tx.now)
+      and db.queues.differs_only_at((old db).queues, vat_key)
   }
 
   cloth_id = seen.value.id
@@ -65,6 +80,7 @@ export mutation make(
   check_is_worth_dipping(db, workshop_id, in_hand)
 
   found = vats.find(db, workshop_id, dip.vat_id)
+  access.check_has_turn(db, tx, workshop_id, dip.vat_id)
   if found.revision != dip.revision { return :refused(vats.shown(db, dip.vat_id, found)) }
 
   share = drawn_from(found.bath, found.heat, dip.minutes)
@@ -74,6 +90,7 @@ export mutation make(
 
   weakened = move_dye(edit db, tx, workshop_id, dip.vat_id, cloth_id, share)
   logbook.record(edit db, edit tx, workshop_id, weakened.event(:dipped(dip.minutes, share)))
+  queues.take_out(edit db, (workshop_id, dip.vat_id), tx.user_id, tx.now)
   :dipped(share, vats.shown(db, dip.vat_id, weakened))
 }
 

@@ -66,7 +66,7 @@ pub spec fn wanted_order(db: State, workshop_id: Str, id: Str) -> Order? {
   if not order.is_withdrawn and accepted < order.wanted { order } else { none }
 }
 
-// This is about the cloth. The vat has to be unchanged too, and has to have some dye to give.
+// This is about the cloth. The vat has to be theirs to use and unchanged, with some dye to give.
 pub spec fn may_dip(db: State, tx: Tx, workshop_id: Str, seen: ClothAsSeen) -> Bool {
   holds(db, tx, workshop_id, seen)
     and wanted_order(db, workshop_id, seen.order_id) is some(order)
@@ -91,6 +91,7 @@ pub spec fn may_top_up(db: State, tx: Tx, workshop_id: Str, vat_id: Str, dye: Dy
     and db.workshops.row(workshop_id) is some(workshop)
     and db.apprentices.row((workshop_id, tx.user_id)) is some(apprentice)
     and db.vats.row((workshop_id, vat_id)) is some(vat)
+    and may_use_vat(db, tx, workshop_id, vat_id)
     and dye != Dye {}
     and every color: Color {
       apprentice.poured.units(color) + dye.units(color) <= workshop.allowance.dye
@@ -116,4 +117,8 @@ pub spec fn may_queue(db: State, tx: Tx, workshop_id: Str, vat_id: Str) -> Bool 
   may_play(db, tx, workshop_id)
     and db.takes_turns(workshop_id)
     and db.vats.row((workshop_id, vat_id)) is not none
+}
+
+pub spec fn may_use_vat(db: State, tx: Tx, workshop_id: Str, vat_id: Str) -> Bool {
+  not db.takes_turns(workshop_id) or db.queue_at((workshop_id, vat_id), tx.now).people.first() == tx.user_id
 }

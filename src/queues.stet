@@ -65,3 +65,34 @@ pub fn take_out(edit db: State, key: (Text, Text), person_id: Str, now: Moment) 
 pub fn take_out_of_all(edit db: State, workshop_id: Str, person_id: Str, now: Moment) {
   for key in db.queues.all().under(workshop_id).keys() { take_out(edit db, key, person_id, now) }
 }
+
+// Just this person has gone from the queue. If they had the turn, the next begins now.
+pub spec fn has_left(
+  before: State,
+  after: State,
+  key: (Text, Text),
+  person_id: Str,
+  now: Moment,
+) -> Bool {
+  (earlier, later) = (before.queue_at(key, now), after.queue_at(key, now))
+  began_at = if earlier.people.first() == person_id { now } else { earlier.began_at }
+  later.people == earlier.people.filter(it => it != person_id)
+    and (later.people.is_empty() or later.began_at == began_at)
+}
+
+// They've left each of this workshop's queues, and no other workshop's has changed.
+pub spec fn has_left_all(
+  before: State,
+  after: State,
+  workshop_id: Str,
+  person_id: Str,
+  now: Moment,
+) -> Bool {
+  every key: (Text, Text) {
+    if key.0 == workshop_id {
+      has_left(before, after, key, person_id, now)
+    } else {
+      identical(after.queues.row(key), before.queues.row(key))
+    }
+  }
+}

@@ -6,10 +6,101 @@ import ../share/limits { Allowance }
 import ./account { joined }
 import ./logbook
 import ./main { play }
-import ./scenes { Game, game_of_turns, madder_game, new_class }
+import ./scenes { Class, Game, game_of_turns, madder_game, new_class }
 import ./workshops
 
 with scenarios
+
+const out_of_turn = "It isn't your turn at that vat."
+
+test "only whoever has the turn tops up or dips, and their dip begins the next turn" {
+  play(() => {
+    var class = new_class()
+    Class { game, ann, bo, cy, .. } = copy class
+    cloths = [ann, bo, cy].map(person => game.start(person, "Rose pink"))
+    class.queue_at_madder()
+    for vat in ["Madder", "Weld"] {
+      expect game.top_up(bo, vat, Dye { red: 1 }) fails e and e.message == out_of_turn
+      expect game.dip(bo, cloths[1], vat, 3) fails e and e.message == out_of_turn
+    }
+
+    class.wait_until(5)
+    game.top_up(ann, "Madder", Dye { red: 20 })
+    expect game.queues() == ["Madder 25: Ann, Bo, Cy"]
+    class.wait_until(10)
+    game.dip(ann, cloths[0], "Madder", 3)
+    expect game.cloth(cloths[0]).dye == Dye { red: 23 } and game.queues() == ["Madder 30: Bo, Cy"]
+    class.wait_until(15)
+    game.dip(bo, cloths[1], "Madder", 3)
+    expect game.vat("Madder").bath == Dye { red: 137 } and game.queues() == ["Madder 30: Cy"]
+    game.hand_in(ann, cloths[0])
+    expect game.queues() == ["Madder 30: Cy"]
+  })
+}
+
+test "a dip is made in the last moments of a turn, and refused once its time is up" {
+  (sent_at, is_made) = each((29_990ms, true), (30s, false))
+  play(() => {
+    var class = new_class()
+    dipping = class.game.plan_dip(class.game.start(class.ann, "Rose pink"), "Madder", 3)
+    class.queue_at_madder()
+    class.wait_until(29)
+    wait(sent_at - 29s)
+    expect class.ann.post_call(dipping).contains(out_of_turn) == not is_made
+    expect class.game.vat("Madder").bath.red == if is_made { 140 } else { 160 }
+    expect class.game.queues() == ["Madder 30: Bo, Cy"]
+  })
+}
+
+test "the foreman replaces a bath during a turn, and a refused dip doesn't end that" {
+  play(() => {
+    var class = new_class()
+    Class { game, ann, bo, cy, .. } = copy class
+    cloth = game.start(ann, "Rose pink")
+    planned = game.plan_dip(cloth, "Madder", 5)
+    game.queue(ann, "Madder")
+    class.wait_until(1)
+    game.queue(bo, "Madder")
+    class.wait_until(5)
+    game.replace_bath("Madder", Dye { red: 100 })
+    class.wait_until(8)
+    expect ann.send(planned) is :refused(vat) and vat.bath == Dye { red: 100 }
+    expect game.queues() == ["Madder 22: Ann, Bo"]
+
+    class.wait_until(12)
+    game.dip(ann, cloth, "Madder", 5)
+    expect game.cloth(cloth).dye == Dye { red: 20 } and game.queues() == ["Madder 30: Bo"]
+    class.wait_until(14)
+    game.queue(cy, "Madder")
+    class.wait_until(20)
+    game.queue(bo, "Weld")
+    expect game.queues() == ["Madder 30: Cy", "Weld 30: Bo"]
+  })
+}
+
+test "someone who is removed leaves their queue, and isn't in it when they're let back" {
+  (name, left) = each(("Ann", "Madder 30: Bo, Cy"), ("Bo", "Madder 20: Ann, Cy"))
+  play(() => {
+    var class = new_class()
+    class.queue_at_madder()
+    class.wait_until(10)
+    class.game.remove(name)
+    expect class.game.queues() == [left]
+    class.game.let_back(name)
+    expect class.game.queues() == [left]
+  })
+}
+
+test "two dips that I send at once in one turn are one dip, and don't use the next person's turn" {
+  play(() => {
+    var class = new_class()
+    dipping = class.game.plan_dip(class.game.start(class.ann, "Rose pink"), "Madder", 1)
+    class.queue_at_madder()
+    replies = tasks.map_index(2, _ => class.ann.post_call(dipping))
+    expect replies.count(it => it.status() == 200) == 1
+    expect class.game.vat("Madder").bath.red == 153 and class.game.queues() == ["Madder 30: Bo, Cy"]
+  })
+}
 
 test "turns run out by the server's clock, even while it's stopped" {
   play(() => {

@@ -5,6 +5,7 @@ import server/backend { Tx, User }
 import ./access
 import ./account
 import ./fair
+import ./queues
 import ./rows { Apprentice }
 import ./state { State }
 import ./workshops
@@ -19,16 +20,24 @@ export query list(user: User, db: State, workshop_id: Text) -> List<Removed> {
 // Removing someone twice does no harm, so two people who run a workshop can both press Remove.
 export mutation remove(edit db: State, edit tx: Tx, workshop_id: Text, person_id: Text) {
   claim succeeds == fair.may_remove(old db, old tx, workshop_id, person_id)
-  claim if succeeds { only_marks(old db, db, (workshop_id, person_id), true) }
+  claim if succeeds {
+    only_marks(old db, db, (workshop_id, person_id), true)
+      and queues.has_left_all(old db, db, workshop_id, person_id, tx.now)
+      and identical(db, State { ..old db, apprentices: db.apprentices, queues: db.queues })
+  }
 
   _ = access.workshop_to_run(db, tx, workshop_id)
   record = find(db, workshop_id, person_id)
   db.apprentices.put((workshop_id, person_id), Apprentice { ..record, is_removed: true })
+  queues.take_out_of_all(edit db, workshop_id, person_id, tx.now)
 }
 
 export mutation let_back(edit db: State, edit tx: Tx, workshop_id: Text, person_id: Text) {
   claim succeeds == fair.may_let_back(old db, old tx, workshop_id, person_id)
-  claim if succeeds { only_marks(old db, db, (workshop_id, person_id), false) }
+  claim if succeeds {
+    only_marks(old db, db, (workshop_id, person_id), false)
+      and identical(db, State { ..old db, apprentices: db.apprentices })
+  }
 
   _ = access.workshop_to_run(db, tx, workshop_id)
   record = find(db, workshop_id, person_id)
@@ -42,10 +51,9 @@ fn find(db: State, workshop_id: Str, person_id: Str) -> Apprentice {
     else fail calls.not_found("They haven't joined this workshop.")
 }
 
-// This apprentice is marked as removed or not, and nothing else differs.
+// This apprentice is marked as removed or not, and no other differs.
 spec fn only_marks(before: State, after: State, key: (Text, Text), is_removed: Bool) -> Bool {
   before.apprentices.row(key) is some(was)
     and after.apprentices.row(key) == Apprentice { ..was, is_removed }
     and after.apprentices.differs_only_at(before.apprentices, key)
-    and identical(after, State { ..before, apprentices: after.apprentices })
 }

@@ -163,6 +163,7 @@ export mutation top_up(
 
   (workshop, apprentice) = access.apprentice(db, tx, workshop_id)
   vat = find(db, workshop_id, id)
+  access.check_has_turn(db, tx, workshop_id, id)
   check_can_pour(dye, apprentice.dye_left(workshop.allowance), vat)
 
   topped_up = pour(edit db, tx, workshop_id, id, dye)
