@@ -85,6 +85,13 @@ pub fn queues(db: State, _user: User, workshop_id: Str, now: Moment) -> List<(Te
   keys.map(key => (key.1, db.queue_at(key, now))).filter(((_, it)) => not it.people.is_empty())
 }
 
+// Who holds an order's reservations. Nobody does once it's withdrawn, or its workshop has closed.
+pub fn reserver_ids(db: State, _user: User, workshop_id: Str, order_id: Str) -> List<Text> {
+  is_withdrawn = db.orders.get((workshop_id, order_id))?.is_withdrawn == true
+  if is_withdrawn or find_workshop(db, workshop_id).is_closed { return [] }
+  db.reservations.all_with_key(it => it.order, (workshop_id, order_id)).map(row => row.key().1)
+}
+
 // Unlike the rest, this is newest first, and comes a page at a time.
 pub fn logbook(db: State, _user: User, workshop_id: Str, cursor: Str) -> store.Page<(Text, Entry)> {
   newest_first = db.logbook.all().under(workshop_id).reversed()

@@ -9,7 +9,8 @@ import ./fair
 import ./logbook
 import ./orders
 import ./orders { ShownOrder }
-import ./rows { Cloth, Stage }
+import ./reservations
+import ./rows { Cloth, Reservation, Stage }
 import ./state { State }
 
 pub data ShownCloth {
@@ -20,6 +21,7 @@ pub data ShownCloth {
   stage: Stage,
   order: ShownOrder,
   verdict: Verdict,
+  lacks_reservation: Bool,
 }
 
 // What a decision about a cloth rests on. Its owner may have changed it on another device.
@@ -46,6 +48,7 @@ fn shown(db: State, workshop_id: Str, id: Str, cloth: Cloth) -> ShownCloth {
     stage: cloth.stage,
     order: orders.shown(db, workshop_id, cloth.order_id, order),
     verdict: order.shade.judge(cloth.dye),
+    lacks_reservation: reservations.is_lacking(db, workshop_id, id, cloth),
   }
 }
 
@@ -73,6 +76,10 @@ export mutation start(edit db: State, edit tx: Tx, workshop_id: Text, order_id: 
       and db.cloths.row((workshop_id, result)) is some(cloth)
       and cloth == Cloth { owner_id: tx.user_id, number: cloth.number, order_id }
       and changes_only(old db, db, (workshop_id, result))
+      and reservations.only_makes(old db, db, (workshop_id, tx.user_id), Reservation {
+        cloth_id: result,
+        order_id,
+      })
   }
 
   (workshop, _) = access.apprentice(db, tx, workshop_id)
@@ -82,8 +89,14 @@ export mutation start(edit db: State, edit tx: Tx, workshop_id: Text, order_id: 
     fail calls.invalid("You've used all the cloth in your allowance.")
   }
 
+  if db.takes_turns(workshop_id) and db.cloths_in_hand(workshop_id, tx.user_id) > 0 {
+    fail calls.invalid("You already have a cloth in hand. Hand it in or scrap it first.")
+  }
+
   id = tx.new_id()
-  db.cloths.insert((workshop_id, id), Cloth { owner_id: tx.user_id, number: taken + 1, order_id })
+  cloth = Cloth { owner_id: tx.user_id, number: taken + 1, order_id }
+  reservations.reserve(edit db, workshop_id, id, cloth)
+  db.cloths.insert((workshop_id, id), cloth)
   id
 }
 
@@ -93,6 +106,7 @@ export mutation hand_in(edit db: State, edit tx: Tx, workshop_id: Text, seen: Se
     (old db).cloths.row((workshop_id, seen.value.id)) is some(cloth)
       and db.cloths.row((workshop_id, seen.value.id)) == Cloth { ..cloth, stage: :accepted }
       and changes_only(old db, db, (workshop_id, seen.value.id))
+      and reservations.only_sets(old db, db, (workshop_id, tx.user_id), none)
   }
 
   cloth = as_seen_in_hand(db, tx, workshop_id, seen)
@@ -103,6 +117,8 @@ export mutation hand_in(edit db: State, edit tx: Tx, workshop_id: Text, seen: Se
     :too_dark => fail calls.invalid("That cloth is too dark for {order.name}.")
   }
 
+  reservations.check_has_one(db, workshop_id, seen.value.id, cloth)
+  reservations.end(edit db, workshop_id, tx.user_id)
   db.cloths.put((workshop_id, seen.value.id), Cloth { ..cloth, stage: :accepted })
   logbook.record(edit db, edit tx, workshop_id, :handed_in(order.name, cloth.dye, order.pay))
 }
@@ -115,18 +131,22 @@ export mutation change_order(
   seen: Seen<ClothAsSeen>,
   order_id: Text,
 ) {
-  claim succeeds
-    == (fair.holds(old db, old tx, workshop_id, seen.value)
-      and fair.wanted_order(old db, workshop_id, order_id) is not none)
+  claim succeeds == fair.may_change_order(old db, old tx, workshop_id, seen.value, order_id)
   claim if succeeds {
     (old db).cloths.row((workshop_id, seen.value.id)) is some(cloth)
       and db.cloths.row((workshop_id, seen.value.id)) == Cloth { ..cloth, order_id }
       and changes_only(old db, db, (workshop_id, seen.value.id))
+      and reservations.only_makes(old db, db, (workshop_id, tx.user_id), Reservation {
+        cloth_id: seen.value.id,
+        order_id,
+      })
   }
 
   cloth = as_seen_in_hand(db, tx, workshop_id, seen)
   _ = orders.find_wanted(db, workshop_id, order_id)
-  db.cloths.put((workshop_id, seen.value.id), Cloth { ..cloth, order_id })
+  moved = Cloth { ..cloth, order_id }
+  reservations.reserve(edit db, workshop_id, seen.value.id, moved)
+  db.cloths.put((workshop_id, seen.value.id), moved)
 }
 
 // The cloth is kept, with its dye, so that the dye can still be accounted for.
@@ -136,14 +156,20 @@ export mutation scrap(edit db: State, edit tx: Tx, workshop_id: Text, seen: Seen
     (old db).cloths.row((workshop_id, seen.value.id)) is some(cloth)
       and db.cloths.row((workshop_id, seen.value.id)) == Cloth { ..cloth, stage: :scrapped }
       and changes_only(old db, db, (workshop_id, seen.value.id))
+      and reservations.only_sets(old db, db, (workshop_id, tx.user_id), none)
   }
 
   cloth = as_seen_in_hand(db, tx, workshop_id, seen)
+  reservations.end(edit db, workshop_id, tx.user_id)
   db.cloths.put((workshop_id, seen.value.id), Cloth { ..cloth, stage: :scrapped })
 }
 
-// Apart from the logbook, which has its own rules, nothing differs but this cloth.
+// Apart from the logbook and the reservations, nothing differs but this cloth.
 spec fn changes_only(before: State, after: State, key: (Text, Text)) -> Bool {
-  after.cloths.differs_only_at(before.cloths, key)
-    and identical(after, State { ..before, cloths: after.cloths, logbook: after.logbook })
+  after.cloths.differs_only_at(before.cloths, key) and identical(after, State {
+    ..before,
+    cloths: after.cloths,
+    logbook: after.logbook,
+    reservations: after.reservations,
+  })
 }

@@ -10,6 +10,7 @@ import ./fair
 import ./logbook
 import ./orders
 import ./queues
+import ./reservations
 import ./rows { Cloth, Vat }
 import ./state { State }
 import ./vats
@@ -31,6 +32,7 @@ export mutation make(
 ) -> Outcome {
   spec vat_key = (workshop_id, dip.vat_id)
   spec cloth_key = (workshop_id, seen.value.id)
+  spec own_key = (workshop_id, (old tx).user_id)
 
   // A fair dip doesn't fail. One in a changed vat gets the new bath, even if that's empty.
   claim succeeds
@@ -64,6 +66,7 @@ export mutation make(
         cloths: db.cloths,
         logbook: db.logbook,
         queues: db.queues,
+        reservations: db.reservations,
       })
       and shown.bath == new_vat.bath
       and shown.revision == new_vat.revision
@@ -75,9 +78,17 @@ export mutation make(
       and db.queues.differs_only_at((old db).queues, vat_key)
   }
 
+  // It ends their reservation just when it leaves the cloth too dark.
+  claim if succeeds and result is :dipped(_, _) {
+    db.cloths.row(cloth_key) is some(cloth)
+      and db.orders.row((workshop_id, cloth.order_id)) is some(order)
+      and reservations.only_sets(old db, db, own_key, if order.shade.judge(cloth.dye) == :too_dark { none } else { (old db).reservations.row(own_key) })
+  }
+
   cloth_id = seen.value.id
   in_hand = cloths.as_seen_in_hand(db, tx, workshop_id, seen)
   check_is_worth_dipping(db, workshop_id, in_hand)
+  reservations.check_has_one(db, workshop_id, cloth_id, in_hand)
 
   found = vats.find(db, workshop_id, dip.vat_id)
   access.check_has_turn(db, tx, workshop_id, dip.vat_id)
@@ -91,6 +102,8 @@ export mutation make(
   weakened = move_dye(edit db, tx, workshop_id, dip.vat_id, cloth_id, share)
   logbook.record(edit db, edit tx, workshop_id, weakened.event(:dipped(dip.minutes, share)))
   queues.take_out(edit db, (workshop_id, dip.vat_id), tx.user_id, tx.now)
+  shade = orders.find(db, workshop_id, in_hand.order_id).shade
+  if shade.judge(in_hand.dye.plus(share)) == :too_dark { reservations.end(edit db, workshop_id, tx.user_id) }
   :dipped(share, vats.shown(db, dip.vat_id, weakened))
 }
 

@@ -6,7 +6,7 @@ import ../share/dye { Color, Dye }
 import ../share/limits { max_apprentices, vat_capacity }
 import ./cloths { ClothAsSeen }
 import ./roles { Role }
-import ./rows { Order }
+import ./rows { Order, Reservation }
 import ./state { State }
 
 pub spec fn is_open(db: State, workshop_id: Str) -> Bool {
@@ -66,22 +66,43 @@ pub spec fn wanted_order(db: State, workshop_id: Str, id: Str) -> Order? {
   if not order.is_withdrawn and accepted < order.wanted { order } else { none }
 }
 
+// The cloth has its reservation, or needs none.
+spec fn is_reserved(db: State, tx: Tx, workshop_id: Str, seen: ClothAsSeen) -> Bool {
+  not db.takes_turns(workshop_id)
+    or db.reservations.row((workshop_id, tx.user_id)) == Reservation { cloth_id: seen.id, order_id: seen.order_id }
+}
+
+// The order would take a cloth of the caller's that has this much dye.
+spec fn has_room(db: State, tx: Tx, workshop_id: Str, order_id: Str, dye: Dye) -> Bool {
+  order = wanted_order(db, workshop_id, order_id) else return false
+  is_theirs = db.reservations.row((workshop_id, tx.user_id))?.order_id == order_id
+  free = order.wanted - db.cloths_accepted(workshop_id, order_id) - db.cloths_reserved(workshop_id, order_id)
+  not db.takes_turns(workshop_id) or (order.shade.judge(dye) != :too_dark and (is_theirs or free > 0))
+}
+
 // This is about the cloth. The vat has to be theirs to use and unchanged, with some dye to give.
 pub spec fn may_dip(db: State, tx: Tx, workshop_id: Str, seen: ClothAsSeen) -> Bool {
   holds(db, tx, workshop_id, seen)
     and wanted_order(db, workshop_id, seen.order_id) is some(order)
     and order.shade.judge(seen.dye) != :too_dark
+    and is_reserved(db, tx, workshop_id, seen)
 }
 
 pub spec fn may_hand_in(db: State, tx: Tx, workshop_id: Str, seen: ClothAsSeen) -> Bool {
   holds(db, tx, workshop_id, seen)
     and wanted_order(db, workshop_id, seen.order_id) is some(order)
     and order.shade.judge(seen.dye) == :matches
+    and is_reserved(db, tx, workshop_id, seen)
+}
+
+pub spec fn may_change_order(db: State, tx: Tx, workshop_id: Str, seen: ClothAsSeen, order_id: Str) -> Bool {
+  holds(db, tx, workshop_id, seen) and has_room(db, tx, workshop_id, order_id, seen.dye)
 }
 
 pub spec fn may_take_cloth(db: State, tx: Tx, workshop_id: Str, order_id: Str) -> Bool {
   may_play(db, tx, workshop_id)
-    and wanted_order(db, workshop_id, order_id) is not none
+    and has_room(db, tx, workshop_id, order_id, Dye {})
+    and (not db.takes_turns(workshop_id) or db.cloths_in_hand(workshop_id, tx.user_id) == 0)
     and db.workshops.row(workshop_id) is some(workshop)
     and db.cloths_taken(workshop_id, tx.user_id) < workshop.allowance.cloths
 }

@@ -6,6 +6,7 @@ import ../share/dye { Dye }
 import ../share/limits { max_orders }
 import ../share/shade { Shade }
 import ./access
+import ./account
 import ./fair
 import ./rows { ClothsWanted, Coins, Order, Title }
 import ./state { State }
@@ -20,6 +21,7 @@ pub data ShownOrder {
   accepted: Int,
   pay: Int,
   status: OrderStatus,
+  reserved_by: List<Text> = [],  // Only `list` gives these names. A cloth's order doesn't need them.
 }
 
 pub fn find(db: State, workshop_id: Str, id: Str) -> Order {
@@ -55,7 +57,10 @@ pub fn shown(db: State, workshop_id: Str, id: Str, order: Order) -> ShownOrder {
 }
 
 export query list(user: User, db: State, workshop_id: Text) -> List<ShownOrder> {
-  access.orders(db, user, workshop_id).map(((id, order)) => shown(db, workshop_id, id, order))
+  access.orders(db, user, workshop_id).map(((id, order)) => ShownOrder {
+    ..shown(db, workshop_id, id, order),
+    reserved_by: access.reserver_ids(db, user, workshop_id, id).map(it => account.name_of(db, it)).sorted(),
+  })
 }
 
 pub data NewOrder {

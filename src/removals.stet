@@ -6,6 +6,7 @@ import ./access
 import ./account
 import ./fair
 import ./queues
+import ./reservations
 import ./rows { Apprentice }
 import ./state { State }
 import ./workshops
@@ -22,13 +23,15 @@ export mutation remove(edit db: State, edit tx: Tx, workshop_id: Text, person_id
   claim succeeds == fair.may_remove(old db, old tx, workshop_id, person_id)
   claim if succeeds {
     only_marks(old db, db, (workshop_id, person_id), true)
+      and reservations.only_sets(old db, db, (workshop_id, person_id), none)
       and queues.has_left_all(old db, db, workshop_id, person_id, tx.now)
-      and identical(db, State { ..old db, apprentices: db.apprentices, queues: db.queues })
+      and identical(db, State { ..old db, apprentices: db.apprentices, queues: db.queues, reservations: db.reservations })
   }
 
   _ = access.workshop_to_run(db, tx, workshop_id)
   record = find(db, workshop_id, person_id)
   db.apprentices.put((workshop_id, person_id), Apprentice { ..record, is_removed: true })
+  reservations.end(edit db, workshop_id, person_id)
   queues.take_out_of_all(edit db, workshop_id, person_id, tx.now)
 }
 

@@ -72,13 +72,27 @@ pub data Cloth {
 
 pub data ClothIndexes {
   owner: store.Index<(Text, Text)>,     // by workshop and apprentice
+  in_hand: store.Index<(Text, Text)>,  // likewise
   accepted: store.Index<(Text, Text)>,  // by workshop and order
 }
 
 pub ClothIndexes is store.Indexes<(Text, Text), Cloth> {
   fn add_keys(edit self, key: (Text, Text), cloth: Cloth) {
     @owner.add((key.0, cloth.owner_id))
+    if cloth.stage == :in_hand { @in_hand.add((key.0, cloth.owner_id)) }
     if cloth.stage == :accepted { @accepted.add((key.0, cloth.order_id)) }
+  }
+}
+
+// One of the cloths that an order wants, kept for the cloth that someone has in hand. It's apart
+// from the Cloth since a removal ends it, and only its owner touches a cloth.
+pub data Reservation { cloth_id: Text, order_id: Text }
+
+pub data ReservationIndexes { order: store.Index<(Text, Text)> }  // by workshop and order
+
+pub ReservationIndexes is store.Indexes<(Text, Text), Reservation> {
+  fn add_keys(edit self, key: (Text, Text), reservation: Reservation) {
+    @order.add((key.0, reservation.order_id))
   }
 }
 

@@ -7,7 +7,7 @@ import ../share/queue { Queue, TurnSeconds }
 import ./balance
 import ./names { key_of }
 import ./roles { Role }
-import ./rows { Apprentice, ApprenticeIndexes, Cloth, ClothIndexes, Entry, Order, Vat, Workshop }
+import ./rows { Apprentice, ApprenticeIndexes, Cloth, ClothIndexes, Entry, Order, Reservation, ReservationIndexes, Vat, Workshop }
 import ./rules
 
 // A form shows the message that follows each `where`.
@@ -37,6 +37,9 @@ pub type State {
 
   // By workshop and vat. A row may still list people whose time is up, so read it by `queue_at`.
   pub queues: store.Table<(Text, Text), Queue> = store.Table(),
+
+  // By workshop and apprentice. A row counts for nothing once its order is withdrawn.
+  pub reservations: store.Table<(Text, Text), Reservation, store.InMemory, ReservationIndexes> = store.Table(),
 }
 
 pub State is store.Tables
@@ -53,7 +56,7 @@ pub fn State.queue_at(self, key: (Text, Text), now: Moment) -> Queue {
   @queues.get(key)?.at(now, seconds) else Queue {}
 }
 
-// The rules and the mutations both use these four counts, so only their claims would notice a
+// The rules and the mutations both use these counts, so only their claims would notice a
 // mistake in an index. The store stops counting at 2^50.
 pub fn State.cloths_taken(self, workshop_id: Str, user_id: Str) -> Int {
   spec theirs =
@@ -70,6 +73,23 @@ pub fn State.cloths_accepted(self, workshop_id: Str, order_id: Str) -> Int {
   claim result == min(accepted.size(), 1 << 50)
 
   @cloths.count_by(it => it.accepted, (workshop_id, order_id))
+}
+
+pub fn State.cloths_in_hand(self, workshop_id: Str, user_id: Str) -> Int {
+  spec in_hand = @cloths.contents().filter(
+    (key, cloth) => key.0 == workshop_id and cloth.owner_id == user_id and cloth.stage == :in_hand
+  )
+  claim result == min(in_hand.size(), 1 << 50)
+
+  @cloths.count_by(it => it.in_hand, (workshop_id, user_id))
+}
+
+pub fn State.cloths_reserved(self, workshop_id: Str, order_id: Str) -> Int {
+  spec reserved =
+    @reservations.contents().filter((key, it) => key.0 == workshop_id and it.order_id == order_id)
+  claim result == min(reserved.size(), 1 << 50)
+
+  @reservations.count_by(it => it.order, (workshop_id, order_id))
 }
 
 pub fn State.places_taken(self, workshop_id: Str) -> Int {
@@ -118,6 +138,7 @@ pub State is saved_state.Stored {
       cloths: _,
       logbook: _,
       queues: _,
+      reservations: _,
     } = after
 
     tx.guard_rule(

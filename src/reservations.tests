@@ -1,0 +1,126 @@
+// Reserving, by calls that skip the page.
+import tasks
+import server/scenarios { TestClient }
+import ../share/dye { Dye }
+import ./cloths
+import ./main { play }
+import ./scenes { Class, Game, game_of_turns, new_class }
+import ./standings
+import ./workshops
+
+with scenarios
+
+const no_room = "Every cloth that Midnight wants is accepted or reserved."
+
+fn holders(game: Game, order: Str) -> List<Text> { game.order(order).reserved_by }
+
+fn cloths_left(game: Game, person: TestClient) -> Int? {
+  person.send(Server.workshops.summary(game.id)).supplies?.cloths
+}
+
+fn dip_in_turn(game: Game, person: TestClient, cloth: Str, vat: Str, minutes: Int) {
+  game.queue(person, vat)
+  game.dip(person, cloth, vat, minutes)
+}
+
+test "a cloth reserves room in its order, until it's too dark, moved or its order is withdrawn" {
+  play(() => {
+    Class { game, ann, bo, cy, .. } = new_class()
+    hers = game.start(ann, "Midnight")
+    expect holders(game, "Midnight") == ["Ann"]
+    for order in ["Midnight", "Russet"] {
+      expect game.start(ann, order) fails e and e.message.contains("already have a cloth in hand")
+    }
+
+    expect game.start(cy, "Midnight") fails e and e.message == no_room
+    expect cloths_left(game, ann) == 5 and cloths_left(game, cy) == 6
+    his = game.start(bo, "Rose pink")
+    expect game.change_order(bo, his, "Midnight") fails e and e.message == no_room
+    expect holders(game, "Rose pink") == ["Bo"] and game.cloth(his).order.name == "Rose pink"
+
+    dip_in_turn(game, ann, hers, "Madder", 5)
+    expect game.cloth(hers).dye == Dye { red: 32 } and game.cloth(hers).lacks_reservation
+    expect holders(game, "Midnight") == []
+    _ = game.start(cy, "Midnight")
+    expect game.change_order(ann, hers, "Rose pink") fails e and e.message.contains("too dark")
+    game.change_order(ann, hers, "Bishop's purple")
+    expect holders(game, "Bishop's purple") == ["Ann"] and not game.cloth(hers).lacks_reservation
+
+    game.fay.send(Server.orders.withdraw(game.id, game.order("Bishop's purple").id))
+    expect holders(game, "Bishop's purple") == [] and game.cloth(hers).lacks_reservation
+    game.change_order(ann, hers, "Russet")
+    expect holders(game, "Russet") == ["Ann"]
+  })
+}
+
+test "a removal ends a reservation, and its cloth needs another before it's dipped" {
+  is_taken_meanwhile = each(false, true)
+  play(() => {
+    class = new_class()
+    Class { game, ann, bo, cy, .. } = copy class
+    cloth = game.start(ann, "Midnight")
+    for person in [copy ann, bo] { game.queue(person, "Woad") }
+    ledger = game.fay.send(Server.standings.ledger(game.id))
+    class.wait_until(10)
+    game.remove("Ann")
+    expect game.queues() == ["Woad 30: Bo"] and holders(game, "Midnight") == []
+    expect game.fay.send(Server.standings.ledger(game.id)) == ledger
+
+    game.let_back("Ann")
+    game.queue(ann, "Weld")
+    expect game.queues() == ["Weld 30: Ann", "Woad 30: Bo"]
+    expect game.dip(ann, cloth, "Weld", 1) fails e and e.message.contains("has no reservation")
+    if is_taken_meanwhile {
+      _ = game.start(cy, "Midnight")
+      expect game.change_order(ann, cloth, "Midnight") fails e and e.message == no_room
+    } else {
+      game.change_order(ann, cloth, "Midnight")
+      game.dip(ann, cloth, "Weld", 1)
+    }
+  })
+}
+
+test "a cloth that matches is only handed in with a reservation, and then counts as accepted" {
+  play(() => {
+    Class { game, ann, bo, .. } = new_class()
+    game.post("Blush", Dye { red: 20 }, wanted: 1)
+    cloth = game.start(ann, "Blush")
+    dip_in_turn(game, ann, cloth, "Madder", 3)
+    game.remove("Ann")
+    game.let_back("Ann")
+    expect game.hand_in(ann, cloth) fails e and e.message.contains("has no reservation")
+
+    // The second move finds the order's only room already hers.
+    for _ in 0..2 { game.change_order(ann, cloth, "Blush") }
+    game.hand_in(ann, cloth)
+    expect holders(game, "Blush") == [] and game.order("Blush").accepted == 1
+    expect game.start(bo, "Blush") fails e and e.message.contains("has been filled")
+    _ = game.start(ann, "Russet")
+  })
+}
+
+test "scrapping or moving a cloth frees its room" {
+  is_scrapped = each(true, false)
+  play(() => {
+    Class { game, ann, bo, .. } = new_class()
+    cloth = game.start(ann, "Midnight")
+    if is_scrapped { game.scrap(ann, cloth) } else { game.change_order(ann, cloth, "Russet") }
+    _ = game.start(bo, "Midnight")
+    expect holders(game, "Midnight") == ["Bo"]
+  })
+}
+
+test "of 60 who take a cloth at once, just 4 get one, and a closed workshop shows no reservation" {
+  set_time_limit(2m)
+  play(() => {
+    game = game_of_turns()
+    (people, taking) = (game.crowd(), Server.cloths.start(game.id, game.order("Rose pink").id))
+    replies = tasks.map_index(60, i => people[i].post_call(taking))
+    expect replies.count(it => it.status() == 200) == 4 and holders(game, "Rose pink").size == 4
+    expect replies.count(it => it.contains("accepted or reserved")) == 56
+
+    game.fay.send(Server.workshops.close(game.id))
+    expect holders(game, "Rose pink") == []
+    expect game.fay.send(Server.cloths.all(game.id)).map(it => it.lacks_reservation) == [false; 4]
+  })
+}
