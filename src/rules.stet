@@ -3,9 +3,10 @@
 import server/saved_state { Tx }
 import ../share/dye { Color, Dye, Minutes, drawn_from }
 import ../share/limits { max_apprentices, max_orders, max_vats }
+import ../share/queue { Queue }
 import ./names { key_of }
 import ./roles { Role }
-import ./rows { Apprentice, Cloth, Event, Order, Vat, VatAfter }
+import ./rows { Apprentice, Cloth, Event, Order, Reservation, Vat, VatAfter }
 import ./state { State }
 
 fn is_foreman(tx: Tx) -> Bool { tx.role >= Role.foreman.rank() }
@@ -58,6 +59,7 @@ pub fn workshops_keep_their_past(before: State, after: State) -> Bool {
     earlier = was else return true
     later = now else return false
     later.foreman_id == earlier.foreman_id
+      and later.turn_seconds == earlier.turn_seconds
       and earlier.stocked.fits_in(later.stocked)
       and earlier.drained.fits_in(later.drained)
   })
@@ -196,6 +198,8 @@ pub fn closed_workshops_are_fixed(before: State, after: State) -> Bool {
     and after.apprentices.all_changes(before.apprentices, (key, _, _) => is_open(before, key.0))
     and after.cloths.all_changes(before.cloths, (key, _, _) => is_open(before, key.0))
     and after.logbook.all_changes(before.logbook, (key, _, _) => is_open(before, key.0))
+    and after.queues.all_changes(before.queues, (key, _, _) => is_open(before, key.0))
+    and after.reservations.all_changes(before.reservations, (key, _, _) => is_open(before, key.0))
 }
 
 // ## Removing a player
@@ -217,6 +221,8 @@ fn changes_only_where(before: State, after: State, test: fn(Str) -> Bool) -> Boo
     and after.apprentices.all_changes(before.apprentices, (key, _, _) => test(key.0))
     and after.cloths.all_changes(before.cloths, (key, _, _) => test(key.0))
     and after.logbook.all_changes(before.logbook, (key, _, _) => test(key.0))
+    and after.queues.all_changes(before.queues, (key, _, _) => test(key.0))
+    and after.reservations.all_changes(before.reservations, (key, _, _) => test(key.0))
 }
 
 // The workshop's own row has the allowance, and what was stocked and drained.
@@ -236,6 +242,79 @@ pub fn removals_move_nothing(before: State, after: State) -> Bool {
 pub fn foreman_removes_players(before: State, after: State, tx: Tx) -> Bool {
   after.apprentices.all_changes(before.apprentices, (key, was, now) => {
     is_removed(was) == is_removed(now) or runs(before, tx, key.0)
+  })
+}
+
+// ## Turns
+
+pub fn vats_change_in_turn(before: State, after: State, tx: Tx) -> Bool {
+  after.vats.all_changes(before.vats, (key, _, _) => {
+    not before.takes_turns(key.0)
+      or runs(after, tx, key.0)
+      or before.queue_at(key, tx.now).people.first() == tx.user_id
+  })
+}
+
+// Both queues are read at the time of the change, so a turn that has run out is in neither.
+pub fn queues_keep_their_order(before: State, after: State, tx: Tx) -> Bool {
+  after.queues.all_changes(before.queues, (key, _, _) => {
+    if not before.takes_turns(key.0) { return false }
+    (earlier, later) = (before.queue_at(key, tx.now), after.queue_at(key, tx.now))
+    if runs(before, tx, key.0) {
+      return later == earlier or earlier.people.any(id => {
+        is_removed(after.apprentices.get((key.0, id))) and has_left(id, earlier, later, tx.now)
+      })
+    }
+
+    before.apprentices.has((key.0, tx.user_id))
+      and (has_joined(tx.user_id, earlier, later, tx.now) or has_left(tx.user_id, earlier, later, tx.now))
+  })
+}
+
+fn has_joined(person_id: Str, earlier: Queue, later: Queue, now: Moment) -> Bool {
+  not earlier.people.has(person_id)
+    and later.people == earlier.people + [Text(person_id)]
+    and later.began_at == if earlier.people.is_empty() { now } else { earlier.began_at }
+}
+
+fn has_left(person_id: Str, earlier: Queue, later: Queue, now: Moment) -> Bool {
+  began_at = if earlier.people.first() == person_id { now } else { earlier.began_at }
+  later.people == earlier.people.filter(id => id != person_id)
+    and (later.people.is_empty() or later.began_at == began_at)
+}
+
+// ## Reservations
+
+pub fn reservations_are_own(before: State, after: State, tx: Tx) -> Bool {
+  after.reservations.all_changes(before.reservations, (key, _, now) => {
+    key.1 == tx.user_id
+      or (now is none and runs(before, tx, key.0) and is_removed(after.apprentices.get(key)))
+  })
+}
+
+pub fn reservations_have_room(before: State, after: State) -> Bool {
+  after.reservations.all_changes(before.reservations, (key, was, now) => {
+    order_id = now?.order_id else return true
+    if was?.order_id == order_id { return true }
+    order = after.orders.get((key.0, order_id)) else return false
+    after.takes_turns(key.0)
+      and after.cloths_accepted(key.0, order_id) + after.cloths_reserved(key.0, order_id) <= order.wanted
+  })
+}
+
+pub fn cloths_need_reservations(before: State, after: State) -> Bool {
+  after.cloths.all_changes(before.cloths, (key, was, now) => {
+    cloth = now else return true
+    is_used = cloth.stage == :accepted or cloth.dye != dye_in(was)
+    not (is_used and before.takes_turns(key.0))
+      or before.reservations.get((key.0, cloth.owner_id)) == Reservation { cloth_id: key.1, order_id: cloth.order_id }
+  })
+}
+
+pub fn one_cloth_is_in_hand(before: State, after: State) -> Bool {
+  after.cloths.all_changes(before.cloths, (key, was, now) => {
+    cloth = now else return true
+    was is not none or not after.takes_turns(key.0) or after.cloths_in_hand(key.0, cloth.owner_id) <= 1
   })
 }
 

@@ -7,7 +7,10 @@ import ../share/queue { Queue, TurnSeconds }
 import ./balance
 import ./names { key_of }
 import ./roles { Role }
-import ./rows { Apprentice, ApprenticeIndexes, Cloth, ClothIndexes, Entry, Order, Reservation, ReservationIndexes, Vat, Workshop }
+import ./rows {
+  Apprentice, ApprenticeIndexes, Cloth, ClothIndexes, Entry, Order, Reservation, ReservationIndexes,
+  Vat, Workshop,
+}
 import ./rules
 
 // A form shows the message that follows each `where`.
@@ -39,7 +42,8 @@ pub type State {
   pub queues: store.Table<(Text, Text), Queue> = store.Table(),
 
   // By workshop and apprentice. A row counts for nothing once its order is withdrawn.
-  pub reservations: store.Table<(Text, Text), Reservation, store.InMemory, ReservationIndexes> = store.Table(),
+  pub reservations: store.Table<(Text, Text), Reservation, store.InMemory, ReservationIndexes> =
+    store.Table(),
 }
 
 pub State is store.Tables
@@ -171,7 +175,7 @@ pub State is saved_state.Stored {
     proved require kept_running
 
     kept_workshops = tx.keeps_rule(
-      "a workshop keeps its foreman, and what was stocked or drained stays counted",
+      "a workshop keeps its foreman and its turns, and what was stocked or drained stays counted",
       rules.workshops_keep_their_past(before, after),
     )
     proved require kept_workshops
@@ -298,6 +302,42 @@ pub State is saved_state.Stored {
     kept_signed =
       tx.keeps_rule("a vat names whoever changed it last", rules.vats_are_signed(before, after, tx))
     proved require kept_signed
+
+    kept_turns = tx.keeps_rule(
+      "no apprentice changes a vat out of turn",
+      rules.vats_change_in_turn(before, after, tx),
+    )
+    proved require kept_turns
+
+    kept_queues = tx.keeps_rule(
+      "a queue only changes by my joining its back, my leaving, or a removal",
+      rules.queues_keep_their_order(before, after, tx),
+    )
+    proved require kept_queues
+
+    kept_reservations = tx.keeps_rule(
+      "only I change my reservation, unless I'm removed",
+      rules.reservations_are_own(before, after, tx),
+    )
+    proved require kept_reservations
+
+    kept_wanted = tx.keeps_rule(
+      "a reservation is only made where an order has room",
+      rules.reservations_have_room(before, after),
+    )
+    proved require kept_wanted
+
+    kept_reserved = tx.keeps_rule(
+      "where turns are taken, only a reserved cloth is dipped or handed in",
+      rules.cloths_need_reservations(before, after),
+    )
+    proved require kept_reserved
+
+    kept_one_cloth = tx.keeps_rule(
+      "where turns are taken, I have one cloth in hand at most",
+      rules.one_cloth_is_in_hand(before, after),
+    )
+    proved require kept_one_cloth
 
     // This is only proved, since testing it would add up a whole workshop at each change.
     if not tx.skips_proof {

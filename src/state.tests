@@ -452,6 +452,143 @@ test "someone who has been removed has no place, and needs one to come back" {
   expect broken_by("fay", crowded, db => set_removed(edit db, "ann", false)).contains("so many")
 }
 
+// ## Turns
+
+// The rules run at the epoch, and this is so many seconds before that.
+fn ago(seconds: Int) -> Moment { Moment.from_seconds(-seconds) }
+
+fn set_queue(edit db: State, people: List<Text>, age: Int) {
+  db.queues.put(madder_key, Queue { people, began_at: ago(age) })
+}
+
+// The sample with turns of 30 seconds, and Cy and Di too. Ann, Bo and Cy began to queue `age`
+// seconds ago.
+fn with_turns(age: Int = 10) -> State {
+  var db = sample_state()
+  db.workshops.put("w", Workshop { ..workshop_of("fay"), turn_seconds: 30 })
+  for id in ["cy", "di"] { db.apprentices.put(("w", id), Apprentice {}) }
+  set_queue(edit db, ["ann", "bo", "cy"], age)
+  db
+}
+
+test "nobody changes whether turns are taken, or their length" {
+  changed = Workshop { ..workshop_of("fay"), turn_seconds: each(none, some(31)) }
+  expect broken_by("fay", with_turns(), db => db.workshops.put("w", changed)).contains("its turns")
+}
+
+test "no apprentice changes a vat out of turn" {
+  expect broken_by("bo", with_turns(each(30, 59)), db => set_poured(edit db, "bo", 10)) == ""
+  expect broken_by("bo", with_turns(each(29, 60, 90)), db => set_poured(edit db, "bo", 10))
+    .contains("out of turn")
+}
+
+test "I join a queue at the back, or leave it" {
+  expect broken_by("di", with_turns(), db => set_queue(edit db, ["ann", "bo", "cy", "di"], 10))
+    == ""
+  expect broken_by("bo", with_turns(), db => set_queue(edit db, ["ann", "cy"], 10)) == ""
+  expect broken_by("ann", with_turns(), db => set_queue(edit db, ["bo", "cy"], 0)) == ""
+  expect broken_by("ann", with_turns(35), db => set_queue(edit db, ["bo", "cy", "ann"], 5)) == ""
+}
+
+test "nobody jumps a queue, pushes another out, or shortens or lengthens a turn" {
+  edits: List<(Text, List<Text>, Int)> = [
+    ("di", ["ann", "di", "bo", "cy"], 10),
+    ("di", ["ann", "bo", "cy", "di"], 11),
+    ("cy", ["ann", "cy", "bo"], 10),
+    ("cy", ["ann", "cy"], 10),
+    ("cy", ["ann", "bo", "cy", "di"], 10),
+    ("bo", ["ann", "bo", "cy"], 30),
+    ("bo", ["ann", "cy"], 0),
+    ("ann", ["ann", "bo", "cy", "ann"], 10),
+    ("ann", ["ann", "bo", "cy"], 0),
+    ("ann", ["bo", "cy"], 10),
+    ("gus", ["ann", "bo", "cy", "gus"], 10),
+    ("fay", ["ann", "cy"], 10),
+  ]
+
+  (user, people, age) = edits[each(0..12)]
+  expect broken_by(user, with_turns(), db => set_queue(edit db, people, age))
+    .contains("a queue only changes")
+}
+
+test "a removal takes just that person out of the queue" {
+  is_fair = each(true, false)
+  broken = broken_by("fay", with_turns(), db => {
+    set_removed(edit db, "bo", true)
+    set_queue(edit db, if is_fair { ["ann", "cy"] } else { ["ann"] }, 10)
+  })
+
+  expect if is_fair { broken == "" } else { broken.contains("a queue only changes") }
+}
+
+// ## Reservations
+
+fn reserve_rose(edit db: State, user_id: Str) {
+  db.reservations.put(("w", user_id), Reservation { cloth_id: "cloth", order_id: "rose" })
+}
+
+// It's Ann's turn, and she has a cloth that matches Rose, which wants just one.
+fn with_cloth(is_reserved: Bool) -> State {
+  var db = with_turns()
+  dip(edit db, 20)
+  if is_reserved { reserve_rose(edit db, "ann") }
+  db
+}
+
+test "only I change my reservation, unless I'm removed" {
+  expect broken_by("ann", with_cloth(true), db => db.reservations.remove(("w", "ann"))) == ""
+  expect broken_by(each("bo", "fay"), with_cloth(true), db => db.reservations.remove(("w", "ann")))
+    .contains("only I change my reservation")
+  expect broken_by("fay", with_cloth(true), db => {
+    set_removed(edit db, "ann", true)
+    db.reservations.remove(("w", "ann"))
+  }) == ""
+}
+
+test "a reservation is only made where an order has room" {
+  expect broken_by("ann", with_cloth(false), db => reserve_rose(edit db, "ann")) == ""
+  var filled = with_cloth(false)
+  set_stage(edit filled, :accepted)
+  expect broken_by("bo", each(with_cloth(true), copy filled), db => reserve_rose(edit db, "bo"))
+    .contains("an order has room")
+}
+
+test "where turns are taken, only a reserved cloth is dipped or handed in" {
+  (is_reserved, is_dip) = (each(true, false), each(true, false))
+  broken = broken_by("ann", with_cloth(is_reserved), db => {
+    if is_dip {
+      dip(edit db, 22)
+      log_change(edit db, :dipped(1, Dye { red: 2 }))
+    } else {
+      hand_in(edit db, :handed_in("Rose", Dye { red: 20 }, 5))
+    }
+  })
+
+  expect if is_reserved { broken == "" } else { broken.contains("only a reserved cloth") }
+}
+
+test "where turns are taken, I have one cloth in hand at most" {
+  expect broken_by("bo", with_turns(), db => take_cloths(edit db, 1)) == ""
+  expect broken_by("bo", with_turns(), db => take_cloths(edit db, 2)).contains("one cloth in hand")
+}
+
+test "nobody queues or reserves without turns, once removed, or in a closed workshop" {
+  (is_queuing, obstacle) = (each(true, false), each("no turns", "been removed", "closed workshop"))
+  var before = with_turns(90)
+  _ = before.workshops.update("w", workshop => {
+    workshop.is_closed = obstacle == "closed workshop"
+    if obstacle == "no turns" { workshop.turn_seconds = none }
+  })
+
+  set_removed(edit before, "ann", obstacle == "been removed")
+  broken = broken_by("ann", before, db => {
+    if is_queuing { set_queue(edit db, ["ann"], 0) } else { reserve_rose(edit db, "ann") }
+  })
+
+  own_rule = if is_queuing { "a queue only changes" } else { "an order has room" }
+  expect broken.contains(if obstacle == "no turns" { own_rule } else { obstacle })
+}
+
 // ## Where dye goes
 // Each of these edits keeps the total over the whole server.
 
