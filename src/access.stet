@@ -158,7 +158,8 @@ pub fn apprentice(db: State, tx: Tx, workshop_id: Str) -> (Workshop, Apprentice)
 }
 
 pub fn check_has_turn(db: State, tx: Tx, workshop_id: Str, vat_id: Str) {
-  if db.takes_turns(workshop_id) and db.queue_at((workshop_id, vat_id), tx.now).holder() != tx.user_id {
+  if db.takes_turns(workshop_id)
+      and db.queue_at((workshop_id, vat_id), tx.now).holder() != tx.user_id {
     fail calls.invalid("It isn't your turn at that vat.")
   }
 }

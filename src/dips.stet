@@ -82,7 +82,16 @@ export mutation make(
   claim if succeeds and result is :dipped(_, _) {
     db.cloths.row(cloth_key) is some(cloth)
       and db.orders.row((workshop_id, cloth.order_id)) is some(order)
-      and reservations.only_sets(old db, db, own_key, if order.shade.judge(cloth.dye) == :too_dark { none } else { (old db).reservations.row(own_key) })
+      and reservations.only_sets(
+        old db,
+        db,
+        own_key,
+        if order.shade.judge(cloth.dye) == :too_dark {
+          none
+        } else {
+          (old db).reservations.row(own_key)
+        },
+      )
   }
 
   cloth_id = seen.value.id
@@ -103,7 +112,10 @@ export mutation make(
   logbook.record(edit db, edit tx, workshop_id, weakened.event(:dipped(dip.minutes, share)))
   queues.take_out(edit db, (workshop_id, dip.vat_id), tx.user_id, tx.now)
   shade = orders.find(db, workshop_id, in_hand.order_id).shade
-  if shade.judge(in_hand.dye.plus(share)) == :too_dark { reservations.end(edit db, workshop_id, tx.user_id) }
+  if shade.judge(in_hand.dye.plus(share)) == :too_dark {
+    reservations.end(edit db, workshop_id, tx.user_id)
+  }
+
   :dipped(share, vats.shown(db, dip.vat_id, weakened))
 }
 

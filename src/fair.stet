@@ -69,15 +69,19 @@ pub spec fn wanted_order(db: State, workshop_id: Str, id: Str) -> Order? {
 // The cloth has its reservation, or needs none.
 spec fn is_reserved(db: State, tx: Tx, workshop_id: Str, seen: ClothAsSeen) -> Bool {
   not db.takes_turns(workshop_id)
-    or db.reservations.row((workshop_id, tx.user_id)) == Reservation { cloth_id: seen.id, order_id: seen.order_id }
+    or db.reservations.row((workshop_id, tx.user_id))
+      == Reservation { cloth_id: seen.id, order_id: seen.order_id }
 }
 
 // The order would take a cloth of the caller's that has this much dye.
 spec fn has_room(db: State, tx: Tx, workshop_id: Str, order_id: Str, dye: Dye) -> Bool {
   order = wanted_order(db, workshop_id, order_id) else return false
   is_theirs = db.reservations.row((workshop_id, tx.user_id))?.order_id == order_id
-  free = order.wanted - db.cloths_accepted(workshop_id, order_id) - db.cloths_reserved(workshop_id, order_id)
-  not db.takes_turns(workshop_id) or (order.shade.judge(dye) != :too_dark and (is_theirs or free > 0))
+  free = order.wanted
+    - db.cloths_accepted(workshop_id, order_id)
+    - db.cloths_reserved(workshop_id, order_id)
+  not db.takes_turns(workshop_id)
+    or (order.shade.judge(dye) != :too_dark and (is_theirs or free > 0))
 }
 
 // This is about the cloth. The vat has to be theirs to use and unchanged, with some dye to give.
@@ -95,7 +99,13 @@ pub spec fn may_hand_in(db: State, tx: Tx, workshop_id: Str, seen: ClothAsSeen) 
     and is_reserved(db, tx, workshop_id, seen)
 }
 
-pub spec fn may_change_order(db: State, tx: Tx, workshop_id: Str, seen: ClothAsSeen, order_id: Str) -> Bool {
+pub spec fn may_change_order(
+  db: State,
+  tx: Tx,
+  workshop_id: Str,
+  seen: ClothAsSeen,
+  order_id: Str,
+) -> Bool {
   holds(db, tx, workshop_id, seen) and has_room(db, tx, workshop_id, order_id, seen.dye)
 }
 
@@ -141,5 +151,6 @@ pub spec fn may_queue(db: State, tx: Tx, workshop_id: Str, vat_id: Str) -> Bool 
 }
 
 pub spec fn may_use_vat(db: State, tx: Tx, workshop_id: Str, vat_id: Str) -> Bool {
-  not db.takes_turns(workshop_id) or db.queue_at((workshop_id, vat_id), tx.now).people.first() == tx.user_id
+  not db.takes_turns(workshop_id)
+    or db.queue_at((workshop_id, vat_id), tx.now).people.first() == tx.user_id
 }

@@ -21,7 +21,8 @@ pub data ShownOrder {
   accepted: Int,
   pay: Int,
   status: OrderStatus,
-  reserved_by: List<Text> = [],  // Only `list` gives these names. A cloth's order doesn't need them.
+  // Only `list` gives these names. A cloth's order doesn't need them.
+  reserved_by: List<Text> = [],
 }
 
 pub fn find(db: State, workshop_id: Str, id: Str) -> Order {
@@ -59,7 +60,9 @@ pub fn shown(db: State, workshop_id: Str, id: Str, order: Order) -> ShownOrder {
 export query list(user: User, db: State, workshop_id: Text) -> List<ShownOrder> {
   access.orders(db, user, workshop_id).map(((id, order)) => ShownOrder {
     ..shown(db, workshop_id, id, order),
-    reserved_by: access.reserver_ids(db, user, workshop_id, id).map(it => account.name_of(db, it)).sorted(),
+    reserved_by: access.reserver_ids(db, user, workshop_id, id)
+      .map(it => account.name_of(db, it))
+      .sorted(),
   })
 }
 

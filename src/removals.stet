@@ -25,7 +25,12 @@ export mutation remove(edit db: State, edit tx: Tx, workshop_id: Text, person_id
     only_marks(old db, db, (workshop_id, person_id), true)
       and reservations.only_sets(old db, db, (workshop_id, person_id), none)
       and queues.has_left_all(old db, db, workshop_id, person_id, tx.now)
-      and identical(db, State { ..old db, apprentices: db.apprentices, queues: db.queues, reservations: db.reservations })
+      and identical(db, State {
+        ..old db,
+        apprentices: db.apprentices,
+        queues: db.queues,
+        reservations: db.reservations,
+      })
   }
 
   _ = access.workshop_to_run(db, tx, workshop_id)

@@ -72,7 +72,7 @@ pub data Cloth {
 
 pub data ClothIndexes {
   owner: store.Index<(Text, Text)>,     // by workshop and apprentice
-  in_hand: store.Index<(Text, Text)>,  // likewise
+  in_hand: store.Index<(Text, Text)>,   // likewise
   accepted: store.Index<(Text, Text)>,  // by workshop and order
 }
 

@@ -267,7 +267,8 @@ pub fn queues_keep_their_order(before: State, after: State, tx: Tx) -> Bool {
     }
 
     before.apprentices.has((key.0, tx.user_id))
-      and (has_joined(tx.user_id, earlier, later, tx.now) or has_left(tx.user_id, earlier, later, tx.now))
+      and (has_joined(tx.user_id, earlier, later, tx.now)
+        or has_left(tx.user_id, earlier, later, tx.now))
   })
 }
 
@@ -298,7 +299,8 @@ pub fn reservations_have_room(before: State, after: State) -> Bool {
     if was?.order_id == order_id { return true }
     order = after.orders.get((key.0, order_id)) else return false
     after.takes_turns(key.0)
-      and after.cloths_accepted(key.0, order_id) + after.cloths_reserved(key.0, order_id) <= order.wanted
+      and after.cloths_accepted(key.0, order_id) + after.cloths_reserved(key.0, order_id)
+        <= order.wanted
   })
 }
 
@@ -307,14 +309,17 @@ pub fn cloths_need_reservations(before: State, after: State) -> Bool {
     cloth = now else return true
     is_used = cloth.stage == :accepted or cloth.dye != dye_in(was)
     not (is_used and before.takes_turns(key.0))
-      or before.reservations.get((key.0, cloth.owner_id)) == Reservation { cloth_id: key.1, order_id: cloth.order_id }
+      or before.reservations.get((key.0, cloth.owner_id))
+        == Reservation { cloth_id: key.1, order_id: cloth.order_id }
   })
 }
 
 pub fn one_cloth_is_in_hand(before: State, after: State) -> Bool {
   after.cloths.all_changes(before.cloths, (key, was, now) => {
     cloth = now else return true
-    was is not none or not after.takes_turns(key.0) or after.cloths_in_hand(key.0, cloth.owner_id) <= 1
+    was is not none
+      or not after.takes_turns(key.0)
+      or after.cloths_in_hand(key.0, cloth.owner_id) <= 1
   })
 }
 

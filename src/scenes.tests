@@ -95,7 +95,8 @@ pub fn Game.leave(self, person: TestClient, vat: Str) {
   person.send(Server.queues.leave(@id, @vat(vat).id))
 }
 
-// Each queue that has anyone in it, with the time left to the nearest second, as in "Madder 25: Ann, Bo".
+// Each queue that has anyone in it, with the time left to the nearest second, as in "Madder 25:
+// Ann, Bo".
 pub fn Game.queues(self) -> List<Text> {
   @fay.send(Server.queues.list(@id)).map(it => {
     "{it.vat.name} {30 - (it.now - it.began_at + 500ms).ms().floor_div(1_000)}: {it.names.join(", ")}"
