@@ -208,6 +208,7 @@ test "a workshop without forecasts gives only the share" with test_tabs {
     office.click("Open a workshop")
     office.type("Name", "By eye")
     office.click(css("[name=shows_forecast]"))
+    office.click(css("[name=takes_turns]"))
     office.click("Open the doors")
     game = Game { id: fay.send(Server.workshops.list())[0].id, fay }
     game.set_up("Madder", :hot, Dye { red: 100 })

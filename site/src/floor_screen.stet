@@ -1,6 +1,7 @@
 // A workshop's floor, where everyone sees the vats and the orders.
 import ../../src/cloths
 import ../../src/orders
+import ../../src/queues
 import ../../src/starter_set
 import ../../src/vats
 import ../../src/workshops
@@ -13,6 +14,7 @@ import ./workshop_header { WorkshopHeader }
 view FloorScreen(id: Text) at "/workshops/{id}" in Shell {
   live workshop = await Server.workshops.summary(id)
   live all_vats = await Server.vats.list(id)
+  live all_queues = await Server.queues.list(id)
   live all_orders = await Server.orders.list(id)
   live my_cloths = await Server.cloths.mine(id)
 
@@ -21,7 +23,7 @@ view FloorScreen(id: Text) at "/workshops/{id}" in Shell {
   if @workshop.rights.may_run and @all_vats.is_empty() and @all_orders.is_empty() {
     <StarterSetOffer workshop_id={id}/>
   }
-  <VatRow workshop={@workshop} vats={@all_vats}/>
+  <VatRow workshop={@workshop} vats={@all_vats} queues={@all_queues}/>
   if @workshop.rights.may_play { <Rail workshop={@workshop} cloths={@my_cloths}/> }
   <OrderBoard workshop={@workshop} orders={@all_orders}/>
 }

@@ -58,6 +58,8 @@ view WorkshopCard(listing: Listing) {
 }
 
 view OpenWorkshop(on.close) {
+  var takes_turns = true
+
   <FormDialog title="Open a workshop" on.close={on.close()}>
     <form
       on.submit={
@@ -72,6 +74,16 @@ view OpenWorkshop(on.close) {
         "Forecast each dip"
         <small>"Without this, apprentices work out for themselves what a dip will do."</small>
       </label>
+      <label>
+        <input type="checkbox" name="takes_turns" checked={edit @takes_turns}/>
+        "Take turns"
+        <small>
+          "Apprentices queue for each vat, and reserve the cloths that orders want. This can't be changed later."
+        </small>
+      </label>
+      if @takes_turns {
+        <Field label="Seconds in a turn" name="turn_seconds" type="number" value={30} required/>
+      }
       <FormButtons submit="Open the doors" on.cancel={on.close()}/>
     </form>
   </FormDialog>

@@ -64,14 +64,19 @@ pub view ReplaceBath(workshop_id: Text, vat: ShownVat, on.close) {
 }
 
 // Draws nothing for someone who can't pour. `on.pour` gets the vat as the top-up left it.
-pub view TopUpButton(workshop: Summary, vat: ShownVat, on.pour: ShownVat) {
+pub view TopUpButton(workshop: Summary, vat: ShownVat, disabled: Bool = false, on.pour: ShownVat) {
   var is_pouring = false
 
   if not workshop.rights.may_play { return }
 
   supplies = workshop.supplies else return
 
-  <button class="small" aria-label="Top up {vat.name}" on.click={@is_pouring = true}>
+  <button
+    class="small"
+    aria-label="Top up {vat.name}"
+    disabled={disabled}
+    on.click={@is_pouring = true}
+  >
     <Icon name={icons.droplet}/>
     "Top up"
   </button>

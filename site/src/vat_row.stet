@@ -1,12 +1,16 @@
 // The row of vats on the workshop's floor.
 import icons { Icon }
 import ../../share/limits { max_vats }
+import ../../src/queues { ShownQueue }
 import ../../src/vats { ShownVat }
 import ../../src/workshops { Summary }
+import ./queue_views { VatQueue }
+import ./turns { Turn, countdown, is_out_of_turn, turn_at }
 import ./vat_forms { ReplaceBath, SetUpVat, TopUpButton }
 import ./vat_views { DyeBars, HeatBadge, Tub, describe_heat }
 
-pub view VatRow(workshop: Summary, vats: List<ShownVat>) {
+pub view VatRow(workshop: Summary, vats: List<ShownVat>, queues: List<ShownQueue>) {
+  live clock = countdown(workshop, queues)
   var is_setting_up = false
 
   <section aria-label="Vats">
@@ -18,7 +22,9 @@ pub view VatRow(workshop: Summary, vats: List<ShownVat>) {
     </header>
     if vats.is_empty() { <p class="empty">"No vat has been set up yet."</p> }
     <ul class="cards vats">
-      for vat in vats { <VatCard workshop={workshop} vat={vat}/> }
+      for vat in vats {
+        <VatCard workshop={workshop} vat={vat} turn={turn_at(@clock.turns, vat.id)}/>
+      }
     </ul>
     if @is_setting_up {
       <SetUpVat workshop_id={workshop.id} on.close={@is_setting_up = false}/>
@@ -26,7 +32,7 @@ pub view VatRow(workshop: Summary, vats: List<ShownVat>) {
   </section>
 }
 
-view VatCard(workshop: Summary, vat: ShownVat) {
+view VatCard(workshop: Summary, vat: ShownVat, turn: Turn?) {
   var is_replacing = false
 
   <li class="card stack vat" aria-label={vat.name}>
@@ -36,7 +42,8 @@ view VatCard(workshop: Summary, vat: ShownVat) {
       <small class="muted">{describe_heat(vat.heat)}</small>
     </div>
     <DyeBars dye={vat.bath}/>
-    <TopUpButton workshop={workshop} vat={vat}/>
+    <VatQueue workshop={workshop} vat={vat} turn={turn}/>
+    <TopUpButton workshop={workshop} vat={vat} disabled={is_out_of_turn(workshop, turn)}/>
     if workshop.rights.may_run {
       <button
         class="small"
