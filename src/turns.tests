@@ -1,9 +1,10 @@
 // Taking turns, through the page.
-import test_tabs { BrowserTab, css }
-import server/scenarios { kill, move_clock, start, wait }
+import test_tabs { BrowserTab, becomes_true, css }
+import server/scenarios { TestClient, kill, move_clock, start, wait }
+import ../share/dye { Dye }
 import ./main { play }
 import ./people { invited }
-import ./scenes { new_class }
+import ./scenes { Class, bath_on, new_class }
 import ./workshops
 
 with scenarios, test_tabs
@@ -86,5 +87,111 @@ test "the floor counts down and moves on by the server's clock, even with no wor
       wait(400ms)
       expect queue_on(tab, "Madder") == shown
     }
+  })
+}
+
+// ## The bench
+
+const dip = "Dip for 3 minutes"
+
+// Takes a cloth for Rose pink, and opens its bench with the minutes at 3.
+fn bench_of(class: Class, person: TestClient) -> BrowserTab {
+  tab = class.game.bench(person, class.game.start(person, "Rose pink"))
+  tab.type("Minutes in the vat", "3")
+  tab
+}
+
+fn red_on(tab: BrowserTab) -> Text { copy tab.texts(css(".cloth .reading b"))[0] }
+
+test "my bench shows the bath that the last turn left, and after 0.7 seconds I can dip in it" {
+  play(() => {
+    var class = new_class()
+    (anns, bos) = (bench_of(class, class.ann), bench_of(class, class.bo))
+    class.queue_at_madder()
+    class.wait_until(5)
+    expect bos.is_disabled(dip) and bos.is_disabled("Top up Madder")
+    anns.click("Top up Madder")
+    anns.type("Red", "20")
+    anns.click("Pour it in")
+    wait(400ms)
+    expect queue_on(anns, "Madder") == "Your turn. 25 s left, 2 waiting"
+
+    class.wait_until(10)
+    anns.click(dip)
+    expect red_on(anns) == "23" and anns.is_disabled(dip)
+    expect becomes_true(500ms, () => queue_on(bos, "Madder") == "Your turn. 30 s left, 1 waiting")
+    expect bath_on(bos, "Madder") == ["157", "0", "0"] and not bos.is_visible("Use the new bath")
+    wait(600ms)
+    expect bos.is_disabled(dip)
+    wait(150ms)
+    expect bos.is_enabled(dip)
+
+    class.wait_until(15)
+    bos.click(dip)
+    expect red_on(bos) == "20" and bath_on(bos, "Madder") == ["137", "0", "0"]
+    expect queue_on(bos, "Madder") == "Cy's turn. 30 s left, 0 waiting"
+  })
+}
+
+test "a turn that begins as the last runs out is a look too, but doesn't cover a later change" {
+  is_replaced = each(false, true)
+  play(() => {
+    var class = new_class()
+    tab = bench_of(class, class.bo)
+    class.queue_at_madder()
+    class.game.top_up(class.ann, "Madder", Dye { red: 70 })
+    class.wait_until(30)
+    wait(600ms)
+    expect tab.is_disabled(dip) and not tab.is_visible("Use the new bath")
+    tab.press_in("Minutes in the vat", "enter")
+    if is_replaced { class.game.replace_bath("Madder", Dye { red: 100 }) }
+
+    class.wait_until(33)
+    expect red_on(tab) == "0"
+    tab.click(dip)
+    expect red_on(tab) == if is_replaced { "0" } else { "30" }
+    if is_replaced {
+      expect tab.has_text(css(".report"), "It had 230 red, and Fay has left it with 100 red.")
+      expect queue_on(tab, "Madder").starts_with("Your turn")
+    }
+  })
+}
+
+test "a turn that began while I was away from the bench isn't a look when I come Back" {
+  play(() => {
+    var class = new_class()
+    tab = bench_of(class, class.bo)
+    class.queue_at_madder()
+    class.wait_until(4)
+    tab.click("Account")
+    class.game.top_up(class.ann, "Madder", Dye { red: 70 })
+    class.game.leave(class.ann, "Madder")
+    wait(1s)
+    tab.set_network(each(:late_request(1s), :late_reply(500ms)), only: "/_calls/queues/list")
+    tab.back()
+    wait(3s)
+    tab.click(dip)
+    expect red_on(tab) == "0" and tab.has_text(css(".report"), "Your dip was refused")
+  })
+}
+
+test "the bench shows every vat's queue, and I join and leave there" {
+  play(() => {
+    var class = new_class()
+    tab = bench_of(class, class.cy)
+    class.queue_at_madder()
+    class.wait_until(5)
+    wait(400ms)
+    expect tab.texts(css(".glance > *"))
+      == ["Ann", "25 s left", "2 waiting", "You're no. 2", "No queue", "No queue", "No queue"]
+
+    tab.click("Weld")
+    expect tab.is_disabled(dip)
+    tab.click("Join the queue for Weld")
+    expect tab.is_disabled(dip) and class.game.queues() == ["Madder 25: Ann, Bo", "Weld 30: Cy"]
+    wait(1s)
+    expect tab.is_enabled(dip)
+    tab.click("Leave the queue for Weld")
+    expect tab.is_disabled(dip) and queue_on(tab, "Weld") == "Nobody is queuing"
   })
 }

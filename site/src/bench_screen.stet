@@ -3,6 +3,7 @@ import icons { Icon }
 import router
 import ../../share/dye { Dye, Minutes, drawn_from }
 import ../../src/cloths { ShownCloth }
+import ../../src/queues { ShownQueue }
 import ../../src/vats { ShownVat }
 import ../../src/workshops { Summary }
 import ./cloth_buttons { ChangeOrderButton, HandInButton, ScrapButton }
@@ -11,12 +12,14 @@ import ./dip_panel { DipPanel }
 import ./layout { Shell }
 import ./removal_views { RemovedNotice }
 import ./swatches { Recipe }
+import ./turns { countdown }
 import ./workshop_header { SuppliesLeft }
 
 view BenchScreen(id: Text, cloth_id: Text) at "/workshops/{id}/cloths/{cloth_id}" in Shell {
   live workshop = await Server.workshops.summary(id)
   live cloth = await Server.cloths.one(id, cloth_id)
   live all_vats = await Server.vats.list(id)
+  live all_queues = await Server.queues.list(id)
 
   <title>"{@cloth.order.name}, {@workshop.name}"</title>
   <header>
@@ -36,6 +39,7 @@ view BenchScreen(id: Text, cloth_id: Text) at "/workshops/{id}/cloths/{cloth_id}
     workshop={@workshop}
     cloth={@cloth}
     vats={@all_vats}
+    queues={@all_queues}
   />
 }
 
@@ -44,9 +48,9 @@ view BenchScreen(id: Text, cloth_id: Text) at "/workshops/{id}/cloths/{cloth_id}
 var last_looks = Map<Text, ShownVat>()  // by the cloth's id
 var minutes: Minutes = 10
 
-view Bench(workshop: Summary, cloth: ShownCloth, vats: List<ShownVat>) {
+view Bench(workshop: Summary, cloth: ShownCloth, vats: List<ShownVat>, queues: List<ShownQueue>) {
   // The chosen vat, as it was when the apprentice last looked at it.
-  var looked = first_look(cloth, vats)
+  var looked = first_look(cloth, vats, queues)
 
   task remember_look {
     restart on @looked
@@ -54,8 +58,13 @@ view Bench(workshop: Summary, cloth: ShownCloth, vats: List<ShownVat>) {
     if @looked is some(seen) { @last_looks[cloth.id] = seen }
   }
 
+  live clock = countdown(workshop, queues)
   live vat = latest(vats, @looked)
   live is_dipping = workshop.rights.may_play and is_in_play(cloth)
+
+  // A cloth that can't be dipped doesn't keep its owner from the queues.
+  live shows_vats = @is_dipping
+    or (workshop.rights.may_play and cloth.stage == :in_hand and workshop.turn_seconds is not none)
   live drawn: Dye? = if @is_dipping and workshop.shows_forecast and @vat is some(vat) {
     drawn_from(vat.bath, vat.heat, @minutes)
   } else {
@@ -73,12 +82,13 @@ view Bench(workshop: Summary, cloth: ShownCloth, vats: List<ShownVat>) {
       cloth={cloth}
       forecast={@drawn.map(share => cloth.dye.plus(share))}
     />
-    if @is_dipping {
+    if @shows_vats {
       if @vat is some(vat) {
         <DipPanel
           workshop={workshop}
           cloth={cloth}
           vats={vats}
+          turns={@clock.turns}
           vat={vat}
           looked={@looked else vat}
           minutes={edit @minutes}
@@ -97,8 +107,9 @@ view Bench(workshop: Summary, cloth: ShownCloth, vats: List<ShownVat>) {
   </div>
 }
 
-fn first_look(cloth: ShownCloth, vats: [ShownVat]) -> ShownVat? {
+fn first_look(cloth: ShownCloth, vats: [ShownVat], queues: [ShownQueue]) -> ShownVat? {
   if router.arrival == :back_forward and @last_looks.get(cloth.id) is some(seen) { return seen }
+  if queues.first_where(it => it.position is not none) is some(own) { return own.vat }
   likeliest_vat(vats, cloth.order.shade.lacking(cloth.dye))
 }
 

@@ -6,8 +6,10 @@ import ../../src/cloths { ShownCloth }
 import ../../src/dips { Dip }
 import ../../src/vats { ShownVat }
 import ../../src/workshops { Summary }
-import ./cloth_views { VerdictBadge, as_seen }
+import ./cloth_views { VerdictBadge, as_seen, is_in_play }
+import ./queue_views { QueueAtAGlance, VatQueue }
 import ./swatches { Swatch }
+import ./turns { Turn, is_out_of_turn, turn_at }
 import ./vat_forms { TopUpButton }
 import ./vat_views { DyeBars, HeatBadge, Tub, describe_heat }
 
@@ -23,6 +25,7 @@ pub view DipPanel(
   workshop: Summary,
   cloth: ShownCloth,
   vats: List<ShownVat>,
+  turns: List<Turn>,
   vat: ShownVat,
   looked: ShownVat,
   edit minutes: Minutes,
@@ -31,6 +34,26 @@ pub view DipPanel(
   on.answer: ShownVat,
 ) {
   var report: Report? = none
+
+  live turn = turn_at(turns, vat.id)
+  live own_turn = turns.first_where(it => it.is_mine())
+
+  // A turn is known by when it began. Dip takes no press until it's the one that was `noticed`.
+  live own_turn_began = @own_turn?.began_at
+  var noticed: Moment? = none
+  var shown_at = Clock.monotonic()
+
+  task take_in_turn {
+    restart on @own_turn_began
+
+    own = @own_turn else return
+
+    // After Back, the bench may only now hear of a turn that began while it wasn't showing.
+    was_showing = own.vat.id == vat.id and own.lasted < Clock.monotonic() - @shown_at
+    if was_showing { look_at(own.vat) }
+    await sleep(time_to_notice)
+    @noticed = @own_turn_began
+  }
 
   fn look_at(chosen: ShownVat) {
     @report = none
@@ -58,7 +81,13 @@ pub view DipPanel(
   }
 
   <section class="card stack" aria-label="Dip">
-    <VatTabs vats={vats} selected={vat.id} on.select={look_at(value)}/>
+    <VatTabs
+      workshop={workshop}
+      vats={vats}
+      turns={turns}
+      selected={vat.id}
+      on.select={look_at(value)}
+    />
     <tabs.Panel id="vats" class="bath">
       <Tub bath={vat.bath} heat={vat.heat}/>
       <div class="stack vat" aria-label={vat.name} role="group">
@@ -67,23 +96,30 @@ pub view DipPanel(
           <small class="muted">{describe_heat(vat.heat)}</small>
         </div>
         <DyeBars dye={vat.bath}/>
+        <VatQueue workshop={workshop} vat={vat} turn={@turn}/>
         // Their own top-up is no surprise, unless someone else's change came before it.
         <TopUpButton
           workshop={workshop}
           vat={vat}
+          disabled={is_out_of_turn(workshop, @turn)}
           on.pour={
             if value.id == looked.id and value.revision == looked.revision + 1 { look_at(value) }
           }
         />
       </div>
     </tabs.Panel>
-    <form on.submit={await dip()}>
-      <MinutesSlider minutes={edit @minutes} vat={vat}/>
-      if drawn is some(share) { <Forecast cloth={cloth} drawn={share}/> }
-      <button class.primary={cloth.verdict != :matches}>
-        "Dip for {@minutes.with_noun("minute", "minutes")}"
-      </button>
-    </form>
+    if is_in_play(cloth) {
+      <form on.submit={await dip()}>
+        <MinutesSlider minutes={edit @minutes} vat={vat}/>
+        if drawn is some(share) { <Forecast cloth={cloth} drawn={share}/> }
+        <button
+          class.primary={cloth.verdict != :matches}
+          disabled={is_out_of_turn(workshop, @turn) or @noticed != @own_turn_began}
+        >
+          "Dip for {@minutes.with_noun("minute", "minutes")}"
+        </button>
+      </form>
+    }
 
     // These come last, so that one that appears doesn't move the button from under the pointer.
     if @report is some(latest) { <DipReport report={latest}/> }
@@ -96,7 +132,13 @@ pub view DipPanel(
   </section>
 }
 
-view VatTabs(vats: List<ShownVat>, selected: Text, on.select: ShownVat) {
+view VatTabs(
+  workshop: Summary,
+  vats: List<ShownVat>,
+  turns: List<Turn>,
+  selected: Text,
+  on.select: ShownVat,
+) {
   <tabs.Tabs
     id="vats"
     class="vat-tabs"
@@ -109,6 +151,7 @@ view VatTabs(vats: List<ShownVat>, selected: Text, on.select: ShownVat) {
       vat = vats.first_where(it => it.id == id) else return
       <Tub bath={vat.bath} heat={vat.heat}/>
       <span>{vat.name}</span>
+      if workshop.turn_seconds is not none { <QueueAtAGlance turn={turn_at(turns, id)}/> }
     }
   </tabs.Tabs>
 }

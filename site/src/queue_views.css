@@ -4,3 +4,5 @@
 /* This keeps its height as the queue changes, so that no button moves from under a finger. */
 .state { display: grid; align-content: start; min-height: 3lh; font-variant-numeric: tabular-nums }
 .holder { overflow: hidden; text-overflow: ellipsis; white-space: nowrap }
+
+.glance { display: grid; align-content: start; width: 4.5rem; min-height: 4lh; font-size: 0.75rem; font-weight: normal; line-height: 1.25; text-align: center }

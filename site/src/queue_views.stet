@@ -42,6 +42,26 @@ pub view VatQueue(workshop: Summary, vat: ShownVat, turn: Turn?) {
   </div>
 }
 
+// For a vat's tab. A screen reader gets the same from its panel, and isn't told of every second.
+pub view QueueAtAGlance(turn: Turn?) {
+  <small class="glance" aria-hidden="true">
+    if turn is some(current) {
+      <b class="holder">
+        {if current.is_mine() { "Your turn" } else { current.holder }}
+      </b>
+      <span>{time_left(current)}</span>
+      <span>"{current.waiting} waiting"</span>
+      if current.position is some(ahead) and ahead > 0 {
+        <b>
+          {if ahead == 1 { "You're next" } else { "You're no. {ahead}" }}
+        </b>
+      }
+    } else {
+      <span>"No queue"</span>
+    }
+  </small>
+}
+
 fn time_left(turn: Turn) -> Text { "{turn.seconds_left} s left" }
 
 fn in_line(ahead: Int) -> Text {

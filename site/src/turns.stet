@@ -9,6 +9,7 @@ pub data Turn {
   vat: ShownVat,
   holder: Text,
   began_at: Moment,
+  lasted: Duration,
   seconds_left: Int,
   waiting: Int,
   position: Int?,
@@ -50,6 +51,7 @@ fn turn_in(shown: ShownQueue, now: Moment, seconds: TurnSeconds) -> Turn? {
     vat: shown.vat,
     holder: try queue.holder(),
     began_at: queue.began_at,
+    lasted: now - queue.began_at,
     seconds_left: queue.seconds_left(now, seconds),
     waiting: queue.people.size - 1,
     position: if shown.position is some(ahead) and ahead >= gone { ahead - gone } else { none },
