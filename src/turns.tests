@@ -2,6 +2,7 @@
 import test_tabs { BrowserTab, becomes_true, css }
 import server/scenarios { TestClient, kill, move_clock, start, wait }
 import ../share/dye { Dye }
+import ./account { joined }
 import ./main { play }
 import ./people { invited }
 import ./scenes { Class, bath_on, new_class }
@@ -193,5 +194,74 @@ test "the bench shows every vat's queue, and I join and leave there" {
     expect tab.is_enabled(dip)
     tab.click("Leave the queue for Weld")
     expect tab.is_disabled(dip) and queue_on(tab, "Weld") == "Nobody is queuing"
+  })
+}
+
+// ## Being told
+
+fn notice_on(tab: BrowserTab) -> Text { tab.texts(css(".notice p")).join("") }
+
+test "every screen tells me when my turn comes and goes, and leads me to that vat" {
+  screen = each("Floor", "Drying line", "Standings", "Logbook", "the bench")
+  play(() => {
+    var class = new_class()
+    cloth = class.game.start(class.bo, "Marigold")
+    tab = class.game.bench(class.bo, cloth)
+    if screen != "the bench" {
+      for link in ["Monday", screen] { tab.click(link) }
+    }
+
+    expect notice_on(tab) == "To top up or dip, join a vat's queue."
+    class.queue_at_madder()
+    class.wait_until(29)
+    expect notice_on(tab) == "You're next at Madder."
+    class.wait_until(30)
+    wait(400ms)
+    expect notice_on(tab) == "It's your turn at Madder. 30 s left"
+
+    class.wait_until(35)
+    tab.click("Go to the vat")
+    expect tab.address().ends_with("/cloths/{cloth}#dip")
+    expect queue_on(tab, "Madder").starts_with("Your turn")
+    class.wait_until(60)
+    wait(400ms)
+    expect notice_on(tab) == "To top up or dip, join a vat's queue."
+  })
+}
+
+test "on a phone my turn stays in sight, and its link brings the vat into view" {
+  has_cloth = each(true, false)
+  play(() => {
+    class = new_class()
+    if has_cloth { _ = class.game.start(class.bo, "Rose pink") }
+    tab = class.game.floor(class.bo)
+    tab.resize(390, 700)
+    tab.scroll_by(css("h1"), 0.0, 5000.0)
+    class.game.queue(class.bo, "Old copper")
+    wait(2s)
+    expect 0.0 < tab.bounding_box(css(".notice")).y < 100.0
+
+    tab.click("Go to the vat")
+    wait(1s)
+    expect 100.0 < tab.bounding_box("Top up Old copper").y < 600.0
+    tab.click("Top up Old copper")
+  })
+}
+
+test "a removed player, a watcher and a closed workshop's players are offered no queue" {
+  play(() => {
+    var class = new_class()
+    class.queue_at_madder()
+    (anns, bos) = (class.game.floor(class.ann), bench_of(class, class.bo))
+    class.game.remove("Ann")
+    wait(1s)
+    for tab in [anns, class.game.floor(joined("Di"))] {
+      expect queue_on(tab, "Madder").starts_with("Bo's turn")
+      expect tab.count(css(".notice, .queue button")) == 0
+    }
+
+    class.game.fay.send(Server.workshops.close(class.game.id))
+    wait(1s)
+    for tab in [anns, bos] { expect tab.count(css(".notice, .queue, .glance")) == 0 }
   })
 }

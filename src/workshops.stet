@@ -52,6 +52,7 @@ pub data Summary {
   // It's none unless turns are taken, and once the workshop has closed.
   turn_seconds: TurnSeconds?,
   supplies: Supplies?,
+  cloth_in_hand: Text?,  // Where turns are taken, this is the id of the caller's only one.
 }
 
 export query summary(user: User, db: State, id: Text) -> Summary {
@@ -69,6 +70,11 @@ export query summary(user: User, db: State, id: Text) -> Summary {
       dye: record.dye_left(workshop.allowance),
       cloths: workshop.allowance.cloths - db.cloths_taken(id, user.id),
     }),
+    cloth_in_hand: if workshop.turn_seconds is none {
+      none
+    } else {
+      access.own_cloths(db, user, id).first_where(((_, it)) => it.stage == :in_hand)?.0
+    },
   }
 }
 

@@ -10,6 +10,7 @@ import ./cloth_buttons { ChangeOrderButton, HandInButton, ScrapButton }
 import ./cloth_views { BesideTarget, Gauges, VerdictBadge, advice_for, is_in_play }
 import ./dip_panel { DipPanel }
 import ./layout { Shell }
+import ./queue_views { TurnNotice }
 import ./removal_views { RemovedNotice }
 import ./swatches { Recipe }
 import ./turns { countdown }
@@ -76,6 +77,11 @@ view Bench(workshop: Summary, cloth: ShownCloth, vats: List<ShownVat>, queues: L
     if @looked?.id == answer.id { @looked = answer }
   }
 
+  <TurnNotice
+    workshop={workshop}
+    queues={queues}
+    on.go={if @looked?.id != value.id { @looked = value }}
+  />
   <div class="bench">
     <ClothPanel
       workshop={workshop}

@@ -80,7 +80,7 @@ pub view DipPanel(
     await sleep(time_to_notice)
   }
 
-  <section class="card stack" aria-label="Dip">
+  <section id="dip" class="card stack" aria-label="Dip">
     <VatTabs
       workshop={workshop}
       vats={vats}

@@ -19,7 +19,7 @@ view FloorScreen(id: Text) at "/workshops/{id}" in Shell {
   live my_cloths = await Server.cloths.mine(id)
 
   <title>{@workshop.name}</title>
-  <WorkshopHeader workshop={@workshop} current={:floor}/>
+  <WorkshopHeader workshop={@workshop} queues={@all_queues} current={:floor}/>
   if @workshop.rights.may_run and @all_vats.is_empty() and @all_orders.is_empty() {
     <StarterSetOffer workshop_id={id}/>
   }

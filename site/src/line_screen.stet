@@ -1,5 +1,6 @@
 // The drying line, where everyone's cloths hang beside their targets.
 import ../../src/cloths
+import ../../src/queues
 import ../../src/rows { Stage }
 import ../../src/workshops
 import ./cloth_views { ClothCard }
@@ -8,10 +9,11 @@ import ./workshop_header { WorkshopHeader }
 
 view LineScreen(id: Text) at "/workshops/{id}/line" in Shell {
   live workshop = await Server.workshops.summary(id)
+  live all_queues = await Server.queues.list(id)
   live all_cloths = await Server.cloths.all(id)
 
   <title>"Drying line, {@workshop.name}"</title>
-  <WorkshopHeader workshop={@workshop} current={:line}/>
+  <WorkshopHeader workshop={@workshop} queues={@all_queues} current={:line}/>
   if @all_cloths.is_empty() { <p class="empty">"Nobody has taken a cloth yet."</p> }
   for stage in Stage.all {
     at_stage = @all_cloths.filter(cloth => cloth.stage == stage)

@@ -2,6 +2,7 @@
 import avatar { Avatar }
 import widgets/relative_time { RelativeTime }
 import ../../src/logbook { ShownEntry }
+import ../../src/queues
 import ../../src/rows { Event }
 import ../../src/workshops
 import ./layout { Shell }
@@ -11,10 +12,11 @@ import ./workshop_header { WorkshopHeader }
 
 view LogbookScreen(id: Text, before: Text? = none) at "/workshops/{id}/logbook" in Shell {
   live workshop = await Server.workshops.summary(id)
+  live all_queues = await Server.queues.list(id)
   live page = await Server.logbook.page(id, before)
 
   <title>"Logbook, {@workshop.name}"</title>
-  <WorkshopHeader workshop={@workshop} current={:logbook}/>
+  <WorkshopHeader workshop={@workshop} queues={@all_queues} current={:logbook}/>
   if @page.entries.is_empty() { <p class="empty">"Nothing has happened here yet."</p> }
   <ol class="list logbook">
     for entry in @page.entries { <EntryRow entry={entry}/> }

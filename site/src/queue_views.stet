@@ -1,8 +1,8 @@
 // How a vat's queue is shown, joined and left.
 import ../../src/vats { ShownVat }
 import ../../src/workshops { Summary }
-import ./turns { Turn }
-import ../../src/queues
+import ./turns { Turn, countdown }
+import ../../src/queues { ShownQueue }
 
 // Draws nothing unless turns are taken. `turn` is none if the queue is empty.
 pub view VatQueue(workshop: Summary, vat: ShownVat, turn: Turn?) {
@@ -60,6 +60,42 @@ pub view QueueAtAGlance(turn: Turn?) {
       <span>"No queue"</span>
     }
   </small>
+}
+
+// Tells a player where they stand, and leads to that vat. It's there even when they're in no queue,
+// so that nothing moves when their turn comes. `on.go` gets the vat as they follow the link.
+pub view TurnNotice(workshop: Summary, queues: List<ShownQueue>, on.go: ShownVat) {
+  live clock = countdown(workshop, queues)
+  live own = @clock.turns.first_where(it => it.position is not none)
+
+  if workshop.turn_seconds is none or not workshop.rights.may_play { return }
+
+  <div class="notice" class.mine={@own?.is_mine() == true}>
+    <p>
+      <span role="status">{standing_of(@own)}</span>
+      if @own is some(turn) and turn.is_mine() { <span role="timer">" {time_left(turn)}"</span> }
+    </p>
+    if @own is some(turn) {
+      <a class="button small" href={address_of(workshop, turn.vat)} on.click={on.go(turn.vat)}>
+        "Go to the vat"
+      </a>
+    }
+  </div>
+}
+
+fn standing_of(own: Turn?) -> Text {
+  turn = own else return "To top up or dip, join a vat's queue."
+  if turn.position is some(ahead) and ahead > 0 {
+    return "You're {in_line(ahead)} at {turn.vat.name}."
+  }
+
+  "It's your turn at {turn.vat.name}."
+}
+
+// The bench opens at the vat that they're queuing for. With no cloth, they can still top up.
+fn address_of(workshop: Summary, vat: ShownVat) -> Href {
+  cloth_id = workshop.cloth_in_hand else return "/workshops/{workshop.id}#vat-{vat.id}"
+  "/workshops/{workshop.id}/cloths/{cloth_id}#dip"
 }
 
 fn time_left(turn: Turn) -> Text { "{turn.seconds_left} s left" }

@@ -4,6 +4,7 @@ import icons { Icon }
 import extra/data_table
 import ../../share/dye { Dye }
 import ../../share/limits { max_apprentices }
+import ../../src/queues
 import ../../src/removals
 import ../../src/standings { Ledger, Standing }
 import ../../src/workshops { Summary }
@@ -13,12 +14,13 @@ import ./workshop_header { WorkshopHeader }
 
 view StandingsScreen(id: Text) at "/workshops/{id}/standings" in Shell {
   live workshop = await Server.workshops.summary(id)
+  live all_queues = await Server.queues.list(id)
   live everyone = await Server.standings.list(id)
   live removed = await Server.removals.list(id)
   live ledger = await Server.standings.ledger(id)
 
   <title>"Standings, {@workshop.name}"</title>
-  <WorkshopHeader workshop={@workshop} current={:standings}/>
+  <WorkshopHeader workshop={@workshop} queues={@all_queues} current={:standings}/>
   <section aria-label="Standings">
     <header>
       <h2>

@@ -35,7 +35,7 @@ pub view VatRow(workshop: Summary, vats: List<ShownVat>, queues: List<ShownQueue
 view VatCard(workshop: Summary, vat: ShownVat, turn: Turn?) {
   var is_replacing = false
 
-  <li class="card stack vat" aria-label={vat.name}>
+  <li id="vat-{vat.id}" class="card stack vat" aria-label={vat.name}>
     <Tub bath={vat.bath} heat={vat.heat}/>
     <div>
       <div class="heading"><h3>{vat.name}</h3><HeatBadge heat={vat.heat}/></div>

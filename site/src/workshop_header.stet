@@ -1,8 +1,10 @@
 // The top of each of a workshop's screens.
 import ../../share/dye { Color }
 import ../../share/limits { Allowance }
+import ../../src/queues { ShownQueue }
 import ../../src/workshops { Summary, Supplies }
 import ./foreman_buttons { ForemanButtons }
+import ./queue_views { TurnNotice }
 import ./removal_views { RemovedNotice }
 
 pub table Screen | label: Str {
@@ -12,7 +14,7 @@ pub table Screen | label: Str {
   logbook        | "Logbook"
 }
 
-pub view WorkshopHeader(workshop: Summary, current: Screen) {
+pub view WorkshopHeader(workshop: Summary, queues: List<ShownQueue>, current: Screen) {
   <header>
     <hgroup>
       <h1>{workshop.name}</h1>
@@ -30,6 +32,7 @@ pub view WorkshopHeader(workshop: Summary, current: Screen) {
     }
   </header>
   <RemovedNotice workshop={workshop}/>
+  <TurnNotice workshop={workshop} queues={queues}/>
   <nav class="screens" aria-label="Workshop">
     for screen in Screen.all {
       <a href={address_of(screen, workshop.id)} aria-current={if screen == current { "page" }}>
