@@ -1,12 +1,13 @@
-// Taking turns, through the page.
+// Taking turns and reserving, through the page.
 import test_tabs { BrowserTab, becomes_true, css }
 import server/scenarios { TestClient, kill, move_clock, start, wait }
 import ../share/dye { Dye }
 import ./account { joined }
 import ./main { play }
 import ./people { invited }
-import ./scenes { Class, bath_on, new_class }
+import ./scenes { Class, bath_on, new_class, new_game }
 import ./workshops
+import ./starter_set
 
 with scenarios, test_tabs
 
@@ -263,5 +264,106 @@ test "a removed player, a watcher and a closed workshop's players are offered no
     class.game.fay.send(Server.workshops.close(class.game.id))
     wait(1s)
     for tab in [anns, bos] { expect tab.count(css(".notice, .queue, .glance")) == 0 }
+  })
+}
+
+// ## Reservations
+
+fn order_on(tab: BrowserTab, order: Str) -> List<Text> {
+  tab.texts(css(".order[aria-label=\"{order}\"] .tally"))
+    + tab.texts(css(".order[aria-label=\"{order}\"] .holders"))
+}
+
+fn choices_on(tab: BrowserTab) -> List<Text> {
+  tab.texts(css(".choice b")).map(it => Text(it.cut(',').0))
+}
+
+test "an order shows what's accepted, reserved and free, and who holds the reservations" {
+  play(() => {
+    Class { game, ann, bo, cy, .. } = new_class()
+    tab = game.floor(ann)
+    expect order_on(tab, "Rose pink") == ["0 accepted, 0 reserved and 4 free"]
+    cloths = [cy, bo, copy ann].map(person => game.start(person, "Rose pink"))
+    game.queue(ann, "Madder")
+    game.dip(ann, cloths[2], "Madder", 3)
+    wait(1s)
+    expect order_on(tab, "Rose pink")
+      == ["0 accepted, 3 reserved and 1 free", "Reserved by Ann, Bo, Cy"]
+    expect tab.count(css(".order button")) == 0
+
+    tab.click("Hand in cloth 1")
+    expect tab.is_visible("Rose pink was accepted. You've earned 2 coins.")
+    expect order_on(tab, "Rose pink") == ["1 accepted, 2 reserved and 1 free", "Reserved by Bo, Cy"]
+    _ = game.start(game.apprentice("Di"), "Midnight")
+    wait(1s)
+    expect order_on(tab, "Midnight") == ["0 accepted, 1 reserved and 0 free", "Reserved by Di"]
+    expect not tab.is_visible("Take a cloth for Midnight") and tab.count(css(".order button")) == 5
+
+    game.fay.send(Server.workshops.close(game.id))
+    wait(1s)
+    expect order_on(tab, "Rose pink") == ["1 of 4 accepted"]
+  })
+}
+
+test "the bench says that a cloth is too dark to keep its reservation, and offers orders that suit it" {
+  play(() => {
+    Class { game, ann, .. } = new_class()
+    game.queue(ann, "Madder")
+    tab = game.bench(ann, game.start(ann, "Midnight"))
+    tab.type("Minutes in the vat", "5")
+    wait(1s)
+    tab.click("Dip for 5 minutes")
+    expect red_on(tab) == "32" and tab.has_text(css(".unreserved"), "has no reservation")
+    expect not tab.is_visible("Dip for 5 minutes") and tab.is_visible("Scrap")
+
+    wait(1s)
+    tab.click("Change order")
+    expect choices_on(tab) == ["Russet", "Bishop's purple"]
+    tab.click("Dye it for Bishop's purple")
+    expect tab.count(css(".unreserved")) == 0 and tab.is_visible("Dip for 5 minutes")
+    expect order_on(game.floor(ann), "Bishop's purple")[0] == "0 accepted, 1 reserved and 1 free"
+  })
+}
+
+test "once I'm let back, the bench offers my cloth's own order, if that still has room" {
+  is_taken = each(false, true)
+  play(() => {
+    Class { game, ann, cy, .. } = new_class()
+    tab = game.bench(ann, game.start(ann, "Midnight"))
+    game.remove("Ann")
+    if is_taken { _ = game.start(cy, "Midnight") }
+    game.let_back("Ann")
+    wait(2s)
+    tab.click("Weld")
+    tab.click("Join the queue for Weld")
+    wait(1s)
+    expect tab.count(css(".unreserved")) == 1 and not tab.is_visible("Dip for 10 minutes")
+
+    tab.click("Change order")
+    expect choices_on(tab).has("Midnight") == not is_taken
+    tab.click(if is_taken { "Dye it for Marigold" } else { "Dye it for Midnight" })
+    wait(1s)
+    tab.click("Dip for 10 minutes")
+    expect tab.is_visible("Your cloth drew 80 yellow.")
+  })
+}
+
+test "a workshop without turns plays as before, and shows no queues or reservations" {
+  play(() => {
+    game = new_game()
+    game.fay.send(Server.starter_set.load(game.id))
+    (ann, bo) = (game.apprentice("Ann"), game.apprentice("Bo"))
+    cloths = [ann, ann, bo].map(person => game.start(person, "Midnight"))
+    for (person, cloth) in [(copy ann, cloths[1]), (bo, cloths[2])] {
+      game.top_up(person, "Woad", Dye { blue: 5 })
+      game.dip(person, cloth, "Woad", 3)
+    }
+
+    floor = game.floor(ann)
+    expect order_on(floor, "Midnight") == ["0 of 1 accepted"]
+    expect floor.is_visible("Take a cloth for Midnight") and floor.is_enabled("Top up Woad")
+    for tab in [floor, game.bench(ann, cloths[0])] {
+      expect not ["queu", "reserv", " turn"].any(word => tab.screen().lower_ascii().contains(word))
+    }
   })
 }

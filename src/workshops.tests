@@ -200,6 +200,8 @@ test "a visitor and a player can both read how to play" with scenarios, test_tab
     tab = joined("Ann").open_tab("/")
     tab.click("How to play")
     expect tab.count(css("dialog .steps li")) == 4
+    expect tab.texts(css(".turn-rules b"))
+      == ["Queue for a vat.", "Your cloth reserves room in its order,"]
     tab.click("Got it")
     expect tab.count(css(".steps")) == 0
   })

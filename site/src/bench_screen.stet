@@ -7,7 +7,9 @@ import ../../src/queues { ShownQueue }
 import ../../src/vats { ShownVat }
 import ../../src/workshops { Summary }
 import ./cloth_buttons { ChangeOrderButton, HandInButton, ScrapButton }
-import ./cloth_views { BesideTarget, Gauges, VerdictBadge, advice_for, is_in_play }
+import ./cloth_views {
+  BesideTarget, Gauges, UnreservedNotice, VerdictBadge, advice_for, is_in_play,
+}
 import ./dip_panel { DipPanel }
 import ./layout { Shell }
 import ./queue_views { TurnNotice }
@@ -143,6 +145,7 @@ view ClothPanel(workshop: Summary, cloth: ShownCloth, forecast: Dye?) {
     <Gauges dye={cloth.dye} shade={cloth.order.shade} forecast={forecast}/>
     <p class="advice">{advice_for(cloth)}</p>
     if workshop.rights.may_play and cloth.stage == :in_hand {
+      <UnreservedNotice cloth={cloth}/>
       <div class="row buttons">
         <HandInButton workshop={workshop} cloth={cloth}/>
         <ChangeOrderButton workshop={workshop} cloth={cloth}/>

@@ -7,7 +7,7 @@ import ../../share/shade { Verdict }
 import ../../src/cloths { ShownCloth }
 import ../../src/orders { ShownOrder }
 import ../../src/workshops { Summary }
-import ./cloth_views { VerdictBadge, as_seen, is_in_play }
+import ./cloth_views { VerdictBadge, as_seen, free_in, is_in_play }
 import ./layout { FormDialog }
 import ./swatches { Recipe, Swatch }
 
@@ -55,22 +55,40 @@ pub view ChangeOrderButton(workshop: Summary, cloth: ShownCloth) {
 
   <button on.click={@is_choosing = true}>"Change order"</button>
   if @is_choosing {
-    <OrderPicker workshop_id={workshop.id} cloth={cloth} on.close={@is_choosing = false}/>
+    <OrderPicker workshop={workshop} cloth={cloth} on.close={@is_choosing = false}/>
   }
 }
 
-view OrderPicker(workshop_id: Text, cloth: ShownCloth, on.close) {
-  live all_orders = Server.orders.list(workshop_id)
+view OrderPicker(workshop: Summary, cloth: ShownCloth, on.close) {
+  live all_orders = Server.orders.list(workshop.id)
+  live takes_turns = workshop.turn_seconds is not none
 
   fn choose(order_id: Text) {
-    await Server.cloths.change_order(workshop_id, as_seen(cloth), order_id)
+    await Server.cloths.change_order(workshop.id, as_seen(cloth), order_id)
     await on.close()
   }
 
-  <FormDialog title="Dye it for another order" on.close={on.close()}>
+  <FormDialog
+    title={
+      if cloth.lacks_reservation {
+        "Move it to an order with room"
+      } else {
+        "Dye it for another order"
+      }
+    }
+    on.close={on.close()}
+  >
     if @all_orders is some(loaded) {
-      others = choices_for(cloth, loaded)
-      if others.is_empty() { <p class="empty">"No other order wants a cloth."</p> }
+      others = choices_for(cloth, loaded, @takes_turns)
+      if others.is_empty() {
+        <p class="empty">
+          if @takes_turns {
+            "No other order has room for a cloth of this shade."
+          } else {
+            "No other order wants a cloth."
+          }
+        </p>
+      }
       <ul class="list">
         for order in others {
           <li>
@@ -94,9 +112,15 @@ view OrderPicker(workshop_id: Text, cloth: ShownCloth, on.close) {
   </FormDialog>
 }
 
-// The other orders that want a cloth, with the most promising first.
-fn choices_for(cloth: ShownCloth, board: [ShownOrder]) -> List<ShownOrder> {
-  others = board.filter(order => order.status == :wanted and order.id != cloth.order.id)
+// The orders that the cloth could move to, with the most promising first. Its own is among them if
+// it needs a new reservation.
+fn choices_for(cloth: ShownCloth, board: [ShownOrder], takes_turns: Bool) -> List<ShownOrder> {
+  others = board.filter(order => {
+    is_a_move = order.id != cloth.order.id or cloth.lacks_reservation
+    can_reserve = free_in(order) > 0 and order.shade.judge(cloth.dye) != :too_dark
+    order.status == :wanted and is_a_move and (can_reserve or not takes_turns)
+  })
+
   others.sorted_by(order => rank_of(order.shade.judge(cloth.dye)))
 }
 

@@ -3,6 +3,7 @@ import calls { Seen }
 import ../../share/dye { Color, Dye }
 import ../../share/shade { Shade, Verdict }
 import ../../src/cloths { ClothAsSeen, ShownCloth }
+import ../../src/orders { ShownOrder }
 import ./swatches { Swatch }
 
 // The pieces hang edge to edge, where a small difference is easiest to see.
@@ -75,14 +76,29 @@ pub view ClothCard(cloth: ShownCloth, caption: Str, children: view()) {
   </li>
 }
 
+// Draws nothing if the cloth has a reservation, or needs none.
+pub view UnreservedNotice(cloth: ShownCloth) {
+  if cloth.lacks_reservation {
+    <p class="alert warning unreserved" role="status">
+      "This cloth has no reservation, so it can't be dipped or handed in. Move it to an order with room, or scrap it."
+    </p>
+  }
+}
+
 pub fn as_seen(cloth: ShownCloth) -> Seen<ClothAsSeen> {
   // allow(unchecked-edit): Only its owner changes a cloth, so a refresh brings no surprise.
   Seen.of(ClothAsSeen { id: cloth.id, order_id: cloth.order.id, dye: cloth.dye })
 }
 
+// How many of the cloths that an order on the board wants are neither accepted nor reserved.
+pub fn free_in(order: ShownOrder) -> Int { order.wanted - order.accepted - order.reserved_by.size }
+
 // Whether the cloth could still be accepted for its order.
 pub fn is_in_play(cloth: ShownCloth) -> Bool {
-  cloth.stage == :in_hand and cloth.order.status == :wanted and cloth.verdict != :too_dark
+  cloth.stage == :in_hand
+    and cloth.order.status == :wanted
+    and cloth.verdict != :too_dark
+    and not cloth.lacks_reservation
 }
 
 // What stands between a cloth and its order.

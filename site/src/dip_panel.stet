@@ -119,6 +119,8 @@ pub view DipPanel(
           "Dip for {@minutes.with_noun("minute", "minutes")}"
         </button>
       </form>
+    } else {
+      <p class="muted">"You can dip once your cloth has a reservation."</p>
     }
 
     // These come last, so that one that appears doesn't move the button from under the pointer.

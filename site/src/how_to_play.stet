@@ -23,6 +23,20 @@ pub view Steps() {
   </ol>
 }
 
+view TurnRules() {
+  <section class="turn-rules">
+    <h3>"Where turns are taken"</h3>
+    <p>
+      <b>"Queue for a vat."</b>
+      " Only whoever is at the front can top up or dip there. Your turn ends when you dip, leave or run out of time, so set your minutes while you wait. Joining another queue leaves the first."
+    </p>
+    <p>
+      <b>"Your cloth reserves room in its order,"</b>
+      " so nobody can fill it before you. You have one cloth in hand at a time. If it gets too dark or its order is withdrawn, it loses its reservation. Move it to an order with room then, or scrap it."
+    </p>
+  </section>
+}
+
 pub view HowToPlayButton() {
   var is_open = false
 
@@ -34,6 +48,7 @@ pub view HowToPlayButton() {
     <dialog.Dialog aria-label="The rules" class="form-dialog" on.close={@is_open = false}>
       <h2>"How to play"</h2>
       <Steps/>
+      <TurnRules/>
       <footer><button class="primary" on.click={@is_open = false}>"Got it"</button></footer>
     </dialog.Dialog>
   }

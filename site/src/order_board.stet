@@ -5,6 +5,7 @@ import widgets/dialog
 import ../../share/limits { max_orders }
 import ../../src/orders { ShownOrder }
 import ../../src/workshops { Summary }
+import ./cloth_views { free_in }
 import ./order_form { PostOrder }
 import ./swatches { Recipe, Swatch }
 import ../../src/cloths
@@ -31,7 +32,10 @@ pub view OrderBoard(workshop: Summary, orders: List<ShownOrder>) {
 }
 
 view OrderCard(workshop: Summary, order: ShownOrder) {
-  live may_start = workshop.rights.may_play and (workshop.supplies?.cloths else 0) > 0
+  live may_start = workshop.rights.may_play
+    and (workshop.supplies?.cloths else 0) > 0
+    and workshop.cloth_in_hand is none
+    and free_in(order) > 0
 
   fn withdraw() {
     detail = "No more cloth will be accepted for it. Coins that were paid stay paid."
@@ -53,8 +57,17 @@ view OrderCard(workshop: Summary, order: ShownOrder) {
         <span class="badge">{order.pay.with_noun("coin", "coins")}</span>
       </div>
       <Recipe shade={order.shade}/>
+      if not order.reserved_by.is_empty() {
+        <small class="muted holders">"Reserved by {order.reserved_by.join(", ")}"</small>
+      }
       <div class="heading foot">
-        <small class="muted">"{order.accepted} of {order.wanted} accepted"</small>
+        <small class="muted tally">
+          if workshop.turn_seconds is none {
+            "{order.accepted} of {order.wanted} accepted"
+          } else {
+            "{order.accepted} accepted, {order.reserved_by.size} reserved and {free_in(order)} free"
+          }
+        </small>
         if order.status == :filled { <span class="badge success">"Filled"</span> }
         if order.status == :wanted and workshop.rights.may_run {
           <button

@@ -2,7 +2,7 @@
 import ../../src/cloths { ShownCloth }
 import ../../src/workshops { Summary }
 import ./cloth_buttons { HandInButton }
-import ./cloth_views { ClothCard, advice_for }
+import ./cloth_views { ClothCard, UnreservedNotice, advice_for }
 
 pub view Rail(workshop: Summary, cloths: List<ShownCloth>) {
   <section aria-label="Your cloths">
@@ -14,6 +14,7 @@ pub view Rail(workshop: Summary, cloths: List<ShownCloth>) {
       for cloth in cloths {
         <ClothCard cloth={cloth} caption="Cloth {cloth.number}">
           <p class="advice">{advice_for(cloth)}</p>
+          <UnreservedNotice cloth={cloth}/>
           <div class="row buttons">
             <HandInButton workshop={workshop} cloth={cloth}/>
             <a
