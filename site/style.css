@@ -40,7 +40,7 @@ main.flow > section { border-top: 0; padding-top: 0 }
 .offer { gap: 0.5rem }
 .offer input { max-width: 6rem }
 .buttons { --gap: 0.5rem; margin-top: auto }
-#dip, .vat { scroll-margin-top: 8rem }  /* A link to a vat leaves room for the notice of a turn. */
+.vat { scroll-margin-top: 8rem }  /* A link to a vat leaves room for the notice of a turn. */
 .advice { font-size: 0.875rem }
 
 .little-tubs { display: grid; grid-template-columns: repeat(6, 1fr); gap: 0.25rem }

@@ -11,7 +11,7 @@ import ./main { play }
 import ./people { id_of, invited }
 import ./removals
 import ./reset
-import ./scenes { Game, madder_game }
+import ./scenes { Game, game_of_turns, madder_game }
 import ./standings
 import ./workshops
 
@@ -172,6 +172,25 @@ test "no screen or dialog is wider than the window, however long its names are" 
     }
 
     expect too_wide == []
+  })
+}
+
+test "nor is one that shows queues and reservations" with test_tabs {
+  set_time_limit(2m)
+  width = each(390, 1280)
+  play(() => {
+    (game, title, bo) = (game_of_turns(), widest(40), member_called(widest(100)))
+    game.set_up(title, :hot, Dye { red: 100 })
+    bo.send(Server.workshops.join(game.id))
+    for person in [copy bo, game.apprentice("Ann")] {
+      _ = game.start(person, "Rose pink")
+      game.queue(person, title)
+      tab = game.floor(person)
+      tab.resize(width, 800)
+      expect not overflows(tab)
+      tab.click("Go to the vat")
+      expect not overflows(tab)
+    }
   })
 }
 

@@ -77,8 +77,8 @@ test "the floor counts down and moves on by the server's clock, even with no wor
     tab = class.game.floor(class.cy)
     if is_stopped { kill() }
     moments = [
-      (5, "Ann's turn. 25 s left, 2 waiting. You're number 2 in line"),
-      (29, "Ann's turn. 1 s left, 2 waiting. You're number 2 in line"),
+      (5, "Ann's turn. 25 s left, 2 waiting. You're number 2"),
+      (29, "Ann's turn. 1 s left, 2 waiting. You're number 2"),
       (30, "Bo's turn. 30 s left, 1 waiting. You're next"),
       (70, "Your turn. 20 s left, 0 waiting"),
       (90, "Nobody is queuing"),
@@ -236,7 +236,7 @@ test "on a phone my turn stays in sight, and its link brings the vat into view" 
     class = new_class()
     if has_cloth { _ = class.game.start(class.bo, "Rose pink") }
     tab = class.game.floor(class.bo)
-    tab.resize(390, 700)
+    tab.resize(390, 800)
     tab.scroll_by(css("h1"), 0.0, 5000.0)
     class.game.queue(class.bo, "Old copper")
     wait(2s)
@@ -245,6 +245,7 @@ test "on a phone my turn stays in sight, and its link brings the vat into view" 
     tab.click("Go to the vat")
     wait(1s)
     expect 100.0 < tab.bounding_box("Top up Old copper").y < 600.0
+    if has_cloth { expect tab.bounding_box("Dip for 10 minutes").y < 710.0 }
     tab.click("Top up Old copper")
   })
 }

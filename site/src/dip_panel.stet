@@ -80,7 +80,7 @@ pub view DipPanel(
     await sleep(time_to_notice)
   }
 
-  <section id="dip" class="card stack" aria-label="Dip">
+  <section class="card stack" aria-label="Dip">
     <VatTabs
       workshop={workshop}
       vats={vats}
@@ -90,7 +90,7 @@ pub view DipPanel(
     />
     <tabs.Panel id="vats" class="bath">
       <Tub bath={vat.bath} heat={vat.heat}/>
-      <div class="stack vat" aria-label={vat.name} role="group">
+      <div id="dip" class="stack vat" aria-label={vat.name} role="group">
         <div class="row">
           <HeatBadge heat={vat.heat}/>
           <small class="muted">{describe_heat(vat.heat)}</small>

@@ -101,5 +101,5 @@ fn address_of(workshop: Summary, vat: ShownVat) -> Href {
 fn time_left(turn: Turn) -> Text { "{turn.seconds_left} s left" }
 
 fn in_line(ahead: Int) -> Text {
-  if ahead == 1 { "next" } else { "number {ahead} in line" }
+  if ahead == 1 { "next" } else { "number {ahead}" }
 }
