@@ -1,4 +1,4 @@
-.steps { display: grid; gap: 0.6rem; margin: 0; padding-inline-start: 1.25rem; list-style: decimal }
+.steps { display: grid; gap: 0.6rem; margin: 0; padding-inline-start: 1.25rem; list-style: decimal; white-space: normal }
 .steps > li { margin: 0 }
 .steps > li::marker { color: var(--primary-text); font-weight: 600 }
 
