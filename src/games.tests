@@ -1,7 +1,8 @@
 // Plays generated games in two workshops, on the real server and on the model in model.tests, and
 // compares the two after every move. Fay runs both workshops, and Ann and Bo play in both.
+// Other games are in a workshop where turns are taken, and Cy plays too.
 import calls { Seen }
-import server/scenarios { TestClient, kill, start }
+import server/scenarios { TestClient, kill, start, wait }
 import ../share/dye { Dye, Heat }
 import ../share/limits { Allowance }
 import ./account { joined }
@@ -9,8 +10,9 @@ import ./cloths
 import ./dips { Dip }
 import ./logbook
 import ./main { play }
-import ./model { Answer, Cloth, Move, Order, Shop, Units, Vat, no_dye, words }
+import ./model { Answer, Cloth, Move, Order, Player, Shop, Units, Vat, no_dye, words }
 import ./people { invited }
+import ./queues
 import ./removals
 import ./scenes { Game }
 import ./standings
@@ -52,6 +54,10 @@ fn tuesday() -> Shop {
   }
 }
 
+fn wednesday() -> Shop {
+  Shop { ..monday(), takes_turns: true, players: ["Ann", "Bo", "Cy"].map(name => Player { name }) }
+}
+
 fn as_dye(units: Units) -> Dye { Dye { red: units[0], yellow: units[1], blue: units[2] } }
 fn as_units(dye: Dye) -> Units { [dye.red, dye.yellow, dye.blue] }
 
@@ -63,13 +69,18 @@ data Room {
   people: List<TestClient>,
   model: Shop,
   cloth_ids: List<Text> = [],
-  revisions: [[Int; 2]; 2] = [[1, 1], [1, 1]],
+  revisions: [[Int; 2]; 3] = [[1, 1]; 3],
 }
 
-// Each apprentice begins with a cloth for each of the first two orders.
+// Ann and Bo begin with a cloth for each of the first two orders, or where turns are taken, the
+// first.
 fn new_room(fay: TestClient, people: List<TestClient>, model: Shop) -> Room {
   allowance = Allowance { dye: model.dye_allowed, cloths: model.cloths_allowed }
-  game = Game { id: fay.send(Server.workshops.open("Works", allowance)), fay }
+  game = Game {
+    id: fay.send(Server.workshops.open("Works", allowance, takes_turns: model.takes_turns)),
+    fay,
+  }
+
   for vat in model.vats {
     heat: Heat = match vat.half_time {
       10 => :hot
@@ -132,6 +143,9 @@ fn Room.send(edit self, move: Move) -> Answer {
       @game.fay.send(Server.workshops.raise_allowance(@game.id, Allowance { dye, cloths }))
     :remove(who) => @game.remove(@model.players[who].name)
     :let_back(who) => @game.let_back(@model.players[who].name)
+    :queue(who, vat) => @game.queue(@people[who], vats[vat])
+    :leave(who, vat) => @game.leave(@people[who], vats[vat])
+    :wait(seconds) => wait(1s * seconds)
     :close => @game.fay.send(Server.workshops.close(@game.id))
   }
 
@@ -165,7 +179,7 @@ fn Room.expect_same_players(self) {
   expect everyone.map(it => it.name) == playing.map(it => it.name)
   for i, player in playing {
     expect everyone[i].coins == player.coins and everyone[i].poured == player.poured.sum()
-    expect everyone[i].place == if playing.any(it => it.coins > player.coins) { 2 } else { 1 }
+    expect everyone[i].place == 1 + playing.count(it => it.coins > player.coins)
   }
 
   expect fay.send(Server.workshops.list()).first_where(it => it.id == id)?.apprentices
@@ -181,6 +195,32 @@ fn Room.expect_same_players(self) {
     expect @people[who].send(Server.cloths.mine(@game.id)).map(it => as_units(it.dye))
       == @model.cloths.filter(it => it.owner == who and it.stage == "in_hand").map(it => it.dye)
   }
+}
+
+// Every wait is in tens of seconds, so the moments that the calls take are rounded away.
+fn Room.expect_same_queues(self) {
+  busy = @model.vats.filter(it => not it.queue.is_empty())
+  for who, person in @people {
+    shown = person.send(Server.queues.list(@game.id))
+    expect shown.map(it => it.vat.name) == busy.map(it => it.name)
+    for i, vat in busy {
+      expect shown[i].names == vat.queue.map(it => @model.players[it].name)
+      expect shown[i].position == vat.queue.find(who)
+      expect (shown[i].now - shown[i].began_at).round_down(10s) == 1s * (30 - vat.seconds_left)
+    }
+  }
+}
+
+fn Room.expect_same_reservations(self) {
+  for i, order in @game.fay.send(Server.orders.list(@game.id)) {
+    reserved = @model.cloths.filter(it => it.is_reserved and it.order == i)
+    expect order.reserved_by == reserved.map(it => @model.players[it.owner].name).sorted()
+    expect order.accepted + order.reserved_by.size <= order.wanted
+  }
+
+  needs_one = @model.takes_turns and not @model.is_closed
+  expect @game.fay.send(Server.cloths.all(@game.id)).reversed().map(it => it.lacks_reservation)
+    == @model.cloths.map(it => needs_one and it.stage == "in_hand" and not it.is_reserved)
 }
 
 fn Room.expect_same_books(self) {
@@ -213,6 +253,8 @@ fn in_words(entry: logbook.ShownEntry) -> Text {
 fn Room.expect_same(self) {
   @expect_same_floor()
   @expect_same_players()
+  @expect_same_queues()
+  @expect_same_reservations()
   @expect_same_books()
 }
 
@@ -349,5 +391,90 @@ test "a game that fills its orders goes as the model says" with scenarios {
       expect rooms[0].play(move) == answer
       for room in rooms { room.expect_same() }
     }
+  })
+}
+
+// ## Generated games where turns are taken
+
+type Tens = Int where 1 <= it <= 4
+
+// A move with a cloth is about that apprentice's newest.
+type PlanInTurn =
+  | queue(who: Third, vat: Pair)
+  | all_queue(first: Third, vat: Pair)
+  | leave(who: Third, vat: Pair)
+  | wait(Tens)
+  | pour(who: Third, vat: Pair, red: Splash)
+  | take_cloth(who: Third, order: Third)
+  | dip(who: Third, vat: Pair, minutes: Soak, looks: Bool)
+  | wait_and_dip(who: Third, vat: Pair, minutes: Soak)
+  | dye_to_match(who: Third, hands_in: Bool)
+  | hand_in(who: Third)
+  | change_order(who: Third, order: Third)
+  | scrap(who: Third)
+  | withdraw(order: Third)
+  | remove(who: Third, is_let_back: Bool)
+  | let_back(who: Third)
+
+fn moves_in_turn(plan: PlanInTurn, model: Shop) -> List<Move> {
+  newest = [0, 1, 2].map(
+    who => model.cloths.find_last_where(it => it.owner == who) else panic("each has had one")
+  )
+  match plan {
+    :queue(who, vat) => [:queue(who, vat)]
+    :all_queue(first, vat) => [0, 1, 2].map(i => Move.queue((first + i) % 3, vat))
+    :leave(who, vat) => [:leave(who, vat)]
+    :wait(tens) => [:wait(10 * tens)]
+    :pour(who, vat, red) => [:pour(who, vat, [red, 0, 0])]
+    :take_cloth(who, order) => [:take_cloth(who, order)]
+    :dip(who, vat, minutes, true) => [:look(who, vat), :dip(newest[who], vat, minutes)]
+    :dip(who, vat, minutes, false) => [:dip(newest[who], vat, minutes)]
+    :wait_and_dip(who, vat, minutes) =>
+      moves_to_front(who, vat, model) + [Move.look(who, vat), Move.dip(newest[who], vat, minutes)]
+    :dye_to_match(who, hands_in) => {
+      moves = moves_to_front(who, 0, model) + moves_to_match(newest[who], model)
+      if hands_in { moves + [Move.hand_in(newest[who])] } else { moves }
+    }
+    :hand_in(who) => [:hand_in(newest[who])]
+    :change_order(who, order) => [:change_order(newest[who], order)]
+    :scrap(who) => [:scrap(newest[who])]
+    :withdraw(order) => [:withdraw(order)]
+    :remove(who, true) => [:remove(who), :let_back(who)]
+    :remove(who, false) => [:remove(who)]
+    :let_back(who) => [:let_back(who)]
+  }
+}
+
+// Queues, and waits until the very second that the turn comes.
+fn moves_to_front(who: Int, vat: Int, model: Shop) -> List<Move> {
+  Vat { queue, seconds_left, .. } = model.vats[vat]
+  ahead = queue.find(who) else queue.size
+  [:queue(who, vat), :wait(if ahead == 0 { 0 } else { seconds_left + 30 * (ahead - 1) })]
+}
+
+fn Room.follow(edit self, plans: [PlanInTurn]) {
+  for plan in plans {
+    for move in moves_in_turn(plan, @model) { _ = @play(move) }
+    @expect_same()
+  }
+}
+
+test "any game of turns goes as the model says" (
+  first: [PlanInTurn; 15],
+  second: [PlanInTurn; 15],
+  last: [PlanInTurn; 3],
+) with scenarios {
+  set_time_limit(5m)
+  play(() => {
+    people = ["Ann", "Bo", "Cy"].map(name => joined(name))
+    var room = new_room(invited("Fay", :foreman).0, people, wednesday())
+    expect room.play(:take_cloth(2, 1)) == :done
+    room.follow(first)
+    kill()
+    _ = room.play(:wait(10))
+    start([])
+    room.follow(second)
+    expect room.play(:close) == :done
+    room.follow(last)
   })
 }
