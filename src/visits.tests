@@ -4,9 +4,12 @@
 import test_tabs { BrowserTab, css, wait }
 import server/scenarios { TestClient }
 import ../share/dye { Dye }
+import ../share/limits { Allowance }
 import ./logbook
 import ./main { play }
+import ./people { invited }
 import ./scenes { Game, new_game }
+import ./workshops
 
 type VatName = madder | woad
 type Soak = Int where 10 <= it <= 12
@@ -34,15 +37,16 @@ data Visit {
   dips: List<Text> = [],
 }
 
-// No visit of ten steps can make the cloth too dark, or leave a bath too weak to dip in.
-fn new_visit() -> Visit {
-  game = new_game()
+fn new_visit() -> Visit { visit_to(new_game()).1 }
+
+// Returns Ann too. No visit of ten steps can make the cloth too dark, or a bath too weak to dip in.
+fn visit_to(take game: Game) -> (TestClient, Visit) {
   game.set_up("madder", :cool, Dye { red: 80 })
   game.set_up("woad", :cool, Dye { blue: 80 })
   game.post("Plum", Dye { red: 100, blue: 90 })
   (ann, bo) = (game.apprentice("Ann"), game.apprentice("Bo"))
   tab = game.bench(ann, game.start(ann, "Plum"))
-  Visit { game, bo, tab }
+  (ann, Visit { game, bo, tab })
 }
 
 fn Visit.play(edit self, step: Step) {
@@ -129,7 +133,7 @@ fn dips_made_in(game: Game) -> List<Text> {
 
 fn Visit.expect_as_meant(self) {
   expect dips_made_in(@game) == @dips
-  expect @tab.texts(css("[role=tab][aria-selected=true]")) == [@vat.name]
+  expect @tab.name_of(css("[role=tab][aria-selected=true]")) == @vat.name
   expect @tab.is_visible("Dip for {@minutes} minutes")
   expect @tab.is_visible("Use the new bath") == not @is_seen
 }
@@ -153,5 +157,76 @@ test "a time that's chosen just after Back isn't replaced by the one before"
     visit.play(:leave_and_come_back(none, some(:minutes(11))))
     visit.play(:leave_and_come_back(some(:madder), some(:minutes(10))))
     visit.expect_as_meant()
+  })
+}
+
+// ## Where turns are taken
+
+// Bo pours in a turn of his own, which he leaves or lets run out while Ann waits behind him.
+type StepInTurn =
+  | choose(Choice)
+  | wait_behind_bo(VatName, runs_out: Bool, is_away: Bool)
+  | fay_refills(VatName)
+  | go_to_the_vat
+  | dip
+
+// `turn` is where Ann has the turn. One lasts 45 seconds, so hers outlasts the visit.
+data VisitInTurn { visit: Visit, ann: TestClient, turn: VatName? = none }
+
+fn new_visit_in_turn() -> VisitInTurn {
+  fay = invited("Fay", :foreman).0
+  opening = Server.workshops.open("Monday", Allowance {}, takes_turns: true, turn_seconds: 45)
+  game = Game { id: fay.send(opening), fay }
+  (ann, visit) = visit_to(game)
+  VisitInTurn { visit, ann }
+}
+
+fn VisitInTurn.play(edit self, step: StepInTurn) {
+  match step {
+    :choose(choice) => @visit.choose(choice)
+    :wait_behind_bo(vat, runs_out, is_away) => @wait_behind_bo(vat, runs_out, is_away)
+    :fay_refills(vat) => {
+      @visit.game.replace_bath(vat.name, @visit.game.vat(vat.name).bath)
+      if vat == @visit.vat { @visit.is_seen = false }
+    }
+    :go_to_the_vat => if @turn is some(vat) {
+      @visit.tab.click("Go to the vat")
+      if vat != @visit.vat { @visit.is_seen = true }
+      @visit.vat = vat
+    }
+    :dip => if @turn == @visit.vat {
+      if @visit.is_seen { @turn = none }
+      @visit.dip()
+    }
+  }
+
+  wait(3s)
+}
+
+fn VisitInTurn.wait_behind_bo(edit self, vat: VatName, runs_out: Bool, is_away: Bool) {
+  Visit { game, bo, tab, .. } = copy @visit
+  game.leave(@ann, vat.name)
+  for person in [copy bo, copy @ann] { game.queue(person, vat.name) }
+  wait(1s)
+  if is_away { tab.click("Account") }
+  @visit.have_bo_pour(vat)
+  if runs_out { wait(45s) } else { game.leave(bo, vat.name) }
+  wait(1s)
+  if is_away { tab.back() } else if vat == @visit.vat { @visit.is_seen = true }
+  @turn = vat
+}
+
+test "where turns are taken, the bench makes just the dips that were meant" (
+  steps: [StepInTurn; 10],
+) with scenarios, test_tabs {
+  set_time_limit(5m)
+  play(() => {
+    var playing = new_visit_in_turn()
+    for step in steps {
+      playing.play(step)
+      visit = playing.visit
+      visit.expect_as_meant()
+      expect visit.tab.is_enabled("Dip for {visit.minutes} minutes") == (playing.turn == visit.vat)
+    }
   })
 }
