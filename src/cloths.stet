@@ -95,8 +95,8 @@ export mutation start(edit db: State, edit tx: Tx, workshop_id: Text, order_id: 
 
   id = tx.new_id()
   cloth = Cloth { owner_id: tx.user_id, number: taken + 1, order_id }
-  reservations.reserve(edit db, workshop_id, id, cloth)
   db.cloths.insert((workshop_id, id), cloth)
+  reservations.reserve(edit db, workshop_id, id, cloth)
   id
 }
 
