@@ -48,3 +48,22 @@ pub fn Queue.left_by(self, person: Str, now: Moment) -> Queue {
 pub fn Queue.seconds_left(self, now: Moment, seconds: TurnSeconds) -> Int {
   seconds - (now - @began_at).micros().floor_div(1_000_000)
 }
+
+// Whatever someone else does, I stay in the queue, nobody gets ahead of me, and a turn that I have
+// keeps all of its time.
+pub proof fn nobody_costs_me_my_place(queue: Queue, me: Text, other: Text, now: Moment) {
+  require queue.people.has(me) and other != me
+  claim keeps_place(me, queue, queue.joined_by(other, now))
+  claim keeps_place(me, queue, queue.left_by(other, now))
+
+  ahead = queue.people.find(me) else 0
+  filter_join(queue.people[..ahead], queue.people[ahead..], it => it != other)
+  prove queue.people[..ahead] + queue.people[ahead..] == queue.people
+}
+
+spec fn keeps_place(me: Text, earlier: Queue, later: Queue) -> Bool {
+  earlier.people.find(me) is some(was)
+    and later.people.find(me) is some(position)
+    and position <= was
+    and (was > 0 or later.began_at == earlier.began_at)
+}

@@ -9,6 +9,7 @@ import ./fair
 import ./logbook
 import ./orders
 import ./orders { ShownOrder }
+import ./promises
 import ./reservations
 import ./rows { Cloth, Reservation, Stage }
 import ./state { State }
@@ -96,6 +97,7 @@ export mutation start(edit db: State, edit tx: Tx, workshop_id: Text, order_id: 
   id = tx.new_id()
   cloth = Cloth { owner_id: tx.user_id, number: taken + 1, order_id }
   db.cloths.insert((workshop_id, id), cloth)
+  prove promises.accepts_none(old db, db)
   reservations.reserve(edit db, workshop_id, id, cloth)
   id
 }

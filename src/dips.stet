@@ -9,6 +9,7 @@ import ./cloths { ClothAsSeen }
 import ./fair
 import ./logbook
 import ./orders
+import ./promises
 import ./queues
 import ./reservations
 import ./rows { Cloth, Vat }
@@ -129,6 +130,7 @@ fn move_dye(
   share: Dye,
 ) -> Vat {
   claim balance.is_kept(old db, db)
+  claim promises.accepts_none(old db, db)
 
   vat = db.vats.get((workshop_id, vat_id)) else panic("the caller has found it")
   cloth = db.cloths.get((workshop_id, cloth_id)) else panic("the caller has found it")

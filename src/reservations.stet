@@ -2,11 +2,14 @@
 // these functions do nothing.
 import calls
 import ./orders
+import ./promises
 import ./rows { Cloth, Reservation }
 import ./state { State }
 
 // Reserves room in the cloth's order, in place of any that its owner had.
 pub fn reserve(edit db: State, workshop_id: Str, cloth_id: Str, cloth: Cloth) {
+  claim promises.recounts(old db, db, (workshop_id, cloth.owner_id))
+
   if not db.takes_turns(workshop_id) { return }
   Cloth { owner_id, order_id, .. } = cloth
   order = orders.find(db, workshop_id, order_id)
@@ -24,6 +27,8 @@ pub fn reserve(edit db: State, workshop_id: Str, cloth_id: Str, cloth: Cloth) {
 }
 
 pub fn end(edit db: State, workshop_id: Str, person_id: Str) {
+  claim promises.recounts(old db, db, (workshop_id, person_id))
+
   db.reservations.remove((workshop_id, person_id))
 }
 

@@ -6,6 +6,7 @@ import server/store
 import ../share/queue { Queue, TurnSeconds }
 import ./balance
 import ./names { key_of }
+import ./promises
 import ./roles { Role }
 import ./rows {
   Apprentice, ApprenticeIndexes, Cloth, ClothIndexes, Entry, Order, Reservation, ReservationIndexes,
@@ -75,7 +76,15 @@ pub fn State.cloths_accepted(self, workshop_id: Str, order_id: Str) -> Int {
     (key, cloth) => key.0 == workshop_id and cloth.order_id == order_id and cloth.stage == :accepted
   )
   claim result == min(accepted.size(), 1 << 50)
+  claim result == min(promises.accepted(@cloths, workshop_id, order_id), 1 << 50)
 
+  proof promises.counts_agree(
+    @cloths.contents(),
+    @cloths.entries(),
+    (key, cloth) => key.0 == workshop_id
+      and cloth.order_id == order_id
+      and cloth.stage == :accepted,
+  )
   @cloths.count_by(it => it.accepted, (workshop_id, order_id))
 }
 
@@ -92,7 +101,13 @@ pub fn State.cloths_reserved(self, workshop_id: Str, order_id: Str) -> Int {
   spec reserved =
     @reservations.contents().filter((key, it) => key.0 == workshop_id and it.order_id == order_id)
   claim result == min(reserved.size(), 1 << 50)
+  claim result == min(promises.reserved(@reservations, workshop_id, order_id), 1 << 50)
 
+  proof promises.counts_agree(
+    @reservations.contents(),
+    @reservations.entries(),
+    (key, it) => key.0 == workshop_id and it.order_id == order_id,
+  )
   @reservations.count_by(it => it.order, (workshop_id, order_id))
 }
 
@@ -339,9 +354,10 @@ pub State is saved_state.Stored {
     )
     proved require kept_one_cloth
 
-    // This is only proved, since testing it would add up a whole workshop at each change.
+    // These are only proved, since testing them would add up a whole workshop at each change.
     if not tx.skips_proof {
       proved require balance.is_kept(before, after)
+      proved require if promises.are_kept(before) { promises.are_kept(after) }
     }
   }
 
