@@ -368,3 +368,14 @@ test "a workshop without turns plays as before, and shows no queues or reservati
     }
   })
 }
+
+test "pressing things at random breaks nothing where turns are taken" {
+  set_time_limit(2m)
+  is_at_bench = each(true, false)
+  play(() => {
+    var class = new_class()
+    tab = if is_at_bench { bench_of(class, class.bo) } else { class.game.floor(class.bo) }
+    class.queue_at_madder()
+    tab.run_random_steps(80)
+  })
+}
