@@ -1,12 +1,9 @@
 #!/usr/bin/env node
-// Starts the built server on data that commit f92bca8 saved, before names were compared and before
-// anyone could be removed. A scene can't make such data, since today's rules refuse it.
-//
-// Fay opened Monday, loaded the starter set, was demoted and joined it. So did sam and sam2, who are
-// both called Sam, and ghost, whose name is invisible. Each poured 5 red. sam3 is invited as Sam.
+// Starts the built server on data that earlier builds saved, which a scene can't make.
 import assert from "node:assert/strict"
 import { execFileSync, spawn } from "node:child_process"
 import { randomUUID } from "node:crypto"
+import { once } from "node:events"
 import { mkdirSync } from "node:fs"
 import { setTimeout as sleep } from "node:timers/promises"
 
@@ -31,7 +28,11 @@ async function signedIn(who) {
   return call
 }
 
-async function check() {
+// Commit f92bca8 saved this, before names were compared and before anyone could be removed.
+//
+// Fay opened Monday, loaded the starter set, was demoted and joined it. So did sam and sam2, who are
+// both called Sam, and ghost, whose name is invisible. Each poured 5 red. sam3 is invited as Sam.
+async function checkBeforeNames() {
   const admin = await signedIn("admin")
   const [{ id: workshop_id, apprentices, vats }] = await admin("workshops/list")
   assert.equal(apprentices, 4)
@@ -57,19 +58,49 @@ async function check() {
   await assert.rejects(invite("sam4"), /That name is taken/)
 }
 
-mkdirSync("data", { mode: 0o700 })
-execFileSync("tar", ["-xzf", `${import.meta.dirname}/data/before-names.tar.gz`, "-C", "data"])
+// Commit 386ed74 saved this, before turns. Fay opened Monday and loaded the starter set. Ann and Bo
+// joined, and Ann took a cloth for Midnight.
+async function checkBeforeTurns() {
+  const [ann, bo] = [await signedIn("ann"), await signedIn("bo")]
+  const [{ id: workshop_id, vats }] = await ann("workshops/list")
+  const midnight = async () => (await ann("orders/list", { workshop_id })).find(it => it.name === "Midnight")
+  const [order_id, vat_id] = [(await midnight()).id, vats[2].id]
 
-// Inviting needs the mail settings, though nothing here reads the mail.
-const mail = { SMTP: `127.0.0.1:${Number(PORT) + 1}`, MAIL_FROM: "app@example.com", SITE_URL: "https://app.example" }
-const server = spawn(PROGRAM, { env: { ...process.env, ...mail, DATA: "data", DATA_THERE: "1" }, stdio: "inherit" })
-try {
-  for (let tries = 0; !(await fetch(`${site}/healthz`).then(it => it.ok, () => false)); tries++) {
-    assert(tries < 300 && server.exitCode === null, "The server didn't start.")
-    await sleep(100)
+  for (const player of [ann, bo]) {
+    const id = await player("cloths/start", { workshop_id, order_id })
+    const { revision } = await player("vats/top_up", { workshop_id, id: vat_id, dye: { red: 0, yellow: 0, blue: 40 } })
+    const seen = { id, order_id, dye: { red: 0, yellow: 0, blue: 0 } }
+    await player("dips/make", { workshop_id, seen, dip: { vat_id, revision, minutes: 10 } })
+    await assert.rejects(player("queues/join", { workshop_id, vat_id }), /Nobody takes turns/)
   }
 
-  await check()
-} finally {
-  server.kill()
+  const line = await ann("cloths/all", { workshop_id })
+  assert.deepEqual(line.map(it => `${it.owner} ${it.dye.blue} ${it.lacks_reservation}`), ["Bo 40 false", "Ann 40 false", "Ann 0 false"])
+  assert.deepEqual((await midnight()).reserved_by, [])
+  assert.deepEqual(await ann("queues/list", { workshop_id }), [])
+  assert.equal((await ann("workshops/summary", { id: workshop_id })).turn_seconds, undefined)
 }
+
+async function serve(data, check) {
+  mkdirSync(data, { mode: 0o700 })
+  execFileSync("tar", ["-xzf", `${import.meta.dirname}/data/${data}.tar.gz`, "-C", data])
+
+  // Inviting needs the mail settings, though nothing here reads the mail.
+  const mail = { SMTP: `127.0.0.1:${Number(PORT) + 1}`, MAIL_FROM: "app@example.com", SITE_URL: "https://app.example" }
+  const server = spawn(PROGRAM, { env: { ...process.env, ...mail, DATA: data, DATA_THERE: "1" }, stdio: "inherit" })
+  const exited = once(server, "exit")
+  try {
+    for (let tries = 0; !(await fetch(`${site}/healthz`).then(it => it.ok, () => false)); tries++) {
+      assert(tries < 300 && server.exitCode === null, "The server didn't start.")
+      await sleep(100)
+    }
+
+    await check()
+  } finally {
+    server.kill()
+    await exited
+  }
+}
+
+await serve("before-names", checkBeforeNames)
+await serve("before-turns", checkBeforeTurns)
