@@ -5,6 +5,7 @@ import ../share/dye { Dye }
 import ../share/shade { Verdict }
 import ./access
 import ./account
+import ./balance
 import ./fair
 import ./logbook
 import ./orders
@@ -96,10 +97,17 @@ export mutation start(edit db: State, edit tx: Tx, workshop_id: Text, order_id: 
 
   id = tx.new_id()
   cloth = Cloth { owner_id: tx.user_id, number: taken + 1, order_id }
-  db.cloths.insert((workshop_id, id), cloth)
-  prove promises.accepts_none(old db, db)
+  add(edit db, workshop_id, id, cloth)
   reservations.reserve(edit db, workshop_id, id, cloth)
   id
+}
+
+fn add(edit db: State, workshop_id: Str, id: Str, cloth: Cloth) {
+  require cloth.dye.is_empty() and cloth.stage == :in_hand
+  claim balance.is_kept(old db, db)
+  claim if promises.none_is_overbooked(old db) { promises.none_is_overbooked(db) }
+
+  db.cloths.insert((workshop_id, id), cloth)
 }
 
 export mutation hand_in(edit db: State, edit tx: Tx, workshop_id: Text, seen: Seen<ClothAsSeen>) {

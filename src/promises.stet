@@ -13,7 +13,7 @@ pub spec fn are_kept(db: State) -> Bool { none_is_overbooked(db) and each_has_it
 
 // No order has more cloths accepted and reserved than it wants. That covers a workshop or an order
 // that isn't there yet, so that each begins with none.
-spec fn none_is_overbooked(db: State) -> Bool {
+pub spec fn none_is_overbooked(db: State) -> Bool {
   every workshop_id: Text {
     every order_id: Text {
       wanted = db.orders.row((workshop_id, order_id))?.wanted else 0

@@ -9,6 +9,7 @@ import ./state { State }
 // Reserves room in the cloth's order, in place of any that its owner had.
 pub fn reserve(edit db: State, workshop_id: Str, cloth_id: Str, cloth: Cloth) {
   claim promises.recounts(old db, db, (workshop_id, cloth.owner_id))
+  claim if promises.none_is_overbooked(old db) { promises.none_is_overbooked(db) }
 
   if not db.takes_turns(workshop_id) { return }
   Cloth { owner_id, order_id, .. } = cloth
