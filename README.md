@@ -1,6 +1,6 @@
 # The Shared Dye Vats
 
-A workshop game for several people. A foreman sets up vats and posts orders for shades. Apprentices top up the vats from a limited allowance, dip their cloth, and hand it in for coins when it matches. Every dip changes the bath for whoever comes next. NOTES.md has the rules.
+A workshop game for several people. A foreman sets up vats and posts orders for shades. Apprentices top up the vats from a limited allowance, dip their cloth, and hand it in for coins when it matches. Every dip changes the bath for whoever comes next. Where the foreman chooses "Take turns", apprentices queue for each vat, and each cloth reserves room in its order. NOTES.md has the rules.
 
     ADMIN_EMAIL=you@example.com ADMIN_PASSWORD=… stet run --watch    # then open http://127.0.0.1:8081
 
@@ -25,11 +25,19 @@ These hold for every mutation, including any that's added later (src/state.stet 
 - Nobody is given a name that counts as another account's, or as empty. They may keep one that they have, and a new admin's own first name isn't checked, which is how the settings add one. Which names count as the same, or as empty, is only tested.
 - Each change to a bath, and each cloth that's accepted, has an entry in the logbook with the right person, time and amounts. There are no other entries, and none is changed or removed.
 - Every change to a vat adds one to its revision.
+- Whether a workshop takes turns, and their length, never change. No other workshop gets a queue or a reservation.
+- Where turns are taken, no apprentice changes a vat unless they're at the front of its queue at that time.
+- A queue only changes by the caller joining its back or leaving it, or by whoever runs the workshop taking out someone who is removed. The others keep their order, and a turn's time only starts afresh when its holder goes.
+- Only I change my reservation, unless I'm removed. Where turns are taken, I have one cloth in hand at most, and it's only dipped or accepted with a reservation.
+- There, an order's accepted and reserved cloths never exceed what it wants, and each reservation is for a cloth that a player who isn't removed has in hand (src/promises.stet).
 
 These are proved of today's mutations, and of the functions in share/. A new mutation needs claims of its own.
-- A fair move isn't refused, and an unfair one is. That covers opening, joining, topping up, taking a cloth, dipping, handing in, changing a cloth's order, scrapping, replacing a bath, withdrawing an order, raising the allowance, removing, letting back and closing. src/fair.stet says what's fair.
+- A fair move isn't refused, and an unfair one is. That covers opening, joining, topping up, taking a cloth, dipping, handing in, changing a cloth's order, scrapping, replacing a bath, withdrawing an order, raising the allowance, removing, letting back, joining or leaving a queue, and closing. src/fair.stet says what's fair.
 - Each move in that list changes just the rows and amounts that were asked for, apart from the logbook.
-- A dip is only made if the vat's revision is the one that was sent. If it isn't, and the cloth could otherwise be dipped, no dye moves and the reply has the new bath. A longer dip never draws less.
+- A dip is only made if the vat's revision is the one that was sent. If it isn't, and the caller could otherwise dip that cloth there, no dye moves and the reply has the new bath. A longer dip never draws less.
+- A dip that's made ends its turn, and ends its reservation just when the cloth is then too dark. A top-up or a refused dip changes no queue. Joining a queue leaves any other in that workshop, and a removal ends both the place and the reservation.
+- As time passes, people only go from the front of a queue, each after a whole turn, and the next turn begins at that moment. Someone else's joining or leaving never moves me back, or shortens a turn that I have (share/queue.stet).
+- In an open workshop, a reserved cloth that matches can be handed in. Withdrawing an order ends its reservations, so this leaves those out.
 - The step that names someone who signs up or is invited refuses just the names that are empty, or are taken and not already theirs.
 - The call that disables or enables an account is refused for anyone but an admin. That no other call does so isn't proved.
 - A cloth "matches" just when every color is within the tolerance. No added dye can save one that's "too dark", and some amount can save one that "needs more dye".
@@ -38,6 +46,7 @@ These are proved of today's mutations, and of the functions in share/. A new mut
 - They take the store and the sign-in library on trust, and say nothing of a call that panics. Such a call saves nothing, and a search of generated requests finds none.
 - They're about the changes that this build makes. Of rows that another build saved, a start only checks that the dye adds up over the whole server, and that each cloth has its order.
 - Only today's dip is proved to check the vat's revision. The rules would let a new mutation dip without that, or pour nothing and so have everyone's planned dips refused.
+- Turns go by the server's clock. If that jumps forward, the turns that it skips are lost, as they are while the server is stopped.
 - They're about what's saved and what a mutation returns, and not about what a query or the page shows.
 
 ## What's checked but not proved
@@ -45,21 +54,23 @@ These are proved of today's mutations, and of the functions in share/. A new mut
 - Only src/people.stet may list the members, and the game's modules can't look one up. The compiler checks that (package.stet). No table is private, since every player may see all of the game, and email addresses aren't in those tables.
 
 ## What's only tested
-- That a fair vat, order or starter set is accepted and saved as it was sent, and that their names aren't repeated.
-- Every query, including the standings, who is shown the removed players, the logbook's pages and the ledger's screen. A `tested claim` compares that screen's sums with the ones that are proved to balance.
+- That a fair vat, order or starter set is accepted and saved as it was sent, with its lots, and that their names aren't repeated.
+- Every query, including the queues and reservations that are shown, that a withdrawn order or a closed workshop shows none, the standings, who is shown the removed players, the logbook's pages and the ledger's screen. A `tested claim` compares that screen's sums with the ones that are proved to balance.
 - That a visitor learns nothing of any workshop, and that an apprentice can't learn another's email address. So is the rest of accounts and roles, including that a taken name isn't revealed before the mailed code, and that withdrawing an invitation frees its name.
-- All of the page, including that a dip is sent with the revision which the apprentice looked at.
+- All of the page, including that a dip is sent with the revision which the apprentice looked at, the countdown, and that the start of a turn counts as a look.
 
-src/games.tests plays generated games in two workshops, and compares them with the plain model in src/model.tests. src/state.tests breaks each rule on purpose, apart from a workshop's own balance, which is proved and never run. Scenes cover stale screens, several people acting at once, lost replies, crashes and calls that skip the page. src/visits.tests checks that generated visits to the bench, with slow answers and Back, make just the dips that were meant. test/earlier_data.mjs starts the built server on data from before names were compared.
+src/games.tests plays generated games in two workshops, and in a third where turns are taken, and compares them with the plain model in src/model.tests. src/state.tests breaks each rule on purpose, apart from a workshop's own balance and src/promises.stet, which are proved and never run. Scenes cover stale screens, several people acting at once, lost replies, crashes and calls that skip the page. src/visits.tests checks that generated visits to the bench, with slow answers, Back and turns, make just the dips that were meant. test/earlier_data.mjs starts the built server on data from before names were compared, and from before turns.
 
 Speed was measured by hand, on four cores, with 60 players and 1,800 cloths. At 30 moves a second, 99 in 100 were answered within 40 ms. With everyone watching the floor, that took a quarter of a core, and with everyone watching the drying line, three cores and 240 MB. The list of workshops has no pages, and costs about as much once there are 1,000. Nothing limits one account's calls, and a flood of them slowed other people's moves to about half a second.
 
 A removed player's cloths stay, so a workshop can pass 1,800. With 60 playing, 120 removed and 5,400 cloths, a removal took 1 ms, the standings 7 ms and the drying line 105 ms. Inviting someone took 2 ms among 10,000 accounts.
 
+Where turns are taken, with 60 in one queue, 6 vats, 40 orders and 1,800 cloths, a move or a look at the queues typically took 2 ms, and 60 who queued at once were all answered within 15 ms. While anyone is queuing, each of that workshop's open pages is sent the queues every 2 seconds.
+
 ## Finding your way
-- share/ has the arithmetic of dye, which both sides use.
+- share/ has the arithmetic of dye and of queues, which both sides use.
 - src/ is the server. Start with rows.stet, state.stet and access.stet, and then dips.stet.
-- site/src/ is the page. bench_screen.stet and dip_panel.stet are where a cloth is dyed.
+- site/src/ is the page. bench_screen.stet and dip_panel.stet are where a cloth is dyed, and turns.stet counts down.
 - `stet prove --thorough` and then `stet test --thorough --scripts` check it all. Run `stet accept` after changing a saved type.
 
 The page uses Stet's look, data tables, dialogs, toasts, tabs, avatars and icons. A workshop's four screens are links and not widgets/tabs, so that each has an address. The logbook is a list and not a data table, since its entries are sentences. So are the removed players, who are only a name and a button.
@@ -67,7 +78,7 @@ The page uses Stet's look, data tables, dialogs, toasts, tabs, avatars and icons
 ## Putting it online
 Stet's pages are experimental, and `stet doc KNOWN.pages` lists their known bugs.
 
-For a hosting service, run `stet release --verify --target x86_64-linux-gnu` and then `stet deploy docker`, which adds a Dockerfile and out/backup. Ship everything in out/, and give it these settings. `stet doc DEPLOY BACKUPS` has the rest. Back up before upgrading from a release that couldn't remove players, since it may refuse the data that this one saves.
+For a hosting service, run `stet release --verify --target x86_64-linux-gnu` and then `stet deploy docker`, which adds a Dockerfile and out/backup. Ship everything in out/, and give it these settings. `stet doc DEPLOY BACKUPS` has the rest. Back up before upgrading from a release that had no turns, since it refuses the data that this one saves.
 - HOST=0.0.0.0 serves other machines, and PORT is 8080 by default. HOSTS lists the names that people call it by, separated by commas, such as notes.example.com or a router's nas.lan or nas.fritz.box. The server refuses any other, apart from an address or a local name such as localhost.
 - STET_BEHIND_PROXY=https says that a proxy in front of it handles TLS. With no proxy, as on a local network, set it to `none`. Passwords and cookies then travel unencrypted.
 - DATA is the folder that it saves in, which has to be on a disk that lasts. After the first start, set DATA_THERE=1, so that it won't start empty if that disk is missing. Back it up with `out/backup --from FOLDER --to NEW_FOLDER`, and never with cp.
