@@ -1,7 +1,7 @@
 # Notes
 
 ## Open questions
-- Should a reservation ever run out? The ticket lists how one ends, and time isn't among them. So a player who goes home, or whose account is disabled, keeps theirs until they're removed or the order is withdrawn.
+- Should the foreman be able to lower an order below what's already accepted and reserved? The ticket allows any total from 1 to 60, but those cloths must never exceed what the order wants, and a reserved match can always be handed in. So that's refused, with or without turns, and the foreman is told the lowest total that would do. Allowing it would mean choosing whose reservation ends, or showing "3 of 1 accepted".
 
 ## Rules that must always hold
 **Dye**
@@ -16,7 +16,8 @@
 
 **Orders**
 - A cloth is only accepted if it matches its order, and the order still wants one.
-- An order's shade, tolerance and pay never change once it's posted.
+- An order's name, shade, tolerance and pay never change once it's posted.
+- Only whoever runs an open workshop changes how many cloths its orders want. Doing so never changes any dye or anyone's coins.
 - A cloth that I've handed in or scrapped stays as it is.
 
 **Turns and reservations**
@@ -66,6 +67,13 @@
 - The starter set is loaded in 1 to 15 lots, which only multiply how many cloths each order wants.
 - There's no limit on one account's calls, and the list of workshops has no pages.
 
+**Changing how many cloths an order wants**
+- Whoever runs an open workshop gives an order a new total from 1 to 60, with or without turns. It can't be below the order's accepted and reserved cloths. Where no turns are taken, cloths in hand don't count toward that.
+- Giving the same number changes nothing and isn't refused. A withdrawn order can't be changed, even to the same number.
+- An order is filled once it has as many accepted cloths as it now wants. Raising a filled order makes it wanted again, and is refused if another order that's still wanted has its name.
+- Cloths that are being dyed for the order stay with it, and keep their reservations. The change isn't in the logbook.
+- If someone else changes the total while I'm giving one, mine isn't saved until I've been shown theirs.
+
 **Queues**
 - The foreman chooses, when opening a workshop, whether turns are taken, and their length of 15 to 120 seconds. Neither changes later. Only such a workshop has queues and reservations, and it shows none once it's closed. Neither is in the logbook.
 - Each vat has a queue, which I join at the back, with or without a cloth, and may leave at any time. Joining another in that workshop leaves the first. Joining one that I'm in, or leaving one that I'm not in, changes nothing and isn't refused.
@@ -78,7 +86,7 @@
 
 **Reservations**
 - Where turns are taken, I have one cloth in hand at most. Taking it for an order, or moving it to one, reserves one of the cloths that the order wants. That's refused if all are accepted or reserved by others, or my cloth is too dark for it, and I then keep what I had.
-- A reservation ends when its cloth is accepted, scrapped, moved or dipped too dark, its order is withdrawn, or its holder is removed.
+- A reservation ends when its cloth is accepted, scrapped, moved or dipped too dark, its order is withdrawn, or its holder is removed. It never runs out with time.
 - A cloth without a reservation can't be dipped or handed in. I can scrap it, or move it to an order with room, including its own.
 
 **Removing a player**
