@@ -68,8 +68,33 @@ pub fn workshops_keep_their_past(before: State, after: State) -> Bool {
 pub fn orders_are_fixed(before: State, after: State) -> Bool {
   after.orders.all_changes(before.orders, (_, was, now) => {
     posted = was else return true
-    now == Order { ..posted, is_withdrawn: true }
+    later = now else return false
+    later == Order { ..posted, is_withdrawn: true }
+      or (not posted.is_withdrawn and later == Order { ..posted, wanted: later.wanted })
   })
+}
+
+fn has_new_total(was: Order?, now: Order?) -> Bool { was is not none and was?.wanted != now?.wanted }
+
+pub fn new_totals_keep_room(before: State, after: State) -> Bool {
+  after.orders.all_changes(before.orders, (key, was, now) => {
+    later = now else return true
+    not has_new_total(was, now)
+      or after.cloths_accepted(key.0, key.1) + after.cloths_reserved(key.0, key.1) <= later.wanted
+  })
+}
+
+// Coins aren't saved, but are counted from the accepted cloths and their orders' pay.
+pub fn new_totals_move_nothing(before: State, after: State) -> Bool {
+  if after.orders.all_changes(before.orders, (_, was, now) => not has_new_total(was, now)) {
+    return true
+  }
+
+  after.workshops.all_changes(before.workshops, (_, _, _) => false)
+    and after.vats.all_changes(before.vats, (_, _, _) => false)
+    and after.apprentices.all_changes(before.apprentices, (_, _, _) => false)
+    and after.cloths.all_changes(before.cloths, (_, _, _) => false)
+    and after.reservations.all_changes(before.reservations, (_, _, _) => false)
 }
 
 // The bench relies on the step being one, to tell its own top-up from someone else's change.

@@ -195,9 +195,23 @@ pub State is saved_state.Stored {
     )
     proved require kept_workshops
 
-    kept_orders =
-      tx.keeps_rule("an order's terms never change", rules.orders_are_fixed(before, after))
+    kept_orders = tx.keeps_rule(
+      "an order's terms never change, apart from how many it wants until it's withdrawn",
+      rules.orders_are_fixed(before, after),
+    )
     proved require kept_orders
+
+    kept_totals = tx.keeps_rule(
+      "an order isn't lowered below its accepted and reserved cloths",
+      rules.new_totals_keep_room(before, after),
+    )
+    proved require kept_totals
+
+    kept_rest = tx.keeps_rule(
+      "changing how many an order wants changes no dye, coins or reservation",
+      rules.new_totals_move_nothing(before, after),
+    )
+    proved require kept_rest
 
     kept_baths = tx.keeps_rule(
       "a vat's revision goes up by one at each change, and it keeps its name and heat",

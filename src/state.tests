@@ -589,6 +589,62 @@ test "nobody queues or reserves without turns, once removed, or in a closed work
   expect broken.contains(if obstacle == "no turns" { own_rule } else { obstacle })
 }
 
+// ## Changing how many cloths an order wants
+
+fn set_wanted(edit db: State, wanted: Int) {
+  _ = db.orders.update(rose_key, order => { order.wanted = wanted })
+}
+
+test "only whoever runs an open workshop changes how many cloths its orders want" {
+  expect broken_by(each("fay", "admin"), db => set_wanted(edit db, 2)) == ""
+  expect broken_by(each("gus", "ann"), db => set_wanted(edit db, 2)).contains("runs a workshop")
+  var closed = sample_state()
+  closed.workshops.put("w", Workshop { ..workshop_of("fay"), is_closed: true })
+  expect broken_by("fay", closed, db => set_wanted(edit db, 2)).contains("closed workshop")
+}
+
+test "no other term changes with the total, and a withdrawn order stays as it is" {
+  raised = Order { ..rose, wanted: 2 }
+  changed = each(
+    Order { ..raised, name: "Pink" },
+    Order { ..raised, shade: Shade { ..rose.shade, target: Dye { red: 21 } } },
+    Order { ..raised, shade: Shade { ..rose.shade, tolerance: 4 } },
+    Order { ..raised, pay: 6 },
+  )
+
+  expect broken_by("fay", db => db.orders.put(rose_key, changed)).contains("terms never change")
+
+  var withdrawn = sample_state()
+  withdrawn.orders.put(rose_key, Order { ..rose, is_withdrawn: true })
+  expect broken_by("fay", withdrawn, db => set_wanted(edit db, 2)).contains("terms never change")
+  expect broken_by("fay", withdrawn, db => db.orders.put(rose_key, rose))
+    .contains("terms never change")
+}
+
+test "an order isn't lowered below its accepted and reserved cloths" {
+  takes_turns = each(true, false)
+  var before = if takes_turns { with_cloth(true) } else { after_dip(20) }
+  if not takes_turns { set_stage(edit before, :accepted) }
+  before.cloths.put(("w", "first"), Cloth { ..cloth_of("bo", 20), stage: :accepted })
+  set_wanted(edit before, 3)
+  expect broken_by("fay", before, db => set_wanted(edit db, 2)) == ""
+  expect broken_by("fay", before, db => set_wanted(edit db, 1)).contains("isn't lowered below")
+}
+
+test "changing how many an order wants changes no dye, coins or reservation" {
+  extra = each("drained", "bath", "poured", "cloth", "reservation")
+  expect broken_by("fay", with_cloth(true), db => {
+    set_wanted(edit db, 2)
+    match extra {
+      "drained" => _ = db.workshops.update("w", workshop => { workshop.drained = Dye { red: 1 } })
+      "bath" => set_bath(edit db, Dye {})
+      "poured" => db.apprentices.put(("w", "ann"), Apprentice {})
+      "cloth" => set_stage(edit db, :accepted)
+      else => db.reservations.remove(("w", "ann"))
+    }
+  }).contains("changes no dye, coins")
+}
+
 // ## Where dye goes
 // Each of these edits keeps the total over the whole server.
 
