@@ -126,7 +126,7 @@ const only_for_foremen = """
   /_calls/people/* /_calls/workshops/open /_calls/vats/set_up /_calls/orders/post
   /_calls/orders/withdraw /_calls/starter_set/load /_calls/vats/replace_bath
   /_calls/workshops/raise_allowance /_calls/workshops/close /_calls/removals/remove
-  /_calls/removals/let_back
+  /_calls/removals/let_back /_calls/orders/change_wanted
   """
 
 // This is called for each of two users, on one server. If the test can't make an export work, it
@@ -139,8 +139,9 @@ fn set_up_users(name: Str) -> Customer {
   game = play_in_workshop(name, clerk, user)
   manage_people(name, admin)
 
-  // This only works once, so the test wants it after each call that changes what someone may do.
+  // These only work once, so the test wants them after each call that changes what someone may do.
   game.replace_bath(name, Dye { red: 90 })
+  game.change_wanted(name, 3)
   Customer {
     people: [user],
     staff: [copy admin, copy clerk],  // They may see every user's data.

@@ -1,5 +1,5 @@
 // The orders that a foreman posts.
-import calls
+import calls { Edit }
 import unicode
 import server/backend { Tx, User }
 import ../share/dye { Dye }
@@ -89,15 +89,55 @@ fn check_room_for(db: State, workshop_id: Str, name: Str) {
     fail calls.invalid("A workshop can have {max_orders} orders.")
   }
 
-  others =
-    db.orders.all().under(workshop_id).map(row => shown(db, workshop_id, row.key().1, row.value()))
-  name_key = unicode.name_key(name)
-  if others.any(other => other.status == :wanted and unicode.name_key(other.name) == name_key) {
+  if is_name_wanted(db, workshop_id, name) {
     fail calls.invalid("An order on the board has that name.", field: "name")
   }
 }
 
-// An order's terms never change, so its id says all that the foreman decided on.
+// Whether an order that's still wanted has this name.
+fn is_name_wanted(db: State, workshop_id: Str, name: Str) -> Bool {
+  others =
+    db.orders.all().under(workshop_id).map(row => shown(db, workshop_id, row.key().1, row.value()))
+  name_key = unicode.name_key(name)
+  others.any(other => other.status == :wanted and unicode.name_key(other.name) == name_key)
+}
+
+// Gives an order a new total, and returns that.
+export mutation change_wanted(
+  edit db: State,
+  edit tx: Tx,
+  workshop_id: Text,
+  id: Text,
+  total: Edit<ClothsWanted>,
+) -> ClothsWanted {
+  _ = access.workshop_to_run(db, tx, workshop_id)
+  order = find(db, workshop_id, id)
+  if order.is_withdrawn {
+    fail calls.invalid("The order for {order.name} has been withdrawn.")
+  }
+
+  wanted = total.over(order.wanted)
+  if wanted == order.wanted { return wanted }
+
+  accepted = db.cloths_accepted(workshop_id, id)
+  least = accepted + db.cloths_reserved(workshop_id, id)
+  if wanted < least {
+    held = if least == accepted { "accepted" } else { "accepted or reserved" }
+    fail calls.invalid("{order.name} already has {least} cloths {held}. Ask for {least} or more.")
+  }
+
+  if status_of(order, accepted) == :filled and is_name_wanted(db, workshop_id, order.name) {
+    fail calls.invalid(
+      "Another order called {order.name} is still wanted. Change or withdraw that one."
+    )
+  }
+
+  db.orders.put((workshop_id, id), Order { ..order, wanted })
+  wanted
+}
+
+// Withdrawing doesn't depend on how many cloths an order wants, and its other terms never change.
+// So its id says all that the foreman decided on.
 export mutation withdraw(edit db: State, edit tx: Tx, workshop_id: Text, id: Text) {
   claim succeeds
     == (fair.may_run(old db, old tx, workshop_id)

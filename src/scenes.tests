@@ -1,5 +1,5 @@
 // What the scenes share: a workshop to play in, and short ways to act in it.
-import calls { ExportCall, Seen }
+import calls { Edit, ExportCall, Seen }
 import test_tabs { BrowserTab, css }
 import server/scenarios { TestClient, checkpoint, wait }
 import ../share/dye { Dye, Heat }
@@ -12,6 +12,7 @@ import ./orders { NewOrder, ShownOrder }
 import ./people { id_of, invited }
 import ./queues
 import ./removals
+import ./rows { ClothsWanted }
 import ./starter_set
 import ./vats { NewVat, ShownVat }
 import ./workshops
@@ -111,6 +112,16 @@ pub fn Game.post(self, name: Str, target: Dye, wanted: Int = 2, pay: Int = 5) {
 
 pub fn Game.order(self, name: Str) -> ShownOrder {
   @fay.send(Server.orders.list(@id)).last_where(it => it.name == name) else panic("no such order")
+}
+
+// Looks at an order, and returns the call that would give it a new total.
+pub fn Game.plan_total(self, order: Str, total: Int) -> ExportCall<ClothsWanted> {
+  ShownOrder { id, wanted, .. } = @order(order)
+  Server.orders.change_wanted(@id, id, Edit<ClothsWanted>.of(wanted, total))
+}
+
+pub fn Game.change_wanted(self, order: Str, total: Int) {
+  _ = @fay.send(@plan_total(order, total))
 }
 
 // Takes a new cloth for an order, and returns its id.
