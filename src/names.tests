@@ -155,7 +155,7 @@ test "no screen or dialog is wider than the window, however long its names are" 
       (bench, ["Top up {title}", "Cancel", "Change order", "Cancel", dip, dip, "Hand in cloth 1"]),
       (game.floor(bo), ["Drying line", "Standings", "Logbook", "Workshops", other, "People"]),
       (game.floor(game.fay), ["Replace the bath in {title}", "Cancel", "Close the workshop"]),
-      (game.floor(game.fay), ["Withdraw {title}"]),
+      (game.floor(game.fay), ["Change how many for {title}", "Cancel", "Withdraw {title}"]),
       (game.floor(game.fay), ["How to play"]),
       (game.floor(game.fay), ["Standings", "Remove {widest(100)}", "Remove them"]),
     ]

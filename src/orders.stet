@@ -17,7 +17,7 @@ pub data ShownOrder {
   key id: Text,
   name: Text,
   shade: Shade,
-  wanted: Int,
+  wanted: ClothsWanted,
   accepted: Int,
   pay: Int,
   status: OrderStatus,

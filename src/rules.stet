@@ -74,7 +74,9 @@ pub fn orders_are_fixed(before: State, after: State) -> Bool {
   })
 }
 
-fn has_new_total(was: Order?, now: Order?) -> Bool { was is not none and was?.wanted != now?.wanted }
+fn has_new_total(was: Order?, now: Order?) -> Bool {
+  was is not none and was?.wanted != now?.wanted
+}
 
 pub fn new_totals_keep_room(before: State, after: State) -> Bool {
   after.orders.all_changes(before.orders, (key, was, now) => {

@@ -120,9 +120,7 @@ pub fn Game.plan_total(self, order: Str, total: Int) -> ExportCall<ClothsWanted>
   Server.orders.change_wanted(@id, id, Edit<ClothsWanted>.of(wanted, total))
 }
 
-pub fn Game.change_wanted(self, order: Str, total: Int) {
-  _ = @fay.send(@plan_total(order, total))
-}
+pub fn Game.change_wanted(self, order: Str, total: Int) { _ = @fay.send(@plan_total(order, total)) }
 
 // Takes a new cloth for an order, and returns its id.
 pub fn Game.start(self, person: TestClient, order: Str) -> Text {
@@ -191,3 +189,9 @@ pub fn bath_on(tab: BrowserTab, vat: Str) -> List<Text> {
 
 // The red, yellow, blue and cloths that the page says are left of someone's allowance.
 pub fn supplies_on(tab: BrowserTab) -> List<Text> { tab.texts(css(".supplies .number")) }
+
+// How the floor counts an order's cloths, and who it says has reserved them.
+pub fn order_on(tab: BrowserTab, order: Str) -> List<Text> {
+  tab.texts(css(".order[aria-label=\"{order}\"] .tally"))
+    + tab.texts(css(".order[aria-label=\"{order}\"] .holders"))
+}

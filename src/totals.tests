@@ -1,14 +1,16 @@
-// Changing how many cloths an order wants, by calls that skip the page.
+// Changing how many cloths an order wants, by calls that skip the page and then through it.
 import tasks
-import server/scenarios { TestClient, kill, start }
+import test_tabs { BrowserTab, css }
+import server/scenarios { TestClient, kill, start, wait }
 import ../share/dye { Dye }
 import ../share/limits { Allowance }
 import ./account { signed_in }
 import ./cloths
+import ./logbook
 import ./main { play }
 import ./orders
 import ./people { invited }
-import ./scenes { Class, Game, game_of_turns, madder_game, new_class }
+import ./scenes { Class, Game, game_of_turns, madder_game, new_class, order_on }
 import ./standings
 import ./workshops
 
@@ -188,5 +190,167 @@ test "an order that's lowered while a class takes cloths for it is never overboo
       } else {
         "wanted: 0 accepted and 3 reserved of 4"
       }
+  })
+}
+
+// ## On the page
+
+fn give_total(office: BrowserTab, order: Str, total: Int) {
+  office.click("Change how many for {order}")
+  office.type("Cloths wanted", "{total}")
+  office.click("Change it")
+  wait(1s)
+}
+
+fn buttons_on(tab: BrowserTab) -> Int { tab.count(css("button", text: "Change how many")) }
+
+test "a foreman asks for more of an order, and a floor that's open follows" with test_tabs {
+  play(() => {
+    Class { game, ann, bo, cy, .. } = new_class()
+    _ = game.start(ann, "Midnight")
+    (office, floor) = (game.floor(game.fay), game.floor(cy))
+    expect not floor.is_visible("Take a cloth for Midnight")
+    ledger = game.fay.send(Server.standings.ledger(game.id))
+
+    office.click("Change how many for Midnight")
+    expect office.value("Cloths wanted") == "1"
+    office.type("Cloths wanted", "3")
+    office.click("Change it")
+    wait(1s)
+    expect office.count(css("dialog")) == 0
+    expect order_on(floor, "Midnight") == ["0 accepted, 1 reserved and 2 free", "Reserved by Ann"]
+
+    _ = game.start(bo, "Midnight")
+    floor.click("Take a cloth for Midnight")
+    wait(1s)
+    expect order_on(office, "Midnight")
+      == ["0 accepted, 3 reserved and 0 free", "Reserved by Ann, Bo, Cy"]
+    expect office.texts(css(".order[aria-label=Midnight] :is(.badge, .recipe)"))
+      == ["12 coins", "24 red, 14 yellow and 90 blue ±2"]
+    expect game.fay.send(Server.standings.ledger(game.id)) == ledger
+    expect game.fay.send(Server.logbook.page(game.id, none)).entries.size == 4
+  })
+}
+
+test "the form starts at the order's total, and says why another is refused" with test_tabs {
+  play(() => {
+    Class { game, ann, bo, .. } = new_class()
+    for person in [ann, bo] { _ = game.start(person, "Russet") }
+    office = game.floor(game.fay)
+    for (total, refusal) in [
+      (0, "Ask for 1 to 60 cloths."),
+      (61, "Ask for 1 to 60 cloths."),
+      (1, "Russet already has 2 cloths accepted or reserved. Ask for 2 or more."),
+    ] {
+      give_total(office, "Russet", total)
+      expect office.is_visible(refusal) and game.order("Russet").wanted == 3
+      office.click("Cancel")
+      office.click("Change how many for Russet")
+      expect office.value("Cloths wanted") == "3"
+      office.click("Cancel")
+    }
+
+    give_total(office, "Russet", 60)
+    expect order_on(office, "Russet")[0] == "0 accepted, 2 reserved and 58 free"
+    for _ in 0..2 {
+      give_total(office, "Marigold", 2)
+      expect office.count(css("dialog")) == 0
+      expect order_on(office, "Marigold") == ["0 accepted, 0 reserved and 2 free"]
+    }
+  })
+}
+
+test "an order that's filled while its form is open can still be raised" with test_tabs {
+  play(() => {
+    Class { game, ann, .. } = new_class()
+    office = game.floor(game.fay)
+    give_total(office, "Rose pink", 1)
+    office.click("Change how many for Rose pink")
+    office.type("Cloths wanted", "2")
+    _ = dye_rose_pink(game, ann)
+    wait(1s)
+    expect office.count(css(".order .success")) == 1 and buttons_on(office) == 6
+
+    office.click("Change it")
+    expect office.count(css(".order .success")) == 0
+    expect order_on(office, "Rose pink") == ["1 accepted, 0 reserved and 1 free"]
+  })
+}
+
+test "without turns, a bench follows its order as that's filled and raised" with test_tabs {
+  play(() => {
+    game = madder_game()
+    (ann, bo) = (game.apprentice("Ann"), game.apprentice("Bo"))
+    (hers, his) = (game.start(ann, "Rose"), game.start(bo, "Rose"))
+    game.dip(ann, hers, "Madder", 10)
+    game.replace_bath("Madder", Dye { red: 100 })
+    game.dip(bo, his, "Madder", 10)
+    game.hand_in(ann, hers)
+
+    (office, bench) = (game.floor(game.fay), game.bench(bo, his))
+    give_total(office, "Rose", 1)
+    expect order_on(office, "Rose") == ["1 of 1 accepted"]
+    expect bench.is_visible("Its order has been filled.")
+      and not bench.is_visible("Hand in cloth 1")
+    give_total(office, "Rose", 2)
+    bench.click("Hand in cloth 1")
+    expect coins(game) == ["Ann 5", "Bo 5"]
+  })
+}
+
+test "only whoever runs an open workshop has the button, or keeps the form" with test_tabs {
+  play(() => {
+    Class { game, ann, .. } = new_class()
+    for outsider in [ann, invited("Gus", :foreman).0] {
+      expect buttons_on(game.floor(outsider)) == 0
+    }
+
+    office = game.floor(signed_in("admin"))
+    give_total(office, "Russet", 5)
+    expect game.order("Russet").wanted == 5
+
+    office.click("Change how many for Russet")
+    game.fay.send(Server.orders.withdraw(game.id, game.order("Russet").id))
+    wait(1s)
+    expect office.count(css("dialog")) == 0 and buttons_on(office) == 5
+
+    office.click("Change how many for Midnight")
+    game.fay.send(Server.workshops.close(game.id))
+    wait(1s)
+    expect office.count(css("dialog")) == 0 and buttons_on(office) == 0
+  })
+}
+
+test "a form doesn't undo someone else's change unseen" with test_tabs {
+  play(() => {
+    game = game_of_turns()
+    office = game.floor(signed_in("admin"))
+    office.click("Change how many for Russet")
+    game.change_wanted("Russet", 9)
+    wait(1s)
+    expect office.value("Cloths wanted") == "9"
+
+    office.type("Cloths wanted", "10")
+    game.change_wanted("Russet", 20)
+    wait(1s)
+    office.click("Change it")
+    expect game.order("Russet").wanted == 20
+    expect office.screen().contains("This changed to “20” while you were editing.")
+    office.click("Keep mine")
+    office.click("Change it")
+    expect game.order("Russet").wanted == 10
+  })
+}
+
+test "giving the number that someone else has just given isn't refused" with test_tabs {
+  play(() => {
+    game = game_of_turns()
+    office = game.floor(signed_in("admin"))
+    office.click("Change how many for Russet")
+    office.type("Cloths wanted", "10")
+    game.change_wanted("Russet", 10)
+    wait(1s)
+    office.click("Change it")
+    expect office.count(css("dialog")) == 0 and game.order("Russet").wanted == 10
   })
 }

@@ -5,7 +5,7 @@ import ../share/dye { Dye }
 import ./account { joined }
 import ./main { play }
 import ./people { invited }
-import ./scenes { Class, bath_on, new_class, new_game }
+import ./scenes { Class, bath_on, new_class, new_game, order_on }
 import ./workshops
 import ./starter_set
 
@@ -269,11 +269,6 @@ test "a removed player, a watcher and a closed workshop's players are offered no
 }
 
 // ## Reservations
-
-fn order_on(tab: BrowserTab, order: Str) -> List<Text> {
-  tab.texts(css(".order[aria-label=\"{order}\"] .tally"))
-    + tab.texts(css(".order[aria-label=\"{order}\"] .holders"))
-}
 
 fn choices_on(tab: BrowserTab) -> List<Text> {
   tab.texts(css(".choice b")).map(it => Text(it.cut(',').0))

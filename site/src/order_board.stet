@@ -6,13 +6,16 @@ import ../../share/limits { max_orders }
 import ../../src/orders { ShownOrder }
 import ../../src/workshops { Summary }
 import ./cloth_views { free_in }
-import ./order_form { PostOrder }
+import ./order_form { ChangeWanted, PostOrder }
 import ./swatches { Recipe, Swatch }
 import ../../src/cloths
 
 pub view OrderBoard(workshop: Summary, orders: List<ShownOrder>) {
   live on_board = orders.filter(it => it.status != :withdrawn).sorted_by(it => it.status == :filled)
   var is_posting = false
+
+  // The form isn't in its order's card, since that moves if the order is filled meanwhile.
+  var changing_id: Text? = none
 
   <section aria-label="Orders">
     <header>
@@ -23,15 +26,21 @@ pub view OrderBoard(workshop: Summary, orders: List<ShownOrder>) {
     </header>
     if @on_board.is_empty() { <p class="empty">"There are no orders on the board."</p> }
     <ul class="cards orders">
-      for order in @on_board { <OrderCard workshop={workshop} order={order}/> }
+      for order in @on_board {
+        <OrderCard workshop={workshop} order={order} on.change_wanted={@changing_id = order.id}/>
+      }
     </ul>
     if @is_posting {
       <PostOrder workshop_id={workshop.id} on.close={@is_posting = false}/>
     }
+    if workshop.rights.may_run
+        and @on_board.first_where(it => it.id == @changing_id) is some(order) {
+      <ChangeWanted workshop_id={workshop.id} order={order} on.close={@changing_id = none}/>
+    }
   </section>
 }
 
-view OrderCard(workshop: Summary, order: ShownOrder) {
+view OrderCard(workshop: Summary, order: ShownOrder, on.change_wanted) {
   live may_start = workshop.rights.may_play
     and (workshop.supplies?.cloths else 0) > 0
     and workshop.cloth_in_hand is none
@@ -69,7 +78,23 @@ view OrderCard(workshop: Summary, order: ShownOrder) {
           }
         </small>
         if order.status == :filled { <span class="badge success">"Filled"</span> }
-        if order.status == :wanted and workshop.rights.may_run {
+        if order.status == :wanted and @may_start {
+          <button class="small" aria-label="Take a cloth for {order.name}" on.click={await start()}>
+            "Take a cloth"
+          </button>
+        }
+      </div>
+    </div>
+    if workshop.rights.may_run {
+      <div class="row running">
+        <button
+          class="ghost small"
+          aria-label="Change how many for {order.name}"
+          on.click={on.change_wanted()}
+        >
+          "Change how many"
+        </button>
+        if order.status == :wanted {
           <button
             class="ghost small"
             aria-label="Withdraw {order.name}"
@@ -78,12 +103,7 @@ view OrderCard(workshop: Summary, order: ShownOrder) {
             "Withdraw"
           </button>
         }
-        if order.status == :wanted and @may_start {
-          <button class="small" aria-label="Take a cloth for {order.name}" on.click={await start()}>
-            "Take a cloth"
-          </button>
-        }
       </div>
-    </div>
+    }
   </li>
 }
