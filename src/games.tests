@@ -139,6 +139,7 @@ fn Room.send(edit self, move: Move) -> Answer {
     :replace(vat, bath) => @game.replace_bath(vats[vat], as_dye(bath))
     :withdraw(order) =>
       @game.fay.send(Server.orders.withdraw(@game.id, @game.order(orders[order]).id))
+    :ask_for(order, total) => @game.change_wanted(orders[order], total)
     :raise(dye, cloths) =>
       @game.fay.send(Server.workshops.raise_allowance(@game.id, Allowance { dye, cloths }))
     :remove(who) => @game.remove(@model.players[who].name)
@@ -158,8 +159,9 @@ fn Room.expect_same_floor(self) {
   Game { id, fay } = @game
   expect fay.send(Server.vats.list(id)).map(it => as_units(it.bath))
     == @model.vats.map(it => it.bath)
-  expect fay.send(Server.orders.list(id)).map(it => "{it.name} {it.accepted} {it.status.name}")
-    == @model.orders.map(it => "{it.name} {it.accepted} {it.status()}")
+  expect fay.send(Server.orders.list(id))
+      .map(it => "{it.name} {it.accepted}/{it.wanted} {it.status.name}")
+    == @model.orders.map(it => "{it.name} {it.accepted}/{it.wanted} {it.status()}")
 
   line = fay.send(Server.cloths.all(id)).reversed()
   expect line.size == @model.cloths.size
@@ -269,6 +271,7 @@ type Pair = Int where 0 <= it <= 1
 type Third = Int where 0 <= it <= 2
 type Splash = Int where 0 <= it <= 25
 type Soak = Int where 1 <= it <= 12
+type Few = Int where 1 <= it <= 3
 
 // A cloth is chosen from the four newest.
 type Recent = Int where 0 <= it <= 3
@@ -284,6 +287,7 @@ type Plan =
   | scrap(cloth: Recent)
   | replace(vat: Pair, bath: [Splash; 3])
   | withdraw(order: Third)
+  | ask_for(order: Third, total: Few)
   | raise(dye: Splash, cloths: Third)
   | remove(who: Pair)
   | let_back(who: Pair)
@@ -304,6 +308,7 @@ fn moves_for(plan: Plan, model: Shop) -> List<Move> {
     :scrap(age) => [:scrap(newest - age)]
     :replace(vat, bath) => [:replace(vat, [bath[0], bath[1], bath[2]])]
     :withdraw(order) => [:withdraw(order)]
+    :ask_for(order, total) => [:ask_for(order, total)]
     :raise(dye, cloths) => [:raise(15 + 2 * dye, min(30, model.cloths_allowed - 1 + cloths))]
     :remove(who) => [:remove(who)]
     :let_back(who) => [:let_back(who)]
@@ -359,6 +364,12 @@ test "a game that fills its orders goes as the model says" with scenarios {
     (:hand_in(0), :done),
     (:hand_in(1), :done),
     (:change_order(2, 0), :refused),  // Rose is filled.
+    (:ask_for(0, 1), :refused),
+    (:ask_for(0, 3), :done),
+    (:change_order(2, 0), :done),
+    (:ask_for(0, 2), :done),  // It's filled again, and the cloth stays with it.
+    (:dip(2, 0, 1), :refused),
+    (:change_order(2, 1), :done),
     (:look(0, 0), :done),
     (:dip(2, 0, 20), :done),  // 40 red and 4 blue, which is too dark for Peach
     (:dip(2, 1, 8), :refused),
@@ -375,6 +386,7 @@ test "a game that fills its orders goes as the model says" with scenarios {
     (:pour(0, 1, [0, 66, 0]), :done),
     (:replace(1, [0, 301, 0]), :refused),
     (:withdraw(1), :done),
+    (:ask_for(1, 2), :refused),
     (:dip(3, 0, 5), :refused),
     (:remove(0), :done),  // She had the most coins, so Bo is now first.
     (:pour(0, 0, [1, 0, 0]), :barred),
@@ -413,6 +425,7 @@ type PlanInTurn =
   | change_order(who: Third, order: Third)
   | scrap(who: Third)
   | withdraw(order: Third)
+  | ask_for(order: Third, total: Few)
   | remove(who: Third, is_let_back: Bool)
   | let_back(who: Third)
 
@@ -439,6 +452,7 @@ fn moves_in_turn(plan: PlanInTurn, model: Shop) -> List<Move> {
     :change_order(who, order) => [:change_order(newest[who], order)]
     :scrap(who) => [:scrap(newest[who])]
     :withdraw(order) => [:withdraw(order)]
+    :ask_for(order, total) => [:ask_for(order, total)]
     :remove(who, true) => [:remove(who), :let_back(who)]
     :remove(who, false) => [:remove(who)]
     :let_back(who) => [:let_back(who)]

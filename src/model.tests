@@ -71,6 +71,7 @@ pub type Move =
   | scrap(cloth: Int)
   | replace(vat: Int, bath: Units)
   | withdraw(order: Int)
+  | ask_for(order: Int, total: Int)
   | raise(dye: Int, cloths: Int)
   | remove(who: Int)
   | let_back(who: Int)
@@ -141,6 +142,7 @@ pub fn Shop.play(edit self, move: Move) -> Answer {
       @orders[order].is_withdrawn = true
       @end_reservations(it => it.order == order)
     }
+    :ask_for(order, total) => @orders[order].wanted = total
     :raise(dye, cloths) => {
       @dye_allowed = dye
       @cloths_allowed = cloths
@@ -198,6 +200,9 @@ fn Shop.allows(self, move: Move) -> Bool {
     :change_order(cloth, order) => @cloths[cloth].stage == "in_hand" and @is_wanted(order)
     :scrap(cloth) => @cloths[cloth].stage == "in_hand"
     :replace(_, bath) => bath.all(units => units <= 300)
+    // No two of a shop's orders share a name, so that never stops one from being raised.
+    :ask_for(order, total) => not @orders[order].is_withdrawn
+      and total >= @cloths.count(it => it.order == order and (it.is_reserved or it.stage == "accepted"))
     :raise(dye, cloths) => dye >= @dye_allowed and cloths >= @cloths_allowed
     :queue(_, _) | :leave(_, _) => @takes_turns
     :look(_, _) | :withdraw(_) | :remove(_) | :let_back(_) | :wait(_) | :close => true

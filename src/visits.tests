@@ -25,6 +25,7 @@ type Step =
   | impatient_dip(again_after: Tenths)
   | leave_and_come_back(bo_pours: VatName?, on_arrival: Choice?)
   | be_removed_and_let_back(bo_pours: VatName?)
+  | have_order_filled_and_raised(bo_pours: VatName?)
 
 // The fields after `tab` are what Ann has in mind. `is_seen` is about the vat that she has chosen.
 data Visit {
@@ -37,7 +38,18 @@ data Visit {
   dips: List<Text> = [],
 }
 
-fn new_visit() -> Visit { visit_to(new_game()).1 }
+// Bo has handed in one of the two cloths that Plum wants, so lowering it fills it.
+fn new_visit() -> Visit {
+  visit = visit_to(new_game()).1
+  Visit { game, bo, .. } = copy visit
+  game.replace_bath("woad", Dye { red: 200, blue: 180 })
+  cloth = game.start(bo, "Plum")
+  game.dip(bo, cloth, "woad", 40)
+  game.hand_in(bo, cloth)
+  game.replace_bath("woad", Dye { blue: 80 })
+  wait(3s)
+  Visit { ..visit, dips: ["woad for 40"] }
+}
 
 // Returns Ann too. No visit of ten steps can make the cloth too dark, or a bath too weak to dip in.
 fn visit_to(take game: Game) -> (TestClient, Visit) {
@@ -73,6 +85,7 @@ fn Visit.play(edit self, step: Step) {
     }
     :leave_and_come_back(poured, choice) => @leave_and_come_back(poured, choice)
     :be_removed_and_let_back(poured) => @be_removed_and_let_back(poured)
+    :have_order_filled_and_raised(poured) => @have_order_filled_and_raised(poured)
   }
 
   wait(3s)
@@ -114,6 +127,15 @@ fn Visit.be_removed_and_let_back(edit self, poured: VatName?) {
   expect not @tab.is_visible("Dip for {@minutes} minutes")
   if poured is some(vat) { @have_bo_pour(vat) }
   @game.let_back("Ann")
+}
+
+// Nor does it while her order is filled.
+fn Visit.have_order_filled_and_raised(edit self, poured: VatName?) {
+  @game.change_wanted("Plum", 1)
+  wait(3s)
+  expect not @tab.is_visible("Dip for {@minutes} minutes")
+  if poured is some(vat) { @have_bo_pour(vat) }
+  @game.change_wanted("Plum", 2)
 }
 
 // Whether it's made or refused, the answer shows her the bath.
