@@ -81,6 +81,37 @@ async function checkBeforeTurns() {
   assert.equal((await ann("workshops/summary", { id: workshop_id })).turn_seconds, undefined)
 }
 
+// Commit 705c3bb saved this, before an order's total could change. Fay opened Tuesday without turns
+// and loaded the starter set, and Ann and Bo joined.
+async function checkBeforeTotals() {
+  const [fay, ann, bo] = [await signedIn("fay"), await signedIn("ann"), await signedIn("bo")]
+  const [{ id: workshop_id }] = await fay("workshops/list")
+  const rosePink = async () => (await fay("orders/list", { workshop_id })).find(it => it.name === "Rose pink")
+  const order_id = (await rosePink()).id
+  const red = red => ({ red, yellow: 0, blue: 0 })
+
+  // Returns the cloth as it should then be.
+  async function dip(player, drawn) {
+    const id = await player("cloths/start", { workshop_id, order_id })
+    const [{ id: vat_id, revision }] = await player("vats/list", { workshop_id })
+    await player("dips/make", { workshop_id, seen: { id, order_id, dye: red(0) }, dip: { vat_id, revision, minutes: 3 } })
+    return { id, order_id, dye: red(drawn) }
+  }
+
+  const [hers, his] = [await dip(ann, 20), await dip(bo, 18)]
+  await ann("cloths/hand_in", { workshop_id, seen: hers })
+
+  const change = (was, now) => fay("orders/change_wanted", { workshop_id, id: order_id, total: { was, now } })
+  for (const total of [0, 61]) await assert.rejects(change(4, total), /Ask for 1 to 60 cloths/)
+  await change(4, 1)
+  assert.equal((await rosePink()).status, "filled")
+  await assert.rejects(bo("cloths/hand_in", { workshop_id, seen: his }), /has been filled/)
+
+  await change(1, 2)
+  await bo("cloths/hand_in", { workshop_id, seen: his })
+  assert.deepEqual((await fay("standings/list", { workshop_id })).map(it => `${it.name} ${it.coins}`), ["Ann 2", "Bo 2"])
+}
+
 async function serve(data, check) {
   mkdirSync(data, { mode: 0o700 })
   execFileSync("tar", ["-xzf", `${import.meta.dirname}/data/${data}.tar.gz`, "-C", data])
@@ -104,3 +135,4 @@ async function serve(data, check) {
 
 await serve("before-names", checkBeforeNames)
 await serve("before-turns", checkBeforeTurns)
+await serve("before-totals", checkBeforeTotals)
