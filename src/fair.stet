@@ -1,12 +1,14 @@
 // When each move is fair, as NOTES.md says. Each mutation claims that it's made just when it's
 // fair, so one that refused too much wouldn't be proved. Only claims use this. It reads the rows
 // itself, so that a mistake in access.stet can't be in both.
+import calls { Edit }
+import unicode
 import server/backend { Tx }
 import ../share/dye { Color, Dye }
 import ../share/limits { max_apprentices, vat_capacity }
 import ./cloths { ClothAsSeen }
 import ./roles { Role }
-import ./rows { Order, Reservation }
+import ./rows { ClothsWanted, Order, Reservation }
 import ./state { State }
 
 pub spec fn is_open(db: State, workshop_id: Str) -> Bool {
@@ -64,6 +66,36 @@ pub spec fn wanted_order(db: State, workshop_id: Str, id: Str) -> Order? {
   order = try db.orders.row((workshop_id, id))
   accepted = db.cloths_accepted(workshop_id, id)
   if not order.is_withdrawn and accepted < order.wanted { order } else { none }
+}
+
+pub spec fn may_change_wanted(
+  db: State,
+  tx: Tx,
+  workshop_id: Str,
+  id: Str,
+  total: Edit<ClothsWanted>,
+) -> Bool {
+  order = db.orders.row((workshop_id, id)) else return false
+  wanted = given_over(total, order.wanted) else return false
+  taken = db.cloths_accepted(workshop_id, id) + db.cloths_reserved(workshop_id, id)
+  is_filled = wanted_order(db, workshop_id, id) is none
+  may_run(db, tx, workshop_id)
+    and not order.is_withdrawn
+    and (wanted == order.wanted
+      or (wanted >= taken and not (is_filled and is_name_wanted(db, workshop_id, order.name))))
+}
+
+// The total that was given, unless its giver saw another than the one that's saved.
+pub spec fn given_over(total: Edit<ClothsWanted>, saved: ClothsWanted) -> ClothsWanted? {
+  some(total.over(saved)) catch _ { none }
+}
+
+pub spec fn is_name_wanted(db: State, workshop_id: Str, name: Str) -> Bool {
+  any key, order in db.orders.contents() {
+    key.0 == workshop_id
+      and wanted_order(db, workshop_id, key.1) is not none
+      and unicode.name_key(order.name) == unicode.name_key(name)
+  }
 }
 
 // The cloth has its reservation, or needs none.

@@ -202,7 +202,8 @@ fn Shop.allows(self, move: Move) -> Bool {
     :replace(_, bath) => bath.all(units => units <= 300)
     // No two of a shop's orders share a name, so that never stops one from being raised.
     :ask_for(order, total) => not @orders[order].is_withdrawn
-      and total >= @cloths.count(it => it.order == order and (it.is_reserved or it.stage == "accepted"))
+      and total
+        >= @cloths.count(it => it.order == order and (it.is_reserved or it.stage == "accepted"))
     :raise(dye, cloths) => dye >= @dye_allowed and cloths >= @cloths_allowed
     :queue(_, _) | :leave(_, _) => @takes_turns
     :look(_, _) | :withdraw(_) | :remove(_) | :let_back(_) | :wait(_) | :close => true

@@ -96,10 +96,18 @@ fn check_room_for(db: State, workshop_id: Str, name: Str) {
 
 // Whether an order that's still wanted has this name.
 fn is_name_wanted(db: State, workshop_id: Str, name: Str) -> Bool {
-  others =
-    db.orders.all().under(workshop_id).map(row => shown(db, workshop_id, row.key().1, row.value()))
+  claim result == fair.is_name_wanted(db, workshop_id, name)
+
   name_key = unicode.name_key(name)
-  others.any(other => other.status == :wanted and unicode.name_key(other.name) == name_key)
+  for (key, order) in db.orders.all().under(workshop_id).to_list() {
+    is_wanted = status_of(order, db.cloths_accepted(workshop_id, key.1)) == :wanted
+    if is_wanted and unicode.name_key(order.name) == name_key {
+      prove key.0 == workshop_id and identical(db.orders.contents().get(key), some(order))
+      return true
+    }
+  }
+
+  false
 }
 
 // Gives an order a new total, and returns that.
@@ -110,6 +118,15 @@ export mutation change_wanted(
   id: Text,
   total: Edit<ClothsWanted>,
 ) -> ClothsWanted {
+  claim succeeds == fair.may_change_wanted(old db, old tx, workshop_id, id, total)
+  claim if succeeds {
+    (old db).orders.row((workshop_id, id)) is some(was)
+      and fair.given_over(total, was.wanted) == result
+      and db.orders.row((workshop_id, id)) == Order { ..was, wanted: result }
+      and db.orders.differs_only_at((old db).orders, (workshop_id, id))
+      and identical(db, State { ..old db, orders: db.orders })
+  }
+
   _ = access.workshop_to_run(db, tx, workshop_id)
   order = find(db, workshop_id, id)
   if order.is_withdrawn {
