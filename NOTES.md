@@ -72,7 +72,7 @@
 - Giving the same number changes nothing and isn't refused. A withdrawn order can't be changed, even to the same number.
 - An order is filled once it has as many accepted cloths as it now wants. Raising a filled order makes it wanted again, and is refused if another order that's still wanted has its name.
 - Cloths that are being dyed for the order stay with it, and keep their reservations. The change isn't in the logbook.
-- If someone else changes the total while I'm giving one, mine isn't saved until I've been shown theirs.
+- If someone else changes the total while I'm giving one, mine isn't saved until I've been shown theirs. If my screen already has theirs and it's the same as mine, the form just closes.
 
 **Queues**
 - The foreman chooses, when opening a workshop, whether turns are taken, and their length of 15 to 120 seconds. Neither changes later. Only such a workshop has queues and reservations, and it shows none once it's closed. Neither is in the logbook.

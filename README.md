@@ -1,6 +1,6 @@
 # The Shared Dye Vats
 
-A workshop game for several people. A foreman sets up vats and posts orders for shades. Apprentices top up the vats from a limited allowance, dip their cloth, and hand it in for coins when it matches. Every dip changes the bath for whoever comes next. Where the foreman chooses "Take turns", apprentices queue for each vat, and each cloth reserves room in its order. NOTES.md has the rules.
+A workshop game for several people. A foreman sets up vats and posts orders for shades. Apprentices top up the vats from a limited allowance, dip their cloth, and hand it in for coins when it matches. Every dip changes the bath for whoever comes next. Where the foreman chooses "Take turns", apprentices queue for each vat, and each cloth reserves room in its order. The foreman can change how many cloths an order wants as the game goes on. NOTES.md has the rules.
 
     ADMIN_EMAIL=you@example.com ADMIN_PASSWORD=… stet run --watch    # then open http://127.0.0.1:8081
 
@@ -18,7 +18,8 @@ These hold for every mutation, including any that's added later (src/state.stet 
 - A cloth never gets lighter. Only its owner changes it, and nobody does once it's handed in or scrapped. Its order is in the same workshop.
 - Nobody pours more dye or takes more cloth than the allowance, and nobody else spends it.
 - A cloth is only accepted if it matches an order that isn't withdrawn or filled. No order is posted that undyed cloth would match.
-- Only a workshop's foreman or an admin adds its vats and orders, changes its allowance or closes it. It keeps its foreman, an order's terms never change, and nothing changes in a closed workshop.
+- Only a workshop's foreman or an admin adds its vats and orders, changes its allowance or how many cloths an order wants, or closes it. It keeps its foreman, an order's name, shade, tolerance and pay never change, and nothing changes in a closed workshop.
+- Changing how many cloths an order wants changes no dye, cloth or reservation, and so nobody's coins. The new total is never below the order's accepted and reserved cloths, and a withdrawn order never changes.
 - A workshop never has more vats, orders or apprentices than share/limits.stet allows. Those who have been removed aren't counted.
 - Someone who has been removed changes nothing in that workshop. Only whoever runs it removes them or lets them back, and doing so changes no vat, cloth or allowance, nor what anyone has poured.
 - Whoever opened a workshop never joins it.
@@ -32,11 +33,12 @@ These hold for every mutation, including any that's added later (src/state.stet 
 - There, an order's accepted and reserved cloths never exceed what it wants, and each reservation is for a cloth that a player who isn't removed has in hand (src/promises.stet).
 
 These are proved of today's mutations, and of the functions in share/. A new mutation needs claims of its own.
-- A fair move isn't refused, and an unfair one is. That covers opening, joining, topping up, taking a cloth, dipping, handing in, changing a cloth's order, scrapping, replacing a bath, withdrawing an order, raising the allowance, removing, letting back, joining or leaving a queue, and closing. src/fair.stet says what's fair.
+- A fair move isn't refused, and an unfair one is. That covers opening, joining, topping up, taking a cloth, dipping, handing in, changing a cloth's order, scrapping, replacing a bath, changing how many cloths an order wants, withdrawing an order, raising the allowance, removing, letting back, joining or leaving a queue, and closing. src/fair.stet says what's fair.
 - Each move in that list changes just the rows and amounts that were asked for, apart from the logbook.
 - A dip is only made if the vat's revision is the one that was sent. If it isn't, and the caller could otherwise dip that cloth there, no dye moves and the reply has the new bath. A longer dip never draws less.
 - A dip that's made ends its turn, and ends its reservation just when the cloth is then too dark. A top-up or a refused dip changes no queue. Joining a queue leaves any other in that workshop, and a removal ends both the place and the reservation.
 - As time passes, people only go from the front of a queue, each after a whole turn, and the next turn begins at that moment. Someone else's joining or leaving never moves me back, or shortens a turn that I have (share/queue.stet).
+- A filled order isn't raised while another that's still wanted there has its name. A new total is only saved over the one that its sender saw, and isn't in the logbook.
 - In an open workshop, a reserved cloth that matches can be handed in. Withdrawing an order ends its reservations, so this leaves those out.
 - The step that names someone who signs up or is invited refuses just the names that are empty, or are taken and not already theirs.
 - The call that disables or enables an account is refused for anyone but an admin. That no other call does so isn't proved.
@@ -57,15 +59,15 @@ These are proved of today's mutations, and of the functions in share/. A new mut
 - That a fair vat, order or starter set is accepted and saved as it was sent, with its lots, and that their names aren't repeated.
 - Every query, including the queues and reservations that are shown, that a withdrawn order or a closed workshop shows none, the standings, who is shown the removed players, the logbook's pages and the ledger's screen. A `tested claim` compares that screen's sums with the ones that are proved to balance.
 - That a visitor learns nothing of any workshop, and that an apprentice can't learn another's email address. So is the rest of accounts and roles, including that a taken name isn't revealed before the mailed code, and that withdrawing an invitation frees its name.
-- All of the page, including that a dip is sent with the revision which the apprentice looked at, the countdown, and that the start of a turn counts as a look.
+- All of the page, including that a dip is sent with the revision which the apprentice looked at, the form for an order's total, the countdown, and that the start of a turn counts as a look.
 
-src/games.tests plays generated games in two workshops, and in a third where turns are taken, and compares them with the plain model in src/model.tests. src/state.tests breaks each rule on purpose, apart from a workshop's own balance and src/promises.stet, which are proved and never run. Scenes cover stale screens, several people acting at once, lost replies, crashes and calls that skip the page. src/visits.tests checks that generated visits to the bench, with slow answers, Back and turns, make just the dips that were meant. test/earlier_data.mjs starts the built server on data from before names were compared, and from before turns.
+src/games.tests plays generated games in two workshops, and in a third where turns are taken, and compares them with the plain model in src/model.tests. src/state.tests breaks each rule on purpose, apart from a workshop's own balance and src/promises.stet, which are proved and never run. Scenes cover stale screens, several people acting at once, lost replies, crashes and calls that skip the page. src/visits.tests checks that generated visits to the bench, with slow answers, Back and turns, make just the dips that were meant. test/earlier_data.mjs starts the built server on data from before names were compared, from before turns, and from before an order's total could change.
 
 Speed was measured by hand, on four cores, with 60 players and 1,800 cloths. At 30 moves a second, 99 in 100 were answered within 40 ms. With everyone watching the floor, that took a quarter of a core, and with everyone watching the drying line, three cores and 240 MB. The list of workshops has no pages, and costs about as much once there are 1,000. Nothing limits one account's calls, and a flood of them slowed other people's moves to about half a second.
 
 A removed player's cloths stay, so a workshop can pass 1,800. With 60 playing, 120 removed and 5,400 cloths, a removal took 1 ms, the standings 7 ms and the drying line 105 ms. Inviting someone took 2 ms among 10,000 accounts.
 
-Where turns are taken, with 60 in one queue, 6 vats, 40 orders and 1,800 cloths, a move or a look at the queues typically took 2 ms, and 60 who queued at once were all answered within 15 ms. While anyone is queuing, each of that workshop's open pages is sent the queues every 2 seconds.
+Where turns are taken, with 60 in one queue, 6 vats, 40 orders and 1,800 cloths, a move or a look at the queues typically took 2 ms, and 60 who queued at once were all answered within 15 ms. While anyone is queuing, each of that workshop's open pages is sent the queues every 2 seconds. With 60 players, 40 orders and 1,800 cloths, changing an order's total took about 1 ms.
 
 ## Finding your way
 - share/ has the arithmetic of dye and of queues, which both sides use.
