@@ -11,45 +11,63 @@ Anyone can create an account, unless share/joining.stet says otherwise. On the P
 A new account can't have a name that another has, ignoring capitals, spaces and invisible characters. Letters that merely look alike aren't caught, so "Fay" with a Cyrillic "а", or "Al" beside "AI", passes as another name. Accents and punctuation count too. Accounts that shared a name before this rule still do, and every admin from the settings is called "Admin".
 
 ## What's proved
-These hold for every mutation, including any that's added later (src/state.stet and src/rules.stet). None may opt out by `skip_proof`.
+### Of every change that the server saves
+These also hold for any mutation that's added later, and none may opt out by `skip_proof` (src/state.stet and src/rules.stet).
+
+**Dye and cloth**
 - No dye is lost or made in any workshop. For each color, what was stocked and poured there equals what's in its vats, in its cloth or drained (src/balance.stet). What was stocked or drained never goes down.
 - A cloth gains exactly what one vat of its workshop loses, and that's the share for the minutes in the logbook.
-- A bath only changes by a top-up from the caller's allowance, by a dip, or by the foreman replacing all of it. So dye never passes between vats, or from an allowance straight into a cloth.
+- A bath only changes by a top-up from the player's own allowance, by a dip, or by being replaced whole. So dye never passes between vats, or from an allowance straight into a cloth.
+- Every change to a vat adds one to its revision, the number by which a dip tells whether the vat has changed.
 - A cloth never gets lighter. Only its owner changes it, and nobody does once it's handed in or scrapped. Its order is in the same workshop.
-- Nobody pours more dye or takes more cloth than the allowance, and nobody else spends it.
-- A cloth is only accepted if it matches an order that isn't withdrawn or filled. No order is posted that undyed cloth would match.
-- Only a workshop's foreman or an admin adds its vats and orders, changes its allowance or how many cloths an order wants, or closes it. It keeps its foreman, an order's name, shade, tolerance and pay never change, and nothing changes in a closed workshop.
-- Changing how many cloths an order wants changes no dye, cloth or reservation, and so nobody's coins. The new total is never below the order's accepted and reserved cloths, and a withdrawn order never changes.
-- A workshop never has more vats, orders or apprentices than share/limits.stet allows. Those who have been removed aren't counted.
-- Someone who has been removed changes nothing in that workshop. Only whoever runs it removes them or lets them back, and doing so changes no vat, cloth or allowance, nor what anyone has poured.
-- Whoever opened a workshop never joins it.
-- Nobody is given a name that counts as another account's, or as empty. They may keep one that they have, and a new admin's own first name isn't checked, which is how the settings add one. Which names count as the same, or as empty, is only tested.
+- Nobody pours more dye or takes more cloth than their allowance, and nobody else spends it.
 - Each change to a bath, and each cloth that's accepted, has an entry in the logbook with the right person, time and amounts. There are no other entries, and none is changed or removed.
-- Every change to a vat adds one to its revision.
-- Whether a workshop takes turns, and their length, never change. No other workshop gets a queue or a reservation.
-- Where turns are taken, no apprentice changes a vat unless they're at the front of its queue at that time.
-- A queue only changes by the caller joining its back or leaving it, or by whoever runs the workshop taking out someone who is removed. The others keep their order, and a turn's time only starts afresh when its holder goes.
-- Only I change my reservation, unless I'm removed. Where turns are taken, I have one cloth in hand at most, and it's only dipped or accepted with a reservation.
-- There, an order's accepted and reserved cloths never exceed what it wants, and each reservation is for a cloth that a player who isn't removed has in hand (src/promises.stet).
 
-These are proved of today's mutations, and of the functions in share/. A new mutation needs claims of its own.
-- A fair move isn't refused, and an unfair one is. That covers opening, joining, topping up, taking a cloth, dipping, handing in, changing a cloth's order, scrapping, replacing a bath, changing how many cloths an order wants, withdrawing an order, raising the allowance, removing, letting back, joining or leaving a queue, and closing. src/fair.stet says what's fair.
-- Each move in that list changes just the rows and amounts that were asked for, apart from the logbook.
-- A dip is only made if the vat's revision is the one that was sent. If it isn't, and the caller could otherwise dip that cloth there, no dye moves and the reply has the new bath. A longer dip never draws less.
-- A dip that's made ends its turn, and ends its reservation just when the cloth is then too dark. A top-up or a refused dip changes no queue. Joining a queue leaves any other in that workshop, and a removal ends both the place and the reservation.
-- As time passes, people only go from the front of a queue, each after a whole turn, and the next turn begins at that moment. Someone else's joining or leaving never moves me back, or shortens a turn that I have (share/queue.stet).
-- A filled order isn't raised while another that's still wanted there has its name. A new total is only saved over the one that its sender saw, and isn't in the logbook.
-- In an open workshop, a reserved cloth that matches can be handed in. Withdrawing an order ends its reservations, so this leaves those out.
-- The step that names someone who signs up or is invited refuses just the names that are empty, or are taken and not already theirs.
+**Orders**
+- A cloth is only accepted if it matches an order that isn't withdrawn or filled. No order is posted that undyed cloth would match.
+- An order's name, shade, tolerance and pay never change. Once it's withdrawn, nothing about it does.
+- Changing how many cloths an order wants changes no dye, cloth or reservation. The new total is never below the order's accepted and reserved cloths.
+
+**Workshops and people**
+- Only whoever runs a workshop adds vats and orders, replaces a bath, changes or withdraws an order, raises the allowance, removes a player, lets one back or closes it. That's its foreman or an admin, and never someone who has joined it.
+- A workshop keeps its foreman, who never joins it. Nothing changes there once it's closed.
+- A workshop never has more vats, orders or apprentices than share/limits.stet allows. Removed players aren't counted.
+- A removed player changes nothing in that workshop. Removing them or letting them back changes no vat, cloth or allowance, nor what anyone has poured.
+- Nobody is given a name that's taken or empty. They may keep one that they already have. The exception is a new admin naming themselves, which is how the settings add "Admin".
+
+**Where turns are taken**
+- Whether a workshop takes turns, and their length, never change. A workshop without turns has no queues or reservations.
+- An apprentice only changes a vat while they're at the front of its queue.
+- People join a queue at the back, and keep their order. Nobody else can take me out of one, except by removing me from the workshop. A turn's time only starts afresh when its holder goes.
+- I have one cloth in hand at most, and it's only dipped or accepted with a reservation.
+- No other apprentice can change my reservation. Whoever runs the workshop can end it, by removing me, withdrawing the order or closing the workshop.
+- An order's accepted and reserved cloths never exceed what it wants. Each reservation is for a cloth in the hand of someone who is still playing (src/promises.stet).
+
+### Of today's moves
+These are about the mutations that exist now, and the functions in share/. A new mutation needs claims of its own.
+- A fair move is made, and an unfair one is refused (src/fair.stet says which is which). It changes just what was asked for, and the logbook. That covers:
+  - an apprentice joining, topping up, taking a cloth, dipping, handing in, changing a cloth's order, scrapping, and joining or leaving a queue;
+  - a foreman opening, replacing a bath, changing an order's total, withdrawing an order, raising the allowance, removing, letting back and closing.
+- If a vat has changed since the look that my page reports, my dip moves no dye. If the dip was otherwise fair, the reply has the new bath.
+- An order's new total is only saved if the page reports the old one rightly, and isn't in the logbook. A filled order isn't raised while another that's still wanted there has its name.
+- A dip that's made ends my turn, and ends my reservation just when it leaves the cloth too dark. A top-up or a refused dip changes no queue.
+- Joining a queue leaves any other in that workshop. Being removed ends both my place in a queue and my reservation.
+- Someone else's joining or leaving never moves me back, or shortens my turn.
+- Time only takes people from the front of a queue, each after a whole turn, and the next turn begins at that moment. That's proved of the arithmetic in share/queue.stet. That the server applies it, with the workshop's own length of turn, is only tested.
+- In an open workshop, a reserved cloth that matches can be handed in, unless its order has been withdrawn.
+- A cloth "matches" just when every color is within the tolerance. No added dye can save one that's "too dark". Some amount can save one that "needs more dye", though the vats may not have it.
+- A longer dip in the same bath never draws less.
+- The check on a new or invited person's name refuses it just when it's empty, or is taken and not already theirs.
 - The call that disables or enables an account is refused for anyone but an admin. That no other call does so isn't proved.
-- A cloth "matches" just when every color is within the tolerance. No added dye can save one that's "too dark", and some amount can save one that "needs more dye".
 
 ### Where the proofs stop
+- They cover what's saved and what a move replies. What the screens show, including coins and standings, is only tested.
+- The server takes the page's word for what I've looked at. So "my dip is refused if the vat has changed since I looked" is only tested on the page's side, and REVIEWS.md has a case where it fails.
+- Who gets to be a foreman or an admin, and which names count as the same or as empty, are only tested. The proofs also take the game's numbers, such as its limits and how fast each heat dyes, from the code.
 - They take the store and the sign-in library on trust, and say nothing of a call that panics. Such a call saves nothing, and a search of generated requests finds none.
-- They're about the changes that this build makes. Of rows that another build saved, a start only checks that the dye adds up over the whole server, and that each cloth has its order.
-- Only today's dip is proved to check the vat's revision. The rules would let a new mutation dip without that, or pour nothing and so have everyone's planned dips refused.
-- Turns go by the server's clock. If that jumps forward, the turns that it skips are lost, as they are while the server is stopped.
-- They're about what's saved and what a mutation returns, and not about what a query or the page shows.
+- They cover the changes that this build makes. For data that another build saved, the server only checks, as it starts, that the dye adds up over all workshops together, and that each cloth has its order.
+- A mutation that's added later could dip without checking the vat's revision, or pour nothing and so have everyone's planned dips refused.
+- Turns go by the server's clock. If that jumps forward, the turns that it skips are lost, as they are while the server is stopped. If it's set back, the current turn lasts that much longer.
 
 ## What's checked but not proved
 - Only a foreman or an admin sets someone else's name. That's checked at run time, on every change. That they can't rename a player, and so change whom the logbook names, is only tested.
