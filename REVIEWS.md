@@ -1,5 +1,37 @@
 # Reviews
 
+## 2027-01-09, a second review, of commit 5eb4077
+The code is as it was for the review below, whose bugs and questions still stand. I looked at phones, accounts, mail and the disk. Three more bugs: two on a phone's bench, which can each spoil a cloth, and a small one in accounts. I saw all three on the built server, through Chromium, with no fault in the network. The phones were emulated.
+
+### Bugs
+**1. On a short phone, the notice of my turn covers the new bath, which counts as seen all the same.**
+- Input: Turns of 30 seconds, no forecasts, and the starter set. Ann queues at Madder, and Bo behind her. Bo has an undyed cloth for Rose pink, and a window of 390 by 664. He sets the minutes to 3, and waits at the foot of the bench, where he sees Dip and Madder's 160 red. Ann dips a cloth for Bishop's purple for 8 minutes. Bo presses Dip 2 seconds later.
+- Right answer: He sees the 115 red before his dip is made, or else it's refused and the new bath shown, as SPEC.md says. NOTES.md only counts the start of a turn as a look if the bench shows the bath.
+- What it did: "It's your turn" covered the Red row in the same frame as that changed, so 115 was never on the screen, and there was no warning. The dip was made. It drew 15 red in place of 20, missed the order and used up his turn. If Ann first pours 100 red and then dips for 2 minutes, he's warned of the pour until his turn begins, and his cloth then comes out too dark.
+- It's the same at 360 by 640, and not at 390 by 800. With forecasts on at 390 by 664, the forecast is in sight, but the Red row and Dip don't both fit during his turn. "Go to the vat" leaves Dip below the screen there.
+
+**2. On a phone, a refused dip can look like a press that did nothing, and pressing again makes the dip.**
+- Input: Turns of 30 seconds, and the starter set. Bo has an undyed cloth for Rose pink, a window of 390 by 800 and the minutes at 3. His turn at Madder begins, and he presses "Go to the vat". Fay replaces the bath with 260 red. He presses Dip, and presses it again 1.5 seconds later.
+- Right answer: He can see that the first dip was refused, since that answer is what lets the second through.
+- What it did: The bath and the forecast followed Fay's change, but "Madder has changed since you looked" and then "Your dip was refused" were both wholly hidden. They began at 745 pixels, and the bottom bar covers everything from 744. The page didn't scroll, and looked the same after the refusal as before it. The second press drew 33 red, so the cloth was too dark and lost its reservation.
+- It also happens without turns or forecasts, when another apprentice tops up and Dip is just above that bar.
+
+**3. A foreman can undo an admin's disabling of someone who has been invited.**
+- Input: Fay, a foreman, invites dee@example.com. An admin presses Disable on that row. On her People screen, Fay presses Delete on "apprentice, invited, disabled", and invites Dee again.
+- Right answer: Dee stays shut out. NOTES.md says that only an admin disables or enables an account, and that a disabled account's name stays taken. Inviting her again without the Delete is rightly refused.
+- What it did: Dee set a password and signed in, under the same name and address. The admin's list showed her as an ordinary apprentice. It does little harm, since Fay could have invited another address, and NOTES.md could allow it instead.
+
+### For the owner to decide
+- **Should my turn count as a look while a dialog covers the bench?** Bo had "How to play" open, at 1280 by 800, while Ann poured 100 red and dipped. He closed it and pressed Dip at once. There was no warning, and the cloth was too dark. The new figures were showing, dimmed, beside the dialog.
+- **Should a foreman be told that an invitation couldn't be mailed?** Inviting zoé@example.com succeeded, but my relay didn't take such addresses, so nothing was sent. Only the server's log said so.
+
+### What else I tried
+- **Accounts:** signing up with an existing or invited address, or in other capitals, a disabled account's link, a reload partway through signing up, and two admins demoting each other at once, 200 times. A restart brought back neither the first admin's role nor their old password. A demoted or disabled person's open page got no more news. Sixty people signed up at once. Each got the right answer.
+- **Mail:** refused, deferred and hanging addresses didn't hold up a good one, and the hanging ones were sent after `kill -9`. With no mail settings, joining and inviting say so.
+- **The disk:** when writes failed, and when the data's folder was replaced while in use, a top-up was refused and wasn't saved. With 220,000 entries in one logbook, the server restarted within a second, the ledger balanced, and paging gave every entry once, in order. The server library refused one account's changes with 429 after 100,000 of them, though NOTES.md says that there's no limit.
+- **The page:** presses before the script has loaded, a bath that changes meanwhile, the minutes across two cloths with Back and a reload, Back while a question is open, Escape at "Sign in again", sorting the standings and then removing someone, and the logbook's pages. Names with markup, `%SCRIPTS%`, NUL, emoji or Hebrew broke no screen. Empty, partial and huge ids found nothing.
+- **Not tried:** backups and the Dockerfile. `stet release` passes, but `--verify` and `stet deploy docker` need extra tools that this toolchain lacks.
+
 ## 2027-01-09, of commit d364b11
 Three bugs, all on the bench. The first can spoil a cloth. I found none in the server.
 
