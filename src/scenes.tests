@@ -34,9 +34,11 @@ pub fn madder_game() -> Game {
 }
 
 // A game with turns of 30 seconds, and one lot of the starter set.
-pub fn game_of_turns() -> Game {
+pub fn game_of_turns() -> Game { starter_game(takes_turns: true) }
+
+pub fn starter_game(takes_turns: Bool, shows_forecast: Bool = true) -> Game {
   fay = invited("Fay", :foreman).0
-  id = fay.send(Server.workshops.open("Monday", Allowance {}, takes_turns: true))
+  id = fay.send(Server.workshops.open("Monday", Allowance {}, shows_forecast, takes_turns))
   fay.send(Server.starter_set.load(id))
   Game { id, fay }
 }
