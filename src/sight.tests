@@ -94,3 +94,72 @@ test "Go to the vat brings the bath and Dip into sight on a short phone" {
     bench.expect_drawn(20)
   })
 }
+
+// ## Any window, scrolled anywhere
+
+data Setting { device: Device, takes_turns: Bool, shows_forecast: Bool, has_long_names: Bool }
+
+const mixed = Dye { red: 160, yellow: 24, blue: 300 }
+
+// Bo has chosen a vat of three colors, whose forecast is the longest, and may dip there. Returns
+// its name too.
+fn Setting.bench(self) -> (Bench, Text) {
+  game = starter_game(@takes_turns, @shows_forecast)
+  vat = if @has_long_names { "W".repeat(40) } else { Text("Kermes") }
+  game.set_up(vat, :warm, mixed)
+  bench = bench_on(@device, game)
+  if @takes_turns { bench.game.queue(bench.bo, vat) }
+  bench.tab.click(vat)
+  wait(2s)
+  (bench, vat)
+}
+
+// Scrolls from the top to the foot. The steps are finer than any line of text.
+fn Bench.expect_whenever_dip_shows(self, holds: fn() -> Bool) {
+  @scroll(-5_000.0)
+  @scroll(max(0.0, @tab.bounding_box(dip()).y - F64(@device.height)))
+  var times_shown = 0
+  loop {
+    if @shows(dip()) {
+      expect holds()
+      times_shown += 1
+    }
+
+    top = @tab.bounding_box(dip()).y
+    @scroll(12.0)
+    if @tab.bounding_box(dip()).y == top { break }
+  }
+
+  expect times_shown > 0
+}
+
+fn Setting.check_sight(self) {
+  play(() => {
+    (bench, _) = @bench()
+    bench.expect_whenever_dip_shows(() => bench.shows_bath(mixed))
+    if @takes_turns {
+      for pixels in [-5_000.0, 5_000.0] {
+        bench.scroll(pixels)
+        bench.tab.click("Go to the vat")
+        wait(1s)
+        expect bench.shows(dip()) and bench.shows_bath(mixed)
+      }
+    }
+  })
+}
+
+test "in any window, what I need is in sight whenever Dip is" (setting: Setting) {
+  set_time_limit(10m)
+  setting.check_sight()
+}
+
+test "so it is in the smallest windows, with the most to fit in" {
+  set_time_limit(5m)
+  device = each(smallest_phone, Device { width: 900, height: 640, has_touch: false })
+  Setting {
+    device,
+    takes_turns: true,
+    shows_forecast: true,
+    has_long_names: each(false, true),
+  }.check_sight()
+}
