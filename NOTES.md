@@ -12,6 +12,7 @@
 - A bath only changes by a top-up, a dip or being replaced whole, one bath at a time. Dye never passes between vats, or from an allowance straight into a cloth.
 - A cloth never gets lighter in any color.
 - If a vat has changed since I looked, my dip is refused and I'm shown the new bath. That's so even if it was changed back.
+- I never dip in a bath that my bench hasn't given me the chance to see.
 - I never pour more dye, or take more cloth, than my allowance.
 
 **Orders**
@@ -57,6 +58,7 @@
 - The foreman may replace a vat's bath. The old bath is counted as drained, and the ledger shows it.
 - One action changes one bath at most, though several new vats may be set up at once.
 - I look at a vat by opening the bench, choosing that vat, pressing "Use the new bath", getting a dip's answer, or having the bench show it as my turn there begins. Coming to the bench by Back or Forward isn't a look, and it has the vat that I left it at. The minutes stay as I last set them, for any cloth, until the page is reloaded.
+- In any window of 360 by 640 or more, the chosen vat's three amounts are in sight whenever Dip wholly is. "In sight" means inside the window, and covered by no bar or notice.
 - The Dip button takes no press until 0.7 seconds after the last dip's answer or the start of my turn, since neither can be taken in sooner. An answer never changes which vat is chosen.
 - Two presses of Dip on two of my own devices are two dips.
 - A cloth that's too dark, or whose order is filled or withdrawn, can't be dipped. Its owner can move it to another order, or scrap it. Scrapping gives back neither cloth nor dye.
@@ -82,7 +84,7 @@
 - Time runs by the server's clock, even with no page open or the server stopped. Setting that clock back lengthens the turns.
 - A dip that's out of turn is refused for that reason, even if the vat has changed too.
 - Those who are "waiting" don't include whoever has the turn, and the first of them is "next". Seconds left are rounded up.
-- The bench opens at the vat that I'm queuing for. The notice of my turn leads there, or to that vat on the floor if I have no cloth in hand.
+- The bench opens at the vat that I'm queuing for. The notice of my turn leads there, and brings Dip and the bath into sight. It leads to that vat on the floor if I have no cloth in hand.
 
 **Reservations**
 - Where turns are taken, I have one cloth in hand at most. Taking it for an order, or moving it to one, reserves one of the cloths that the order wants. That's refused if all are accepted or reserved by others, or my cloth is too dark for it, and I then keep what I had.

@@ -1,5 +1,5 @@
 // What's in sight at the bench. That means inside the window, and covered by no bar or notice.
-import test_tabs { BoundingBox, BrowserTab, css, open_blank_tab, wait }
+import test_tabs { BoundingBox, BrowserTab, becomes_true, css, open_blank_tab, wait }
 import server/scenarios { TestClient }
 import ../share/dye { Color, Dye }
 import ./account { sign_in_by_form }
@@ -162,4 +162,14 @@ test "so it is in the smallest windows, with the most to fit in" {
     shows_forecast: true,
     has_long_names: each(false, true),
   }.check_sight()
+}
+
+test "a notice at the foot of a wide window doesn't hide the bath and leave Dip" {
+  play(() => {
+    device = Device { width: 1_280, height: 640, has_touch: false }
+    bench = bench_on(device, starter_game(takes_turns: false))
+    bench.tab.set_network(:offline)
+    expect becomes_true(1m, () => bench.tab.count(css("#notices")) == 1)
+    bench.expect_whenever_dip_shows(() => bench.shows_bath(Dye { red: 160 }))
+  })
 }

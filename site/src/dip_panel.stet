@@ -1,7 +1,7 @@
 // Choosing a vat and a time, and dipping.
 import icons { Icon }
 import widgets/tabs
-import ../../share/dye { Dye, Minutes, longest_dip, share_of }
+import ../../share/dye { Color, Dye, Minutes, longest_dip, share_of }
 import ../../src/cloths { ShownCloth }
 import ../../src/dips { Dip }
 import ../../src/vats { ShownVat }
@@ -90,7 +90,7 @@ pub view DipPanel(
     />
     <tabs.Panel id="vats" class="bath">
       <Tub bath={vat.bath} heat={vat.heat}/>
-      <div id="dip" class="stack vat" aria-label={vat.name} role="group">
+      <div class="stack vat" aria-label={vat.name} role="group">
         <div class="row">
           <HeatBadge heat={vat.heat}/>
           <small class="muted">{describe_heat(vat.heat)}</small>
@@ -112,15 +112,18 @@ pub view DipPanel(
       <form on.submit={await dip()}>
         <MinutesSlider minutes={edit @minutes} vat={vat}/>
         if drawn is some(share) { <Forecast cloth={cloth} drawn={share}/> }
-        <button
-          class.primary={cloth.verdict != :matches}
-          disabled={is_out_of_turn(workshop, @turn) or @noticed != @own_turn_began}
-        >
-          "Dip for {@minutes.with_noun("minute", "minutes")}"
-        </button>
+        <div id="dip" class="dip-row">
+          <BathBesideDip vat={vat}/>
+          <button
+            class.primary={cloth.verdict != :matches}
+            disabled={is_out_of_turn(workshop, @turn) or @noticed != @own_turn_began}
+          >
+            "Dip for {@minutes.with_noun("minute", "minutes")}"
+          </button>
+        </div>
       </form>
     } else {
-      <p class="muted">"You can dip once your cloth has a reservation."</p>
+      <p id="dip" class="muted">"You can dip once your cloth has a reservation."</p>
     }
 
     // These come last, so that one that appears doesn't move the button from under the pointer.
@@ -132,6 +135,21 @@ pub view DipPanel(
       </div>
     }
   </section>
+}
+
+// The bath is repeated here, level with Dip, so that no bar or notice can hide it and leave Dip.
+view BathBesideDip(vat: ShownVat) {
+  <div class="beside-dip">
+    <p>"In {vat.name}"</p>
+    <dl>
+      for color in Color.all {
+        <div class="{color.name}">
+          <dt>{color.label}</dt>
+          <dd class="number">"{vat.bath.units(color)}"</dd>
+        </div>
+      }
+    </dl>
+  </div>
 }
 
 view VatTabs(
