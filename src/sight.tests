@@ -95,6 +95,62 @@ test "Go to the vat brings the bath and Dip into sight on a short phone" {
   })
 }
 
+// ## Warnings and refusals
+
+fn warning() -> Text { css("[aria-label=Dip] p", showing: "has changed") }
+fn refusal() -> Text { css("[role=alert]", showing: "Your dip was refused") }
+
+fn Bench.scroll_dip_to_bottom_bar(self) {
+  (button, bar) = (@tab.bounding_box(dip()), @tab.bounding_box(css(".shell nav")))
+  @scroll(button.y + button.height + 2.0 - bar.y)
+  expect @shows(dip())
+}
+
+test "on a phone I see that the bath has changed, and then that my dip was refused" {
+  device = each(Device { width: 390, height: 800 }, smallest_phone)
+  takes_turns = each(true, false)
+  play(() => {
+    bench = bench_on(device, starter_game(takes_turns, shows_forecast: takes_turns))
+    Bench { game, bo, tab, .. } = copy bench
+    if takes_turns {
+      game.queue(bo, "Madder")
+      wait(2s)
+      tab.tap("Go to the vat")
+      game.replace_bath("Madder", Dye { red: 260 })
+    } else {
+      bench.scroll_dip_to_bottom_bar()
+      game.top_up(game.apprentice("Ann"), "Madder", Dye { red: 100 })
+    }
+
+    wait(2s)
+    expect bench.shows(warning())
+    tab.tap(dip())
+    wait(1s)
+    expect game.cloth(bench.cloth).dye == Dye {}
+    expect bench.shows(refusal()) and bench.shows_bath(Dye { red: 260 })
+    expect tab.count(warning()) == 0
+
+    tab.type("Minutes in the vat", "2")
+    tab.tap(dip())
+    bench.expect_drawn(23)
+  })
+}
+
+test "on a phone I see that a dip was refused for drawing no dye, each time" {
+  play(() => {
+    game = starter_game(takes_turns: false)
+    game.replace_bath("Madder", Dye { red: 1 })
+    bench = bench_on(smallest_phone, game)
+    bench.tab.tap("Madder")
+    for _ in 0..2 {
+      bench.scroll_dip_to_bottom_bar()
+      bench.tab.tap(dip())
+      wait(1s)
+      expect bench.shows(css("[role=alert]", showing: "That dip would draw no dye."))
+    }
+  })
+}
+
 // ## Any window, scrolled anywhere
 
 data Setting { device: Device, takes_turns: Bool, shows_forecast: Bool, has_long_names: Bool }
