@@ -11,6 +11,7 @@ import ./main { play }
 import ./people { id_of, invited }
 import ./removals
 import ./reset
+import ./roles { Role }
 import ./scenes { Game, game_of_turns, madder_game }
 import ./standings
 import ./workshops
@@ -18,11 +19,11 @@ import ./workshops
 with scenarios
 
 // Returns a foreman, who can be named in every way that an apprentice can, and more.
-fn member_called(name: Str) -> TestClient {
+pub fn member_called(name: Str, login: Str = "bo", role: Role = :foreman) -> TestClient {
   since = checkpoint()
-  signed_in("admin").send(Server.people.invite(name, email_of("bo"), :foreman))
-  anonymous().send(Server.reset.set_password(mailed_code("bo", since), "a-password"))
-  signed_in("bo")
+  signed_in("admin").send(Server.people.invite(name, email_of(login), role))
+  anonymous().send(Server.reset.set_password(mailed_code(login, since), "a-password"))
+  signed_in(login)
 }
 
 // A browser draws all that follows U+202E from right to left, so 27 would read as 72.
@@ -132,7 +133,7 @@ test "on a phone, Remove is in reach without scrolling sideways, even beside a l
 }
 
 // The widest text that a field of this size accepts.
-fn widest(size: Int, last: Str = "W") -> Text { "W".repeat(size - 1) + last }
+pub fn widest(size: Int, last: Str = "W") -> Text { "W".repeat(size - 1) + last }
 
 test "no screen or dialog is wider than the window, however long its names are" with test_tabs {
   set_time_limit(5m)

@@ -4,6 +4,8 @@ import server/scenarios { TestClient }
 import ../share/dye { Color, Dye }
 import ./account { sign_in_by_form }
 import ./main { play }
+import ./names { member_called, widest }
+import ./orders
 import ./scenes { Game, starter_game }
 
 with scenarios, test_tabs
@@ -158,10 +160,11 @@ data Setting { device: Device, takes_turns: Bool, shows_forecast: Bool, has_long
 const mixed = Dye { red: 160, yellow: 24, blue: 300 }
 
 // Bo has chosen a vat of three colors, whose forecast is the longest, and may dip there. Returns
-// its name too.
+// its name too. An admin stands in for Fay, so that whoever changes the bath can have any name.
 fn Setting.bench(self) -> (Bench, Text) {
-  game = starter_game(@takes_turns, @shows_forecast)
-  vat = if @has_long_names { "W".repeat(40) } else { Text("Kermes") }
+  admin = member_called(if @has_long_names { widest(100) } else { Text("Cy") }, "cy", :admin)
+  game = Game { ..starter_game(@takes_turns, @shows_forecast), fay: admin }
+  vat = if @has_long_names { widest(40) } else { Text("Kermes") }
   game.set_up(vat, :warm, mixed)
   bench = bench_on(@device, game)
   if @takes_turns { bench.game.queue(bench.bo, vat) }
@@ -191,8 +194,11 @@ fn Bench.expect_whenever_dip_shows(self, holds: fn() -> Bool) {
 
 fn Setting.check_sight(self) {
   play(() => {
-    (bench, _) = @bench()
+    (bench, vat) = @bench()
     bench.expect_whenever_dip_shows(() => bench.shows_bath(mixed))
+    bench.game.replace_bath(vat, mixed)
+    wait(2s)
+    bench.expect_whenever_dip_shows(() => bench.shows_bath(mixed) and bench.shows(warning()))
     if @takes_turns {
       for pixels in [-5_000.0, 5_000.0] {
         bench.scroll(pixels)
@@ -218,6 +224,67 @@ test "so it is in the smallest windows, with the most to fit in" {
     shows_forecast: true,
     has_long_names: each(false, true),
   }.check_sight()
+}
+
+type Reason = changed_bath | no_dye | out_of_turn | withdrawn_order
+type Scroll = Int where -1_000 <= it <= 500
+
+// Bo presses Dip, and scrolls while he waits for the answer.
+fn Setting.check_refusal(self, reason: Reason, scroll: Scroll) {
+  play(() => {
+    (bench, vat) = Setting { ..self, takes_turns: @takes_turns or reason == :out_of_turn }.bench()
+    Bench { game, bo, tab, .. } = copy bench
+    if reason == :no_dye {
+      game.replace_bath(vat, Dye { red: 1 })
+      wait(2s)
+      tab.click("Use the new bath")
+      wait(1s)
+    }
+
+    tab.set_network(:late_request(1s))
+    tab.click(dip())
+    bench.scroll(F64(scroll))
+    match reason {
+      :changed_bath => game.replace_bath(vat, Dye { ..mixed, red: 260 })
+      :no_dye => {}
+      :out_of_turn => game.leave(bo, vat)
+      :withdrawn_order => game.fay.send(Server.orders.withdraw(game.id, game.order("Rose pink").id))
+    }
+
+    wait(2s)
+    expect game.cloth(bench.cloth).dye == Dye {}
+    expect bench.shows(css("[role=alert]", showing: words_for(reason)))
+      or tab.count(css("#notices"), showing: words_for(reason)) == 1  // That's over all the rest.
+    if reason == :changed_bath { expect bench.shows_bath(Dye { ..mixed, red: 260 }) }
+  })
+}
+
+table words_for(reason: Reason) -> Str {
+  :changed_bath    => "Your dip was refused"
+  :no_dye          => "That dip would draw no dye"
+  :out_of_turn     => "It isn't your turn"
+  :withdrawn_order => "has been withdrawn"
+}
+
+test "in any window, a refusal comes into sight" (
+  setting: Setting,
+  reason: Reason,
+  scroll: Scroll,
+) {
+  set_time_limit(10m)
+  setting.check_refusal(reason, scroll)
+}
+
+test "so does each kind on the smallest phone, with the longest names" {
+  set_time_limit(5m)
+  setting = Setting {
+    device: smallest_phone,
+    takes_turns: true,
+    shows_forecast: true,
+    has_long_names: true,
+  }
+
+  setting.check_refusal(each(Reason.all), each(-1_000, 500))
 }
 
 test "a notice at the foot of a wide window doesn't hide the bath and leave Dip" {
