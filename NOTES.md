@@ -13,6 +13,7 @@
 - A cloth never gets lighter in any color.
 - If a vat has changed since I looked, my dip is refused and I'm shown the new bath. That's so even if it was changed back.
 - I never dip in a bath that my bench hasn't given me the chance to see.
+- When my dip is refused, I can see that it was.
 - I never pour more dye, or take more cloth, than my allowance.
 
 **Orders**
@@ -58,7 +59,7 @@
 - The foreman may replace a vat's bath. The old bath is counted as drained, and the ledger shows it.
 - One action changes one bath at most, though several new vats may be set up at once.
 - I look at a vat by opening the bench, choosing that vat, pressing "Use the new bath", getting a dip's answer, or having the bench show it as my turn there begins. Coming to the bench by Back or Forward isn't a look, and it has the vat that I left it at. The minutes stay as I last set them, for any cloth, until the page is reloaded.
-- In any window of 360 by 640 or more, the chosen vat's three amounts are in sight whenever Dip wholly is. "In sight" means inside the window, and covered by no bar or notice.
+- In any window of 360 by 640 or more, the chosen vat's three amounts are in sight whenever Dip wholly is. So is a warning, while the vat has changed since I looked. A refusal comes into sight without my scrolling. "In sight" means inside the window, and covered by no bar or notice.
 - The Dip button takes no press until 0.7 seconds after the last dip's answer or the start of my turn, since neither can be taken in sooner. An answer never changes which vat is chosen.
 - Two presses of Dip on two of my own devices are two dips.
 - A cloth that's too dark, or whose order is filled or withdrawn, can't be dipped. Its owner can move it to another order, or scrap it. Scrapping gives back neither cloth nor dye.

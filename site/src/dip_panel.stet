@@ -35,6 +35,7 @@ pub view DipPanel(
 ) {
   var report: Report? = none
 
+  live has_changed = vat.revision != looked.revision
   live turn = turn_at(turns, vat.id)
   live own_turn = turns.first_where(it => it.is_mine())
 
@@ -113,7 +114,7 @@ pub view DipPanel(
         <MinutesSlider minutes={edit @minutes} vat={vat}/>
         if drawn is some(share) { <Forecast cloth={cloth} drawn={share}/> }
         <div id="dip" class="dip-row">
-          <BathBesideDip vat={vat}/>
+          <BathBesideDip vat={vat} has_changed={@has_changed}/>
           <button
             class.primary={cloth.verdict != :matches}
             disabled={is_out_of_turn(workshop, @turn) or @noticed != @own_turn_began}
@@ -128,7 +129,7 @@ pub view DipPanel(
 
     // These come last, so that one that appears doesn't move the button from under the pointer.
     if @report is some(latest) { <DipReport report={latest}/> }
-    if vat.revision != looked.revision {
+    if @has_changed {
       <div class="alert warning changed" role="status">
         <p>"{vat.name} has changed since you looked. {describe_change(looked, vat)}"</p>
         <button class="small" on.click={look_at(vat)}>"Use the new bath"</button>
@@ -138,9 +139,13 @@ pub view DipPanel(
 }
 
 // The bath is repeated here, level with Dip, so that no bar or notice can hide it and leave Dip.
-view BathBesideDip(vat: ShownVat) {
-  <div class="beside-dip">
-    <p>"In {vat.name}"</p>
+view BathBesideDip(vat: ShownVat, has_changed: Bool) {
+  <div id="beside-dip" class="beside-dip">
+    if has_changed {
+      <p class="badge warning">"This bath has changed"</p>
+    } else {
+      <p>"In {vat.name}"</p>
+    }
     <dl>
       for color in Color.all {
         <div class="{color.name}">
@@ -229,10 +234,20 @@ view DipReport(report: Report) {
     :dipped(drawn) => <p class="alert report" role="status">
       "Your cloth drew {drawn.in_words()}."
     </p>
-    :refused(was, now) => <p class="alert danger report" role="alert">
-      "Your dip was refused, because {now.name} changed after you looked. {describe_change(was, now)} Your cloth is as it was."
-    </p>
+    :refused(was, now) => <Refusal was={was} now={now}/>
   }
+}
+
+view Refusal(was: ShownVat, now: ShownVat) {
+  // If there isn't room for the new bath too, the refusal wins.
+  task come_into_sight {
+    Window.scroll_into_view("beside-dip")
+    Window.scroll_into_view("refusal")
+  }
+
+  <p id="refusal" class="alert danger report" role="alert">
+    "Your dip was refused, because {now.name} changed after you looked. {describe_change(was, now)} Your cloth is as it was."
+  </p>
 }
 
 fn describe_change(was: ShownVat, now: ShownVat) -> Text {
