@@ -3,6 +3,7 @@ import test_tabs { BrowserTab, becomes_true, css }
 import server/scenarios { TestClient, kill, move_clock, start, wait }
 import ../share/dye { Dye }
 import ./account { joined }
+import ./cloths
 import ./main { play }
 import ./people { invited }
 import ./scenes { Class, bath_on, new_class, new_game, order_on }
@@ -156,6 +157,37 @@ test "a turn that begins as the last runs out is a look too, but doesn't cover a
       expect tab.has_text(css(".report"), "It had 230 red, and Fay has left it with 100 red.")
       expect queue_on(tab, "Madder").starts_with("Your turn")
     }
+  })
+}
+
+// Bo's page counts down to his turn, hears late that it's still Ann's, and then hears of his again.
+test "after a late update, I still get 0.7 seconds with the bath that my turn begins with" {
+  (second, delay) = each((26, 3s), (28, 2s))
+  play(() => {
+    var class = new_class()
+    tab = bench_of(class, class.bo)
+    cloth = copy class.game.fay.send(Server.cloths.all(class.game.id))[0].id
+    class.queue_at_madder()
+    class.game.leave(class.cy, "Madder")
+    class.wait_until(second)
+    tab.set_network(:late_reply(delay), only: "/_calls/live")
+    class.wait_until(29)
+    class.game.top_up(class.ann, "Madder", Dye { red: 100 })
+    expect becomes_true(4s, () => {
+      bath_on(tab, "Madder")[0] == "260" and queue_on(tab, "Madder").starts_with("Your turn")
+    })
+
+    wait(100ms)
+    if tab.is_enabled(dip) { tab.click(dip) }
+    class.wait_until(34)
+    expect red_on(tab) == "0" and class.game.vat("Madder").bath == Dye { red: 260 }
+    expect class.game.queues() == ["Madder 26: Bo"]
+      and not class.game.cloth(cloth).lacks_reservation
+
+    tab.type("Minutes in the vat", "2")
+    if tab.is_visible("Use the new bath") { tab.click("Use the new bath") }
+    tab.click("Dip for 2 minutes")
+    expect red_on(tab) == "23"
   })
 }
 
