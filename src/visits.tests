@@ -331,3 +331,13 @@ test "so I do whenever I press, around a turn that my page hears of twice"
     presses_from: each(300, 311, 314),
   }.check()
 }
+
+test "a refusal stays, though its answer says that my turn began sooner" with scenarios, test_tabs {
+  LateNews {
+    slow_from: 260,
+    delays: [40, 1],
+    meddling: :ann_pours_and_leaves,
+    meddled_at: 268,
+    presses_from: 260,
+  }.check()
+}

@@ -74,9 +74,11 @@ view Bench(workshop: Summary, cloth: ShownCloth, vats: List<ShownVat>, queues: L
     none
   }
 
-  // They may have chosen their next vat while they waited for the answer.
-  fn take_in(answer: ShownVat) {
-    if @looked?.id == answer.id { @looked = answer }
+  // By the time that this comes, they may have chosen their next vat, or seen a later bath.
+  fn take_in(shown: ShownVat) {
+    if @looked is some(seen) and seen.id == shown.id and seen.revision <= shown.revision {
+      @looked = shown
+    }
   }
 
   <TurnNotice
@@ -102,7 +104,7 @@ view Bench(workshop: Summary, cloth: ShownCloth, vats: List<ShownVat>, queues: L
           minutes={edit @minutes}
           drawn={@drawn}
           on.look={@looked = value}
-          on.answer={take_in(value)}
+          on.show={take_in(value)}
         />
       } else {
         <p class="empty">"No vat has been set up yet."</p>

@@ -20,7 +20,7 @@ type Report = dipped(drawn: Dye) | refused(was: ShownVat, now: ShownVat)
 
 // `vat` follows other people's changes, and `looked` doesn't. A dip is sent with `looked`, so a
 // change that arrives just before the press can't be taken for one that the apprentice has seen.
-// `on.answer` gets the vat that the answer to a dip has shown them.
+// `on.show` gets the vat that a dip's answer or the start of their turn has shown them.
 pub view DipPanel(
   workshop: Summary,
   cloth: ShownCloth,
@@ -31,7 +31,7 @@ pub view DipPanel(
   edit minutes: Minutes,
   drawn: Dye?,
   on.look: ShownVat,
-  on.answer: ShownVat,
+  on.show: ShownVat,
 ) {
   var report: Report? = none
 
@@ -42,16 +42,26 @@ pub view DipPanel(
   // A turn is known by when it began. Dip takes no press until it's the one that was `noticed`.
   live own_turn_began = @own_turn?.began_at
   var noticed: Moment? = none
+  var latest_turn = Moment.epoch()
   var shown_at = Clock.monotonic()
 
   task take_in_turn {
     restart on @own_turn_began
 
+    // A late update can take a turn away and bring it back with another bath, or move its start
+    // earlier. That's a look with its own pause, but not a new turn, so a refusal stays.
+    @noticed = none
     own = @own_turn else return
+    is_new = own.began_at > @latest_turn
+    if is_new { @latest_turn = own.began_at }
 
     // After Back, the bench may only now hear of a turn that began while it wasn't showing.
     was_showing = own.vat.id == vat.id and own.lasted < Clock.monotonic() - @shown_at
-    if was_showing { look_at(own.vat) }
+    if was_showing {
+      if is_new { @report = none }
+      on.show(own.vat)
+    }
+
     await sleep(time_to_notice)
     @noticed = @own_turn_began
   }
@@ -68,11 +78,11 @@ pub view DipPanel(
     match await Server.dips.make(workshop.id, as_seen(cloth), plan) {
       :dipped(share, now) => {
         @report = :dipped(share)
-        await on.answer(now)
+        await on.show(now)
       }
       :refused(now) => {
         @report = :refused(was, now)
-        await on.answer(now)
+        await on.show(now)
       }
     }
 
