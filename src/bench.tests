@@ -4,7 +4,7 @@ import server/scenarios
 import ../share/dye { Dye }
 import ./main { play }
 import ./people { invited }
-import ./scenes { Game, bath_on, madder_game, new_game }
+import ./scenes { Game, bath_on, madder_game, new_game, starter_game }
 import ./workshops
 
 with scenarios
@@ -118,6 +118,35 @@ test "a dip is refused if the bench showed the old bath when I came Back to it" 
     wait(1100ms)
     dip_for(tab, 10)
     expect cloth_on(tab) == ["0", "0", "0"] and tab.is_visible(refusal)
+  })
+}
+
+// The fresh baths come while the dip is on its way, and start the screen over.
+test "a dip that's made just after Back gets its answer, which counts as a look" with test_tabs {
+  poured_in = each("Weld", "Madder")
+  play(() => {
+    game = starter_game(takes_turns: false)
+    (ann, bo) = (game.apprentice("Ann"), game.apprentice("Bo"))
+    tab = game.bench(bo, game.start(bo, "Bishop's purple"))
+    tab.click("Madder")
+    tab.type("Minutes in the vat", "3")
+    tab.click("Account")
+    game.top_up(ann, poured_in, Dye { yellow: 1 })
+    tab.set_network(:late_reply(1s), only: "/_calls/vats/list")
+    tab.back()
+    tab.set_network(:late_reply(1s), only: "/_calls/live")
+    wait(800ms)
+    tab.click("Dip for 3 minutes")
+    wait(1700ms)
+    report = if poured_in == "Weld" {
+      "Your cloth drew 20 red."
+    } else {
+      "Your dip was refused, because Madder changed after you looked. It had 160 red, and Ann has left it with 160 red and 1 yellow. Your cloth is as it was."
+    }
+
+    expect tab.texts(css(".report")) == [report] and tab.count(css(".changed")) == 0
+    tab.click("Dip for 3 minutes")
+    expect tab.is_visible("Your cloth drew {if poured_in == "Weld" { 18 } else { 20 }} red.")
   })
 }
 
