@@ -15,6 +15,7 @@ type VatName = madder | woad
 type Soak = Int where 10 <= it <= 12
 type Tenths = Int where 1 <= it <= 15
 type Choice = vat(VatName) | minutes(Soak)
+type Haste = dip | dip_twice | top_up
 
 type Step =
   | choose(Choice)
@@ -24,10 +25,13 @@ type Step =
   | slow_dip(meanwhile: Choice)
   | impatient_dip(again_after: Tenths)
   | leave_and_come_back(bo_pours: VatName?, on_arrival: Choice?)
+  | come_back_in_haste(bo_pours: VatName?, lag: Tenths, after: Tenths, Haste)
+  | dip_and_leave
   | be_removed_and_let_back(bo_pours: VatName?)
   | have_order_filled_and_raised(bo_pours: VatName?)
 
 // The fields after `tab` are what Ann has in mind. `is_seen` is about the vat that she has chosen.
+// `answer` is how the report of a dip in this step begins.
 data Visit {
   game: Game,
   bo: TestClient,
@@ -36,6 +40,7 @@ data Visit {
   minutes: Int = 10,
   is_seen: Bool = true,
   dips: List<Text> = [],
+  answer: Text? = none,
 }
 
 // Bo has handed in one of the two cloths that Plum wants, so lowering it fills it.
@@ -62,6 +67,7 @@ fn visit_to(take game: Game) -> (TestClient, Visit) {
 }
 
 fn Visit.play(edit self, step: Step) {
+  @answer = none
   match step {
     :choose(choice) => @choose(choice)
     :bo_pours(vat) => @have_bo_pour(vat)
@@ -84,6 +90,8 @@ fn Visit.play(edit self, step: Step) {
       @tab.click("Dip for {@minutes} minutes")
     }
     :leave_and_come_back(poured, choice) => @leave_and_come_back(poured, choice)
+    :come_back_in_haste(poured, lag, after, haste) => @come_back_in_haste(poured, lag, after, haste)
+    :dip_and_leave => @dip_and_leave()
     :be_removed_and_let_back(poured) => @be_removed_and_let_back(poured)
     :have_order_filled_and_raised(poured) => @have_order_filled_and_raised(poured)
   }
@@ -120,6 +128,42 @@ fn Visit.leave_and_come_back(edit self, poured: VatName?, on_arrival: Choice?) {
   if poured == @vat { @is_seen = false }
 }
 
+// She acts before, as or after the fresh baths start the screen over.
+fn Visit.come_back_in_haste(edit self, poured: VatName?, lag: Tenths, after: Tenths, haste: Haste) {
+  @tab.click("Account")
+  if poured is some(vat) { @have_bo_pour(vat) }
+  @tab.set_network(:late_reply(100ms * lag), only: "/_calls/vats/list")
+  @tab.back()
+  @tab.set_network(:late_reply(100ms * lag), only: "/_calls/live", optional: true)
+  wait(100ms * after)
+  match haste {
+    :dip => @dip()
+    :dip_twice => {
+      @dip()
+      wait(600ms)
+      @tab.click("Dip for {@minutes} minutes")
+    }
+    :top_up => {
+      @tab.click("Top up {@vat.name}")
+      @tab.type(if @vat == :madder { "Red" } else { "Blue" }, "1")
+      @tab.click("Pour it in")
+    }
+  }
+}
+
+// She's told of a refusal wherever she is, and finds either answer when she comes Back.
+fn Visit.dip_and_leave(edit self) {
+  is_refused = not @is_seen
+  @tab.set_network(:late_reply(1s))
+  @dip()
+  @tab.click("Account")
+  wait(3s)
+  expect @tab.is_visible("Change password")
+  expect @tab.screen().contains("Your dip was refused") == is_refused
+  wait(10s)
+  @tab.back()
+}
+
 // The bench shows no bath while she's out.
 fn Visit.be_removed_and_let_back(edit self, poured: VatName?) {
   @game.remove("Ann")
@@ -142,6 +186,7 @@ fn Visit.have_order_filled_and_raised(edit self, poured: VatName?) {
 fn Visit.dip(edit self) {
   @tab.click("Dip for {@minutes} minutes")
   if @is_seen { @dips.push("{@vat.name} for {@minutes}") }
+  @answer = if @is_seen { "Your cloth drew" } else { "Your dip was refused" }
   @is_seen = true
 }
 
@@ -158,6 +203,7 @@ fn Visit.expect_as_meant(self) {
   expect @tab.name_of(css("[role=tab][aria-selected=true]")) == @vat.name
   expect @tab.is_visible("Dip for {@minutes} minutes")
   expect @tab.is_visible("Use the new bath") == not @is_seen
+  if @answer is some(words) { expect @tab.count(css(".report"), showing: words) == 1 }
 }
 
 test "the bench makes just the dips that were meant" (steps: [Step; 10]) with scenarios, test_tabs {
@@ -179,6 +225,23 @@ test "a time that's chosen just after Back isn't replaced by the one before"
     visit.play(:leave_and_come_back(none, some(:minutes(11))))
     visit.play(:leave_and_come_back(some(:madder), some(:minutes(10))))
     visit.expect_as_meant()
+  })
+}
+
+test "an answer isn't lost, whatever I do just after Back, or if I leave before it comes"
+    with scenarios, test_tabs {
+  poured = each(VatName.all)
+  step: Step = match each(some(Haste.dip), some(:dip_twice), some(:top_up), none) {
+    some(haste) => :come_back_in_haste(some(poured), 10, 8, haste)
+    none => :dip_and_leave
+  }
+
+  play(() => {
+    var visit = new_visit()
+    for it in [:bo_pours(poured), step, :dip] {
+      visit.play(it)
+      visit.expect_as_meant()
+    }
   })
 }
 
@@ -204,6 +267,7 @@ fn new_visit_in_turn() -> VisitInTurn {
 }
 
 fn VisitInTurn.play(edit self, step: StepInTurn) {
+  @visit.answer = none
   match step {
     :choose(choice) => @visit.choose(choice)
     :wait_behind_bo(vat, runs_out, is_away) => @wait_behind_bo(vat, runs_out, is_away)
