@@ -61,6 +61,7 @@
 - I look at a vat by opening the bench, choosing that vat, pressing "Use the new bath", getting a dip's answer, or having the bench show it as my turn there begins. Coming to the bench by Back or Forward isn't a look, and it has the vat that I left it at. The minutes stay as I last set them, for any cloth, until the page is reloaded.
 - In any window of 360 by 640 or more, the chosen vat's three amounts are in sight whenever Dip wholly is. So is a warning, while the vat has changed since I looked. A refusal comes into sight without my scrolling. "In sight" means inside the window, and covered by no bar or notice.
 - The Dip button takes no press until 0.7 seconds after the last dip's answer or the start of my turn, since neither can be taken in sooner. If the page hears of the same turn again, that's another look and another 0.7 seconds, and a refusal stays. An answer never changes which vat is chosen.
+- If I leave the bench before a dip's answer has been shown, it's shown when I return, and counts as a look then. A refusal that the bench couldn't show is also told to me wherever I am.
 - Two presses of Dip on two of my own devices are two dips.
 - A cloth that's too dark, or whose order is filled or withdrawn, can't be dipped. Its owner can move it to another order, or scrap it. Scrapping gives back neither cloth nor dye.
 - A top-up isn't refused because the vat has changed, so two people can pour at once where no turns are taken. It doesn't count as looking at someone else's change.

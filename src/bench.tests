@@ -3,6 +3,7 @@ import test_tabs { BrowserTab, css, role, wait }
 import server/scenarios
 import ../share/dye { Dye }
 import ./main { play }
+import ./orders
 import ./people { invited }
 import ./scenes { Game, bath_on, madder_game, new_game, starter_game }
 import ./workshops
@@ -147,6 +148,21 @@ test "a dip that's made just after Back gets its answer, which counts as a look"
     expect tab.texts(css(".report")) == [report] and tab.count(css(".changed")) == 0
     tab.click("Dip for 3 minutes")
     expect tab.is_visible("Your cloth drew {if poured_in == "Weld" { 18 } else { 20 }} red.")
+  })
+}
+
+test "I'm told of a refusal even if the bench then has no vats to show it under" with test_tabs {
+  play(() => {
+    game = madder_game()
+    (ann, bo) = (game.apprentice("Ann"), game.apprentice("Bo"))
+    tab = game.bench(ann, game.start(ann, "Rose"))
+    game.top_up(bo, "Madder", Dye { blue: 6 })
+    wait(2s)
+    tab.set_network(:late_reply(1s))
+    dip_for(tab, 10)
+    game.fay.send(Server.orders.withdraw(game.id, game.order("Rose").id))
+    wait(4s)
+    expect tab.is_visible(refusal) and not tab.is_visible("Minutes in the vat")
   })
 }
 

@@ -100,7 +100,21 @@ test "Go to the vat brings the bath and Dip into sight on a short phone" {
 // ## Warnings and refusals
 
 fn warning() -> Text { css("[aria-label=Dip] p", showing: "has changed") }
-fn refusal() -> Text { css("[role=alert]", showing: "Your dip was refused") }
+
+type Reason = changed_bath | no_dye | out_of_turn | withdrawn_order
+
+table words_for(reason: Reason) -> Str {
+  :changed_bath    => "Your dip was refused"
+  :no_dye          => "That dip would draw no dye"
+  :out_of_turn     => "It isn't your turn"
+  :withdrawn_order => "has been withdrawn"
+}
+
+// A notice at the window's foot is over all the rest.
+fn Bench.shows_refusal(self, reason: Reason) -> Bool {
+  @shows(css("[role=alert]", showing: words_for(reason)))
+    or @tab.count(css("#notices"), showing: words_for(reason)) == 1
+}
 
 fn Bench.scroll_dip_to_bottom_bar(self) {
   (button, bar) = (@tab.bounding_box(dip()), @tab.bounding_box(css(".shell nav")))
@@ -129,7 +143,7 @@ test "on a phone I see that the bath has changed, and then that my dip was refus
     tab.tap(dip())
     wait(1s)
     expect game.cloth(bench.cloth).dye == Dye {}
-    expect bench.shows(refusal()) and bench.shows_bath(Dye { red: 260 })
+    expect bench.shows_refusal(:changed_bath) and bench.shows_bath(Dye { red: 260 })
     expect tab.count(warning()) == 0
 
     tab.type("Minutes in the vat", "2")
@@ -148,8 +162,30 @@ test "on a phone I see that a dip was refused for drawing no dye, each time" {
       bench.scroll_dip_to_bottom_bar()
       bench.tab.tap(dip())
       wait(1s)
-      expect bench.shows(css("[role=alert]", showing: "That dip would draw no dye."))
+      expect bench.shows_refusal(:no_dye)
     }
+  })
+}
+
+// The fresh baths come with the answer, and start the screen over.
+test "on a phone I see the refusal of a dip that's made just after Back" {
+  reason = each(Reason.changed_bath, :no_dye)
+  play(() => {
+    game = starter_game(takes_turns: false)
+    game.replace_bath("Madder", Dye { red: 1 })
+    bench = bench_on(smallest_phone, game)
+    tab = copy bench.tab
+    tab.tap("Madder")
+    tab.tap("Account")
+    bench.game.replace_bath(if reason == :no_dye { "Weld" } else { "Madder" }, Dye { red: 260 })
+    tab.set_network(:late_reply(1500ms), only: "/_calls/vats/list")
+    tab.back()
+    tab.set_network(:late_reply(1500ms), only: "/_calls/live")
+    wait(800ms)
+    bench.scroll_dip_to_bottom_bar()
+    tab.tap(dip())
+    wait(4s)
+    expect bench.shows_refusal(reason)
   })
 }
 
@@ -226,7 +262,6 @@ test "so it is in the smallest windows, with the most to fit in" {
   }.check_sight()
 }
 
-type Reason = changed_bath | no_dye | out_of_turn | withdrawn_order
 type Scroll = Int where -1_000 <= it <= 500
 
 // Bo presses Dip, and scrolls while he waits for the answer.
@@ -253,17 +288,9 @@ fn Setting.check_refusal(self, reason: Reason, scroll: Scroll) {
 
     wait(2s)
     expect game.cloth(bench.cloth).dye == Dye {}
-    expect bench.shows(css("[role=alert]", showing: words_for(reason)))
-      or tab.count(css("#notices"), showing: words_for(reason)) == 1  // That's over all the rest.
+    expect bench.shows_refusal(reason)
     if reason == :changed_bath { expect bench.shows_bath(Dye { ..mixed, red: 260 }) }
   })
-}
-
-table words_for(reason: Reason) -> Str {
-  :changed_bath    => "Your dip was refused"
-  :no_dye          => "That dip would draw no dye"
-  :out_of_turn     => "It isn't your turn"
-  :withdrawn_order => "has been withdrawn"
 }
 
 test "in any window, a refusal comes into sight" (

@@ -138,9 +138,11 @@ fn Visit.come_back_in_haste(edit self, poured: VatName?, lag: Tenths, after: Ten
   wait(100ms * after)
   match haste {
     :dip => @dip()
+    // A step can go on after the answer has come, so this is timed from before the first press.
     :dip_twice => {
+      again_at = checkpoint().at + 650
       @dip()
-      wait(600ms)
+      wait(Duration.from_ms(again_at - checkpoint().at))
       @tab.click("Dip for {@minutes} minutes")
     }
     :top_up => {

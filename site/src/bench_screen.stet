@@ -55,9 +55,13 @@ view Bench(workshop: Summary, cloth: ShownCloth, vats: List<ShownVat>, queues: L
   // The chosen vat, as it was when the apprentice last looked at it.
   var looked = first_look(cloth, vats, queues)
 
-  task remember_look {
-    restart on @looked
+  // A look is remembered at once, since the screen may start over before it's next drawn.
+  fn look_at(chosen: ShownVat) {
+    @looked = chosen
+    @last_looks[cloth.id] = chosen
+  }
 
+  task remember_first_look {
     if @looked is some(seen) { @last_looks[cloth.id] = seen }
   }
 
@@ -77,14 +81,14 @@ view Bench(workshop: Summary, cloth: ShownCloth, vats: List<ShownVat>, queues: L
   // By the time that this comes, they may have chosen their next vat, or seen a later bath.
   fn take_in(shown: ShownVat) {
     if @looked is some(seen) and seen.id == shown.id and seen.revision <= shown.revision {
-      @looked = shown
+      look_at(shown)
     }
   }
 
   <TurnNotice
     workshop={workshop}
     queues={queues}
-    on.go={if @looked?.id != value.id { @looked = value }}
+    on.go={if @looked?.id != value.id { look_at(value) }}
   />
   <div class="bench">
     <ClothPanel
@@ -103,7 +107,7 @@ view Bench(workshop: Summary, cloth: ShownCloth, vats: List<ShownVat>, queues: L
           looked={@looked else vat}
           minutes={edit @minutes}
           drawn={@drawn}
-          on.look={@looked = value}
+          on.look={look_at(value)}
           on.show={take_in(value)}
         />
       } else {

@@ -1,6 +1,7 @@
 // Choosing a vat and a time, and dipping.
 import icons { Icon }
 import widgets/tabs
+import widgets/toasts
 import ../../share/dye { Color, Dye, Minutes, longest_dip, share_of }
 import ../../src/cloths { ShownCloth }
 import ../../src/dips { Dip }
@@ -16,7 +17,21 @@ import ./vat_views { DyeBars, HeatBadge, Tub, describe_heat }
 const time_to_notice = 700ms
 
 // What came of the last press of Dip.
-type Report = dipped(drawn: Dye) | refused(was: ShownVat, now: ShownVat)
+type Report = dipped(drawn: Dye, now: ShownVat) | refused(was: ShownVat, now: ShownVat)
+
+// By the time that an answer comes, the bench may have started over after Back, or been left. So
+// it waits here, under its cloth's id, until a bench has shown it for long enough.
+var unread = Map<Text, Report>()
+
+// A bench that has only started over needs a little longer to have shown it.
+action tell_if_missed(cloth_id: Text, answer: Report) {
+  restart if running for cloth_id
+
+  await sleep(time_to_notice * 2)
+  if @unread.get(cloth_id) == answer and answer is :refused(was, now) {
+    toasts.show(describe_refusal(was, now), kind: :error, duration: 10s)
+  }
+}
 
 // `vat` follows other people's changes, and `looked` doesn't. A dip is sent with `looked`, so a
 // change that arrives just before the press can't be taken for one that the apprentice has seen.
@@ -35,6 +50,7 @@ pub view DipPanel(
 ) {
   var report: Report? = none
 
+  live unread_answer = @unread.get(cloth.id)
   live has_changed = vat.revision != looked.revision
   live turn = turn_at(turns, vat.id)
   live own_turn = turns.first_where(it => it.is_mine())
@@ -71,20 +87,30 @@ pub view DipPanel(
     on.look(chosen)
   }
 
+  task take_in_answer {
+    restart on @unread_answer
+
+    answer = @unread_answer else return
+    @report = answer
+    match answer { :dipped(_, now) | :refused(_, now) => on.show(now) }
+    await sleep(time_to_notice)
+    _ = @unread.swap_remove(cloth.id)
+  }
+
   fn dip() {
-    was = copy looked
+    // A form that has started over doesn't know of the pause below.
+    if @unread.has(cloth.id) { return }
+
+    (was, cloth_id) = (copy looked, copy cloth.id)
     plan = Dip { vat_id: was.id, revision: was.revision, minutes: @minutes }
     @report = none
-    match await Server.dips.make(workshop.id, as_seen(cloth), plan) {
-      :dipped(share, now) => {
-        @report = :dipped(share)
-        await on.show(now)
-      }
-      :refused(now) => {
-        @report = :refused(was, now)
-        await on.show(now)
-      }
+    answer: Report = match await Server.dips.make(workshop.id, as_seen(cloth), plan) {
+      :dipped(share, now) => :dipped(share, now)
+      :refused(now) => :refused(was, now)
     }
+
+    @unread[cloth_id] = answer
+    tell_if_missed(cloth_id, answer)
 
     // The form takes no presses until this is over, so one that was made before the answer could be
     // read isn't taken for a dip in the new bath.
@@ -241,7 +267,7 @@ view Forecast(cloth: ShownCloth, drawn: Dye) {
 
 view DipReport(report: Report) {
   match report {
-    :dipped(drawn) => <p class="alert report" role="status">
+    :dipped(drawn, _) => <p class="alert report" role="status">
       "Your cloth drew {drawn.in_words()}."
     </p>
     :refused(was, now) => <Refusal was={was} now={now}/>
@@ -255,9 +281,11 @@ view Refusal(was: ShownVat, now: ShownVat) {
     Window.scroll_into_view("refusal")
   }
 
-  <p id="refusal" class="alert danger report" role="alert">
-    "Your dip was refused, because {now.name} changed after you looked. {describe_change(was, now)} Your cloth is as it was."
-  </p>
+  <p id="refusal" class="alert danger report" role="alert">{describe_refusal(was, now)}</p>
+}
+
+fn describe_refusal(was: ShownVat, now: ShownVat) -> Text {
+  "Your dip was refused, because {now.name} changed after you looked. {describe_change(was, now)} Your cloth is as it was."
 }
 
 fn describe_change(was: ShownVat, now: ShownVat) -> Text {
