@@ -1,4 +1,4 @@
-import test_tabs { css, open_tab }
+import test_tabs { css, open_tab, wait }
 import server/scenarios { TestClient, anonymous, checkpoint }
 import ./account { email_of, mailed_code, signed_in }
 import ./main { play }
@@ -95,5 +95,30 @@ test "an admin disables and enables an apprentice, and a foreman can't undo it"
 
     office.click("Enable ann@example.com")
     expect signed_in("Ann").send(Server.account.my_name()) == "Ann"
+  })
+}
+
+test "only an admin deletes an invitation that's disabled" with scenarios, test_tabs {
+  play(() => {
+    (fay, admin) = (invited("Fay", :foreman).0, signed_in("admin"))
+    inviting = Server.people.invite("Dee", "dee@example.com", :apprentice)
+    fay.send(inviting)
+    (office, tab) = (admin.open_tab("/people"), fay.open_tab("/people"))
+    office.click("Disable dee@example.com")
+    wait(3s)
+    expect fay.send(Server.people.withdraw(id_of(fay, "Dee"))) fails e and e.kind is :forbidden
+    expect tab.is_visible("apprentice, invited, disabled") and tab.count(css(".list button")) == 0
+    expect fay.send(inviting) fails e and e.kind is :invalid
+    expect fay.send(Server.people.invite("Dee", "other@example.com", :apprentice)) fails e
+      and e.kind is :invalid
+
+    wait(3s)
+    expect office.is_visible("apprentice, invited, disabled")
+    office.click("Delete dee@example.com")
+    fay.send(inviting)
+    wait(3s)
+    expect tab.is_visible("apprentice, invited")
+    tab.click("Delete dee@example.com")
+    expect not tab.has_text(css(".list"), "Dee")
   })
 }
