@@ -1,5 +1,5 @@
-import test_tabs { css, open_tab, wait }
-import server/scenarios { TestClient, anonymous, checkpoint }
+import test_tabs { css, open_tab }
+import server/scenarios { TestClient, anonymous, checkpoint, wait }
 import ./account { email_of, mailed_code, signed_in }
 import ./main { play }
 import ./people
@@ -120,5 +120,61 @@ test "only an admin deletes an invitation that's disabled" with scenarios, test_
     expect tab.is_visible("apprentice, invited")
     tab.click("Delete dee@example.com")
     expect not tab.has_text(css(".list"), "Dee")
+  })
+}
+
+// All that a foreman can try on Dee's account, even with her mail to hand.
+type Attempt =
+  | withdraw
+  | enable
+  | set_role
+  | invite(in_capitals: Bool)
+  | use_link
+  | ask_for_link
+  | sign_up
+
+fn attempt(fay: TestClient, what: Attempt, id: Text, link: Text) {
+  match what {
+    :withdraw => _ = fay.post_call(Server.people.withdraw(id))
+    :enable => _ = fay.post_call(Server.people.set_disabled(id, false))
+    :set_role => _ = fay.post_call(Server.people.set_role(id, :apprentice))
+    :invite(in_capitals) => {
+      email = if in_capitals { "DEE@example.com" } else { "dee@example.com" }
+      _ = fay.post_call(Server.people.invite("Deirdre", email, :apprentice))
+    }
+    :use_link => _ = fay.post_call(Server.reset.set_password(link, "a-password"))
+    :ask_for_link => _ = fay.post_call(Server.reset.send_link("dee@example.com"))
+    :sign_up => {
+      since = checkpoint()
+      _ = fay.post_call(Server.account.join("Deirdre", "dee@example.com", "a-password", none))
+      wait(20s)
+      if since.outgoing_calls("MAIL dee@example.com").is_empty() { return }
+      code = mailed_code("dee", since)
+      _ = anonymous()
+        .post_call(Server.account.join("Deirdre", "dee@example.com", "a-password", code))
+    }
+  }
+}
+
+test "nothing that a foreman does lifts an admin's disabling" (
+  has_accepted: Bool,
+  attempts: [Attempt; 5],
+) with scenarios {
+  play(() => {
+    (fay, admin, since) = (invited("Fay", :foreman).0, signed_in("admin"), checkpoint())
+    fay.send(Server.people.invite("Dee", "dee@example.com", :apprentice))
+    (id, link) = (id_of(admin, "Dee"), mailed_code("dee", since))
+    if has_accepted {
+      anonymous().send(Server.reset.set_password(link, "a-password"))
+    }
+
+    admin.send(Server.people.set_disabled(id, true))
+    everyone = admin.send(Server.people.list())
+    for what in attempts {
+      attempt(fay, what, id, link)
+      expect admin.send(Server.people.list()) == everyone
+    }
+
+    expect anonymous().send(Server.account.sign_in("dee@example.com", "a-password")) fails _
   })
 }
