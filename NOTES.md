@@ -35,7 +35,7 @@
 - Whoever opened a workshop can never join it, whatever their role is now. One who joined before this rule stays an apprentice.
 - Only an apprentice who has joined a workshop pours and dips there. Nobody else can spend my allowance or touch my cloth.
 - Nothing changes in a workshop once it's closed.
-- Only an admin disables or enables an account.
+- Only an admin disables or enables an account, or deletes an invitation that's disabled. Nothing that a foreman does lifts an admin's disabling of an account.
 
 **Removing a player**
 - Someone who has been removed changes nothing in that workshop until they're let back.

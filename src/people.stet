@@ -1,6 +1,6 @@
 // What staff and admins do to other people's accounts. A foreman invites apprentices and withdraws
-// their invitations. Only an admin gives roles or disables anyone, which includes other admins.
-// Nobody can change their own account, so an admin is always left.
+// their invitations, unless they're disabled. Only an admin gives roles or disables anyone, which
+// includes other admins. Nobody can change their own account, so an admin is always left.
 //
 // Nothing here sets a password or an address, since whoever can do that can sign in as anyone, and
 // read what's private to them. People choose their own passwords, by a link that's mailed to them.
@@ -75,12 +75,14 @@ Invitation is backend.Change {
   }
 }
 
-// Removes someone who hasn't accepted, which ends their link and frees their address and name.
+// Removes someone who hasn't accepted, which ends their link and frees their address and name. They
+// could then be invited afresh, so if they're disabled it's for an admin to decide.
 export mutation withdraw(staff: Staff, edit db: State, edit tx: Tx, id: Text) {
   claim if succeeds and (old tx).members.get(id)?.disabled == true {
     staff.role >= Role.admin.rank()
   }
 
+  if tx.members.get(id)?.disabled == true { roles.check_at_least(staff.role, :admin) }
   members.withdraw_invitation(edit tx, id, members.as_staff(staff), database)
   db.names.remove(id)
 }

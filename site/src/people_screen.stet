@@ -66,7 +66,7 @@ view PersonRow(person: Person, is_admin: Bool) {
           {verb}
         </button>
       }
-      if person.is_invited {
+      if person.is_invited and (is_admin or not person.is_disabled) {
         <button
           aria-label="Delete {person.email}"
           on.click={await Server.people.withdraw(person.id)}
