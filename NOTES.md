@@ -1,7 +1,7 @@
 # Notes
 
 ## Open questions
-- Should the foreman be able to lower an order below what's already accepted and reserved? The ticket allows any total from 1 to 60, but those cloths must never exceed what the order wants, and a reserved match can always be handed in. So that's refused, with or without turns, and the foreman is told the lowest total that would do. Allowing it would mean choosing whose reservation ends, or showing "3 of 1 accepted".
+None.
 
 ## Rules that must always hold
 **Dye**
@@ -51,14 +51,14 @@
 ## Other rules that a user would notice
 **The game**
 - Anyone with an account may watch any workshop, and may join it unless a rule here bars them. Two accounts get two allowances, so a group that fears spare accounts should be by invitation only. Admins are trusted.
-- A workshop has up to 6 vats and 40 orders, and 60 places for apprentices. No two of its vats have the same name, and nor do two orders that are still wanted. Those names are compared ignoring capitals and spaces at either end, so a doubled space or an invisible character makes another name.
+- A workshop has up to 6 vats and 40 orders, and 60 places for apprentices. Withdrawn orders count toward the 40. No two of its vats have the same name, and nor do two orders that are still wanted. Those names are compared ignoring capitals and spaces at either end, so a doubled space or an invisible character makes another name.
 - A vat holds up to 300 units of each color. A shade asks for up to 100, and can't be one that undyed cloth would match.
 - The tolerance is for each color. A cloth that's over in one color and under in another is too dark, since no dip can mend it.
 - A dip takes 1 to 60 minutes. They don't really pass, and the dip is over at once.
 - A dip draws `minutes / (minutes + h)` of each color, rounded down, where `h` is 10 in a hot vat, 20 in a warm one and 40 in a cool one. What the rounding leaves stays in the vat. A dip that would draw no dye is refused.
 - The foreman may replace a vat's bath. The old bath is counted as drained, and the ledger shows it.
 - One action changes one bath at most, though several new vats may be set up at once.
-- I look at a vat by opening the bench, choosing that vat, pressing "Use the new bath", getting a dip's answer, or having the bench show it as my turn there begins. Coming to the bench by Back or Forward isn't a look, and it has the vat that I left it at. The minutes stay as I last set them, for any cloth, until the page is reloaded.
+- I look at a vat by opening the bench, choosing that vat, pressing "Use the new bath", getting a dip's answer, or having the bench show it as my turn there begins. Coming to the bench by Back or Forward isn't a look, and it has the vat that I left it at. The minutes stay as I last set them, for any cloth. A reload may forget both. A turn that begins behind a dialog still counts as a look.
 - In any window of 360 by 640 or more, the chosen vat's three amounts are in sight whenever Dip wholly is. So is a warning, while the vat has changed since I looked. A refusal comes into sight without my scrolling. "In sight" means inside the window, and covered by no bar or notice.
 - The Dip button takes no press until 0.7 seconds after the last dip's answer or the start of my turn, since neither can be taken in sooner. If the page hears of the same turn again, that's another look and another 0.7 seconds, and a refusal stays. An answer never changes which vat is chosen.
 - If I leave the bench before a dip's answer has been shown, it's shown when I return, and counts as a look then. A refusal that the bench couldn't show is also told to me wherever I am.
@@ -69,10 +69,10 @@
 - An order pays its coins for each cloth that's accepted, and withdrawing it takes none back. Apprentices with equal coins share a place.
 - The foreman chooses, when opening a workshop, whether the page forecasts each dip. The formula is no secret either way.
 - The starter set is loaded in 1 to 15 lots, which only multiply how many cloths each order wants.
-- There's no limit on one account's calls, and the list of workshops has no pages.
+- One account can make about 100,000 changes in a day, and any more are refused. The list of workshops has no pages.
 
 **Changing how many cloths an order wants**
-- Whoever runs an open workshop gives an order a new total from 1 to 60, with or without turns. It can't be below the order's accepted and reserved cloths. Where no turns are taken, cloths in hand don't count toward that.
+- Whoever runs an open workshop gives an order a new total from 1 to 60, with or without turns. A total below the order's accepted and reserved cloths is refused, and they're told the lowest that would do. Where no turns are taken, cloths in hand don't count toward that.
 - Giving the same number changes nothing and isn't refused. A withdrawn order can't be changed, even to the same number.
 - An order is filled once it has as many accepted cloths as it now wants. Raising a filled order makes it wanted again, and is refused if another order that's still wanted has its name.
 - Cloths that are being dyed for the order stay with it, and keep their reservations. The change isn't in the logbook.
@@ -106,5 +106,6 @@
 - A person's name is taken if another account has it, including a disabled or an invited one. Names are compared ignoring capitals, spaces and invisible characters, and one with nothing else in it is refused. Turkish ı and İ count as i, since their capitals overlap.
 - For a taken name, the form suggests adding a surname or an initial. Someone signing up learns that it's taken only once they've given the mailed code, and can then correct it and finish with the same code.
 - Inviting the same address again may keep its name, even one that it already shares. Withdrawing an invitation frees the name.
+- A foreman isn't told when an invitation's mail can't be delivered.
 - Accounts that already share a name keep it and still work. An admin who is added by the server's settings is never refused for their name, which is always "Admin".
 - A person's name is shown without any of Unicode's invisible marks that change the direction of text.
