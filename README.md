@@ -6,9 +6,11 @@ A workshop game for several people. A foreman sets up vats and posts orders for 
 
 Sign in as that admin, open a workshop and press "Load the starter set". Whoever runs a workshop can't play in it, so create a second account to dye something. `stet run` prints the code that it would mail. It needs Node 22.15 or later, as the tests do, and a few tests need Chromium.
 
-Anyone can create an account, unless share/joining.stet says otherwise. On the People screen, foremen invite apprentices and withdraw those invitations. Only admins give roles, and disable or enable accounts. Any admin can demote or disable another. Whoever runs a workshop can remove a player on its standings, and let them back.
+Anyone can create an account, unless share/joining.stet says otherwise. On the People screen, foremen invite apprentices and withdraw those invitations. Only admins give roles, disable or enable accounts, and delete an invitation that's disabled. Any admin can demote or disable another. Whoever runs a workshop can remove a player on its standings, and let them back.
 
 A new account can't have a name that another has, ignoring capitals, spaces and invisible characters. Letters that merely look alike aren't caught, so "Fay" with a Cyrillic "а", or "Al" beside "AI", passes as another name. Accents and punctuation count too. Accounts that shared a name before this rule still do, and every admin from the settings is called "Admin".
+
+The page can't know where someone's eyes are, so the bench keeps to one rule. In any window of 360 by 640 or more, whenever Dip is wholly in sight, so are the chosen vat's three amounts, and a warning if the vat has changed since they looked. A refusal is scrolled into sight. Nothing is promised for a smaller window, or for a dip that's sent by Enter while Dip is out of sight. The start of a turn counts as a look wherever the bench is scrolled to, and even if it begins behind a dialog.
 
 ## What's proved
 ### Of every change that the server saves
@@ -58,11 +60,11 @@ These are about the mutations that exist now, and the functions in share/. A new
 - A cloth "matches" just when every color is within the tolerance. No added dye can save one that's "too dark". Some amount can save one that "needs more dye", though the vats may not have it.
 - A longer dip in the same bath never draws less.
 - The check on a new or invited person's name refuses it just when it's empty, or is taken and not already theirs.
-- The call that disables or enables an account is refused for anyone but an admin. That no other call does so isn't proved.
+- The call that disables or enables an account is refused for anyone but an admin. So is the one that deletes an invitation, if that's disabled.
 
 ### Where the proofs stop
 - They cover what's saved and what a move replies. What the screens show, including coins and standings, is only tested.
-- The server takes the page's word for what I've looked at. So "my dip is refused if the vat has changed since I looked" is only tested on the page's side, and REVIEWS.md has a case where it fails.
+- The server takes the page's word for what I've looked at. So "my dip is refused if the vat has changed since I looked" is only tested on the page's side.
 - Who gets to be a foreman or an admin, and which names count as the same or as empty, are only tested. The proofs also take the game's numbers, such as its limits and how fast each heat dyes, from the code.
 - They take the store and the sign-in library on trust, and say nothing of a call that panics. Such a call saves nothing, and a search of generated requests finds none.
 - They cover the changes that this build makes. For data that another build saved, the server only checks, as it starts, that the dye adds up over all workshops together, and that each cloth has its order.
@@ -71,17 +73,18 @@ These are about the mutations that exist now, and the functions in share/. A new
 
 ## What's checked but not proved
 - Only a foreman or an admin sets someone else's name. That's checked at run time, on every change. That they can't rename a player, and so change whom the logbook names, is only tested.
+- Only the calls that enable an account and delete an invitation may use the sign-in library's functions that enable or remove one. The compiler checks that (src/main.stet). That inviting, signing up or resetting a password leaves a disabled account disabled is only tested.
 - Only src/people.stet may list the members, and the game's modules can't look one up. The compiler checks that (package.stet). No table is private, since every player may see all of the game, and email addresses aren't in those tables.
 
 ## What's only tested
 - That a fair vat, order or starter set is accepted and saved as it was sent, with its lots, and that their names aren't repeated.
 - Every query, including the queues and reservations that are shown, that a withdrawn order or a closed workshop shows none, the standings, who is shown the removed players, the logbook's pages and the ledger's screen. A `tested claim` compares that screen's sums with the ones that are proved to balance.
 - That a visitor learns nothing of any workshop, and that an apprentice can't learn another's email address. So is the rest of accounts and roles, including that a taken name isn't revealed before the mailed code, and that withdrawing an invitation frees its name.
-- All of the page, including that a dip is sent with the revision which the apprentice looked at, the form for an order's total, the countdown, and that the start of a turn counts as a look.
+- All of the page, including that a dip is sent with the revision which the apprentice looked at, the form for an order's total, the countdown, that the start of a turn counts as a look, the 0.7 seconds that follow, and what's in sight.
 
-src/games.tests plays generated games in two workshops, and in a third where turns are taken, and compares them with the plain model in src/model.tests. src/state.tests breaks each rule on purpose, apart from a workshop's own balance and src/promises.stet, which are proved and never run. Scenes cover stale screens, several people acting at once, lost replies, crashes and calls that skip the page. src/visits.tests checks that generated visits to the bench, with slow answers, Back and turns, make just the dips that were meant. test/earlier_data.mjs starts the built server on data from before names were compared, from before turns, and from before an order's total could change.
+src/games.tests plays generated games in two workshops, and in a third where turns are taken, and compares them with the plain model in src/model.tests. src/state.tests breaks each rule on purpose, apart from a workshop's own balance and src/promises.stet, which are proved and never run. Scenes cover stale screens, several people acting at once, lost replies, crashes and calls that skip the page. src/visits.tests checks that generated visits to the bench, with slow answers, late updates, Back and turns, make just the dips that were meant, and report each one. src/sight.tests scrolls the bench in Chromium, in generated windows with and without an emulated touch screen. No real phone was tried. test/earlier_data.mjs starts the built server on data from before names were compared, from before turns, and from before an order's total could change.
 
-Speed was measured by hand, on four cores, with 60 players and 1,800 cloths. At 30 moves a second, 99 in 100 were answered within 40 ms. With everyone watching the floor, that took a quarter of a core, and with everyone watching the drying line, three cores and 240 MB. The list of workshops has no pages, and costs about as much once there are 1,000. Nothing limits one account's calls, and a flood of them slowed other people's moves to about half a second.
+Speed was measured by hand, on four cores, with 60 players and 1,800 cloths. At 30 moves a second, 99 in 100 were answered within 40 ms. With everyone watching the floor, that took a quarter of a core, and with everyone watching the drying line, three cores and 240 MB. The list of workshops has no pages, and costs about as much once there are 1,000. One account may make about 100,000 changes in a day, as fast as it likes, and a flood of calls slowed other people's moves to about half a second.
 
 A removed player's cloths stay, so a workshop can pass 1,800. With 60 playing, 120 removed and 5,400 cloths, a removal took 1 ms, the standings 7 ms and the drying line 105 ms. Inviting someone took 2 ms among 10,000 accounts.
 
