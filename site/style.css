@@ -41,11 +41,10 @@ main.flow > section { border-top: 0; padding-top: 0 }
 .offer input { max-width: 6rem }
 .buttons { --gap: 0.5rem; margin-top: auto }
 .vat { scroll-margin-top: 8rem }  /* A link to a vat leaves room for the notice of a turn. */
-
-/* At the bench, a notice spans the window, so that it can't cover the bath and leave Dip in sight. */
-:root:has(#dip) #notices { width: calc(100% - 2rem); max-width: none }
-
 .advice { font-size: 0.875rem }
+
+/* A notice spans the window, so that it can't cover the bath and leave Dip in sight. */
+#notices { width: calc(100% - 2rem); max-width: none }
 
 .little-tubs { display: grid; grid-template-columns: repeat(6, 1fr); gap: 0.25rem }
 .workshops > li { position: relative }
