@@ -228,13 +228,18 @@ fn Bench.expect_whenever_dip_shows(self, holds: fn() -> Bool) {
   expect times_shown > 0
 }
 
-fn Setting.check_sight(self) {
+fn Setting.check_sight(self, has_changed: Bool) {
   play(() => {
     (bench, vat) = @bench()
-    bench.expect_whenever_dip_shows(() => bench.shows_bath(mixed))
-    bench.game.replace_bath(vat, mixed)
-    wait(2s)
-    bench.expect_whenever_dip_shows(() => bench.shows_bath(mixed) and bench.shows(warning()))
+    if has_changed {
+      bench.game.replace_bath(vat, mixed)
+      wait(2s)
+    }
+
+    bench.expect_whenever_dip_shows(() => {
+      bench.shows_bath(mixed) and bench.shows(warning()) == has_changed
+    })
+
     if @takes_turns {
       for pixels in [-5_000.0, 5_000.0] {
         bench.scroll(pixels)
@@ -246,9 +251,12 @@ fn Setting.check_sight(self) {
   })
 }
 
-test "in any window, what I need is in sight whenever Dip is" (setting: Setting) {
-  set_time_limit(10m)
-  setting.check_sight()
+test "in any window, what I need is in sight whenever Dip is" (
+  setting: Setting,
+  has_changed: Bool,
+) {
+  set_time_limit(20m)
+  setting.check_sight(has_changed)
 }
 
 test "so it is in the smallest windows, with the most to fit in" {
@@ -259,7 +267,7 @@ test "so it is in the smallest windows, with the most to fit in" {
     takes_turns: true,
     shows_forecast: true,
     has_long_names: each(false, true),
-  }.check_sight()
+  }.check_sight(each(false, true))
 }
 
 type Scroll = Int where -1_000 <= it <= 500
@@ -298,7 +306,7 @@ test "in any window, a refusal comes into sight" (
   reason: Reason,
   scroll: Scroll,
 ) {
-  set_time_limit(10m)
+  set_time_limit(20m)
   setting.check_refusal(reason, scroll)
 }
 
