@@ -86,7 +86,7 @@ src/games.tests plays generated games in two workshops, and in a third where tur
 
 Speed was measured by hand, on four cores, with 60 players and 1,800 cloths. At 30 moves a second, 99 in 100 were answered within 40 ms. With everyone watching the floor, that took a quarter of a core, and with everyone watching the drying line, three cores and 240 MB. The list of workshops has no pages, and costs about as much once there are 1,000. One account may make about 100,000 changes in a day, as fast as it likes, and a flood of calls slowed other people's moves to about half a second.
 
-A removed player's cloths stay, so a workshop can pass 1,800. With 60 playing, 120 removed and 5,400 cloths, a removal took 1 ms, the standings 7 ms and the drying line 105 ms. Inviting someone took 2 ms among 10,000 accounts.
+A removed player's cloths stay, so a workshop can pass 1,800. With 60 playing, 120 removed and 5,400 cloths, a removal took 1 ms, the standings 7 ms and the drying line 105 ms. Inviting someone took 2 ms among 10,000 accounts, and so did deleting a disabled invitation.
 
 Where turns are taken, with 60 in one queue, 6 vats, 40 orders and 1,800 cloths, a move or a look at the queues typically took 2 ms, and 60 who queued at once were all answered within 15 ms. While anyone is queuing, each of that workshop's open pages is sent the queues every 2 seconds. With 60 players, 40 orders and 1,800 cloths, changing an order's total took about 1 ms.
 
