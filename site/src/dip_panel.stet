@@ -92,7 +92,10 @@ pub view DipPanel(
 
     answer = @unread_answer else return
     @report = answer
-    match answer { :dipped(_, now) | :refused(_, now) => on.show(now) }
+    match answer {
+      :dipped(_, now) | :refused(_, now) => on.show(now)
+    }
+
     await sleep(time_to_notice)
     _ = @unread.swap_remove(cloth.id)
   }
