@@ -2,9 +2,10 @@
 import test_tabs { BrowserTab, css, role, wait }
 import server/scenarios
 import ../share/dye { Dye }
+import ./account { sign_in_by_form, signed_in }
 import ./main { play }
 import ./orders
-import ./people { invited }
+import ./people { id_of, invited }
 import ./scenes { Game, bath_on, madder_game, new_game, starter_game }
 import ./workshops
 
@@ -243,6 +244,110 @@ test "a cloth is dipped once, whatever the network does" with test_tabs {
     wait(45s)
     expect tab.is_visible("Your cloth drew 50 red.") and not tab.is_visible("Use the new bath")
     expect cloth_on(tab) == ["50", "0", "0"] and bath_on(tab, "Madder") == ["50", "0", "0"]
+  })
+}
+
+// What's said beside Dip, and then the red, yellow and blue there.
+fn beside_dip_on(tab: BrowserTab) -> List<Text> { tab.texts(css(".beside-dip :is(p, .number)")) }
+
+test "an answer that I missed waits at its own cloth's bench, until that has shown it"
+    with test_tabs {
+  play(() => {
+    game = starter_game(takes_turns: false)
+    (_, bo) = (game.apprentice("Ann"), game.apprentice("Bo"))
+    (purple, _) = (game.start(bo, "Bishop's purple"), game.start(bo, "Rose pink"))
+    tab = game.bench(bo, purple)
+    tab.click("Madder")
+    tab.set_network(:late_reply(1s))
+    dip_for(tab, 3)
+    tab.click("Monday")
+    wait(3s)
+
+    tab.click("Work on cloth 2")
+    expect beside_dip_on(tab) == ["In Madder", "140", "0", "0"]
+    expect tab.value("Minutes in the vat") == "3" and tab.count(css(".report, .changed")) == 0
+
+    for link in ["Monday", "Work on cloth 1"] { tab.click(link) }
+    expect beside_dip_on(tab) == ["In Woad", "0", "0", "160"]
+    expect tab.texts(css(".report")) == ["Your cloth drew 20 red."]
+
+    wait(2s)
+    for link in ["Monday", "Work on cloth 1"] { tab.click(link) }
+    expect tab.is_visible("Your cloth 1") and tab.count(css(".report")) == 0
+  })
+}
+
+test "I'm only warned of a change to the chosen vat, and choosing it afresh is a look"
+    with test_tabs {
+  play(() => {
+    game = starter_game(takes_turns: false)
+    (ann, bo) = (game.apprentice("Ann"), game.apprentice("Bo"))
+    tab = game.bench(bo, game.start(bo, "Bishop's purple"))
+    tab.click("Madder")
+    tab.type("Minutes in the vat", "3")
+    expect beside_dip_on(tab) == ["In Madder", "160", "0", "0"]
+    game.top_up(ann, "Weld", Dye { yellow: 1 })
+    wait(3s)
+    expect beside_dip_on(tab) == ["In Madder", "160", "0", "0"]
+    game.top_up(ann, "Madder", Dye { blue: 6 })
+    wait(3s)
+    expect beside_dip_on(tab) == ["This bath has changed", "160", "0", "6"]
+
+    tab.click("Weld")
+    expect beside_dip_on(tab) == ["In Weld", "0", "161", "0"]
+    tab.click("Madder")
+    expect beside_dip_on(tab) == ["In Madder", "160", "0", "6"] and tab.count(css(".changed")) == 0
+    tab.click("Dip for 3 minutes")
+    expect tab.is_visible("Your cloth drew 20 red.")
+  })
+}
+
+test "an answer that's shown late isn't a look at what has been poured since" with test_tabs {
+  play(() => {
+    game = starter_game(takes_turns: false)
+    (ann, bo) = (game.apprentice("Ann"), game.apprentice("Bo"))
+    tab = game.bench(bo, game.start(bo, "Rose pink"))
+    dip_for(tab, 5)
+    expect cloth_on(tab) == ["32", "0", "0"]
+    expect tab.has_text(css(".bench"), "Dipping this cloth can't help now.")
+    game.top_up(ann, "Madder", Dye { red: 10 })
+    wait(3s)
+
+    for label in ["Change order", "Dye it for Bishop's purple"] { tab.click(label) }
+    expect tab.texts(css(".report")) == ["Your cloth drew 32 red."]
+    expect tab.has_text(css(".changed"), "It had 128 red, and Ann has left it with 138 red.")
+
+    wait(1s)
+    dip_for(tab, 2)
+    expect tab.has_text(css(".report"), "Your dip was refused")
+    expect cloth_on(tab) == ["32", "0", "0"]
+    wait(1s)
+    dip_for(tab, 2)
+    expect tab.is_visible("Your cloth drew 12 red.") and cloth_on(tab) == ["44", "0", "0"]
+  })
+}
+
+test "signing in again brings back my bench as I left it, and isn't a look" with test_tabs {
+  play(() => {
+    (game, admin) = (starter_game(takes_turns: false), signed_in("admin"))
+    (_, bo) = (game.apprentice("Ann"), game.apprentice("Bo"))
+    cloth = game.start(bo, "Rose pink")
+    tab = game.bench(bo, cloth)
+    tab.type("Minutes in the vat", "3")
+    for is_disabled in [true, false] {
+      admin.send(Server.people.set_disabled(id_of(admin, "Bo"), is_disabled))
+    }
+
+    wait(3s)
+    expect tab.is_visible("Your session has ended.") and tab.count(css(".signed-out .bench")) == 1
+    game.replace_bath("Madder", Dye { red: 260 })
+    sign_in_by_form(tab, "Bo", "a-password")
+    wait(3s)
+    expect tab.count(css(".signed-out")) == 0 and tab.value("Minutes in the vat") == "3"
+    expect tab.has_text(css(".changed"), "It had 160 red, and Fay has left it with 260 red.")
+
+    tab.click("Dip for 3 minutes")
+    expect tab.has_text(css(".report"), "Your dip was refused") and game.cloth(cloth).dye == Dye {}
   })
 }
 

@@ -134,6 +134,17 @@ test "a cloth that's too dark is saved by moving it to a deeper shade" with test
   })
 }
 
+test "with no turns and only one order, a cloth has nowhere to move" with test_tabs {
+  play(() => {
+    game = madder_game()
+    bo = game.apprentice("Bo")
+    tab = game.bench(bo, game.start(bo, "Rose"))
+    tab.click("Change order")
+    expect tab.texts(css("dialog :is(h2, p)"))
+      == ["Dye it for another order", "No other order wants a cloth."]
+  })
+}
+
 test "a scrapped cloth keeps its dye, and isn't given back" with test_tabs {
   play(() => {
     game = madder_game()

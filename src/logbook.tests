@@ -2,7 +2,7 @@ import test_tabs { css }
 import server/scenarios
 import ../share/dye { Dye }
 import ./main { play }
-import ./scenes { madder_game }
+import ./scenes { madder_game, starter_game }
 
 with scenarios
 
@@ -46,5 +46,22 @@ test "older entries go on from where the newest end" with test_tabs {
     tab.click("Older entries")
     expect tab.texts(css(".left")) == ["It left 101 red", "It left 100 red"]
     expect not tab.is_visible("Older entries")
+  })
+}
+
+test "a page has 50 entries, and only an older one leads back to the newest" with test_tabs {
+  play(() => {
+    game = starter_game(takes_turns: false)
+    bo = game.apprentice("Bo")
+    for _ in 0..47 { game.top_up(bo, "Madder", Dye { red: 1 }) }
+    tab = game.floor(bo)
+    tab.click("Logbook")
+    newest = tab.texts(css(".deed p"))
+    expect newest.size == 50 and not tab.is_visible("Newest entries")
+
+    tab.click("Older entries")
+    expect tab.texts(css(".deed p")) == ["Fay set up Madder."]
+    tab.click("Newest entries")
+    expect tab.texts(css(".deed p")) == newest and tab.texts(css(".left"))[0] == "It left 207 red"
   })
 }

@@ -3,7 +3,7 @@ import server/scenarios
 import ./account { joined }
 import ./main { play }
 import ./people { invited }
-import ./scenes { new_game }
+import ./scenes { new_game, starter_game }
 
 with scenarios
 
@@ -37,6 +37,16 @@ test "a shade that undyed cloth would match is refused" {
     game = new_game()
     expect game.post("Ecru", Dye.of_each(3)) fails e and e.message.contains("Undyed cloth would")
     game.post("Blush", Dye { red: 4 })
+  })
+}
+
+test "orders' names are compared ignoring capitals and spaces at the ends, but not in the middle" {
+  play(() => {
+    game = starter_game(takes_turns: false)
+    expect game.post(" ROSE PINK ", Dye { red: 30 }) fails e
+      and e.message == "An order on the board has that name."
+    game.post("Rose  pink", Dye { red: 30 })
+    expect game.order("Rose  pink").shade.target == Dye { red: 30 }
   })
 }
 

@@ -1,8 +1,8 @@
-import test_tabs { BrowserTab, css }
+import test_tabs { BrowserTab, css, wait }
 import server/scenarios { TestClient }
 import ../share/limits { Allowance }
 import ./main { play }
-import ./scenes { Game, madder_game, new_game }
+import ./scenes { Game, madder_game, new_game, starter_game }
 import ./starter_set
 import ./workshops
 
@@ -48,6 +48,21 @@ test "the standings count only accepted cloths, and equal coins share a place" w
       "Di (you) | 3 | 0 | 0 | 1 | 9 | 29",
     ]
     expect tab.count(css(".crown")) == 2
+  })
+}
+
+test "the standings become final as the workshop closes" with test_tabs {
+  play(() => {
+    game = starter_game(takes_turns: false)
+    tab = game.floor(game.apprentice("Bo"))
+    tab.click("Standings")
+    (heading, byline) = (css("[aria-label=Standings] h2"), css("h1 + p"))
+    expect tab.texts(heading) == ["Standings"] and tab.texts(byline) == ["Run by Fay"]
+
+    game.fay.send(Server.workshops.close(game.id))
+    wait(3s)
+    expect tab.texts(heading) == ["Final standings"]
+    expect tab.texts(byline) == ["Run by Fay, and now closed"]
   })
 }
 

@@ -353,6 +353,23 @@ test "the bench says that a cloth is too dark to keep its reservation, and offer
   })
 }
 
+test "a cloth that's too dark for every order can't be dipped, and has nowhere to move" {
+  play(() => {
+    Class { game, bo, .. } = new_class()
+    game.queue(bo, "Weld")
+    tab = game.bench(bo, game.start(bo, "Rose pink"))
+    wait(1s)
+    tab.click("Dip for 10 minutes")
+    expect tab.is_visible("Your cloth drew 80 yellow.")
+    expect tab.is_visible("You can dip once your cloth has a reservation.")
+
+    wait(1s)
+    tab.click("Change order")
+    expect tab.texts(css("dialog :is(h2, p)"))
+      == ["Move it to an order with room", "No other order has room for a cloth of this shade."]
+  })
+}
+
 test "once I'm let back, the bench offers my cloth's own order, if that still has room" {
   is_taken = each(false, true)
   play(() => {

@@ -5,7 +5,7 @@ import ../share/limits { Allowance }
 import ./account { joined, signed_in }
 import ./main { play }
 import ./people { invited }
-import ./scenes { bath_on, madder_game, new_game, supplies_on }
+import ./scenes { bath_on, madder_game, new_game, starter_game, supplies_on }
 import ./workshops
 
 with scenarios
@@ -42,6 +42,16 @@ test "a vat needs a name of its own, and a bath that fits" with test_tabs {
     office.type("Name", "woad ")
     office.click("Fill the vat")
     expect office.is_visible("Another vat has that name.")
+  })
+}
+
+test "vats' names are compared ignoring capitals and spaces at the ends, but not in the middle" {
+  play(() => {
+    game = starter_game(takes_turns: false)
+    expect game.set_up(" old COPPER ", :warm, Dye {}) fails e
+      and e.message == "Another vat has that name."
+    game.set_up("Old  copper", :warm, Dye { red: 7 })
+    expect game.vat("Old  copper").bath == Dye { red: 7 }
   })
 }
 
