@@ -234,6 +234,23 @@ test "my own top-up doesn't stop my dip, but nor does it hide someone else's" wi
   })
 }
 
+// A call waits for the one before it, so the two answers come one just after the other.
+test "a top-up that's sent behind a slow dip doesn't wipe that dip's refusal" with test_tabs {
+  play(() => {
+    game = madder_game()
+    (ann, bo) = (game.apprentice("Ann"), game.apprentice("Bo"))
+    tab = game.bench(ann, game.start(ann, "Rose"))
+    game.top_up(bo, "Madder", Dye { blue: 6 })
+    tab.set_network(:late_reply(1500ms), only: "/_calls/dips/make")
+    dip_for(tab, 10)
+    tab.click("Top up Madder")
+    tab.type("Red", "4")
+    tab.click("Pour it in")
+    wait(5s)
+    expect tab.is_visible(refusal) and bath_on(tab, "Madder") == ["104", "0", "6"]
+  })
+}
+
 test "a cloth is dipped once, whatever the network does" with test_tabs {
   play(() => {
     game = madder_game()

@@ -1,6 +1,5 @@
 // The bench, where an apprentice works on one cloth.
 import icons { Icon }
-import router
 import ../../share/dye { Dye, Minutes, drawn_from }
 import ../../src/cloths { ShownCloth }
 import ../../src/queues { ShownQueue }
@@ -12,6 +11,7 @@ import ./cloth_views {
 }
 import ./dip_panel { DipPanel }
 import ./layout { Shell }
+import ./looks { looking }
 import ./queue_views { TurnNotice }
 import ./removal_views { RemovedNotice }
 import ./swatches { Recipe }
@@ -46,50 +46,24 @@ view BenchScreen(id: Text, cloth_id: Text) at "/workshops/{id}/cloths/{cloth_id}
   />
 }
 
-// Back shows the baths that were left, and then starts the screen over with the fresh ones. These
-// outlast that, so that it can't count as a look, or undo a choice.
-var last_looks = Map<Text, ShownVat>()  // by the cloth's id
+// This is outside the bench, so that it's kept for the next cloth, and when Back starts that over.
 var minutes: Minutes = 10
 
 view Bench(workshop: Summary, cloth: ShownCloth, vats: List<ShownVat>, queues: List<ShownQueue>) {
-  // The chosen vat, as it was when the apprentice last looked at it.
-  var looked = first_look(cloth, vats, queues)
-
-  // A look is remembered at once, since the screen may start over before it's next drawn.
-  fn look_at(chosen: ShownVat) {
-    @looked = chosen
-    @last_looks[cloth.id] = chosen
-  }
-
-  task remember_first_look {
-    if @looked is some(seen) { @last_looks[cloth.id] = seen }
-  }
-
+  live looks = looking(cloth, vats, queues)
   live clock = countdown(workshop, queues)
-  live vat = latest(vats, @looked)
   live is_dipping = workshop.rights.may_play and is_in_play(cloth)
 
   // A cloth that can't be dipped doesn't keep its owner from the queues.
   live shows_vats = @is_dipping
     or (workshop.rights.may_play and cloth.stage == :in_hand and workshop.turn_seconds is not none)
-  live drawn: Dye? = if @is_dipping and workshop.shows_forecast and @vat is some(vat) {
-    drawn_from(vat.bath, vat.heat, @minutes)
+  live drawn: Dye? = if @is_dipping and workshop.shows_forecast and @looks.look is some(look) {
+    drawn_from(look.now.bath, look.now.heat, @minutes)
   } else {
     none
   }
 
-  // By the time that this comes, they may have chosen their next vat, or seen a later bath.
-  fn take_in(shown: ShownVat) {
-    if @looked is some(seen) and seen.id == shown.id and seen.revision <= shown.revision {
-      look_at(shown)
-    }
-  }
-
-  <TurnNotice
-    workshop={workshop}
-    queues={queues}
-    on.go={if @looked?.id != value.id { look_at(value) }}
-  />
+  <TurnNotice workshop={workshop} queues={queues} on.go={@looks.go_to(value)}/>
   <div class="bench">
     <ClothPanel
       workshop={workshop}
@@ -97,18 +71,16 @@ view Bench(workshop: Summary, cloth: ShownCloth, vats: List<ShownVat>, queues: L
       forecast={@drawn.map(share => cloth.dye.plus(share))}
     />
     if @shows_vats {
-      if @vat is some(vat) {
+      if @looks.look is some(look) {
         <DipPanel
           workshop={workshop}
           cloth={cloth}
           vats={vats}
           turns={@clock.turns}
-          vat={vat}
-          looked={@looked else vat}
+          looks={@looks}
+          look={look}
           minutes={edit @minutes}
           drawn={@drawn}
-          on.look={look_at(value)}
-          on.show={take_in(value)}
         />
       } else {
         <p class="empty">"No vat has been set up yet."</p>
@@ -119,26 +91,6 @@ view Bench(workshop: Summary, cloth: ShownCloth, vats: List<ShownVat>, queues: L
       </p>
     }
   </div>
-}
-
-fn first_look(cloth: ShownCloth, vats: [ShownVat], queues: [ShownQueue]) -> ShownVat? {
-  if router.arrival == :back_forward and @last_looks.get(cloth.id) is some(seen) { return seen }
-  if queues.first_where(it => it.position is not none) is some(own) { return own.vat }
-  likeliest_vat(vats, cloth.order.shade.lacking(cloth.dye))
-}
-
-// The vat whose bath leans most toward what a cloth lacks.
-fn likeliest_vat(vats: [ShownVat], lacking: Dye) -> ShownVat? {
-  vats.max_by(vat => {
-    overlap = dye.Color.all.sum(color => vat.bath.units(color) * lacking.units(color))
-    overlap / (vat.bath.total() + 1)
-  })
-}
-
-// A refusal can bring a newer bath than the list has, if the page has fallen behind.
-fn latest(vats: [ShownVat], looked: ShownVat?) -> ShownVat? {
-  seen = try looked
-  vats.first_where(vat => vat.id == seen.id and vat.revision > seen.revision) else seen
 }
 
 view ClothPanel(workshop: Summary, cloth: ShownCloth, forecast: Dye?) {

@@ -1,124 +1,34 @@
-// Choosing a vat and a time, and dipping.
+// How the bench draws its vats, the minutes and Dip. What a press does is in dipping.stet.
 import icons { Icon }
 import widgets/tabs
-import widgets/toasts
 import ../../share/dye { Color, Dye, Minutes, longest_dip, share_of }
 import ../../src/cloths { ShownCloth }
-import ../../src/dips { Dip }
 import ../../src/vats { ShownVat }
 import ../../src/workshops { Summary }
-import ./cloth_views { VerdictBadge, as_seen, is_in_play }
+import ./cloth_views { VerdictBadge, is_in_play }
+import ./dipping { Answer, describe_refusal, dipping }
+import ./looks { Look, looking }
 import ./queue_views { QueueAtAGlance, VatQueue }
 import ./swatches { Swatch }
 import ./turns { Turn, is_out_of_turn, turn_at }
 import ./vat_forms { TopUpButton }
 import ./vat_views { DyeBars, HeatBadge, Tub, describe_heat }
 
-const time_to_notice = 700ms
-
-// What came of the last press of Dip.
-type Report = dipped(drawn: Dye, now: ShownVat) | refused(was: ShownVat, now: ShownVat)
-
-// By the time that an answer comes, the bench may have started over after Back, or been left. So
-// it waits here, under its cloth's id, until a bench has shown it for long enough.
-var unread = Map<Text, Report>()
-
-// A bench that has only started over needs a little longer to have shown it.
-action tell_if_missed(cloth_id: Text, answer: Report) {
-  restart if running for cloth_id
-
-  await sleep(time_to_notice * 2)
-  if @unread.get(cloth_id) == answer and answer is :refused(was, now) {
-    toasts.show(describe_refusal(was, now), kind: :error, duration: 10s)
-  }
-}
-
-// `vat` follows other people's changes, and `looked` doesn't. A dip is sent with `looked`, so a
-// change that arrives just before the press can't be taken for one that the apprentice has seen.
-// `on.show` gets the vat that a dip's answer or the start of their turn has shown them.
+// `look` is at the chosen vat. `drawn` is the forecast, if there is one.
 pub view DipPanel(
   workshop: Summary,
   cloth: ShownCloth,
   vats: List<ShownVat>,
   turns: List<Turn>,
-  vat: ShownVat,
-  looked: ShownVat,
+  looks: looking,
+  look: Look,
   edit minutes: Minutes,
   drawn: Dye?,
-  on.look: ShownVat,
-  on.show: ShownVat,
 ) {
-  var report: Report? = none
+  live controls = dipping(workshop, cloth, turns, looks, look)
+  live turn = turn_at(turns, look.now.id)
 
-  live unread_answer = @unread.get(cloth.id)
-  live has_changed = vat.revision != looked.revision
-  live turn = turn_at(turns, vat.id)
-  live own_turn = turns.first_where(it => it.is_mine())
-
-  // A turn is known by when it began. Dip takes no press until it's the one that was `noticed`.
-  live own_turn_began = @own_turn?.began_at
-  var noticed: Moment? = none
-  var latest_turn = Moment.epoch()
-  var shown_at = Clock.monotonic()
-
-  task take_in_turn {
-    restart on @own_turn_began
-
-    // A late update can take a turn away and bring it back with another bath, or move its start
-    // earlier. That's a look with its own pause, but not a new turn, so a refusal stays.
-    @noticed = none
-    own = @own_turn else return
-    is_new = own.began_at > @latest_turn
-    if is_new { @latest_turn = own.began_at }
-
-    // After Back, the bench may only now hear of a turn that began while it wasn't showing.
-    was_showing = own.vat.id == vat.id and own.lasted < Clock.monotonic() - @shown_at
-    if was_showing {
-      if is_new { @report = none }
-      on.show(own.vat)
-    }
-
-    await sleep(time_to_notice)
-    @noticed = @own_turn_began
-  }
-
-  fn look_at(chosen: ShownVat) {
-    @report = none
-    on.look(chosen)
-  }
-
-  task take_in_answer {
-    restart on @unread_answer
-
-    answer = @unread_answer else return
-    @report = answer
-    match answer {
-      :dipped(_, now) | :refused(_, now) => on.show(now)
-    }
-
-    await sleep(time_to_notice)
-    _ = @unread.swap_remove(cloth.id)
-  }
-
-  fn dip() {
-    // A form that has started over doesn't know of the pause below.
-    if @unread.has(cloth.id) { return }
-
-    (was, cloth_id) = (copy looked, copy cloth.id)
-    plan = Dip { vat_id: was.id, revision: was.revision, minutes: @minutes }
-    @report = none
-    answer: Report = match await Server.dips.make(workshop.id, as_seen(cloth), plan) {
-      :dipped(share, now) => :dipped(share, now)
-      :refused(now) => :refused(was, now)
-    }
-
-    @unread[cloth_id] = answer
-    tell_if_missed(cloth_id, answer)
-
-    // The form takes no presses until this is over, so one that was made before the answer could be
-    // read isn't taken for a dip in the new bath.
-    await sleep(time_to_notice)
-  }
+  vat = look.now
 
   <section class="card stack" aria-label="Dip">
     <VatTabs
@@ -126,7 +36,7 @@ pub view DipPanel(
       vats={vats}
       turns={turns}
       selected={vat.id}
-      on.select={look_at(value)}
+      on.select={@controls.choose(value)}
     />
     <tabs.Panel id="vats" class="bath">
       <Tub bath={vat.bath} heat={vat.heat}/>
@@ -137,27 +47,21 @@ pub view DipPanel(
         </div>
         <DyeBars dye={vat.bath}/>
         <VatQueue workshop={workshop} vat={vat} turn={@turn}/>
-        // Their own top-up is no surprise, unless someone else's change came before it.
         <TopUpButton
           workshop={workshop}
           vat={vat}
           disabled={is_out_of_turn(workshop, @turn)}
-          on.pour={
-            if value.id == looked.id and value.revision == looked.revision + 1 { look_at(value) }
-          }
+          on.pour={@controls.follow_own_top_up(look, value)}
         />
       </div>
     </tabs.Panel>
     if is_in_play(cloth) {
-      <form on.submit={await dip()}>
+      <form on.submit={await @controls.dip(@minutes)}>
         <MinutesSlider minutes={edit @minutes} vat={vat}/>
         if drawn is some(share) { <Forecast cloth={cloth} drawn={share}/> }
         <div id="dip" class="dip-row">
-          <BathBesideDip vat={vat} has_changed={@has_changed}/>
-          <button
-            class.primary={cloth.verdict != :matches}
-            disabled={is_out_of_turn(workshop, @turn) or @noticed != @own_turn_began}
-          >
+          <BathBesideDip vat={vat} has_changed={look.is_stale()}/>
+          <button class.primary={cloth.verdict != :matches} disabled={@controls.is_off}>
             "Dip for {@minutes.with_noun("minute", "minutes")}"
           </button>
         </div>
@@ -167,11 +71,11 @@ pub view DipPanel(
     }
 
     // These come last, so that one that appears doesn't move the button from under the pointer.
-    if @report is some(latest) { <DipReport report={latest}/> }
-    if @has_changed {
+    if @controls.report is some(answer) { <DipReport answer={answer}/> }
+    if look.is_stale() {
       <div class="alert warning changed" role="status">
-        <p>"{vat.name} has changed since you looked. {describe_change(looked, vat)}"</p>
-        <button class="small" on.click={look_at(vat)}>"Use the new bath"</button>
+        <p>"{vat.name} has changed since you looked. {look.describe_change()}"</p>
+        <button class="small" on.click={@controls.choose(vat)}>"Use the new bath"</button>
       </div>
     }
   </section>
@@ -268,29 +172,21 @@ view Forecast(cloth: ShownCloth, drawn: Dye) {
   </div>
 }
 
-view DipReport(report: Report) {
-  match report {
+view DipReport(answer: Answer) {
+  match answer {
     :dipped(drawn, _) => <p class="alert report" role="status">
       "Your cloth drew {drawn.in_words()}."
     </p>
-    :refused(was, now) => <Refusal was={was} now={now}/>
+    :refused(stale) => <Refusal stale={stale}/>
   }
 }
 
-view Refusal(was: ShownVat, now: ShownVat) {
+view Refusal(stale: Look) {
   // If there isn't room for the new bath too, the refusal wins.
   task come_into_sight {
     Window.scroll_into_view("beside-dip")
     Window.scroll_into_view("refusal")
   }
 
-  <p id="refusal" class="alert danger report" role="alert">{describe_refusal(was, now)}</p>
-}
-
-fn describe_refusal(was: ShownVat, now: ShownVat) -> Text {
-  "Your dip was refused, because {now.name} changed after you looked. {describe_change(was, now)} Your cloth is as it was."
-}
-
-fn describe_change(was: ShownVat, now: ShownVat) -> Text {
-  "It had {was.bath.in_words()}, and {now.changed_by} has left it with {now.bath.in_words()}."
+  <p id="refusal" class="alert danger report" role="alert">{describe_refusal(stale)}</p>
 }
