@@ -10,15 +10,20 @@ import ./people { invited }
 // the result, or fails as it would on the page. `post_call` returns the whole reply.
 pub fn joined(name: Str) -> TestClient {
   if not anyone_may_join { return invited(name).0 }
-  since = checkpoint()
-  _ = post_join(name, none)
-  as_user(name).with_login(post_join(name, mailed_code(name, since)))
+  as_user(name).with_login(sign_up(name, name, code_for(name, name)))
 }
 
 pub fn email_of(name: Str) -> Text { "{name.lower_ascii()}@example.com" }
 
-fn post_join(name: Str, code: Text?) -> Reply {
-  anonymous().post_call(Server.account.join(name, email_of(name), "a-password", code))
+// `login` gives their address. With no code, this asks for one.
+pub fn sign_up(login: Str, name: Str, code: Text?) -> Reply {
+  anonymous().post_call(Server.account.join(name, email_of(login), "a-password", code))
+}
+
+pub fn code_for(login: Str, name: Str) -> Text {
+  since = checkpoint()
+  _ = sign_up(login, name, none)
+  mailed_code(login, since)
 }
 
 // Returns the code in the newest mail to them, which starts with that or with a link that ends in
@@ -75,10 +80,10 @@ test "signing in takes the right password, which its owner can change" with scen
 test "nobody joins without the code that was mailed to their address" with scenarios {
   play(() => {
     since = checkpoint()
-    _ = post_join("ann", none)
+    _ = sign_up("ann", "ann", none)
     code = if anyone_may_join { mailed_code("ann", since) } else { "" }
     refusal = if anyone_may_join { "That code is wrong" } else { "You need an invitation" }
-    expect post_join("bo", code).contains(refusal)
+    expect sign_up("bo", "bo", code).contains(refusal)
     expect anonymous().send(Server.account.sign_in("bo@example.com", "a-password")) fails _
   })
 }

@@ -10,27 +10,17 @@ import ./logbook
 import ./main { play }
 import ./people { id_of, invited }
 import ./removals
-import ./reset
-import ./roles { Role }
 import ./scenes { Game, game_of_turns, madder_game }
 import ./standings
 import ./workshops
 
 with scenarios
 
-// Returns a foreman, who can be named in every way that an apprentice can, and more.
-pub fn member_called(name: Str, login: Str = "bo", role: Role = :foreman) -> TestClient {
-  since = checkpoint()
-  signed_in("admin").send(Server.people.invite(name, email_of(login), role))
-  anonymous().send(Server.reset.set_password(mailed_code(login, since), "a-password"))
-  signed_in(login)
-}
-
 // A browser draws all that follows U+202E from right to left, so 27 would read as 72.
 test "a player's name can't turn the new bath's figures round" with test_tabs {
   play(() => {
     game = madder_game()
-    (ann, bo) = (game.apprentice("Ann"), member_called("Bo\u{202e}"))
+    (ann, bo) = (game.apprentice("Ann"), invited("Bo\u{202e}", :foreman, login: "bo").0)
     bo.send(Server.workshops.join(game.id))
     tab = game.bench(ann, game.start(ann, "Rose"))
     game.top_up(bo, "Madder", Dye { blue: 27 })
@@ -39,9 +29,10 @@ test "a player's name can't turn the new bath's figures round" with test_tabs {
   })
 }
 
-// The name as each call that gives one has it.
+// The name as each call that gives one has it. A foreman can be named in every way that an
+// apprentice can, and more.
 fn names_shown_for(name: Str) -> List<Text> {
-  (game, bo) = (madder_game(), member_called(name))
+  (game, bo) = (madder_game(), invited(name, :foreman, login: "bo").0)
   (id, fay) = (copy game.id, copy game.fay)
   own_id = bo.send(Server.workshops.open("Tuesday", Allowance {}))
   bo.send(Server.workshops.join(id))
@@ -107,7 +98,7 @@ test "nothing on the People screen renames a player, or erases their name" {
 test "a player's long name doesn't push a refusal off a phone's screen" with test_tabs {
   play(() => {
     game = madder_game()
-    (ann, bo) = (game.apprentice("Ann"), member_called("W".repeat(100)))
+    (ann, bo) = (game.apprentice("Ann"), invited("W".repeat(100), :foreman, login: "bo").0)
     bo.send(Server.workshops.join(game.id))
     tab = game.bench(ann, game.start(ann, "Rose"))
     tab.resize(390, 800)
@@ -123,7 +114,7 @@ test "on a phone, Remove is in reach without scrolling sideways, even beside a l
   (width, name) = (each(320, 390), each("Bo", widest(100)))
   play(() => {
     game = madder_game()
-    member_called(name).send(Server.workshops.join(game.id))
+    invited(name, :foreman, login: "bo").0.send(Server.workshops.join(game.id))
     tab = game.fay.open_tab("/workshops/{game.id}/standings")
     tab.resize(width, 800)
     button = tab.bounding_box("Remove {name}")
@@ -139,7 +130,8 @@ test "no screen or dialog is wider than the window, however long its names are" 
   set_time_limit(5m)
   width = each(390, 1280)
   play(() => {
-    (title, other, bo) = (widest(40), widest(40, "M"), member_called(widest(100)))
+    (title, other, bo) =
+      (widest(40), widest(40, "M"), invited(widest(100), :foreman, login: "bo").0)
     fay = invited("Fay", :foreman).0
     game = Game { id: fay.send(Server.workshops.open(title, Allowance {})), fay }
     game.set_up(title, :hot, Dye { red: 100 })
@@ -181,7 +173,7 @@ test "nor is one that shows queues and reservations" with test_tabs {
   set_time_limit(2m)
   width = each(390, 1280)
   play(() => {
-    (game, title, bo) = (game_of_turns(), widest(40), member_called(widest(100)))
+    (game, title, bo) = (game_of_turns(), widest(40), invited(widest(100), :foreman, login: "bo").0)
     game.set_up(title, :hot, Dye { red: 100 })
     bo.send(Server.workshops.join(game.id))
     for person in [copy bo, game.apprentice("Ann")] {

@@ -1,6 +1,6 @@
 import test_tabs { css, open_tab }
 import server/scenarios { TestClient, anonymous, checkpoint, wait }
-import ./account { email_of, mailed_code, signed_in }
+import ./account { email_of, mailed_code, sign_up, signed_in }
 import ./main { play }
 import ./people
 import ./reset
@@ -8,12 +8,13 @@ import ./roles { Role }
 import ./scenes { new_game }
 import ./workshops
 
-// Returns someone whom the admin has invited, and their account's id.
-pub fn invited(name: Str, role: Role = :apprentice) -> (TestClient, Text) {
-  (admin, since) = (signed_in("admin"), checkpoint())
-  admin.send(Server.people.invite(name, email_of(name), role))
-  anonymous().send(Server.reset.set_password(mailed_code(name, since), "a-password"))
-  (signed_in(name), id_of(admin, name))
+// Returns someone whom the admin has invited, and their account's id. Their address is made from
+// `login`, or else from their name.
+pub fn invited(name: Str, role: Role = :apprentice, login: Str? = none) -> (TestClient, Text) {
+  (admin, since, who) = (signed_in("admin"), checkpoint(), login else name)
+  admin.send(Server.people.invite(name, email_of(who), role))
+  anonymous().send(Server.reset.set_password(mailed_code(who, since), "a-password"))
+  (signed_in(who), id_of(admin, who))
 }
 
 pub fn id_of(staff: TestClient, name: Str) -> Text {
@@ -149,9 +150,7 @@ fn attempt(fay: TestClient, what: Attempt, id: Text, link: Text) {
       _ = fay.post_call(Server.account.join("Deirdre", "dee@example.com", "a-password", none))
       wait(20s)
       if since.outgoing_calls("MAIL dee@example.com").is_empty() { return }
-      code = mailed_code("dee", since)
-      _ = anonymous()
-        .post_call(Server.account.join("Deirdre", "dee@example.com", "a-password", code))
+      _ = sign_up("dee", "Deirdre", mailed_code("dee", since))
     }
   }
 }

@@ -201,7 +201,7 @@ test "60 who queue at once each get a position of their own, until the workshop 
   set_time_limit(2m)
   play(() => {
     game = game_of_turns()
-    (people, joining) = (game.crowd(), Server.queues.join(game.id, game.vat("Madder").id))
+    (people, joining) = (game.crowd(60), Server.queues.join(game.id, game.vat("Madder").id))
     replies = tasks.map_index(60, i => people[i].post_call(joining))
     expect replies.all(it => 200 <= it.status() < 300)
     positions = people.filter_map(it => it.send(Server.queues.list(game.id))[0].position)

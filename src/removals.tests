@@ -1,4 +1,3 @@
-import calls { CallError }
 import tasks
 import test_tabs { BrowserTab, css }
 import server/scenarios { TestClient, kill, start, wait }
@@ -9,7 +8,7 @@ import ./cloths
 import ./logbook
 import ./main { play }
 import ./people { id_of, invited }
-import ./scenes { Game, madder_game, new_game, supplies_on }
+import ./scenes { Game, madder_game, new_game, refusal_of, supplies_on }
 import ./standings { Ledger }
 import ./starter_set
 import ./vats
@@ -18,9 +17,9 @@ import ./workshops { Supplies }
 with scenarios
 
 // Bo has handed in one cloth, has a second with 6 red in hand, and has poured blue into Madder.
-data Class { game: Game, ann: TestClient, bo: TestClient, second: Text }
+data Muddied { game: Game, ann: TestClient, bo: TestClient, second: Text }
 
-fn muddied_class() -> Class {
+fn muddied_game() -> Muddied {
   game = new_game(Allowance { dye: 120, cloths: 6 })
   game.fay.send(Server.starter_set.load(game.id))
   (ann, bo) = (game.apprentice("Ann"), game.apprentice("Bo"))
@@ -30,7 +29,7 @@ fn muddied_class() -> Class {
   second = game.start(bo, "Rose pink")
   game.dip(bo, second, "Madder", 1)
   game.top_up(bo, "Madder", Dye { blue: 40 })
-  Class { game, ann, bo, second }
+  Muddied { game, ann, bo, second }
 }
 
 fn standings_of(game: Game) -> List<Text> {
@@ -43,7 +42,7 @@ fn apprentices_in(game: Game) -> Int? {
 
 test "someone who is removed leaves the standings, and what they did stays" {
   play(() => {
-    Class { game, bo, .. } = muddied_class()
+    Muddied { game, bo, .. } = muddied_game()
     entries = bo.send(Server.logbook.page(game.id, none)).entries
     expect standings_of(game) == ["1. Bo, 2", "2. Ann, 0"] and entries.size == 8
     game.remove("Bo")
@@ -65,28 +64,22 @@ test "someone who is removed leaves the standings, and what they did stays" {
   })
 }
 
-fn says_removed(call: fn() fails CallError) -> Bool {
-  call() catch e {
-    return e.kind is :forbidden and e.message == "You've been removed from this workshop."
-  }
-
-  false
-}
+const removed = "forbidden: You've been removed from this workshop."
 
 test "each move of theirs is refused, and a look that someone else took before still counts" {
   play(() => {
-    Class { game, ann, bo, second } = muddied_class()
+    Muddied { game, ann, bo, second } = muddied_game()
     hers = game.start(ann, "Rose pink")
     (her_dip, his_dip) = (game.plan_dip(hers, "Madder", 3), game.plan_dip(second, "Madder", 3))
     game.remove("Bo")
 
-    expect says_removed(() => { _ = bo.send(his_dip) })
-    expect says_removed(() => game.top_up(bo, "Madder", Dye { blue: 1 }))
-    expect says_removed(() => { _ = game.start(bo, "Rose pink") })
-    expect says_removed(() => game.hand_in(bo, second))
-    expect says_removed(() => game.change_order(bo, second, "Marigold"))
-    expect says_removed(() => game.scrap(bo, second))
-    expect says_removed(() => bo.send(Server.workshops.join(game.id)))
+    expect refusal_of(() => { _ = bo.send(his_dip) }) == removed
+    expect refusal_of(() => game.top_up(bo, "Madder", Dye { blue: 1 })) == removed
+    expect refusal_of(() => { _ = game.start(bo, "Rose pink") }) == removed
+    expect refusal_of(() => game.hand_in(bo, second)) == removed
+    expect refusal_of(() => game.change_order(bo, second, "Marigold")) == removed
+    expect refusal_of(() => game.scrap(bo, second)) == removed
+    expect refusal_of(() => bo.send(Server.workshops.join(game.id))) == removed
 
     expect ann.send(her_dip) is :dipped(drawn, _) and drawn == Dye { red: 17, blue: 5 }
     expect game.cloth(hers).verdict == :matches
@@ -95,7 +88,7 @@ test "each move of theirs is refused, and a look that someone else took before s
 
 test "someone who is let back has their coins, their cloths and what's left of a raised allowance" {
   play(() => {
-    Class { game, ann, bo, second } = muddied_class()
+    Muddied { game, ann, bo, second } = muddied_game()
     game.remove("Bo")
     game.dip(ann, game.start(ann, "Rose pink"), "Madder", 3)
     game.fay.send(Server.workshops.raise_allowance(game.id, Allowance { dye: 150, cloths: 6 }))
@@ -109,21 +102,11 @@ test "someone who is let back has their coins, their cloths and what's left of a
   })
 }
 
-// Returns Bo, who has one of the sixty places.
-fn fill_places(game: Game) -> TestClient {
-  for number in 1..=59 {
-    _ = game.apprentice("Ann{number}")
-    wait(1m)  // The server limits how fast accounts are made.
-  }
-
-  game.apprentice("Bo")
-}
-
 test "a removal frees a place, outlasts a restart, and is only for that workshop" {
   set_time_limit(2m)
   play(() => {
     game = madder_game()
-    (bo, cy) = (fill_places(game), joined("Cy"))
+    (_, bo, cy) = (game.crowd(59), game.apprentice("Bo"), joined("Cy"))
     other = Game { ..game, id: game.fay.send(Server.workshops.open("Tuesday", Allowance {})) }
     other.set_up("Weld", :hot, Dye { yellow: 10 })
     bo.send(Server.workshops.join(other.id))
@@ -136,7 +119,7 @@ test "a removal frees a place, outlasts a restart, and is only for that workshop
     expect game.let_back("Bo") fails e and e.message.contains("is full")
     game.let_back("Cy")  // She isn't out, so this needs no place.
     expect apprentices_in(game) == 60
-    expect says_removed(() => game.top_up(bo, "Madder", Dye { red: 1 }))
+    expect refusal_of(() => game.top_up(bo, "Madder", Dye { red: 1 })) == removed
     other.top_up(bo, "Weld", Dye { red: 1 })
   })
 }
@@ -176,7 +159,7 @@ test "only whoever runs an open workshop removes anyone or lets them back" {
 
 const notice = "You've been removed from this workshop. You can still watch."
 
-fn Class.standings(self, person: TestClient) -> BrowserTab {
+fn Muddied.standings(self, person: TestClient) -> BrowserTab {
   person.open_tab("/workshops/{@game.id}/standings")
 }
 
@@ -188,9 +171,12 @@ fn rows_on(tab: BrowserTab) -> List<Text> {
 test "a foreman removes someone on the standings after confirming, and lets them back"
     with test_tabs {
   play(() => {
-    class = muddied_class()
-    (office, hers, his) =
-      (class.standings(class.game.fay), class.standings(class.ann), class.standings(class.bo))
+    muddied = muddied_game()
+    (office, hers, his) = (
+      muddied.standings(muddied.game.fay),
+      muddied.standings(muddied.ann),
+      muddied.standings(muddied.bo),
+    )
     office.click("Remove Bo")
     office.click("Cancel")
     expect rows_on(office) == ["Bo | 1 | 2", "Ann | 2 | 0"] and not office.is_visible("Removed")
@@ -199,7 +185,7 @@ test "a foreman removes someone on the standings after confirming, and lets them
     wait(5s)
     expect rows_on(office) == ["Ann | 1 | 0"] and office.texts(css(".removed div")) == ["Bo"]
     expect rows_on(hers) == ["Ann (you) | 1 | 0"] and rows_on(his) == ["Ann | 1 | 0"]
-    expect class.ann.open_tab("/").is_visible("1 apprentice")
+    expect muddied.ann.open_tab("/").is_visible("1 apprentice")
     for tab in [hers, his] {
       expect not tab.is_visible("Remove Ann") and not tab.is_visible("Removed")
     }
@@ -216,10 +202,10 @@ test "a foreman removes someone on the standings after confirming, and lets them
 test "the one who is removed is the one who was asked about, though the standings have moved"
     with test_tabs {
   play(() => {
-    class = muddied_class()
-    office = class.standings(class.game.fay)
+    muddied = muddied_game()
+    office = muddied.standings(muddied.game.fay)
     office.click("Remove Ann")
-    _ = class.game.apprentice("Abe")
+    _ = muddied.game.apprentice("Abe")
     wait(5s)
     office.click("Remove them")
     expect rows_on(office) == ["Bo | 1 | 2", "Abe | 2 | 0"]
@@ -229,7 +215,7 @@ test "the one who is removed is the one who was asked about, though the standing
 test "a bench that was left open can't dip, and each screen then says why and offers nothing"
     with test_tabs {
   play(() => {
-    Class { game, bo, second, .. } = muddied_class()
+    Muddied { game, bo, second, .. } = muddied_game()
     bench = game.bench(bo, second)
     game.remove("Bo")
     bench.click("Dip for 10 minutes")
@@ -249,18 +235,18 @@ test "a bench that was left open can't dip, and each screen then says why and of
 test "only whoever runs the workshop is told who was removed, and still is once it's closed"
     with test_tabs {
   play(() => {
-    (class, admin, gus) = (muddied_class(), signed_in("admin"), invited("Gus", :foreman).0)
-    game = copy class.game
+    (muddied, admin, gus) = (muddied_game(), signed_in("admin"), invited("Gus", :foreman).0)
+    game = copy muddied.game
     for name in ["Bo", "Ann"] { game.remove(name) }
     admin.send(Server.people.set_role(id_of(admin, "Bo"), :admin))
-    for person in [copy class.ann, copy class.bo, gus] {
+    for person in [copy muddied.ann, copy muddied.bo, gus] {
       expect person.send(Server.removals.list(game.id)) == []
     }
 
     game.let_back("Ann")
     game.fay.send(Server.workshops.close(game.id))
     for runner in [admin, copy game.fay] {
-      tab = class.standings(runner)
+      tab = muddied.standings(runner)
       expect tab.texts(css(".removed li")) == ["Bo"] and not tab.is_visible("Remove Ann")
     }
   })
@@ -295,7 +281,7 @@ test "of a newcomer and someone who is let back at once, just one gets the last 
   earliest = each(0..2)
   play(() => {
     game = new_game()
-    (_, cy) = (fill_places(game), joined("Cy"))
+    (_, _, cy) = (game.crowd(59), game.apprentice("Bo"), joined("Cy"))
     game.remove("Bo")
     calls = [
       cy.new_call(Server.workshops.join(game.id)),

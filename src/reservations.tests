@@ -114,7 +114,7 @@ test "of 60 who take a cloth at once, just 4 get one, and a closed workshop show
   set_time_limit(2m)
   play(() => {
     game = game_of_turns()
-    (people, taking) = (game.crowd(), Server.cloths.start(game.id, game.order("Rose pink").id))
+    (people, taking) = (game.crowd(60), Server.cloths.start(game.id, game.order("Rose pink").id))
     replies = tasks.map_index(60, i => people[i].post_call(taking))
     expect replies.count(it => it.status() == 200) == 4 and holders(game, "Rose pink").size == 4
     expect replies.count(it => it.contains("accepted or reserved")) == 56

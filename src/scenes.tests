@@ -1,5 +1,5 @@
 // What the scenes share: a workshop to play in, and short ways to act in it.
-import calls { Edit, ExportCall, Seen }
+import calls { CallError, Edit, ExportCall, Seen }
 import test_tabs { BrowserTab, css }
 import server/scenarios { TestClient, checkpoint, wait }
 import ../share/dye { Dye, Heat }
@@ -69,10 +69,10 @@ pub fn Game.apprentice(self, name: Str) -> TestClient {
   person
 }
 
-// Fills the workshop with 60 apprentices.
-pub fn Game.crowd(self) -> List<TestClient> {
+// Has this many apprentices join, from Ann1 on.
+pub fn Game.crowd(self, size: Int) -> List<TestClient> {
   var people = List<TestClient>()
-  for number in 1..=60 {
+  for number in 1..=size {
     people.push(@apprentice("Ann{number}"))
     wait(1m)  // The server limits how fast accounts are made.
   }
@@ -159,6 +159,12 @@ pub fn Game.change_order(self, person: TestClient, cloth: Str, order: Str) {
 
 pub fn Game.scrap(self, person: TestClient, cloth: Str) {
   person.send(Server.cloths.scrap(@id, @seen(cloth)))
+}
+
+// The kind and the message of a call's refusal, as in "invalid: Why.", or none if it's made.
+pub fn refusal_of(call: fn() fails CallError) -> Text? {
+  call() catch e { return "{e.kind.name}: {e.message}" }
+  none
 }
 
 // A game of turns that Ann, Bo and Cy have joined. `began` is the server's time then, in ms.

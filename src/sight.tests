@@ -4,8 +4,9 @@ import server/scenarios { TestClient }
 import ../share/dye { Color, Dye }
 import ./account { sign_in_by_form }
 import ./main { play }
-import ./names { member_called, widest }
+import ./names { widest }
 import ./orders
+import ./people { invited }
 import ./scenes { Game, starter_game }
 
 with scenarios, test_tabs
@@ -198,7 +199,8 @@ const mixed = Dye { red: 160, yellow: 24, blue: 300 }
 // Bo has chosen a vat of three colors, whose forecast is the longest, and may dip there. Returns
 // its name too. An admin stands in for Fay, so that whoever changes the bath can have any name.
 fn Setting.bench(self) -> (Bench, Text) {
-  admin = member_called(if @has_long_names { widest(100) } else { Text("Cy") }, "cy", :admin)
+  name = if @has_long_names { widest(100) } else { Text("Cy") }
+  admin = invited(name, :admin, login: "cy").0
   game = Game { ..starter_game(@takes_turns, @shows_forecast), fay: admin }
   vat = if @has_long_names { widest(40) } else { Text("Kermes") }
   game.set_up(vat, :warm, mixed)

@@ -1,7 +1,7 @@
 import tasks
 import test_tabs { css, open_tab }
 import server/scenarios { Reply, TestClient, anonymous, checkpoint, kill, start, wait }
-import ./account { email_of, joined, mailed_code, signed_in }
+import ./account { code_for, email_of, joined, mailed_code, sign_up, signed_in }
 import ./main { play }
 import ./names { key_of }
 import ./people { id_of, invited }
@@ -34,19 +34,8 @@ test "a letter, an accent, a digit or a stop does" {
   expect spellings.all(it => not key_of(it).is_empty())
 }
 
-// `who` gives their address.
-fn sign_up(who: Str, name: Str, code: Text?) -> Reply {
-  anonymous().post_call(Server.account.join(name, email_of(who), "a-password", code))
-}
-
-fn code_for(who: Str, name: Str) -> Text {
-  since = checkpoint()
-  _ = sign_up(who, name, none)
-  mailed_code(who, since)
-}
-
-fn invite(staff: TestClient, who: Str, name: Str) -> Reply {
-  staff.post_call(Server.people.invite(name, email_of(who), :apprentice))
+fn invite(staff: TestClient, login: Str, name: Str) -> Reply {
+  staff.post_call(Server.people.invite(name, email_of(login), :apprentice))
 }
 
 fn everyone(admin: TestClient) -> List<Text> {

@@ -3,7 +3,7 @@ import server/scenarios { anonymous }
 import ./account { join_by_form, joined, signed_in }
 import ./main { play }
 import ./people { id_of, invited }
-import ./scenes { madder_game, new_game, supplies_on }
+import ./scenes { madder_game, new_game, refusal_of, supplies_on }
 
 test "a foreman opens workshops, and an apprentice sees the newest first"
     with scenarios, test_tabs {
@@ -132,11 +132,7 @@ test "a workshop has room for sixty apprentices" with test_tabs, scenarios {
   set_time_limit(2m)
   play(() => {
     game = new_game()
-    for number in 1..=60 {
-      _ = game.apprentice("Ann{number}")
-      wait(1m)  // The server limits how fast accounts are made.
-    }
-
+    _ = game.crowd(60)
     expect game.apprentice("Late") fails e and e.message.contains("This workshop is full")
   })
 }
@@ -169,10 +165,7 @@ test "once a workshop is closed, the page offers nothing, and lists it last"
   })
 }
 
-fn says_closed(call: fn() fails calls.CallError) -> Bool {
-  call() catch e { return e.message == "This workshop has closed." }
-  false
-}
+const closed = "invalid: This workshop has closed."
 
 test "only its foreman closes a workshop, and the server then refuses every move" with scenarios {
   play(() => {
@@ -183,14 +176,14 @@ test "only its foreman closes a workshop, and the server then refuses every move
     expect ann.send(Server.workshops.close(game.id)) fails e and e.kind is :forbidden
     game.fay.send(Server.workshops.close(game.id))
 
-    expect says_closed(() => bo.send(Server.workshops.join(game.id)))
-    expect says_closed(() => game.top_up(ann, "Madder", Dye { red: 1 }))
-    expect says_closed(() => { _ = game.start(ann, "Rose") })
-    expect says_closed(() => game.dip(ann, cloth, "Madder", 5))
-    expect says_closed(() => game.hand_in(ann, cloth))
-    expect says_closed(() => game.scrap(ann, cloth))
-    expect says_closed(() => game.post("Late", Dye { red: 30 }))
-    expect says_closed(() => game.replace_bath("Madder", Dye {}))
+    expect refusal_of(() => bo.send(Server.workshops.join(game.id))) == closed
+    expect refusal_of(() => game.top_up(ann, "Madder", Dye { red: 1 })) == closed
+    expect refusal_of(() => { _ = game.start(ann, "Rose") }) == closed
+    expect refusal_of(() => game.dip(ann, cloth, "Madder", 5)) == closed
+    expect refusal_of(() => game.hand_in(ann, cloth)) == closed
+    expect refusal_of(() => game.scrap(ann, cloth)) == closed
+    expect refusal_of(() => game.post("Late", Dye { red: 30 })) == closed
+    expect refusal_of(() => game.replace_bath("Madder", Dye {})) == closed
   })
 }
 
