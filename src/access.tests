@@ -7,7 +7,7 @@ import ../share/limits { Allowance }
 import ./account { email_of, joined, signed_in }
 import ./main { play }
 import ./people { id_of, invited }
-import ./scenes { Game, madder_game, new_class }
+import ./scenes { Game, madder_game, new_class, new_game }
 import ./removals
 import ./workshops
 import ./starter_set
@@ -157,7 +157,7 @@ fn play_in_workshop(name: Str, foreman: TestClient, apprentice: TestClient) -> G
   foreman.send(Server.starter_set.load(finished_id))
   foreman.send(Server.workshops.close(finished_id))
 
-  game = Game { id: foreman.send(Server.workshops.open(name, Allowance {})), fay: foreman }
+  game = new_game(name: name, foreman: foreman)
   game.set_up(name, :hot, Dye { red: 100 })
   game.post(name, Dye { red: 50 })
   apprentice.send(Server.workshops.join(game.id))
@@ -180,11 +180,10 @@ fn play_in_workshop(name: Str, foreman: TestClient, apprentice: TestClient) -> G
 }
 
 fn queue_in_workshop(name: Str, foreman: TestClient, apprentice: TestClient) {
-  id = foreman.send(Server.workshops.open(name, Allowance {}, takes_turns: true))
-  game = Game { id, fay: foreman }
+  game = new_game(turn_seconds: 30, name: name, foreman: foreman)
   game.set_up(name, :hot, Dye { red: 100 })
   game.post(name, Dye { red: 50 })
-  apprentice.send(Server.workshops.join(id))
+  apprentice.send(Server.workshops.join(game.id))
   _ = game.start(apprentice, name)
   game.queue(apprentice, name)
   game.leave(apprentice, name)

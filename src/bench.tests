@@ -6,12 +6,11 @@ import ./account { sign_in_by_form, signed_in }
 import ./main { play }
 import ./orders
 import ./people { id_of, invited }
-import ./scenes { Game, bath_on, madder_game, new_game, starter_game }
+import ./scenes { Game, bath_on, cloth_id_on, cloth_on, madder_game, new_game, starter_game }
 import ./workshops
 
 with scenarios
 
-fn cloth_on(tab: BrowserTab) -> List<Text> { tab.texts(css(".cloth .reading b")) }
 fn verdict_on(tab: BrowserTab) -> Text { tab.texts(css(".cloth .verdict")).join(", ") }
 
 fn dip_for(tab: BrowserTab, minutes: Int) {
@@ -129,9 +128,8 @@ test "a dip that's made just after Back gets its answer, which counts as a look"
   play(() => {
     game = starter_game(takes_turns: false)
     (ann, bo) = (game.apprentice("Ann"), game.apprentice("Bo"))
-    tab = game.bench(bo, game.start(bo, "Bishop's purple"))
+    tab = game.bench_for(bo, "Bishop's purple")
     tab.click("Madder")
-    tab.type("Minutes in the vat", "3")
     tab.click("Account")
     game.top_up(ann, poured_in, Dye { yellow: 1 })
     tab.set_network(:late_reply(1s), only: "/_calls/vats/list")
@@ -299,9 +297,8 @@ test "I'm only warned of a change to the chosen vat, and choosing it afresh is a
   play(() => {
     game = starter_game(takes_turns: false)
     (ann, bo) = (game.apprentice("Ann"), game.apprentice("Bo"))
-    tab = game.bench(bo, game.start(bo, "Bishop's purple"))
+    tab = game.bench_for(bo, "Bishop's purple")
     tab.click("Madder")
-    tab.type("Minutes in the vat", "3")
     expect beside_dip_on(tab) == ["In Madder", "160", "0", "0"]
     game.top_up(ann, "Weld", Dye { yellow: 1 })
     wait(3s)
@@ -348,9 +345,8 @@ test "signing in again brings back my bench as I left it, and isn't a look" with
   play(() => {
     (game, admin) = (starter_game(takes_turns: false), signed_in("admin"))
     (_, bo) = (game.apprentice("Ann"), game.apprentice("Bo"))
-    cloth = game.start(bo, "Rose pink")
-    tab = game.bench(bo, cloth)
-    tab.type("Minutes in the vat", "3")
+    tab = game.bench_for(bo, "Rose pink")
+    cloth = cloth_id_on(tab)
     for is_disabled in [true, false] {
       admin.send(Server.people.set_disabled(id_of(admin, "Bo"), is_disabled))
     }

@@ -14,7 +14,7 @@ import ./model { Answer, Cloth, Move, Order, Player, Shop, Units, Vat, no_dye, w
 import ./people { invited }
 import ./queues
 import ./removals
-import ./scenes { Game }
+import ./scenes { Game, new_game }
 import ./standings
 import ./workshops
 import ./orders
@@ -76,11 +76,8 @@ data Room {
 // first.
 fn new_room(fay: TestClient, people: List<TestClient>, model: Shop) -> Room {
   allowance = Allowance { dye: model.dye_allowed, cloths: model.cloths_allowed }
-  game = Game {
-    id: fay.send(Server.workshops.open("Works", allowance, takes_turns: model.takes_turns)),
-    fay,
-  }
-
+  turn_seconds: Int? = if model.takes_turns { 30 } else { none }
+  game = new_game(allowance, turn_seconds, name: "Works", foreman: fay)
   for vat in model.vats {
     heat: Heat = match vat.half_time {
       10 => :hot
@@ -156,7 +153,7 @@ fn Room.send(edit self, move: Move) -> Answer {
 // ## Comparing
 
 fn Room.expect_same_floor(self) {
-  Game { id, fay } = @game
+  Game { id, fay, .. } = @game
   expect fay.send(Server.vats.list(id)).map(it => as_units(it.bath))
     == @model.vats.map(it => it.bath)
   expect fay.send(Server.orders.list(id))
@@ -175,7 +172,7 @@ fn Room.expect_same_floor(self) {
 }
 
 fn Room.expect_same_players(self) {
-  Game { id, fay } = @game
+  Game { id, fay, .. } = @game
   everyone = fay.send(Server.standings.list(id)).sorted_by(it => it.name[..])
   playing = @model.players.filter(it => not it.is_out)
   expect everyone.map(it => it.name) == playing.map(it => it.name)

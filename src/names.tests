@@ -10,7 +10,7 @@ import ./logbook
 import ./main { play }
 import ./people { id_of, invited }
 import ./removals
-import ./scenes { Game, game_of_turns, madder_game }
+import ./scenes { madder_game, new_game, starter_game }
 import ./standings
 import ./workshops
 
@@ -132,8 +132,7 @@ test "no screen or dialog is wider than the window, however long its names are" 
   play(() => {
     (title, other, bo) =
       (widest(40), widest(40, "M"), invited(widest(100), :foreman, login: "bo").0)
-    fay = invited("Fay", :foreman).0
-    game = Game { id: fay.send(Server.workshops.open(title, Allowance {})), fay }
+    game = new_game(name: title)
     game.set_up(title, :hot, Dye { red: 100 })
     for order in [title, other] { game.post(order, Dye { red: 50 }) }
     ann = game.apprentice("Ann")
@@ -173,7 +172,8 @@ test "nor is one that shows queues and reservations" with test_tabs {
   set_time_limit(2m)
   width = each(390, 1280)
   play(() => {
-    (game, title, bo) = (game_of_turns(), widest(40), invited(widest(100), :foreman, login: "bo").0)
+    (game, title, bo) =
+      (starter_game(takes_turns: true), widest(40), invited(widest(100), :foreman, login: "bo").0)
     game.set_up(title, :hot, Dye { red: 100 })
     bo.send(Server.workshops.join(game.id))
     for person in [copy bo, game.apprentice("Ann")] {

@@ -2,11 +2,10 @@
 import tasks
 import server/scenarios { kill, move_clock, start, wait }
 import ../share/dye { Dye }
-import ../share/limits { Allowance }
 import ./account { joined }
 import ./logbook
 import ./main { play }
-import ./scenes { Class, Game, game_of_turns, madder_game, new_class }
+import ./scenes { Class, madder_game, new_class, new_game, starter_game }
 import ./workshops
 
 with scenarios
@@ -147,14 +146,13 @@ test "joining another queue leaves the first, and leaving one that I'm not in ch
 test "a queue in one workshop doesn't affect another's" {
   play(() => {
     class = new_class()
-    id = class.game.fay.send(Server.workshops.open("Tuesday", Allowance {}, takes_turns: true))
-    other = Game { ..class.game, id }
+    other = new_game(turn_seconds: 45, name: "Tuesday", foreman: class.game.fay)
     other.set_up("Madder", :hot, Dye { red: 100 })
-    class.ann.send(Server.workshops.join(id))
+    class.ann.send(Server.workshops.join(other.id))
     class.game.queue(class.ann, "Madder")
     other.queue(class.ann, "Madder")
-    expect class.game.queues() == ["Madder 30: Ann"] and other.queues() == ["Madder 30: Ann"]
-    expect class.ann.send(Server.queues.join(id, class.game.vat("Weld").id)) fails e
+    expect class.game.queues() == ["Madder 30: Ann"] and other.queues() == ["Madder 45: Ann"]
+    expect class.ann.send(Server.queues.join(other.id, class.game.vat("Weld").id)) fails e
       and e.kind is :not_found
   })
 }
@@ -192,7 +190,8 @@ test "turns of 14 or 121 seconds are refused" {
   (seconds, status) = each((14, 400), (15, 200), (120, 200), (121, 400))
   play(() => {
     fields = `"name":"Tuesday","allowance":{},"takes_turns":true,"turn_seconds":`
-    reply = game_of_turns().fay.post("/_calls/workshops/open", "\{{fields}{seconds}}")
+    reply =
+      starter_game(takes_turns: true).fay.post("/_calls/workshops/open", "\{{fields}{seconds}}")
     expect reply.status() == status and reply.contains("15 to 120 seconds") == (status == 400)
   })
 }
@@ -200,7 +199,7 @@ test "turns of 14 or 121 seconds are refused" {
 test "60 who queue at once each get a position of their own, until the workshop closes" {
   set_time_limit(2m)
   play(() => {
-    game = game_of_turns()
+    game = starter_game(takes_turns: true)
     (people, joining) = (game.crowd(60), Server.queues.join(game.id, game.vat("Madder").id))
     replies = tasks.map_index(60, i => people[i].post_call(joining))
     expect replies.all(it => 200 <= it.status() < 300)

@@ -8,9 +8,8 @@ import ./cloths
 import ./logbook
 import ./main { play }
 import ./people { id_of, invited }
-import ./scenes { Game, madder_game, new_game, refusal_of, supplies_on }
+import ./scenes { Game, madder_game, new_game, refusal_of, rows_on, starter_game, supplies_on }
 import ./standings { Ledger }
-import ./starter_set
 import ./vats
 import ./workshops { Supplies }
 
@@ -20,8 +19,7 @@ with scenarios
 data Muddied { game: Game, ann: TestClient, bo: TestClient, second: Text }
 
 fn muddied_game() -> Muddied {
-  game = new_game(Allowance { dye: 120, cloths: 6 })
-  game.fay.send(Server.starter_set.load(game.id))
+  game = starter_game(takes_turns: false)
   (ann, bo) = (game.apprentice("Ann"), game.apprentice("Bo"))
   first = game.start(bo, "Rose pink")
   game.dip(bo, first, "Madder", 3)
@@ -107,7 +105,7 @@ test "a removal frees a place, outlasts a restart, and is only for that workshop
   play(() => {
     game = madder_game()
     (_, bo, cy) = (game.crowd(59), game.apprentice("Bo"), joined("Cy"))
-    other = Game { ..game, id: game.fay.send(Server.workshops.open("Tuesday", Allowance {})) }
+    other = new_game(name: "Tuesday", foreman: game.fay)
     other.set_up("Weld", :hot, Dye { yellow: 10 })
     bo.send(Server.workshops.join(other.id))
     expect cy.send(Server.workshops.join(game.id)) fails e and e.message.contains("is full")
@@ -163,11 +161,6 @@ fn Muddied.standings(self, person: TestClient) -> BrowserTab {
   person.open_tab("/workshops/{@game.id}/standings")
 }
 
-// Each row's name, place and coins.
-fn rows_on(tab: BrowserTab) -> List<Text> {
-  tab.texts(css(".standings tbody td:nth-child(-n+3)")).chunks(3).map(cells => cells.join(" | "))
-}
-
 test "a foreman removes someone on the standings after confirming, and lets them back"
     with test_tabs {
   play(() => {
@@ -179,12 +172,15 @@ test "a foreman removes someone on the standings after confirming, and lets them
     )
     office.click("Remove Bo")
     office.click("Cancel")
-    expect rows_on(office) == ["Bo | 1 | 2", "Ann | 2 | 0"] and not office.is_visible("Removed")
+    expect rows_on(office, "standings", 3) == ["Bo | 1 | 2", "Ann | 2 | 0"]
+      and not office.is_visible("Removed")
     office.click("Remove Bo")
     office.click("Remove them")
     wait(5s)
-    expect rows_on(office) == ["Ann | 1 | 0"] and office.texts(css(".removed div")) == ["Bo"]
-    expect rows_on(hers) == ["Ann (you) | 1 | 0"] and rows_on(his) == ["Ann | 1 | 0"]
+    expect rows_on(office, "standings", 3) == ["Ann | 1 | 0"]
+      and office.texts(css(".removed div")) == ["Bo"]
+    expect rows_on(hers, "standings", 3) == ["Ann (you) | 1 | 0"]
+      and rows_on(his, "standings", 3) == ["Ann | 1 | 0"]
     expect muddied.ann.open_tab("/").is_visible("1 apprentice")
     for tab in [hers, his] {
       expect not tab.is_visible("Remove Ann") and not tab.is_visible("Removed")
@@ -194,7 +190,8 @@ test "a foreman removes someone on the standings after confirming, and lets them
 
     office.click("Let Bo back")
     wait(5s)
-    expect rows_on(office) == ["Bo | 1 | 2", "Ann | 2 | 0"] and not office.is_visible("Removed")
+    expect rows_on(office, "standings", 3) == ["Bo | 1 | 2", "Ann | 2 | 0"]
+      and not office.is_visible("Removed")
     expect supplies_on(his) == ["120", "120", "80", "4"] and not his.is_visible(notice)
   })
 }
@@ -208,7 +205,7 @@ test "the one who is removed is the one who was asked about, though the standing
     _ = muddied.game.apprentice("Abe")
     wait(5s)
     office.click("Remove them")
-    expect rows_on(office) == ["Bo | 1 | 2", "Abe | 2 | 0"]
+    expect rows_on(office, "standings", 3) == ["Bo | 1 | 2", "Abe | 2 | 0"]
   })
 }
 

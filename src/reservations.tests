@@ -4,7 +4,7 @@ import server/scenarios { TestClient }
 import ../share/dye { Dye }
 import ./cloths
 import ./main { play }
-import ./scenes { Class, Game, game_of_turns, new_class }
+import ./scenes { Class, Game, new_class, starter_game }
 import ./standings
 import ./workshops
 
@@ -113,7 +113,7 @@ test "scrapping or moving a cloth frees its room" {
 test "of 60 who take a cloth at once, just 4 get one, and a closed workshop shows no reservation" {
   set_time_limit(2m)
   play(() => {
-    game = game_of_turns()
+    game = starter_game(takes_turns: true)
     (people, taking) = (game.crowd(60), Server.cloths.start(game.id, game.order("Rose pink").id))
     replies = tasks.map_index(60, i => people[i].post_call(taking))
     expect replies.count(it => it.status() == 200) == 4 and holders(game, "Rose pink").size == 4

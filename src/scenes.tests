@@ -4,6 +4,7 @@ import test_tabs { BrowserTab, css }
 import server/scenarios { TestClient, checkpoint, wait }
 import ../share/dye { Dye, Heat }
 import ../share/limits { Allowance }
+import ../share/queue { TurnSeconds }
 import ../share/shade { Shade }
 import ./account { joined }
 import ./cloths { ClothAsSeen, ShownCloth }
@@ -17,12 +18,24 @@ import ./starter_set
 import ./vats { NewVat, ShownVat }
 import ./workshops
 
-// A workshop, and the foreman who opened it.
-pub data Game { id: Text, fay: TestClient }
+// A workshop, the foreman who opened it, and the length of turn that they asked for.
+pub data Game { id: Text, fay: TestClient, turn_seconds: TurnSeconds? = none }
 
-pub fn new_game(allowance: Allowance = Allowance {}) -> Game {
-  fay = invited("Fay", :foreman).0
-  Game { id: fay.send(Server.workshops.open("Monday", allowance)), fay }
+// Opens an empty workshop. It's run by a new foreman called Fay, unless another is given.
+pub fn new_game(
+  allowance: Allowance = Allowance {},
+  turn_seconds: TurnSeconds? = none,
+  shows_forecast: Bool = true,
+  name: Str = "Monday",
+  foreman: TestClient? = none,
+) -> Game {
+  fay = copy foreman else invited("Fay", :foreman).0
+  opening = match turn_seconds {
+    some(seconds) => Server.workshops.open(name, allowance, shows_forecast, true, seconds)
+    none => Server.workshops.open(name, allowance, shows_forecast)
+  }
+
+  Game { id: fay.send(opening), fay, turn_seconds }
 }
 
 // A game with a hot vat of 100 red, and an order for 50 red. A dip of ten minutes matches it.
@@ -33,20 +46,27 @@ pub fn madder_game() -> Game {
   game
 }
 
-// A game with turns of 30 seconds, and one lot of the starter set.
-pub fn game_of_turns() -> Game { starter_game(takes_turns: true) }
-
+// A game with one lot of the starter set. Any turns are of 30 seconds.
 pub fn starter_game(takes_turns: Bool, shows_forecast: Bool = true) -> Game {
-  fay = invited("Fay", :foreman).0
-  id = fay.send(Server.workshops.open("Monday", Allowance {}, shows_forecast, takes_turns))
-  fay.send(Server.starter_set.load(id))
-  Game { id, fay }
+  game = new_game(turn_seconds: if takes_turns { 30 } else { none }, shows_forecast: shows_forecast)
+  game.fay.send(Server.starter_set.load(game.id))
+  game
 }
 
 pub fn Game.floor(self, person: TestClient) -> BrowserTab { person.open_tab("/workshops/{@id}") }
 
 pub fn Game.bench(self, person: TestClient, cloth: Str) -> BrowserTab {
   person.open_tab("/workshops/{@id}/cloths/{cloth}")
+}
+
+// Takes a cloth for an order, and opens its bench with the minutes at 3. That's in a new tab,
+// unless one is given in which they've signed in.
+pub fn Game.bench_for(self, person: TestClient, order: Str, tab: BrowserTab? = none) -> BrowserTab {
+  cloth = @start(person, order)
+  if tab is some(given) { given.visit("/workshops/{@id}/cloths/{cloth}") }
+  bench = copy tab else @bench(person, cloth)
+  bench.type("Minutes in the vat", "3")
+  bench
 }
 
 pub fn Game.set_up(self, name: Str, heat: Heat, bath: Dye) {
@@ -101,8 +121,10 @@ pub fn Game.leave(self, person: TestClient, vat: Str) {
 // Each queue that has anyone in it, with the time left to the nearest second, as in "Madder 25:
 // Ann, Bo".
 pub fn Game.queues(self) -> List<Text> {
+  seconds = @turn_seconds else panic("nobody takes turns here")
   @fay.send(Server.queues.list(@id)).map(it => {
-    "{it.vat.name} {30 - (it.now - it.began_at + 500ms).ms().floor_div(1_000)}: {it.names.join(", ")}"
+    left = seconds - (it.now - it.began_at + 500ms).ms().floor_div(1_000)
+    "{it.vat.name} {left}: {it.names.join(", ")}"
   })
 }
 
@@ -171,7 +193,7 @@ pub fn refusal_of(call: fn() fails CallError) -> Text? {
 pub data Class { game: Game, ann: TestClient, bo: TestClient, cy: TestClient, began: Int }
 
 pub fn new_class() -> Class {
-  game = game_of_turns()
+  game = starter_game(takes_turns: true)
   (ann, bo, cy) = (game.apprentice("Ann"), game.apprentice("Bo"), game.apprentice("Cy"))
   Class { game, ann, bo, cy, began: checkpoint().at }
 }
@@ -190,7 +212,17 @@ pub fn Class.queue_at_madder(edit self) {
   }
 }
 
-// The red, yellow and blue that the floor shows in a vat.
+// ## Reading a screen
+
+// The id of the cloth whose bench is open.
+pub fn cloth_id_on(tab: BrowserTab) -> Text {
+  Text(tab.address().cut('#').0.cut_text("/cloths/").1 else panic("this isn't a bench"))
+}
+
+// The red, yellow and blue that the bench shows in its cloth.
+pub fn cloth_on(tab: BrowserTab) -> List<Text> { tab.texts(css(".cloth .reading b")) }
+
+// The red, yellow and blue that the floor or the bench shows in a vat.
 pub fn bath_on(tab: BrowserTab, vat: Str) -> List<Text> {
   tab.texts(css(".vat[aria-label='{vat}'] .number"))
 }
@@ -202,4 +234,10 @@ pub fn supplies_on(tab: BrowserTab) -> List<Text> { tab.texts(css(".supplies .nu
 pub fn order_on(tab: BrowserTab, order: Str) -> List<Text> {
   tab.texts(css(".order[aria-label=\"{order}\"] .tally"))
     + tab.texts(css(".order[aria-label=\"{order}\"] .holders"))
+}
+
+// Each row's cells, or just its first `columns`, with a bar between them.
+pub fn rows_on(tab: BrowserTab, table: Str, columns: Int? = none) -> List<Text> {
+  rows = tab.texts(css(".{table} tbody td")).chunks(tab.count(css(".{table} thead th")))
+  rows.map(cells => cells[..columns else cells.size].join(" | "))
 }

@@ -7,7 +7,7 @@ import ./main { play }
 import ./names { widest }
 import ./orders
 import ./people { invited }
-import ./scenes { Game, starter_game }
+import ./scenes { Game, cloth_id_on, starter_game }
 
 with scenarios, test_tabs
 
@@ -18,19 +18,23 @@ data Device { width: Width, height: Height, has_touch: Bool = true }
 const smallest_phone = Device { width: 360, height: 640 }
 const short_phone = Device { width: 390, height: 664 }
 
+// A tab on this device, in which Bo has signed in.
+fn Device.open_tab(self) -> BrowserTab {
+  tab = open_blank_tab("Bo's own")
+  if @has_touch { tab.add_touch_screen() }
+  tab.resize(@width, @height)
+  tab.visit("/")
+  sign_in_by_form(tab, "Bo", "a-password")
+  tab
+}
+
+// Bo's bench for Rose pink, on his own device.
 data Bench { game: Game, bo: TestClient, cloth: Text, tab: BrowserTab, device: Device }
 
-// Bo takes a cloth for Rose pink, and opens its bench with the minutes at 3.
-fn bench_on(device: Device, take game: Game) -> Bench {
+fn Bench.new(device: Device, take game: Game) -> Bench {
   bo = game.apprentice("Bo")
-  cloth = game.start(bo, "Rose pink")
-  tab = open_blank_tab("Bo's own")
-  if device.has_touch { tab.add_touch_screen() }
-  tab.resize(device.width, device.height)
-  tab.visit("/workshops/{game.id}/cloths/{cloth}")
-  sign_in_by_form(tab, "Bo", "a-password")
-  tab.type("Minutes in the vat", "3")
-  Bench { game, bo, cloth, tab, device }
+  tab = game.bench_for(bo, "Rose pink", device.open_tab())
+  Bench { game, bo, cloth: cloth_id_on(tab), tab, device }
 }
 
 fn dip() -> Text { css("[aria-label=Dip] button", showing: "Dip for") }
@@ -65,7 +69,7 @@ fn Bench.expect_drawn(self, red: Int) {
 test "at the foot of a short phone's bench, I see the bath that my turn begins with" {
   (device, shows_forecast) = (each(short_phone, smallest_phone), each(false, true))
   play(() => {
-    bench = bench_on(device, starter_game(takes_turns: true, shows_forecast: shows_forecast))
+    bench = Bench(device, starter_game(takes_turns: true, shows_forecast: shows_forecast))
     Bench { game, bo, tab, .. } = copy bench
     ann = game.apprentice("Ann")
     for person in [copy ann, bo] { game.queue(person, "Madder") }
@@ -86,7 +90,7 @@ test "at the foot of a short phone's bench, I see the bath that my turn begins w
 test "Go to the vat brings the bath and Dip into sight on a short phone" {
   device = each(short_phone, smallest_phone)
   play(() => {
-    bench = bench_on(device, starter_game(takes_turns: true))
+    bench = Bench(device, starter_game(takes_turns: true))
     bench.scroll(-5_000.0)
     bench.game.queue(bench.bo, "Madder")
     wait(2s)
@@ -127,7 +131,7 @@ test "on a phone I see that the bath has changed, and then that my dip was refus
   device = each(Device { width: 390, height: 800 }, smallest_phone)
   takes_turns = each(true, false)
   play(() => {
-    bench = bench_on(device, starter_game(takes_turns, shows_forecast: takes_turns))
+    bench = Bench(device, starter_game(takes_turns, shows_forecast: takes_turns))
     Bench { game, bo, tab, .. } = copy bench
     if takes_turns {
       game.queue(bo, "Madder")
@@ -157,7 +161,7 @@ test "on a phone I see that a dip was refused for drawing no dye, each time" {
   play(() => {
     game = starter_game(takes_turns: false)
     game.replace_bath("Madder", Dye { red: 1 })
-    bench = bench_on(smallest_phone, game)
+    bench = Bench(smallest_phone, game)
     bench.tab.tap("Madder")
     for _ in 0..2 {
       bench.scroll_dip_to_bottom_bar()
@@ -174,7 +178,7 @@ test "on a phone I see the refusal of a dip that's made just after Back" {
   play(() => {
     game = starter_game(takes_turns: false)
     game.replace_bath("Madder", Dye { red: 1 })
-    bench = bench_on(smallest_phone, game)
+    bench = Bench(smallest_phone, game)
     tab = copy bench.tab
     tab.tap("Madder")
     tab.tap("Account")
@@ -204,7 +208,7 @@ fn Setting.bench(self) -> (Bench, Text) {
   game = Game { ..starter_game(@takes_turns, @shows_forecast), fay: admin }
   vat = if @has_long_names { widest(40) } else { Text("Kermes") }
   game.set_up(vat, :warm, mixed)
-  bench = bench_on(@device, game)
+  bench = Bench(@device, game)
   if @takes_turns { bench.game.queue(bench.bo, vat) }
   bench.tab.click(vat)
   wait(2s)
@@ -327,7 +331,7 @@ test "so does each kind on the smallest phone, with the longest names" {
 test "a notice at the foot of a wide window doesn't hide the bath and leave Dip" {
   play(() => {
     device = Device { width: 1_280, height: 640, has_touch: false }
-    bench = bench_on(device, starter_game(takes_turns: false))
+    bench = Bench(device, starter_game(takes_turns: false))
     bench.tab.set_network(:offline)
     expect becomes_true(1m, () => bench.tab.count(css("#notices")) == 1)
     bench.expect_whenever_dip_shows(() => bench.shows_bath(Dye { red: 160 }))

@@ -2,16 +2,11 @@ import test_tabs { BrowserTab, css, wait }
 import server/scenarios { TestClient }
 import ../share/limits { Allowance }
 import ./main { play }
-import ./scenes { Game, madder_game, new_game, starter_game }
+import ./scenes { Game, madder_game, new_game, rows_on, starter_game }
 import ./starter_set
 import ./workshops
 
 with scenarios
-
-// Each row's cells, with a bar between them.
-fn rows_on(tab: BrowserTab, table: Str, columns: Int) -> List<Text> {
-  tab.texts(css(".{table} tbody td")).chunks(columns).map(cells => cells.join(" | "))
-}
 
 // Dyes a cloth in a fresh bath that gives just the order's red, and hands it in.
 fn fill(game: Game, person: TestClient, order: Str) {
@@ -41,7 +36,7 @@ test "the standings count only accepted cloths, and equal coins share a place" w
 
     tab = game.floor(di)
     tab.click("Standings")
-    expect rows_on(tab, "standings", 7) == [
+    expect rows_on(tab, "standings") == [
       "Bo | 1 | 10 | 2 | 0 | 0 | 100",
       "Cy | 1 | 10 | 1 | 0 | 0 | 80",
       "Ann | 3 | 0 | 0 | 0 | 0 | 13",
@@ -81,7 +76,7 @@ test "the ledger accounts for this workshop's dye, and no other's" with test_tab
     game.scrap(bo, cloth)
     game.replace_bath("Madder", Dye { red: 30 })
 
-    expect rows_on(ann.open_tab("/workshops/{game.id}/standings"), "ledger", 4) == [
+    expect rows_on(ann.open_tab("/workshops/{game.id}/standings"), "ledger") == [
       "Stocked by the foreman | 130 | 70 | 0",
       "Poured by apprentices | 20 | 5 | 9",
       "Put in | 150 | 75 | 9",

@@ -3,14 +3,13 @@ import tasks
 import test_tabs { BrowserTab, css }
 import server/scenarios { TestClient, kill, start, wait }
 import ../share/dye { Dye }
-import ../share/limits { Allowance }
 import ./account { signed_in }
 import ./cloths
 import ./logbook
 import ./main { play }
 import ./orders
 import ./people { invited }
-import ./scenes { Class, Game, game_of_turns, madder_game, new_class, order_on }
+import ./scenes { Class, Game, madder_game, new_class, new_game, order_on, starter_game }
 import ./standings
 import ./workshops
 
@@ -92,7 +91,7 @@ test "a filled order isn't raised while another that's wanted has its name" {
 test "a filled order is raised among 40, and its name in another workshop is no obstacle" {
   play(() => {
     Class { game, ann, .. } = new_class()
-    other = Game { ..game, id: game.fay.send(Server.workshops.open("Tuesday", Allowance {})) }
+    other = new_game(name: "Tuesday", foreman: game.fay)
     other.post("Rose pink", Dye { red: 22 })
     for number in 7..=40 { game.post("Order {number}", Dye { red: 30 }) }
     game.change_wanted("Rose pink", 1)
@@ -164,7 +163,7 @@ test "only whoever runs an open workshop changes an order, and not one that's wi
 
 test "of two who give an order a total at once, one is told that it has changed" {
   play(() => {
-    game = game_of_turns()
+    game = starter_game(takes_turns: true)
     runners = [copy game.fay, signed_in("admin")]
     plans = [7, 8].map(total => game.plan_total("Russet", total))
     replies = tasks.map_index(2, i => runners[i].post_call(plans[i]))
@@ -323,7 +322,7 @@ test "only whoever runs an open workshop has the button, or keeps the form" with
 
 test "a form doesn't undo someone else's change unseen" with test_tabs {
   play(() => {
-    game = game_of_turns()
+    game = starter_game(takes_turns: true)
     office = game.floor(signed_in("admin"))
     office.click("Change how many for Russet")
     game.change_wanted("Russet", 9)
@@ -344,7 +343,7 @@ test "a form doesn't undo someone else's change unseen" with test_tabs {
 
 test "giving the number that someone else has just given isn't refused" with test_tabs {
   play(() => {
-    game = game_of_turns()
+    game = starter_game(takes_turns: true)
     office = game.floor(signed_in("admin"))
     office.click("Change how many for Russet")
     office.type("Cloths wanted", "10")

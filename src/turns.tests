@@ -3,12 +3,10 @@ import test_tabs { BrowserTab, becomes_true, css }
 import server/scenarios { TestClient, kill, move_clock, start, wait }
 import ../share/dye { Dye }
 import ./account { joined }
-import ./cloths
 import ./main { play }
 import ./people { invited }
-import ./scenes { Class, bath_on, new_class, new_game, order_on }
+import ./scenes { Class, bath_on, cloth_id_on, cloth_on, new_class, order_on, starter_game }
 import ./workshops
-import ./starter_set
 
 with scenarios, test_tabs
 
@@ -97,19 +95,11 @@ test "the floor counts down and moves on by the server's clock, even with no wor
 
 const dip = "Dip for 3 minutes"
 
-// Takes a cloth for Rose pink, and opens its bench with the minutes at 3.
-fn bench_of(class: Class, person: TestClient) -> BrowserTab {
-  tab = class.game.bench(person, class.game.start(person, "Rose pink"))
-  tab.type("Minutes in the vat", "3")
-  tab
-}
-
-fn red_on(tab: BrowserTab) -> Text { copy tab.texts(css(".cloth .reading b"))[0] }
-
 test "my bench shows the bath that the last turn left, and after 0.7 seconds I can dip in it" {
   play(() => {
     var class = new_class()
-    (anns, bos) = (bench_of(class, class.ann), bench_of(class, class.bo))
+    anns = class.game.bench_for(class.ann, "Rose pink")
+    bos = class.game.bench_for(class.bo, "Rose pink")
     class.queue_at_madder()
     class.wait_until(5)
     expect bos.is_disabled(dip) and bos.is_disabled("Top up Madder")
@@ -121,7 +111,7 @@ test "my bench shows the bath that the last turn left, and after 0.7 seconds I c
 
     class.wait_until(10)
     anns.click(dip)
-    expect red_on(anns) == "23" and anns.is_disabled(dip)
+    expect cloth_on(anns) == ["23", "0", "0"] and anns.is_disabled(dip)
     expect becomes_true(500ms, () => queue_on(bos, "Madder") == "Your turn. 30 s left, 1 waiting")
     expect bath_on(bos, "Madder") == ["157", "0", "0"] and not bos.is_visible("Use the new bath")
     wait(600ms)
@@ -131,7 +121,7 @@ test "my bench shows the bath that the last turn left, and after 0.7 seconds I c
 
     class.wait_until(15)
     bos.click(dip)
-    expect red_on(bos) == "20" and bath_on(bos, "Madder") == ["137", "0", "0"]
+    expect cloth_on(bos) == ["20", "0", "0"] and bath_on(bos, "Madder") == ["137", "0", "0"]
     expect queue_on(bos, "Madder") == "Cy's turn. 30 s left, 0 waiting"
   })
 }
@@ -140,7 +130,7 @@ test "a turn that begins as the last runs out is a look too, but doesn't cover a
   is_replaced = each(false, true)
   play(() => {
     var class = new_class()
-    tab = bench_of(class, class.bo)
+    tab = class.game.bench_for(class.bo, "Rose pink")
     class.queue_at_madder()
     class.game.top_up(class.ann, "Madder", Dye { red: 70 })
     class.wait_until(30)
@@ -150,9 +140,9 @@ test "a turn that begins as the last runs out is a look too, but doesn't cover a
     if is_replaced { class.game.replace_bath("Madder", Dye { red: 100 }) }
 
     class.wait_until(33)
-    expect red_on(tab) == "0"
+    expect cloth_on(tab) == ["0", "0", "0"]
     tab.click(dip)
-    expect red_on(tab) == if is_replaced { "0" } else { "30" }
+    expect cloth_on(tab) == [if is_replaced { "0" } else { "30" }, "0", "0"]
     if is_replaced {
       expect tab.has_text(css(".report"), "It had 230 red, and Fay has left it with 100 red.")
       expect queue_on(tab, "Madder").starts_with("Your turn")
@@ -165,8 +155,8 @@ test "after a late update, I still get 0.7 seconds with the bath that my turn be
   (second, delay) = each((26, 3s), (28, 2s))
   play(() => {
     var class = new_class()
-    tab = bench_of(class, class.bo)
-    cloth = copy class.game.fay.send(Server.cloths.all(class.game.id))[0].id
+    tab = class.game.bench_for(class.bo, "Rose pink")
+    cloth = cloth_id_on(tab)
     class.queue_at_madder()
     class.game.leave(class.cy, "Madder")
     class.wait_until(second)
@@ -180,21 +170,21 @@ test "after a late update, I still get 0.7 seconds with the bath that my turn be
     wait(100ms)
     if tab.is_enabled(dip) { tab.click(dip) }
     class.wait_until(34)
-    expect red_on(tab) == "0" and class.game.vat("Madder").bath == Dye { red: 260 }
+    expect cloth_on(tab) == ["0", "0", "0"] and class.game.vat("Madder").bath == Dye { red: 260 }
     expect class.game.queues() == ["Madder 26: Bo"]
       and not class.game.cloth(cloth).lacks_reservation
 
     tab.type("Minutes in the vat", "2")
     if tab.is_visible("Use the new bath") { tab.click("Use the new bath") }
     tab.click("Dip for 2 minutes")
-    expect red_on(tab) == "23"
+    expect cloth_on(tab) == ["23", "0", "0"]
   })
 }
 
 test "a turn that began while I was away from the bench isn't a look when I come Back" {
   play(() => {
     var class = new_class()
-    tab = bench_of(class, class.bo)
+    tab = class.game.bench_for(class.bo, "Rose pink")
     class.queue_at_madder()
     class.wait_until(4)
     tab.click("Account")
@@ -205,14 +195,14 @@ test "a turn that began while I was away from the bench isn't a look when I come
     tab.back()
     wait(3s)
     tab.click(dip)
-    expect red_on(tab) == "0" and tab.has_text(css(".report"), "Your dip was refused")
+    expect cloth_on(tab) == ["0", "0", "0"] and tab.has_text(css(".report"), "Your dip was refused")
   })
 }
 
 test "the bench shows every vat's queue, and I join and leave there" {
   play(() => {
     var class = new_class()
-    tab = bench_of(class, class.cy)
+    tab = class.game.bench_for(class.cy, "Rose pink")
     class.queue_at_madder()
     class.wait_until(5)
     wait(400ms)
@@ -286,7 +276,7 @@ test "a removed player, a watcher and a closed workshop's players are offered no
   play(() => {
     var class = new_class()
     class.queue_at_madder()
-    (anns, bos) = (class.game.floor(class.ann), bench_of(class, class.bo))
+    (anns, bos) = (class.game.floor(class.ann), class.game.bench_for(class.bo, "Rose pink"))
     class.game.remove("Ann")
     wait(1s)
     for tab in [anns, class.game.floor(joined("Di"))] {
@@ -341,7 +331,8 @@ test "the bench says that a cloth is too dark to keep its reservation, and offer
     tab.type("Minutes in the vat", "5")
     wait(1s)
     tab.click("Dip for 5 minutes")
-    expect red_on(tab) == "32" and tab.has_text(css(".unreserved"), "has no reservation")
+    expect cloth_on(tab) == ["32", "0", "0"]
+      and tab.has_text(css(".unreserved"), "has no reservation")
     expect not tab.is_visible("Dip for 5 minutes") and tab.is_visible("Scrap")
 
     wait(1s)
@@ -395,8 +386,7 @@ test "once I'm let back, the bench offers my cloth's own order, if that still ha
 
 test "a workshop without turns plays as before, and shows no queues or reservations" {
   play(() => {
-    game = new_game()
-    game.fay.send(Server.starter_set.load(game.id))
+    game = starter_game(takes_turns: false)
     (ann, bo) = (game.apprentice("Ann"), game.apprentice("Bo"))
     cloths = [ann, ann, bo].map(person => game.start(person, "Midnight"))
     for (person, cloth) in [(copy ann, cloths[1]), (bo, cloths[2])] {
@@ -418,7 +408,12 @@ test "pressing things at random breaks nothing where turns are taken" {
   is_at_bench = each(true, false)
   play(() => {
     var class = new_class()
-    tab = if is_at_bench { bench_of(class, class.bo) } else { class.game.floor(class.bo) }
+    tab = if is_at_bench {
+      class.game.bench_for(class.bo, "Rose pink")
+    } else {
+      class.game.floor(class.bo)
+    }
+
     class.queue_at_madder()
     tab.run_random_steps(80)
   })

@@ -4,12 +4,9 @@
 import test_tabs { BrowserTab, css, wait }
 import server/scenarios { TestClient, checkpoint }
 import ../share/dye { Dye, drawn_from }
-import ../share/limits { Allowance }
 import ./logbook
 import ./main { play }
-import ./people { invited }
 import ./scenes { Class, Game, bath_on, new_class, new_game }
-import ./workshops
 
 type VatName = madder | woad
 type Soak = Int where 10 <= it <= 12
@@ -261,10 +258,7 @@ type StepInTurn =
 data VisitInTurn { visit: Visit, ann: TestClient, turn: VatName? = none }
 
 fn new_visit_in_turn() -> VisitInTurn {
-  fay = invited("Fay", :foreman).0
-  opening = Server.workshops.open("Monday", Allowance {}, takes_turns: true, turn_seconds: 45)
-  game = Game { id: fay.send(opening), fay }
-  (ann, visit) = visit_to(game)
+  (ann, visit) = visit_to(new_game(turn_seconds: 45))
   VisitInTurn { visit, ann }
 }
 

@@ -54,6 +54,18 @@ test "someone who joins gets the allowance that the foreman chose" with scenario
   })
 }
 
+test "a workshop has forecasts and no turns unless it's told otherwise, and a turn is 30 seconds"
+    with scenarios {
+  play(() => {
+    fay = invited("Fay", :foreman).0
+    plain = fay.send(Server.workshops.open("Monday", Allowance {}))
+    in_turn = fay.send(Server.workshops.open("Tuesday", Allowance {}, takes_turns: true))
+    summaries = [plain, in_turn].map(id => fay.send(Server.workshops.summary(id)))
+    expect summaries.all(it => it.shows_forecast)
+    expect summaries[0].turn_seconds is none and summaries[1].turn_seconds == 30
+  })
+}
+
 test "whoever runs a workshop can't join it, but another foreman can" with scenarios {
   play(() => {
     game = new_game()
