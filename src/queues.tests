@@ -1,11 +1,12 @@
-// Queuing, by calls that skip the page.
+// Queuing, by calls that skip the page and then through it.
 import tasks
+import test_tabs { BrowserTab, css }
 import server/scenarios { kill, move_clock, start, wait }
 import ../share/dye { Dye }
 import ./account { joined }
 import ./logbook
 import ./main { play }
-import ./scenes { Class, madder_game, new_class, new_game, starter_game }
+import ./scenes { Class, madder_game, new_class, new_game, order_on, queue_on, starter_game }
 import ./workshops
 
 with scenarios
@@ -209,5 +210,148 @@ test "60 who queue at once each get a position of their own, until the workshop 
     game.fay.send(Server.workshops.close(game.id))
     expect game.queues() == []
     expect people[0].send(joining) fails e and e.message == "This workshop has closed."
+  })
+}
+
+// ## On the page
+
+test "on the floor I join a queue, change to another and leave, and only top up in my turn"
+    with test_tabs {
+  play(() => {
+    class = new_class()
+    (tab, office) = (class.game.floor(class.bo), class.game.floor(class.game.fay))
+    expect queue_on(tab, "Madder") == "Nobody is queuing" and tab.is_disabled("Top up Madder")
+    class.game.queue(class.ann, "Madder")
+    tab.click("Join the queue for Madder")
+    expect queue_on(tab, "Madder") == "Ann's turn. 30 s left, 1 waiting. You're next"
+    expect tab.is_disabled("Top up Madder")
+
+    wait(1500ms)
+    tab.click("Join the queue for Weld")
+    expect queue_on(tab, "Madder") == "Ann's turn. 29 s left, 0 waiting"
+    expect queue_on(tab, "Weld") == "Your turn. 30 s left, 0 waiting"
+      and tab.is_enabled("Top up Weld")
+    wait(1500ms)
+    expect queue_on(office, "Weld") == "Bo's turn. 29 s left, 0 waiting"
+    expect office.count(css(".queue button")) == 0
+
+    tab.click("Leave the queue for Weld")
+    expect queue_on(tab, "Weld") == "Nobody is queuing" and tab.is_disabled("Top up Weld")
+  })
+}
+
+test "the floor counts down and moves on by the server's clock, even with no word from it"
+    with test_tabs {
+  (skew, is_stopped) = (each(0s, 1h), each(false, true))
+  play(() => {
+    move_clock(skew)
+    var class = new_class()
+    class.queue_at_madder()
+    tab = class.game.floor(class.cy)
+    if is_stopped { kill() }
+    moments = [
+      (5, "Ann's turn. 25 s left, 2 waiting. You're number 2"),
+      (29, "Ann's turn. 1 s left, 2 waiting. You're number 2"),
+      (30, "Bo's turn. 30 s left, 1 waiting. You're next"),
+      (70, "Your turn. 20 s left, 0 waiting"),
+      (90, "Nobody is queuing"),
+    ]
+
+    for (second, shown) in moments {
+      class.wait_until(second)
+      wait(400ms)
+      expect queue_on(tab, "Madder") == shown
+    }
+  })
+}
+
+test "a removed player, a watcher and a closed workshop's players are offered no queue"
+    with test_tabs {
+  play(() => {
+    var class = new_class()
+    class.queue_at_madder()
+    (anns, bos) = (class.game.floor(class.ann), class.game.bench_for(class.bo, "Rose pink"))
+    class.game.remove("Ann")
+    wait(1s)
+    for tab in [anns, class.game.floor(joined("Di"))] {
+      expect queue_on(tab, "Madder").starts_with("Bo's turn")
+      expect tab.count(css(".notice, .queue button")) == 0
+    }
+
+    class.game.fay.send(Server.workshops.close(class.game.id))
+    wait(1s)
+    for tab in [anns, bos] { expect tab.count(css(".notice, .queue, .glance")) == 0 }
+  })
+}
+
+test "without turns, anyone takes several cloths and dips at any time, and no screen has queues"
+    with test_tabs {
+  play(() => {
+    game = starter_game(takes_turns: false)
+    (ann, bo) = (game.apprentice("Ann"), game.apprentice("Bo"))
+    cloths = [ann, ann, bo].map(person => game.start(person, "Midnight"))
+    for (person, cloth) in [(copy ann, cloths[1]), (bo, cloths[2])] {
+      game.top_up(person, "Woad", Dye { blue: 5 })
+      game.dip(person, cloth, "Woad", 3)
+    }
+
+    floor = game.floor(ann)
+    expect order_on(floor, "Midnight") == ["0 of 1 accepted"]
+    expect floor.is_visible("Take a cloth for Midnight") and floor.is_enabled("Top up Woad")
+    for tab in [floor, game.bench(ann, cloths[0])] {
+      expect not ["queu", "reserv", " turn"].any(word => tab.screen().lower_ascii().contains(word))
+    }
+  })
+}
+
+// ## Being told of my turn
+
+fn notice_on(tab: BrowserTab) -> Text { tab.texts(css(".notice p")).join("") }
+
+test "every screen tells me when my turn comes and goes, and leads me to that vat" with test_tabs {
+  screen = each("Floor", "Drying line", "Standings", "Logbook", "the bench")
+  play(() => {
+    var class = new_class()
+    cloth = class.game.start(class.bo, "Marigold")
+    tab = class.game.bench(class.bo, cloth)
+    if screen != "the bench" {
+      for link in ["Monday", screen] { tab.click(link) }
+    }
+
+    expect notice_on(tab) == "To top up or dip, join a vat's queue."
+    class.queue_at_madder()
+    class.wait_until(29)
+    expect notice_on(tab) == "You're next at Madder."
+    class.wait_until(30)
+    wait(400ms)
+    expect notice_on(tab) == "It's your turn at Madder. 30 s left"
+
+    class.wait_until(35)
+    tab.click("Go to the vat")
+    expect tab.address().ends_with("/cloths/{cloth}#dip")
+    expect queue_on(tab, "Madder").starts_with("Your turn")
+    class.wait_until(60)
+    wait(400ms)
+    expect notice_on(tab) == "To top up or dip, join a vat's queue."
+  })
+}
+
+test "on a phone my turn stays in sight, and its link brings the vat into view" with test_tabs {
+  has_cloth = each(true, false)
+  play(() => {
+    class = new_class()
+    if has_cloth { _ = class.game.start(class.bo, "Rose pink") }
+    tab = class.game.floor(class.bo)
+    tab.resize(390, 800)
+    tab.scroll_by(css("h1"), 0.0, 5000.0)
+    class.game.queue(class.bo, "Old copper")
+    wait(2s)
+    expect 0.0 < tab.bounding_box(css(".notice")).y < 100.0
+
+    tab.click("Go to the vat")
+    wait(1s)
+    expect 100.0 < tab.bounding_box("Top up Old copper").y < 600.0
+    if has_cloth { expect tab.bounding_box("Dip for 10 minutes").y < 710.0 }
+    tab.click("Top up Old copper")
   })
 }

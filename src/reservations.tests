@@ -1,10 +1,11 @@
-// Reserving, by calls that skip the page.
+// Reserving, by calls that skip the page and then through it.
 import tasks
-import server/scenarios { TestClient }
+import test_tabs { BrowserTab, css }
+import server/scenarios { TestClient, wait }
 import ../share/dye { Dye }
 import ./cloths
 import ./main { play }
-import ./scenes { Class, Game, new_class, starter_game }
+import ./scenes { Class, Game, cloth_on, new_class, order_on, starter_game }
 import ./standings
 import ./workshops
 
@@ -122,5 +123,103 @@ test "of 60 who take a cloth at once, just 4 get one, and a closed workshop show
     game.fay.send(Server.workshops.close(game.id))
     expect holders(game, "Rose pink") == []
     expect game.fay.send(Server.cloths.all(game.id)).map(it => it.lacks_reservation) == [false; 4]
+  })
+}
+
+// ## On the page
+
+fn choices_on(tab: BrowserTab) -> List<Text> {
+  tab.texts(css(".choice b")).map(it => Text(it.cut(',').0))
+}
+
+test "an order shows what's accepted, reserved and free, and who holds the reservations"
+    with test_tabs {
+  play(() => {
+    Class { game, ann, bo, cy, .. } = new_class()
+    tab = game.floor(ann)
+    expect order_on(tab, "Rose pink") == ["0 accepted, 0 reserved and 4 free"]
+    cloths = [cy, bo, copy ann].map(person => game.start(person, "Rose pink"))
+    game.queue(ann, "Madder")
+    game.dip(ann, cloths[2], "Madder", 3)
+    wait(1s)
+    expect order_on(tab, "Rose pink")
+      == ["0 accepted, 3 reserved and 1 free", "Reserved by Ann, Bo, Cy"]
+    expect tab.count(css(".order button")) == 0
+
+    tab.click("Hand in cloth 1")
+    expect tab.is_visible("Rose pink was accepted. You've earned 2 coins.")
+    expect order_on(tab, "Rose pink") == ["1 accepted, 2 reserved and 1 free", "Reserved by Bo, Cy"]
+    _ = game.start(game.apprentice("Di"), "Midnight")
+    wait(1s)
+    expect order_on(tab, "Midnight") == ["0 accepted, 1 reserved and 0 free", "Reserved by Di"]
+    expect not tab.is_visible("Take a cloth for Midnight") and tab.count(css(".order button")) == 5
+
+    game.fay.send(Server.workshops.close(game.id))
+    wait(1s)
+    expect order_on(tab, "Rose pink") == ["1 of 4 accepted"]
+  })
+}
+
+test "the bench says that a cloth is too dark to keep its reservation, and offers orders that suit it"
+    with test_tabs {
+  play(() => {
+    Class { game, ann, .. } = new_class()
+    game.queue(ann, "Madder")
+    tab = game.bench(ann, game.start(ann, "Midnight"))
+    tab.type("Minutes in the vat", "5")
+    wait(1s)
+    tab.click("Dip for 5 minutes")
+    expect cloth_on(tab) == ["32", "0", "0"]
+      and tab.has_text(css(".unreserved"), "has no reservation")
+    expect not tab.is_visible("Dip for 5 minutes") and tab.is_visible("Scrap")
+
+    wait(1s)
+    tab.click("Change order")
+    expect choices_on(tab) == ["Russet", "Bishop's purple"]
+    tab.click("Dye it for Bishop's purple")
+    expect tab.count(css(".unreserved")) == 0 and tab.is_visible("Dip for 5 minutes")
+    expect order_on(game.floor(ann), "Bishop's purple")[0] == "0 accepted, 1 reserved and 1 free"
+  })
+}
+
+test "a cloth that's too dark for every order can't be dipped, and has nowhere to move"
+    with test_tabs {
+  play(() => {
+    Class { game, bo, .. } = new_class()
+    game.queue(bo, "Weld")
+    tab = game.bench(bo, game.start(bo, "Rose pink"))
+    wait(1s)
+    tab.click("Dip for 10 minutes")
+    expect tab.is_visible("Your cloth drew 80 yellow.")
+    expect tab.is_visible("You can dip once your cloth has a reservation.")
+
+    wait(1s)
+    tab.click("Change order")
+    expect tab.texts(css("dialog :is(h2, p)"))
+      == ["Move it to an order with room", "No other order has room for a cloth of this shade."]
+  })
+}
+
+test "once I'm let back, the bench offers my cloth's own order, if that still has room"
+    with test_tabs {
+  is_taken = each(false, true)
+  play(() => {
+    Class { game, ann, cy, .. } = new_class()
+    tab = game.bench(ann, game.start(ann, "Midnight"))
+    game.remove("Ann")
+    if is_taken { _ = game.start(cy, "Midnight") }
+    game.let_back("Ann")
+    wait(2s)
+    tab.click("Weld")
+    tab.click("Join the queue for Weld")
+    wait(1s)
+    expect tab.count(css(".unreserved")) == 1 and not tab.is_visible("Dip for 10 minutes")
+
+    tab.click("Change order")
+    expect choices_on(tab).has("Midnight") == not is_taken
+    tab.click(if is_taken { "Dye it for Marigold" } else { "Dye it for Midnight" })
+    wait(1s)
+    tab.click("Dip for 10 minutes")
+    expect tab.is_visible("Your cloth drew 80 yellow.")
   })
 }

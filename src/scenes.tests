@@ -227,6 +227,11 @@ pub fn bath_on(tab: BrowserTab, vat: Str) -> List<Text> {
   tab.texts(css(".vat[aria-label='{vat}'] .number"))
 }
 
+// What the floor or the bench says of a vat's queue.
+pub fn queue_on(tab: BrowserTab, vat: Str) -> Text {
+  tab.texts(css(".vat[aria-label='{vat}'] .state > *")).join(". ")
+}
+
 // The red, yellow, blue and cloths that the page says are left of someone's allowance.
 pub fn supplies_on(tab: BrowserTab) -> List<Text> { tab.texts(css(".supplies .number")) }
 

@@ -54,6 +54,35 @@ test "someone who joins gets the allowance that the foreman chose" with scenario
   })
 }
 
+test "a foreman chooses whether turns are taken, and for how long" with scenarios, test_tabs {
+  (choice, seconds) = each(("as it is", some(30)), ("120", some(120)), ("untick", none))
+  play(() => {
+    fay = invited("Fay", :foreman).0
+    office = fay.open_tab("/")
+    office.click("Open a workshop")
+    office.type("Name", "Monday")
+    expect office.is_checked(css("[name=takes_turns]"))
+      and office.value("Seconds in a turn") == "30"
+    if choice != "as it is" {
+      for refused in ["14", "121"] {
+        office.type("Seconds in a turn", refused)
+        office.click("Open the doors")
+        expect office.is_visible("Choose from 15 to 120 seconds.")
+      }
+
+      if choice == "untick" {
+        office.click(css("[name=takes_turns]"))
+      } else {
+        office.type("Seconds in a turn", choice)
+      }
+    }
+
+    office.click("Open the doors")
+    [listing] = fay.send(Server.workshops.list()) else panic("just one was opened")
+    expect fay.send(Server.workshops.summary(listing.id)).turn_seconds == seconds
+  })
+}
+
 test "a workshop has forecasts and no turns unless it's told otherwise, and a turn is 30 seconds"
     with scenarios {
   play(() => {
@@ -149,6 +178,19 @@ test "a workshop has room for sixty apprentices" with test_tabs, scenarios {
   })
 }
 
+test "a visitor and a player can both read how to play" with scenarios, test_tabs {
+  play(() => {
+    expect open_tab("/").count(css(".steps li")) == 4
+    tab = joined("Ann").open_tab("/")
+    tab.click("How to play")
+    expect tab.count(css("dialog .steps li")) == 4
+    expect tab.texts(css(".turn-rules b"))
+      == ["Queue for a vat.", "Your cloth reserves room in its order,"]
+    tab.click("Got it")
+    expect tab.count(css(".steps")) == 0
+  })
+}
+
 // ## Closing
 
 test "once a workshop is closed, the page offers nothing, and lists it last"
@@ -196,18 +238,5 @@ test "only its foreman closes a workshop, and the server then refuses every move
     expect refusal_of(() => game.scrap(ann, cloth)) == closed
     expect refusal_of(() => game.post("Late", Dye { red: 30 })) == closed
     expect refusal_of(() => game.replace_bath("Madder", Dye {})) == closed
-  })
-}
-
-test "a visitor and a player can both read how to play" with scenarios, test_tabs {
-  play(() => {
-    expect open_tab("/").count(css(".steps li")) == 4
-    tab = joined("Ann").open_tab("/")
-    tab.click("How to play")
-    expect tab.count(css("dialog .steps li")) == 4
-    expect tab.texts(css(".turn-rules b"))
-      == ["Queue for a vat.", "Your cloth reserves room in its order,"]
-    tab.click("Got it")
-    expect tab.count(css(".steps")) == 0
   })
 }
