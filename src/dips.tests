@@ -1,4 +1,4 @@
-// These call the server directly, as anyone could. bench.tests dips through the page.
+// These call the server directly, as anyone could. The bench's tests dip through the page.
 import tasks
 import server/scenarios { kill, start }
 import ./account { joined }

@@ -212,6 +212,11 @@ pub fn Class.queue_at_madder(edit self) {
   }
 }
 
+pub fn dip_for(tab: BrowserTab, minutes: Int) {
+  tab.type("Minutes in the vat", "{minutes}")
+  tab.click("Dip for {minutes} minutes")
+}
+
 // ## Reading a screen
 
 // The id of the cloth whose bench is open.

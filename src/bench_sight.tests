@@ -257,7 +257,7 @@ fn Setting.check_sight(self, has_changed: Bool) {
   })
 }
 
-test "in any window, what I need is in sight whenever Dip is" (
+test "in any window, the bath and any warning are in sight whenever Dip is" (
   setting: Setting,
   has_changed: Bool,
 ) {
@@ -265,7 +265,7 @@ test "in any window, what I need is in sight whenever Dip is" (
   setting.check_sight(has_changed)
 }
 
-test "so it is in the smallest windows, with the most to fit in" {
+test "in the smallest windows, with the most to fit in, the bath is in sight whenever Dip is" {
   set_time_limit(5m)
   device = each(smallest_phone, Device { width: 900, height: 640, has_touch: false })
   Setting {
@@ -316,7 +316,7 @@ test "in any window, a refusal comes into sight" (
   setting.check_refusal(reason, scroll)
 }
 
-test "so does each kind on the smallest phone, with the longest names" {
+test "on the smallest phone, with the longest names, each kind of refusal comes into sight" {
   set_time_limit(5m)
   setting = Setting {
     device: smallest_phone,

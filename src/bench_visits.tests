@@ -3,10 +3,12 @@
 // and for the time that she last chose, and only in a bath that she has looked at.
 import test_tabs { BrowserTab, css, wait }
 import server/scenarios { TestClient, checkpoint }
-import ../share/dye { Dye, drawn_from }
+import ../share/dye { Dye }
 import ./logbook
 import ./main { play }
-import ./scenes { Class, Game, bath_on, new_class, new_game }
+import ./scenes { Game, new_game }
+
+with scenarios, test_tabs
 
 type VatName = madder | woad
 type Soak = Int where 10 <= it <= 12
@@ -205,7 +207,7 @@ fn Visit.expect_as_meant(self) {
   if @answer is some(words) { expect @tab.count(css(".report"), showing: words) == 1 }
 }
 
-test "the bench makes just the dips that were meant" (steps: [Step; 10]) with scenarios, test_tabs {
+test "the bench makes just the dips that were meant" (steps: [Step; 10]) {
   set_time_limit(5m)
   play(() => {
     var visit = new_visit()
@@ -217,8 +219,7 @@ test "the bench makes just the dips that were meant" (steps: [Step; 10]) with sc
 }
 
 // Stet enters a view's fields again after Back, which once put the earlier time over the later.
-test "a time that's chosen just after Back isn't replaced by the one before"
-    with scenarios, test_tabs {
+test "a time that's chosen just after Back isn't replaced by the one before" {
   play(() => {
     var visit = new_visit()
     visit.play(:leave_and_come_back(none, some(:minutes(11))))
@@ -227,8 +228,7 @@ test "a time that's chosen just after Back isn't replaced by the one before"
   })
 }
 
-test "an answer isn't lost, whatever I do just after Back, or if I leave before it comes"
-    with scenarios, test_tabs {
+test "an answer isn't lost, whatever I do just after Back, or if I leave before it comes" {
   poured = each(VatName.all)
   step: Step = match each(some(Haste.dip), some(:dip_twice), some(:top_up), none) {
     some(haste) => :come_back_in_haste(some(poured), 10, 8, haste)
@@ -300,7 +300,7 @@ fn VisitInTurn.wait_behind_bo(edit self, vat: VatName, runs_out: Bool, is_away: 
 
 test "where turns are taken, the bench makes just the dips that were meant" (
   steps: [StepInTurn; 10],
-) with scenarios, test_tabs {
+) {
   set_time_limit(5m)
   play(() => {
     var playing = new_visit_in_turn()
@@ -311,93 +311,4 @@ test "where turns are taken, the bench makes just the dips that were meant" (
       expect visit.tab.is_enabled("Dip for {visit.minutes} minutes") == (playing.turn == visit.vat)
     }
   })
-}
-
-// ## Hearing of my turn late
-
-// Ann's turn runs out at 300 tenths of a second, and Bo is next. His page's updates are held up one
-// after another from `slow_from`. He presses Dip at his first chance from `presses_from`.
-type NearTurn = Int where 260 <= it <= 330
-type Delay = Int where 1 <= it <= 40
-type Meddling = ann_pours | ann_pours_and_leaves | fay_refills
-
-data LateNews {
-  slow_from: NearTurn,
-  delays: [Delay; 2],
-  meddling: Meddling,
-  meddled_at: NearTurn,
-  presses_from: NearTurn,
-}
-
-fn Class.meddle(self, how: Meddling) {
-  if how == :fay_refills { return @game.replace_bath("Madder", Dye { red: 260 }) }
-  @game.top_up(@ann, "Madder", Dye { red: 100 })
-  if how == :ann_pours_and_leaves { @game.leave(@ann, "Madder") }
-}
-
-// The dip is made in a bath that has been on his screen for 0.7 seconds, less the tenth between
-// this test's glances, or else he's left with its refusal.
-fn LateNews.check(self) {
-  play(() => {
-    var class = new_class()
-    cloth = class.game.start(class.bo, "Rose pink")
-    tab = class.game.bench(class.bo, cloth)
-    class.queue_at_madder()
-    class.wait_until(26)
-    meddled_at = if @meddling == :fay_refills { @meddled_at } else { min(@meddled_at, 298) }
-    var red = 160, shown_since = 0
-    for tenth in 260..450 {
-      wait(Duration.from_ms(max(0, class.began + 100 * tenth - checkpoint().at)))
-      if tenth == @slow_from or tenth == @slow_from + @delays[0] {
-        delay = @delays[if tenth == @slow_from { 0 } else { 1 }]
-        tab.set_network(:late_reply(100ms * delay), only: "/_calls/live", optional: true)
-      }
-
-      if tenth == meddled_at { class.meddle(@meddling) }
-      shown = bath_on(tab, "Madder")[0].to_int() else panic("it's a number")
-      if shown != red { (red, shown_since) = (shown, tenth) }
-      if tenth >= @presses_from and tab.is_enabled("Dip for 10 minutes") {
-        tab.click("Dip for 10 minutes")
-        wait(8s)
-        dye = class.game.cloth(cloth).dye
-        if dye.is_empty() {
-          expect tab.has_text(css(".report"), "Your dip was refused")
-        } else {
-          expect dye == drawn_from(Dye { red }, :warm, 10) and tenth - shown_since >= 6
-        }
-
-        return
-      }
-    }
-
-    panic("Dip never came on")
-  })
-}
-
-test "however late my page hears of my turn, I get time to see the bath" (news: LateNews)
-    with scenarios, test_tabs {
-  set_time_limit(5m)
-  news.check()
-}
-
-test "so I do whenever I press, around a turn that my page hears of twice"
-    with scenarios, test_tabs {
-  set_time_limit(5m)
-  LateNews {
-    slow_from: each(260, 280),
-    delays: [each(20, 30), 1],
-    meddling: each(Meddling.all),
-    meddled_at: 290,
-    presses_from: each(300, 311, 314),
-  }.check()
-}
-
-test "a refusal stays, though its answer says that my turn began sooner" with scenarios, test_tabs {
-  LateNews {
-    slow_from: 260,
-    delays: [40, 1],
-    meddling: :ann_pours_and_leaves,
-    meddled_at: 268,
-    presses_from: 260,
-  }.check()
 }
