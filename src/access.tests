@@ -84,7 +84,8 @@ test "nothing that an apprentice is sent in a game has an email address" with sc
   })
 }
 
-test "nor has what they're sent of queues and reservations" with scenarios {
+test "nothing that an apprentice is sent of queues and reservations has an email address"
+    with scenarios {
   play(() => {
     var class = new_class()
     _ = class.game.start(class.ann, "Midnight")

@@ -3,8 +3,8 @@ import test_tabs { BoundingBox, BrowserTab, becomes_true, css, open_blank_tab, w
 import server/scenarios { TestClient }
 import ../share/dye { Color, Dye }
 import ./account { sign_in_by_form }
+import ./long_names { widest }
 import ./main { play }
-import ./names { widest }
 import ./orders
 import ./people { invited }
 import ./scenes { Game, cloth_id_on, starter_game }

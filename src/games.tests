@@ -262,7 +262,7 @@ fn new_rooms() -> List<Room> {
   [new_room(fay, people, monday()), new_room(fay, people, tuesday())]
 }
 
-// ## Generated games
+// ## Generated games without turns
 
 type Pair = Int where 0 <= it <= 1
 type Third = Int where 0 <= it <= 2
@@ -291,7 +291,7 @@ type Plan =
   | look_and_dip(cloth: Recent, vat: Pair, minutes: Soak)
   | dye_to_match(cloth: Recent, hands_in: Bool)
 
-data Turn { room: Pair, plan: Plan }
+data Step { room: Pair, plan: Plan }
 
 fn moves_for(plan: Plan, model: Shop) -> List<Move> {
   newest = model.cloths.size - 1
@@ -328,24 +328,27 @@ fn moves_to_match(cloth: Int, model: Shop) -> List<Move> {
   [:replace(0, bath), :look(owner, 0), :dip(cloth, 0, 10)]
 }
 
-fn take_turns(edit rooms: List<Room>, turns: [Turn]) {
-  for turn in turns {
-    edit room = rooms[turn.room]
-    for move in moves_for(turn.plan, room.model) { _ = room.play(move) }
+fn play_steps(edit rooms: List<Room>, steps: [Step]) {
+  for step in steps {
+    edit room = rooms[step.room]
+    for move in moves_for(step.plan, room.model) { _ = room.play(move) }
     room.expect_same()
   }
 }
 
-test "any game goes as the model says" (turns: [Turn; 30], closed: Pair, last_turns: [Turn; 4])
-    with scenarios {
+test "any game without turns goes as the model says" (
+  steps: [Step; 30],
+  closed: Pair,
+  last: [Step; 4],
+) with scenarios {
   set_time_limit(5m)
   play(() => {
     var rooms = new_rooms()
-    take_turns(edit rooms, turns)
+    play_steps(edit rooms, steps)
     expect rooms[closed].play(:close) == :done
     kill()
     start([])
-    take_turns(edit rooms, last_turns)
+    play_steps(edit rooms, last)
     for room in rooms { room.expect_same() }
   })
 }

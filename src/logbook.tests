@@ -36,7 +36,7 @@ test "the logbook tells how the bath came to be, newest first" with test_tabs {
   })
 }
 
-test "older entries go on from where the newest end" with test_tabs {
+test "the logbook's older entries go on from where the newest end" with test_tabs {
   play(() => {
     game = madder_game()
     ann = game.apprentice("Ann")
@@ -49,7 +49,8 @@ test "older entries go on from where the newest end" with test_tabs {
   })
 }
 
-test "a page has 50 entries, and only an older one leads back to the newest" with test_tabs {
+test "a page of the logbook has 50 entries, and only an older one leads back to the newest"
+    with test_tabs {
   play(() => {
     game = starter_game(takes_turns: false)
     bo = game.apprentice("Bo")

@@ -1,20 +1,205 @@
-// Anyone can join under any name, and it's then shown on other people's screens.
-import test_tabs { BrowserTab, css, wait }
+// People's names: which can be given, and how they're shown to others.
+import tasks
+import test_tabs { css, open_tab }
 import unicode
-import server/scenarios { TestClient, anonymous, checkpoint }
+import server/scenarios { Reply, TestClient, anonymous, checkpoint, kill, start, wait }
 import ../share/dye { Dye }
 import ../share/limits { Allowance }
-import ./account { email_of, mailed_code, signed_in }
+import ./account { code_for, email_of, joined, mailed_code, sign_up, signed_in }
 import ./cloths
 import ./logbook
 import ./main { play }
 import ./people { id_of, invited }
 import ./removals
-import ./scenes { madder_game, new_game, starter_game }
+import ./reset
+import ./scenes { madder_game }
 import ./standings
 import ./workshops
 
 with scenarios
+
+const taken = "That name is taken. Try adding a surname or an initial."
+const unseen = "Enter a name that can be seen."
+
+// UserName counts a zero-width space as blank.
+const blank = "Enter a name of up to 100 characters."
+
+// ## Which names count as the same
+
+test "capitals, spaces and invisible characters don't make another name" {
+  (one, other) = each(
+    ("Sam Lee", "Sam\u{a0}\tLee\u{3000}"),
+    ("Sam Lee", "\u{202e}Sam\u{ad}\u{2060} Le\u{fe0f}e\u{e0041}"),
+    ("Sam Lee", "Sam\u{3164}\u{2800}\u{fff9}\u{1}Lee"),
+    ("Zoë", "ZOE\u{200b}\u{308}"),
+    ("Strauß", "STRAUSS"),
+    ("Οδυσσέας", "ΟΔΥΣΣΈΑΣ"),
+    ("İpek Işık", "ipek IŞIK"),
+  )
+  expect key_of(one) == key_of(other)
+}
+
+test "a letter, an accent, a digit or a stop makes another name" {
+  spellings = ["Zoe", "Zoë", "Zoey", "Zoe 2", "Zoe L", "Zoe L.", "דנה", "李", "🙂"]
+  expect Set.of(spellings.map(it => key_of(it))).size == spellings.size
+  expect spellings.all(it => not key_of(it).is_empty())
+}
+
+// ## Giving a name
+
+fn invite(staff: TestClient, login: Str, name: Str) -> Reply {
+  staff.post_call(Server.people.invite(name, email_of(login), :apprentice))
+}
+
+fn everyone(admin: TestClient) -> List<Text> {
+  admin.send(Server.people.list()).map(it => it.name).sorted()
+}
+
+fn add_sam_lee() {
+  expect sign_up("sam", "Sam Lee", code_for("sam", "Sam Lee")).status() == 200
+}
+
+test "nobody signs up or is invited under a name that's taken, or that can't be seen" {
+  (name, refusal) = each(
+    ("Sam Lee", taken),
+    ("sam lee", taken),
+    (" SAM  LEE ", taken),
+    ("SamLee", taken),
+    ("Sam L\u{200b}ee", taken),
+    ("admin", taken),
+    ("\u{200b}\u{ad}", unseen),
+    ("\u{a0}\u{202e}", unseen),
+  )
+
+  play(() => {
+    add_sam_lee()
+    (admin, code, since) = (signed_in("admin"), code_for("mal", "Mal"), checkpoint())
+    expect sign_up("mal", name, code).contains(refusal)
+    expect invite(admin, "dee", name).contains(refusal)
+    wait(1m)
+    expect everyone(admin) == ["Admin", "Sam Lee"] and since.outgoing_calls("MAIL").is_empty()
+  })
+}
+
+test "someone signing up learns that a name is taken only with the code, and then corrects it"
+    with test_tabs {
+  play(() => {
+    add_sam_lee()
+    (tab, since) = (open_tab("/"), checkpoint())
+    tab.click("Create an account")
+    tab.type("Email", "leeds@example.com")
+    tab.type("Password", "a-password")
+    for (name, refusal) in [("\u{200b}", blank), ("\u{3164}", unseen)] {
+      tab.type("Name", name)
+      tab.click("Join")
+      expect tab.is_visible(refusal) and not tab.is_visible("Code")
+    }
+
+    tab.type("Name", "sam lee")
+    tab.click("Join")
+    tab.type("Code", "k7qm-2x9d-ht4b")
+    tab.click("Join")
+    expect tab.has_text(css("form"), "That code is wrong") and not tab.is_visible(taken)
+
+    tab.type("Code", mailed_code("leeds", since))
+    tab.click("Join")
+    expect tab.is_visible(taken) and tab.attribute("Name", "aria-invalid") == "true"
+    tab.type("Name", "Sam Leeds")
+    tab.click("Join")
+    expect tab.texts(css(".own-name")) == ["Sam Leeds"]
+  })
+}
+
+test "without the right code, a taken name gets the same answer as a free one" {
+  code: Text? = each(none, some("k7qm-2x9d-ht4b"))
+  play(() => {
+    add_sam_lee()
+    (free, used) = (sign_up("mal", "Mal", code), sign_up("mal", "Sam Lee", code))
+    expect free.status() == used.status() and free.body == used.body
+  })
+}
+
+test "someone whose sign-up is sent twice isn't told that their own name is taken" {
+  play(() => {
+    code = code_for("kit", "Kit")
+    expect sign_up("kit", "Kit", code).status() == 200
+    expect not sign_up("kit", "Kit", code).contains(taken)
+  })
+}
+
+test "two people finish signing up as Kit while a third is invited, and just one gets the name" {
+  earliest = each(0..4)  // With 3, nobody has a head start.
+  play(() => {
+    (admin, codes) = (signed_in("admin"), ["one", "two"].map(who => code_for(who, "Kit")))
+    simulate(only: [], () => {
+      replies = tasks.map_index(3, i => {
+        if i != earliest { _ = tasks.sleep(1s) }
+        match i {
+          0 => sign_up("one", "Kit", codes[0])
+          1 => sign_up("two", "Kit", codes[1])
+          else => invite(admin, "three", "Kit")
+        }
+      })
+
+      expect replies.count(it => it.contains(taken)) == 2 and everyone(admin) == ["Admin", "Kit"]
+    })
+  })
+}
+
+test "an invitation holds its name until it's withdrawn, and can be sent again" with test_tabs {
+  play(() => {
+    fay = invited("Fay", :foreman).0
+    office = fay.open_tab("/people")
+    for _ in 0..2 { expect invite(fay, "dee", "Dee").status() == 200 }
+    expect sign_up("mal", "Dee", code_for("mal", "Dee")).contains(taken)
+    office.type("Their email", "other@example.com")
+    for (name, refusal) in [("\u{200b}", blank), ("Dee", taken)] {
+      office.type("Their name", name)
+      office.click("Invite")
+      expect office.is_visible(refusal)
+    }
+
+    fay.send(Server.people.withdraw(id_of(fay, "dee")))
+    office.click("Invite")
+    expect office.has_text(css(".list"), "Dee (other@example.com)")
+    expect everyone(fay) == ["Admin", "Dee", "Fay"]
+  })
+}
+
+test "inviting someone again under a new name frees the old one, and a refusal keeps their link" {
+  play(() => {
+    admin = signed_in("admin")
+    _ = (invite(admin, "dee", "Dee"), joined("Ann"))
+    since = checkpoint()
+    _ = invite(admin, "dee", "Deirdre")
+    code = mailed_code("dee", since)
+    expect invite(admin, "dee", "Ann").contains(taken)
+    expect invite(admin, "other", "Dee").status() == 200
+    anonymous().send(Server.reset.set_password(code, "a-password"))
+    expect signed_in("dee").send(Server.account.my_name()) == "Deirdre"
+  })
+}
+
+test "a disabled account keeps its name, after a restart too" {
+  play(() => {
+    (admin, (_, id)) = (signed_in("admin"), invited("Ann"))
+    admin.send(Server.people.set_disabled(id, true))
+    kill()
+    start([])
+    expect invite(admin, "mal", "Ann").contains(taken)
+    expect sign_up("mal", "Ann", code_for("mal", "Ann")).contains(taken)
+  })
+}
+
+test "an admin from the server's settings is added though another has the name" {
+  play(() => {
+    kill()
+    start(["ADMIN_EMAIL=second@example.com"])
+    expect everyone(signed_in("second")) == ["Admin", "Admin"]
+  })
+}
+
+// ## Showing a name
 
 // A browser draws all that follows U+202E from right to left, so 27 would read as 72.
 test "a player's name can't turn the new bath's figures round" with test_tabs {
@@ -92,100 +277,3 @@ test "nothing on the People screen renames a player, or erases their name" {
     expect game.fay.send(Server.logbook.page(game.id, none)).entries[0].person == "Ann"
   })
 }
-
-// ## Long names
-
-test "a player's long name doesn't push a refusal off a phone's screen" with test_tabs {
-  play(() => {
-    game = madder_game()
-    (ann, bo) = (game.apprentice("Ann"), invited("W".repeat(100), :foreman, login: "bo").0)
-    bo.send(Server.workshops.join(game.id))
-    tab = game.bench(ann, game.start(ann, "Rose"))
-    tab.resize(390, 800)
-    game.top_up(bo, "Madder", Dye { blue: 27 })
-    wait(3s)
-    tab.click("Dip for 10 minutes")
-    expect tab.count(css(".report")) == 1 and not tab.overflows_horizontally(css("html"))
-  })
-}
-
-test "on a phone, Remove is in reach without scrolling sideways, even beside a long name"
-    with test_tabs {
-  (width, name) = (each(320, 390), each("Bo", widest(100)))
-  play(() => {
-    game = madder_game()
-    invited(name, :foreman, login: "bo").0.send(Server.workshops.join(game.id))
-    tab = game.fay.open_tab("/workshops/{game.id}/standings")
-    tab.resize(width, 800)
-    button = tab.bounding_box("Remove {name}")
-    expect button.x + button.width <= F64(width)
-    expect not button.overlaps(tab.bounding_box(css(".standings .name")))
-  })
-}
-
-// The widest text that a field of this size accepts.
-pub fn widest(size: Int, last: Str = "W") -> Text { "W".repeat(size - 1) + last }
-
-test "no screen or dialog is wider than the window, however long its names are" with test_tabs {
-  set_time_limit(5m)
-  width = each(390, 1280)
-  play(() => {
-    (title, other, bo) =
-      (widest(40), widest(40, "M"), invited(widest(100), :foreman, login: "bo").0)
-    game = new_game(name: title)
-    game.set_up(title, :hot, Dye { red: 100 })
-    for order in [title, other] { game.post(order, Dye { red: 50 }) }
-    ann = game.apprentice("Ann")
-    bo.send(Server.workshops.join(game.id))
-    _ = game.start(bo, title)
-    _ = bo.send(Server.workshops.open(other, Allowance {}))
-
-    bench = game.bench(ann, game.start(ann, title))
-    game.top_up(bo, title, Dye { blue: 1 })
-    dip = "Dip for 10 minutes"
-    tours: List<(BrowserTab, List<Text>)> = [
-      (bench, ["Top up {title}", "Cancel", "Change order", "Cancel", dip, dip, "Hand in cloth 1"]),
-      (game.floor(bo), ["Drying line", "Standings", "Logbook", "Workshops", other, "People"]),
-      (game.floor(game.fay), ["Replace the bath in {title}", "Cancel", "Close the workshop"]),
-      (game.floor(game.fay), ["Change how many for {title}", "Cancel", "Withdraw {title}"]),
-      (game.floor(game.fay), ["How to play"]),
-      (game.floor(game.fay), ["Standings", "Remove {widest(100)}", "Remove them"]),
-    ]
-
-    var too_wide = List<Text>()
-    for (tab, presses) in tours {
-      tab.resize(width, 800)
-      wait(3s)
-      if overflows(tab) { too_wide.push("before {presses[0]}") }
-      for label in presses {
-        tab.click(label)
-        wait(1s)
-        if overflows(tab) { too_wide.push("after {label}") }
-      }
-    }
-
-    expect too_wide == []
-  })
-}
-
-test "nor is one that shows queues and reservations" with test_tabs {
-  set_time_limit(2m)
-  width = each(390, 1280)
-  play(() => {
-    (game, title, bo) =
-      (starter_game(takes_turns: true), widest(40), invited(widest(100), :foreman, login: "bo").0)
-    game.set_up(title, :hot, Dye { red: 100 })
-    bo.send(Server.workshops.join(game.id))
-    for person in [copy bo, game.apprentice("Ann")] {
-      _ = game.start(person, "Rose pink")
-      game.queue(person, title)
-      tab = game.floor(person)
-      tab.resize(width, 800)
-      expect not overflows(tab)
-      tab.click("Go to the vat")
-      expect not overflows(tab)
-    }
-  })
-}
-
-fn overflows(tab: BrowserTab) -> Bool { tab.overflows_horizontally(css("html, dialog")) }

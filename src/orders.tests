@@ -62,7 +62,7 @@ test "an order's name is free again once it's withdrawn, but its place among the
   })
 }
 
-test "nobody else posts or withdraws an order" {
+test "neither an apprentice nor another foreman posts or withdraws an order" {
   play(() => {
     game = new_game()
     game.post("Rose", Dye { red: 20 })

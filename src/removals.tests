@@ -64,7 +64,7 @@ test "someone who is removed leaves the standings, and what they did stays" {
 
 const removed = "forbidden: You've been removed from this workshop."
 
-test "each move of theirs is refused, and a look that someone else took before still counts" {
+test "each move of a removed player's is refused, and a look that someone else took before still counts" {
   play(() => {
     Muddied { game, ann, bo, second } = muddied_game()
     hers = game.start(ann, "Rose pink")

@@ -297,7 +297,8 @@ test "without turns, a bench follows its order as that's filled and raised" with
   })
 }
 
-test "only whoever runs an open workshop has the button, or keeps the form" with test_tabs {
+test "only whoever runs an open workshop has the button for a total, or keeps its form"
+    with test_tabs {
   play(() => {
     Class { game, ann, .. } = new_class()
     for outsider in [ann, invited("Gus", :foreman).0] {
@@ -320,7 +321,7 @@ test "only whoever runs an open workshop has the button, or keeps the form" with
   })
 }
 
-test "a form doesn't undo someone else's change unseen" with test_tabs {
+test "the form for an order's total doesn't undo someone else's change unseen" with test_tabs {
   play(() => {
     game = starter_game(takes_turns: true)
     office = game.floor(signed_in("admin"))
@@ -341,7 +342,7 @@ test "a form doesn't undo someone else's change unseen" with test_tabs {
   })
 }
 
-test "giving the number that someone else has just given isn't refused" with test_tabs {
+test "giving an order the total that someone else has just given isn't refused" with test_tabs {
   play(() => {
     game = starter_game(takes_turns: true)
     office = game.floor(signed_in("admin"))
