@@ -129,8 +129,17 @@ export mutation hand_in(edit db: State, edit tx: Tx, workshop_id: Text, seen: Se
 
   reservations.check_has_one(db, workshop_id, seen.value.id, cloth)
   reservations.end(edit db, workshop_id, tx.user_id)
-  db.cloths.put((workshop_id, seen.value.id), Cloth { ..cloth, stage: :accepted })
+  accept(edit db, workshop_id, seen.value.id, cloth)
   logbook.record(edit db, edit tx, workshop_id, :handed_in(order.name, cloth.dye, order.pay))
+}
+
+// This is apart from `hand_in` for its claim, which the proof that no order is overbooked needs.
+fn accept(edit db: State, workshop_id: Str, id: Str, cloth: Cloth) {
+  claim if (old db).cloths.row((workshop_id, id)) == cloth and cloth.stage == :in_hand {
+    promises.accepts_one(old db, db, (workshop_id, cloth.order_id))
+  }
+
+  db.cloths.put((workshop_id, id), Cloth { ..cloth, stage: :accepted })
 }
 
 // A cloth that's too dark for one order may still suit a deeper shade.

@@ -73,6 +73,16 @@ pub spec fn accepts_none(before: State, after: State) -> Bool {
   }
 }
 
+pub spec fn accepts_one(before: State, after: State, order_key: (Text, Text)) -> Bool {
+  every workshop_id: Text {
+    every order_id: Text {
+      accepted(after.cloths, workshop_id, order_id)
+        == accepted(before.cloths, workshop_id, order_id)
+          + (if workshop_id == order_key.0 and order_id == order_key.1 { 1 } else { 0 })
+    }
+  }
+}
+
 // Each order's count has followed the change to this one person's reservation.
 pub spec fn recounts(before: State, after: State, key: (Text, Text)) -> Bool {
   every workshop_id: Text {

@@ -1,5 +1,5 @@
-// The tests behind `State.rules`, which names each one. They don't use access.stet, so that a
-// mistake there can't get past them too.
+// The tests behind `State.rules`, which names each one, and has them in the same groups and order.
+// They don't use access.stet, so that a mistake there can't get past them too.
 import server/saved_state { Tx }
 import ../share/dye { Color, Dye, Minutes, drawn_from }
 import ../share/limits { max_apprentices, max_orders, max_vats }
@@ -9,17 +9,7 @@ import ./roles { Role }
 import ./rows { Apprentice, Cloth, Event, Order, Reservation, Vat, VatAfter }
 import ./state { State }
 
-fn is_foreman(tx: Tx) -> Bool { tx.role >= Role.foreman.rank() }
-
-fn runs(db: State, tx: Tx, workshop_id: Str) -> Bool {
-  workshop = db.workshops.get(workshop_id) else return false
-  if db.apprentices.has((workshop_id, tx.user_id)) { return false }
-  tx.role >= Role.admin.rank() or (is_foreman(tx) and workshop.foreman_id == tx.user_id)
-}
-
-fn is_open(db: State, workshop_id: Str) -> Bool {
-  db.workshops.get(workshop_id)?.is_closed == false
-}
+// ## Names
 
 pub fn names_are_own(before: State, after: State, tx: Tx) -> Bool {
   is_foreman(tx) or after.names.all_changes(before.names, (id, _, _) => id == tx.user_id)
@@ -34,6 +24,40 @@ pub fn new_names_are_free(before: State, after: State, tx: Tx) -> Bool {
     is_kept = was is some(earlier) and key_of(earlier) == key
     not key.is_empty() and (is_kept or after.people_called(name) == 1)
   })
+}
+
+// ## Workshops
+
+pub fn closed_workshops_are_fixed(before: State, after: State) -> Bool {
+  after.workshops.all_old_rows(before.workshops, workshop => not workshop.is_closed)
+    and contents_change_only_where(before, after, id => is_open(before, id))
+}
+
+fn is_open(db: State, workshop_id: Str) -> Bool {
+  db.workshops.get(workshop_id)?.is_closed == false
+}
+
+pub fn removed_players_change_nothing(before: State, after: State, tx: Tx) -> Bool {
+  after.workshops.all_changes(before.workshops, (id, _, _) => not is_shut_out(before, tx, id))
+    and contents_change_only_where(before, after, id => not is_shut_out(before, tx, id))
+}
+
+// Nobody is shut out of a workshop that's only now being opened.
+fn is_shut_out(before: State, tx: Tx, workshop_id: Str) -> Bool {
+  before.workshops.has(workshop_id)
+    and is_removed(before.apprentices.get((workshop_id, tx.user_id)))
+}
+
+// Whether each row that changed is in a workshop whose id passes `test`. That leaves out the
+// workshops' own rows.
+fn contents_change_only_where(before: State, after: State, test: fn(Str) -> Bool) -> Bool {
+  after.vats.all_changes(before.vats, (key, _, _) => test(key.0))
+    and after.orders.all_changes(before.orders, (key, _, _) => test(key.0))
+    and after.apprentices.all_changes(before.apprentices, (key, _, _) => test(key.0))
+    and after.cloths.all_changes(before.cloths, (key, _, _) => test(key.0))
+    and after.logbook.all_changes(before.logbook, (key, _, _) => test(key.0))
+    and after.queues.all_changes(before.queues, (key, _, _) => test(key.0))
+    and after.reservations.all_changes(before.reservations, (key, _, _) => test(key.0))
 }
 
 pub fn foremen_open_workshops(before: State, after: State, tx: Tx) -> Bool {
@@ -65,7 +89,24 @@ pub fn workshops_keep_their_past(before: State, after: State) -> Bool {
   })
 }
 
-pub fn orders_are_fixed(before: State, after: State) -> Bool {
+pub fn workshops_have_room(before: State, after: State) -> Bool {
+  after.vats.all_changes(
+    before.vats,
+    (key, was, _) => was is not none or after.vats.count_under(key.0) <= max_vats,
+  )
+    and after.orders.all_changes(
+      before.orders,
+      (key, was, _) => was is not none or after.orders.count_under(key.0) <= max_orders,
+    )
+    and after.apprentices.all_changes(before.apprentices, (key, was, now) => {
+      takes_place = was?.is_removed != false and now?.is_removed == false
+      not takes_place or after.places_taken(key.0) <= max_apprentices
+    })
+}
+
+// ## Orders
+
+pub fn orders_keep_their_terms(before: State, after: State) -> Bool {
   after.orders.all_changes(before.orders, (_, was, now) => {
     posted = was else return true
     later = now else return false
@@ -74,8 +115,12 @@ pub fn orders_are_fixed(before: State, after: State) -> Bool {
   })
 }
 
-fn has_new_total(was: Order?, now: Order?) -> Bool {
-  was is not none and was?.wanted != now?.wanted
+pub fn orders_need_dye(before: State, after: State) -> Bool {
+  after.orders.all_new_values(
+    before.orders,
+    order => order.shade,
+    shade => shade.judge(Dye {}) != :matches,
+  )
 }
 
 pub fn new_totals_keep_room(before: State, after: State) -> Bool {
@@ -99,33 +144,17 @@ pub fn new_totals_move_nothing(before: State, after: State) -> Bool {
     and after.reservations.all_changes(before.reservations, (_, _, _) => false)
 }
 
-// The bench relies on the step being one, to tell its own top-up from someone else's change.
-pub fn revisions_go_up(before: State, after: State) -> Bool {
-  after.vats.all_changes(before.vats, (_, was, now) => {
-    later = now else return false
-    earlier = was else return later.revision == 1
-    i128(later.revision) - 1 == i128(earlier.revision)
-      and later.name == earlier.name
-      and later.heat == earlier.heat
-  })
+fn has_new_total(was: Order?, now: Order?) -> Bool {
+  was is not none and was?.wanted != now?.wanted
 }
 
-pub fn vats_are_signed(before: State, after: State, tx: Tx) -> Bool {
-  after.vats.all_changes(before.vats, (_, _, now) => now?.changed_by == tx.user_id)
-}
+// ## Apprentices
 
 pub fn allowances_are_own(before: State, after: State, tx: Tx) -> Bool {
   after.apprentices.all_changes(before.apprentices, (key, was, now) => {
     later = now else return false
     earlier = was else return key.1 == tx.user_id and not runs(before, tx, key.0)
     earlier.poured == later.poured or (key.1 == tx.user_id and earlier.poured.fits_in(later.poured))
-  })
-}
-
-// One who joined before this rule keeps their place.
-pub fn openers_never_join(before: State, after: State) -> Bool {
-  after.apprentices.all_changes(before.apprentices, (key, was, _) => {
-    was is not none or after.workshops.get(key.0)?.foreman_id != key.1
   })
 }
 
@@ -154,6 +183,35 @@ pub fn allowances_are_kept(before: State, after: State) -> Bool {
         and earlier.allowance.cloths <= later.allowance.cloths
     })
 }
+
+// One who joined before this rule keeps their place.
+pub fn openers_never_join(before: State, after: State) -> Bool {
+  after.apprentices.all_changes(before.apprentices, (key, was, _) => {
+    was is not none or after.workshops.get(key.0)?.foreman_id != key.1
+  })
+}
+
+pub fn foreman_removes_players(before: State, after: State, tx: Tx) -> Bool {
+  after.apprentices.all_changes(before.apprentices, (key, was, now) => {
+    is_removed(was) == is_removed(now) or runs(before, tx, key.0)
+  })
+}
+
+// The workshop's own row has the allowance, and what was stocked and drained.
+pub fn removals_move_nothing(before: State, after: State) -> Bool {
+  is_no_removal = after.apprentices.all_changes(
+    before.apprentices,
+    (_, was, now) => is_removed(was) == is_removed(now),
+  )
+  if is_no_removal { return true }
+
+  after.apprentices.all_changes(before.apprentices, (_, was, now) => was?.poured == now?.poured)
+    and after.workshops.all_changes(before.workshops, (_, _, _) => false)
+    and after.vats.all_changes(before.vats, (_, _, _) => false)
+    and after.cloths.all_changes(before.cloths, (_, _, _) => false)
+}
+
+// ## Cloths
 
 pub fn cloths_are_own(before: State, after: State, tx: Tx) -> Bool {
   after.cloths.all_changes(before.cloths, (key, was, now) => {
@@ -187,206 +245,21 @@ pub fn accepted_cloths_match(before: State, after: State) -> Bool {
   })
 }
 
-// One cloth without its order would break the drying line for everyone. Orders are never removed.
-pub fn cloths_have_orders(before: State, after: State) -> Bool {
-  after.cloths.all_changes(before.cloths, (key, was, now) => {
-    cloth = now else return true
-    was?.order_id == cloth.order_id or after.orders.has((key.0, cloth.order_id))
+// ## Vats, and where their dye goes
+
+// The bench relies on the step being one, to tell its own top-up from someone else's change.
+pub fn revisions_go_up(before: State, after: State) -> Bool {
+  after.vats.all_changes(before.vats, (_, was, now) => {
+    later = now else return false
+    earlier = was else return later.revision == 1
+    i128(later.revision) - 1 == i128(earlier.revision)
+      and later.name == earlier.name
+      and later.heat == earlier.heat
   })
 }
 
-pub fn orders_need_dye(before: State, after: State) -> Bool {
-  after.orders.all_new_values(
-    before.orders,
-    order => order.shade,
-    shade => shade.judge(Dye {}) != :matches,
-  )
-}
-
-pub fn workshops_have_room(before: State, after: State) -> Bool {
-  after.vats.all_changes(
-    before.vats,
-    (key, was, _) => was is not none or after.vats.count_under(key.0) <= max_vats,
-  )
-    and after.orders.all_changes(
-      before.orders,
-      (key, was, _) => was is not none or after.orders.count_under(key.0) <= max_orders,
-    )
-    and after.apprentices.all_changes(before.apprentices, (key, was, now) => {
-      takes_place = was?.is_removed != false and now?.is_removed == false
-      not takes_place or after.places_taken(key.0) <= max_apprentices
-    })
-}
-
-pub fn closed_workshops_are_fixed(before: State, after: State) -> Bool {
-  after.workshops.all_old_rows(before.workshops, workshop => not workshop.is_closed)
-    and after.vats.all_changes(before.vats, (key, _, _) => is_open(before, key.0))
-    and after.orders.all_changes(before.orders, (key, _, _) => is_open(before, key.0))
-    and after.apprentices.all_changes(before.apprentices, (key, _, _) => is_open(before, key.0))
-    and after.cloths.all_changes(before.cloths, (key, _, _) => is_open(before, key.0))
-    and after.logbook.all_changes(before.logbook, (key, _, _) => is_open(before, key.0))
-    and after.queues.all_changes(before.queues, (key, _, _) => is_open(before, key.0))
-    and after.reservations.all_changes(before.reservations, (key, _, _) => is_open(before, key.0))
-}
-
-// ## Removing a player
-
-fn is_removed(apprentice: Apprentice?) -> Bool { apprentice?.is_removed == true }
-
-pub fn removed_players_change_nothing(before: State, after: State, tx: Tx) -> Bool {
-  changes_only_where(before, after, id => {
-    is_being_opened = not before.workshops.has(id)
-    is_being_opened or not is_removed(before.apprentices.get((id, tx.user_id)))
-  })
-}
-
-// Whether each row that changed is in a workshop whose id passes `test`.
-fn changes_only_where(before: State, after: State, test: fn(Str) -> Bool) -> Bool {
-  after.workshops.all_changes(before.workshops, (id, _, _) => test(id))
-    and after.vats.all_changes(before.vats, (key, _, _) => test(key.0))
-    and after.orders.all_changes(before.orders, (key, _, _) => test(key.0))
-    and after.apprentices.all_changes(before.apprentices, (key, _, _) => test(key.0))
-    and after.cloths.all_changes(before.cloths, (key, _, _) => test(key.0))
-    and after.logbook.all_changes(before.logbook, (key, _, _) => test(key.0))
-    and after.queues.all_changes(before.queues, (key, _, _) => test(key.0))
-    and after.reservations.all_changes(before.reservations, (key, _, _) => test(key.0))
-}
-
-// The workshop's own row has the allowance, and what was stocked and drained.
-pub fn removals_move_nothing(before: State, after: State) -> Bool {
-  is_no_removal = after.apprentices.all_changes(
-    before.apprentices,
-    (_, was, now) => is_removed(was) == is_removed(now),
-  )
-  if is_no_removal { return true }
-
-  after.apprentices.all_changes(before.apprentices, (_, was, now) => was?.poured == now?.poured)
-    and after.workshops.all_changes(before.workshops, (_, _, _) => false)
-    and after.vats.all_changes(before.vats, (_, _, _) => false)
-    and after.cloths.all_changes(before.cloths, (_, _, _) => false)
-}
-
-pub fn foreman_removes_players(before: State, after: State, tx: Tx) -> Bool {
-  after.apprentices.all_changes(before.apprentices, (key, was, now) => {
-    is_removed(was) == is_removed(now) or runs(before, tx, key.0)
-  })
-}
-
-// ## Turns
-
-pub fn vats_change_in_turn(before: State, after: State, tx: Tx) -> Bool {
-  after.vats.all_changes(before.vats, (key, _, _) => {
-    not before.takes_turns(key.0)
-      or runs(after, tx, key.0)
-      or before.queue_at(key, tx.now).people.first() == tx.user_id
-  })
-}
-
-// Both queues are read at the time of the change, so a turn that has run out is in neither.
-pub fn queues_keep_their_order(before: State, after: State, tx: Tx) -> Bool {
-  after.queues.all_changes(before.queues, (key, _, _) => {
-    if not before.takes_turns(key.0) { return false }
-    (earlier, later) = (before.queue_at(key, tx.now), after.queue_at(key, tx.now))
-    if runs(before, tx, key.0) {
-      return later == earlier or earlier.people.any(id => {
-        is_removed(after.apprentices.get((key.0, id))) and has_left(id, earlier, later, tx.now)
-      })
-    }
-
-    before.apprentices.has((key.0, tx.user_id))
-      and (has_joined(tx.user_id, earlier, later, tx.now)
-        or has_left(tx.user_id, earlier, later, tx.now))
-  })
-}
-
-fn has_joined(person_id: Str, earlier: Queue, later: Queue, now: Moment) -> Bool {
-  not earlier.people.has(person_id)
-    and later.people == earlier.people + [Text(person_id)]
-    and later.began_at == if earlier.people.is_empty() { now } else { earlier.began_at }
-}
-
-fn has_left(person_id: Str, earlier: Queue, later: Queue, now: Moment) -> Bool {
-  began_at = if earlier.people.first() == person_id { now } else { earlier.began_at }
-  later.people == earlier.people.filter(id => id != person_id)
-    and (later.people.is_empty() or later.began_at == began_at)
-}
-
-// ## Reservations
-
-pub fn reservations_are_own(before: State, after: State, tx: Tx) -> Bool {
-  after.reservations.all_changes(before.reservations, (key, _, now) => {
-    key.1 == tx.user_id
-      or (now is none and runs(before, tx, key.0) and is_removed(after.apprentices.get(key)))
-  })
-}
-
-pub fn reservations_have_room(before: State, after: State) -> Bool {
-  after.reservations.all_changes(before.reservations, (key, was, now) => {
-    order_id = now?.order_id else return true
-    if was?.order_id == order_id { return true }
-    order = after.orders.get((key.0, order_id)) else return false
-    after.takes_turns(key.0)
-      and after.cloths_accepted(key.0, order_id) + after.cloths_reserved(key.0, order_id)
-        <= order.wanted
-  })
-}
-
-pub fn cloths_need_reservations(before: State, after: State) -> Bool {
-  after.cloths.all_changes(before.cloths, (key, was, now) => {
-    cloth = now else return true
-    is_used = cloth.stage == :accepted or cloth.dye != dye_in(was)
-    not (is_used and before.takes_turns(key.0))
-      or before.reservations.get((key.0, cloth.owner_id))
-        == Reservation { cloth_id: key.1, order_id: cloth.order_id }
-  })
-}
-
-pub fn one_cloth_is_in_hand(before: State, after: State) -> Bool {
-  after.cloths.all_changes(before.cloths, (key, was, now) => {
-    cloth = now else return true
-    was is not none
-      or not after.takes_turns(key.0)
-      or after.cloths_in_hand(key.0, cloth.owner_id) <= 1
-  })
-}
-
-// ## Where dye goes
-
-// Whether `more` is `less` with just `difference` added.
-fn differs_by(less: Dye, more: Dye, difference: Dye) -> Bool {
-  more.red - less.red == difference.red
-    and more.yellow - less.yellow == difference.yellow
-    and more.blue - less.blue == difference.blue
-}
-
-// What was added to `less` to make `more`. It's none if any color went down.
-fn rise(less: Dye, more: Dye) -> Dye? {
-  if less.fits_in(more) { more.minus(less) } else { none }
-}
-
-fn dye_in(cloth: Cloth?) -> Dye { cloth?.dye else Dye {} }
-
-// Whether a vat in this workshop was added or edited in a way that passes `test`.
-fn any_vat_change(
-  before: State,
-  after: State,
-  workshop_id: Str,
-  test: fn(Vat?, Vat) -> Bool,
-) -> Bool {
-  not after.vats.all_changes(before.vats, (key, was, now) => {
-    not (key.0 == workshop_id and now is some(later) and test(was, later))
-  })
-}
-
-fn any_cloth_change(
-  before: State,
-  after: State,
-  workshop_id: Str,
-  test: fn(Cloth?, Cloth) -> Bool,
-) -> Bool {
-  not after.cloths.all_changes(before.cloths, (key, was, now) => {
-    not (key.0 == workshop_id and now is some(later) and test(was, later))
-  })
+pub fn vats_are_signed(before: State, after: State, tx: Tx) -> Bool {
+  after.vats.all_changes(before.vats, (_, _, now) => now?.changed_by == tx.user_id)
 }
 
 pub fn cloths_gain_what_vats_lose(before: State, after: State) -> Bool {
@@ -404,15 +277,6 @@ fn a_vat_lost(before: State, after: State, workshop_id: Str, amount: Dye) -> Boo
   })
 }
 
-fn a_cloth_gained(before: State, after: State, workshop_id: Str, amount: Dye) -> Bool {
-  any_cloth_change(
-    before,
-    after,
-    workshop_id,
-    (was, later) => differs_by(dye_in(was), later.dye, amount),
-  )
-}
-
 // With two baths in one change, dye could pass between them under cover of a fair move.
 pub fn baths_change_by_one_move(before: State, after: State, tx: Tx) -> Bool {
   after.vats.all_changes(before.vats, (key, was, now) => {
@@ -426,6 +290,15 @@ pub fn baths_change_by_one_move(before: State, after: State, tx: Tx) -> Bool {
     is_the_only_one
       and (is_top_up or is_dip or is_replacement(before, after, tx, key.0, earlier, later))
   })
+}
+
+fn a_cloth_gained(before: State, after: State, workshop_id: Str, amount: Dye) -> Bool {
+  any_cloth_change(
+    before,
+    after,
+    workshop_id,
+    (was, later) => differs_by(dye_in(was), later.dye, amount),
+  )
 }
 
 pub fn only_baths_are_drained(before: State, after: State, tx: Tx) -> Bool {
@@ -458,20 +331,9 @@ fn is_replacement(
     and differs_by(earlier.stocked, later.stocked, refilled.bath)
 }
 
-pub fn dye_is_conserved(before: State, after: State) -> Bool {
-  is_conserved(before, after, :red)
-    and is_conserved(before, after, :yellow)
-    and is_conserved(before, after, :blue)
-}
-
-// What came in has gone up by just as much as what's accounted for.
-fn is_conserved(before: State, after: State, color: Color) -> Bool {
-  stocked = after.workshops.total_change(before.workshops, it => it.stocked.units(color))
-  poured = after.apprentices.total_change(before.apprentices, it => it.poured.units(color))
-  in_vats = after.vats.total_change(before.vats, it => it.bath.units(color))
-  in_cloth = after.cloths.total_change(before.cloths, it => it.dye.units(color))
-  drained = after.workshops.total_change(before.workshops, it => it.drained.units(color))
-  stocked + poured == in_vats + in_cloth + drained
+// What was added to `less` to make `more`. It's none if any color went down.
+fn rise(less: Dye, more: Dye) -> Dye? {
+  if less.fits_in(more) { more.minus(less) } else { none }
 }
 
 // ## The logbook
@@ -577,4 +439,152 @@ fn tells_of_move(
 fn tells_of_cloth(db: State, workshop_id: Str, event: Event, cloth: Cloth) -> Bool {
   order = db.orders.get((workshop_id, cloth.order_id)) else return false
   cloth.stage == :accepted and event == :handed_in(order.name, cloth.dye, order.pay)
+}
+
+// ## Turns
+
+pub fn vats_change_in_turn(before: State, after: State, tx: Tx) -> Bool {
+  after.vats.all_changes(before.vats, (key, _, _) => {
+    not before.takes_turns(key.0)
+      or runs(after, tx, key.0)
+      or before.queue_at(key, tx.now).people.first() == tx.user_id
+  })
+}
+
+// Both queues are read at the time of the change, so a turn that has run out is in neither.
+pub fn queues_keep_their_order(before: State, after: State, tx: Tx) -> Bool {
+  after.queues.all_changes(before.queues, (key, _, _) => {
+    if not before.takes_turns(key.0) { return false }
+    (earlier, later) = (before.queue_at(key, tx.now), after.queue_at(key, tx.now))
+    if runs(before, tx, key.0) {
+      return later == earlier or earlier.people.any(id => {
+        is_removed(after.apprentices.get((key.0, id))) and has_left(id, earlier, later, tx.now)
+      })
+    }
+
+    before.apprentices.has((key.0, tx.user_id))
+      and (has_joined(tx.user_id, earlier, later, tx.now)
+        or has_left(tx.user_id, earlier, later, tx.now))
+  })
+}
+
+fn has_joined(person_id: Str, earlier: Queue, later: Queue, now: Moment) -> Bool {
+  not earlier.people.has(person_id)
+    and later.people == earlier.people + [Text(person_id)]
+    and later.began_at == if earlier.people.is_empty() { now } else { earlier.began_at }
+}
+
+fn has_left(person_id: Str, earlier: Queue, later: Queue, now: Moment) -> Bool {
+  began_at = if earlier.people.first() == person_id { now } else { earlier.began_at }
+  later.people == earlier.people.filter(id => id != person_id)
+    and (later.people.is_empty() or later.began_at == began_at)
+}
+
+// ## Reservations
+
+pub fn reservations_are_own(before: State, after: State, tx: Tx) -> Bool {
+  after.reservations.all_changes(before.reservations, (key, _, now) => {
+    key.1 == tx.user_id
+      or (now is none and runs(before, tx, key.0) and is_removed(after.apprentices.get(key)))
+  })
+}
+
+pub fn reservations_have_room(before: State, after: State) -> Bool {
+  after.reservations.all_changes(before.reservations, (key, was, now) => {
+    order_id = now?.order_id else return true
+    if was?.order_id == order_id { return true }
+    order = after.orders.get((key.0, order_id)) else return false
+    after.takes_turns(key.0)
+      and after.cloths_accepted(key.0, order_id) + after.cloths_reserved(key.0, order_id)
+        <= order.wanted
+  })
+}
+
+pub fn cloths_need_reservations(before: State, after: State) -> Bool {
+  after.cloths.all_changes(before.cloths, (key, was, now) => {
+    cloth = now else return true
+    is_used = cloth.stage == :accepted or cloth.dye != dye_in(was)
+    not (is_used and before.takes_turns(key.0))
+      or before.reservations.get((key.0, cloth.owner_id))
+        == Reservation { cloth_id: key.1, order_id: cloth.order_id }
+  })
+}
+
+pub fn one_cloth_is_in_hand(before: State, after: State) -> Bool {
+  after.cloths.all_changes(before.cloths, (key, was, now) => {
+    cloth = now else return true
+    was is not none
+      or not after.takes_turns(key.0)
+      or after.cloths_in_hand(key.0, cloth.owner_id) <= 1
+  })
+}
+
+// ## Invariants
+
+pub fn dye_is_conserved(before: State, after: State) -> Bool {
+  is_conserved(before, after, :red)
+    and is_conserved(before, after, :yellow)
+    and is_conserved(before, after, :blue)
+}
+
+// What came in has gone up by just as much as what's accounted for.
+fn is_conserved(before: State, after: State, color: Color) -> Bool {
+  stocked = after.workshops.total_change(before.workshops, it => it.stocked.units(color))
+  poured = after.apprentices.total_change(before.apprentices, it => it.poured.units(color))
+  in_vats = after.vats.total_change(before.vats, it => it.bath.units(color))
+  in_cloth = after.cloths.total_change(before.cloths, it => it.dye.units(color))
+  drained = after.workshops.total_change(before.workshops, it => it.drained.units(color))
+  stocked + poured == in_vats + in_cloth + drained
+}
+
+// One cloth without its order would break the drying line for everyone. Orders are never removed.
+pub fn cloths_have_orders(before: State, after: State) -> Bool {
+  after.cloths.all_changes(before.cloths, (key, was, now) => {
+    cloth = now else return true
+    was?.order_id == cloth.order_id or after.orders.has((key.0, cloth.order_id))
+  })
+}
+
+// ## What several groups use
+
+fn is_foreman(tx: Tx) -> Bool { tx.role >= Role.foreman.rank() }
+
+fn runs(db: State, tx: Tx, workshop_id: Str) -> Bool {
+  workshop = db.workshops.get(workshop_id) else return false
+  if db.apprentices.has((workshop_id, tx.user_id)) { return false }
+  tx.role >= Role.admin.rank() or (is_foreman(tx) and workshop.foreman_id == tx.user_id)
+}
+
+fn is_removed(apprentice: Apprentice?) -> Bool { apprentice?.is_removed == true }
+
+// Whether `more` is `less` with just `difference` added.
+fn differs_by(less: Dye, more: Dye, difference: Dye) -> Bool {
+  more.red - less.red == difference.red
+    and more.yellow - less.yellow == difference.yellow
+    and more.blue - less.blue == difference.blue
+}
+
+fn dye_in(cloth: Cloth?) -> Dye { cloth?.dye else Dye {} }
+
+// Whether a vat in this workshop was added or edited in a way that passes `test`.
+fn any_vat_change(
+  before: State,
+  after: State,
+  workshop_id: Str,
+  test: fn(Vat?, Vat) -> Bool,
+) -> Bool {
+  not after.vats.all_changes(before.vats, (key, was, now) => {
+    not (key.0 == workshop_id and now is some(later) and test(was, later))
+  })
+}
+
+fn any_cloth_change(
+  before: State,
+  after: State,
+  workshop_id: Str,
+  test: fn(Cloth?, Cloth) -> Bool,
+) -> Bool {
+  not after.cloths.all_changes(before.cloths, (key, was, now) => {
+    not (key.0 == workshop_id and now is some(later) and test(was, later))
+  })
 }

@@ -146,6 +146,7 @@ pub State is saved_state.Stored {
 
   // This runs after every change, whichever mutation, job or sign-up made it. If a rule is broken,
   // nothing is saved. Each `proved require` has the prover show that no mutation can break it.
+  // Only the first rule that's broken is reported, so moving one can change what state.tests sees.
   fn rules(before: State, after: State, edit tx: saved_state.Tx) {
     // A new table won't compile until it's listed here, so that it can't be left without a rule.
     State {
@@ -160,213 +161,234 @@ pub State is saved_state.Stored {
       reservations: _,
     } = after
 
+    // ## Names
+
     tx.guard_rule(
       "only a foreman can set someone else's name",
       rules.names_are_own(before, after, tx),
     )
 
-    kept_names = tx.keeps_rule(
+    new_names_are_free = tx.keeps_rule(
       "nobody is given a name that's taken, or that can't be seen",
       rules.new_names_are_free(before, after, tx),
     )
-    proved require kept_names
+    proved require new_names_are_free
 
-    kept_out = tx.keeps_rule(
-      "someone who has been removed changes nothing in that workshop",
-      rules.removed_players_change_nothing(before, after, tx),
-    )
-    proved require kept_out
+    // ## Workshops
 
-    kept_opening = tx.keeps_rule(
-      "only a foreman opens a workshop, and in their own name",
-      rules.foremen_open_workshops(before, after, tx),
-    )
-    proved require kept_opening
-
-    kept_running = tx.keeps_rule(
-      "only its foreman runs a workshop",
-      rules.foreman_runs_workshop(before, after, tx),
-    )
-    proved require kept_running
-
-    kept_workshops = tx.keeps_rule(
-      "a workshop keeps its foreman and its turns, and what was stocked or drained stays counted",
-      rules.workshops_keep_their_past(before, after),
-    )
-    proved require kept_workshops
-
-    kept_orders = tx.keeps_rule(
-      "an order's terms never change, apart from how many it wants until it's withdrawn",
-      rules.orders_are_fixed(before, after),
-    )
-    proved require kept_orders
-
-    kept_totals = tx.keeps_rule(
-      "an order isn't lowered below its accepted and reserved cloths",
-      rules.new_totals_keep_room(before, after),
-    )
-    proved require kept_totals
-
-    kept_rest = tx.keeps_rule(
-      "changing how many an order wants changes no dye, coins or reservation",
-      rules.new_totals_move_nothing(before, after),
-    )
-    proved require kept_rest
-
-    kept_baths = tx.keeps_rule(
-      "a vat's revision goes up by one at each change, and it keeps its name and heat",
-      rules.revisions_go_up(before, after),
-    )
-    proved require kept_baths
-
-    kept_allowance = tx.keeps_rule(
-      "only I spend my allowance, and I don't get it back",
-      rules.allowances_are_own(before, after, tx),
-    )
-    proved require kept_allowance
-
-    kept_openers = tx.keeps_rule(
-      "whoever opened a workshop never joins it",
-      rules.openers_never_join(before, after),
-    )
-    proved require kept_openers
-
-    kept_removing = tx.keeps_rule(
-      "only whoever runs a workshop removes someone or lets them back",
-      rules.foreman_removes_players(before, after, tx),
-    )
-    proved require kept_removing
-
-    kept_still = tx.keeps_rule(
-      "removing someone or letting them back moves no dye, and changes no allowance",
-      rules.removals_move_nothing(before, after),
-    )
-    proved require kept_still
-
-    kept_limit = tx.keeps_rule(
-      "nobody uses more than their allowance",
-      rules.allowances_are_kept(before, after),
-    )
-    proved require kept_limit
-
-    kept_cloths =
-      tx.keeps_rule("only its owner touches a cloth", rules.cloths_are_own(before, after, tx))
-    proved require kept_cloths
-
-    kept_darkening =
-      tx.keeps_rule("a cloth never gets lighter", rules.cloths_never_lighten(before, after))
-    proved require kept_darkening
-
-    kept_finished = tx.keeps_rule(
-      "a cloth that's handed in or scrapped stays as it is",
-      rules.finished_cloths_are_fixed(before, after),
-    )
-    proved require kept_finished
-
-    kept_accepting = tx.keeps_rule(
-      "a cloth is only accepted if it matches an order that wants it",
-      rules.accepted_cloths_match(before, after),
-    )
-    proved require kept_accepting
-
-    kept_dipping = tx.keeps_rule(
-      "a cloth gains exactly what its vat loses",
-      rules.cloths_gain_what_vats_lose(before, after),
-    )
-    proved require kept_dipping
-
-    kept_moves = tx.keeps_rule(
-      "a bath only changes by one top-up, dip or replacement",
-      rules.baths_change_by_one_move(before, after, tx),
-    )
-    proved require kept_moves
-
-    kept_draining = tx.keeps_rule(
-      "dye only counts as drained when its bath is replaced",
-      rules.only_baths_are_drained(before, after, tx),
-    )
-    proved require kept_draining
-
-    kept_room = tx.keeps_rule(
-      "a workshop has only so many vats, orders and apprentices",
-      rules.workshops_have_room(before, after),
-    )
-    proved require kept_room
-
-    kept_shades =
-      tx.keeps_rule("no order pays for undyed cloth", rules.orders_need_dye(before, after))
-    proved require kept_shades
-
-    kept_closed = tx.keeps_rule(
+    closed_workshops_are_fixed = tx.keeps_rule(
       "nothing changes in a closed workshop",
       rules.closed_workshops_are_fixed(before, after),
     )
-    proved require kept_closed
+    proved require closed_workshops_are_fixed
 
-    kept_logbook = tx.keeps_rule(
+    removed_players_change_nothing = tx.keeps_rule(
+      "someone who has been removed changes nothing in that workshop",
+      rules.removed_players_change_nothing(before, after, tx),
+    )
+    proved require removed_players_change_nothing
+
+    foremen_open_workshops = tx.keeps_rule(
+      "only a foreman opens a workshop, and in their own name",
+      rules.foremen_open_workshops(before, after, tx),
+    )
+    proved require foremen_open_workshops
+
+    foreman_runs_workshop = tx.keeps_rule(
+      "only its foreman runs a workshop",
+      rules.foreman_runs_workshop(before, after, tx),
+    )
+    proved require foreman_runs_workshop
+
+    workshops_keep_their_past = tx.keeps_rule(
+      "a workshop keeps its foreman and its turns, and what was stocked or drained stays counted",
+      rules.workshops_keep_their_past(before, after),
+    )
+    proved require workshops_keep_their_past
+
+    workshops_have_room = tx.keeps_rule(
+      "a workshop has only so many vats, orders and apprentices",
+      rules.workshops_have_room(before, after),
+    )
+    proved require workshops_have_room
+
+    // ## Orders
+
+    orders_keep_their_terms = tx.keeps_rule(
+      "an order's terms never change, apart from how many it wants until it's withdrawn",
+      rules.orders_keep_their_terms(before, after),
+    )
+    proved require orders_keep_their_terms
+
+    orders_need_dye =
+      tx.keeps_rule("no order pays for undyed cloth", rules.orders_need_dye(before, after))
+    proved require orders_need_dye
+
+    new_totals_keep_room = tx.keeps_rule(
+      "an order isn't lowered below its accepted and reserved cloths",
+      rules.new_totals_keep_room(before, after),
+    )
+    proved require new_totals_keep_room
+
+    new_totals_move_nothing = tx.keeps_rule(
+      "changing how many an order wants changes no dye, coins or reservation",
+      rules.new_totals_move_nothing(before, after),
+    )
+    proved require new_totals_move_nothing
+
+    // ## Apprentices
+
+    allowances_are_own = tx.keeps_rule(
+      "only I spend my allowance, and I don't get it back",
+      rules.allowances_are_own(before, after, tx),
+    )
+    proved require allowances_are_own
+
+    allowances_are_kept = tx.keeps_rule(
+      "nobody uses more than their allowance",
+      rules.allowances_are_kept(before, after),
+    )
+    proved require allowances_are_kept
+
+    openers_never_join = tx.keeps_rule(
+      "whoever opened a workshop never joins it",
+      rules.openers_never_join(before, after),
+    )
+    proved require openers_never_join
+
+    foreman_removes_players = tx.keeps_rule(
+      "only whoever runs a workshop removes someone or lets them back",
+      rules.foreman_removes_players(before, after, tx),
+    )
+    proved require foreman_removes_players
+
+    removals_move_nothing = tx.keeps_rule(
+      "removing someone or letting them back moves no dye, and changes no allowance",
+      rules.removals_move_nothing(before, after),
+    )
+    proved require removals_move_nothing
+
+    // ## Cloths
+
+    cloths_are_own =
+      tx.keeps_rule("only its owner touches a cloth", rules.cloths_are_own(before, after, tx))
+    proved require cloths_are_own
+
+    cloths_never_lighten =
+      tx.keeps_rule("a cloth never gets lighter", rules.cloths_never_lighten(before, after))
+    proved require cloths_never_lighten
+
+    finished_cloths_are_fixed = tx.keeps_rule(
+      "a cloth that's handed in or scrapped stays as it is",
+      rules.finished_cloths_are_fixed(before, after),
+    )
+    proved require finished_cloths_are_fixed
+
+    accepted_cloths_match = tx.keeps_rule(
+      "a cloth is only accepted if it matches an order that wants it",
+      rules.accepted_cloths_match(before, after),
+    )
+    proved require accepted_cloths_match
+
+    // ## Vats, and where their dye goes
+
+    revisions_go_up = tx.keeps_rule(
+      "a vat's revision goes up by one at each change, and it keeps its name and heat",
+      rules.revisions_go_up(before, after),
+    )
+    proved require revisions_go_up
+
+    vats_are_signed =
+      tx.keeps_rule("a vat names whoever changed it last", rules.vats_are_signed(before, after, tx))
+    proved require vats_are_signed
+
+    cloths_gain_what_vats_lose = tx.keeps_rule(
+      "a cloth gains exactly what its vat loses",
+      rules.cloths_gain_what_vats_lose(before, after),
+    )
+    proved require cloths_gain_what_vats_lose
+
+    baths_change_by_one_move = tx.keeps_rule(
+      "a bath only changes by one top-up, dip or replacement",
+      rules.baths_change_by_one_move(before, after, tx),
+    )
+    proved require baths_change_by_one_move
+
+    only_baths_are_drained = tx.keeps_rule(
+      "dye only counts as drained when its bath is replaced",
+      rules.only_baths_are_drained(before, after, tx),
+    )
+    proved require only_baths_are_drained
+
+    // ## The logbook
+
+    logbook_only_grows = tx.keeps_rule(
       "the logbook is only added to, each in their own name and at that time",
       rules.logbook_only_grows(before, after, tx),
     )
-    proved require kept_logbook
+    proved require logbook_only_grows
 
-    kept_logged = tx.keeps_rule(
+    changes_are_logged = tx.keeps_rule(
       "each change to a bath, and each cloth handed in, has its entry",
       rules.changes_are_logged(before, after, tx),
     )
-    proved require kept_logged
+    proved require changes_are_logged
 
-    kept_truth = tx.keeps_rule(
+    entries_are_true = tx.keeps_rule(
       "each entry tells of something that happened",
       rules.entries_are_true(before, after, tx),
     )
-    proved require kept_truth
+    proved require entries_are_true
 
-    kept_once =
+    nothing_is_logged_twice =
       tx.keeps_rule("nothing is logged twice", rules.nothing_is_logged_twice(before, after))
-    proved require kept_once
+    proved require nothing_is_logged_twice
 
-    kept_share = tx.keeps_rule("a dip draws its share", rules.dips_draw_their_share(before, after))
-    proved require kept_share
+    dips_draw_their_share =
+      tx.keeps_rule("a dip draws its share", rules.dips_draw_their_share(before, after))
+    proved require dips_draw_their_share
 
-    kept_signed =
-      tx.keeps_rule("a vat names whoever changed it last", rules.vats_are_signed(before, after, tx))
-    proved require kept_signed
+    // ## Turns
 
-    kept_turns = tx.keeps_rule(
+    vats_change_in_turn = tx.keeps_rule(
       "no apprentice changes a vat out of turn",
       rules.vats_change_in_turn(before, after, tx),
     )
-    proved require kept_turns
+    proved require vats_change_in_turn
 
-    kept_queues = tx.keeps_rule(
+    queues_keep_their_order = tx.keeps_rule(
       "a queue only changes by my joining its back, my leaving, or a removal",
       rules.queues_keep_their_order(before, after, tx),
     )
-    proved require kept_queues
+    proved require queues_keep_their_order
 
-    kept_reservations = tx.keeps_rule(
+    // ## Reservations
+
+    reservations_are_own = tx.keeps_rule(
       "only I change my reservation, unless I'm removed",
       rules.reservations_are_own(before, after, tx),
     )
-    proved require kept_reservations
+    proved require reservations_are_own
 
-    kept_wanted = tx.keeps_rule(
+    reservations_have_room = tx.keeps_rule(
       "a reservation is only made where an order has room",
       rules.reservations_have_room(before, after),
     )
-    proved require kept_wanted
+    proved require reservations_have_room
 
-    kept_reserved = tx.keeps_rule(
+    cloths_need_reservations = tx.keeps_rule(
       "where turns are taken, only a reserved cloth is dipped or handed in",
       rules.cloths_need_reservations(before, after),
     )
-    proved require kept_reserved
+    proved require cloths_need_reservations
 
-    kept_one_cloth = tx.keeps_rule(
+    one_cloth_is_in_hand = tx.keeps_rule(
       "where turns are taken, I have one cloth in hand at most",
       rules.one_cloth_is_in_hand(before, after),
     )
-    proved require kept_one_cloth
+    proved require one_cloth_is_in_hand
+
+    // ## A workshop as a whole
 
     // These are only proved, since testing them would add up a whole workshop at each change.
     if not tx.skips_proof {
@@ -377,13 +399,14 @@ pub State is saved_state.Stored {
 
   // These hold for all the rows, so a new release also tests them on the data that it starts with.
   fn invariants(before: State, after: State, edit checks: saved_state.Checks) {
-    kept_dye = checks.keeps_rule("no dye is lost or made", rules.dye_is_conserved(before, after))
-    proved require kept_dye
+    dye_is_conserved =
+      checks.keeps_rule("no dye is lost or made", rules.dye_is_conserved(before, after))
+    proved require dye_is_conserved
 
-    kept_orders = checks.keeps_rule(
+    cloths_have_orders = checks.keeps_rule(
       "a cloth's order is in its workshop",
       rules.cloths_have_orders(before, after),
     )
-    proved require kept_orders
+    proved require cloths_have_orders
   }
 }

@@ -360,6 +360,11 @@ test "nothing changes in a closed workshop" {
   expect refusals.all(refusal => refusal.contains("closed workshop"))
 }
 
+test "nothing is saved in a workshop that was never opened" {
+  expect broken_by("cy", db => db.apprentices.put(("gone", "cy"), Apprentice {}))
+    .contains("closed workshop")
+}
+
 test "the logbook is only added to, each in their own name" {
   entry = Entry { at: Moment.epoch(), person_id: "ann", event: madder.event(:set_up) }
   expect broken_by("fay", db => set_up_woad(edit db, "fay")) == ""
