@@ -9,7 +9,7 @@ import ./balance
 import ./fair
 import ./logbook
 import ./orders
-import ./orders { ShownOrder }
+import ./orders { OrderOfCloth }
 import ./promises
 import ./reservations
 import ./rows { Cloth, Reservation, Stage }
@@ -21,7 +21,7 @@ pub data ShownCloth {
   number: Int,
   dye: Dye,
   stage: Stage,
-  order: ShownOrder,
+  order: OrderOfCloth,
   verdict: Verdict,
   lacks_reservation: Bool,
 }
@@ -48,7 +48,7 @@ fn shown(db: State, workshop_id: Str, id: Str, cloth: Cloth) -> ShownCloth {
     number: cloth.number,
     dye: cloth.dye,
     stage: cloth.stage,
-    order: orders.shown(db, workshop_id, cloth.order_id, order),
+    order: orders.of_cloth(db, workshop_id, cloth.order_id, order),
     verdict: order.shade.judge(cloth.dye),
     lacks_reservation: reservations.is_lacking(db, workshop_id, id, cloth),
   }

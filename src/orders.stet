@@ -1,5 +1,6 @@
 // The orders that a foreman posts.
 import calls { Edit }
+import json { Json }
 import unicode
 import server/backend { Tx, User }
 import ../share/dye { Dye }
@@ -13,6 +14,7 @@ import ./state { State }
 
 pub type OrderStatus = wanted | filled | withdrawn
 
+// An order as it is on the board.
 pub data ShownOrder {
   key id: Text,
   name: Text,
@@ -21,9 +23,23 @@ pub data ShownOrder {
   accepted: Int,
   pay: Int,
   status: OrderStatus,
-  // Only `list` gives these names. A cloth's order doesn't need them.
-  reserved_by: List<Text> = [],
+  reserved_by: List<Text>,
 }
+
+// An order as it comes with a cloth. That's without its reservations, which would be looked up for
+// each cloth on the drying line, so only a ShownOrder can tell how much room there is.
+pub type OrderOfCloth {
+  pub id: Text,
+  pub name: Text,
+  pub shade: Shade,
+  pub wanted: ClothsWanted,
+  pub accepted: Int,
+  pub pay: Int,
+  pub status: OrderStatus,
+  reserved_by: List<Text> = [],  // Callers have always been sent this, and it's always empty.
+}
+
+pub OrderOfCloth is Json
 
 pub fn find(db: State, workshop_id: Str, id: Str) -> Order {
   db.orders.get((workshop_id, id)) else fail calls.not_found("There's no such order.")
@@ -44,9 +60,9 @@ pub fn find_wanted(db: State, workshop_id: Str, id: Str) -> Order {
   }
 }
 
-pub fn shown(db: State, workshop_id: Str, id: Str, order: Order) -> ShownOrder {
+pub fn of_cloth(db: State, workshop_id: Str, id: Str, order: Order) -> OrderOfCloth {
   accepted = db.cloths_accepted(workshop_id, id)
-  ShownOrder {
+  OrderOfCloth {
     id,
     name: order.name,
     shade: order.shade,
@@ -58,11 +74,19 @@ pub fn shown(db: State, workshop_id: Str, id: Str, order: Order) -> ShownOrder {
 }
 
 export query list(user: User, db: State, workshop_id: Text) -> List<ShownOrder> {
-  access.orders(db, user, workshop_id).map(((id, order)) => ShownOrder {
-    ..shown(db, workshop_id, id, order),
-    reserved_by: access.reserver_ids(db, user, workshop_id, id)
-      .map(it => account.name_of(db, it))
-      .sorted(),
+  access.orders(db, user, workshop_id).map(((id, order)) => {
+    accepted = db.cloths_accepted(workshop_id, id)
+    reservers = access.reserver_ids(db, user, workshop_id, id)
+    ShownOrder {
+      id,
+      name: order.name,
+      shade: order.shade,
+      wanted: order.wanted,
+      accepted,
+      pay: order.pay,
+      status: status_of(order, accepted),
+      reserved_by: reservers.map(it => account.name_of(db, it)).sorted(),
+    }
   })
 }
 

@@ -126,6 +126,18 @@ test "of 60 who take a cloth at once, just 4 get one, and a closed workshop show
   })
 }
 
+// A page that was opened before a release is refused if these names change.
+test "a summary and a cloth's order are sent with the names that callers know" {
+  play(() => {
+    Class { game, ann, .. } = new_class()
+    cloth = game.start(ann, "Midnight")
+    summary = ann.post_call(Server.workshops.summary(game.id))
+    expect summary.contains(`"turn_seconds":30`)
+      and summary.contains("\"cloth_in_hand\":\"{cloth}\"")
+    expect ann.post_call(Server.cloths.one(game.id, cloth)).contains(`"reserved_by":[]`)
+  })
+}
+
 // ## On the page
 
 fn choices_on(tab: BrowserTab) -> List<Text> {

@@ -1,5 +1,6 @@
 // The workshops themselves, apart from what's in them.
 import calls
+import json { Json }
 import server/backend { Tx, User }
 import ../share/dye { Dye }
 import ../share/limits { Allowance, max_apprentices }
@@ -49,10 +50,16 @@ pub data Summary {
   rights: Rights,
   allowance: Allowance,
   shows_forecast: Bool,
-  // It's none unless turns are taken, and once the workshop has closed.
-  turn_seconds: TurnSeconds?,
+  turn_seconds_while_open: TurnSeconds?,  // It's none unless turns are being taken.
   supplies: Supplies?,
-  cloth_in_hand: Text?,  // Where turns are taken, this is the id of the caller's only one.
+  // The id of the caller's cloth in hand. Without turns they may have several, so it's always none.
+  cloth_in_hand_with_turns: Text?,
+}
+
+// These are the names that callers have always been sent.
+pub Summary is Json {
+  turn_seconds_while_open as "turn_seconds"
+  cloth_in_hand_with_turns as "cloth_in_hand"
 }
 
 export query summary(user: User, db: State, id: Text) -> Summary {
@@ -65,12 +72,12 @@ export query summary(user: User, db: State, id: Text) -> Summary {
     rights: access.rights(db, user, id),
     allowance: workshop.allowance,
     shows_forecast: workshop.shows_forecast,
-    turn_seconds: if workshop.is_closed { none } else { workshop.turn_seconds },
+    turn_seconds_while_open: if workshop.is_closed { none } else { workshop.turn_seconds },
     supplies: access.own_record(db, user, id).map(record => Supplies {
       dye: record.dye_left(workshop.allowance),
       cloths: workshop.allowance.cloths - db.cloths_taken(id, user.id),
     }),
-    cloth_in_hand: if workshop.turn_seconds is none {
+    cloth_in_hand_with_turns: if workshop.turn_seconds is none {
       none
     } else {
       access.own_cloths(db, user, id).first_where(((_, it)) => it.stage == :in_hand)?.0

@@ -79,7 +79,7 @@ test "a foreman chooses whether turns are taken, and for how long" with scenario
 
     office.click("Open the doors")
     [listing] = fay.send(Server.workshops.list()) else panic("just one was opened")
-    expect fay.send(Server.workshops.summary(listing.id)).turn_seconds == seconds
+    expect fay.send(Server.workshops.summary(listing.id)).turn_seconds_while_open == seconds
   })
 }
 
@@ -91,7 +91,8 @@ test "a workshop has forecasts and no turns unless it's told otherwise, and a tu
     in_turn = fay.send(Server.workshops.open("Tuesday", Allowance {}, takes_turns: true))
     summaries = [plain, in_turn].map(id => fay.send(Server.workshops.summary(id)))
     expect summaries.all(it => it.shows_forecast)
-    expect summaries[0].turn_seconds is none and summaries[1].turn_seconds == 30
+    expect summaries[0].turn_seconds_while_open is none
+      and summaries[1].turn_seconds_while_open == 30
   })
 }
 

@@ -15,7 +15,7 @@ import ./looks { looking }
 import ./queue_views { TurnNotice }
 import ./removal_views { RemovedNotice }
 import ./swatches { Recipe }
-import ./turns { countdown }
+import ./turns { countdown, is_taking_turns }
 import ./workshop_header { SuppliesLeft }
 
 view BenchScreen(id: Text, cloth_id: Text) at "/workshops/{id}/cloths/{cloth_id}" in Shell {
@@ -56,7 +56,7 @@ view Bench(workshop: Summary, cloth: ShownCloth, vats: List<ShownVat>, queues: L
 
   // A cloth that can't be dipped doesn't keep its owner from the queues.
   live shows_vats = @is_dipping
-    or (workshop.rights.may_play and cloth.stage == :in_hand and workshop.turn_seconds is not none)
+    or (workshop.rights.may_play and cloth.stage == :in_hand and is_taking_turns(workshop))
   live drawn: Dye? = if @is_dipping and workshop.shows_forecast and @looks.look is some(look) {
     drawn_from(look.now.bath, look.now.heat, @minutes)
   } else {

@@ -7,9 +7,11 @@ import ../../share/shade { Verdict }
 import ../../src/cloths { ShownCloth }
 import ../../src/orders { ShownOrder }
 import ../../src/workshops { Summary }
-import ./cloth_views { VerdictBadge, as_seen, free_in, is_in_play }
+import ./cloth_views { VerdictBadge, as_seen, is_in_play }
 import ./layout { FormDialog }
+import ./order_board { free_in }
 import ./swatches { Recipe, Swatch }
+import ./turns { is_taking_turns }
 
 // Draws nothing unless the cloth would be accepted.
 pub view HandInButton(workshop: Summary, cloth: ShownCloth) {
@@ -61,7 +63,7 @@ pub view ChangeOrderButton(workshop: Summary, cloth: ShownCloth) {
 
 view OrderPicker(workshop: Summary, cloth: ShownCloth, on.close) {
   live all_orders = Server.orders.list(workshop.id)
-  live takes_turns = workshop.turn_seconds is not none
+  live takes_turns = is_taking_turns(workshop)
 
   fn choose(order_id: Text) {
     await Server.cloths.change_order(workshop.id, as_seen(cloth), order_id)

@@ -3,7 +3,6 @@ import calls { Seen }
 import ../../share/dye { Color, Dye }
 import ../../share/shade { Shade, Verdict }
 import ../../src/cloths { ClothAsSeen, ShownCloth }
-import ../../src/orders { ShownOrder }
 import ./swatches { Swatch }
 
 // The pieces hang edge to edge, where a small difference is easiest to see.
@@ -89,9 +88,6 @@ pub fn as_seen(cloth: ShownCloth) -> Seen<ClothAsSeen> {
   // allow(unchecked-edit): Only its owner changes a cloth, so a refresh brings no surprise.
   Seen.of(ClothAsSeen { id: cloth.id, order_id: cloth.order.id, dye: cloth.dye })
 }
-
-// How many of the cloths that an order on the board wants are neither accepted nor reserved.
-pub fn free_in(order: ShownOrder) -> Int { order.wanted - order.accepted - order.reserved_by.size }
 
 // Whether the cloth could still be accepted for its order.
 pub fn is_in_play(cloth: ShownCloth) -> Bool {

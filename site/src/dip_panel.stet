@@ -10,7 +10,7 @@ import ./dipping { Answer, describe_refusal, dipping }
 import ./looks { Look, looking }
 import ./queue_views { QueueAtAGlance, VatQueue }
 import ./swatches { Swatch }
-import ./turns { Turn, is_out_of_turn, turn_at }
+import ./turns { Turn, is_out_of_turn, is_taking_turns, turn_at }
 import ./vat_forms { TopUpButton }
 import ./vat_views { DyeBars, HeatBadge, Tub, describe_heat }
 
@@ -119,7 +119,7 @@ view VatTabs(
       vat = vats.first_where(it => it.id == id) else return
       <Tub bath={vat.bath} heat={vat.heat}/>
       <span>{vat.name}</span>
-      if workshop.turn_seconds is not none { <QueueAtAGlance turn={turn_at(turns, id)}/> }
+      if is_taking_turns(workshop) { <QueueAtAGlance turn={turn_at(turns, id)}/> }
     }
   </tabs.Tabs>
 }

@@ -3,12 +3,12 @@ import icons { Icon }
 import router
 import widgets/dialog
 import ../../share/limits { max_orders }
+import ../../src/cloths
 import ../../src/orders { ShownOrder }
 import ../../src/workshops { Summary }
-import ./cloth_views { free_in }
 import ./order_form { ChangeWanted, PostOrder }
 import ./swatches { Recipe, Swatch }
-import ../../src/cloths
+import ./turns { is_taking_turns }
 
 pub view OrderBoard(workshop: Summary, orders: List<ShownOrder>) {
   live on_board = orders.filter(it => it.status != :withdrawn).sorted_by(it => it.status == :filled)
@@ -43,7 +43,7 @@ pub view OrderBoard(workshop: Summary, orders: List<ShownOrder>) {
 view OrderCard(workshop: Summary, order: ShownOrder, on.change_wanted) {
   live may_start = workshop.rights.may_play
     and (workshop.supplies?.cloths else 0) > 0
-    and workshop.cloth_in_hand is none
+    and workshop.cloth_in_hand_with_turns is none
     and free_in(order) > 0
 
   fn withdraw() {
@@ -71,10 +71,10 @@ view OrderCard(workshop: Summary, order: ShownOrder, on.change_wanted) {
       }
       <div class="heading foot">
         <small class="muted tally">
-          if workshop.turn_seconds is none {
-            "{order.accepted} of {order.wanted} accepted"
-          } else {
+          if is_taking_turns(workshop) {
             "{order.accepted} accepted, {order.reserved_by.size} reserved and {free_in(order)} free"
+          } else {
+            "{order.accepted} of {order.wanted} accepted"
           }
         </small>
         if order.status == :filled { <span class="badge success">"Filled"</span> }
@@ -107,3 +107,6 @@ view OrderCard(workshop: Summary, order: ShownOrder, on.change_wanted) {
     }
   </li>
 }
+
+// How many of the cloths that an order on the board wants are neither accepted nor reserved.
+pub fn free_in(order: ShownOrder) -> Int { order.wanted - order.accepted - order.reserved_by.size }

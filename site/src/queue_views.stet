@@ -1,12 +1,12 @@
 // How a vat's queue is shown, joined and left.
+import ../../src/queues { ShownQueue }
 import ../../src/vats { ShownVat }
 import ../../src/workshops { Summary }
-import ./turns { Turn, countdown }
-import ../../src/queues { ShownQueue }
+import ./turns { Turn, countdown, is_taking_turns }
 
 // Draws nothing unless turns are taken. `turn` is none if the queue is empty.
 pub view VatQueue(workshop: Summary, vat: ShownVat, turn: Turn?) {
-  if workshop.turn_seconds is none { return }
+  if not is_taking_turns(workshop) { return }
 
   <div class="queue" class.mine={turn?.is_mine() == true}>
     <div class="state">
@@ -68,7 +68,7 @@ pub view TurnNotice(workshop: Summary, queues: List<ShownQueue>, on.go: ShownVat
   live clock = countdown(workshop, queues)
   live own = @clock.turns.first_where(it => it.position is not none)
 
-  if workshop.turn_seconds is none or not workshop.rights.may_play { return }
+  if not is_taking_turns(workshop) or not workshop.rights.may_play { return }
 
   <div class="notice" class.mine={@own?.is_mine() == true}>
     <p>
@@ -94,7 +94,7 @@ fn standing_of(own: Turn?) -> Text {
 
 // The bench opens at the vat that they're queuing for. With no cloth, they can still top up.
 fn address_of(workshop: Summary, vat: ShownVat) -> Href {
-  cloth_id = workshop.cloth_in_hand else return "/workshops/{workshop.id}#vat-{vat.id}"
+  cloth_id = workshop.cloth_in_hand_with_turns else return "/workshops/{workshop.id}#vat-{vat.id}"
   "/workshops/{workshop.id}/cloths/{cloth_id}#dip"
 }
 

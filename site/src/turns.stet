@@ -19,9 +19,12 @@ pub fn Turn.is_mine(self) -> Bool { @position == 0 }
 
 pub fn turn_at(turns: [Turn], vat_id: Str) -> Turn? { turns.first_where(it => it.vat.id == vat_id) }
 
+// A workshop that has closed no longer is, and shows no queues or reservations.
+pub fn is_taking_turns(workshop: Summary) -> Bool { workshop.turn_seconds_while_open is not none }
+
 // Whether the reader has to wait before they can use this vat.
 pub fn is_out_of_turn(workshop: Summary, turn: Turn?) -> Bool {
-  workshop.turn_seconds is not none and turn?.is_mine() != true
+  is_taking_turns(workshop) and turn?.is_mine() != true
 }
 
 // Counts on from the server's last answer, so it doesn't matter if this device's clock is wrong.
@@ -41,7 +44,7 @@ pub helper countdown(workshop: Summary, queues: List<ShownQueue>) {
   }
 
   pub live turns: List<Turn> =
-    queues.filter_map(it => turn_in(it, max(it.now, @now), try workshop.turn_seconds))
+    queues.filter_map(it => turn_in(it, max(it.now, @now), try workshop.turn_seconds_while_open))
 }
 
 fn turn_in(shown: ShownQueue, now: Moment, seconds: TurnSeconds) -> Turn? {
