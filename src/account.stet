@@ -1,27 +1,13 @@
 // Joining, signing in, and a user's own account.
 import calls
-import unicode
 import server/backend { Password, Session, User }
 import ../share/joining { anyone_may_join }
 import ./account_mail
-import ./names
+import ./names { UserName }
 import ./roles { Role }
 import ./state { database, State }
 
-pub type UserName = state.UserName
-
-// A name is shown inside other people's sentences, where one of Unicode's direction controls would
-// have the words and figures after it drawn backward. So those are left out.
-pub fn name_of(db: State, user_id: Str) -> Text {
-  saved = db.names.get(user_id) else return ""
-  unicode.split_where(saved, is_direction_control).join("")
-}
-
-fn is_direction_control(char: Char) -> Bool {
-  char is '\u{61c}' | '\u{200e}' | '\u{200f}' | '\u{202a}'..='\u{202e}' | '\u{2066}'..='\u{2069}'
-}
-
-export query my_name(user: User, db: State) -> Text { name_of(db, user.id) }
+export query my_name(user: User, db: State) -> Text { names.name_of(db, user.id) }
 
 export query is_staff(user: User) -> Bool { user.role >= Role.foreman.rank() }
 export query is_admin(user: User) -> Bool { user.role >= Role.admin.rank() }

@@ -4,7 +4,7 @@ import server/backend { Tx, User }
 import ../share/dye { Dye }
 import ../share/shade { Verdict }
 import ./access
-import ./account
+import ./names
 import ./balance
 import ./fair
 import ./logbook
@@ -44,7 +44,7 @@ fn shown(db: State, workshop_id: Str, id: Str, cloth: Cloth) -> ShownCloth {
   order = orders.find(db, workshop_id, cloth.order_id)
   ShownCloth {
     id,
-    owner: account.name_of(db, cloth.owner_id),
+    owner: names.name_of(db, cloth.owner_id),
     number: cloth.number,
     dye: cloth.dye,
     stage: cloth.stage,

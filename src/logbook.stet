@@ -1,7 +1,7 @@
 // The record of who did what in a workshop, so that anyone can see how a bath came to be.
 import server/backend { Tx, User }
 import ./access
-import ./account
+import ./names
 import ./rows { Entry, Event }
 import ./state { State }
 
@@ -26,7 +26,7 @@ export query page(user: User, db: State, workshop_id: Text, before: Text?) -> Pa
   entries = found.items.map(((id, entry)) => ShownEntry {
     id,
     at: entry.at,
-    person: account.name_of(db, entry.person_id),
+    person: names.name_of(db, entry.person_id),
     event: entry.event,
   })
 

@@ -7,7 +7,7 @@ import ../share/dye { Dye }
 import ../share/limits { max_orders }
 import ../share/shade { Shade }
 import ./access
-import ./account
+import ./names
 import ./fair
 import ./rows { ClothsWanted, Coins, Order, Title }
 import ./state { State }
@@ -85,7 +85,7 @@ export query list(user: User, db: State, workshop_id: Text) -> List<ShownOrder> 
       accepted,
       pay: order.pay,
       status: status_of(order, accepted),
-      reserved_by: reservers.map(it => account.name_of(db, it)).sorted(),
+      reserved_by: reservers.map(it => names.name_of(db, it)).sorted(),
     }
   })
 }

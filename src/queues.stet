@@ -2,7 +2,7 @@
 import calls
 import server/backend { Now, Tx, User }
 import ./access
-import ./account
+import ./names
 import ./fair
 import ./state { State }
 import ./vats
@@ -23,7 +23,7 @@ pub data ShownQueue {
 export query list(user: User, db: State, now: Now, workshop_id: Text) -> List<ShownQueue> {
   access.queues(db, user, workshop_id, now).map(((vat_id, queue)) => ShownQueue {
     vat: vats.shown(db, vat_id, vats.find(db, workshop_id, vat_id)),
-    names: queue.people.map(id => account.name_of(db, id)),
+    names: queue.people.map(id => names.name_of(db, id)),
     position: queue.people.find(user.id),
     began_at: queue.began_at,
     now,

@@ -3,7 +3,7 @@
 import calls
 import server/backend { Tx, User }
 import ./access
-import ./account
+import ./names
 import ./fair
 import ./queues
 import ./reservations
@@ -15,7 +15,7 @@ pub data Removed { key id: Text, name: Text }
 
 export query list(user: User, db: State, workshop_id: Text) -> List<Removed> {
   ids = access.removed_ids(db, user, workshop_id)
-  ids.map(id => Removed { id, name: account.name_of(db, id) }).sorted_by(it => it.name[..])
+  ids.map(id => Removed { id, name: names.name_of(db, id) }).sorted_by(it => it.name[..])
 }
 
 // Removing someone twice does no harm, so two people who run a workshop can both press Remove.

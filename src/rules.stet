@@ -4,7 +4,7 @@ import server/saved_state { Tx }
 import ../share/dye { Color, Dye, Minutes, drawn_from }
 import ../share/limits { max_apprentices, max_orders, max_vats }
 import ../share/queue { Queue }
-import ./names { key_of }
+import ./names { key_of, people_called }
 import ./roles { Role }
 import ./rows { Apprentice, Cloth, Event, Order, Reservation, Vat, VatAfter }
 import ./state { State }
@@ -22,7 +22,7 @@ pub fn new_names_are_free(before: State, after: State, tx: Tx) -> Bool {
     if was is none and id == tx.user_id and tx.role >= Role.admin.rank() { return true }
     key = key_of(name)
     is_kept = was is some(earlier) and key_of(earlier) == key
-    not key.is_empty() and (is_kept or after.people_called(name) == 1)
+    not key.is_empty() and (is_kept or people_called(after, name) == 1)
   })
 }
 

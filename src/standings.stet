@@ -3,7 +3,7 @@ import fields
 import server/backend { User }
 import ../share/dye { Color, Dye }
 import ./access
-import ./account
+import ./names
 import ./balance
 import ./orders
 import ./rows { Apprentice, Cloth }
@@ -49,7 +49,7 @@ fn tally(
   Standing {
     id,
     place: 0,
-    name: account.name_of(db, id),
+    name: names.name_of(db, id),
     is_mine: false,
     coins: accepted.sum(cloth => orders.find(db, workshop_id, cloth.order_id).pay),
     accepted: accepted.size,

@@ -5,7 +5,7 @@ import server/saved_state
 import server/store
 import ../share/queue { Queue, TurnSeconds }
 import ./balance
-import ./names { key_of }
+import ./names { NameIndexes, UserName }
 import ./promises
 import ./roles { Role }
 import ./rows {
@@ -14,20 +14,9 @@ import ./rows {
 }
 import ./rules
 
-// A form shows the message that follows each `where`.
-pub type UserName = Text
-  where not it.is_blank() and it.char_count() <= 100, "Enter a name of up to 100 characters."
-
-// The key isn't unique, since people who shared a name before names were compared still do.
-pub data NameIndexes { key: store.Index<Text> }
-
-pub NameIndexes is store.Indexes<Text, UserName> {
-  fn add_keys(edit self, _user_id: Text, name: UserName) { @key.add(key_of(name)) }
-}
-
 // Everyone who is signed in may see all of these rows, so none is private.
 pub type State {
-  // By user id. Show these to others, by `account.name_of`, and not email addresses.
+  // By user id. Show these to others, by `names.name_of`, and not email addresses.
   pub names: store.Table<Text, UserName, store.InMemory, NameIndexes> = store.Table(),
   pub workshops: store.Table<Text, Workshop> = store.Table(),  // by id
 
@@ -117,13 +106,6 @@ pub fn State.places_taken(self, workshop_id: Str) -> Int {
   claim result == min(playing.size(), 1 << 50)
 
   @apprentices.count_by(it => it.playing, workshop_id)
-}
-
-pub fn State.people_called(self, name: Str) -> Int {
-  spec holders = @names.contents().filter((_, it) => key_of(it) == key_of(name))
-  claim result == min(holders.size(), 1 << 50)
-
-  @names.count_by(it => it.key, key_of(name))
 }
 
 pub const database = saved_state.Database<State>.new()

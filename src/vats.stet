@@ -5,7 +5,7 @@ import server/backend { Tx, User }
 import ../share/dye { Color, Dye, Heat }
 import ../share/limits { max_vats, vat_capacity }
 import ./access
-import ./account
+import ./names
 import ./balance
 import ./fair
 import ./logbook
@@ -32,7 +32,7 @@ pub fn shown(db: State, id: Str, vat: Vat) -> ShownVat {
     heat: vat.heat,
     bath: vat.bath,
     revision: vat.revision,
-    changed_by: account.name_of(db, vat.changed_by),
+    changed_by: names.name_of(db, vat.changed_by),
   }
 }
 

@@ -6,7 +6,7 @@ import ../share/dye { Dye }
 import ../share/limits { Allowance, max_apprentices }
 import ../share/queue { TurnSeconds }
 import ./access { Rights }
-import ./account
+import ./names
 import ./fair
 import ./roles { Role }
 import ./rows { Apprentice, Title, Workshop }
@@ -30,7 +30,7 @@ export query list(user: User, db: State) -> List<Listing> {
   in_order.map(((id, workshop)) => Listing {
     id,
     name: workshop.name,
-    foreman: account.name_of(db, workshop.foreman_id),
+    foreman: names.name_of(db, workshop.foreman_id),
     opened_at: workshop.opened_at,
     apprentices: db.places_taken(id),
     vats: vats.list(user, db, id),
@@ -67,7 +67,7 @@ export query summary(user: User, db: State, id: Text) -> Summary {
   Summary {
     id,
     name: workshop.name,
-    foreman: account.name_of(db, workshop.foreman_id),
+    foreman: names.name_of(db, workshop.foreman_id),
     is_closed: workshop.is_closed,
     rights: access.rights(db, user, id),
     allowance: workshop.allowance,

@@ -11,7 +11,7 @@ import ./vat_views { Tub }
 
 view HomeScreen() at "/" in Shell {
   live listings = await Server.workshops.list()
-  live is_foreman = await Server.account.is_staff()
+  live is_staff = await Server.account.is_staff()
   var is_opening = false
 
   <title>"Workshops"</title>
@@ -20,7 +20,7 @@ view HomeScreen() at "/" in Shell {
       <h1>"Workshops"</h1>
       <p>"Each has its own vats, orders and apprentices."</p>
     </hgroup>
-    if @is_foreman {
+    if @is_staff {
       <button class="primary" on.click={@is_opening = true}>
         <Icon name={icons.plus}/>
         "Open a workshop"

@@ -28,7 +28,7 @@ pub view PlainLayout(children: view()) in Layout { <main class="flow narrow">chi
 // Goes around the screens that need an account.
 pub view Shell(children: view()) in Layout {
   live name = await Server.account.my_name()
-  live is_foreman = await Server.account.is_staff()
+  live is_staff = await Server.account.is_staff()
   live section = Text(router.segments().first() else "workshops")
 
   // The vats are shared, so every screen follows what other people do.
@@ -42,7 +42,7 @@ pub view Shell(children: view()) in Layout {
           <Icon name={icons.warehouse}/>
           "Workshops"
         </a>
-        if @is_foreman {
+        if @is_staff {
           <a href="/people" aria-current={if @section == "people" { "page" }}>
             <Icon name={icons.users}/>
             "People"
