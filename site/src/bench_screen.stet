@@ -5,6 +5,7 @@ import ../../src/cloths { ShownCloth }
 import ../../src/queues { ShownQueue }
 import ../../src/vats { ShownVat }
 import ../../src/workshops { Summary }
+import ./addresses
 import ./cloth_buttons { ChangeOrderButton, HandInButton, ScrapButton }
 import ./cloth_views {
   BesideTarget, Gauges, UnreservedNotice, VerdictBadge, advice_for, is_in_play,
@@ -27,7 +28,7 @@ view BenchScreen(id: Text, cloth_id: Text) at "/workshops/{id}/cloths/{cloth_id}
   <title>"{@cloth.order.name}, {@workshop.name}"</title>
   <header>
     <hgroup>
-      <a class="back" href="/workshops/{id}"><Icon name={icons.arrow_left}/>{@workshop.name}</a>
+      <a class="back" href={addresses.floor(id)}><Icon name={icons.arrow_left}/>{@workshop.name}</a>
       <h1>{@cloth.order.name}</h1>
       <Recipe shade={@cloth.order.shade}/>
     </hgroup>

@@ -7,6 +7,7 @@ import ../../share/shade { Verdict }
 import ../../src/cloths { ShownCloth }
 import ../../src/orders { ShownOrder }
 import ../../src/workshops { Summary }
+import ./addresses
 import ./cloth_views { VerdictBadge, as_seen, is_in_play }
 import ./layout { FormDialog }
 import ./order_board { free_in }
@@ -31,7 +32,7 @@ fn hand_in(workshop_id: Text, cloth: ShownCloth) {
   await Server.cloths.hand_in(workshop_id, as_seen(cloth))
   pay = cloth.order.pay.with_noun("coin", "coins")
   toasts.show("{cloth.order.name} was accepted. You've earned {pay}.", kind: :success)
-  router.return_to("/workshops/{workshop_id}")
+  router.return_to(addresses.floor(workshop_id))
 }
 
 pub view ScrapButton(workshop: Summary, cloth: ShownCloth) {
@@ -45,7 +46,7 @@ pub view ScrapButton(workshop: Summary, cloth: ShownCloth) {
       is_destructive: true,
     ) {
       await Server.cloths.scrap(workshop.id, seen)
-      router.return_to("/workshops/{workshop.id}")
+      router.return_to(addresses.floor(workshop.id))
     }
   }
 

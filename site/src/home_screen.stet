@@ -5,6 +5,7 @@ import widgets/relative_time { RelativeTime }
 import ../../share/limits { Allowance }
 import ../../src/account
 import ../../src/workshops { Listing }
+import ./addresses
 import ./allowance_fields { AllowanceFields }
 import ./layout { Field, FormButtons, FormDialog, Shell }
 import ./vat_views { Tub }
@@ -41,7 +42,7 @@ view HomeScreen() at "/" in Shell {
 view WorkshopCard(listing: Listing) {
   <li class="card stack">
     <div class="heading">
-      <h2><a href="/workshops/{listing.id}">{listing.name}</a></h2>
+      <h2><a href={addresses.floor(listing.id)}>{listing.name}</a></h2>
       <span class="badge" class.success={not listing.is_closed}>
         if listing.is_closed { "Closed" } else { "Open" }
       </span>
@@ -64,7 +65,7 @@ view OpenWorkshop(on.close) {
     <form
       on.submit={
         id = await Server.workshops.open(form)
-        router.push("/workshops/{id}")
+        router.push(addresses.floor(id))
       }
     >
       <Field label="Name" name="name" placeholder="Monday's class" required autofocus/>

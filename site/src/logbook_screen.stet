@@ -5,6 +5,7 @@ import ../../src/logbook { ShownEntry }
 import ../../src/queues
 import ../../src/rows { Event }
 import ../../src/workshops
+import ./addresses
 import ./layout { Shell }
 import ./swatches { Swatch }
 import ./vat_views { Tub }
@@ -22,9 +23,11 @@ view LogbookScreen(id: Text, before: Text? = none) at "/workshops/{id}/logbook" 
     for entry in @page.entries { <EntryRow entry={entry}/> }
   </ol>
   <nav class="row" aria-label="Pages">
-    if before is not none { <a href="/workshops/{id}/logbook">"Newest entries"</a> }
+    if before is not none {
+      <a href={addresses.screen(id, :logbook)}>"Newest entries"</a>
+    }
     if @page.next is some(next) {
-      <a href="/workshops/{id}/logbook?before={next}" class="end">"Older entries"</a>
+      <a href={addresses.older_entries(id, next)} class="end">"Older entries"</a>
     }
   </nav>
 }

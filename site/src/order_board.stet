@@ -6,6 +6,7 @@ import ../../share/limits { max_orders }
 import ../../src/cloths
 import ../../src/orders { ShownOrder }
 import ../../src/workshops { Summary }
+import ./addresses
 import ./order_form { ChangeWanted, PostOrder }
 import ./swatches { Recipe, Swatch }
 import ./turns { is_taking_turns }
@@ -55,7 +56,7 @@ view OrderCard(workshop: Summary, order: ShownOrder, on.change_wanted) {
 
   fn start() {
     cloth_id = await Server.cloths.start(workshop.id, order.id)
-    router.push("/workshops/{workshop.id}/cloths/{cloth_id}")
+    router.push(addresses.bench(workshop.id, cloth_id))
   }
 
   <li class="card order" aria-label={order.name}>

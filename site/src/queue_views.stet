@@ -2,6 +2,7 @@
 import ../../src/queues { ShownQueue }
 import ../../src/vats { ShownVat }
 import ../../src/workshops { Summary }
+import ./addresses
 import ./turns { Turn, countdown, is_taking_turns }
 
 // Draws nothing unless turns are taken. `turn` is none if the queue is empty.
@@ -76,7 +77,7 @@ pub view TurnNotice(workshop: Summary, queues: List<ShownQueue>, on.go: ShownVat
       if @own is some(turn) and turn.is_mine() { <span role="timer">" {time_left(turn)}"</span> }
     </p>
     if @own is some(turn) {
-      <a class="button small" href={address_of(workshop, turn.vat)} on.click={on.go(turn.vat)}>
+      <a class="button small" href={way_to_vat(workshop, turn.vat)} on.click={on.go(turn.vat)}>
         "Go to the vat"
       </a>
     }
@@ -93,9 +94,10 @@ fn standing_of(own: Turn?) -> Text {
 }
 
 // The bench opens at the vat that they're queuing for. With no cloth, they can still top up.
-fn address_of(workshop: Summary, vat: ShownVat) -> Href {
-  cloth_id = workshop.cloth_in_hand_with_turns else return "/workshops/{workshop.id}#vat-{vat.id}"
-  "/workshops/{workshop.id}/cloths/{cloth_id}#dip"
+fn way_to_vat(workshop: Summary, vat: ShownVat) -> Href {
+  cloth_id =
+    workshop.cloth_in_hand_with_turns else return addresses.vat_on_floor(workshop.id, vat.id)
+  addresses.dip_on_bench(workshop.id, cloth_id)
 }
 
 fn time_left(turn: Turn) -> Text { "{turn.seconds_left} s left" }

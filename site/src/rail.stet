@@ -1,6 +1,7 @@
 // The cloths that an apprentice is working on.
 import ../../src/cloths { ShownCloth }
 import ../../src/workshops { Summary }
+import ./addresses
 import ./cloth_buttons { HandInButton }
 import ./cloth_views { ClothCard, UnreservedNotice, advice_for }
 
@@ -19,7 +20,7 @@ pub view Rail(workshop: Summary, cloths: List<ShownCloth>) {
             <HandInButton workshop={workshop} cloth={cloth}/>
             <a
               class="button"
-              href="/workshops/{workshop.id}/cloths/{cloth.id}"
+              href={addresses.bench(workshop.id, cloth.id)}
               aria-label="Work on cloth {cloth.number}"
             >
               "Work on it"

@@ -29,11 +29,11 @@ pub view Tub(bath: Dye, heat: Heat) {
   </svg>
 }
 
-// A bar and a number for each color.
-pub view DyeBars(dye: Dye, full: Dye = vat_capacity) {
+// A bar and a number for each color. A full bar is all that a vat holds.
+pub view DyeBars(dye: Dye) {
   <dl class="bars">
     for color in Color.all {
-      percent = 100 * dye.units(color) / max(1, full.units(color))
+      percent = 100 * dye.units(color) / vat_capacity.units(color)
       <div class="{color.name}">
         <dt>{color.label}</dt>
         <dd class="track" aria-hidden="true"><span style.width="{percent}%"></span></dd>

@@ -3,16 +3,10 @@ import ../../share/dye { Color }
 import ../../share/limits { Allowance }
 import ../../src/queues { ShownQueue }
 import ../../src/workshops { Summary, Supplies }
+import ./addresses { Screen }
 import ./foreman_buttons { ForemanButtons }
 import ./queue_views { TurnNotice }
 import ./removal_views { RemovedNotice }
-
-pub table Screen | label: Str {
-  floor          | "Floor"
-  line           | "Drying line"
-  standings      | "Standings"
-  logbook        | "Logbook"
-}
 
 pub view WorkshopHeader(workshop: Summary, queues: List<ShownQueue>, current: Screen) {
   <header>
@@ -35,7 +29,10 @@ pub view WorkshopHeader(workshop: Summary, queues: List<ShownQueue>, current: Sc
   <TurnNotice workshop={workshop} queues={queues}/>
   <nav class="screens" aria-label="Workshop">
     for screen in Screen.all {
-      <a href={address_of(screen, workshop.id)} aria-current={if screen == current { "page" }}>
+      <a
+        href={addresses.screen(workshop.id, screen)}
+        aria-current={if screen == current { "page" }}
+      >
         {screen.label}
       </a>
     }
@@ -45,10 +42,6 @@ pub view WorkshopHeader(workshop: Summary, queues: List<ShownQueue>, current: Sc
 fn describe(allowance: Allowance) -> Text {
   cloths = allowance.cloths.with_noun("cloth", "cloths")
   "Each apprentice gets {allowance.dye} units of each color and {cloths}."
-}
-
-fn address_of(screen: Screen, id: Str) -> Href {
-  if screen == :floor { "/workshops/{id}" } else { "/workshops/{id}/{screen.name}" }
 }
 
 pub view SuppliesLeft(supplies: Supplies) {
