@@ -5,17 +5,17 @@ import server/two_worlds
 import ../share/dye { Dye }
 import ../share/limits { Allowance }
 import ./account { email_of, joined, signed_in }
-import ./main { play }
-import ./people { id_of, invited }
-import ./scenes { Game, madder_game, new_class, new_game }
-import ./removals
-import ./workshops
-import ./starter_set
 import ./cloths
-import ./standings
 import ./logbook
-import ./queues
+import ./main { play }
 import ./orders
+import ./people { id_of, invited }
+import ./queues
+import ./removals
+import ./scenes { Game, madder_game, new_class, new_game }
+import ./standings
+import ./starter_set
+import ./workshops
 
 // This fails if a user can see or change what's another's, or use what's only for staff. It finds
 // each export by itself. What the app is meant to share is listed here.

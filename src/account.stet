@@ -5,7 +5,7 @@ import ../share/joining { anyone_may_join }
 import ./account_mail
 import ./names { UserName }
 import ./roles { Role }
-import ./state { database, State }
+import ./state { State, database }
 
 export query my_name(user: User, db: State) -> Text { names.name_of(db, user.id) }
 

@@ -4,11 +4,10 @@ import server/backend { Tx, User }
 import ../share/dye { Dye }
 import ../share/shade { Verdict }
 import ./access
-import ./names
 import ./balance
 import ./fair
 import ./logbook
-import ./orders
+import ./names
 import ./orders { OrderOfCloth }
 import ./promises
 import ./reservations

@@ -4,7 +4,6 @@ import server/backend { Tx }
 import ../share/dye { Dye, Minutes, drawn_from }
 import ./access
 import ./balance
-import ./cloths
 import ./cloths { ClothAsSeen }
 import ./fair
 import ./logbook
@@ -14,7 +13,6 @@ import ./queues
 import ./reservations
 import ./rows { Cloth, Vat }
 import ./state { State }
-import ./vats
 import ./vats { ShownVat }
 
 // `revision` is the vat's when the apprentice looked at it.

@@ -4,8 +4,8 @@ import server/scenarios { kill, start }
 import ./account { joined }
 import ./main { play }
 import ./scenes { madder_game }
-import ./workshops
 import ./standings
+import ./workshops
 
 with scenarios
 

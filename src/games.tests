@@ -1,7 +1,6 @@
 // Plays generated games in two workshops, on the real server and on the model in model.tests, and
 // compares the two after every move. Fay runs both workshops, and Ann and Bo play in both.
 // Other games are in a workshop where turns are taken, and Cy plays too.
-import calls { Seen }
 import server/scenarios { TestClient, kill, start, wait }
 import ../share/dye { Dye, Heat }
 import ../share/limits { Allowance }
@@ -11,14 +10,14 @@ import ./dips { Dip }
 import ./logbook
 import ./main { play }
 import ./model { Answer, Cloth, Move, Order, Player, Shop, Units, Vat, no_dye, words }
+import ./orders
 import ./people { invited }
 import ./queues
 import ./removals
 import ./scenes { Game, new_game }
 import ./standings
-import ./workshops
-import ./orders
 import ./vats
+import ./workshops
 
 fn monday() -> Shop {
   Shop {

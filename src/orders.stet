@@ -7,8 +7,8 @@ import ../share/dye { Dye }
 import ../share/limits { max_orders }
 import ../share/shade { Shade }
 import ./access
-import ./names
 import ./fair
+import ./names
 import ./rows { ClothsWanted, Coins, Order, Title }
 import ./state { State }
 

@@ -9,9 +9,8 @@ import server/members
 import server/password_reset
 import ./account_mail
 import ./names { UserName }
-import ./roles
 import ./roles { Role }
-import ./state { database, State }
+import ./state { State, database }
 
 // If the role went to whoever joined first, a stranger could take over a new server. If no admin
 // can sign in, a new ADMIN_EMAIL adds another, who can then disable the old ones. So this is

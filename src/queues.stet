@@ -2,10 +2,9 @@
 import calls
 import server/backend { Now, Tx, User }
 import ./access
-import ./names
 import ./fair
+import ./names
 import ./state { State }
-import ./vats
 import ./vats { ShownVat }
 
 // This is as it was at `now`, and the page counts on from there. `position` is how many are ahead

@@ -3,8 +3,8 @@
 import calls
 import server/backend { Tx, User }
 import ./access
-import ./names
 import ./fair
+import ./names
 import ./queues
 import ./reservations
 import ./rows { Apprentice }

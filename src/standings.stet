@@ -3,8 +3,8 @@ import fields
 import server/backend { User }
 import ../share/dye { Color, Dye }
 import ./access
-import ./names
 import ./balance
+import ./names
 import ./orders
 import ./rows { Apprentice, Cloth }
 import ./state { State }

@@ -1,4 +1,4 @@
-import test_tabs { BrowserTab, css, wait }
+import test_tabs { css, wait }
 import server/scenarios { TestClient }
 import ../share/limits { Allowance }
 import ./main { play }

@@ -8,7 +8,6 @@ import ./balance
 import ./rows { ClothsWanted, Coins, Order, Title }
 import ./rules
 import ./state { State }
-import ./vats
 import ./vats { NewVat }
 
 const starter_vats: List<NewVat> = [

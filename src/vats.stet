@@ -5,10 +5,10 @@ import server/backend { Tx, User }
 import ../share/dye { Color, Dye, Heat }
 import ../share/limits { max_vats, vat_capacity }
 import ./access
-import ./names
 import ./balance
 import ./fair
 import ./logbook
+import ./names
 import ./rows { Apprentice, Title, Vat, Workshop }
 import ./state { State }
 

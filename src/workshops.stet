@@ -6,12 +6,11 @@ import ../share/dye { Dye }
 import ../share/limits { Allowance, max_apprentices }
 import ../share/queue { TurnSeconds }
 import ./access { Rights }
-import ./names
 import ./fair
+import ./names
 import ./roles { Role }
 import ./rows { Apprentice, Title, Workshop }
 import ./state { State }
-import ./vats
 import ./vats { ShownVat }
 
 pub data Listing {

@@ -1,11 +1,11 @@
 // The page. Each screen is a view with an address. Their files are imported here.
 import calls { CallError }
 import site
-import ./layout { Layout }
 import ./account_screen
 import ./bench_screen
 import ./floor_screen
 import ./home_screen
+import ./layout { Layout }
 import ./line_screen
 import ./logbook_screen
 import ./people_screen
