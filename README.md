@@ -1,20 +1,27 @@
 # The Shared Dye Vats
 
-A workshop game for several people. A foreman sets up vats and posts orders for shades. Apprentices top up the vats from a limited allowance, dip their cloth, and hand it in for coins when it matches. Every dip changes the bath for whoever comes next. Where the foreman chooses "Take turns", apprentices queue for each vat, and each cloth reserves room in its order. The foreman can change how many cloths an order wants as the game goes on. NOTES.md has the rules.
+This is a game for a class or any other group, about sharing something that everyone's moves change. A foreman sets up vats of dye and posts orders for shades. Apprentices top up the vats from a limited allowance, dip their cloth, and hand it in for coins when it matches. Every dip changes the bath for whoever comes next, and whoever has the most coins at closing wins.
 
-    ADMIN_EMAIL=you@example.com ADMIN_PASSWORD=… stet run --watch    # then open http://127.0.0.1:8081
+If the foreman chooses "Take turns", apprentices queue for each vat, and each cloth reserves room in its order. As the game goes on, the foreman can change how many cloths an order wants, and can remove a player on the standings or let them back. NOTES.md has the detailed rules.
 
-Sign in as that admin, open a workshop and press "Load the starter set". Whoever runs a workshop can't play in it, so create a second account to dye something. `stet run` prints the code that it would mail. It needs Node 22.15 or later, as the tests do, and a few tests need Chromium.
+## Dye a first cloth
+You need Stet, and Node 22.15 or later. Start the server from the project's folder:
 
-Anyone can create an account, unless share/joining.stet says otherwise. On the People screen, foremen invite apprentices and withdraw those invitations. Only admins give roles, disable or enable accounts, and delete an invitation that's disabled. Any admin can demote or disable another. Whoever runs a workshop can remove a player on its standings, and let them back.
+    ADMIN_EMAIL=fay@example.com ADMIN_PASSWORD=a-password stet run --watch
 
-A new account can't have a name that another has, ignoring capitals, spaces and invisible characters. Letters that merely look alike aren't caught, so "Fay" with a Cyrillic "а", or "Al" beside "AI", passes as another name. Accents and punctuation count too. Accounts that shared a name before this rule still do, and every admin from the settings is called "Admin".
+1. Open http://127.0.0.1:8081, and sign in as `fay@example.com` with the password `a-password`.
+2. Press "Open a workshop". Name it `Monday`, untick "Take turns", and press "Open the doors". Then press "Load the starter set".
+3. Whoever runs a workshop can't play in it, so press "Sign out", and then "Create an account". Enter `ann@example.com`, the name `Ann` and the password `a-password`, and press "Join".
+4. The server prints the mail that it would have sent. Copy the code from the terminal into "Code", and press "Join" again.
+5. Open Monday, and press "Join this workshop". Find the order for Rose pink, and press "Take a cloth".
+6. The bench opens at the vat called Madder, which has 160 red. Set the minutes to 3, and press "Dip for 3 minutes". Your cloth draws 20 red, and Rose pink takes 17 to 27, so it matches.
+7. Press "Hand it in". You've earned 2 coins.
 
-The page can't know where someone's eyes are, so the bench keeps to one rule. In any window of 360 by 640 or more, whenever Dip is wholly in sight, so are the chosen vat's three amounts, and a warning if the vat has changed since they looked. A refusal is scrolled into sight. Nothing is promised for a smaller window, or for a dip that's sent by Enter while Dip is out of sight. The start of a turn counts as a look wherever the bench is scrolled to, and even if it begins behind a dialog.
+Anyone can create an account, unless share/joining.stet says otherwise. On the People screen, foremen invite apprentices and withdraw those invitations. Only admins give roles, disable or enable accounts, and delete an invitation that's disabled. Any admin can demote or disable another.
 
 ## What's proved
 ### Of every change that the server saves
-These also hold for any mutation that's added later, and none may opt out by `skip_proof` (src/state.stet and src/rules.stet).
+A mutation is a call that changes what the server saves. These rules also hold for any that's added later, and none may opt out by `skip_proof` (src/state.stet and src/rules.stet).
 
 **Dye and cloth**
 - No dye is lost or made in any workshop. For each color, what was stocked and poured there equals what's in its vats, in its cloth or drained (src/balance.stet). What was stocked or drained never goes down.
@@ -47,9 +54,9 @@ These also hold for any mutation that's added later, and none may opt out by `sk
 
 ### Of today's moves
 These are about the mutations that exist now, and the functions in share/. A new mutation needs claims of its own.
-- A fair move is made, and an unfair one is refused (src/fair.stet says which is which). It changes just what was asked for, and the logbook. That covers:
-  - an apprentice joining, topping up, taking a cloth, dipping, handing in, changing a cloth's order, scrapping, and joining or leaving a queue;
-  - a foreman opening, replacing a bath, changing an order's total, withdrawing an order, raising the allowance, removing, letting back and closing.
+- A fair move is made, and an unfair one is refused (src/fair.stet says which is which). It changes just what was asked for, and the logbook.
+  - That covers an apprentice joining, topping up, taking a cloth, dipping, handing in, changing a cloth's order, scrapping, and joining or leaving a queue.
+  - It covers a foreman opening, replacing a bath, changing an order's total, withdrawing an order, raising the allowance, removing, letting back and closing.
 - If a vat has changed since the look that my page reports, my dip moves no dye. If the dip was otherwise fair, the reply has the new bath.
 - An order's new total is only saved if the page reports the old one rightly, and isn't in the logbook. A filled order isn't raised while another that's still wanted there has its name.
 - A dip that's made ends my turn, and ends my reservation just when it leaves the cloth too dark. A top-up or a refused dip changes no queue.
@@ -77,29 +84,59 @@ These are about the mutations that exist now, and the functions in share/. A new
 - Only src/people.stet may list the members, and the game's modules can't look one up. The compiler checks that (package.stet). No table is private, since every player may see all of the game, and email addresses aren't in those tables.
 
 ## What's only tested
-- That a fair vat, order or starter set is accepted and saved as it was sent, with its lots, and that their names aren't repeated.
-- Every query, including the queues and reservations that are shown, that a withdrawn order or a closed workshop shows none, the standings, who is shown the removed players, the logbook's pages and the ledger's screen. A `tested claim` compares that screen's sums with the ones that are proved to balance.
-- That a visitor learns nothing of any workshop, and that an apprentice can't learn another's email address. So is the rest of accounts and roles, including that a taken name isn't revealed before the mailed code, and that withdrawing an invitation frees its name.
-- All of the page, including that a dip is sent with the revision which the apprentice looked at, the form for an order's total, the countdown, that the start of a turn counts as a look, the 0.7 seconds that follow, and what's in sight.
+- Tests show that a fair vat, order or starter set is accepted and saved as it was sent, with its lots, and that their names aren't repeated.
+- Every query is only tested. That includes the queues and reservations that are shown, that a withdrawn order or a closed workshop shows none, the standings, who is shown the removed players, the logbook's pages and the ledger's screen. A `tested claim` compares that screen's sums with the ones that are proved to balance.
+- Tests show that a visitor learns nothing of any workshop, and that an apprentice can't learn another's email address. The rest of accounts and roles is only tested too, including that a taken name isn't revealed before the mailed code, and that withdrawing an invitation frees its name.
+- All of the page is only tested. That includes sending a dip with the revision that the apprentice looked at, the form for an order's total, the countdown, counting the start of a turn as a look, the pause of 0.7 seconds, and what's in sight.
 
-src/games.tests plays generated games in two workshops, and in a third where turns are taken, and compares them with the plain model in src/model.tests. src/state.tests breaks each rule on purpose, apart from a workshop's own balance and src/promises.stet, which are proved and never run. Scenes cover stale screens, several people acting at once, lost replies, crashes and calls that skip the page. src/visits.tests checks that generated visits to the bench, with slow answers, late updates, Back and turns, make just the dips that were meant, and report each one. src/sight.tests scrolls the bench in Chromium, in generated windows with and without an emulated touch screen. No real phone was tried. test/earlier_data.mjs starts the built server on data from before names were compared, from before turns, and from before an order's total could change.
+Most tests are scenes, which run the real page against the real server. They cover stale screens, several people acting at once, lost replies, crashes and calls that skip the page. These files go further:
+- src/games.tests plays generated games in two workshops, and in a third where turns are taken. It compares them with the plain model in src/model.tests.
+- src/state.tests breaks each rule on purpose, apart from a workshop's own balance and src/promises.stet, which are proved and never run.
+- src/bench_visits.tests and src/bench_dipping.tests generate visits to the bench, with slow answers, late updates, Back and turns. They check that it makes just the dips that were meant, and reports each one.
+- src/bench_sight.tests scrolls the bench in Chromium, in generated windows with and without an emulated touch screen. No real phone was tried.
+- test/earlier_data.mjs starts the built server on data from before names were compared, from before turns, and from before an order's total could change.
 
-Speed was measured by hand, on four cores, with 60 players and 1,800 cloths. At 30 moves a second, 99 in 100 were answered within 40 ms. With everyone watching the floor, that took a quarter of a core, and with everyone watching the drying line, three cores and 240 MB. The list of workshops has no pages, and costs about as much once there are 1,000. One account may make about 100,000 changes in a day, as fast as it likes, and a flood of calls slowed other people's moves to about half a second.
+## Limits
+### Names and accounts
+- A new account can't have a name that another has, ignoring capitals, spaces and invisible characters. Accents and punctuation do make another name. Letters that merely look alike aren't caught, so "Fay" with a Cyrillic "а", or "Al" beside "AI", passes as another name.
+- Accounts that shared a name before names were compared still do, and every admin from the settings is called "Admin".
+- A foreman isn't told when an invitation's mail can't be delivered.
 
-A removed player's cloths stay, so a workshop can pass 1,800. With 60 playing, 120 removed and 5,400 cloths, a removal took 1 ms, the standings 7 ms and the drying line 105 ms. Inviting someone took 2 ms among 10,000 accounts, and so did deleting a disabled invitation.
+### What the bench keeps in sight
+The page can't know where someone's eyes are, so the bench keeps to one rule. In any window of 360 by 640 or more, whenever Dip is wholly in sight, so are the chosen vat's three amounts, and a warning if the vat has changed since they looked. A refusal is scrolled into sight. "In sight" means inside the window, and covered by no bar or notice.
 
-Where turns are taken, with 60 in one queue, 6 vats, 40 orders and 1,800 cloths, a move or a look at the queues typically took 2 ms, and 60 who queued at once were all answered within 15 ms. While anyone is queuing, each of that workshop's open pages is sent the queues every 2 seconds. With 60 players, 40 orders and 1,800 cloths, changing an order's total took about 1 ms.
+Nothing is promised for a smaller window, or for a dip that's sent by Enter while Dip is out of sight. The start of a turn counts as a look wherever the bench is scrolled to, and even if it begins behind a dialog.
+
+### Speed
+These figures were measured by hand, on four cores. A full workshop has 60 players and 1,800 cloths. It can have more cloths, since a removed player's stay.
+
+| Where | What | Cost |
+|-|-|-|
+| A full workshop, at 30 moves a second | 99 moves in 100 | up to 40 ms |
+| | Everyone watches the floor | a quarter of a core |
+| | Everyone watches the drying line | three cores and 240 MB |
+| A full workshop with 40 orders | Changing an order's total | about 1 ms |
+| The same with turns, 6 vats and 60 in one queue | A move, or a look at the queues | about 2 ms |
+| | 60 who queue at once | up to 15 ms |
+| 60 playing, 120 removed and 5,400 cloths | A removal | 1 ms |
+| | The standings | 7 ms |
+| | The drying line | 105 ms |
+| 10,000 accounts | Inviting someone, or deleting a disabled invitation | 2 ms |
+
+- The list of workshops has no pages. Once there are 1,000, it costs about as much as that full drying line.
+- One account may make about 100,000 changes in a day, as fast as it likes, and any more are refused. A flood of calls slows other people's moves to about half a second.
+- While anyone is queuing, each of that workshop's open pages is sent the queues every 2 seconds.
 
 ## Finding your way
 - share/ has the arithmetic of dye and of queues, which both sides use.
-- src/ is the server. Start with rows.stet, state.stet and access.stet, and then dips.stet.
-- site/src/ is the page. bench_screen.stet and dip_panel.stet are where a cloth is dyed, and turns.stet counts down.
-- `stet prove --thorough` and then `stet test --thorough --scripts` check it all. Run `stet accept` after changing a saved type.
+- src/ is the server, and has the tests. Start with rows.stet, state.stet and access.stet, and then dips.stet.
+- site/src/ is the page. A cloth is dyed at the bench, which bench_screen.stet and dip_panel.stet draw. looks.stet decides which bath a dip is sent with, dipping.stet decides when Dip takes a press, and turns.stet counts down.
+- `stet prove --thorough` and then `stet test --thorough --scripts` check it all. Some of the tests need Chromium. Run `stet accept` after changing a saved type.
 
 The page uses Stet's look, data tables, dialogs, toasts, tabs, avatars and icons. A workshop's four screens are links and not widgets/tabs, so that each has an address. The logbook is a list and not a data table, since its entries are sentences. So are the removed players, who are only a name and a button.
 
 ## Putting it online
-Stet's pages are experimental, and `stet doc KNOWN.pages` lists their known bugs.
+Stet's pages are experimental, and `stet doc KNOWN.pages` lists their known bugs. Nobody has yet tried the Dockerfile or a backup of this app.
 
 For a hosting service, run `stet release --verify --target x86_64-linux-gnu` and then `stet deploy docker`, which adds a Dockerfile and out/backup. Ship everything in out/, and give it these settings. `stet doc DEPLOY BACKUPS` has the rest. Back up before upgrading from a release that had no turns, since it refuses the data that this one saves.
 - HOST=0.0.0.0 serves other machines, and PORT is 8080 by default. HOSTS lists the names that people call it by, separated by commas, such as notes.example.com or a router's nas.lan or nas.fritz.box. The server refuses any other, apart from an address or a local name such as localhost.

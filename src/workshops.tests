@@ -1,9 +1,9 @@
 import test_tabs { css, open_tab, wait }
 import server/scenarios { anonymous }
-import ./account { join_by_form, joined, signed_in }
+import ./account { join_by_form, joined, sign_in_by_form, signed_in }
 import ./main { play }
 import ./people { id_of, invited }
-import ./scenes { madder_game, new_game, refusal_of, supplies_on }
+import ./scenes { bath_on, dip_for, madder_game, new_game, refusal_of, supplies_on }
 
 test "a foreman opens workshops, and an apprentice sees the newest first"
     with scenarios, test_tabs {
@@ -176,6 +176,26 @@ test "a workshop has room for sixty apprentices" with test_tabs, scenarios {
     game = new_game()
     _ = game.crowd(60)
     expect game.apprentice("Late") fails e and e.message.contains("This workshop is full")
+  })
+}
+
+test "a newcomer follows README.md, from signing in to handing in a first cloth"
+    with scenarios, test_tabs {
+  play(() => {
+    tab = open_tab("/")
+    sign_in_by_form(tab, "admin", "a-password")
+    tab.click("Open a workshop")
+    tab.type("Name", "Monday")
+    tab.click(css("[name=takes_turns]"))
+    for label in ["Open the doors", "Load the starter set", "Sign out"] { tab.click(label) }
+
+    join_by_form(tab, "Ann")
+    for label in ["Monday", "Join this workshop", "Take a cloth for Rose pink"] { tab.click(label) }
+    expect bath_on(tab, "Madder") == ["160", "0", "0"]
+    dip_for(tab, 3)
+    expect tab.texts(css(".red .reading")) == ["20 of 17–27"]
+    tab.click("Hand in cloth 1")
+    expect tab.is_visible("Rose pink was accepted. You've earned 2 coins.")
   })
 }
 
