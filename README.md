@@ -99,7 +99,7 @@ Most tests are scenes, which run the real page against the real server. They cov
 ## Limits
 ### Names and accounts
 - A new account can't have a name that another has, ignoring capitals, spaces and invisible characters. Accents and punctuation do make another name. Letters that merely look alike aren't caught, so "Fay" with a Cyrillic "а", or "Al" beside "AI", passes as another name.
-- Accounts that shared a name before names were compared still do, and every admin from the settings is called "Admin".
+- Accounts that shared a name before names were compared still do, and every admin from the settings is called "Admin". Likewise, someone who joined their own workshop before that was barred is still its apprentice.
 - A foreman isn't told when an invitation's mail can't be delivered.
 
 ### What the bench keeps in sight

@@ -1,6 +1,6 @@
-// When each move is fair, as NOTES.md says. Each mutation claims that it's made just when it's
-// fair, so one that refused too much wouldn't be proved. Only claims use this. It reads the rows
-// itself, so that a mistake in access.stet can't be in both.
+// When each move is fair, as NOTES.md and README.md say. Each mutation claims that it's made just
+// when it's fair, so one that refused too much wouldn't be proved. Only claims use this. It reads
+// the rows itself, so that a mistake in access.stet can't be in both.
 import calls { Edit }
 import unicode
 import server/backend { Tx }

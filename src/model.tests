@@ -1,5 +1,6 @@
-// One workshop as NOTES.md describes it, in plain lists. It shares no code with the server, which
-// games.tests compares it with. Vats, orders, cloths and apprentices are known by their positions.
+// One workshop as NOTES.md and README.md describe it, in plain lists. It shares no code with the
+// server, which games.tests compares it with. Vats, orders, cloths and apprentices are known by
+// their positions.
 
 // Red, yellow and blue.
 pub type Units = [Int; 3]
