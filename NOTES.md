@@ -65,7 +65,7 @@
 
 **Queues**
 - I may join a vat's queue with or without a cloth, and leave at any time. Joining one that I'm in, or leaving one that I'm not in, changes nothing and isn't refused.
-- A turn ends when its dip is made, its holder leaves or is removed, or its time is up, even with no page open. The next begins at that moment. Nothing else ends or lengthens it, and the foreman may replace the bath during one.
+- A turn ends when its dip is made, its holder leaves or is removed, or its time is up, even with no page open. The next begins at that moment. Top-ups, refused dips, what I do with my cloth and the foreman's replacing the bath neither end nor lengthen it.
 - A dip that's out of turn is refused for that reason, even if the vat has changed too.
 - Those who are "waiting" don't include whoever has the turn, and the first of them is "next". Seconds left are rounded up.
 - The bench opens at the vat that I'm queuing for. The notice of my turn leads there, and brings Dip and the bath into sight. It leads to that vat on the floor if I have no cloth in hand.
